@@ -1,0 +1,55 @@
+// Shows where a figure is cut with a bar, and its thin spaces as underscores.
+fn shown(received: Str, mark: DecimalMark) -> Text {
+  figure = Figure.read(received, mark)
+  "{figure.left}|{figure.right}".replace(thin_space, "_")
+}
+
+test "a figure is cut at its decimal comma" {
+  expect shown("12,5", :comma) == "12|,5"
+  expect shown("12.50", :point) == "12|,50"
+  expect shown("7", :comma) == "7|"
+  expect shown(".05", :point) == "|,05"
+  expect shown("-0.250", :point) == "−0|,250"
+}
+
+test "thousands are set with thin spaces, however they came" {
+  expect shown("1234567,8", :comma) == "1_234_567|,8"
+  expect shown("1.234.567,8", :comma) == "1_234_567|,8"
+  expect shown("1,234.5", :point) == "1_234|,5"
+  expect shown("12 345", :comma) == "12_345|"
+  expect shown("1'234.5", :point) == "1_234|,5"
+}
+
+test "a sign that can't be a thousands separator is left as it came" {
+  expect shown("12.5", :comma) == "12|.5"
+  expect shown("0.125", :comma) == "0|.125"
+  expect shown("1234.567", :comma) == "1_234|.567"
+  expect shown("1.2345", :comma) == "1|.2345"
+}
+
+test "marks and brackets hang outside the number" {
+  expect shown("12.5*", :point) == "12|,5*"
+  expect shown("(40)", :comma) == "(40|)"
+  expect shown("<0.1", :point) == "<0|,1"
+  expect shown("c.5", :point) == "c.5|"
+  expect shown("..", :point) == "..|"
+}
+
+test "a number too long for a computer's arithmetic keeps every digit" {
+  expect shown("9007199254740993.00000000000000000010", :point)
+    == "9_007_199_254_740_993|,00000000000000000010"
+}
+
+test "the comma lands between the same digits as the author's mark" (
+  units: u64,
+  decimals: u32,
+  mark: DecimalMark,
+) {
+  figure = Figure.read("{units}{mark.sign}{decimals}", mark)
+  expect figure.left.replace(thin_space, "") == "{units}"
+  expect figure.right == ",{decimals}"
+}
+
+test "any text can be a figure" (received: Text, mark: DecimalMark) {
+  expect Figure.read(received, mark).text().is_empty() == received.is_empty()
+}
