@@ -1,0 +1,47 @@
+import ./figure { Figure }
+
+// One way in which the values are broken down, such as Region, with its labels in the author's
+// order.
+pub data Level { name: Text, labels: List<Text> }
+
+// One value. For each level, `labels` has the position of its label in that level's list.
+pub data Fact { labels: List<Int>, figure: Figure }
+
+// What a table says, whichever way it's arranged. Nothing changes a Dataset once it has been made.
+pub type Dataset { pub readonly levels: List<Level>, pub readonly facts: List<Fact> }
+  claim @levels.size > 0 and @facts.size > 0
+  // Each value has one label from every level.
+  claim every fact in @facts { is_labeled(fact, @levels) }
+  // No two values have the same set of labels.
+  claim every later in 0..@facts.size {
+    every earlier in 0..later { @facts[earlier].labels != @facts[later].labels }
+  }
+
+// The positions of two facts that would need the same cell.
+pub data SameLabels { earlier: Int, later: Int }
+
+pub fn Dataset.new(take levels: List<Level>, take facts: List<Fact>) -> Dataset fails SameLabels {
+  require levels.size > 0 and facts.size > 0
+  require facts.all(fact => is_labeled(fact, levels))
+  claim if succeeds { result.levels == old levels and result.facts == old facts }
+
+  var seen = Map<List<Int>, Int>()
+  for later, fact in facts {
+    invariant every earlier in 0..later { seen.get(facts[earlier].labels) == earlier }
+
+    if seen.get(fact.labels) is some(earlier) { fail SameLabels { earlier, later } }
+    seen[fact.labels] = later
+  }
+
+  Dataset { levels, facts }
+}
+
+pub fn is_labeled(fact: Fact, levels: [Level]) -> Bool {
+  fact.labels.size == levels.size
+    and every level in 0..levels.size { 0 <= fact.labels[level] < levels[level].labels.size }
+}
+
+// A value's labels in words, in the order of the levels.
+pub fn Dataset.labels_of(self, fact: Int) -> List<Text> {
+  List.filled_by(@levels.size, level => @levels[level].labels[@facts[fact].labels[level]])
+}
