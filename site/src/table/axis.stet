@@ -1,0 +1,69 @@
+import ./dataset { Dataset, Fact }
+
+// The labels that lead to one row or one column, outermost first.
+pub type Labels = List<Int>
+
+// The rows of a table, or its columns, in the order that they're printed. Only those that hold a
+// value are there. With no levels there's just one, whose path is empty.
+pub type Axis { pub readonly levels: List<Int>, pub readonly paths: List<Labels> }
+  claim @paths.size > 0
+  claim every path in @paths { path.size == @levels.size }
+  claim is_increasing(@paths)
+
+pub fn Axis.new(dataset: Dataset, levels: [Int]) -> Axis {
+  claim result.levels == levels
+  claim every fact in dataset.facts { result.paths.has(path_of(fact, levels)) }
+  claim every path in result.paths {
+    any fact in dataset.facts { path == path_of(fact, levels) }
+  }
+
+  Axis { levels, paths: distinct_in_order(dataset.facts.map(fact => path_of(fact, levels))) }
+}
+
+fn distinct_in_order(paths: [Labels]) -> List<Labels> {
+  claim is_increasing(result)
+  claim every path in paths { result.has(path) }
+  claim every path in result { paths.has(path) }
+
+  var distinct = List<Labels>()
+  for done, path in paths {
+    invariant is_increasing(distinct)
+    invariant every other in paths[..done] { distinct.has(other) }
+    invariant every other in distinct { paths.has(other) }
+
+    at = distinct.partition_point(other => other < path)
+    if distinct.get(at) != path { distinct.insert(at, path) }
+  }
+
+  distinct
+}
+
+spec fn is_increasing(paths: [Labels]) -> Bool {
+  every later in 0..paths.size {
+    every earlier in 0..later { paths[earlier] < paths[later] }
+  }
+}
+
+fn path_of(fact: Fact, levels: [Int]) -> Labels { levels.map(level => fact.labels[level]) }
+
+pub fn Axis.size(self) -> Size { @paths.size }
+
+// The position of the row or column that a fact belongs in.
+pub fn Axis.find(self, fact: Fact) -> Size {
+  claim result < @paths.size and @carries(result, fact)
+
+  path = path_of(fact, @levels)
+  at = @paths.partition_point(other => other < path)
+  if @paths.get(at) != path { panic("an axis has a path for each fact of its dataset") }
+  at
+}
+
+// Whether every heading over this position is one of the fact's own labels.
+pub spec fn Axis.carries(self, position: Int, fact: Fact) -> Bool {
+  0 <= position < @paths.size
+    and every depth, level in @levels { fact.labels.get(level) == @paths[position][depth] }
+}
+
+pub fn Axis.label(self, dataset: Dataset, position: Int, depth: Int) -> Text {
+  dataset.levels[@levels[depth]].labels[@paths[position][depth]]
+}
