@@ -1,0 +1,172 @@
+// Reads the author's table. It has headings along the top and labels down the left, and a plain
+// list with one value to a line is just the case where there's one column of values.
+import ../table/arrangement { Arrangement }
+import ../table/dataset { Dataset, Fact, Level, SameLabels }
+import ../table/figure { DecimalMark, Figure }
+import ./sheet { Row, read_rows }
+
+pub const most_levels = 6
+pub const most_values = 5000
+
+// This stands for a label that's blank where there's none to repeat, as under a "Total".
+const no_label = "–"
+
+pub type HeadingRows = Int where 1 <= it <= most_levels, "Choose from 1 to 6."
+pub type LabelColumns = Int where 0 <= it <= most_levels, "Choose from 0 to 6."
+
+// Where the headings end and the values begin.
+pub data Shape { heading_rows: HeadingRows, label_columns: LabelColumns }
+
+// A table as it came. `names` are for its levels, and replace those that the text gives.
+pub data Source { text: Text, shape: Shape, mark: DecimalMark, names: List<Text> = [] }
+
+pub data Received { dataset: Dataset, arrangement: Arrangement }
+
+pub type Problem =
+  | bad_quotes(line: Int)
+  | extra_cell(line: Int)
+  | same_labels(earlier: Int, line: Int, labels: Text)
+  | no_values
+  | no_levels
+  | too_many_levels(Int)
+  | too_many_values
+
+pub fn Problem.message(self) -> Text {
+  match self {
+    :bad_quotes(line) => "Line {line} has a quotation mark or a line break out of place."
+    :extra_cell(line) =>
+      "Line {line} has more cells than the headings. Is a decimal comma splitting a value?"
+    :same_labels(earlier, line, labels) if earlier == line =>
+      "Line {line} has two values for {labels}."
+    :same_labels(earlier, line, labels) =>
+      "Lines {earlier} and {line} both have a value for {labels}."
+    :no_values => "There are no values below the headings and to the right of the labels."
+    :no_levels => "The values need labels. Add a column of them on the left."
+    :too_many_levels(count) => "That makes {count} levels, and {most_levels} is the most."
+    :too_many_values => "There are more than {most_values} values. Divide the table first."
+  }
+}
+
+pub fn Problem.line(self) -> Int? {
+  match self {
+    :bad_quotes(line) | :extra_cell(line) | :same_labels(_, line, _) => line
+    else => none
+  }
+}
+
+pub fn Source.read(self) -> Received fails Problem {
+  rows = read_rows(@text) catch error { fail Problem.bad_quotes(error.line) }
+  if rows.size <= @shape.heading_rows { fail Problem.no_values }
+  (head, body) = (rows[..@shape.heading_rows], rows[@shape.heading_rows..])
+  width = used_width(head, body)
+  if width <= @shape.label_columns { fail Problem.no_values }
+
+  row_labels = labels_of_rows(body, @shape.label_columns)
+  column_labels = labels_of_columns(head, @shape.label_columns, width)
+  var levels = @empty_levels(head, column_labels[0].size)
+  row_paths = number_labels(row_labels, edit levels[..@shape.label_columns])
+  column_paths = number_labels(column_labels, edit levels[@shape.label_columns..])
+
+  var facts = List<Fact>(), lines = List<Int>()
+  for at, row in body {
+    for column, column_path in column_paths {
+      value = row.cell(@shape.label_columns + column)
+      if value.is_empty() { continue }
+      if facts.size == most_values { fail Problem.too_many_values }
+      facts.push(Fact { labels: row_paths[at] + column_path, figure: Figure.read(value, @mark) })
+      lines.push(row.line)
+    }
+  }
+
+  Received { dataset: checked(levels, facts, lines), arrangement: @as_it_came(levels.size) }
+}
+
+// How many columns the table has. A cell that's beyond the headings would have no label.
+fn used_width(head: [Row], body: [Row]) -> Int fails Problem {
+  width = head.map(row => row.cells.size).max() else 0
+  if body.first_where(row => filled_width(row) > width) is some(row) {
+    fail Problem.extra_cell(row.line)
+  }
+
+  (head + body).map(filled_width).max() else 0
+}
+
+pub fn filled_width(row: Row) -> Int {
+  last = row.cells.find_last_where(cell => not cell.is_empty()) else return 0
+  last + 1
+}
+
+pub fn labels_of_rows(body: [Row], label_columns: Int) -> List<List<Text>> {
+  fill_merged(body.map(row => List.filled_by(label_columns, column => Text(row.cell(column)))))
+}
+
+// The heading over a lone column of values tells no values apart, so it isn't a level.
+fn labels_of_columns(head: [Row], first: Int, end: Int) -> List<List<Text>> {
+  if end - first == 1 { return [[]] }
+  fill_merged(List.filled_by(end - first, at => head.map(row => Text(row.cell(first + at)))))
+}
+
+// A spreadsheet writes a merged heading once, and leaves its other cells blank. So a blank repeats
+// the label before it, unless a label further out has changed.
+fn fill_merged(take paths: List<List<Text>>) -> List<List<Text>> {
+  for at in 0..paths.size {
+    var has_same_parents = at > 0
+    for depth in 0..paths[at].size {
+      if paths[at][depth].is_empty() {
+        paths[at][depth] = if has_same_parents { paths[at - 1][depth] } else { no_label }
+      }
+
+      has_same_parents = has_same_parents and paths[at][depth] == paths[at - 1][depth]
+    }
+  }
+
+  paths
+}
+
+fn Source.empty_levels(self, head: [Row], column_levels: Int) -> List<Level> fails Problem {
+  count = @shape.label_columns + column_levels
+  if count == 0 { fail Problem.no_levels }
+  if count > most_levels { fail Problem.too_many_levels(count) }
+  List.filled_by(count, level => Level { name: @name_of(level, head), labels: [] })
+}
+
+fn Source.name_of(self, level: Int, head: [Row]) -> Text {
+  if @names.get(level) is some(name) and not name.is_blank() { return name.trim() }
+  if level < @shape.label_columns
+      and head.last_where(row => not row.cell(level).is_empty()) is some(row) {
+    return row.cell(level)
+  }
+
+  "Level {level + 1}"
+}
+
+// Adds the labels to their levels as they're met, and returns their positions there.
+fn number_labels(paths: [List<Text>], edit levels: [Level]) -> List<List<Int>> {
+  var positions = Map<(Int, Text), Int>(), numbered = List<List<Int>>()
+  for path in paths {
+    var numbers = List<Int>()
+    for depth, label in path {
+      number = positions.get_or_insert((depth, label), levels[depth].labels.size)
+      if number == levels[depth].labels.size { levels[depth].labels.push(label) }
+      numbers.push(number)
+    }
+
+    numbered.push(numbers)
+  }
+
+  numbered
+}
+
+fn checked(levels: [Level], facts: [Fact], lines: [Int]) -> Dataset fails Problem {
+  if facts.is_empty() { fail Problem.no_values }
+  Dataset(levels, facts) catch SameLabels { earlier, later } {
+    labels = List.filled_by(levels.size, at => levels[at].labels[facts[later].labels[at]])
+    fail Problem.same_labels(lines[earlier], lines[later], labels.join(", "))
+  }
+}
+
+fn Source.as_it_came(self, level_count: Size) -> Arrangement {
+  levels = List.filled_by(level_count, level => level)
+  Arrangement.of(levels[..@shape.label_columns], levels[@shape.label_columns..], level_count)
+    else panic("each level is on one side")
+}
