@@ -101,7 +101,7 @@ pub fn labels_of_rows(body: [Row], label_columns: Int) -> List<List<Text>> {
 }
 
 // The heading over a lone column of values tells no values apart, so it isn't a level.
-fn labels_of_columns(head: [Row], first: Int, end: Int) -> List<List<Text>> {
+pub fn labels_of_columns(head: [Row], first: Int, end: Int) -> List<List<Text>> {
   if end - first == 1 { return [[]] }
   fill_merged(List.filled_by(end - first, at => head.map(row => Text(row.cell(first + at)))))
 }

@@ -1,0 +1,87 @@
+// Guesses how to read a text. The person sees what was guessed, and can correct it.
+import csv
+import unicode
+import ../table/figure { DecimalMark }
+import ./sheet { Row, read_rows }
+import ./source {
+  HeadingRows, LabelColumns, Shape, Source, filled_width, labels_of_columns, labels_of_rows,
+  most_levels,
+}
+
+pub fn guess_source(text: Str) -> Source {
+  // A text that can't be split gets the plainest guess, and reading it then says what's wrong.
+  rows = read_rows(text) catch csv.ParseError(_) { List<Row>() }
+  shape = guess_shape(rows)
+  usual_mark: DecimalMark = if csv.guess_separator(text) == ',' { :point } else { :comma }
+  Source { text, shape, mark: evident_mark(rows, shape) else usual_mark }
+}
+
+// A year looks just like a value. So this takes the fewest heading rows that tell the columns
+// apart, and then the fewest label columns that tell the rows apart.
+fn guess_shape(rows: [Row]) -> Shape {
+  width = rows.map(filled_width).max() else 0
+  if rows.size < 2 or width < 2 { return Shape { heading_rows: 1, label_columns: 1 } }
+  most_columns = min(width - 1, most_levels)
+  worded = count_worded_columns(rows[rows.size / 2..], most_columns)
+
+  heading_rows = fewest(1, min(rows.size - 1, most_levels), count => {
+    rows[..count].any(row => filled_width(row) == width)
+      and are_distinct(labels_of_columns(rows[..count], worded, width))
+  })
+
+  body = rows[heading_rows..]
+  label_columns = fewest(worded, most_columns, count => are_distinct(labels_of_rows(body, count)))
+  Shape { heading_rows, label_columns }
+}
+
+// The least count in the range that's enough, or else the least of all.
+fn fewest(least: Int, most: Int, is_enough: fn(Int) -> Bool) -> Int {
+  for count in least..=most {
+    if is_enough(count) { return count }
+  }
+
+  least
+}
+
+fn are_distinct(paths: [List<Text>]) -> Bool { Set.of(paths).size == paths.size }
+
+// How many columns there are up to the last one that's mostly words. It's at least 1.
+fn count_worded_columns(rows: [Row], most: Int) -> Int {
+  for column in reverse 1..most {
+    cells = rows.map(row => row.cell(column)).filter(cell => not cell.is_empty())
+    if cells.count(is_word) * 2 > cells.size { return column + 1 }
+  }
+
+  1
+}
+
+fn is_word(cell: Str) -> Bool {
+  cell.chars.next() is some(first) and unicode.is_letter(first)
+}
+
+fn evident_mark(rows: [Row], shape: Shape) -> DecimalMark? {
+  for row in rows[min(shape.heading_rows, rows.size)..] {
+    for column in shape.label_columns..row.cells.size {
+      if mark_in(row.cells[column]) is some(mark) { return mark }
+    }
+  }
+
+  none
+}
+
+// The decimal mark that a value must have, or none for one such as 1,234, which could have either.
+fn mark_in(value: Str) -> DecimalMark? {
+  number = value.bytes.filter(byte => byte is '0'..='9' | ',' | '.')
+  at = try number.find_last_where(byte => not byte.is_digit())
+  (units, decimals) = (number[..at], number[at + 1..])
+  if decimals.is_empty() or is_word(value) { return none }
+  (last, other): (DecimalMark, DecimalMark) = if number[at] == ',' {
+    (:comma, :point)
+  } else {
+    (:point, :comma)
+  }
+
+  if units.has(number[at]) { return other }
+  could_be_thousands = decimals.size == 3 and 1 <= units.size <= 3 and units[0] != '0'
+  if could_be_thousands { none } else { last }
+}

@@ -1,0 +1,33 @@
+fn shape_of(lines: [Text]) -> (Int, Int) {
+  shape = guess_source(lines.join("\n")).shape
+  (shape.heading_rows, shape.label_columns)
+}
+
+test "a list's labels are found, even where the last of them is a year" {
+  expect shape_of(["Region,Sex,Value", "North,Men,1", "South,Men,2"]) == (1, 2)
+  expect shape_of(["Region,Year,Value", "North,1900,1", "North,1910,2"]) == (1, 2)
+}
+
+test "spanning headings are found, even where the last of them are years" {
+  expect shape_of([";Men;;Women;", "Region;1900;1910;1900;1910", "North;1;2;3;4"]) == (2, 1)
+  expect shape_of([";;Men;", "Region;Year;Farm;Mill", "North;1900;1;2", ";1910;3;4"]) == (2, 2)
+  expect shape_of(["Year;Men;Women", "1900;1;2", "1910;3;n.a.", "1920;3;4", "1930;5;6"]) == (1, 1)
+}
+
+test "a title above a list is passed over" {
+  expect shape_of(["Workers in 1900", "Region;Workers", "North;1", "South;2"]) == (2, 1)
+}
+
+test "a value shows its decimal mark, unless it could be a thousand" {
+  expect ["12,5", "0,125", "1234,567", "1.234,567", "1.234.567"].all(it => mark_in(it) == :comma)
+  expect ["12.50*", "1,234.5", "-.125"].all(it => mark_in(it) == :point)
+  expect ["1,234", "12", "..", "n.a.", "c.1900"].all(it => mark_in(it) is none)
+}
+
+test "the values decide the decimal mark, and otherwise the separator does" {
+  expect guess_source("Region;Workers\nNorth;1.234\nSouth;2.5").mark == :point
+  expect guess_source("Region;Workers\nNorth;1.234").mark == :comma
+  expect guess_source("Region,Workers\nNorth,1.234").mark == :point
+}
+
+test "there's a guess for any text" (text: Text) { expect guess_source(text).text == text }
