@@ -3,6 +3,8 @@
 import ../table/axis { Axis }
 import ../table/spans { Span, are_kin, group_around, shared_headings, tile }
 
+part proofs/breaks
+
 // The room that a row takes after the one before it, and at the top of a page, where it also needs
 // the caption, the column headings and all of its own headings.
 pub data Height { following: Size, opening: Size }
@@ -30,6 +32,9 @@ pub fn break_pages(axis: Axis, heights: [Height], depth: Size) -> List<Span> fai
     every page in result { is_fair_break(axis, heights, depth, page.end) }
   }
 
+  // There's always a way, if each row fits on a page by itself.
+  claim if can_be_paged(heights, depth) { succeeds }
+
   var pages = List<Span>(), first: Size = 0
   while first < axis.size() {
     invariant tile(pages, first) and first <= axis.size()
@@ -55,6 +60,13 @@ pub spec fn is_fair_break(axis: Axis, heights: [Height], depth: Size, row: Size)
     or (0 < row < axis.size() and not fits(heights, group_across(axis, row), depth))
 }
 
+// The second condition says that a page doesn't get longer by leaving off its first row.
+pub spec fn can_be_paged(heights: [Height], depth: Size) -> Bool {
+  (every height in heights { height.opening <= depth }) and every row in 1..heights.size {
+    heights[row].opening <= heights[row - 1].opening + heights[row].following
+  }
+}
+
 fn group_across(axis: Axis, row: Size) -> Span {
   require 0 < row < axis.size()
 
@@ -69,9 +81,19 @@ fn choose_end(axis: Axis, heights: [Height], depth: Size, first: Size) -> Size? 
       and is_fair_break(axis, heights, depth, end)
   }
 
+  claim if can_be_paged(heights, depth) { result is not none }
+
   limit = furthest_end(heights, depth, first)
   if limit == axis.size() { return limit }
   var ends = List.filled_by(limit - first, at => Size(first + 1 + at))
+  prove if can_be_paged(heights, depth) {
+    any end in ends { is_fair_break(axis, heights, depth, end) }
+  } by {
+    spec fair = shallowest_break(axis, first, limit)
+    shallowest_is_fair(axis, heights, depth, first, limit)
+    prove ends[fair - first - 1] == fair
+  }
+
   ends.sort_by(end => awkwardness(axis, first, limit, end))
   ends.first_where(end => {
     group = group_across(axis, end)
