@@ -6,7 +6,12 @@ pub data Cell { row: Size, column: Size }
 
 // A dataset in one arrangement. `cells` has the cell of each fact, by the fact's position, so a
 // value can't be left out or be in two places.
-pub data Grid { rows: Axis, columns: Axis, cells: List<Cell> }
+pub type Grid {
+  pub readonly rows: Axis,
+  pub readonly columns: Axis,
+  pub readonly cells: List<Cell>,
+}
+  claim every cell in @cells { cell.row < @rows.size() and cell.column < @columns.size() }
 
 pub fn Grid.new(dataset: Dataset, arrangement: Arrangement) -> Grid {
   require arrangement.level_count() == dataset.levels.size
