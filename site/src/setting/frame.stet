@@ -1,0 +1,132 @@
+// Sets a table across the page: how wide its stub and columns are, and how its headings wrap.
+import ../table/arrangement { Arrangement }
+import ../table/axis { Axis }
+import ../table/dataset { Dataset }
+import ../table/grid { Grid }
+import ../table/spans { Span, heading_spans }
+import ../table/stub { Line, figures_depth }
+import ./columns { Column, Needs, have_room, set_columns }
+import ./metrics { Style, em, least_width, width_of, wrap }
+import ./widths { gutter }
+
+// Each depth of the stub is indented this much, and the later lines of a label hang by as much.
+pub const indent = 900
+pub const continued = "(continued)"
+
+// A row's label isn't wrapped any narrower than this, since that would only make the table long.
+const narrowest_label = 7 * em
+
+pub data ColumnHeading { span: Span, lines: List<Text> }
+
+pub data Frame {
+  grid: Grid,
+  // The stub's width with the gutter after it, which is where the columns start.
+  columns_start: Size,
+  columns: List<Column>,
+  width: Size,
+  // The narrowest that this arrangement can be set.
+  least_width: Size,
+  // The column headings, with a list for each depth.
+  tiers: List<List<ColumnHeading>>,
+  stub_head: List<Text>,
+  // The wrapped labels of the stub, by depth and label.
+  stub_labels: Map<(Size, Int), List<Text>>,
+}
+
+// A table that's too wide for the measure is set as narrow as it can be, and never any narrower.
+pub fn Frame.new(dataset: Dataset, arrangement: Arrangement, measure: Size) -> Frame {
+  require arrangement.level_count() == dataset.levels.size
+  claim have_room(result.columns, dataset, result.grid)
+  claim result.width == result.columns_start + result.columns[result.columns.size - 1].right
+  claim result.width <= max(measure, result.least_width)
+
+  grid = Grid(dataset, arrangement)
+  needs = Needs(dataset, grid)
+  stub = stub_needs(dataset, grid.rows, needs.width())
+  columns_start = max(stub.least, min(stub.unwrapped, measure - needs.width()))
+  columns = set_columns(dataset, grid, needs, max(measure - columns_start - needs.width(), 0))
+  width = columns_start + columns[columns.size - 1].right
+  tiers = wrap_tiers(dataset, grid.columns, columns)
+  stub_head = wrap(stub_title(dataset, grid.rows), columns_start - gutter)
+  stub_labels = wrap_stub(dataset, grid.rows, columns_start - gutter, width)
+  least_width = stub.least + needs.width()
+  Frame { grid, columns_start, columns, width, least_width, tiers, stub_head, stub_labels }
+}
+
+pub fn Frame.label_lines(self, line: Line) -> [Text] {
+  label = @grid.rows.paths[line.row].get(line.depth) else return []
+  @stub_labels[(line.depth, label)]
+}
+
+pub fn stub_style(rows: Axis, depth: Size) -> Style {
+  if depth == figures_depth(rows) { :roman } else if depth == 0 { :bold } else { :italic }
+}
+
+// Both of these include the gutter.
+data StubNeeds { least: Size, unwrapped: Size }
+
+fn stub_needs(dataset: Dataset, rows: Axis, columns_width: Int) -> StubNeeds {
+  if rows.levels.is_empty() { return StubNeeds { least: 0, unwrapped: 0 } }
+  title = stub_title(dataset, rows)
+  var least = least_width(title) + gutter, unwrapped = width_of(title) + gutter
+  for (depth, label) in labels_in(rows) {
+    text = dataset.levels[rows.levels[depth]].labels[label]
+    style = stub_style(rows, depth)
+    whole = width_of(text, style)
+    narrowest = min(whole, max(least_width(text, style) + indent, narrowest_label))
+    if depth == figures_depth(rows) {
+      least = max(least, depth * indent + narrowest + gutter)
+      unwrapped = max(unwrapped, depth * indent + whole + gutter)
+    } else {
+      // A heading has no figures beside it, so it may run on under the columns.
+      least = max(least, depth * indent + narrowest + continued_width() - columns_width)
+    }
+  }
+
+  StubNeeds { least, unwrapped }
+}
+
+// A heading always leaves room to say that it's continued, so it's as high on every page.
+fn wrap_stub(
+  dataset: Dataset,
+  rows: Axis,
+  stub_width: Int,
+  table_width: Int,
+) -> Map<(Size, Int), List<Text>> {
+  var wrapped = Map<(Size, Int), List<Text>>()
+  for (depth, label) in labels_in(rows) {
+    text = dataset.levels[rows.levels[depth]].labels[label]
+    style = stub_style(rows, depth)
+    right = if depth == figures_depth(rows) { stub_width } else { table_width - continued_width() }
+    room = right - depth * indent
+    wrapped[(depth, label)] =
+      wrap(text, if width_of(text, style) <= room { room } else { room - indent }, style)
+  }
+
+  wrapped
+}
+
+fn continued_width() -> Size { width_of(" {continued}", :italic) }
+
+// Each depth and label that the stub prints.
+fn labels_in(rows: Axis) -> Set<(Size, Int)> {
+  var labels = Set<(Size, Int)>()
+  for path in rows.paths {
+    for depth, label in path { labels.add((depth, label)) }
+  }
+
+  labels
+}
+
+fn stub_title(dataset: Dataset, rows: Axis) -> Text {
+  rows.levels.map(level => dataset.levels[level].name).join(", ")
+}
+
+fn wrap_tiers(dataset: Dataset, axis: Axis, columns: [Column]) -> List<List<ColumnHeading>> {
+  List.filled_by(axis.levels.size, depth => {
+    heading_spans(axis, depth).map(span => {
+      width = columns[span.end - 1].right - columns[span.first].left
+      ColumnHeading { span, lines: wrap(axis.label(dataset, span.first, depth), width) }
+    })
+  })
+}
