@@ -106,7 +106,7 @@ fn wrap_stub(
   wrapped
 }
 
-fn continued_width() -> Size { width_of(" {continued}", :italic) }
+pub fn continued_width() -> Size { width_of(" {continued}", :italic) }
 
 // Each depth and label that the stub prints.
 fn labels_in(rows: Axis) -> Set<(Size, Int)> {

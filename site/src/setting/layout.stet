@@ -1,0 +1,167 @@
+// Sets a table down the page, and breaks it into as many pages as it needs.
+import json { Json }
+import ../table/arrangement { Arrangement }
+import ../table/dataset { Dataset }
+import ../table/spans { Span, tile }
+import ../table/stub { Line, figures_depth, row_lines }
+import ./book { Extent }
+import ./breaks { Height, TooShallow, break_pages }
+import ./frame { ColumnHeading, Frame, continued_width }
+import ./metrics { Style, em, width_of, wrap }
+
+// The distance from one line of type to the next.
+pub const leading = 1250
+
+// The space between a rule and the type beside it.
+pub const clearance = 350
+
+const narrowest_note = 24 * em
+
+// The words round a table. `number` is the whole of "Table 4.2", so it can be in any language.
+pub data Caption is Json { number: Text = "", title: Text = "", note: Text = "" }
+
+// Whether a table can be printed. `too_wide` has the excess, and `long_word` is in the caption.
+pub type Fit = fits | too_wide(Size) | too_shallow | long_word(Text)
+
+pub type Layout {
+  pub readonly frame: Frame,
+  pub readonly number: List<Text>,
+  pub readonly title: List<Text>,
+  pub readonly note: List<Text>,
+  // The rows on each page. If a page is too shallow for any, they all run off the foot of one.
+  pub readonly pages: List<Span>,
+  pub readonly fit: Fit,
+}
+  claim tile(@pages, @frame.grid.rows.size())
+
+pub fn Layout.new(
+  dataset: Dataset,
+  arrangement: Arrangement,
+  caption: Caption,
+  room: Extent,
+) -> Layout {
+  require arrangement.level_count() == dataset.levels.size
+  claim if result.fit is :fits { result.frame.width <= room.width }
+
+  frame = Frame(dataset, arrangement, room.width)
+  pages: List<Span> = [Span { first: 0, end: frame.grid.rows.size() }]
+  var layout = Layout {
+    number: paragraph(caption.number, room.width - continued_width(), :bold),
+    title: paragraph(caption.title, room.width, :roman),
+    note: paragraph(caption.note, note_width(frame, room.width), :roman),
+    frame,
+    pages,
+    fit: :fits,
+  }
+
+  layout.fit = layout.fit_across(room.width)
+  layout.pages = break_pages(
+    layout.frame.grid.rows,
+    layout.heights(),
+    room.height,
+  ) catch TooShallow(_) {
+    if layout.fit is :fits { layout.fit = :too_shallow }
+    return layout
+  }
+
+  layout
+}
+
+fn paragraph(text: Str, width: Int, style: Style) -> List<Text> {
+  if text.is_blank() { [] } else { wrap(text, width, style) }
+}
+
+// A note is as wide as its table, unless that's very narrow.
+pub fn note_width(frame: Frame, measure: Size) -> Size {
+  min(max(frame.width, narrowest_note), measure)
+}
+
+fn Layout.fit_across(self, measure: Size) -> Fit {
+  if @frame.width > measure { return :too_wide(@frame.width - measure) }
+  number_room = measure - continued_width()
+  overlong = @number.first_where(line => width_of(line, :bold) > number_room)
+    else (@title + @note).first_where(line => width_of(line) > measure)
+    else return :fits
+  :long_word(overlong)
+}
+
+// The values that a page prints, by their positions in the dataset.
+pub fn Layout.facts_on(self, page: Span) -> List<Int> {
+  claim result
+    == range_list(0, @frame.grid.cells.size).filter(at => page.has(@frame.grid.cells[at].row))
+
+  var facts = List<Int>()
+  for at, cell in @frame.grid.cells {
+    if page.has(cell.row) { facts.push(at) }
+  }
+
+  facts
+}
+
+// Every value is on exactly one page.
+pub proof fn each_value_is_printed_once(layout: Layout, fact: Size) {
+  require fact < layout.frame.grid.cells.size
+  claim layout.pages.count(page => page.has(layout.frame.grid.cells[fact].row)) == 1
+
+  tiles_once(layout.pages, layout.frame.grid.rows.size(), layout.frame.grid.cells[fact].row)
+}
+
+proof fn tiles_once(spans: [Span], size: Int, position: Size) {
+  require tile(spans, size)
+  decreases spans.size
+  claim spans.count(span => span.has(position)) == if position < size { 1 } else { 0 }
+
+  if spans.last() is some(last) { tiles_once(spans[..spans.size - 1], last.first, position) }
+}
+
+fn Layout.heights(self) -> List<Height> {
+  head = @head_height()
+  last_row = @frame.grid.rows.size() - 1
+  List.filled_by(last_row + 1, row => {
+    foot = if row == last_row { @note_height() } else { 0 }
+    around = @caption_height(is_first: row == 0) + head + 2 * clearance
+    opening = around + @row_height(row, is_opening: true) + foot
+    following = if row == 0 { opening } else { @row_height(row, is_opening: false) + foot }
+    Height { following, opening }
+  })
+}
+
+fn Layout.row_height(self, row: Size, is_opening: Bool) -> Size {
+  lines = row_lines(@frame.grid.rows, row, is_opening)
+  space = if is_opening { 0 } else { @space_above(lines[0]) }
+  space + lines.sum(line => @line_height(line))
+}
+
+pub fn Layout.line_height(self, line: Line) -> Size {
+  max(@frame.label_lines(line).size, 1) * leading
+}
+
+// The space that parts a group from the row above it, when this is the group's first line.
+pub fn Layout.space_above(self, line: Line) -> Size {
+  if line.depth == figures_depth(@frame.grid.rows) {
+    0
+  } else if line.depth == 0 {
+    550
+  } else {
+    250
+  }
+}
+
+// A later page has the table's number, or at least a line to say that it's continued.
+pub fn Layout.caption_height(self, is_first: Bool) -> Size {
+  lines = @number.size + if is_first { @title.size } else { 0 }
+  max(lines, 1) * leading + 2 * clearance
+}
+
+// From the top rule to the one under the headings.
+pub fn Layout.head_height(self) -> Size {
+  max(@frame.tiers.sum(tier_height), @frame.stub_head.size * leading + 2 * clearance)
+}
+
+pub fn tier_height(tier: [ColumnHeading]) -> Size {
+  (tier.map(heading => heading.lines.size).max() else 0) * leading + 2 * clearance
+}
+
+fn Layout.note_height(self) -> Size {
+  if @note.is_empty() { 0 } else { clearance + @note.size * leading }
+}
