@@ -2,7 +2,7 @@
 import csv
 import unicode
 import ../table/figure { DecimalMark }
-import ./sheet { Row, read_rows }
+import ./cells { Row, read_rows }
 import ./source {
   HeadingRows, LabelColumns, Shape, Source, filled_width, labels_of_columns, labels_of_rows,
   most_levels,

@@ -3,7 +3,7 @@
 import ../table/arrangement { Arrangement }
 import ../table/dataset { Dataset, Fact, Level, SameLabels }
 import ../table/figure { DecimalMark, Figure }
-import ./sheet { Row, read_rows }
+import ./cells { Row, read_rows }
 
 pub const most_levels = 6
 pub const most_values = 5000
