@@ -1,0 +1,29 @@
+/* Paper is white and ink is black, in dark mode too. Lengths in the SVG are thousandths of an em. */
+.page {
+  width: calc(var(--width) * var(--scale));
+  overflow: visible;
+  fill: #17140f;
+  font-family: "Times New Roman", "Liberation Serif", Tinos, Times, serif;
+  font-kerning: none;
+  font-variant-ligatures: none;
+  text-rendering: geometricPrecision;
+  letter-spacing: 0;
+}
+
+.paper { fill: #fffefb; filter: drop-shadow(0 250px 500px rgb(30 20 0 / 0.28)) }
+.rule { stroke: #17140f }
+.italic { font-style: italic }
+.bold { font-weight: bold }
+
+.type-area { fill: none; stroke: #b9d2e6; stroke-width: 45; stroke-dasharray: 250 250 }
+.excess { fill: #fbdfd8 }
+
+.guides text { fill: #41698c; font: 500 1250px var(--font-sans) }
+.guides path { fill: none; stroke: #41698c; stroke-width: 80 }
+.over text { fill: #d43d20; font-weight: 700 }
+.over path { stroke: #d43d20 }
+
+/* When the table is rearranged, each value can be seen to travel to its new cell. */
+@media screen and (prefers-reduced-motion: no-preference) {
+  .value { transition: transform 550ms cubic-bezier(0.3, 0, 0.1, 1) }
+}

@@ -1,0 +1,105 @@
+// Draws one page of the book, and the part of the table that runs off it.
+import ../setting/book { Book }
+import ../setting/metrics { em, is_measured, thin_space_width, word_space_width }
+import ../setting/sheet { Sheet, Value, Words }
+import ../table/figure { thin_space }
+
+pub view PageProof(sheet: Sheet, book: Book) {
+  live paper = book.in_ems(book.paper())
+  live room = book.room()
+  live left = (@paper.width - @room.width) / 2
+  live top = (@paper.height - @room.height) / 2
+  live width = drawn_width(sheet, book)
+  live height = max(@paper.height, @top + sheet.bottom + 2 * em)
+
+  <svg
+    class="page"
+    viewBox="{-@left} {-@top} {@width} {@height}"
+    style.--width={@width}
+    font-size={em}
+    role="group"
+    aria-label="Page {sheet.folio}"
+  >
+    <rect class="paper" x={-@left} y={-@top} width={@paper.width} height={@paper.height}/>
+    <Guides sheet={sheet} book={book}/>
+    for at, rule in sheet.rules key at {
+      <line
+        class="rule"
+        x1={rule.left}
+        x2={rule.right}
+        y1={rule.y}
+        y2={rule.y}
+        stroke-width={rule.weight.thickness}
+      />
+    }
+    <g class="words">
+      for at, words in sheet.words key at { <Type words={words}/> }
+    </g>
+    for at, heading in sheet.headings key at {
+      <g class="heading of-{heading.side.name}">
+        for line, words in heading.words key line { <Type words={words}/> }
+      </g>
+    }
+    <g style.word-spacing="{thin_space_width - word_space_width}px">
+      for value in sheet.values { <Figure value={value}/> }
+    </g>
+    <text class="folio" x={@room.width / 2} y={@room.height + @top / 2} text-anchor="middle">
+      "{sheet.folio}"
+    </text>
+  </svg>
+}
+
+// The paper's width, and whatever more it takes to show the whole table.
+pub fn drawn_width(sheet: Sheet, book: Book) -> Int {
+  paper = book.in_ems(book.paper()).width
+  max(paper, (paper - book.room().width) / 2 + sheet.right + em)
+}
+
+// The type area, and a wash over whatever is outside it. Neither is printed.
+view Guides(sheet: Sheet, book: Book) {
+  room = book.room()
+
+  <g class="guides" aria-hidden="true">
+    <rect class="type-area" width={room.width} height={room.height}/>
+    if sheet.right > room.width {
+      excess = sheet.right - room.width
+      <rect class="excess" x={room.width} width={excess} height={sheet.bottom}/>
+      <Dimension left={0} right={room.width} label="The measure, {book.type_area().width} mm"/>
+      <g class="over">
+        <Dimension left={room.width} right={sheet.right} label="+{book.millimeters(excess)}"/>
+      </g>
+    }
+    if sheet.bottom > room.height {
+      <rect class="excess" y={room.height} width={room.width} height={sheet.bottom - room.height}/>
+    }
+  </g>
+}
+
+view Dimension(left: Int, right: Int, label: Str) {
+  <path d="M{left} -1700 v1000 m0 -500 H{right} m0 -500 v1000"/>
+  <text x={(left + right) / 2} y="-2100" text-anchor="middle">{label}</text>
+}
+
+// A figure is drawn in two halves that meet at its comma. Most cuts of Times have no thin space, so
+// it's drawn as a word space, which the parent narrows.
+view Figure(value: Value) {
+  <g class="value" style.transform="translate({value.x}px, {value.y}px)">
+    <Type words={Words { x: 0, y: 0, text: value.figure.left, anchor: :end }}/>
+    <Type words={Words { x: 0, y: 0, text: value.figure.right }}/>
+  </g>
+}
+
+// `textLength` holds the type to the width that the layout gave it, on a device that has no Times.
+view Type(words: Words) {
+  if words.text.is_empty() { return }
+  <text
+    class={words.style.name}
+    x={words.x}
+    y={words.y}
+    text-anchor={words.anchor.name}
+    textLength={if is_measured(words.text) { words.width() } else { none }}
+    lengthAdjust="spacingAndGlyphs"
+  >
+    {words.text.replace(thin_space, "\u{a0}")}
+  </text>
+}

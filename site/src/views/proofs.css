@@ -1,0 +1,38 @@
+.proofs { display: flex; flex-direction: column; min-width: 0; min-height: 0 }
+
+header {
+  display: flex;
+  flex-wrap: wrap;
+  align-items: center;
+  justify-content: space-between;
+  gap: 0.5rem 1rem;
+  padding: 0.6rem 1.25rem;
+  border-bottom: 1px solid var(--border);
+}
+
+.verdict { display: grid; flex: 1; grid-template-columns: auto 1fr; align-items: center; column-gap: 0.7rem; color: var(--unfit) }
+.verdict.fits { color: var(--fit) }
+.verdict :global(svg) { grid-row: span 2; width: 1.7rem; height: 1.7rem }
+.verdict strong { font: 600 1.2rem/1.25 var(--font-heading) }
+.verdict span { color: var(--muted-foreground); font-size: 0.85rem; overflow-wrap: anywhere }
+
+.desk { flex: 1; overflow: auto; container-type: inline-size; background: var(--desk); outline-offset: -2px }
+
+/* --scale is the size on screen of a thousandth of an em. Pages fill the desk's width, within the
+   sizes at which type is comfortable to read. */
+.pages {
+  --across: 1;
+  --scale: clamp(0.007px, (100cqw - 3.6rem) / var(--across) / var(--widest), 0.016px);
+  display: grid;
+  grid-template-columns: repeat(var(--across), auto);
+  gap: 1.5rem 0.5rem;
+  width: max-content;
+  margin-inline: auto;
+  padding: 1.5rem;
+}
+
+.pages.close-up { --scale: 0.021px }
+
+@container (width > 46rem) {
+  .pages.two-up { --across: 2 }
+}

@@ -1,0 +1,47 @@
+// The right of the screen: whether the table fits, and its pages.
+import icons { Icon }
+import ../desk
+import ./page_proof { PageProof, drawn_width }
+
+pub view Proofs() {
+  var is_close_up = false
+  live is_two_up = not @is_close_up and desk.layout.fit is not :too_wide(_) and desk.sheets.size > 1
+
+  <section class="proofs" aria-label="Proofs">
+    <header>
+      <Verdict/>
+      <div class="segmented" role="group" aria-label="Zoom">
+        <button aria-pressed={not @is_close_up} on.click={@is_close_up = false}>"Overview"</button>
+        <button aria-pressed={@is_close_up} on.click={@is_close_up = true}>"Close up"</button>
+      </div>
+    </header>
+    <div class="desk" tabindex="0" role="group" aria-label="Pages">
+      <div
+        class="pages"
+        class.two-up={@is_two_up}
+        class.close-up={@is_close_up}
+        style.--widest={drawn_width(desk.sheets[0], desk.book)}
+      >
+        for sheet in desk.sheets { <PageProof sheet={sheet} book={desk.book}/> }
+      </div>
+    </div>
+  </section>
+}
+
+view Verdict() {
+  (book, layout) = (desk.book, desk.layout)
+  size = "{book.millimeters(layout.frame.width)} in a measure of {book.type_area().width} mm"
+  (verdict, detail) = match layout.fit {
+    :fits => ("Fits on {layout.pages.size.with_noun("page", "pages")}", size)
+    :too_wide(excess) => ("Too wide by {book.millimeters(excess)}", size)
+    :too_shallow =>
+      ("The page is too shallow", "It can't hold even one row with its headings and caption")
+    :long_word(word) => ("The caption is too wide", "There's nowhere to break “{word}”")
+  }
+
+  <div class="verdict" class.fits={layout.fit == :fits} role="status">
+    <Icon name={if layout.fit == :fits { icons.circle_check } else { icons.triangle_alert }}/>
+    <strong>{verdict}</strong>
+    <span>{detail}</span>
+  </div>
+}
