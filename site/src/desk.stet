@@ -1,15 +1,47 @@
 // The job that's on the desk, and the pages that follow from it.
+import extra/sortable
+import extra/undo
 import ./job { Job }
 import ./setting/book { Book }
 import ./setting/compose { compose }
 import ./setting/layout { Layout }
+import ./table/arrangement { Arrangement, Side }
 
 pub var job = Job.of_sample(:occupations, Book {})
+pub var history = undo.History<Job>.new(max_steps: 100)
 
 // These two are apart so that the text is only read again when it has changed.
 live source = @job.source
 pub live dataset = @source.read().dataset catch _ { panic("a job's source can be read") }
 
+// The two outlines, as lists to drag levels between. They're in the order of `Side.all`.
+live outlines = Side.all.map(side => @job.arrangement.outline(side).list())
+
+pub live board = sortable.board(
+  @outlines,
+  level => level,
+  level => @dataset.levels[level].name,
+  on.move: arrange(after(value)),
+)
+
+// While a level is being dragged, the pages show what dropping it there would do.
+pub live arrangement = if @board.planned is some(move) { after(move) } else { @job.arrangement }
+
 pub live book = @job.book
-pub live layout = Layout(@dataset, @job.arrangement, @job.caption, @book.room())
+pub live layout = Layout(@dataset, @arrangement, @job.caption, @book.room())
 pub live sheets = compose(@dataset, @layout, @book.room().width)
+
+fn after(move: sortable.Move<Int>) -> Arrangement {
+  @job.arrangement.moved(move.id, Side.all[move.to.list], move.to.index)
+}
+
+pub fn arrange(arrangement: Arrangement) { change(Job { ..@job, arrangement }) }
+
+// Each change is one step for Undo.
+pub fn change(take changed: Job) {
+  if changed != @job { @history.record(replace(edit @job, changed)) }
+}
+
+pub fn step_back() { @history.undo(edit @job) }
+
+pub fn step_forward() { @history.redo(edit @job) }

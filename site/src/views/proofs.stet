@@ -30,13 +30,14 @@ pub view Proofs() {
 
 view Verdict() {
   (book, layout) = (desk.book, desk.layout)
-  size = "{book.millimeters(layout.frame.width)} in a measure of {book.type_area().width} mm"
+  needed = book.millimeters(layout.frame.least_width)
+  size = "It needs {needed}, and the measure is {book.type_area().width} mm."
   (verdict, detail) = match layout.fit {
     :fits => ("Fits on {layout.pages.size.with_noun("page", "pages")}", size)
     :too_wide(excess) => ("Too wide by {book.millimeters(excess)}", size)
     :too_shallow =>
-      ("The page is too shallow", "It can't hold even one row with its headings and caption")
-    :long_word(word) => ("The caption is too wide", "There's nowhere to break “{word}”")
+      ("The page is too shallow", "It can't hold even one row with its headings and caption.")
+    :long_word(word) => ("The caption is too wide", "There's nowhere to break “{word}”.")
   }
 
   <div class="verdict" class.fits={layout.fit == :fits} role="status">

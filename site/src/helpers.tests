@@ -1,0 +1,24 @@
+// Ways for the page tests to read the screen.
+import test_tabs { BrowserTab, css, open_tab }
+
+// The outlines, as in "Region Year / Sex".
+pub fn outlines(tab: BrowserTab) -> Text {
+  rows = tab.texts(css(".outline.of-rows .level strong"))
+  columns = tab.texts(css(".outline.of-columns .level strong"))
+  "{rows.join(" ")} / {columns.join(" ")}"
+}
+
+pub fn verdict(tab: BrowserTab) -> Text { tab.texts(css(".verdict strong")).join("") }
+
+// What matches a selector on one page, counting from 1.
+pub fn on_page(tab: BrowserTab, page: Int, selector: Str) -> List<Text> {
+  tab.texts(css(".page[aria-label='Page {page}'] {selector}"))
+}
+
+// The first sample, rearranged so that it fits on two pages.
+pub fn open_fitted() -> BrowserTab {
+  tab = open_tab("/")
+  tab.click("Move Year to the columns")
+  tab.click("Move Occupation to the rows")
+  tab
+}
