@@ -1,0 +1,119 @@
+// Looks for arrangements that are narrower, or that fit on fewer pages.
+import ../table/arrangement { Arrangement }
+import ../table/dataset { Dataset }
+import ./book { Extent }
+import ./layout { Caption, Layout }
+
+const most_suggestions = 4
+
+// How an arrangement sets. `pages` is none if it doesn't fit, and `moves` is how many levels have
+// to be dragged to get there.
+pub data Trial { arrangement: Arrangement, least_width: Size, pages: Size?, moves: Size }
+
+pub table Merit | label: Str {
+  fewest_pages  | "Fewest pages"
+  fewest_moves  | "Smallest change"
+  narrower      | "Narrower"
+  nearest       | "Narrowest found"
+}
+
+pub data Suggestion { trial: Trial, merit: Merit }
+
+// A table, and the page that it has to go on.
+pub data Puzzle { dataset: Dataset, arrangement: Arrangement, caption: Caption, room: Extent }
+
+pub fn suggest(puzzle: Puzzle) -> List<Suggestion> {
+  present = puzzle.try_out(puzzle.arrangement)
+  trials = candidates(puzzle.arrangement).map(other => puzzle.try_out(other))
+  choose(trials.filter(trial => trial.improves_on(present)), present)
+}
+
+fn Trial.improves_on(self, other: Trial) -> Bool {
+  is_shorter = @pages is some(pages) and pages < (other.pages else Int.max_value())
+  is_shorter or @is_clearly_narrower(other)
+}
+
+// It isn't worth rearranging a table to save less than a twentieth of its width.
+fn Trial.is_clearly_narrower(self, other: Trial) -> Bool {
+  @least_width * 20 < other.least_width * 19
+}
+
+fn choose(trials: [Trial], present: Trial) -> List<Suggestion> {
+  var fitting = trials.filter(trial => trial.pages is not none)
+  if fitting.is_empty() {
+    if present.pages is not none { return [] }
+    nearest = trials.min_by(trial => (trial.least_width, trial.moves)) else return []
+    return [Suggestion { trial: nearest, merit: :nearest }]
+  }
+
+  fitting.sort_by(trial => (trial.pages else 0, trial.moves, trial.least_width))
+  var chosen = List<Suggestion>()
+  if present.pages is none or (fitting[0].pages else 0) < (present.pages else 0) {
+    chosen.push(Suggestion { trial: fitting[0], merit: :fewest_pages })
+  }
+
+  if present.pages is none
+      and fitting.min_by(trial => trial.moves) is some(trial)
+      and trial != fitting[0] {
+    chosen.push(Suggestion { trial, merit: :fewest_moves })
+  }
+
+  // Each of the rest has to be narrower than all before it, since it's no shorter.
+  for trial in fitting {
+    is_narrowest = trial.is_clearly_narrower(present)
+      and chosen.all(other => trial.is_clearly_narrower(other.trial))
+    if is_narrowest and chosen.size < most_suggestions {
+      chosen.push(Suggestion { trial, merit: :narrower })
+    }
+  }
+
+  chosen
+}
+
+fn Puzzle.try_out(self, arrangement: Arrangement) -> Trial {
+  layout = Layout(@dataset, arrangement, @caption, @room)
+  Trial {
+    arrangement,
+    least_width: layout.frame.least_width,
+    pages: if layout.fit == :fits { layout.pages.size } else { none },
+    moves: count_moves(@arrangement, arrangement),
+  }
+}
+
+// Every way to divide the levels between the outlines, with every choice of an innermost level in
+// each. The order of the outer levels makes little difference to the width, so it's left as it is.
+fn candidates(present: Arrangement) -> List<Arrangement> {
+  count = present.level_count()
+  (rows_first, columns_first) = (present.rows + present.columns, present.columns + present.rows)
+  var found = List<Arrangement>()
+  for division in 0..1 << count {
+    rows = rows_first.filter(level => (division >> level) & 1 == 0)
+    columns = columns_first.filter(level => (division >> level) & 1 == 1)
+    for row_order in with_each_innermost(rows) {
+      for column_order in with_each_innermost(columns) {
+        found.push(
+          Arrangement.of(row_order, column_order, count) else panic("each level is on one side")
+        )
+      }
+    }
+  }
+
+  found
+}
+
+// The order as it stands comes first, so that it wins a tie.
+fn with_each_innermost(levels: [Int]) -> List<List<Int>> {
+  if levels.is_empty() { return [[]] }
+  levels.reversed().map(innermost => levels.filter(level => level != innermost) + [innermost])
+}
+
+fn count_moves(from: Arrangement, to: Arrangement) -> Size {
+  from.level_count() - count_in_place(from.rows, to.rows) - count_in_place(from.columns, to.columns)
+}
+
+// The most levels that are in both outlines in the same order, and so needn't be moved.
+fn count_in_place(from: [Int], to: [Int]) -> Size {
+  if from.is_empty() or to.is_empty() { return 0 }
+  if from[0] == to[0] { return 1 + count_in_place(from[1..], to[1..]) }
+  max(count_in_place(from[1..], to), count_in_place(from, to[1..]))
+}
