@@ -2,6 +2,7 @@ import icons { Icon }
 import widgets/shortcuts
 import widgets/tooltips
 import ./desk
+import ./views/advice { Advice }
 import ./views/outlines { Outlines }
 import ./views/proofs { Proofs }
 
@@ -28,7 +29,10 @@ view Page() {
   >
     <Masthead/>
     <main>
-      <aside><Outlines/></aside>
+      <aside>
+        <Outlines/>
+        <Advice/>
+      </aside>
       <Proofs/>
     </main>
     <tooltips.Tooltips/>
