@@ -14,8 +14,9 @@
 
 .app { display: flex; flex-direction: column; height: 100dvh }
 .app > main { display: grid; flex: 1; grid-template-columns: 23rem 1fr; min-height: 0 }
-.app aside { overflow-y: auto; padding: 0.9rem 1.25rem; border-right: 1px solid var(--border) }
+.app aside { overflow-y: auto; padding: 0.3rem 1.25rem 1.25rem; border-right: 1px solid var(--border) }
 .app aside h2 { margin: 0; font-size: 1.05rem; font-weight: 600 }
+.app aside [role=tabpanel] { padding-top: 0.8rem }
 .hint { margin: 0; color: var(--muted-foreground); font-size: 0.85rem; line-height: 1.4 }
 
 .masthead {

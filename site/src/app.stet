@@ -2,9 +2,8 @@ import icons { Icon }
 import widgets/shortcuts
 import widgets/tooltips
 import ./desk
-import ./views/advice { Advice }
-import ./views/outlines { Outlines }
 import ./views/proofs { Proofs }
+import ./views/sidebar { Sidebar }
 
 type Command = undo | redo
 
@@ -29,10 +28,7 @@ view Page() {
   >
     <Masthead/>
     <main>
-      <aside>
-        <Outlines/>
-        <Advice/>
-      </aside>
+      <Sidebar/>
       <Proofs/>
     </main>
     <tooltips.Tooltips/>

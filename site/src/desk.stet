@@ -37,11 +37,29 @@ fn after(move: sortable.Move<Int>) -> Arrangement {
 
 pub fn arrange(arrangement: Arrangement) { change(Job { ..@job, arrangement }) }
 
-// Each change is one step for Undo.
-pub fn change(take changed: Job) {
-  if changed != @job { @history.record(replace(edit @job, changed)) }
+pub fn set_book(book: Book) { change(Job { ..@job, book }) }
+
+// A run of changes to one of these, as from typing or sliding, is a single step for Undo.
+pub type Control = number | title | note | type_size
+
+var last_control: Control? = none
+
+pub fn change(take changed: Job, control: Control? = none) {
+  if changed == @job { return }
+  before = replace(edit @job, changed)
+  if control is none or control != @last_control { @history.record(before) }
+  @last_control = control
 }
 
-pub fn step_back() { @history.undo(edit @job) }
+// Ends a run of changes, so that the next is a step of its own.
+pub fn settle() { @last_control = none }
 
-pub fn step_forward() { @history.redo(edit @job) }
+pub fn step_back() {
+  settle()
+  @history.undo(edit @job)
+}
+
+pub fn step_forward() {
+  settle()
+  @history.redo(edit @job)
+}

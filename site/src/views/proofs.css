@@ -18,11 +18,11 @@ header {
 
 .desk { flex: 1; overflow: auto; container-type: inline-size; background: var(--desk); outline-offset: -2px }
 
-/* --scale is the size on screen of a thousandth of an em. Pages fill the desk's width, within the
-   sizes at which type is comfortable to read. */
+/* --scale is the size on screen of a thousandth of an em. Pages fill the desk's width, but a
+   table that runs far off its page is scrolled, so that it can still be read. */
 .pages {
   --across: 1;
-  --scale: clamp(0.007px, (100cqw - 3.6rem) / var(--across) / var(--widest), 0.016px);
+  --scale: clamp(var(--least-scale, 0px), (100cqw - 3.6rem) / var(--across) / var(--widest), 0.016px);
   display: grid;
   grid-template-columns: repeat(var(--across), auto);
   gap: 1.5rem 0.5rem;
@@ -31,8 +31,9 @@ header {
   padding: 1.5rem;
 }
 
+.pages.too-wide { --least-scale: 0.0075px }
 .pages.close-up { --scale: 0.021px }
 
-@container (width > 46rem) {
+@container (width > 52rem) {
   .pages.two-up { --across: 2 }
 }

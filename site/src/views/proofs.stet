@@ -1,11 +1,17 @@
 // The right of the screen: whether the table fits, and its pages.
 import icons { Icon }
 import ../desk
+import ../setting/metrics { em }
 import ./page_proof { PageProof, drawn_width }
+
+// Two pages that are any wider than this would be too small to read side by side.
+const widest_in_a_spread = 62 * em
 
 pub view Proofs() {
   var is_close_up = false
-  live is_two_up = not @is_close_up and desk.layout.fit is not :too_wide(_) and desk.sheets.size > 1
+  live widest = drawn_width(desk.sheets[0], desk.book)
+  live is_too_wide = desk.layout.fit is :too_wide(_)
+  live is_two_up = not @is_close_up and not @is_too_wide and @widest <= widest_in_a_spread and desk.sheets.size > 1
 
   <section class="proofs" aria-label="Proofs">
     <header>
@@ -20,7 +26,8 @@ pub view Proofs() {
         class="pages"
         class.two-up={@is_two_up}
         class.close-up={@is_close_up}
-        style.--widest={drawn_width(desk.sheets[0], desk.book)}
+        class.too-wide={@is_too_wide}
+        style.--widest={@widest}
       >
         for sheet in desk.sheets { <PageProof sheet={sheet} book={desk.book}/> }
       </div>

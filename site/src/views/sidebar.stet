@@ -1,0 +1,30 @@
+import widgets/tabs
+import ./advice { Advice }
+import ./outlines { Outlines }
+import ./settings { CaptionSettings, PageSettings }
+
+table Tab | label: Str {
+  arrange | "Arrange"
+  page    | "Page"
+  caption | "Caption"
+}
+
+pub view Sidebar() {
+  var tab = Tab.arrange
+
+  <aside>
+    <tabs.Tabs id="tools" aria-label="Tools" items={Tab.all} selected={@tab} on.select={@tab = value}>
+      view label(it) { {it.label} }
+    </tabs.Tabs>
+    <tabs.Panel id="tools">
+      match @tab {
+        :arrange => {
+          <Outlines/>
+          <Advice/>
+        }
+        :page => <PageSettings/>
+        :caption => <CaptionSettings/>
+      }
+    </tabs.Panel>
+  </aside>
+}
