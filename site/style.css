@@ -17,6 +17,7 @@
 .app aside { overflow-y: auto; padding: 0.3rem 1.25rem 1.25rem; border-right: 1px solid var(--border) }
 .app aside h2 { margin: 0; font-size: 1.05rem; font-weight: 600 }
 .app aside [role=tabpanel] { padding-top: 0.8rem }
+.pairs { display: grid; grid-template-columns: repeat(2, minmax(0, 1fr)); gap: 0.9rem }
 .hint { margin: 0; color: var(--muted-foreground); font-size: 0.85rem; line-height: 1.4 }
 
 .masthead {

@@ -4,6 +4,7 @@ import widgets/tooltips
 import ./desk
 import ./views/proofs { Proofs }
 import ./views/sidebar { Sidebar }
+import ./views/table_menu { TableMenu }
 
 type Command = undo | redo
 
@@ -56,5 +57,6 @@ view Masthead() {
     >
       <Icon name={icons.redo_2}/>
     </button>
+    <TableMenu/>
   </header>
 }

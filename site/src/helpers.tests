@@ -22,3 +22,23 @@ pub fn open_fitted() -> BrowserTab {
   tab.click("Move Occupation to the rows")
   tab
 }
+
+pub const census = """
+  Region;Year;Men;Women
+  North;1900;1234,5;0,125
+  North;1910;12;
+  South;1900;-3,50*;7,25
+  """
+
+pub fn begin_new_table(tab: BrowserTab, text: Str) {
+  tab.click("Table")
+  tab.click("Paste or open a table…")
+  tab.paste("The table's text", text)
+}
+
+pub fn open_with(text: Str) -> BrowserTab {
+  tab = open_tab("/")
+  begin_new_table(tab, text)
+  tab.click("Set this table")
+  tab
+}

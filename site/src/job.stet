@@ -15,3 +15,15 @@ pub fn Job.new(source: Source, caption: Caption, book: Book) -> Job fails Proble
 pub fn Job.of_sample(sample: Sample, book: Book) -> Job {
   Job(sample.source(), sample.caption(), book) catch _ { panic("a sample can be read") }
 }
+
+// Takes a corrected text. The outlines are kept if the table still has the same levels.
+pub fn Job.corrected(self, source: Source) -> Job fails Problem {
+  received = source.read()
+  has_same_levels =
+    source.shape == @source.shape and received.dataset.levels.size == @arrangement.level_count()
+  Job {
+    ..self,
+    source,
+    arrangement: if has_same_levels { @arrangement } else { received.arrangement },
+  }
+}

@@ -11,8 +11,8 @@ pub const most_values = 5000
 // This stands for a label that's blank where there's none to repeat, as under a "Total".
 const no_label = "–"
 
-pub type HeadingRows = Int where 1 <= it <= most_levels, "Choose from 1 to 6."
-pub type LabelColumns = Int where 0 <= it <= most_levels, "Choose from 0 to 6."
+pub type HeadingRows = Int where 1 <= it <= most_levels
+pub type LabelColumns = Int where 0 <= it <= most_levels
 
 // Where the headings end and the values begin.
 pub data Shape { heading_rows: HeadingRows, label_columns: LabelColumns }

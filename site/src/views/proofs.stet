@@ -11,7 +11,8 @@ pub view Proofs() {
   var is_close_up = false
   live widest = drawn_width(desk.sheets[0], desk.book)
   live is_too_wide = desk.layout.fit is :too_wide(_)
-  live is_two_up = not @is_close_up and not @is_too_wide and @widest <= widest_in_a_spread and desk.sheets.size > 1
+  live is_two_up =
+    not @is_close_up and not @is_too_wide and @widest <= widest_in_a_spread and desk.sheets.size > 1
 
   <section class="proofs" aria-label="Proofs">
     <header>

@@ -13,7 +13,13 @@ pub view Sidebar() {
   var tab = Tab.arrange
 
   <aside>
-    <tabs.Tabs id="tools" aria-label="Tools" items={Tab.all} selected={@tab} on.select={@tab = value}>
+    <tabs.Tabs
+      id="tools"
+      aria-label="Tools"
+      items={Tab.all}
+      selected={@tab}
+      on.select={@tab = value}
+    >
       view label(it) { {it.label} }
     </tabs.Tabs>
     <tabs.Panel id="tools">

@@ -1,0 +1,171 @@
+// Takes in a table, and shows how it will be read before anything on the desk is replaced.
+import icons { Icon }
+import uploads
+import extra/code_view { CodeField, Mark }
+import widgets/dialog
+import ../files/guess { guess_source }
+import ../files/source { HeadingRows, LabelColumns, Problem, Shape, Source, most_levels }
+import ../table/dataset { Dataset }
+import ../table/figure { DecimalMark }
+
+const largest_file = 1_000_000
+
+const example = "Region;Year;Men;Women\nNorth;1900;12,5;9,75\nNorth;1910;14,25;11"
+
+type Reading = blank | refused(Problem) | read(Dataset)
+
+pub view DataDialog(start: Source?, on.accept: Source, on.close) {
+  var text: Text = start?.text else ""
+  var names: List<Text> = start?.names else []
+
+  // For a new text, these follow the guess until the person chooses otherwise. For one that's being
+  // corrected they stay as they were, so that a slip in one cell can't change how the rest are
+  // read.
+  var shape: Shape? = start?.shape
+  var mark: DecimalMark? = start?.mark
+  var file_notice = ""
+
+  live title = if start is none { "A new table" } else { "This table's data" }
+  live guess = guess_source(@text)
+  live source = Source {
+    text: @text,
+    shape: @shape else @guess.shape,
+    mark: @mark else @guess.mark,
+    names: @names,
+  }
+
+  live reading = reading_of(@source)
+
+  fn reshape(chosen: Shape) {
+    @shape = chosen
+
+    // The names were those of other levels.
+    @names = []
+  }
+
+  fn rename(level: Size, name: Str) {
+    @names.grow_to(level + 1, "")
+    @names[level] = name
+  }
+
+  action open_file(file: File) {
+    restart if running
+
+    if Files.size(file) > largest_file {
+      @file_notice = "That file is over a megabyte, which is too much for one table."
+    } else if await Files.read_text(file) is some(contents) {
+      (@text, @names, @shape, @mark, @file_notice) = (contents, [], none, none, "")
+    } else {
+      @file_notice =
+        "That isn't UTF-8 text. Save it as “CSV UTF-8”, or copy its cells and paste them."
+    }
+  }
+
+  <dialog.AlertDialog class="data" aria-label={@title} on.close={on.close()}>
+    <h2>{@title}</h2>
+    <div class="halves">
+      <uploads.DropZone class="stack" on.files={if value.first() is some(file) { open_file(file) }}>
+        <p class="hint">
+          "Paste cells from a spreadsheet, or drop a CSV file here. Headings go along the top and labels down the left. A blank label repeats the one before it."
+        </p>
+        <CodeField
+          aria-label="The table's text"
+          autofocus
+          indent="\t"
+          placeholder={example}
+          value={edit @text}
+          marks={marks_for(@reading, @text)}
+          on.input={@file_notice = ""}
+        />
+        <div class="row">
+          <uploads.FileButton
+            accept=".csv,.tsv,.txt"
+            multiple={false}
+            on.files={if value.first() is some(file) { open_file(file) }}
+          >
+            <Icon name={icons.folder_open}/>
+            "Open a file"
+          </uploads.FileButton>
+        </div>
+        if not @file_notice.is_empty() { <p class="alert danger" role="alert">{@file_notice}</p> }
+      </uploads.DropZone>
+      <div class="stack">
+        <ShapeFields shape={@source.shape} on.set={reshape(value)}/>
+        <label>
+          "The text writes decimals with a"
+          <select value={@source.mark} on.change={@mark = value}>
+            <option value="comma">"comma, so 1.234,5 is set as 1 234,5"</option>
+            <option value="point">"point, so 1,234.5 is set as 1 234,5"</option>
+          </select>
+        </label>
+        match @reading {
+          :blank => <p class="hint">"The levels will be listed here."</p>
+          :refused(problem) => <p class="alert danger" role="alert">{problem.message()}</p>
+          :read(dataset) => <Levels
+            dataset={dataset}
+            names={@names}
+            on.rename={rename(value.0, value.1)}
+          />
+        }
+      </div>
+    </div>
+    <footer>
+      <button on.click={on.close()}>"Cancel"</button>
+      <button class="primary" disabled={@reading is not :read(_)} on.click={on.accept(@source)}>
+        "Set this table"
+      </button>
+    </footer>
+  </dialog.AlertDialog>
+}
+
+fn reading_of(source: Source) -> Reading {
+  if source.text.is_blank() { return :blank }
+  :read(source.read().dataset) catch problem { :refused(problem) }
+}
+
+fn marks_for(reading: Reading, text: Str) -> List<Mark> {
+  :refused(problem) = reading else return []
+  line = problem.line() else return []
+  words = text.lines().get(line - 1) else return []
+  [Mark { line, start: 0, end: words.size }]
+}
+
+view ShapeFields(shape: Shape, on.set: Shape) {
+  <div class="pairs">
+    <label>
+      "Rows of headings"
+      <select value={shape.heading_rows} on.change={on.set(Shape { ..shape, heading_rows: value })}>
+        for count in 1..=most_levels { <option value="{count}">"{count}"</option> }
+      </select>
+    </label>
+    <label>
+      "Columns of labels"
+      <select
+        value={shape.label_columns}
+        on.change={on.set(Shape { ..shape, label_columns: value })}
+      >
+        for count in 0..=most_levels { <option value="{count}">"{count}"</option> }
+      </select>
+    </label>
+  </div>
+}
+
+view Levels(dataset: Dataset, names: [Text], on.rename: (Size, Text)) {
+  <p class="found" role="status">
+    <strong>
+      "{dataset.facts.size.with_noun("value", "values")} in {dataset.levels.size.with_noun("level", "levels")}."
+    </strong>
+    " The first is {dataset.facts[0].figure.text()}, for {dataset.labels_of(0).join(", ")}."
+  </p>
+  <div class="found-levels">
+    for at, level in dataset.levels key at {
+      <input
+        aria-label="Name of level {at + 1}"
+        placeholder={level.name}
+        value={names.get(at) else ""}
+        on.input={on.rename((at, value))}
+      />
+      <small>{level.labels.first_items(12).join(", ")}</small>
+    }
+  </div>
+}

@@ -1,0 +1,79 @@
+import test_tabs { BrowserTab, css, open_tab, role }
+import ../helpers { begin_new_table, census, on_page, open_with, outlines, verdict }
+
+with test_tabs
+
+fn first_value(tab: BrowserTab) -> Text {
+  tab.texts(css(".found"))[0].cut_text("The first is ").1 else panic("no value is shown")
+}
+
+test "a pasted table is shown as it was read, and then set" {
+  tab = open_tab("/")
+  begin_new_table(tab, census)
+  expect tab.texts(css(".found"))
+    == ["5 values in 3 levels. The first is 1 234,5, for North, 1900, Men."]
+  expect tab.texts(css(".found-levels small")) == ["North, South", "1900, 1910", "Men, Women"]
+  tab.type("Name of level 3", "Sex")
+  tab.click("Set this table")
+  expect outlines(tab) == "Region Year / Sex" and verdict(tab) == "Fits on 1 page"
+  expect on_page(tab, 1, ".of-rows") == ["North", "1900", "1910", "South", "1900"]
+  expect on_page(tab, 1, ".value") == ["1 234,5", "0,125", "12", "−3,50*", "7,25"]
+  tab.click("Undo")
+  expect outlines(tab) == "Region Year / Sex Occupation"
+}
+
+test "a wrong guess can be put right" {
+  tab = open_tab("/")
+  begin_new_table(tab, "Region;Year;Tons\nNorth;1900;1.250\nSouth;1910;2.500")
+  expect first_value(tab) == "1 900, for North, Year."
+  tab.type("Columns of labels", "2")
+  expect first_value(tab) == "1 250, for North, 1900."
+  tab.type("The text writes decimals with a", "point, so 1,234.5 is set as 1 234,5")
+  expect first_value(tab) == "1,250, for North, 1900."
+}
+
+test "a table that can't be read says why, and Cancel leaves the desk as it was" {
+  tab = open_tab("/")
+  begin_new_table(tab, "Region;Workers\nNorth;1\nNorth;2")
+  expect tab.is_visible("Lines 2 and 3 both have a value for North.")
+  expect tab.is_disabled("Set this table")
+  tab.click("Cancel")
+  expect outlines(tab) == "Region Year / Sex Occupation" and tab.is_disabled("Undo")
+  tab.click("Table")
+  tab.click("Paste or open a table…")
+  expect tab.value("The table's text") == "" and tab.is_disabled("Set this table")
+}
+
+test "correcting a value keeps the arrangement, and how the other values are read" {
+  tab = open_with("Region;Year;Tons\nNorth;1900;1,5\nNorth;1910;1.250")
+  tab.click("Move Year to the columns")
+  tab.click("Table")
+  tab.click("Edit this table's data…")
+  tab.type("The table's text", "Region;Year;Tons\nNorth;1900;1.6\nNorth;1910;1.250")
+  tab.click("Set this table")
+  expect outlines(tab) == "Region / Year"
+  expect on_page(tab, 1, ".value") == ["1.6", "1 250"]
+}
+
+test "a dropped file replaces the text, unless it isn't UTF-8" {
+  tab = open_tab("/")
+  begin_new_table(tab, census)
+  tab.add_file("old.csv", "text/csv", [0xff, 0xfe, 0x41])
+  tab.drop_files(css(".drop-zone"), ["old.csv"])
+  expect tab.has_text(role(:alert), "That isn't UTF-8 text.")
+  expect tab.value("The table's text") == census
+  tab.add_file("new.csv", "text/csv", "\u{feff}Town,Souls\r\n\"Ely, Isle of\",\"7,500\"\r\n".bytes)
+  tab.drop_files(css(".drop-zone"), ["new.csv"])
+  expect first_value(tab) == "7 500, for Ely, Isle of."
+  tab.click("Set this table")
+  expect outlines(tab) == "Town / "
+}
+
+test "a sample replaces the table and its caption" {
+  tab = open_tab("/")
+  tab.click("Table")
+  tab.click("Sample: Regression results, as a long list")
+  expect outlines(tab) == "Outcome Cohort Model Term / "
+  expect on_page(tab, 1, ".words text")[0] == "Table A.3"
+    and on_page(tab, 1, ".value")[0] == "0,112*"
+}

@@ -1,1 +1,0 @@
-.pairs { display: grid; grid-template-columns: repeat(2, minmax(0, 1fr)); gap: 0.9rem }
