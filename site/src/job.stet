@@ -27,3 +27,10 @@ pub fn Job.corrected(self, source: Source) -> Job fails Problem {
     arrangement: if has_same_levels { @arrangement } else { received.arrangement },
   }
 }
+
+pub fn Job.with_order(self, level: Size, labels: [Text]) -> Job {
+  var job = copy self
+  job.source.orders.grow_to(level + 1, [])
+  job.source.orders[level] = labels
+  job
+}

@@ -17,8 +17,15 @@ pub type LabelColumns = Int where 0 <= it <= most_levels
 // Where the headings end and the values begin.
 pub data Shape { heading_rows: HeadingRows, label_columns: LabelColumns }
 
-// A table as it came. `names` are for its levels, and replace those that the text gives.
-pub data Source { text: Text, shape: Shape, mark: DecimalMark, names: List<Text> = [] }
+// A table as it came, and how to read it. `names` and `orders` are by level, and replace the name
+// and the order of labels that the text gives.
+pub data Source {
+  text: Text,
+  shape: Shape,
+  mark: DecimalMark,
+  names: List<Text> = [],
+  orders: List<List<Text>> = [],
+}
 
 pub data Received { dataset: Dataset, arrangement: Arrangement }
 
@@ -63,9 +70,9 @@ pub fn Source.read(self) -> Received fails Problem {
 
   row_labels = labels_of_rows(body, @shape.label_columns)
   column_labels = labels_of_columns(head, @shape.label_columns, width)
-  var levels = @empty_levels(head, column_labels[0].size)
-  row_paths = number_labels(row_labels, edit levels[..@shape.label_columns])
-  column_paths = number_labels(column_labels, edit levels[@shape.label_columns..])
+  levels = @levels(head, row_labels, column_labels)
+  row_paths = number_labels(row_labels, levels[..@shape.label_columns])
+  column_paths = number_labels(column_labels, levels[@shape.label_columns..])
 
   var facts = List<Fact>(), lines = List<Int>()
   for at, row in body {
@@ -123,11 +130,27 @@ fn fill_merged(take paths: List<List<Text>>) -> List<List<Text>> {
   paths
 }
 
-fn Source.empty_levels(self, head: [Row], column_levels: Int) -> List<Level> fails Problem {
-  count = @shape.label_columns + column_levels
+fn Source.levels(self, head: [Row], rows: [List<Text>], columns: [List<Text>]) -> List<Level>
+    fails Problem {
+  count = rows[0].size + columns[0].size
   if count == 0 { fail Problem.no_levels }
   if count > most_levels { fail Problem.too_many_levels(count) }
-  List.filled_by(count, level => Level { name: @name_of(level, head), labels: [] })
+  List.filled_by(count, level => {
+    (paths, depth) = if level < rows[0].size {
+      (rows, level)
+    } else {
+      (columns, level - rows[0].size)
+    }
+
+    Level { name: @name_of(level, head), labels: @in_order(level, paths.map(path => path[depth])) }
+  })
+}
+
+// Each label once. Those that haven't been put in order come last, as they're met in the text.
+fn Source.in_order(self, level: Int, labels: [Text]) -> List<Text> {
+  found = Set.of(labels)
+  chosen = (@orders.get(level) else []).filter(label => found.has(label))
+  Set.of(chosen + labels).keys()
 }
 
 fn Source.name_of(self, level: Int, head: [Row]) -> Text {
@@ -140,21 +163,14 @@ fn Source.name_of(self, level: Int, head: [Row]) -> Text {
   "Level {level + 1}"
 }
 
-// Adds the labels to their levels as they're met, and returns their positions there.
-fn number_labels(paths: [List<Text>], edit levels: [Level]) -> List<List<Int>> {
-  var positions = Map<(Int, Text), Int>(), numbered = List<List<Int>>()
-  for path in paths {
-    var numbers = List<Int>()
-    for depth, label in path {
-      number = positions.get_or_insert((depth, label), levels[depth].labels.size)
-      if number == levels[depth].labels.size { levels[depth].labels.push(label) }
-      numbers.push(number)
-    }
-
-    numbered.push(numbers)
+// Replaces each label by its position in its level.
+fn number_labels(paths: [List<Text>], levels: [Level]) -> List<List<Int>> {
+  var positions = Map<(Int, Text), Int>()
+  for depth, level in levels {
+    for at, label in level.labels { positions[(depth, label)] = at }
   }
 
-  numbered
+  paths.map(path => List.filled_by(path.size, depth => positions[(depth, path[depth])]))
 }
 
 fn checked(levels: [Level], facts: [Fact], lines: [Int]) -> Dataset fails Problem {

@@ -36,6 +36,13 @@ test "a blank under a new heading doesn't take its neighbor's label" {
   expect listed(received.dataset)[2] == "North Total –: 3"
 }
 
+test "labels can be put in another order, and each value keeps its own" {
+  plain = source(["Region;Men;Women", "North;1;2", "South;3;4", "East;5;6"], 1, 1)
+  ordered = Source { ..plain, orders: [["South", "Gone"], ["Women", "Men"]] }.read().dataset
+  expect ordered.levels.map(level => level.labels.join(" ")) == ["South North East", "Women Men"]
+  expect listed(ordered) == listed(plain.read().dataset)
+}
+
 test "empty columns at the right are ignored" {
   expect listed(source(["Region;Workers;;", "North;1;;"], 1, 1).read().dataset) == ["North: 1"]
 }

@@ -32,6 +32,7 @@ pub view DataDialog(start: Source?, on.accept: Source, on.close) {
     shape: @shape else @guess.shape,
     mark: @mark else @guess.mark,
     names: @names,
+    orders: start?.orders else [],
   }
 
   live reading = reading_of(@source)

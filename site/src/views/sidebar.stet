@@ -1,10 +1,12 @@
 import widgets/tabs
 import ./advice { Advice }
+import ./label_order { LabelOrder }
 import ./outlines { Outlines }
 import ./settings { CaptionSettings, PageSettings }
 
 table Tab | label: Str {
   arrange | "Arrange"
+  labels  | "Labels"
   page    | "Page"
   caption | "Caption"
 }
@@ -28,6 +30,7 @@ pub view Sidebar() {
           <Outlines/>
           <Advice/>
         }
+        :labels => <LabelOrder/>
         :page => <PageSettings/>
         :caption => <CaptionSettings/>
       }

@@ -2,7 +2,6 @@
 import icons { Icon }
 import widgets/menus
 import ../desk
-import ../files/guess { guess_source }
 import ../files/samples { Sample }
 import ../files/source { Source }
 import ../job { Job }

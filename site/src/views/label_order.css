@@ -1,0 +1,11 @@
+.labels { display: grid; gap: 0.3rem }
+
+.labels > :global(li) {
+  margin: 0;
+  padding: 0.15rem 0.6rem 0.15rem 0.1rem;
+  border: 1px solid var(--border);
+  border-radius: var(--radius);
+  background: var(--card);
+}
+
+.label { overflow-wrap: anywhere }
