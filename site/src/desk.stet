@@ -1,13 +1,22 @@
 // The job that's on the desk, and the pages that follow from it.
+import storage
 import extra/sortable
 import extra/undo
 import ./job { Job }
+import ./saved_job { SavedJob, read_saved_job }
 import ./setting/book { Book }
 import ./setting/compose { compose }
 import ./setting/layout { Layout }
 import ./table/arrangement { Arrangement, Side }
 
-pub var job = Job.of_sample(:occupations, Book {})
+live saved = storage.slot(
+  "job",
+  SavedJob.of(Job.of_sample(:occupations, Book {})),
+  from_text: read_saved_job,
+  on.outside_change: take_from_other_tab(),
+)
+
+pub var job = saved_job()
 pub var history = undo.History<Job>.new(max_steps: 100)
 
 // These two are apart so that the text is only read again when it has changed.
@@ -49,6 +58,7 @@ pub fn change(take changed: Job, control: Control? = none) {
   before = replace(edit @job, changed)
   if control is none or control != @last_control { @history.record(before) }
   @last_control = control
+  save()
 }
 
 // Ends a run of changes, so that the next is a step of its own.
@@ -56,10 +66,23 @@ pub fn settle() { @last_control = none }
 
 pub fn step_back() {
   settle()
-  @history.undo(edit @job)
+  if @history.undo(edit @job) { save() }
 }
 
 pub fn step_forward() {
   settle()
-  @history.redo(edit @job)
+  if @history.redo(edit @job) { save() }
+}
+
+fn save() { @saved.set(SavedJob.of(@job)) }
+
+fn saved_job() -> Job {
+  @saved.value.job() else panic("only a sound job is read from storage")
+}
+
+// The history is forgotten, or else Undo would erase what was done in the other tab.
+fn take_from_other_tab() {
+  settle()
+  @job = saved_job()
+  @history.clear()
 }

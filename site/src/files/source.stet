@@ -1,5 +1,6 @@
 // Reads the author's table. It has headings along the top and labels down the left, and a plain
 // list with one value to a line is just the case where there's one column of values.
+import json { Json }
 import ../table/arrangement { Arrangement }
 import ../table/dataset { Dataset, Fact, Level, SameLabels }
 import ../table/figure { DecimalMark, Figure }
@@ -15,11 +16,11 @@ pub type HeadingRows = Int where 1 <= it <= most_levels
 pub type LabelColumns = Int where 0 <= it <= most_levels
 
 // Where the headings end and the values begin.
-pub data Shape { heading_rows: HeadingRows, label_columns: LabelColumns }
+pub data Shape is Json { heading_rows: HeadingRows, label_columns: LabelColumns }
 
 // A table as it came, and how to read it. `names` and `orders` are by level, and replace the name
 // and the order of labels that the text gives.
-pub data Source {
+pub data Source is Json {
   text: Text,
   shape: Shape,
   mark: DecimalMark,

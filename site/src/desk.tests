@@ -1,0 +1,51 @@
+import test_tabs { css, open_tab, role }
+import ./helpers { census, on_page, open_fitted, open_with, outlines, verdict }
+
+with test_tabs
+
+test "the table, its arrangement, its caption and its page are there after a reload" {
+  tab = open_with(census)
+  tab.click("Move Year to the columns")
+  tab.click(role(:tab, "Caption"))
+  tab.type("Number", "Table 12")
+  tab.click(role(:tab, "Page"))
+  tab.click("Turn the page on its side")
+  tab.reload()
+  expect outlines(tab) == "Region / Level 3 Year"
+  expect on_page(tab, 1, ".words text")[0] == "Table 12"
+  expect tab.has_text(css(".verdict"), "the measure is 190 mm")
+}
+
+test "what's undone stays undone" {
+  tab = open_fitted()
+  tab.click("Undo")
+  tab.reload()
+  expect outlines(tab) == "Region / Sex Occupation Year"
+}
+
+test "two tabs work on one job, and neither can undo the other's change" {
+  first = open_tab("/")
+  second = open_tab("/")
+  first.click("Move Year to the columns")
+  second.click("Move Occupation to the rows")
+  expect outlines(first) == "Region Occupation / Sex Year" and outlines(second) == outlines(first)
+  expect first.is_disabled("Undo") and second.is_enabled("Undo")
+}
+
+test "a saved job whose outlines have lost a level is set aside, and the sample is shown" {
+  tab = open_fitted()
+  sound = tab.stored(:local, "job") else panic("it should be saved")
+  damaged = sound.replace(`"rows":[0,3]`, `"rows":[0]`)
+  tab.store(:local, "job", damaged)
+  tab.reload()
+  expect outlines(tab) == "Region Year / Sex Occupation"
+  tab.click("Swap")
+  expect tab.stored(:local, "job.unread") == damaged
+}
+
+test "the page goes on working when nothing can be saved" {
+  tab = open_tab("/")
+  tab.set_storage_full(true)
+  tab.click("Move Sex to the rows")
+  expect verdict(tab) == "Fits on 4 pages"
+}

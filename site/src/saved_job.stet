@@ -1,0 +1,32 @@
+// A job as the browser keeps it between visits.
+import json { Json }
+import ./files/source { Source }
+import ./job { Job }
+import ./setting/book { Book }
+import ./setting/layout { Caption }
+import ./table/arrangement { Arrangement }
+
+pub data SavedJob is Json { source: Source, rows: List<Int>, columns: List<Int>, caption: Caption, book: Book }
+
+pub fn SavedJob.of(job: Job) -> SavedJob {
+  SavedJob {
+    source: job.source,
+    rows: job.arrangement.rows,
+    columns: job.arrangement.columns,
+    caption: job.caption,
+    book: job.book,
+  }
+}
+
+// Returns none if the table can't be read, or the outlines aren't its own.
+pub fn SavedJob.job(self) -> Job? {
+  received = @source.read() catch _ { return none }
+  arrangement = try Arrangement.of(@rows, @columns, received.dataset.levels.size)
+  Job { source: @source, arrangement, caption: @caption, book: @book }
+}
+
+// Refusing a job here has the storage keep its text, where it would otherwise be saved over.
+pub fn read_saved_job(text: Str) -> SavedJob? {
+  saved = try json.try_decode<SavedJob>(text)
+  if saved.job() is none { none } else { saved }
+}
