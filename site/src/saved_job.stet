@@ -6,7 +6,13 @@ import ./setting/book { Book }
 import ./setting/layout { Caption }
 import ./table/arrangement { Arrangement }
 
-pub data SavedJob is Json { source: Source, rows: List<Int>, columns: List<Int>, caption: Caption, book: Book }
+pub data SavedJob is Json {
+  source: Source,
+  rows: List<Int>,
+  columns: List<Int>,
+  caption: Caption,
+  book: Book,
+}
 
 pub fn SavedJob.of(job: Job) -> SavedJob {
   SavedJob {

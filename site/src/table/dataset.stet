@@ -45,3 +45,11 @@ pub fn is_labeled(fact: Fact, levels: [Level]) -> Bool {
 pub fn Dataset.labels_of(self, fact: Int) -> List<Text> {
   List.filled_by(@levels.size, level => @levels[level].labels[@facts[fact].labels[level]])
 }
+
+// The position of the value that has these labels.
+pub fn Dataset.find(self, labels: [Text]) -> Int? {
+  if labels.size != @levels.size { return none }
+  var positions = List<Int>()
+  for at, level in @levels { positions.push(try level.labels.find(labels[at])) }
+  @facts.find_where(fact => fact.labels == positions)
+}

@@ -14,6 +14,8 @@
 .rule { stroke: #17140f }
 .italic { font-style: italic }
 .bold { font-weight: bold }
+.value { cursor: pointer }
+.heading { cursor: default }
 
 .type-area { fill: none; stroke: #b9d2e6; stroke-width: 45; stroke-dasharray: 250 250 }
 .excess { fill: #fbdfd8 }

@@ -3,6 +3,8 @@ import ../setting/book { Book }
 import ../setting/metrics { em, is_measured, thin_space_width, word_space_width }
 import ../setting/sheet { Sheet, Value, Words }
 import ../table/figure { thin_space }
+import ../tracing
+import ./highlights { Highlights }
 
 pub view PageProof(sheet: Sheet, book: Book) {
   live paper = book.in_ems(book.paper())
@@ -22,6 +24,7 @@ pub view PageProof(sheet: Sheet, book: Book) {
   >
     <rect class="paper" x={-@left} y={-@top} width={@paper.width} height={@paper.height}/>
     <Guides sheet={sheet} book={book}/>
+    <Highlights sheet={sheet}/>
     for at, rule in sheet.rules key at {
       <line
         class="rule"
@@ -36,7 +39,11 @@ pub view PageProof(sheet: Sheet, book: Book) {
       for at, words in sheet.words key at { <Type words={words}/> }
     </g>
     for at, heading in sheet.headings key at {
-      <g class="heading of-{heading.side.name}">
+      <g
+        class="heading of-{heading.side.name}"
+        on.pointerenter={tracing.point_at(:heading(heading.side, heading.depth, heading.span))}
+        on.pointerleave={tracing.point_at(none)}
+      >
         for line, words in heading.words key line { <Type words={words}/> }
       </g>
     }
@@ -83,7 +90,16 @@ view Dimension(left: Int, right: Int, label: Str) {
 // A figure is drawn in two halves that meet at its comma. Most cuts of Times have no thin space, so
 // it's drawn as a word space, which the parent narrows.
 view Figure(value: Value) {
-  <g class="value" style.transform="translate({value.x}px, {value.y}px)">
+  fact = value.fact
+
+  <g
+    class="value"
+    role="presentation"
+    style.transform="translate({value.x}px, {value.y}px)"
+    on.pointerenter={tracing.point_at(:value(fact))}
+    on.pointerleave={tracing.point_at(none)}
+    on.click={tracing.follow(if tracing.followed == fact { none } else { fact })}
+  >
     <Type words={Words { x: 0, y: 0, text: value.figure.left, anchor: :end }}/>
     <Type words={Words { x: 0, y: 0, text: value.figure.right }}/>
   </g>

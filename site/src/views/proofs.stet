@@ -2,7 +2,9 @@
 import icons { Icon }
 import ../desk
 import ../setting/metrics { em }
+import ../tracing
 import ./page_proof { PageProof, drawn_width }
+import ./readout { Readout }
 
 // Two pages that are any wider than this would be too small to read side by side.
 const widest_in_a_spread = 62 * em
@@ -22,7 +24,7 @@ pub view Proofs() {
         <button aria-pressed={@is_close_up} on.click={@is_close_up = true}>"Close up"</button>
       </div>
     </header>
-    <div class="desk" tabindex="0" role="group" aria-label="Pages">
+    <div class="desk" tabindex="0" role="group" aria-label="Pages" on.keydown={press(event)}>
       <div
         class="pages"
         class.two-up={@is_two_up}
@@ -33,7 +35,23 @@ pub view Proofs() {
         for sheet in desk.sheets { <PageProof sheet={sheet} book={desk.book}/> }
       </div>
     </div>
+    <Readout/>
   </section>
+}
+
+// The arrows scroll as usual until a value is being followed.
+fn press(event: KeyEvent) {
+  match (event.key[..], tracing.followed) {
+    ("Enter", none) => tracing.follow(desk.sheets[0].values[0].fact)
+    ("Escape", some(_)) => tracing.follow(none)
+    ("ArrowUp", some(_)) => tracing.step(:up)
+    ("ArrowDown", some(_)) => tracing.step(:down)
+    ("ArrowLeft", some(_)) => tracing.step(:left)
+    ("ArrowRight", some(_)) => tracing.step(:right)
+    else => return
+  }
+
+  event.prevent_default()
 }
 
 view Verdict() {

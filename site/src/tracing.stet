@@ -1,0 +1,45 @@
+// Which value or heading the person is looking at, so that they can check what belongs to what.
+import ./desk
+import ./table/arrangement { Side }
+import ./table/grid { Grid }
+import ./table/spans { Span }
+import ./table/stepping { Direction, next_value }
+
+pub type Subject = value(fact: Int) | heading(side: Side, depth: Size, span: Span)
+
+// What's under the pointer. A table can be set again under a pointer that's still, so this only
+// counts for as long as the grid is the one that it was found in.
+data Pointed { subject: Subject, grid: Grid }
+
+var pointed: Pointed? = none
+
+// The value that's being followed. It's known by its labels, so it's the same one after the data
+// has been corrected, and there's none once another table is on the desk.
+var followed_labels: List<Text>? = none
+
+pub live followed: Int? = if @followed_labels is some(labels) {
+  desk.dataset.find(labels)
+} else {
+  none
+}
+
+pub live subject: Subject? = if @pointed is some(pointed)
+    and pointed.grid == desk.layout.frame.grid {
+  pointed.subject
+} else {
+  @followed.map(fact => Subject.value(fact))
+}
+
+pub fn point_at(subject: Subject?) {
+  @pointed = subject.map(it => Pointed { subject: it, grid: desk.layout.frame.grid })
+}
+
+pub fn follow(fact: Int?) {
+  @followed_labels = fact.map(it => desk.dataset.labels_of(it))
+  @pointed = none
+}
+
+pub fn step(direction: Direction) {
+  fact = @followed else return
+  if next_value(desk.layout.frame.grid, fact, direction) is some(next) { follow(next) }
+}
