@@ -1,0 +1,203 @@
+// Writes a layout as LaTeX, with a float for each page and the same widths and line breaks.
+import ../setting/book { Book }
+import ../setting/frame { Frame, continued, indent, stub_style }
+import ../setting/layout { Layout, leading }
+import ../setting/metrics { Style }
+import ../setting/widths { gutter }
+import ../table/dataset { Dataset }
+import ../table/spans { Span }
+import ../table/stub { Line, figures_depth, is_continued, page_lines }
+
+const preamble =
+  `% Needs \usepackage{array,booktabs,rotating}, and Times, as from \usepackage{newtxtext}.`
+
+pub fn to_latex(dataset: Dataset, layout: Layout, book: Book) -> Text {
+  float = if book.is_turned { "sidewaystable" } else { "table" }
+  type_size = command("fontsize", [
+    thousandths(book.type_size * 500),
+    thousandths(book.type_size * leading / 2),
+  ])
+  var lines: List<Text> = [preamble]
+  for page in layout.pages {
+    lines.append(["", command("begin", [float]) + "[p]"])
+    lines.push(
+      `\centering`
+        + type_size
+        + `\selectfont`
+        + command("setlength", [`\tabcolsep`, ems(gutter / 2)])
+    )
+    lines.append(caption(layout, page))
+    lines.append([command("begin", ["tabular", column_types(layout.frame)]), `\toprule`])
+    lines.append(head(layout.frame))
+    lines.push(`\midrule`)
+    lines.append(body(dataset, layout, page))
+    lines.append(foot(layout, page))
+    lines.push(command("end", [float]))
+  }
+
+  lines.join("\n") + "\n"
+}
+
+fn caption(layout: Layout, page: Span) -> List<Text> {
+  number = styled(layout.number.join(" "), :bold)
+  if page.first > 0 {
+    return ["{number} {styled(continued, :italic)}" + `\par\medskip`]
+  }
+
+  [number + `\par`, escaped(layout.title.join(" ")) + `\par\medskip`]
+}
+
+// Each column of figures is two of LaTeX's, which meet at the comma.
+fn column_types(frame: Frame) -> Text {
+  stub = if frame.columns_start == 0 {
+    `w{l}{0em}@{}`
+  } else {
+    sized("l", frame.columns_start - gutter)
+  }
+
+  pairs = frame.columns.map(
+    it => sized("r", it.comma - it.left) + `@{}` + sized("l", it.right - it.comma)
+  )
+  `@{}` + stub + pairs.join("") + `@{}`
+}
+
+fn sized(alignment: Str, width: Int) -> Text { "w" + braced(alignment) + braced(ems(width)) }
+
+fn head(frame: Frame) -> List<Text> {
+  stub_head = stacked(frame.stub_head, "l")
+  if frame.tiers.is_empty() { return [row([stub_head])] }
+  var lines = List<Text>()
+  for depth, tier in frame.tiers {
+    is_innermost = depth + 1 == frame.tiers.size
+    cells = tier.map(heading => {
+      alignment = if heading.span.end == frame.columns.size { `c@{}` } else { "c" }
+      command("multicolumn", ["{2 * heading.span.size()}", alignment, stacked(heading.lines, "c")])
+    })
+
+    corner: Text = if is_innermost { stub_head } else { "" }
+    lines.push(row([corner] + cells))
+    if not is_innermost {
+      lines.push(tier.map(heading => rule_under(heading.span)).join(""))
+    }
+  }
+
+  lines
+}
+
+// LaTeX counts columns from 1, and the stub is the first.
+fn rule_under(span: Span) -> Text {
+  `\cmidrule(lr)` + braced("{2 * span.first + 2}-{2 * span.end + 1}")
+}
+
+fn body(dataset: Dataset, layout: Layout, page: Span) -> List<Text> {
+  frame = layout.frame
+  halves = figure_halves(dataset, layout, page)
+  stub = page_lines(frame.grid.rows, page)
+  var lines = List<Text>()
+  for at, line in stub {
+    if at > 0 and stub[at - 1].row < line.row and layout.space_above(line) > 0 {
+      lines.push(`\addlinespace` + "[{ems(layout.space_above(line))}]")
+    }
+
+    var labels = stub_cells(frame, line)
+    if line.depth == figures_depth(frame.grid.rows) {
+      last = labels.pop() else ""
+      lines.append(labels.map(label => row([label])))
+      lines.push(row([last] + halves[line.row - page.first]))
+    } else {
+      width = "{2 * frame.columns.size + 1}"
+      lines.append(labels.map(label => row([command("multicolumn", [width, `@{}l@{}`, label])])))
+    }
+  }
+
+  lines
+}
+
+// For each row of the page, the two halves of each of its figures.
+fn figure_halves(dataset: Dataset, layout: Layout, page: Span) -> List<List<Text>> {
+  var rows = List.filled(page.size(), List.filled(2 * layout.frame.columns.size, Text("")))
+  for fact in layout.facts_on(page) {
+    (cell, figure) = (layout.frame.grid.cells[fact], dataset.facts[fact].figure)
+    rows[cell.row - page.first][2 * cell.column] = escaped(figure.left)
+    rows[cell.row - page.first][2 * cell.column + 1] = escaped(figure.right)
+  }
+
+  rows
+}
+
+// Each begins with its indent, even one of nothing, so that a label such as "[1]" can't be taken
+// for an option of the line before.
+fn stub_cells(frame: Frame, line: Line) -> List<Text> {
+  labels = frame.label_lines(line)
+  var cells = List.filled_by(labels.size, at => {
+    space = command("hspace*", [ems((line.depth + min(at, 1)) * indent)])
+    space + styled(labels[at], stub_style(frame.grid.rows, line.depth))
+  })
+
+  if is_continued(frame.grid.rows, line) {
+    cells[cells.size - 1].add(" {styled(continued, :italic)}")
+  }
+
+  cells
+}
+
+fn foot(layout: Layout, page: Span) -> List<Text> {
+  is_last = page.end == layout.frame.grid.rows.size()
+  var lines: List<Text> = [if is_last { `\bottomrule` } else { `\midrule` }, `\end{tabular}`]
+  if is_last and not layout.note.is_empty() {
+    lines.push(`\par\smallskip\raggedright ` + escaped(layout.note.join(" ")))
+  }
+
+  lines
+}
+
+fn stacked(lines: [Text], alignment: Str) -> Text {
+  cells = lines.map(line => braced(escaped(line)))
+  if cells.size == 1 { return cells[0] }
+  `\begin{tabular}[b]` + braced(`@{}` + alignment + `@{}`) + cells.join(`\\`) + `\end{tabular}`
+}
+
+fn row(cells: [Text]) -> Text { cells.join(" & ") + ` \\` }
+
+fn styled(text: Str, style: Style) -> Text {
+  match style {
+    :roman => escaped(text)
+    :italic => command("textit", [escaped(text)])
+    :bold => command("textbf", [escaped(text)])
+  }
+}
+
+fn command(name: Str, arguments: [Text]) -> Text {
+  `\` + name + arguments.map(it => braced(it)).join("")
+}
+
+fn braced(text: Str) -> Text { `{` + text + `}` }
+
+fn ems(length: Int) -> Text { "{thousandths(length)}em" }
+
+fn thousandths(number: Int) -> Text {
+  "{number / 1000}.{(number % 1000).zero_pad(3)}".trim_end_chars("0").trim_end_chars(".")
+}
+
+fn escaped(text: Str) -> Text {
+  var safe = ""
+  for character in text.chars {
+    safe.add(match character {
+      '&' | '%' | '$' | '#' | '_' | '{' | '}' => `\` + "{character}"
+      '\\' => `\textbackslash{}`
+      '~' => `\textasciitilde{}`
+      '^' => `\textasciicircum{}`
+      '<' => `\textless{}`
+      '>' => `\textgreater{}`
+      '|' => `\textbar{}`
+      '−' => `\textminus{}`
+      '≤' => `$\leq$`
+      '≥' => `$\geq$`
+      '\u{a0}' => "~"
+      '\u{2009}' | '\u{202f}' => `\,`
+      else => "{character}"
+    })
+  }
+
+  safe
+}
