@@ -29,3 +29,8 @@
 }
 
 .masthead h1 { margin: 0 auto 0 0; font-size: 1.35rem; font-weight: 600; letter-spacing: 0 }
+
+@media print {
+  .app, .app > main { display: block; height: auto }
+  .masthead, .app aside { display: none }
+}

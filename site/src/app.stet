@@ -2,6 +2,7 @@ import icons { Icon }
 import widgets/shortcuts
 import widgets/tooltips
 import ./desk
+import ./views/export_menu { ExportMenu }
 import ./views/proofs { Proofs }
 import ./views/sidebar { Sidebar }
 import ./views/table_menu { TableMenu }
@@ -58,5 +59,6 @@ view Masthead() {
       <Icon name={icons.redo_2}/>
     </button>
     <TableMenu/>
+    <ExportMenu/>
   </header>
 }

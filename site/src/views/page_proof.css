@@ -29,3 +29,9 @@
 @media screen and (prefers-reduced-motion: no-preference) {
   .value { transition: transform 550ms cubic-bezier(0.3, 0, 0.1, 1) }
 }
+
+@media print {
+  .page { display: block; width: var(--paper-width); height: var(--paper-height); overflow: hidden; break-inside: avoid }
+  .page + .page { break-before: page }
+  .paper, .guides, .folio { display: none }
+}

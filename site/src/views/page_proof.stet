@@ -70,14 +70,14 @@ view Guides(sheet: Sheet, book: Book) {
     <rect class="type-area" width={room.width} height={room.height}/>
     if sheet.right > room.width {
       excess = sheet.right - room.width
-      <rect class="excess" x={room.width} width={excess} height={sheet.bottom}/>
+      <rect class="excess" x={room.width} width={excess + em / 2} height={sheet.bottom + em / 2}/>
       <Dimension left={0} right={room.width} label="The measure, {book.type_area().width} mm"/>
       <g class="over">
         <Dimension left={room.width} right={sheet.right} label="+{book.millimeters(excess)}"/>
       </g>
     }
     if sheet.bottom > room.height {
-      <rect class="excess" y={room.height} width={room.width} height={sheet.bottom - room.height}/>
+      <rect class="excess" y={room.height} width={max(room.width, sheet.right)} height={sheet.bottom - room.height + em / 2}/>
     }
   </g>
 }

@@ -37,3 +37,10 @@ header {
 @container (width > 52rem) {
   .pages.two-up { --across: 2 }
 }
+
+/* A table that doesn't fit is never printed, even from the browser's own menu. Its verdict is. */
+@media print {
+  .proofs, .desk, .pages { display: block; margin: 0; padding: 0; overflow: visible; container-type: normal; background: none }
+  .proofs:not(.unfit) header, .unfit .desk, .segmented { display: none }
+  .unfit header { margin: 15mm; border: 0 }
+}

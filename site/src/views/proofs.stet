@@ -16,7 +16,7 @@ pub view Proofs() {
   live is_two_up =
     not @is_close_up and not @is_too_wide and @widest <= widest_in_a_spread and desk.sheets.size > 1
 
-  <section class="proofs" aria-label="Proofs">
+  <section class="proofs" class.unfit={desk.layout.fit != :fits} aria-label="Proofs">
     <header>
       <Verdict/>
       <div class="segmented" role="group" aria-label="Zoom">
@@ -31,6 +31,8 @@ pub view Proofs() {
         class.close-up={@is_close_up}
         class.too-wide={@is_too_wide}
         style.--widest={@widest}
+        style.--paper-width="{desk.book.paper().width}mm"
+        style.--paper-height="{desk.book.paper().height}mm"
       >
         for sheet in desk.sheets { <PageProof sheet={sheet} book={desk.book}/> }
       </div>

@@ -14,3 +14,7 @@ strong { margin-right: 0.25rem; font: 600 1.1rem var(--font-heading) }
 .label { padding: 0.05rem 0.5rem; border-radius: 1rem; background: color-mix(in srgb, currentColor 12%, transparent) }
 .of-rows { color: var(--rows) }
 .of-columns { color: var(--columns) }
+
+@media print {
+  .readout { display: none }
+}

@@ -1,0 +1,1 @@
+.hint { max-width: 15rem; padding: 0.4rem 0.6rem }

@@ -1,0 +1,34 @@
+import test_tabs { css, open_tab }
+import ../helpers { open_fitted }
+
+with test_tabs
+
+test "a table that fits is downloaded as LaTeX, with a float for each page" {
+  tab = open_fitted()
+  tab.click("Export")
+  tab.click("Download as LaTeX")
+  [file] = tab.downloads() else panic("there should be one")
+  expect file.name == "table.tex"
+  expect file.text().lines().count(line => line == `\begin{table}[p]`) == 2
+  expect file.text().contains(`Manufacturing & 51 & ,2 & 59 & ,2 & 73 & ,6 & 89 & ,8 & 14 & ,9`)
+}
+
+test "a printout is just the pages, at the book's own size" {
+  tab = open_fitted()
+  tab.set_printing(true)
+  expect not tab.is_visible("Table Heads That Span") and not tab.is_visible("Fits on 2 pages")
+
+  // A millimeter is 96 / 25.4 pixels.
+  sizes = tab.bounding_boxes(css(".page")).map(it => (it.x, it.width.round(), it.height.round()))
+  expect sizes == [(0.0, 590.0, 884.0), (0.0, 590.0, 884.0)]
+}
+
+test "a table that's too wide can't be exported or printed" {
+  tab = open_tab("/")
+  tab.click("Export")
+  expect tab.is_disabled("Download as LaTeX") and tab.is_disabled("Print, or save as PDF…")
+  tab.press("escape")
+  expect tab.is_visible(css(".desk"))
+  tab.set_printing(true)
+  expect not tab.is_visible(css(".desk")) and tab.is_visible("Too wide by 88,4 mm")
+}
