@@ -13,7 +13,7 @@
 }
 
 .app { display: flex; flex-direction: column; height: 100dvh }
-.app > main { display: grid; flex: 1; grid-template-columns: 23rem 1fr; min-height: 0 }
+.app > main { display: grid; flex: 1; grid-template-columns: 23rem minmax(0, 1fr); min-height: 0 }
 .app aside { overflow-y: auto; padding: 0.3rem 1.25rem 1.25rem; border-right: 1px solid var(--border) }
 .app aside h2 { margin: 0; font-size: 1.05rem; font-weight: 600 }
 .app aside [role=tabpanel] { padding-top: 0.8rem }
@@ -29,6 +29,14 @@
 }
 
 .masthead h1 { margin: 0 auto 0 0; font-size: 1.35rem; font-weight: 600; letter-spacing: 0 }
+
+/* On a narrow screen the pages are above the tools, so that both can be seen during a drag. */
+@media screen and (width < 52rem) {
+  .app > main { grid-template: minmax(0, 1fr) minmax(0, 1fr) / minmax(0, 1fr) }
+  .app aside { order: 1; border-top: 1px solid var(--border); border-right: 0 }
+  .masthead { gap: 0.15rem; padding-inline: 0.75rem }
+  .masthead h1 { font-size: 1rem; line-height: 1.1 }
+}
 
 @media print {
   .app, .app > main { display: block; height: auto }

@@ -1,4 +1,5 @@
 // These read the sheets as a person would, by where the ink is. They know nothing of the grid.
+import ../files/source { most_values }
 import ../table/arrangement { Arrangement, arranged }
 import ../table/grid { dataset_of }
 import ./book { Extent }
@@ -187,4 +188,15 @@ test "a page that's as deep as the table holds it, and a shallower one doesn't" 
   expect Layout(dataset, case.arrangement(), caption, Extent { width, height }).pages.size == 1
   shallower = Layout(dataset, case.arrangement(), caption, Extent { width, height: height - 1 })
   expect shallower.pages.size > 1 or shallower.fit != :fits
+}
+
+test "a table with the most values is set, down the page or across it" {
+  lines = List.filled_by(most_values, at => "a{at / 500} b{at / 20 % 25} c{at % 20} {at}")
+  dataset = dataset_of(lines.map(line => line[..]))
+  room = Extent { width: 40 * em, height: 60 * em }
+  for arrangement in [arranged([0, 1, 2], []), arranged([], [0, 1, 2])] {
+    sheets = compose(dataset, Layout(dataset, arrangement, Caption {}, room), room.width)
+    expect sheets.flat_map(sheet => sheet.values.map(it => it.fact))
+      == List.filled_by(most_values, at => at)
+  }
 }

@@ -40,7 +40,7 @@ view NothingBetter() {
     match desk.layout.fit {
       :fits => "No arrangement was found that's shorter, or much narrower."
       :long_word(_) => "No arrangement will help. Put a space in the caption's long word."
-      else => "No arrangement was found that fits. Under Page, try smaller type or turning the page."
+      else => "No arrangement was found that fits. Try smaller type, or a larger or turned page."
     }
   </p>
 }

@@ -11,9 +11,12 @@ pub view ExportMenu() {
 
   task listen { size_paper_for_printing() }
 
-  <menus.Menu class.primary={not @is_unfit}>
+  <menus.Menu aria-label="Export" class.primary={not @is_unfit}>
     view label() {
-      <Icon name={icons.printer}/> "Export" <Icon name={icons.chevron_down}/>
+      <Icon name={icons.printer}/> <span class="wide-only">"Export"</span> <Icon
+        name={icons.chevron_down}
+        class="wide-only"
+      />
     }
     <menus.MenuItem disabled={@is_unfit} on.click={Window.print()}>
       "Print, or save as PDF…"

@@ -1,6 +1,7 @@
 /* Paper is white and ink is black, in dark mode too. Lengths in the SVG are thousandths of an em. */
 .page {
   width: calc(var(--width) * var(--scale));
+  height: calc(var(--height) * var(--scale));
   overflow: visible;
   fill: #17140f;
   font-family: "Times New Roman", "Liberation Serif", Tinos, Times, serif;
@@ -24,6 +25,11 @@
 .guides path { fill: none; stroke: #41698c; stroke-width: 80 }
 .over text { fill: #d43d20; font-weight: 700 }
 .over path { stroke: #d43d20 }
+
+/* A long table's later pages aren't laid out by the browser until they're near the screen. */
+@media screen {
+  .page:nth-of-type(n + 5) { content-visibility: auto; overflow-clip-margin: 1.5rem }
+}
 
 /* When the table is rearranged, each value can be seen to travel to its new cell. */
 @media screen and (prefers-reduced-motion: no-preference) {

@@ -18,6 +18,7 @@ pub view PageProof(sheet: Sheet, book: Book) {
     class="page"
     viewBox="{-@left} {-@top} {@width} {@height}"
     style.--width={@width}
+    style.--height={@height}
     font-size={em}
     role="group"
     aria-label="Page {sheet.folio}"
@@ -77,7 +78,12 @@ view Guides(sheet: Sheet, book: Book) {
       </g>
     }
     if sheet.bottom > room.height {
-      <rect class="excess" y={room.height} width={max(room.width, sheet.right)} height={sheet.bottom - room.height + em / 2}/>
+      <rect
+        class="excess"
+        y={room.height}
+        width={max(room.width, sheet.right)}
+        height={sheet.bottom - room.height + em / 2}
+      />
     }
   </g>
 }

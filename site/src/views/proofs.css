@@ -38,6 +38,15 @@ header {
   .pages.two-up { --across: 2 }
 }
 
+@media screen and (width < 52rem) {
+  header { flex-wrap: nowrap; padding: 0.4rem 0.75rem }
+  .verdict :global(svg) { display: none }
+  .verdict { grid-template-columns: 1fr }
+  .verdict strong { font-size: 1.05rem }
+  .verdict span { font-size: 0.75rem; line-height: 1.2 }
+  .pages.too-wide:not(.close-up) { --least-scale: 0.004px }
+}
+
 /* A table that doesn't fit is never printed, even from the browser's own menu. Its verdict is. */
 @media print {
   .proofs, .desk, .pages { display: block; margin: 0; padding: 0; overflow: visible; container-type: normal; background: none }

@@ -15,6 +15,10 @@ strong { margin-right: 0.25rem; font: 600 1.1rem var(--font-heading) }
 .of-rows { color: var(--rows) }
 .of-columns { color: var(--columns) }
 
+@media (width < 52rem) {
+  .readout:not(:has(.label)) { display: none }
+}
+
 @media print {
   .readout { display: none }
 }

@@ -29,9 +29,12 @@ pub view TableMenu() {
     desk.change(job)
   }
 
-  <menus.Menu>
+  <menus.Menu aria-label="Table">
     view label() {
-      <Icon name={icons.table}/> "Table" <Icon name={icons.chevron_down}/>
+      <Icon name={icons.table}/> <span class="wide-only">"Table"</span> <Icon
+        name={icons.chevron_down}
+        class="wide-only"
+      />
     }
     <menus.MenuItem on.click={@errand = :new_table}>"Paste or open a table…"</menus.MenuItem>
     <menus.MenuItem on.click={@errand = :correction}>"Edit this table's data…"</menus.MenuItem>
