@@ -22,12 +22,31 @@ pub fn Figure.read(received: Str, mark: DecimalMark) -> Figure {
   // Every digit is printed, in its order, and none is added.
   claim digits(result.left) + digits(result.right) == digits(received)
 
-  start = number_start(received, mark) else return Figure { left: received, right: "" }
-  end = units_end(received, start, mark)
-  left = with_minus(received[..start]) + in_thousands(received[start..end])
-  prove received.bytes
-    == received.bytes[..start] + received.bytes[start..end] + received.bytes[end..]
-  Figure { left, right: with_comma(received[end..], mark) }
+  (units, after) = up_to_units(received, mark)
+  var right = "", rest = after
+
+  // A cell may hold more numbers, as "1.5 (0.25)" does, and each of them gets a comma.
+  while not rest.is_empty() {
+    invariant digits(units) + digits(right) + digits(rest) == digits(received)
+
+    end = rest.bytes.find_where(byte => byte is not '0'..='9' | ',' | '.') else rest.size
+    (next_units, next_rest) = up_to_units(rest[end..], mark)
+    prove rest.bytes == rest.bytes[..end] + rest.bytes[end..]
+    right.add(with_comma(rest[..end], mark) + next_units)
+    rest = next_rest
+  }
+
+  Figure { left: with_minus(units, has_more: not right.is_empty()), right }
+}
+
+// Sets a text as far as the units of its first number, and returns that and the rest.
+fn up_to_units(text: Str, mark: DecimalMark) -> (Text, Str) {
+  claim digits(result.0) + digits(result.1) == digits(text)
+
+  start = number_start(text, mark) else return (text, "")
+  end = units_end(text, start, mark)
+  prove text.bytes == text.bytes[..start] + text.bytes[start..end] + text.bytes[end..]
+  (text[..start] + in_thousands(text[start..end]), text[end..])
 }
 
 pub fn Figure.text(self) -> Text { @left + @right }
@@ -62,10 +81,12 @@ fn digit_run(text: Str) -> Size {
   text.bytes.find_where(byte => not byte.is_digit()) else text.size
 }
 
-fn with_minus(prefix: Str) -> Text {
-  claim digits(result) == digits(prefix)
+// A hyphen by itself stands for nil, and isn't a sign.
+fn with_minus(units: Str, has_more: Bool) -> Text {
+  claim digits(result) == digits(units)
 
-  if prefix == "-" { minus } else { prefix }
+  unsigned = units.strip_prefix("-") else return units
+  if has_more or digit_run(unsigned) > 0 { minus + unsigned } else { units }
 }
 
 fn in_thousands(units: Str) -> Text {

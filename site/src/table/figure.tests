@@ -35,6 +35,16 @@ test "marks and brackets hang outside the number" {
   expect shown("..", :point) == "..|"
 }
 
+test "every number in a cell gets a comma, and the first one lines up" {
+  expect shown("1.5 (0.25)", :point) == "1|,5 (0,25)"
+  expect shown("1,200.5-1,300.5", :point) == "1_200|,5-1_300,5"
+  expect shown("-.5 [.1, .9]", :point) == "−|,5 [,1, ,9]"
+}
+
+test "a hyphen by itself isn't made a minus" {
+  expect shown("-", :comma) == "-|" and shown("--", :comma) == "--|"
+}
+
 test "a number too long for a computer's arithmetic keeps every digit" {
   expect shown("9007199254740993.00000000000000000010", :point)
     == "9_007_199_254_740_993|,00000000000000000010"
