@@ -36,6 +36,7 @@ pub data Frame {
 // A table that's too wide for the measure is set as narrow as it can be, and never any narrower.
 pub fn Frame.new(dataset: Dataset, arrangement: Arrangement, measure: Size) -> Frame {
   require arrangement.level_count() == dataset.levels.size
+  claim result.grid.shows(dataset, arrangement)
   claim have_room(result.columns, dataset, result.grid)
   claim result.width == result.columns_start + result.columns[result.columns.size - 1].right
   claim result.width <= max(measure, result.least_width)

@@ -6,6 +6,7 @@ import ../table/spans { Span, tile }
 import ../table/stub { Line, figures_depth, row_lines }
 import ./book { Extent }
 import ./breaks { Height, TooShallow, break_pages }
+import ./columns { have_room }
 import ./frame { ColumnHeading, Frame, continued_width }
 import ./metrics { Style, em, width_of, wrap }
 
@@ -41,7 +42,13 @@ pub fn Layout.new(
   room: Extent,
 ) -> Layout {
   require arrangement.level_count() == dataset.levels.size
-  claim if result.fit is :fits { result.frame.width <= room.width }
+  claim result.frame.grid.shows(dataset, arrangement)
+  claim have_room(result.frame.columns, dataset, result.frame.grid)
+
+  // A table that's said to fit has no column beyond the measure.
+  claim if result.fit is :fits {
+    every column in result.frame.columns { result.frame.columns_start + column.right <= room.width }
+  }
 
   frame = Frame(dataset, arrangement, room.width)
   pages: List<Span> = [Span { first: 0, end: frame.grid.rows.size() }]

@@ -44,18 +44,17 @@ spec fn is_increasing(paths: [Labels]) -> Bool {
   }
 }
 
-fn path_of(fact: Fact, levels: [Int]) -> Labels { levels.map(level => fact.labels[level]) }
+pub fn path_of(fact: Fact, levels: [Int]) -> Labels { levels.map(level => fact.labels[level]) }
 
 pub fn Axis.size(self) -> Size { @paths.size }
 
 // The position of the row or column that a fact belongs in.
 pub fn Axis.find(self, fact: Fact) -> Size {
+  proved require @paths.has(path_of(fact, @levels))
   claim result < @paths.size and @carries(result, fact)
 
   path = path_of(fact, @levels)
-  at = @paths.partition_point(other => other < path)
-  if @paths.get(at) != path { panic("an axis has a path for each fact of its dataset") }
-  at
+  @paths.partition_point(other => other < path)
 }
 
 // Whether every heading over this position is one of the fact's own labels.

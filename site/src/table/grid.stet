@@ -15,16 +15,7 @@ pub type Grid {
 
 pub fn Grid.new(dataset: Dataset, arrangement: Arrangement) -> Grid {
   require arrangement.level_count() == dataset.levels.size
-  claim result.rows.levels == arrangement.rows and result.columns.levels == arrangement.columns
-  claim result.cells.size == dataset.facts.size
-
-  // The headings of a value's row and column are its own labels.
-  claim every at, fact in dataset.facts { result.holds(result.cells[at], fact) }
-
-  // No value hides another.
-  claim every later in 0..result.cells.size {
-    every earlier in 0..later { result.cells[earlier] != result.cells[later] }
-  }
+  claim result.shows(dataset, arrangement)
 
   rows = Axis(dataset, arrangement.rows)
   columns = Axis(dataset, arrangement.columns)
@@ -44,7 +35,19 @@ pub fn Grid.new(dataset: Dataset, arrangement: Arrangement) -> Grid {
   grid
 }
 
-pub spec fn Grid.holds(self, cell: Cell, fact: Fact) -> Bool {
+pub spec fn Grid.shows(self, dataset: Dataset, arrangement: Arrangement) -> Bool {
+  @rows.levels == arrangement.rows
+    and @columns.levels == arrangement.columns
+    and @cells.size == dataset.facts.size
+    // The headings of a value's row and column are its own labels.
+    and (every at, fact in dataset.facts { @holds(@cells[at], fact) })
+    // No value hides another.
+    and every later in 0..@cells.size {
+      every earlier in 0..later { @cells[earlier] != @cells[later] }
+    }
+}
+
+spec fn Grid.holds(self, cell: Cell, fact: Fact) -> Bool {
   @rows.carries(cell.row, fact) and @columns.carries(cell.column, fact)
 }
 
