@@ -200,3 +200,16 @@ test "a table with the most values is set, down the page or across it" {
       == List.filled_by(most_values, at => at)
   }
 }
+
+test "a spanning heading's rule is just over its own columns, and a heavy rule ends the table" (
+  case: Case,
+) {
+  sheets = case.sheets()
+  innermost = case.arrangement().columns.size - 1
+  for sheet in sheets {
+    spanning = sheet.headings.filter(it => it.side == :columns and it.depth < innermost)
+    expect sheet.rules[1..sheet.rules.size - 2].map(it => (it.left, it.right, it.y))
+      == spanning.map(it => (it.area.left, it.area.right, it.area.bottom))
+    expect (sheet.rules.last()?.weight == :heavy) == (sheet.folio == sheets.size)
+  }
+}

@@ -26,3 +26,16 @@ test "with no row levels there's no stub" {
   frame = trades([], [0, 1], 0)
   expect frame.columns_start == 0 and frame.label_lines(Line { row: 0, depth: 0 }) == []
 }
+
+test "a wrapped label's later lines leave room for their hanging indent" {
+  // The last three words would fit on one line of this stub, if they didn't hang.
+  dataset = dataset_of(["Quarrying,_Mining_and_trade 1"])
+  frame = Frame(dataset, arranged([0], []), 0)
+  expect width_of("Mining and trade") <= 7000 < width_of("Mining and trade") + indent
+  expect frame.label_lines(Line { row: 0, depth: 0 }) == ["Quarrying,", "Mining and", "trade"]
+}
+
+test "a narrow table is wide enough for a heading to say that it's continued" {
+  frame = Frame(dataset_of(["Northumberland a 1"]), arranged([0, 1], []), 0)
+  expect frame.width == width_of("Northumberland", :bold) + width_of(" (continued)", :italic)
+}

@@ -61,3 +61,10 @@ test "where nothing fits, one is offered that no other clearly beats" {
   expect not every_arrangement().any(it => puzzle.try_out(it).is_clearly_narrower(only.trial))
   expect suggest(Puzzle { ..puzzle, arrangement: only.trial.arrangement }) == []
 }
+
+test "of the shortest arrangements, the one that takes the fewest moves is offered" {
+  // Region and Occupation down the side take two pages, whichever of them is outermost.
+  puzzle = Puzzle { ..puzzle_of(:occupations, Book {}), arrangement: arranged([3, 0, 1], [2]) }
+  first = suggest(puzzle)[0].trial
+  expect first.arrangement == arranged([3, 0], [2, 1]) and first.moves == 1
+}
