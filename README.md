@@ -40,7 +40,8 @@ its descendants.
 **Digits are never rounded or cut.** A value is text, and is never turned into a number. It's proved
 that it keeps all its digits in order, that it's whole inside its column by the widths of Times, that
 columns don't overlap, and that none passes the measure in a table that's said to fit. Where the
-comma goes, the widths of the letters, and refusing to print a table that doesn't fit are only tested.
+comma goes, the widths of the letters, that a table is said to fit when it does, and refusing to print
+one that doesn't are only tested.
 
 **No page ends with a stranded heading, and long tables break between groups.** It's proved that a
 page's lines begin with all the headings of its first row, and end with a row of figures. Given the

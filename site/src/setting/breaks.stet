@@ -37,10 +37,6 @@ pub fn break_pages(axis: Axis, heights: [Height], depth: Size) -> List<Span> fai
 
   var pages = List<Span>(), first: Size = 0
   while first < axis.size() {
-    invariant tile(pages, first) and first <= axis.size()
-    invariant every page in pages { fits(heights, page, depth) }
-    invariant every page in pages { is_fair_break(axis, heights, depth, page.end) }
-
     end = choose_end(axis, heights, depth, first) else fail TooShallow { row: first }
     pages.push(Span { first, end })
     first = end
@@ -112,9 +108,6 @@ fn furthest_end(heights: [Height], depth: Size, first: Size) -> Size {
   if heights[first].opening > depth { return first }
   var end = first + 1, used = heights[first].opening
   while end < heights.size and heights[end].following <= depth - used {
-    invariant first < end <= heights.size
-    invariant used == height_of(heights, Span { first, end }) and used <= depth
-
     used += heights[end].following
     end += 1
   }

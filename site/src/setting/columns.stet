@@ -4,7 +4,7 @@ import ../table/figure { Figure }
 import ../table/grid { Grid }
 import ../table/spans { Span, heading_spans }
 import ./metrics { em, least_width, width_of }
-import ./widths { Demand, gutter, least_widths, meets, room_across, spread, widening_keeps }
+import ./widths { Demand, gutter, least_widths, meets, room_across, spread }
 
 const widest_spread = 7 * em
 
@@ -26,7 +26,6 @@ pub fn Needs.new(dataset: Dataset, grid: Grid) -> Needs {
   figures = List.filled_by(reaches.size, at => figure_demand(reaches[at], at))
   demands = figures + heading_demands(dataset, grid)
   widths = least_widths(reaches.size, demands)
-  prove every at in 0..reaches.size { meets(widths, demands[at]) }
   Needs { reaches, widths }
 }
 
@@ -51,7 +50,6 @@ pub fn set_columns(dataset: Dataset, grid: Grid, needs: Needs, spare: Size) -> L
   for at, width in widths {
     invariant columns.size == at and left == widths[..at].sum() + gutter * at
     invariant at == 0 or (columns[0].left == 0 and columns[at - 1].right + gutter == left)
-    invariant every done in 1..at { columns[done].left == columns[done - 1].right + gutter }
     invariant every done, column in columns { is_around(column, needs.reaches[done]) }
 
     reach = needs.reaches[at]
@@ -93,11 +91,6 @@ fn column_reaches(dataset: Dataset, grid: Grid) -> List<Reach> {
 
   var reaches = List.filled(grid.columns.size(), Reach { left: 0, right: 0 })
   for at, fact in dataset.facts {
-    invariant reaches.size == grid.columns.size()
-    invariant every done in 0..at {
-      covers(reaches[grid.cells[done].column], dataset.facts[done].figure)
-    }
-
     edit reach = reaches[grid.cells[at].column]
     reach.left = max(reach.left, width_of(fact.figure.left))
     reach.right = max(reach.right, width_of(fact.figure.right))

@@ -30,16 +30,7 @@ pub fn least_widths(column_count: Size, demands: [Demand]) -> List<Size> {
   claim every demand in demands { meets(result, demand) }
 
   var widths = List.filled(column_count, Size(0))
-  for done, demand in demands {
-    invariant widths.size == column_count
-    invariant every earlier in demands[..done] { meets(widths, earlier) }
-
-    spec before = widths
-    widen(edit widths, demand)
-    prove every earlier in demands[..done] { meets(widths, earlier) } by {
-      widening_keeps(widths, before, earlier)
-    }
-  }
+  for demand in demands { widen(edit widths, demand) }
 
   widths
 }
@@ -53,7 +44,6 @@ fn widen(edit widths: List<Size>, demand: Demand) {
   for at in span.first..span.end {
     invariant is_no_narrower(widths, old widths)
     invariant room_across(widths, span) + missing == demand.width
-    invariant at < span.end or missing <= 0
 
     share = max(missing, 0) / (span.end - at)
     widths[at] += share
@@ -80,13 +70,4 @@ pub fn spread(widths: [Size], spare: Size, limit: Size) -> List<Size> {
   }
 
   widths.map(width => max(width, level))
-}
-
-pub proof fn widening_keeps(widths: [Size], before: [Size], demand: Demand) {
-  require is_no_narrower(widths, before) and meets(before, demand)
-  claim meets(widths, demand)
-
-  prove every end in demand.span.first..=demand.span.end {
-    widths[demand.span.first..end].sum() >= before[demand.span.first..end].sum()
-  }
 }

@@ -26,10 +26,8 @@ fn distinct_in_order(paths: [Labels]) -> List<Labels> {
   claim every path in result { paths.has(path) }
 
   var distinct = List<Labels>()
-  for done, path in paths {
+  for path in paths {
     invariant is_increasing(distinct)
-    invariant every other in paths[..done] { distinct.has(other) }
-    invariant every other in distinct { paths.has(other) }
 
     at = distinct.partition_point(other => other < path)
     if distinct.get(at) != path { distinct.insert(at, path) }

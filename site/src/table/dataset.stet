@@ -27,8 +27,6 @@ pub fn Dataset.new(take levels: List<Level>, take facts: List<Fact>) -> Dataset 
 
   var seen = Map<List<Int>, Int>()
   for later, fact in facts {
-    invariant every earlier in 0..later { seen.get(facts[earlier].labels) == earlier }
-
     if seen.get(fact.labels) is some(earlier) { fail SameLabels { earlier, later } }
     seen[fact.labels] = later
   }

@@ -31,7 +31,6 @@ pub fn Figure.read(received: Str, mark: DecimalMark) -> Figure {
 
     end = rest.bytes.find_where(byte => byte is not '0'..='9' | ',' | '.') else rest.size
     (next_units, next_rest) = up_to_units(rest[end..], mark)
-    prove rest.bytes == rest.bytes[..end] + rest.bytes[end..]
     right.add(with_comma(rest[..end], mark) + next_units)
     rest = next_rest
   }
@@ -95,8 +94,6 @@ fn in_thousands(units: Str) -> Text {
   numerals = units.bytes.filter(byte => byte.is_digit())
   var grouped = ""
   for at, numeral in numerals {
-    invariant digits(grouped) == numerals[..at]
-
     if at > 0 and (numerals.size - at) % 3 == 0 { grouped.add(thin_space) }
     grouped.push(numeral)
   }

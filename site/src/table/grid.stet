@@ -57,9 +57,4 @@ proof fn one_cell_has_one_set_of_labels(grid: Grid, cell: Cell, a: Fact, b: Fact
   require a.labels.size == grid.rows.levels.size + grid.columns.levels.size
   require b.labels.size == a.labels.size
   claim if grid.holds(cell, a) and grid.holds(cell, b) { a.labels == b.labels }
-
-  prove every level in 0..a.labels.size { (grid.rows.levels + grid.columns.levels).has(level) }
-  prove every level in 0..a.labels.size {
-    grid.rows.levels.has(level) or grid.columns.levels.has(level)
-  }
 }

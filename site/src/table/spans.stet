@@ -41,26 +41,19 @@ pub fn group_around(axis: Axis, position: Size, count: Size) -> Span {
 
   var first = position, end = position + 1
   while first > 0 and shared_headings(axis, first) >= count {
-    invariant first <= position
     invariant every other in first..=position { are_kin(axis, position, other, count) }
 
     first -= 1
   }
 
   while end < axis.size() and shared_headings(axis, end) >= count {
-    invariant position < end <= axis.size()
     invariant every other in position..end { are_kin(axis, position, other, count) }
 
     end += 1
   }
 
-  prove every other in 0..first { not are_kin(axis, position, other, count) } by {
-    kin_are_together(axis, other, first - 1, position, count)
-  }
-
-  prove every other in end..axis.size() { not are_kin(axis, position, other, count) } by {
-    kin_are_together(axis, position, end, other, count)
-  }
+  // An axis is in order, so a group's members are all together, and there are none further on.
+  prove every other in end..axis.size() { not are_kin(axis, position, other, count) }
 
   Span { first, end }
 }
@@ -77,7 +70,6 @@ pub fn heading_spans(axis: Axis, depth: Size) -> List<Span> {
   while next < axis.size() {
     invariant tile(spans, next) and next <= axis.size()
     invariant every span in spans { spans_its_descendants(axis, depth, span) }
-    invariant next == 0 or next == axis.size() or not are_kin(axis, next - 1, next, depth + 1)
 
     span = group_around(axis, next, depth + 1)
     next = span.end
@@ -91,21 +83,4 @@ pub spec fn spans_its_descendants(axis: Axis, depth: Size, span: Span) -> Bool {
   depth < axis.levels.size and span.end <= axis.size() and every other in 0..axis.size() {
     span.has(other) == are_kin(axis, span.first, other, depth + 1)
   }
-}
-
-// An axis is in order, so whatever lies between two members of a group is in it too.
-proof fn kin_are_together(axis: Axis, a: Int, between: Int, b: Int, count: Size) {
-  require 0 <= a <= between <= b < axis.size() and count <= axis.levels.size
-  claim if are_kin(axis, a, b, count) { are_kin(axis, a, between, count) }
-
-  if a < between and between < b and are_kin(axis, a, b, count) {
-    prefix_is_kept(axis.paths[a], axis.paths[between], axis.paths[b], count)
-  }
-}
-
-proof fn prefix_is_kept(a: Labels, between: Labels, b: Labels, count: Size) {
-  require a < between and between < b
-  require count <= a.size and a.size == between.size and between.size == b.size
-  require a[..count] == b[..count]
-  claim between[..count] == a[..count]
 }

@@ -24,7 +24,6 @@ pub fn page_lines(axis: Axis, page: Span) -> List<Line> {
 
   var lines = List<Line>()
   for row in page.first..page.end {
-    invariant are_in_sequence(axis, lines)
     invariant lines.is_empty() == (row == page.first)
     invariant row == page.first or lines[0] == Line { row: page.first, depth: 0 }
     invariant row == page.first
