@@ -35,11 +35,11 @@ h2 { display: flex; align-items: center; gap: 0.4rem; color: var(--tint) }
   background: var(--card);
 }
 
-.levels > :global(li:nth-of-type(2)) { --depth: 1 }
-.levels > :global(li:nth-of-type(3)) { --depth: 2 }
-.levels > :global(li:nth-of-type(4)) { --depth: 3 }
-.levels > :global(li:nth-of-type(5)) { --depth: 4 }
-.levels > :global(li:nth-of-type(6)) { --depth: 5 }
+.levels > :global(li):has(.depth-1) { --depth: 1 }
+.levels > :global(li):has(.depth-2) { --depth: 2 }
+.levels > :global(li):has(.depth-3) { --depth: 3 }
+.levels > :global(li):has(.depth-4) { --depth: 4 }
+.levels > :global(li):has(.depth-5) { --depth: 5 }
 
 .level { display: grid; flex: 1; min-width: 0; line-height: 1.3 }
 .level > * { overflow: hidden; text-overflow: ellipsis; white-space: nowrap }

@@ -46,9 +46,10 @@ view LevelRow(level: Int) {
   details = desk.dataset.levels.get(level) else return
   side = desk.job.arrangement.side_of(level)
   other: Side = if side == :rows { :columns } else { :rows }
+  depth = desk.arrangement.outline(desk.arrangement.side_of(level)).find(level) else 0
   id: HtmlName = "send-{level}"
 
-  <div class="level">
+  <div class="level depth-{depth}">
     <strong>{details.name}</strong>
     <small>"{details.labels.size} · {details.labels.first_items(8).join(", ")}"</small>
   </div>
