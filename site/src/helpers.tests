@@ -42,3 +42,6 @@ pub fn open_with(text: Str) -> BrowserTab {
   tab.click("Set this table")
   tab
 }
+
+// A table that's written on one line, with " / " between its lines.
+pub fn in_lines(text: Str) -> Text { text.replace(" / ", "\n") }

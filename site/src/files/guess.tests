@@ -1,3 +1,5 @@
+import ../helpers { in_lines }
+
 fn shape_of(lines: [Text]) -> (Int, Int) {
   shape = guess_source(lines.join("\n")).shape
   (shape.heading_rows, shape.label_columns)
@@ -28,6 +30,17 @@ test "the values decide the decimal mark, and otherwise the separator does" {
   expect guess_source("Region;Workers\nNorth;1.234\nSouth;2.5").mark == :point
   expect guess_source("Region;Workers\nNorth;1.234").mark == :comma
   expect guess_source("Region,Workers\nNorth,1.234").mark == :point
+}
+
+fn mark_of(text: Str) -> DecimalMark { guess_source(in_lines(text)).mark }
+
+test "each number in a cell is judged by itself" {
+  expect mark_of("Term;OLS / Schooling;1.234 (0.021)") == :point
+  expect mark_of("Term;OLS / Schooling;1,234 (0,021)") == :comma
+  expect mark_of("Crop;Low;High / Rye;1.5-2.5;3.125 / Oats;0.5 [-1.2, -0.3];-") == :point
+  expect mark_of("Crop;Yield / Rye;1.5–2.5") == :point
+  expect mark_of("Region;Men / North;1.234 (5.678)") == :comma
+  expect mark_of("Region;Counted;Men / North;12.03.1901;2.5") == :point
 }
 
 test "there's a guess for any text" (text: Text) { expect guess_source(text).text == text }

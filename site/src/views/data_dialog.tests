@@ -1,5 +1,5 @@
 import test_tabs { BrowserTab, css, open_tab, role }
-import ../helpers { begin_new_table, census, on_page, open_with, outlines, verdict }
+import ../helpers { begin_new_table, census, in_lines, on_page, open_with, outlines, verdict }
 
 with test_tabs
 
@@ -76,4 +76,19 @@ test "a sample replaces the table and its caption" {
   expect outlines(tab) == "Outcome Cohort Model Term / "
   expect on_page(tab, 1, ".words text")[0] == "Table A.3"
     and on_page(tab, 1, ".value")[0] == "0,112*"
+}
+
+test "a regression table is read with the decimal mark that its numbers show" {
+  tab = open_with(
+    in_lines("Term;OLS;IV / Schooling;1.234 (0.021);0.098 (0.034) / Constant;12.488 (1.305);2.750")
+  )
+  expect on_page(tab, 1, ".value") == ["1,234 (0,021)", "0,098 (0,034)", "12,488 (1,305)", "2,750"]
+}
+
+test "the decimal mark is guessed from the values, once it has been said where they begin" {
+  tab = open_tab("/")
+  begin_new_table(tab, in_lines("Crop;Section;Tons / Rye;1.1;1.250 / Oats;1.2;2.500"))
+  expect first_value(tab) == "1,1, for Rye, Section."
+  tab.type("Columns of labels", "2")
+  expect first_value(tab) == "1 250, for Rye, 1.1."
 }
