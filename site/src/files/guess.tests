@@ -43,4 +43,64 @@ test "each number in a cell is judged by itself" {
   expect mark_of("Region;Counted;Men / North;12.03.1901;2.5") == :point
 }
 
+// Numbers as an author who uses points writes them, and whether they'd be nonsense with commas.
+table Form | with_points: Str | does_settle: Bool {
+  whole    | "1900"           | false
+  tenths   | "2.5"            | true
+  small    | "0.021"          | true
+  bare     | ".125"           | true
+  long     | "1234.567"       | true
+  fine     | "1.2345"         | true
+  grouped  | "1,234.5"        | true
+  millions | "1,234,567"      | true
+  spaced   | "1 234.567"      | true
+  swiss    | "1'234.567"      | true
+  thousand | "1,234"          | false
+  three    | "12.488"         | false
+  date     | "12.03.1901"     | false
+  muddled  | "1,23.4"         | false
+}
+
+table Setting | before: Str | after: Str {
+  plain       | ""          | " "
+  starred     | ""          | "** "
+  bracketed   | "("         | ")"
+  negative    | "[-"        | "] "
+  listed      | ""          | ", "
+  range       | ""          | "–"
+  stopped     | ""          | ". "
+}
+
+table Separator | sign: Str | usual_mark: DecimalMark {
+  comma         | ","       | :point
+  semicolon     | ";"       | :comma
+  tab           | "\t"      | :comma
+}
+
+data Number { form: Form, mark: DecimalMark, setting: Setting }
+
+fn Number.text(self) -> Text {
+  signs = @form.with_points.replace(",", "_").replace(".", @mark.sign)
+  @setting.before + signs.replace("_", @mark.thousands_sign) + @setting.after
+}
+
+data Entry { is_worded: Bool, numbers: List<Number> }
+
+fn Entry.text(self) -> Text {
+  (if @is_worded { "about " } else { "" }) + @numbers.map(it => it.text()).join("")
+}
+
+test "the first number that settles the mark decides, whatever shares its cell" (
+  rows: List<(Entry, Entry)>,
+  separator: Separator,
+) {
+  var lines: List<List<Text>> = [["Term", "Model 1.5", "Model 2,5"]]
+  for at, (left, right) in rows { lines.push(["Term {at}.5", left.text(), right.text()]) }
+  text = lines.map(line => line.map(cell => "\"{cell}\"").join(separator.sign)).join("\n")
+
+  entries = rows.flat_map(((left, right)) => [left, right]).filter(it => not it.is_worded)
+  settling = entries.flat_map(it => it.numbers).first_where(it => it.form.does_settle)
+  expect guess_source(text).mark == (settling?.mark else separator.usual_mark)
+}
+
 test "there's a guess for any text" (text: Text) { expect guess_source(text).text == text }
