@@ -53,6 +53,16 @@ sizes, and read each value's headings back by where the ink is. The suggestions,
 controls are only tested too. The LaTeX is compared with the text that's expected, but has never been
 through TeX.
 
+## How a text is read
+
+**The decimal mark.** Each number in a cell of values is judged by itself. A number settles the mark
+if it makes sense with just one of the two, as 0.021, 2.5 and 1,234.5 do. One that makes sense with
+both (1.234) or neither (12.03.1901) settles nothing, and nor does a cell that begins with a letter.
+The first number that settles it decides, reading along each line. If none does, it's the point in a
+text whose cells are parted by commas, and otherwise the comma. You can overrule the choice, and a
+table keeps its mark when you edit its data. Digits that are joined only by commas and points count
+as one number, so `0.1,0.9` settles nothing.
+
 ## What the brief left open
 
 - Type is Times. The widths in site/src/setting/times are those of Liberation Serif, which matches it.

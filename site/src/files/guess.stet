@@ -1,17 +1,18 @@
 // Guesses how to read a text. The person sees what was guessed, and can correct it.
 import csv
 import unicode
-import ../table/figure { DecimalMark }
+import ../table/figure { DecimalMark, numbers_in }
 import ./cells { Row, read_rows }
 import ./source {
   HeadingRows, LabelColumns, Shape, Source, filled_width, labels_of_columns, labels_of_rows,
   most_levels,
 }
 
-pub fn guess_source(text: Str) -> Source {
+// The shape says which cells are values, so one that the person has chosen bears on the mark.
+pub fn guess_source(text: Str, chosen_shape: Shape? = none) -> Source {
   // A text that can't be split gets the plainest guess, and reading it then says what's wrong.
   rows = read_rows(text) catch csv.ParseError(_) { List<Row>() }
-  shape = guess_shape(rows)
+  shape = chosen_shape else guess_shape(rows)
   usual_mark: DecimalMark = if csv.guess_separator(text) == ',' { :point } else { :comma }
   Source { text, shape, mark: evident_mark(rows, shape) else usual_mark }
 }
@@ -69,19 +70,13 @@ fn evident_mark(rows: [Row], shape: Shape) -> DecimalMark? {
   none
 }
 
-// The decimal mark that a value must have, or none for one such as 1,234, which could have either.
+// The mark of the first number that makes sense with just one. That isn't 1,234, which could have
+// either, or 12.03.1901, which could have neither.
 fn mark_in(value: Str) -> DecimalMark? {
-  number = value.bytes.filter(byte => byte is '0'..='9' | ',' | '.')
-  at = try number.find_last_where(byte => not byte.is_digit())
-  (units, decimals) = (number[..at], number[at + 1..])
-  if decimals.is_empty() or is_word(value) { return none }
-  (last, other): (DecimalMark, DecimalMark) = if number[at] == ',' {
-    (:comma, :point)
-  } else {
-    (:point, :comma)
+  if is_word(value) { return none }
+  for number in numbers_in(value) {
+    if DecimalMark.all.filter(mark => mark.suits(number)) is [only] { return only }
   }
 
-  if units.has(number[at]) { return other }
-  could_be_thousands = decimals.size == 3 and 1 <= units.size <= 3 and units[0] != '0'
-  if could_be_thousands { none } else { last }
+  none
 }

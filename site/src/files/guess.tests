@@ -26,6 +26,10 @@ test "a value shows its decimal mark, unless it could be a thousand" {
   expect ["1,234", "12", "..", "n.a.", "c.1900"].all(it => mark_in(it) is none)
 }
 
+test "a sign that only stands beside a number isn't part of it" {
+  expect ["(c.5)", "10...20", "1.234.", "1,234, 5"].all(it => mark_in(it) is none)
+}
+
 test "the values decide the decimal mark, and otherwise the separator does" {
   expect guess_source("Region;Workers\nNorth;1.234\nSouth;2.5").mark == :point
   expect guess_source("Region;Workers\nNorth;1.234").mark == :comma
@@ -100,7 +104,10 @@ test "the first number that settles the mark decides, whatever shares its cell" 
 
   entries = rows.flat_map(((left, right)) => [left, right]).filter(it => not it.is_worded)
   settling = entries.flat_map(it => it.numbers).first_where(it => it.form.does_settle)
-  expect guess_source(text).mark == (settling?.mark else separator.usual_mark)
+  shape = Shape { heading_rows: 1, label_columns: 1 }
+  expect guess_source(text, shape).mark == (settling?.mark else separator.usual_mark)
 }
 
-test "there's a guess for any text" (text: Text) { expect guess_source(text).text == text }
+test "there's a guess for any text" (text: Text, chosen_shape: Shape?) {
+  expect guess_source(text, chosen_shape).text == text
+}

@@ -50,6 +50,39 @@ fn up_to_units(text: Str, mark: DecimalMark) -> (Text, Str) {
 
 pub fn Figure.text(self) -> Text { @left + @right }
 
+// The numbers in a cell whose decimal mark isn't known yet. Each has just its digits, commas and
+// points, so "(1 234,5)" gives "1234,5".
+pub fn numbers_in(cell: Str) -> List<Text> {
+  var numbers = List<Text>(), rest = cell
+  while rest.bytes.find_where(byte => byte.is_digit()) is some(at) {
+    start = if ends_in_bare_mark(rest[..at]) { at - 1 } else { at }
+
+    // Spaces between thousands mean the same with either mark.
+    var end = min(units_end(rest, start, :comma), units_end(rest, start, :point))
+    while rest.get(end) is some(',' | '.') and digit_run(rest[end + 1..]) > 0 {
+      end += 1 + digit_run(rest[end + 1..])
+    }
+
+    numbers.push(rest[start..end].bytes.filter(byte => byte is '0'..='9' | ',' | '.').utf8_lossy())
+    rest = rest[end..]
+  }
+
+  numbers
+}
+
+// The marks in ".5" and "(,5)" begin a number, but those in "c.5" and "1...5" don't.
+fn ends_in_bare_mark(text: Str) -> Bool {
+  before = text.strip_suffix(".") else text.strip_suffix(",") else return false
+  not ends_in_letter(before) and not before.ends_with(".")
+}
+
+// Whether a number is just units, with any thousands, and then any decimals after this mark.
+pub fn DecimalMark.suits(self, number: Str) -> Bool {
+  rest = number[units_end(number, 0, self)..]
+  decimals = rest.strip_prefix(@sign) else return rest.is_empty()
+  digit_run(decimals) == decimals.size
+}
+
 // Where the first number begins, which for ".5" is at its mark.
 fn number_start(text: Str, mark: DecimalMark) -> Size? {
   at = try text.bytes.find_where(byte => byte.is_digit())

@@ -26,10 +26,10 @@ pub view DataDialog(start: Source?, on.accept: Source, on.close) {
   var file_notice = ""
 
   live title = if start is none { "A new table" } else { "This table's data" }
-  live guess = guess_source(@text)
+  live guess = guess_source(@text, chosen_shape: @shape)
   live source = Source {
     text: @text,
-    shape: @shape else @guess.shape,
+    shape: @guess.shape,
     mark: @mark else @guess.mark,
     names: @names,
     orders: start?.orders else [],
