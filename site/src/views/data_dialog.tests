@@ -92,3 +92,33 @@ test "the decimal mark is guessed from the values, once it has been said where t
   tab.type("Columns of labels", "2")
   expect first_value(tab) == "1 250, for Rye, 1.1."
 }
+
+test "the heading of a lone column stands over all the figures, until it's left blank" {
+  body = " / North;1900;12,5 / North;1910;13 / South;1900;7"
+  tab = open_with(in_lines("Region;Year;Output (thousand tons){body}"))
+  expect outlines(tab) == "Region Year / "
+  expect on_page(tab, 1, ".of-columns text") == ["Output (thousand", "tons)"]
+  tab.click("Move Year to the columns")
+  expect on_page(tab, 1, ".of-columns") == ["Output (thousand tons)", "1900", "1910"]
+
+  [heading, first, last] = tab.bounding_boxes(css(".heading.of-columns")) else panic("3 are there")
+  expect heading.y < first.y and first.x < heading.x + heading.width / 2.0 < last.x
+  tab.click("Export")
+  tab.click("Download as LaTeX")
+  expect tab.downloads()[0].text().contains(` & \multicolumn{4}{c@{}}{{Output (thousand tons)}} \\`)
+
+  tab.click("Table")
+  tab.click("Edit this table's data…")
+  tab.type("The table's text", in_lines("Region;Year;{body}"))
+  tab.click("Set this table")
+  expect on_page(tab, 1, ".of-columns") == ["1900", "1910"]
+}
+
+test "several rows of headings over a lone column are joined" {
+  tab = open_tab("/")
+  begin_new_table(tab, in_lines(";Women / Region;1900 / North;12,5 / South;7"))
+  tab.type("Rows of headings", "2")
+  tab.type("Columns of labels", "1")
+  tab.click("Set this table")
+  expect outlines(tab) == "Region / " and on_page(tab, 1, ".of-columns") == ["Women, 1900"]
+}
