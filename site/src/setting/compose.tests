@@ -86,7 +86,7 @@ fn label_of(heading: Heading) -> Text {
 
 // Looks up the column for the headings over a value, and then up the stub for each label that's
 // further left than the last.
-fn labels_seen(sheet: Sheet, value: Value) -> List<Text> {
+pub fn labels_seen(sheet: Sheet, value: Value) -> List<Text> {
   over =
     sheet.headings.filter(it => it.side == :columns and it.area.left <= value.x <= it.area.right)
   var labels = over.map(label_of), edge = Int.max_value()

@@ -1,0 +1,100 @@
+// These follow a drawn table from the author's text to the page. What they expect comes from that
+// text, and never from the dataset that was read from it.
+import ./files/latex { to_latex }
+import ./files/source { Shape }
+import ./setting/book { Extent }
+import ./setting/compose { compose, labels_seen }
+import ./setting/layout { Layout }
+import ./setting/metrics { em }
+import ./table/arrangement { Side }
+
+type Pick = Int where 0 <= it <= 3
+type Depth = Int where 1 <= it <= 2
+
+// There are few labels to pick from, so that groups often share some.
+data Draft {
+  label_columns: Depth,
+  heading_rows: Depth,
+  rows: List<(Pick, Pick)>,
+  columns: List<(Pick, Pick)>,
+  is_list: Bool,
+  blanks: List<(Size, Size)>,
+}
+
+fn named(picks: [(Pick, Pick)], names: [Text]) -> List<List<Text>> {
+  paths = (picks + [(2, 1)]).map(((outer, inner)) => {
+    List.filled_by(names.size, depth => "{names[depth]} {if depth == 0 { outer } else { inner }}")
+  })
+
+  Set.of(paths).keys()
+}
+
+fn Draft.row_labels(self) -> List<List<Text>> {
+  names: List<Text> = ["Region", "Trade"]
+  named(@rows, names[..@label_columns])
+}
+
+fn Draft.column_headings(self) -> List<List<Text>> {
+  names: List<Text> = ["Durchschnittsernteertrag", "Tons in year"]
+  headings = named(@columns, names[..@heading_rows])
+  if @is_list { headings[..1] } else { headings }
+}
+
+// Each value is different, and the first is never blank.
+fn Draft.value(self, row: Int, column: Int) -> Text {
+  (rows, columns) = (@row_labels().size, @column_headings().size)
+  is_blank = @blanks.any(((down, across)) => (down % rows, across % columns) == (row, column))
+  if is_blank and row + column > 0 { "" } else { "{row},{column}" }
+}
+
+fn Draft.source(self) -> Source {
+  columns = @column_headings()
+  head = List.filled_by(@heading_rows, depth => {
+    List.filled(@label_columns, Text("")) + columns.map(it => it[depth])
+  })
+
+  rows = @row_labels()
+  body = List.filled_by(rows.size, row => {
+    rows[row] + List.filled_by(columns.size, column => @value(row, column))
+  })
+
+  Source {
+    text: (head + body).map(line => line.join("\t")).join("\n"),
+    shape: Shape { heading_rows: @heading_rows, label_columns: @label_columns },
+    mark: :comma,
+  }
+}
+
+test "every value is printed with its own column's headings and its own row's labels" (
+  draft: Draft,
+  moves: List<(Pick, Bool, Pick)>,
+) {
+  var expected = Map<Text, List<Text>>()
+  for row, labels in draft.row_labels() {
+    for column, headings in draft.column_headings() {
+      value = draft.value(row, column)
+      if not value.is_empty() { expected[value] = (labels + headings).sorted() }
+    }
+  }
+
+  received = draft.source().read()
+  var arrangement = received.arrangement
+  for (level, is_row, index) in moves {
+    side = if is_row { Side.rows } else { Side.columns }
+    arrangement = arrangement.moved(level % arrangement.level_count(), side, index)
+  }
+
+  room = Extent { width: 40 * em, height: 18 * em }
+  layout = Layout(received.dataset, arrangement, Caption {}, room)
+  floats = to_latex(received.dataset, layout, Book {}).split_text(`\begin{table}`).map(Text)
+  for sheet in compose(received.dataset, layout, room.width) {
+    for value in sheet.values {
+      labels = expected.swap_remove(value.figure.text()) else panic("it's printed twice")
+      expect labels_seen(sheet, value).flat_map(it => it.split_text(", ").map(Text)).sorted()
+        == labels
+      expect labels.all(label => label.words().list().all(it => floats[sheet.folio].contains(it)))
+    }
+  }
+
+  expect expected.is_empty()
+}
