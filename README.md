@@ -35,7 +35,8 @@ and putting them in another order, are only tested.
 
 **A heading spans precisely its own descendants.** It's proved that the span found for a heading has
 all the rows or columns under it and no others, and that the lines indented under a row heading are
-its descendants.
+its descendants. It's also proved that a lone column's heading has the top tier to itself and spans
+every column of figures, and that no tier is added without one. Its words are only tested.
 
 **Digits are never rounded or cut.** A value is text, and is never turned into a number. It's proved
 that it keeps all its digits in order, that it's whole inside its column by the widths of Times, that
@@ -62,6 +63,11 @@ The first number that settles it decides, reading along each line. If none does,
 text whose cells are parted by commas, and otherwise the comma. You can overrule the choice, and a
 table keeps its mark when you edit its data. Digits that are joined only by commas and points count
 as one number, so `0.1,0.9` settles nothing.
+
+**A lone column of values** has a heading that isn't a level, and isn't in the outlines. It's printed
+above all the columns of figures, in every arrangement, on every page and in the LaTeX. It wraps like
+other column headings, and counts toward the table's width and depth. With several rows of headings,
+that column's filled cells are joined with ", ". If they're all blank, there's no heading.
 
 ## What the brief left open
 

@@ -5,11 +5,11 @@ import ./table/grid { Grid }
 import ./table/spans { Span }
 import ./table/stepping { Direction, next_value }
 
-pub type Subject = value(fact: Int) | heading(side: Side, depth: Size, span: Span)
+pub type Subject = value(fact: Int) | heading(side: Side, depth: Size?, span: Span)
 
 // What's under the pointer. A table can be set again under a pointer that's still, so this only
-// counts for as long as the grid is the one that it was found in.
-data Pointed { subject: Subject, grid: Grid }
+// counts for as long as the grid, and the heading over it, are those that it was found in.
+data Pointed { subject: Subject, grid: Grid, heading: Text? }
 
 var pointed: Pointed? = none
 
@@ -24,14 +24,19 @@ pub live followed: Int? = if @followed_labels is some(labels) {
 }
 
 pub live subject: Subject? = if @pointed is some(pointed)
-    and pointed.grid == desk.layout.frame.grid {
+    and pointed.grid == desk.layout.frame.grid
+    and pointed.heading == desk.dataset.heading {
   pointed.subject
 } else {
   @followed.map(fact => Subject.value(fact))
 }
 
 pub fn point_at(subject: Subject?) {
-  @pointed = subject.map(it => Pointed { subject: it, grid: desk.layout.frame.grid })
+  @pointed = subject.map(it => Pointed {
+    subject: it,
+    grid: desk.layout.frame.grid,
+    heading: desk.dataset.heading,
+  })
 }
 
 pub fn follow(fact: Int?) {

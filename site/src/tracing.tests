@@ -1,5 +1,5 @@
 import test_tabs { BrowserTab, css, open_tab }
-import ./helpers { census, open_with }
+import ./helpers { begin_new_table, census, open_with }
 
 with test_tabs
 
@@ -62,5 +62,20 @@ test "the keys go from value to value" {
   tab.press("down")
   expect readout(tab) == "7,25 South 1900 Women on page 1"
   tab.press("escape")
+  expect readout(tab).starts_with("Point at a value")
+}
+
+test "the heading over all the values says what it spans, for as long as it's there" {
+  tab = open_tab("/")
+  begin_new_table(tab, "Town;\nEly;7\nWells;5")
+  tab.type("Rows of headings", "1")
+  tab.click("Set this table")
+  tab.click("Table")
+  tab.click("Edit this table's data…")
+  tab.type("The table's text", "Town;Souls\nEly;7\nWells;5")
+  tab.click("Set this table")
+  tab.hover(css(".heading", text: "Souls"))
+  expect readout(tab) == "Souls spans 1 column, with 2 values"
+  tab.press("ctrl+z")
   expect readout(tab).starts_with("Point at a value")
 }

@@ -86,7 +86,11 @@ pub fn Source.read(self) -> Received fails Problem {
     }
   }
 
-  Received { dataset: checked(levels, facts, lines), arrangement: @as_it_came(levels.size) }
+  heading = if column_labels is [[]] { joined_heading(head, @shape.label_columns) } else { none }
+  Received {
+    dataset: checked(levels, facts, heading, lines),
+    arrangement: @as_it_came(levels.size),
+  }
 }
 
 // How many columns the table has. A cell that's beyond the headings would have no label.
@@ -112,6 +116,11 @@ pub fn labels_of_rows(body: [Row], label_columns: Int) -> List<List<Text>> {
 pub fn labels_of_columns(head: [Row], first: Int, end: Int) -> List<List<Text>> {
   if end - first == 1 { return [[]] }
   fill_merged(List.filled_by(end - first, at => head.map(row => Text(row.cell(first + at)))))
+}
+
+fn joined_heading(head: [Row], column: Int) -> Text? {
+  cells = head.map(row => row.cell(column)).filter(cell => not cell.is_empty())
+  if cells.is_empty() { none } else { cells.join(", ") }
 }
 
 // A spreadsheet writes a merged heading once, and leaves its other cells blank. So a blank repeats
@@ -174,9 +183,9 @@ fn number_labels(paths: [List<Text>], levels: [Level]) -> List<List<Int>> {
   paths.map(path => List.filled_by(path.size, depth => positions[(depth, path[depth])]))
 }
 
-fn checked(levels: [Level], facts: [Fact], lines: [Int]) -> Dataset fails Problem {
+fn checked(levels: [Level], facts: [Fact], heading: Text?, lines: [Int]) -> Dataset fails Problem {
   if facts.is_empty() { fail Problem.no_values }
-  Dataset(levels, facts) catch SameLabels { earlier, later } {
+  Dataset(levels, facts, heading) catch SameLabels { earlier, later } {
     labels = List.filled_by(levels.size, at => levels[at].labels[facts[later].labels[at]])
     fail Problem.same_labels(lines[earlier], lines[later], labels.join(", "))
   }

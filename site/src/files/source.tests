@@ -43,6 +43,13 @@ test "labels can be put in another order, and each value keeps its own" {
   expect listed(ordered) == listed(plain.read().dataset)
 }
 
+test "a lone column's filled headings are joined, and several columns' are levels" {
+  lone = source(["Workers in 1900;", ";Women", ";", "Region;Mill", "North;1"], 3, 1).read().dataset
+  expect lone.heading == "Women, Mill" and lone.levels.size == 1
+  expect source(["Region;", "North;1"], 1, 1).read().dataset.heading is none
+  expect source(["Region;Men;Women", "North;1;"], 1, 1).read().dataset.heading is none
+}
+
 test "empty columns at the right are ignored" {
   expect listed(source(["Region;Workers;;", "North;1;;"], 1, 1).read().dataset) == ["North: 1"]
 }

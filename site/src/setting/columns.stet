@@ -2,7 +2,7 @@
 import ../table/dataset { Dataset }
 import ../table/figure { Figure }
 import ../table/grid { Grid }
-import ../table/spans { Span, heading_spans }
+import ../table/spans { Span, heading_spans, whole_span }
 import ./metrics { em, least_width, width_of }
 import ./widths { Demand, gutter, least_widths, meets, room_across, spread }
 
@@ -111,6 +111,10 @@ fn heading_demands(dataset: Dataset, grid: Grid) -> List<Demand> {
       label = grid.columns.label(dataset, span.first, depth)
       demands.push(Demand { span, width: least_width(label) })
     }
+  }
+
+  if dataset.heading is some(heading) {
+    demands.push(Demand { span: whole_span(grid.columns), width: least_width(heading) })
   }
 
   demands

@@ -52,7 +52,7 @@ fn Galley.set_head(edit self) {
   @sheet.words.append(stacked(frame.stub_head, @left, stub_top, :roman, :start))
 
   var top = foot - frame.tiers.sum(tier_height)
-  for depth, tier in frame.tiers {
+  for tier in frame.tiers {
     bottom = top + tier_height(tier)
     for heading in tier {
       area = @across(heading.span, top, bottom)
@@ -60,7 +60,7 @@ fn Galley.set_head(edit self) {
       words = stacked(heading.lines, (area.left + area.right) / 2, first_line, :roman, :middle)
       @sheet.headings.push(Heading {
         side: :columns,
-        depth,
+        depth: heading.depth,
         span: heading.span,
         words,
         area,

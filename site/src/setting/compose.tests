@@ -36,6 +36,12 @@ table Amount | text: Str {
   unknown    | ".."
 }
 
+table Quantity | text: Str {
+  tons         | "t"
+  output       | "Output (thousand tons), by the harvest returns of the year before"
+  compound     | "Durchschnittsernteertragsmengenangabe"
+}
+
 type Position = Int where 0 <= it <= 3
 type Ems = Int where 12 <= it <= 70
 
@@ -45,6 +51,7 @@ data Case {
   width: Ems,
   height: Ems,
   has_caption: Bool,
+  quantity: Quantity?,
 }
 
 fn Case.dataset(self) -> Dataset {
@@ -55,7 +62,7 @@ fn Case.dataset(self) -> Dataset {
   }
 
   texts = lines.map((labels, amount) => "{labels} {amount}")
-  dataset_of(texts.map(text => text[..]))
+  dataset_of(texts.map(text => text[..]), heading: @quantity.map(it => Text(it.text)))
 }
 
 fn Case.arrangement(self) -> Arrangement {
@@ -115,7 +122,9 @@ test "each value is printed once, whole, under its own labels" (case: Case) {
   var printed = List<Int>()
   for sheet in case.sheets() {
     for value in sheet.values {
-      expect labels_seen(sheet, value).sorted() == dataset.labels_of(value.fact).sorted()
+      var labels = dataset.labels_of(value.fact)
+      if dataset.heading is some(heading) { labels.push(heading) }
+      expect labels_seen(sheet, value).sorted() == labels.sorted()
       expect value.figure == dataset.facts[value.fact].figure
       printed.push(value.fact)
     }
@@ -158,14 +167,19 @@ test "a heading reaches just its own values, so none is stranded" (case: Case) {
       reached = sheet.values.filter(
         it => reach.left <= it.x <= reach.right and reach.top < it.y < reach.bottom
       )
-      levels = arrangement.outline(heading.side)[..heading.depth + 1]
+      depth = heading.depth else {
+        expect label_of(heading) == dataset.heading and reached == sheet.values
+        continue
+      }
+
+      levels = arrangement.outline(heading.side)[..depth + 1]
       paths = Set.of(reached.map(it => levels.map(level => dataset.labels_of(it.fact)[level])))
 
       // A column may have all of its values on other pages.
       if heading.side == :columns and paths.is_empty() { continue }
       expect paths.size == 1
       path = paths.keys()[0]
-      expect path[heading.depth] == label_of(heading)
+      expect path[depth] == label_of(heading)
       expect reached
         == sheet.values.filter(it => levels.map(level => dataset.labels_of(it.fact)[level]) == path)
     }
@@ -177,6 +191,15 @@ test "a column heading is no wider than its columns" (case: Case) {
     expect heading.words.all(
       it => heading.area.left <= it.left() and it.right() <= heading.area.right
     )
+  }
+}
+
+test "the dataset's heading spans the columns of figures, and none of the stub" (case: Case) {
+  frame = case.layout().frame
+  for sheet in case.sheets() {
+    areas = sheet.headings.filter(it => it.depth is none).map(it => (it.area.left, it.area.right))
+    across = (sheet.rules[0].left + frame.columns_start, sheet.right)
+    expect areas == List.filled(if case.quantity is none { 0 } else { 1 }, across)
   }
 }
 
@@ -207,7 +230,7 @@ test "a spanning heading's rule is just over its own columns, and a heavy rule e
   sheets = case.sheets()
   innermost = case.arrangement().columns.size - 1
   for sheet in sheets {
-    spanning = sheet.headings.filter(it => it.side == :columns and it.depth < innermost)
+    spanning = sheet.headings.filter(it => it.side == :columns and (it.depth else -1) < innermost)
     expect sheet.rules[1..sheet.rules.size - 2].map(it => (it.left, it.right, it.y))
       == spanning.map(it => (it.area.left, it.area.right, it.area.bottom))
     expect (sheet.rules.last()?.weight == :heavy) == (sheet.folio == sheets.size)

@@ -3,7 +3,7 @@ import ../table/arrangement { Arrangement }
 import ../table/axis { Axis }
 import ../table/dataset { Dataset }
 import ../table/grid { Grid }
-import ../table/spans { Span, heading_spans }
+import ../table/spans { Span, heading_spans, whole_span }
 import ../table/stub { Line, figures_depth }
 import ./columns { Column, Needs, have_room, set_columns }
 import ./metrics { Style, em, least_width, width_of, wrap }
@@ -16,7 +16,8 @@ pub const continued = "(continued)"
 // A row's label isn't wrapped any narrower than this, since that would only make the table long.
 const narrowest_label = 7 * em
 
-pub data ColumnHeading { span: Span, lines: List<Text> }
+// `depth` is that of its level in the outline, or none for the dataset's own heading.
+pub data ColumnHeading { depth: Size?, span: Span, lines: List<Text> }
 
 pub data Frame {
   grid: Grid,
@@ -26,7 +27,7 @@ pub data Frame {
   width: Size,
   // The narrowest that this arrangement can be set.
   least_width: Size,
-  // The column headings, with a list for each depth.
+  // The column headings from the top down: the dataset's own, if any, and then those of each level.
   tiers: List<List<ColumnHeading>>,
   stub_head: List<Text>,
   // The wrapped labels of the stub, by depth and label.
@@ -40,6 +41,7 @@ pub fn Frame.new(dataset: Dataset, arrangement: Arrangement, measure: Size) -> F
   claim have_room(result.columns, dataset, result.grid)
   claim result.width == result.columns_start + result.columns[result.columns.size - 1].right
   claim result.width <= max(measure, result.least_width)
+  claim result.is_headed_as(dataset, arrangement)
 
   grid = Grid(dataset, arrangement)
   needs = Needs(dataset, grid)
@@ -52,6 +54,17 @@ pub fn Frame.new(dataset: Dataset, arrangement: Arrangement, measure: Size) -> F
   stub_labels = wrap_stub(dataset, grid.rows, columns_start - gutter, width)
   least_width = stub.least + needs.width()
   Frame { grid, columns_start, columns, width, least_width, tiers, stub_head, stub_labels }
+}
+
+// The dataset's heading has the top tier to itself, and spans every column. If there's none, only
+// the levels have tiers.
+pub spec fn Frame.is_headed_as(self, dataset: Dataset, arrangement: Arrangement) -> Bool {
+  if dataset.heading is none { return @tiers.size == arrangement.columns.size }
+  @tiers.size == arrangement.columns.size + 1
+    and @tiers[0].size == 1
+    and @tiers[0][0].depth is none
+    and @tiers[0][0].span.first == 0
+    and @tiers[0][0].span.end == @columns.size
 }
 
 pub fn Frame.label_lines(self, line: Line) -> [Text] {
@@ -124,10 +137,20 @@ fn stub_title(dataset: Dataset, rows: Axis) -> Text {
 }
 
 fn wrap_tiers(dataset: Dataset, axis: Axis, columns: [Column]) -> List<List<ColumnHeading>> {
-  List.filled_by(axis.levels.size, depth => {
+  var tiers = List.filled_by(axis.levels.size, depth => {
     heading_spans(axis, depth).map(span => {
-      width = columns[span.end - 1].right - columns[span.first].left
-      ColumnHeading { span, lines: wrap(axis.label(dataset, span.first, depth), width) }
+      wrap_heading(axis.label(dataset, span.first, depth), depth, span, columns)
     })
   })
+
+  if dataset.heading is some(heading) {
+    tiers.insert(0, [wrap_heading(heading, none, whole_span(axis), columns)])
+  }
+
+  tiers
+}
+
+fn wrap_heading(text: Str, depth: Size?, span: Span, columns: [Column]) -> ColumnHeading {
+  width = columns[span.end - 1].right - columns[span.first].left
+  ColumnHeading { depth, span, lines: wrap(text, width) }
 }

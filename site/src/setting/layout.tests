@@ -35,3 +35,13 @@ test "a layout says why it can't be printed" {
   word = "w".repeat(50)
   expect laid_out(Caption { note: "See {word}" }, 30 * em, 90 * em).fit == :long_word(word)
 }
+
+test "the dataset's heading takes a line of the page, and its longest word widens the table" {
+  dataset = dataset_of(["N a x 1", "N b x 2", "S a x 3", "S b x 4"], heading: "Hundredweights")
+  (arrangement, height) = (arranged([0, 1], [2]), whole + leading + 2 * clearance)
+  expect Layout(dataset, arrangement, Caption {}, Extent { width: 30 * em, height }).pages.size == 1
+  shallower = Extent { width: 30 * em, height: height - 1 }
+  expect Layout(dataset, arrangement, Caption {}, shallower).pages.size == 2
+  tightest = Frame(dataset, arrangement, 0)
+  expect tightest.least_width == tightest.columns_start + width_of("Hundredweights")
+}

@@ -36,7 +36,8 @@ pub data Rule { left: Int, right: Int, y: Int, weight: Weight }
 // `reach` also takes in what's under it on this page.
 pub data Heading {
   side: Side,
-  depth: Size,
+  // This is none for the dataset's own heading, which isn't a level's.
+  depth: Size?,
   span: Span,
   words: List<Words>,
   area: Area,

@@ -1,5 +1,6 @@
 import ../files/samples { Sample }
 import ../table/arrangement { arranged }
+import ../table/grid { dataset_of }
 import ./book { Book }
 
 fn puzzle_of(sample: Sample, book: Book) -> Puzzle {
@@ -67,4 +68,12 @@ test "of the shortest arrangements, the one that takes the fewest moves is offer
   puzzle = Puzzle { ..puzzle_of(:occupations, Book {}), arrangement: arranged([3, 0, 1], [2]) }
   first = suggest(puzzle)[0].trial
   expect first.arrangement == arranged([3, 0], [2, 1]) and first.moves == 1
+}
+
+test "no arrangement is said to fit if the dataset's heading doesn't" {
+  lines = List.filled_by(30, at => "North {1900 + at} 12,5")
+  dataset = dataset_of(lines.map(line => line[..]), heading: "m".repeat(30))
+  room = Extent { width: 20_000, height: 90_000 }
+  puzzle = Puzzle { dataset, arrangement: arranged([0], [1]), caption: Caption {}, room }
+  expect suggest(puzzle).map(it => (it.merit, it.trial.pages)) == [(:nearest, none)]
 }

@@ -8,7 +8,12 @@ pub data Level { name: Text, labels: List<Text> }
 pub data Fact { labels: List<Int>, figure: Figure }
 
 // What a table says, whichever way it's arranged. Nothing changes a Dataset once it has been made.
-pub type Dataset { pub readonly levels: List<Level>, pub readonly facts: List<Fact> }
+pub type Dataset {
+  pub readonly levels: List<Level>,
+  pub readonly facts: List<Fact>,
+  // What all the values are, such as "Output (tons)". It tells none apart, so it isn't a level.
+  pub readonly heading: Text?,
+}
   claim @levels.size > 0 and @facts.size > 0
   // Each value has one label from every level.
   claim every fact in @facts { is_labeled(fact, @levels) }
@@ -20,10 +25,15 @@ pub type Dataset { pub readonly levels: List<Level>, pub readonly facts: List<Fa
 // The positions of two facts that would need the same cell.
 pub data SameLabels { earlier: Int, later: Int }
 
-pub fn Dataset.new(take levels: List<Level>, take facts: List<Fact>) -> Dataset fails SameLabels {
+pub fn Dataset.new(
+  take levels: List<Level>,
+  take facts: List<Fact>,
+  take heading: Text? = none,
+) -> Dataset fails SameLabels {
   require levels.size > 0 and facts.size > 0
   require facts.all(fact => is_labeled(fact, levels))
   claim if succeeds { result.levels == old levels and result.facts == old facts }
+  claim if succeeds { result.heading == old heading }
 
   var seen = Map<List<Int>, Int>()
   for later, fact in facts {
@@ -31,7 +41,7 @@ pub fn Dataset.new(take levels: List<Level>, take facts: List<Fact>) -> Dataset 
     seen[fact.labels] = later
   }
 
-  Dataset { levels, facts }
+  Dataset { levels, facts, heading }
 }
 
 pub fn is_labeled(fact: Fact, levels: [Level]) -> Bool {

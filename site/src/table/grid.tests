@@ -4,7 +4,7 @@ import ./figure { Figure }
 
 // Builds a dataset from lines such as "North 1900 Men 12,5". The levels are called A, B, C and so
 // on.
-pub fn dataset_of(lines: [Str]) -> Dataset {
+pub fn dataset_of(lines: [Str], heading: Text? = none) -> Dataset {
   var levels = List<Level>(), facts = List<Fact>()
   for line in lines {
     words = line.words().list()
@@ -22,7 +22,7 @@ pub fn dataset_of(lines: [Str]) -> Dataset {
     facts.push(Fact { labels, figure: Figure.read(words[words.size - 1], :comma) })
   }
 
-  Dataset(levels, facts) catch _ { panic("two lines have the same labels") }
+  Dataset(levels, facts, heading) catch _ { panic("two lines have the same labels") }
 }
 
 fn census() -> Dataset {

@@ -7,6 +7,8 @@ pub fn Span.size(self) -> Size { @end - @first }
 
 pub fn Span.has(self, position: Int) -> Bool { @first <= position < @end }
 
+pub fn whole_span(axis: Axis) -> Span { Span { first: 0, end: axis.size() } }
+
 // The spans follow each other from 0 to `size`, with no gap and no overlap.
 pub spec fn tile(spans: [Span], size: Int) -> Bool {
   if spans.is_empty() { return size == 0 }

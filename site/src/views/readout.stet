@@ -42,7 +42,7 @@ view AboutValue(fact: Int) {
   <span class="hint">"on page {page}"</span>
 }
 
-view AboutHeading(side: Side, depth: Size, span: Span) {
+view AboutHeading(side: Side, depth: Size?, span: Span) {
   grid = desk.layout.frame.grid
   (axis, size) = match side {
     :rows => (grid.rows, span.size().with_noun("row", "rows"))
@@ -50,9 +50,13 @@ view AboutHeading(side: Side, depth: Size, span: Span) {
   }
 
   values = grid.cells.count(cell => span.has(if side == :rows { cell.row } else { cell.column }))
+  labels = match depth {
+    some(inner) => List.filled_by(inner + 1, outer => axis.label(desk.dataset, span.first, outer))
+    none => if desk.dataset.heading is some(heading) { [heading] } else { [] }
+  }
 
-  for outer in 0..=depth {
-    <span class="label of-{side.name}">{axis.label(desk.dataset, span.first, outer)}</span>
+  for at, label in labels key at {
+    <span class="label of-{side.name}">{label}</span>
     " "
   }
   <span class="hint">"spans {size}, with {values.with_noun("value", "values")}"</span>
