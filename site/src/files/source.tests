@@ -1,3 +1,5 @@
+import ../helpers { in_lines }
+
 fn source(lines: [Text], heading_rows: HeadingRows, label_columns: LabelColumns) -> Source {
   Source { text: lines.join("\n"), shape: Shape { heading_rows, label_columns }, mark: :comma }
 }
@@ -41,6 +43,26 @@ test "labels can be put in another order, and each value keeps its own" {
   ordered = Source { ..plain, orders: [["South", "Gone"], ["Women", "Men"]] }.read().dataset
   expect ordered.levels.map(level => level.labels.join(" ")) == ["South North East", "Women Men"]
   expect listed(ordered) == listed(plain.read().dataset)
+}
+
+// The order of the last column of labels, in a list that's given without its headings.
+fn innermost_order(body: Str, label_columns: LabelColumns) -> Text {
+  head = "Label;".repeat(label_columns) + "Workers"
+  levels = source([head, in_lines(body)], 1, label_columns).read().dataset.levels
+  levels[label_columns - 1].labels.join(" ")
+}
+
+test "a level's order agrees with every group, or else is as its labels are first met" {
+  expect innermost_order("North;Farm;1 / North;Total;1 / South;Fishing;2 / South;Total;2", 2)
+    == "Farm Fishing Total"
+  expect innermost_order("North;Farm;1 / North;Mill;2 / South;Mill;3 / South;Farm;4", 2)
+    == "Farm Mill"
+}
+
+test "a group is under all the same outer labels, even if its lines are apart" {
+  expect innermost_order("N;Men;Mill;1 / S;Men;Farm;2 / N;Women;Farm;3 / N;Women;Mill;4", 3)
+    == "Farm Mill"
+  expect innermost_order("N;Total;1 / S;Farm;2 / E;Mill;3 / S;Total;4", 2) == "Farm Total Mill"
 }
 
 test "a lone column's filled headings are joined, and several columns' are levels" {

@@ -1,5 +1,5 @@
 import test_tabs { css, role }
-import ../helpers { census, on_page, open_with }
+import ../helpers { census, in_lines, on_page, open_with }
 
 with test_tabs
 
@@ -27,4 +27,33 @@ test "the list follows a table that has fewer levels" {
   tab.type("Level", "Occupation")
   tab.click("Redo")
   expect tab.texts(css(".labels .label")) == ["Ely", "Wells"]
+}
+
+test "rows keep the author's order until I choose another, which is there after a reload" {
+  north = "North;1910;1;2 / North;1920;3;4"
+  south = "South;1900;5;6 / South;1910;7;8 / South;1920;9;10"
+  tab = open_with(in_lines("Region;Year;Men;Women / {north} / {south}"))
+  expect on_page(tab, 1, ".of-rows") == ["North", "1910", "1920", "South", "1900", "1910", "1920"]
+
+  tab.set_reduced_motion(true)
+  tab.click(role(:tab, "Labels"))
+  tab.type("Level", "Year")
+  for (year, places) in [(1900, 2), (1910, 1)] {
+    tab.press_in("Move {year}", "space")
+    for _ in 0..places { tab.press("down") }
+    tab.press("space")
+  }
+
+  chosen = on_page(tab, 1, ".of-rows")
+  expect chosen == ["North", "1920", "1910", "South", "1920", "1910", "1900"]
+  tab.reload()
+  expect on_page(tab, 1, ".of-rows") == chosen
+}
+
+test "columns keep the author's order" {
+  tab = open_with(
+    in_lines(";Men;;Women;; / Region;Farm;Total;Farm;Service;Total / North;1;1;2;3;5")
+  )
+  expect on_page(tab, 1, ".of-columns")
+    == ["Men", "Women", "Farm", "Total", "Farm", "Service", "Total"]
 }
