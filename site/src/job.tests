@@ -1,12 +1,13 @@
 // These follow a drawn table from the author's text to the page. What they expect comes from that
 // text, and never from the dataset that was read from it.
 import ./files/latex { to_latex }
-import ./files/source { Shape }
+import ./files/source { Received, Shape }
 import ./setting/book { Extent }
 import ./setting/compose { compose, labels_seen }
 import ./setting/layout { Layout }
 import ./setting/metrics { em }
 import ./table/arrangement { Side }
+import ./table/grid { Grid }
 
 type Pick = Int where 0 <= it <= 3
 type Depth = Int where 1 <= it <= 2
@@ -97,4 +98,66 @@ test "every value is printed with its own column's headings and its own row's la
   }
 
   expect expected.is_empty()
+}
+
+fn permutations(labels: [Text]) -> List<List<Text>> {
+  if labels.is_empty() { return [[]] }
+  labels.flat_map(first => {
+    permutations(labels.filter(it => it != first)).map(rest => [first] + rest)
+  })
+}
+
+// The labels at one depth that come under the same outer labels, as they're first met there.
+fn groups_in(paths: [List<Text>], depth: Int) -> List<List<Text>> {
+  Set.of(paths.map(path => path[..depth].list())).map(outer => {
+    Set.of(paths.filter(path => path[..depth] == outer).map(path => path[depth])).keys()
+  })
+}
+
+// Tries every order, beginning with those that put the labels that were met first earliest.
+fn suitable_order(paths: [List<Text>], depth: Int) -> List<Text>? {
+  groups = groups_in(paths, depth)
+  permutations(first_met(paths, depth)).first_where(order => {
+    groups.all(group => order.filter(label => group.has(label)) == group)
+  })
+}
+
+fn first_met(paths: [List<Text>], depth: Int) -> List<Text> {
+  Set.of(paths.map(path => path[depth])).keys()
+}
+
+// For each level, the labels of the text's rows or columns, and its depth in those.
+fn Draft.levels(self) -> List<(List<List<Text>>, Int)> {
+  columns = @column_headings()
+  List.filled_by(@label_columns, depth => (@row_labels(), depth))
+    + List.filled_by(if columns.size == 1 { 0 } else { @heading_rows }, depth => (columns, depth))
+}
+
+test "a level has the earliest order that suits all its groups, or else is as first met" (
+  draft: Draft,
+) {
+  expect draft.source().read().dataset.levels.map(level => level.labels)
+    == draft.levels()
+      .map(((paths, depth)) => { suitable_order(paths, depth) else first_met(paths, depth) })
+}
+
+test "if one order suits all the groups, each is printed in the author's order" (draft: Draft) {
+  Received { dataset, arrangement } = draft.source().read()
+  grid = Grid(dataset, arrangement)
+  for (axis, written) in [
+    (grid.rows, draft.row_labels()),
+    (grid.columns, draft.column_headings()),
+  ] {
+    printed = List.filled_by(axis.size(), at => {
+      List.filled_by(axis.levels.size, depth => axis.label(dataset, at, depth))
+    })
+
+    for depth in 0..axis.levels.size {
+      if suitable_order(written, depth) is none { continue }
+      place = printed.map(path => written.find_where(it => it[..=depth] == path[..=depth]) else -1)
+      for at in 1..printed.size {
+        if printed[at - 1][..depth] == printed[at][..depth] { expect place[at - 1] <= place[at] }
+      }
+    }
+  }
 }
