@@ -69,6 +69,13 @@ above all the columns of figures, in every arrangement, on every page and in the
 other column headings, and counts toward the table's width and depth. With several rows of headings,
 that column's filled cells are joined with ", ". If they're all blank, there's no heading.
 
+**The order of labels.** A level has one order. A group is the labels that come under the same outer
+labels in the text, in the order that they're first met there. The level's order agrees with every
+group, and where that leaves a choice of next label, it takes the one met first in the text. If no
+order agrees with them all, that level's labels stay as they're first met. An order that you've set
+under Labels wins, and any labels that you add later follow it. A blank in a row or column that has no
+values isn't a label.
+
 ## What the brief left open
 
 - Type is Times. The widths in site/src/setting/times are those of Liberation Serif, which matches it.

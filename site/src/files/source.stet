@@ -5,6 +5,7 @@ import ../table/arrangement { Arrangement }
 import ../table/dataset { Dataset, Fact, Level, SameLabels }
 import ../table/figure { DecimalMark, Figure }
 import ./cells { Row, read_rows }
+import ./order { agreed_order }
 
 pub const most_levels = 6
 pub const most_values = 5000
@@ -71,17 +72,18 @@ pub fn Source.read(self) -> Received fails Problem {
 
   row_labels = labels_of_rows(body, @shape.label_columns)
   column_labels = labels_of_columns(head, @shape.label_columns, width)
-  levels = @levels(head, row_labels, column_labels)
-  row_paths = number_labels(row_labels, levels[..@shape.label_columns])
-  column_paths = number_labels(column_labels, levels[@shape.label_columns..])
+  levels = @levels(head, body, row_labels, column_labels)
+  positions = label_positions(levels)
 
   var facts = List<Fact>(), lines = List<Int>()
   for at, row in body {
-    for column, column_path in column_paths {
+    for column, column_path in column_labels {
       value = row.cell(@shape.label_columns + column)
       if value.is_empty() { continue }
       if facts.size == most_values { fail Problem.too_many_values }
-      facts.push(Fact { labels: row_paths[at] + column_path, figure: Figure.read(value, @mark) })
+      path = row_labels[at] + column_path
+      labels = List.filled_by(path.size, level => positions[(level, path[level])])
+      facts.push(Fact { labels, figure: Figure.read(value, @mark) })
       lines.push(row.line)
     }
   }
@@ -140,8 +142,13 @@ fn fill_merged(take paths: List<List<Text>>) -> List<List<Text>> {
   paths
 }
 
-fn Source.levels(self, head: [Row], rows: [List<Text>], columns: [List<Text>]) -> List<Level>
-    fails Problem {
+fn Source.levels(
+  self,
+  head: [Row],
+  body: [Row],
+  rows: [List<Text>],
+  columns: [List<Text>],
+) -> List<Level> fails Problem {
   count = rows[0].size + columns[0].size
   if count == 0 { fail Problem.no_levels }
   if count > most_levels { fail Problem.too_many_levels(count) }
@@ -152,11 +159,27 @@ fn Source.levels(self, head: [Row], rows: [List<Text>], columns: [List<Text>]) -
       (columns, level - rows[0].size)
     }
 
-    Level { name: @name_of(level, head), labels: @in_order(level, paths.map(path => path[depth])) }
+    var listed = List<List<Text>>()
+    for at, path in paths {
+      if not @is_idle_blank(head, body, level, at) { listed.push(path[..=depth]) }
+    }
+
+    Level { name: @name_of(level, head), labels: @in_order(level, agreed_order(listed)) }
   })
 }
 
-// Each label once. Those that haven't been put in order come last, as they're met in the text.
+// Whether this row or column is blank at this level, and has no values either. The blank beside a
+// heading that has a line to itself isn't a label of the author's.
+fn Source.is_idle_blank(self, head: [Row], body: [Row], level: Int, at: Int) -> Bool {
+  first = @shape.label_columns
+  if level < first {
+    return body[at].cell(level).is_empty() and filled_width(body[at]) <= first
+  }
+
+  head[level - first].cell(first + at).is_empty() and body.all(it => it.cell(first + at).is_empty())
+}
+
+// The labels that the person has put in order come first, and then the rest.
 fn Source.in_order(self, level: Int, labels: [Text]) -> List<Text> {
   found = Set.of(labels)
   chosen = (@orders.get(level) else []).filter(label => found.has(label))
@@ -173,14 +196,14 @@ fn Source.name_of(self, level: Int, head: [Row]) -> Text {
   "Level {level + 1}"
 }
 
-// Replaces each label by its position in its level.
-fn number_labels(paths: [List<Text>], levels: [Level]) -> List<List<Int>> {
+// The position of each label in its level.
+fn label_positions(levels: [Level]) -> Map<(Int, Text), Int> {
   var positions = Map<(Int, Text), Int>()
   for depth, level in levels {
     for at, label in level.labels { positions[(depth, label)] = at }
   }
 
-  paths.map(path => List.filled_by(path.size, depth => positions[(depth, path[depth])]))
+  positions
 }
 
 fn checked(levels: [Level], facts: [Fact], heading: Text?, lines: [Int]) -> Dataset fails Problem {

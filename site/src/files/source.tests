@@ -65,6 +65,23 @@ test "a group is under all the same outer labels, even if its lines are apart" {
   expect innermost_order("N;Total;1 / S;Farm;2 / E;Mill;3 / S;Total;4", 2) == "Farm Total Mill"
 }
 
+test "a blank that has no values has no say in the order, but one that's printed keeps its place" {
+  expect innermost_order("N;Farm;1 / S;Mill;2 / E;; / ;Farm;3", 2) == "Farm Mill"
+  expect innermost_order("N;Farm;1 / E;;5 / ;Farm;3", 2) == "– Farm"
+  spaced = source([";Men;;Women;;", "Region;Farm;Mill;;Farm;Mill", "North;1;2;;3;4"], 2, 1)
+  expect spaced.read().dataset.levels[2].labels == ["Farm", "Mill"]
+}
+
+test "labels that I haven't put in order follow mine, in an order that suits the groups" {
+  body = in_lines("N;Farm;1 / N;Total;1 / S;Fishing;2 / S;Total;2 / S;Rest;3")
+  ordered = Source {
+    ..source(["Region;Trade;Workers", body], 1, 2),
+    orders: [[], ["Rest", "Farm"]],
+  }
+
+  expect ordered.read().dataset.levels[1].labels == ["Rest", "Farm", "Fishing", "Total"]
+}
+
 test "a lone column's filled headings are joined, and several columns' are levels" {
   lone = source(["Workers in 1900;", ";Women", ";", "Region;Mill", "North;1"], 3, 1).read().dataset
   expect lone.heading == "Women, Mill" and lone.levels.size == 1
