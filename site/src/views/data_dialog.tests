@@ -122,3 +122,33 @@ test "several rows of headings over a lone column are joined" {
   tab.click("Set this table")
   expect outlines(tab) == "Region / " and on_page(tab, 1, ".of-columns") == ["Women, 1900"]
 }
+
+fn warnings(tab: BrowserTab) -> List<Text> { tab.texts(css(".data .alert")) }
+
+test "labels that have no values are named, and the table can still be set" {
+  tab = open_tab("/")
+  women = "Women;; / Service;5;6 / Teaching;7;8"
+  begin_new_table(tab, in_lines("Occupation;1900;1910 / Men;; / Farm;1;2 / Mill;3;4 / {women}"))
+  expect warnings(tab) == ["These labels have no values, and won't be printed: Men, Women."]
+  tab.click("Set this table")
+  expect on_page(tab, 1, ".of-rows") == ["Farm", "Mill", "Service", "Teaching"]
+}
+
+test "headings in a column of their own are printed, and the blanks beside them aren't named" {
+  tab = open_tab("/")
+  body = "Men;;; / ;Farm;1;2 / Women;;; / ;Farm;5;6"
+  begin_new_table(tab, in_lines("Sex;Occupation;1900;1910 / {body}"))
+  expect warnings(tab) == []
+  tab.click("Set this table")
+  expect on_page(tab, 1, ".of-rows") == ["Men", "Farm", "Women", "Farm"]
+}
+
+test "past twelve labels with no values, the rest are counted" {
+  tab = open_tab("/")
+  text = in_lines("Town;1900;1910 / Ely;1; / ") + "a b c d e f g h i j k ".replace(" ", ";;\n")
+  opening = "These labels have no values, and won't be printed: a, b, c, d, e, f, g, h, i, j, k"
+  begin_new_table(tab, text)
+  expect warnings(tab) == ["{opening}, 1910."]
+  tab.type("The table's text", text + "l;;")
+  expect warnings(tab) == ["{opening}, l and 1 more."]
+}
