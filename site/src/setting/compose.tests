@@ -87,7 +87,7 @@ fn Case.layout(self) -> Layout {
 
 fn Case.sheets(self) -> List<Sheet> { compose(@dataset(), @layout(), @width * em) }
 
-fn label_of(heading: Heading) -> Text {
+pub fn label_of(heading: Heading) -> Text {
   heading.words.map(words => words.text).filter(text => text != continued).join(" ")
 }
 
