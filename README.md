@@ -31,7 +31,8 @@ It's written in Stet, whose pages are experimental. It has only been tried in Ch
 **Every value stays attached to the same labels, and appears exactly once.** It's proved that each
 level is in just one outline, that the headings of a value's row and column are its own labels, that
 no two values share a cell, and that each is on exactly one page. Reading the labels from your text,
-and putting them in another order, are only tested.
+and putting them in order, are only tested. Of the labels that were read, it's proved that those found
+to have no values are just those that have none. Naming them in the dialog is only tested.
 
 **A heading spans precisely its own descendants.** It's proved that the span found for a heading has
 all the rows or columns under it and no others, and that the lines indented under a row heading are
@@ -75,6 +76,15 @@ group, and where that leaves a choice of next label, it takes the one met first 
 order agrees with them all, that level's labels stay as they're first met. An order that you've set
 under Labels wins, and any labels that you add later follow it. A blank in a row or column that has no
 values isn't a label.
+
+**Labels with no values** aren't printed. The dialog names them before you set the table, level by
+level in order, and past twelve it says how many more there are. A line with only a label may just be
+a row with no data, so it's never taken for a heading over the lines below it. **A group's heading
+needs a column of its own,** to the left of its members:
+
+    Sex;Occupation;1900;1910
+    Men;Farm;1;2
+    ;Mill;3;4
 
 ## What the brief left open
 

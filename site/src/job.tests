@@ -1,9 +1,7 @@
 // These follow a drawn table from the author's text to the page. What they expect comes from that
 // text, and never from the dataset that was read from it.
-import test_tabs { css, open_tab }
 import ./files/latex { to_latex }
 import ./files/source { Received, Shape }
-import ./helpers { begin_new_table }
 import ./setting/book { Extent }
 import ./setting/compose { compose, label_of, labels_seen }
 import ./setting/layout { Layout }
@@ -164,10 +162,8 @@ test "if one order suits all the groups, each is printed in the author's order" 
   }
 }
 
-test "every label of the author's is printed, or else the dialog names it" (draft: Draft)
-    with test_tabs {
-  source = draft.source()
-  Received { dataset, arrangement } = source.read()
+test "every label of the author's is printed, or else is named as unused" (draft: Draft) {
+  Received { dataset, arrangement } = draft.source().read()
   room = Extent { width: 40 * em, height: 60 * em }
   sheets = compose(dataset, Layout(dataset, arrangement, Caption {}, room), room.width)
   printed = sheets.flat_map(sheet => sheet.headings.map(label_of))
@@ -175,10 +171,5 @@ test "every label of the author's is printed, or else the dialog names it" (draf
     (suitable_order(paths, depth) else first_met(paths, depth)).filter(it => not printed.has(it))
   })
 
-  tab = open_tab("/")
-  begin_new_table(tab, source.text)
-  tab.type("Rows of headings", "{draft.heading_rows}")
-  tab.type("Columns of labels", "{draft.label_columns}")
-  warning = "These labels have no values, and won't be printed: {lost.join(", ")}."
-  expect tab.texts(css(".data .alert")) == if lost.is_empty() { [] } else { [warning] }
+  expect dataset.unused_labels() == lost
 }

@@ -54,6 +54,33 @@ pub fn Dataset.labels_of(self, fact: Int) -> List<Text> {
   List.filled_by(@levels.size, level => @levels[level].labels[@facts[fact].labels[level]])
 }
 
+// The labels that no value has, level by level in order. No arrangement prints them.
+pub fn Dataset.unused_labels(self) -> List<Text> {
+  claim every level in 0..@levels.size {
+    every at, label in @levels[level].labels { @uses(level, at) or result.has(label) }
+  }
+
+  claim every label in result {
+    any level in 0..@levels.size {
+      any at, other in @levels[level].labels { other == label and not @uses(level, at) }
+    }
+  }
+
+  var unused = List<Text>()
+  for level in 0..@levels.size {
+    used = Set.of(@facts.map(fact => fact.labels[level]))
+    for at, label in @levels[level].labels {
+      if not used.has(at) { unused.push(label) }
+    }
+  }
+
+  unused
+}
+
+spec fn Dataset.uses(self, level: Int, label: Int) -> Bool {
+  @facts.any(fact => fact.labels.get(level) == label)
+}
+
 // The position of the value that has these labels.
 pub fn Dataset.find(self, labels: [Text]) -> Int? {
   if labels.size != @levels.size { return none }

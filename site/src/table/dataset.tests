@@ -17,3 +17,8 @@ test "two values with the same labels are refused" {
     [fact([0, 0]), fact([0, 1]), fact([1, 0]), fact([0, 1])],
   ) fails SameLabels { earlier: 1, later: 3 }
 }
+
+test "unused labels are given level by level" {
+  expect Dataset([sex, year], [fact([0, 1])]).unused_labels() == ["Women", "1900"]
+  expect Dataset([sex, year], [fact([0, 1]), fact([1, 0])]).unused_labels() == []
+}

@@ -3,6 +3,7 @@
 .halves :global(.drop-zone) { padding: 0; border: 0 }
 
 .found { margin: 0; font-size: 0.9rem; overflow-wrap: anywhere }
+.alert { overflow-wrap: anywhere }
 .found-levels { display: grid; grid-template-columns: 8.5rem minmax(0, 1fr); align-items: center; gap: 0.4rem 0.7rem }
 .found-levels small { overflow: hidden; color: var(--muted-foreground); text-overflow: ellipsis; white-space: nowrap }
 

@@ -9,6 +9,7 @@ import ../table/dataset { Dataset }
 import ../table/figure { DecimalMark }
 
 const largest_file = 1_000_000
+const most_labels_named = 12
 
 const example = "Region;Year;Men;Women\nNorth;1900;12,5;9,75\nNorth;1910;14,25;11"
 
@@ -169,4 +170,17 @@ view Levels(dataset: Dataset, names: [Text], on.rename: (Size, Text)) {
       <small>{level.labels.first_items(12).join(", ")}</small>
     }
   </div>
+  <UnusedLabels labels={dataset.unused_labels()}/>
+}
+
+// A line with no values may be a group's heading, or just a row with no data, so this only warns.
+view UnusedLabels(labels: [Text]) {
+  if labels.is_empty() { return }
+  named = labels.first_items(most_labels_named)
+
+  <p class="alert warning" role="status">
+    "These labels have no values, and won't be printed: {named.join(", ")}"
+    if labels.size > named.size { " and {labels.size - named.size} more" }
+    "."
+  </p>
 }
