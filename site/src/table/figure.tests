@@ -45,6 +45,17 @@ test "a hyphen by itself isn't made a minus" {
   expect shown("-", :comma) == "-|" and shown("--", :comma) == "--|"
 }
 
+test "a hyphen before a number is a minus after a bracket or a space" {
+  expect shown("(-1.96)", :point) == "(−1|,96)"
+  expect shown("0.5 [-1.2, -0.3]", :point) == "0|,5 [−1,2, −0,3]"
+}
+
+test "other hyphens are set as they always were" {
+  expect shown("1.5-2.5", :point) == "1|,5-2,5" and shown("1 - 2", :point) == "1| - 2"
+  expect shown("<-1", :point) == "<-1|" and shown("5 (-)", :point) == "5| (-)"
+  expect shown("-$5.5", :point) == "−$5|,5" and shown("-$5", :point) == "-$5|"
+}
+
 test "a number too long for a computer's arithmetic keeps every digit" {
   expect shown("9007199254740993.00000000000000000010", :point)
     == "9_007_199_254_740_993|,00000000000000000010"

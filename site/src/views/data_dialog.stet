@@ -176,6 +176,7 @@ view Levels(dataset: Dataset, names: [Text], on.rename: (Size, Text)) {
 // A line with no values may be a group's heading, or just a row with no data, so this only warns.
 view UnusedLabels(labels: [Text]) {
   if labels.is_empty() { return }
+
   named = labels.first_items(most_labels_named)
 
   <p class="alert warning" role="status">

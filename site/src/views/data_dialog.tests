@@ -80,9 +80,17 @@ test "a sample replaces the table and its caption" {
 
 test "a regression table is read with the decimal mark that its numbers show" {
   tab = open_with(
-    in_lines("Term;OLS;IV / Schooling;1.234 (0.021);0.098 (0.034) / Constant;12.488 (1.305);2.750")
+    in_lines(
+      "Term;OLS;IV / Schooling;1.234 (0.021);0.098 (0.034) / Constant;12.488 (1.305);-2.750 (-1.96)"
+    )
   )
-  expect on_page(tab, 1, ".value") == ["1,234 (0,021)", "0,098 (0,034)", "12,488 (1,305)", "2,750"]
+  expect on_page(tab, 1, ".value")
+    == ["1,234 (0,021)", "0,098 (0,034)", "12,488 (1,305)", "−2,750 (−1,96)"]
+}
+
+test "a range keeps its hyphen, and an interval gets its minuses" {
+  tab = open_with(in_lines("Crop;Low;High / Rye;1.5-2.5;3.125 / Oats;0.5 [-1.2, -0.3];-"))
+  expect on_page(tab, 1, ".value") == ["1,5-2,5", "3,125", "0,5 [−1,2, −0,3]", "-"]
 }
 
 test "the decimal mark is guessed from the values, once it has been said where they begin" {
