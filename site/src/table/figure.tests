@@ -56,6 +56,40 @@ test "other hyphens are set as they always were" {
   expect shown("-$5.5", :point) == "−$5|,5" and shown("-$5", :point) == "-$5|"
 }
 
+// What may come before a hyphen, and whether that makes it a sign even in the middle of a cell.
+table Lead | text: Str  | makes_sign: Bool {
+  nothing  | ""         | false
+  round    | "("        | true
+  square   | " ["       | true
+  curly    | "\{"       | true
+  space    | ", "       | true
+  fixed    | "\u{a0}"   | true
+  thin     | "\u{2009}" | true
+  closing  | ")"        | false
+  letter   | " é"       | false
+  star     | "*"        | false
+  feet     | "'"        | false
+}
+
+table Digits | text: Str {
+  whole      | "7"
+  thousands  | "1234"
+  fraction   | "0.25"
+  bare       | ".5"
+}
+
+test "a hyphen before any number in a cell is a minus just where it's a sign" (
+  numbers: List<(Lead, Digits)>,
+  mark: DecimalMark,
+) {
+  cell = numbers.map(((lead, number)) => "{lead.text}-{number.text.replace(".", mark.sign)}")
+  signs = Figure.read(cell.join(""), mark).text().char_list().filter(it => it is '-' | '−')
+  expect signs == List.filled_by(numbers.size, at => {
+    lead = numbers[at].0
+    if lead.makes_sign or (at == 0 and lead == :nothing) { '−' } else { '-' }
+  })
+}
+
 test "a number too long for a computer's arithmetic keeps every digit" {
   expect shown("9007199254740993.00000000000000000010", :point)
     == "9_007_199_254_740_993|,00000000000000000010"
