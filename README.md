@@ -86,6 +86,10 @@ needs a column of its own,** to the left of its members:
     Men;Farm;1;2
     ;Mill;3;4
 
+**A minus.** A hyphen directly before a number is a minus when it begins the cell, or follows an opening
+bracket or a space. So `(-1.96)` gets one, and `1.5-2.5` keeps its hyphen. A hyphen that begins a cell
+is also a minus if anything follows the units of the cell's first number, as in `-$5.50`.
+
 ## What the brief left open
 
 - Type is Times. The widths in site/src/setting/times are those of Liberation Serif, which matches it.

@@ -1,5 +1,6 @@
 // A value is never turned into a number. It stays the text that the author sent, so there's no
 // arithmetic that could round it, and 12,50 keeps its last zero.
+import unicode
 
 // How the author's file writes decimals. The book always has a comma.
 pub table DecimalMark | sign: Str | thousands_sign: Str {
@@ -22,7 +23,8 @@ pub fn Figure.read(received: Str, mark: DecimalMark) -> Figure {
   // Every digit is printed, in its order, and none is added.
   claim digits(result.left) + digits(result.right) == digits(received)
 
-  (units, after) = up_to_units(received, mark)
+  signed = with_minuses(received)
+  (units, after) = up_to_units(signed, mark)
   var right = "", rest = after
 
   // A cell may hold more numbers, as "1.5 (0.25)" does, and each of them gets a comma.
@@ -35,7 +37,7 @@ pub fn Figure.read(received: Str, mark: DecimalMark) -> Figure {
     rest = next_rest
   }
 
-  Figure { left: with_minus(units, has_more: not right.is_empty()), right }
+  Figure { left: with_opening_minus(units, has_more: not right.is_empty()), right }
 }
 
 // Sets a text as far as the units of its first number, and returns that and the rest.
@@ -113,12 +115,38 @@ fn digit_run(text: Str) -> Size {
   text.bytes.find_where(byte => not byte.is_digit()) else text.size
 }
 
-// A hyphen by itself stands for nil, and isn't a sign.
-fn with_minus(units: Str, has_more: Bool) -> Text {
+fn with_minuses(cell: Str) -> Text {
+  claim digits(result) == digits(cell)
+
+  var signed = "", rest = cell
+  while rest.cut('-') is (before, some(after)) {
+    invariant digits(signed) + digits(rest) == digits(cell)
+
+    signed.add(before)
+    signed.add(if may_precede_sign(signed) and starts_with_number(after) { minus } else { "-" })
+    rest = after
+  }
+
+  signed + rest
+}
+
+// After anything else a hyphen joins two things, as in "1.5-2.5".
+fn may_precede_sign(text: Str) -> Bool {
+  last = text.chars.next_back() else return true
+  last is '(' | '[' | '{' or unicode.category(last) == :space_separator
+}
+
+fn starts_with_number(text: Str) -> Bool {
+  digit_run(text.strip_prefix(".") else text.strip_prefix(",") else text) > 0
+}
+
+// A hyphen that opens a cell may stand apart from its number, as in "-$5.50". It's a sign too if
+// the cell goes on past its units. By itself it stands for nil.
+fn with_opening_minus(units: Str, has_more: Bool) -> Text {
   claim digits(result) == digits(units)
 
   unsigned = units.strip_prefix("-") else return units
-  if has_more or digit_run(unsigned) > 0 { minus + unsigned } else { units }
+  if has_more { minus + unsigned } else { units }
 }
 
 fn in_thousands(units: Str) -> Text {
