@@ -1,6 +1,5 @@
 // A value is never turned into a number. It stays the text that the author sent, so there's no
 // arithmetic that could round it, and 12,50 keeps its last zero.
-import unicode
 
 // How the author's file writes decimals. The book always has a comma.
 pub table DecimalMark | sign: Str | thousands_sign: Str {
@@ -122,18 +121,21 @@ fn with_minuses(cell: Str) -> Text {
   while rest.cut('-') is (before, some(after)) {
     invariant digits(signed) + digits(rest) == digits(cell)
 
+    is_first = signed.is_empty() and before.is_empty()
+    is_sign = (is_first or ends_in_opening(before)) and starts_with_number(after)
     signed.add(before)
-    signed.add(if may_precede_sign(signed) and starts_with_number(after) { minus } else { "-" })
+    signed.add(if is_sign { minus } else { "-" })
     rest = after
   }
 
   signed + rest
 }
 
-// After anything else a hyphen joins two things, as in "1.5-2.5".
-fn may_precede_sign(text: Str) -> Bool {
-  last = text.chars.next_back() else return true
-  last is '(' | '[' | '{' or unicode.category(last) == :space_separator
+// An opening bracket, or a space of any width. After anything else a hyphen joins two things, as in
+// "1.5-2.5".
+fn ends_in_opening(text: Str) -> Bool {
+  last = text.chars.next_back() else return false
+  last is '(' | '[' | '{' | ' ' | '\u{a0}' | '\u{2000}'..='\u{200a}' | '\u{202f}' | '\u{3000}'
 }
 
 fn starts_with_number(text: Str) -> Bool {
