@@ -33,6 +33,16 @@ test "on screen, each column's commas are in line under its own heading" {
   expect over_men.x < men < right(over_men) and over_women.x < women < right(over_women)
 }
 
+test "a space after a figure's units is drawn" {
+  // Times lacks the star, so these aren't held to a width, and are as wide as what's drawn.
+  tab = open_with("Region;Men\nNorth;12 (★)\nSouth;12(★)")
+  tab.set_reduced_motion(true)
+  tab.click("Close up")
+  wait(1s)
+  [spaced, close] = tab.bounding_boxes(css(".value")) else panic("there are two")
+  expect spaced.width > close.width + 2.0
+}
+
 test "a group that's too long for a page goes on under its repeated heading" {
   rows = List.filled_by(60, at => "North;Parish {at + 1};{at + 1}")
   tab = open_with("Region;Parish;Souls\n{rows.join("\n")}\nSouth;Parish 1;61")

@@ -2,6 +2,8 @@ import ../setting/book { Extent }
 import ../setting/layout { Caption }
 import ../table/arrangement { arranged }
 import ../table/grid { dataset_of }
+import ./guess { guess_source }
+import ./source { Received }
 
 fn latex_for(rows: [Int], columns: [Int], height: Size) -> List<Text> {
   dataset =
@@ -44,6 +46,13 @@ test "each row of figures has as many cells as there are columns, with either ou
     figures = lines.first_where(line => line.contains(",25*")) else panic("it should be there")
     expect figures.split_text(" & ").list().size == lines[6].bytes.count(byte => byte == 'w')
   }
+}
+
+test "a space after a figure's units doesn't begin a cell, where TeX would drop it" {
+  source = guess_source("Region;Men\nNorth;1.234 (5.678)")
+  Received { dataset, arrangement } = source.read()
+  layout = Layout(dataset, arrangement, Caption {}, Book {}.room())
+  expect to_latex(dataset, layout, Book {}).contains(`North & 1\,234 & {} (5\,678) \\`)
 }
 
 expect escaped(`\input{x} 5$ #_ <1`) == `\textbackslash{}input\{x\} 5\$ \#\_ \textless{}1`
