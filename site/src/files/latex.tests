@@ -1,9 +1,10 @@
 import ../setting/book { Extent }
 import ../setting/layout { Caption }
 import ../table/arrangement { arranged }
+import ../table/figure { thin_space }
 import ../table/grid { dataset_of }
 import ./guess { guess_source }
-import ./source { Received }
+import ./source { Received, Shape }
 
 fn latex_for(rows: [Int], columns: [Int], height: Size) -> List<Text> {
   dataset =
@@ -53,6 +54,24 @@ test "a space after a figure's units doesn't begin a cell, where TeX would drop 
   Received { dataset, arrangement } = source.read()
   layout = Layout(dataset, arrangement, Caption {}, Book {}.room())
   expect to_latex(dataset, layout, Book {}).contains(`North & 1\,234 & {} (5\,678) \\`)
+}
+
+table Piece | text: Str {
+  digit     | "7"
+  comma     | ","
+  space     | " "
+  bracket   | "("
+  letter    | "a"
+}
+
+test "a figure's halves still make it up, once TeX has trimmed each cell" (pieces: List<Piece>) {
+  cell = pieces.map(it => it.text).join("")
+  source = guess_source("Region\tMen\nNorth\t{cell}*", Shape { heading_rows: 1, label_columns: 1 })
+  Received { dataset, arrangement } = source.read()
+  latex = to_latex(dataset, Layout(dataset, arrangement, Caption {}, Book {}.room()), Book {})
+  line = latex.lines().first_where(it => it.contains("North")) else panic("it should be there")
+  halves = line.trim_suffix(`\\`).split_text("&")[1..].map(it => it.trim().replace(`{}`, ""))
+  expect halves.join("").replace(`\,`, thin_space) == dataset.facts[0].figure.text()
 }
 
 expect escaped(`\input{x} 5$ #_ <1`) == `\textbackslash{}input\{x\} 5\$ \#\_ \textless{}1`
