@@ -118,11 +118,18 @@ fn figure_halves(dataset: Dataset, layout: Layout, page: Span) -> List<List<Text
   var rows = List.filled(page.size(), List.filled(2 * layout.frame.columns.size, Text("")))
   for fact in layout.facts_on(page) {
     (cell, figure) = (layout.frame.grid.cells[fact], dataset.facts[fact].figure)
-    rows[cell.row - page.first][2 * cell.column] = escaped(figure.left)
-    rows[cell.row - page.first][2 * cell.column + 1] = escaped(figure.right)
+    rows[cell.row - page.first][2 * cell.column] = figure_half(figure.left)
+    rows[cell.row - page.first][2 * cell.column + 1] = figure_half(figure.right)
   }
 
   rows
+}
+
+// A figure may be cut beside a space, as "12 (3)" is, and TeX drops one at either end of a cell.
+fn figure_half(text: Str) -> Text {
+  before = if text.starts_with(" ") { `{}` } else { "" }
+  after = if text.ends_with(" ") { `{}` } else { "" }
+  before + escaped(text) + after
 }
 
 // Each begins with its indent, even one of nothing, so that a label such as "[1]" can't be taken

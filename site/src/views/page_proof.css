@@ -11,6 +11,9 @@
   letter-spacing: 0;
 }
 
+/* A figure may be cut beside a space, as "12 (3)" is, and SVG would drop one at either end. */
+.page text { white-space: pre }
+
 .paper { fill: #fffefb; filter: drop-shadow(0 250px 500px rgb(30 20 0 / 0.28)) }
 .rule { stroke: #17140f }
 .italic { font-style: italic }
