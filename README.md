@@ -31,19 +31,19 @@ It's written in Stet, whose pages are experimental. It has only been tried in Ch
 **Every value stays attached to the same labels, and appears exactly once.** It's proved that each
 level is in just one outline, that the headings of a value's row and column are its own labels, that
 no two values share a cell, and that each is on exactly one page. Reading the labels from your text,
-and putting them in order, are only tested. Of the labels that were read, it's proved that those found
-to have no values are just those that have none. Naming them in the dialog is only tested.
+and putting them in order, are only tested. Once they're read, it's proved that the list of labels
+with no values has all of those and no others. Its order, and the dialog's sentence, are only tested.
 
 **A heading spans precisely its own descendants.** It's proved that the span found for a heading has
 all the rows or columns under it and no others, and that the lines indented under a row heading are
-its descendants. It's also proved that a lone column's heading has the top tier to itself and spans
-every column of figures, and that no tier is added without one. Its words are only tested.
+its descendants. It's also proved that a lone column's heading is laid out above all the others, and
+spans every column of figures. Finding it in your text, and its words and width, are only tested.
 
 **Digits are never rounded or cut.** A value is text, and is never turned into a number. It's proved
 that it keeps all its digits in order, that it's whole inside its column by the widths of Times, that
-columns don't overlap, and that none passes the measure in a table that's said to fit. Where the
-comma goes, the widths of the letters, that a table is said to fit when it does, and refusing to print
-one that doesn't are only tested.
+columns don't overlap, and that none passes the measure in a table that's said to fit. The choice of
+decimal mark, where the comma and the minus go, the widths of the letters, that a table is said to fit
+when it does, and refusing to print one that doesn't are only tested.
 
 **No page ends with a stranded heading, and long tables break between groups.** It's proved that a
 page's lines begin with all the headings of its first row, and end with a row of figures. Given the
@@ -62,8 +62,8 @@ if it makes sense with just one of the two, as 0.021, 2.5 and 1,234.5 do. One th
 both (1.234) or neither (12.03.1901) settles nothing, and nor does a cell that begins with a letter.
 The first number that settles it decides, reading along each line. If none does, it's the point in a
 text whose cells are parted by commas, and otherwise the comma. You can overrule the choice, and a
-table keeps its mark when you edit its data. Digits that are joined only by commas and points count
-as one number, so `0.1,0.9` settles nothing.
+table keeps its mark when you edit its data. Digits that are joined only by commas, points or the
+spaces between thousands count as one number. So `1 234.567` settles it, and `0.1,0.9` doesn't.
 
 **A lone column of values** has a heading that isn't a level, and isn't in the outlines. It's printed
 above all the columns of figures, in every arrangement, on every page and in the LaTeX. It wraps like

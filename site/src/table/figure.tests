@@ -38,6 +38,8 @@ test "marks and brackets hang outside the number" {
 test "every number in a cell gets a comma, and the first one lines up" {
   expect shown("1.5 (0.25)", :point) == "1|,5 (0,25)"
   expect shown("1,200.5-1,300.5", :point) == "1_200|,5-1_300,5"
+  expect shown("1,234 (0,021)", :comma) == "1|,234 (0,021)"
+  expect shown("1.234 (5.678)", :comma) == "1_234| (5_678)"
   expect shown("-.5 [.1, .9]", :point) == "−|,5 [,1, ,9]"
 }
 
