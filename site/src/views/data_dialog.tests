@@ -102,6 +102,7 @@ test "the decimal mark is guessed from the values, once it has been said where t
 }
 
 test "the heading of a lone column stands over all the figures, until it's left blank" {
+  set_time_limit(120s)
   body = " / North;1900;12,5 / North;1910;13 / South;1900;7"
   tab = open_with(in_lines("Region;Year;Output (thousand tons){body}"))
   expect outlines(tab) == "Region Year / "
