@@ -107,6 +107,83 @@ test "the comma lands between the same digits as the author's mark" (
   expect figure.right == ",{decimals}"
 }
 
+// What an author may put between thousands. `other` is whichever sign isn't the decimal mark.
+table Grouping | sign: Str? {
+  ungrouped    | ""
+  other        | none
+  space        | " "
+  fixed        | "\u{a0}"
+  thin         | "\u{2009}"
+  narrow       | "\u{202f}"
+  swiss        | "'"
+  curly        | "’"
+}
+
+// What may stand before a number, and whether a hyphen after it is set as a minus.
+table Link | text: Str | makes_sign: Bool {
+  bracket  | " ("      | true
+  interval | "["       | true
+  listed   | ", "      | true
+  starred  | "** "     | true
+  error    | " ± "     | true
+  range    | "–"       | false
+  ratio    | "/"       | false
+  money    | " €"      | false
+}
+
+table Sign | written: Str {
+  plain    | ""
+  plus     | "+"
+  hyphen   | "-"
+  minus    | "−"
+}
+
+type Digit = Int where 0 <= it <= 9
+type Leading = Int where 0 <= it <= 999
+
+data Drawn {
+  link: Link,
+  sign: Sign,
+  first: Leading,
+  thousands: List<Leading>,
+  grouping: Grouping,
+  decimals: List<Digit>,
+  omits_zero: Bool,
+}
+
+fn Drawn.units(self, separator: Str) -> Text {
+  if @first == 0 {
+    return if @omits_zero and not @decimals.is_empty() { "" } else { "0" }
+  }
+
+  "{@first}" + @thousands.map(it => separator + it.zero_pad(3)).join("")
+}
+
+fn Drawn.fraction(self, mark: Str) -> Text {
+  if @decimals.is_empty() { "" } else { mark + @decimals.map(it => "{it}").join("") }
+}
+
+test "every number in a cell keeps its sign, its units and its decimals" (
+  numbers: List<Drawn>,
+  opens_with_link: Bool,
+  mark: DecimalMark,
+) {
+  var cell = "", expected = ""
+  for at, number in numbers {
+    is_linked = at > 0 or opens_with_link
+    link = if is_linked { number.link.text } else { "" }
+    units = number.units(number.grouping.sign else mark.thousands_sign)
+    cell.add(link + number.sign.written + units + number.fraction(mark.sign))
+
+    is_minus = number.sign == :hyphen and (number.link.makes_sign or not is_linked)
+    sign = if is_minus { "−" } else { number.sign.written }
+    expected.add(link + sign + number.units("_") + (if at == 0 { "|" } else { "" }))
+    expected.add(number.fraction(","))
+  }
+
+  if not numbers.is_empty() { expect shown(cell, mark) == expected }
+}
+
 test "any text can be a figure" (received: Text, mark: DecimalMark) {
   expect Figure.read(received, mark).text().is_empty() == received.is_empty()
 }
