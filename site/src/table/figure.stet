@@ -1,5 +1,6 @@
 // A value is never turned into a number. It stays the text that the author sent, so there's no
 // arithmetic that could round it, and 12,50 keeps its last zero.
+import unicode
 
 // How the author's file writes decimals. The book always has a comma.
 pub table DecimalMark | sign: Str | thousands_sign: Str {
@@ -93,7 +94,9 @@ fn number_start(text: Str, mark: DecimalMark) -> Size? {
 }
 
 // The point in "c.5" ends an abbreviation.
-fn ends_in_letter(text: Str) -> Bool { text.bytes.last() is some('a'..='z' | 'A'..='Z') }
+fn ends_in_letter(text: Str) -> Bool {
+  text.chars.next_back() is some(last) and unicode.is_letter(last)
+}
 
 // Where the whole part of a number ends, with any groups of thousands that it's written in.
 fn units_end(text: Str, start: Size, mark: DecimalMark) -> Size {

@@ -35,6 +35,12 @@ test "marks and brackets hang outside the number" {
   expect shown("..", :point) == "..|"
 }
 
+test "the point of an abbreviation isn't a decimal mark, in any alphabet" {
+  expect shown("ок.1900", :point) == "ок.1_900|"
+  expect shown("12 kč.5", :point) == "12| kč.5" and numbers_in("(ок.5)") == ["5"]
+  expect shown("≈.5", :point) == "≈|,5" and shown("€.50", :point) == "€|,50"
+}
+
 test "every number in a cell gets a comma, and the first one lines up" {
   expect shown("1.5 (0.25)", :point) == "1|,5 (0,25)"
   expect shown("1,200.5-1,300.5", :point) == "1_200|,5-1_300,5"
