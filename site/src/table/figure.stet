@@ -1,6 +1,13 @@
 // A value is never turned into a number. It stays the text that the author sent, so there's no
 // arithmetic that could round it, and 12,50 keeps its last zero.
 import unicode
+import ./printing {
+  after_point, as_decimals, as_lead, before_point, characters, digits, digits_size, first_point,
+  first_start, grouped, grouped_digit, groups_size, is_after_letter, is_after_opening, left_half,
+  right_half, separator_size, units_size,
+}
+
+part proofs/figure
 
 // How the author's file writes decimals. The book always has a comma.
 pub table DecimalMark | sign: Str | thousands_sign: Str {
@@ -17,23 +24,33 @@ pub const minus = "−"
 
 const spaces: List<Text> = [" ", "\u{a0}", "\u{2009}", thin_space, "'", "’"]
 
-pub spec fn digits(text: [u8]) -> [u8] { text.filter(byte => byte.is_digit()) }
-
 pub fn Figure.read(received: Str, mark: DecimalMark) -> Figure {
   // Every digit is printed, in its order, and none is added.
   claim digits(result.left) + digits(result.right) == digits(received)
 
-  signed = with_minuses(received)
-  (units, after) = up_to_units(signed, mark)
+  // Nor is a sign, a bracket or any other character lost, added or moved past a digit.
+  claim characters(result.left) + characters(result.right) == characters(received)
+
+  // See `numbers_keep_their_size` for what this means for thousands and decimals.
+  claim result.left == left_half(received, mark) and result.right == right_half(received, mark)
+
+  (units, after) = up_to_units(received, mark, opens_cell: true)
   var right = "", rest = after
 
   // A cell may hold more numbers, as "1.5 (0.25)" does, and each of them gets a comma.
   while not rest.is_empty() {
     invariant digits(units) + digits(right) + digits(rest) == digits(received)
+    invariant characters(units) + characters(right) + characters(rest) == characters(received)
+    invariant right.bytes + after_point(rest, mark) == right_half(received, mark)
+    invariant right.is_empty() == (rest.size == after.size) and rest.size <= after.size
 
     end = rest.bytes.find_where(byte => byte is not '0'..='9' | ',' | '.') else rest.size
-    (next_units, next_rest) = up_to_units(rest[end..], mark)
-    right.add(with_comma(rest[..end], mark) + next_units)
+    (next_units, next_rest) = up_to_units(rest[end..], mark, opens_cell: false)
+    decimals = with_comma(rest[..end], mark)
+    proof characters_cut(rest, end)
+    proof characters_join(decimals, next_units)
+    proof characters_join(right, decimals + next_units)
+    right.add(decimals + next_units)
     rest = next_rest
   }
 
@@ -41,13 +58,21 @@ pub fn Figure.read(received: Str, mark: DecimalMark) -> Figure {
 }
 
 // Sets a text as far as the units of its first number, and returns that and the rest.
-fn up_to_units(text: Str, mark: DecimalMark) -> (Text, Str) {
+fn up_to_units(text: Str, mark: DecimalMark, opens_cell: Bool) -> (Text, Str) {
   claim digits(result.0) + digits(result.1) == digits(text)
+  claim characters(result.0) + characters(result.1) == characters(text)
+  claim result.0 == before_point(text, mark, opens_cell)
+  claim result.1 == text.bytes[first_point(text, mark)..]
 
   start = number_start(text, mark) else return (text, "")
   end = units_end(text, start, mark)
   prove text.bytes == text.bytes[..start] + text.bytes[start..end] + text.bytes[end..]
-  (text[..start] + in_thousands(text[start..end]), text[end..])
+  (lead, units) = (signed_lead(text, start, opens_cell), in_thousands(text[start..end]))
+  proof units_have_only_separators(text.bytes[start..], mark)
+  proof characters_cut(text, end)
+  proof characters_cut(text.bytes[..end], start)
+  proof characters_join(lead, units)
+  (lead + units, text[end..])
 }
 
 pub fn Figure.text(self) -> Text { @left + @right }
@@ -87,6 +112,9 @@ pub fn DecimalMark.suits(self, number: Str) -> Bool {
 
 // Where the first number begins, which for ".5" is at its mark.
 fn number_start(text: Str, mark: DecimalMark) -> Size? {
+  claim (result else text.size) == first_start(text, mark)
+  claim if result is some(start) { start < text.size }
+
   at = try text.bytes.find_where(byte => byte.is_digit())
   before = text[..at]
   is_bare_fraction = before.ends_with(mark.sign) and not ends_in_letter(before[..at - 1])
@@ -95,19 +123,46 @@ fn number_start(text: Str, mark: DecimalMark) -> Size? {
 
 // The point in "c.5" ends an abbreviation.
 fn ends_in_letter(text: Str) -> Bool {
-  text.chars.next_back() is some(last) and unicode.is_letter(last)
+  claim result == is_after_letter(text)
+
+  last_character(text) is some(last) and unicode.is_letter(last)
+}
+
+fn last_character(text: Str) -> Char? {
+  claim if result is some(last) {
+    utf8_chars(text).last() == Int(u32(last))
+  } else {
+    text.is_empty()
+  }
+
+  proof last_character_starts(text)
+  text.chars.next_back()
 }
 
 // Where the whole part of a number ends, with any groups of thousands that it's written in.
 fn units_end(text: Str, start: Size, mark: DecimalMark) -> Size {
+  require start <= text.size
+  claim result == start + units_size(text.bytes[start..], mark)
+
   var end = start + digit_run(text[start..])
   if end == start or end - start > 3 or text[start] == '0' { return end }
-  while thousands_group(text[end..], mark) is some(size) { end += size }
+  while thousands_group(text[end..], mark) is some(size) {
+    invariant start <= end <= text.size
+    invariant end + groups_size(text.bytes[end..], mark)
+      == start + units_size(text.bytes[start..], mark)
+
+    end += size
+  }
+
   end
 }
 
 // The size of a separator and exactly three digits, if the text begins with those.
 fn thousands_group(text: Str, mark: DecimalMark) -> Size? {
+  spec size = separator_size(text, mark)
+  claim result
+    == if size > 0 and digits_size(text.bytes[size..]) == 3 { some(size + 3) } else { none }
+
   separator = spaces.first_where(space => text.starts_with(space)) else mark.thousands_sign
   rest = try text.strip_prefix(separator)
   if digit_run(rest) == 3 { separator.size + 3 } else { none }
@@ -117,27 +172,33 @@ fn digit_run(text: Str) -> Size {
   text.bytes.find_where(byte => not byte.is_digit()) else text.size
 }
 
-fn with_minuses(cell: Str) -> Text {
-  claim digits(result) == digits(cell)
+// What comes before the number at `start`, with a minus if that number has a hyphen for its sign.
+fn signed_lead(text: Str, start: Size, opens_cell: Bool) -> Text {
+  require start <= text.size
+  claim digits(result) == digits(text.bytes[..start])
+  claim characters(result) == characters(text.bytes[..start])
+  claim result == as_lead(text, start, opens_cell)
 
-  var signed = "", rest = cell
-  while rest.cut('-') is (before, some(after)) {
-    invariant digits(signed) + digits(rest) == digits(cell)
-
-    is_first = signed.is_empty() and before.is_empty()
-    is_sign = (is_first or ends_in_opening(before)) and starts_with_number(after)
-    signed.add(before)
-    signed.add(if is_sign { minus } else { "-" })
-    rest = after
-  }
-
-  signed + rest
+  lead = text[..start]
+  at = lead.bytes.find_last('-') else return lead
+  is_first = opens_cell and at == 0
+  is_sign = (is_first or ends_in_opening(lead[..at])) and starts_with_number(text[at + 1..])
+  if not is_sign { return lead }
+  proof characters_cut(lead, at)
+  proof characters_cut(lead.bytes[at..], 1)
+  proof characters_join(lead.bytes[..at], minus)
+  proof characters_join(lead.bytes[..at] + minus.bytes, lead.bytes[at + 1..])
+  prove lead.bytes[at..][..1] == "-" and lead.bytes[at..][1..] == lead.bytes[at + 1..]
+  prove characters(minus) == characters("-")
+  lead[..at] + minus + lead[at + 1..]
 }
 
 // An opening bracket, or a space of any width. After anything else a hyphen joins two things, as in
 // "1.5-2.5".
 fn ends_in_opening(text: Str) -> Bool {
-  last = text.chars.next_back() else return false
+  claim result == is_after_opening(text)
+
+  last = last_character(text) else return false
   last is '(' | '[' | '{' | ' ' | '\u{a0}' | '\u{2000}'..='\u{200a}' | '\u{202f}' | '\u{3000}'
 }
 
@@ -149,6 +210,7 @@ fn starts_with_number(text: Str) -> Bool {
 // the cell goes on past its units. By itself it stands for nil.
 fn with_opening_minus(units: Str, has_more: Bool) -> Text {
   claim digits(result) == digits(units)
+  claim characters(result) == characters(units)
 
   unsigned = units.strip_prefix("-") else return units
   if has_more { minus + unsigned } else { units }
@@ -156,19 +218,32 @@ fn with_opening_minus(units: Str, has_more: Bool) -> Text {
 
 fn in_thousands(units: Str) -> Text {
   claim digits(result) == digits(units)
+  claim characters(result) == characters(digits(units))
+  claim result == grouped(digits(units))
 
   numerals = units.bytes.filter(byte => byte.is_digit())
-  var grouped = ""
+  var spaced = ""
   for at, numeral in numerals {
-    if at > 0 and (numerals.size - at) % 3 == 0 { grouped.add(thin_space) }
-    grouped.push(numeral)
+    invariant characters(spaced) == characters(numerals[..at])
+    invariant spaced == range_list(0, at).flat_map(it => grouped_digit(numerals, it))
+
+    proof characters_join(spaced, thin_space)
+    proof characters_join(spaced.bytes + thin_space.bytes, [numeral])
+    proof characters_join(spaced, [numeral])
+    proof characters_join(numerals[..at], [numeral])
+    prove numerals[..at + 1] == numerals[..at] + [numeral]
+    prove characters(thin_space) == []
+    if at > 0 and (numerals.size - at) % 3 == 0 { spaced.add(thin_space) }
+    spaced.push(numeral)
   }
 
-  grouped
+  spaced
 }
 
 fn with_comma(rest: Str, mark: DecimalMark) -> Text {
   claim digits(result) == digits(rest)
+  claim characters(result) == characters(rest)
+  claim result == as_decimals(rest, mark)
 
   decimals = rest.strip_prefix(mark.sign) else return rest
   if digit_run(decimals) > 0 { "," + decimals } else { rest }

@@ -1,0 +1,91 @@
+// Why no character of a figure is lost.
+part of figure
+
+proof fn characters_join(a: [u8], b: [u8]) {
+  require is_utf8(a)
+  claim characters(a + b) == characters(a) + characters(b)
+
+  utf8_chars_join(a, b)
+}
+
+proof fn characters_cut(text: [u8], at: Int) {
+  require is_utf8(text) and text.is_boundary(at)
+  claim is_utf8(text[..at]) and is_utf8(text[at..])
+  claim characters(text) == characters(text[..at]) + characters(text[at..])
+
+  utf8_chars_cut(text, at)
+}
+
+spec fn has_only_separators(units: [u8]) -> Bool {
+  is_utf8(units) and is_utf8(digits(units)) and characters(units) == characters(digits(units))
+}
+
+proof fn units_have_only_separators(text: [u8], mark: DecimalMark) {
+  claim has_only_separators(text[..units_size(text, mark)])
+
+  size = digits_size(text)
+  end = units_size(text, mark)
+  run_has_only_separators(text[..size])
+  if end > size {
+    groups_have_only_separators(text[size..], mark)
+    both_have_only_separators(text[..size], text[size..][..end - size])
+    prove text[..end] == text[..size] + text[size..][..end - size]
+  }
+}
+
+proof fn groups_have_only_separators(text: [u8], mark: DecimalMark) {
+  decreases text.size
+  claim has_only_separators(text[..groups_size(text, mark)])
+
+  size = separator_size(text, mark)
+  end = groups_size(text, mark)
+  if end > 0 {
+    (separator, group, later) =
+      (text[..size], text[size..size + 3], text[size + 3..][..end - size - 3])
+    prove separator == "."
+      or separator == ","
+      or separator == " "
+      or separator == "'"
+      or separator == "\u{a0}"
+      or separator == "\u{2009}"
+      or separator == "\u{202f}"
+      or separator == "’"
+    prove has_only_separators(separator)
+    run_has_only_separators(group)
+    groups_have_only_separators(text[size + 3..], mark)
+    both_have_only_separators(separator, group)
+    both_have_only_separators(separator + group, later)
+    prove text[..end] == separator + group + later
+  }
+}
+
+proof fn run_has_only_separators(run: [u8]) {
+  require run.all(byte => byte.is_digit())
+  claim has_only_separators(run)
+
+  prove digits(run) == run
+
+  utf8_ascii(run)
+}
+
+proof fn both_have_only_separators(a: [u8], b: [u8]) {
+  require has_only_separators(a) and has_only_separators(b)
+  claim has_only_separators(a + b)
+
+  characters_join(a, b)
+  characters_join(digits(a), digits(b))
+}
+
+// The last character begins at the last byte that doesn't continue another.
+proof fn last_character_starts(text: [u8]) {
+  require is_utf8(text)
+  claim every at in 0..text.size {
+    if text.is_boundary(at) and at + utf8_width(text[at]) == text.size {
+      utf8_chars(text).last() == utf8_point(text, at)
+    }
+  } by {
+    utf8_chars_cut(text, at)
+    utf8_rest(text[at..])
+    prove utf8_chars(text[at..]) == [utf8_point(text, at)]
+  }
+}

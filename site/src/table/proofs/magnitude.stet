@@ -1,0 +1,225 @@
+// Why each number is read just as it was written.
+part of magnitude
+
+// Whether a number would stop where this text begins.
+spec fn ends_number(rest: [u8], mark: DecimalMark) -> Bool {
+  digits_size(rest) == 0
+    and groups_size(rest, mark) == 0
+    and not (rest.size > 1 and rest[0] == decimal_sign(mark) and rest[1].is_digit())
+}
+
+proof fn halves_keep_their_size(numbers: [Number], tail: [u8], mark: DecimalMark) {
+  require numbers.size > 0 and has_no_digit(tail)
+  require every number in numbers { number.is_well_written(mark) }
+  require every number in numbers[1..] { number.stands_apart(mark) }
+
+  spec cell = written(numbers, mark) + tail
+  claim numerals(left_half(cell, mark)) == numerals(numbers[0].lead) + numbers[0].units()
+  claim numerals(left_half(cell, mark)) + numerals(right_half(cell, mark))
+    == meant(numbers) + numerals(tail)
+
+  (number, rest) = (numbers[0], written(numbers[1..], mark) + tail)
+  split_first(numbers, mark)
+  later_numbers(numbers[1..], tail, mark)
+  one_number(cell, number, rest, mark, true)
+  left = before_point(cell, mark, true)
+  prove if left.starts_with("-") { numerals("−".bytes + left[1..]) == numerals(left) }
+}
+
+proof fn split_first(numbers: [Number], mark: DecimalMark) {
+  require numbers.size > 0
+
+  spec number = numbers[0]
+  claim written(numbers, mark)
+    == number.lead
+      + number.written_units()
+      + number.fraction(decimal_sign(mark))
+      + written(numbers[1..], mark)
+  claim meant(numbers)
+    == numerals(number.lead) + number.units() + number.fraction(',') + meant(numbers[1..])
+
+  prove numbers == [number] + numbers[1..]
+}
+
+proof fn later_numbers(numbers: [Number], tail: [u8], mark: DecimalMark) {
+  require has_no_digit(tail)
+  require every number in numbers { number.is_well_written(mark) and number.stands_apart(mark) }
+  decreases numbers.size
+
+  spec text = written(numbers, mark) + tail
+  claim ends_number(text, mark)
+  claim numerals(after_point(text, mark)) == meant(numbers) + numerals(tail)
+
+  if numbers.is_empty() {
+    tail_is_kept(tail, mark)
+  } else {
+    rest = written(numbers[1..], mark) + tail
+    split_first(numbers, mark)
+    later_numbers(numbers[1..], tail, mark)
+    later_number(text, numbers[0], rest, mark)
+  }
+}
+
+proof fn tail_is_kept(tail: [u8], mark: DecimalMark) {
+  require has_no_digit(tail)
+  claim ends_number(tail, mark) and after_point(tail, mark) == tail
+
+  rest = tail[numerals_size(tail)..]
+  prove first_start(rest, mark) == rest.size
+  prove after_point(rest[first_point(rest, mark)..], mark) == []
+}
+
+// The commas and points that its lead begins with are set along with the decimals before them.
+proof fn later_number(text: [u8], number: Number, rest: [u8], mark: DecimalMark) {
+  require number.is_well_written(mark) and number.stands_apart(mark) and ends_number(rest, mark)
+  require text == number.lead + number.written_units() + number.fraction(decimal_sign(mark)) + rest
+  claim ends_number(text, mark)
+  claim numerals(after_point(text, mark))
+    == numerals(number.lead)
+      + number.units()
+      + number.fraction(',')
+      + numerals(after_point(rest, mark))
+
+  end = numerals_size(number.lead)
+  prove end < number.lead.size and numerals_size(text) == end
+  lead_ends_number(text, number, mark)
+  prove as_decimals(text[..end], mark) == number.lead[..end]
+  shorter = Number { ..number, lead: number.lead[end..] }
+  utf8_ascii(number.lead[..end])
+  utf8_chars_join(number.lead[..end], shorter.lead)
+  prove number.lead == number.lead[..end] + shorter.lead
+  prove if number.first.is_empty() { not is_after_letter(shorter.lead) }
+  one_number(text[end..], shorter, rest, mark, false)
+  later = text[end..]
+  prove after_point(text, mark)
+    == number.lead[..end]
+      + before_point(later, mark, false)
+      + after_point(later[first_point(later, mark)..], mark)
+  prove numerals(number.lead) == numerals(number.lead[..end]) + numerals(shorter.lead)
+  prove shorter.units() == number.units() and shorter.fraction(',') == number.fraction(',')
+}
+
+proof fn lead_ends_number(text: [u8], number: Number, mark: DecimalMark) {
+  require has_no_digit(number.lead) and number.stands_apart(mark) and number.lead.is_prefix_of(text)
+  require text.size > number.lead.size and text[number.lead.size] is '0'..='9' | ',' | '.'
+  claim ends_number(text, mark)
+
+  size = separator_size(text, mark)
+  prove size <= number.lead.size
+  prove if size > 0 { is_separator(text[..size], mark) }
+}
+
+proof fn one_number(cell: [u8], number: Number, rest: [u8], mark: DecimalMark, opens_cell: Bool) {
+  require number.is_well_written(mark) and ends_number(rest, mark)
+  require cell == number.lead + number.written_units() + number.fraction(decimal_sign(mark)) + rest
+  claim numerals(before_point(cell, mark, opens_cell)) == numerals(number.lead) + number.units()
+  claim numerals(after_point(cell[first_point(cell, mark)..], mark))
+    == number.fraction(',') + numerals(after_point(rest, mark))
+
+  (start, units) = (number.lead.size, number.written_units())
+  after = number.fraction(decimal_sign(mark)) + rest
+  number_starts_after_lead(cell, number, rest, mark)
+  units_are_found(number, after, mark)
+  prove cell[start..] == units + after
+  prove first_point(cell, mark) == start + units.size
+  prove cell[start..start + units.size] == units and cell[start + units.size..] == after
+  lead_keeps_numerals(cell, start, opens_cell)
+  grouping_keeps_numerals(digits(units))
+  decimals_get_a_comma(number, rest, mark)
+}
+
+proof fn number_starts_after_lead(cell: [u8], number: Number, rest: [u8], mark: DecimalMark) {
+  require number.is_well_written(mark)
+  require cell == number.lead + number.written_units() + number.fraction(decimal_sign(mark)) + rest
+  claim first_start(cell, mark) == number.lead.size < cell.size
+
+  at = number.lead.size + if number.first.is_empty() { 1 } else { 0 }
+  prove cell[at].is_digit() and has_no_digit(cell[..at])
+  prove cell.find_where(byte => byte.is_digit()) == at
+  prove cell[..number.lead.size] == number.lead
+}
+
+proof fn units_are_found(number: Number, after: [u8], mark: DecimalMark) {
+  require number.is_well_written(mark) and digits_size(after) == 0 and groups_size(after, mark) == 0
+  claim units_size(number.written_units() + after, mark) == number.written_units().size
+  claim digits(number.written_units()) == number.units()
+
+  groups = number.thousands.flat_map(it => it.separator + it.digits)
+  groups_are_found(number.thousands, after, mark)
+  run_is_found(number.first, groups + after)
+  prove (number.written_units() + after)[number.first.size..] == groups + after
+}
+
+proof fn groups_are_found(thousands: [Group], after: [u8], mark: DecimalMark) {
+  require every group in thousands { group.is_well_written(mark) }
+  require digits_size(after) == 0 and groups_size(after, mark) == 0
+  decreases thousands.size
+
+  spec groups = thousands.flat_map(it => it.separator + it.digits)
+  claim digits_size(groups + after) == 0 and groups_size(groups + after, mark) == groups.size
+  claim digits(groups) == thousands.flat_map(it => it.digits)
+
+  if thousands.first() is some(group) {
+    later = thousands[1..].flat_map(it => it.separator + it.digits)
+    prove thousands == [group] + thousands[1..]
+    prove groups == group.separator + group.digits + later
+    groups_are_found(thousands[1..], after, mark)
+    group_is_found(group, later + after, mark)
+    prove groups + after == group.separator + group.digits + (later + after)
+  }
+}
+
+proof fn group_is_found(group: Group, after: [u8], mark: DecimalMark) {
+  require group.is_well_written(mark) and digits_size(after) == 0
+
+  spec text = group.separator + group.digits + after
+  claim digits_size(text) == 0
+    and groups_size(text, mark) == group.separator.size + 3 + groups_size(after, mark)
+  claim digits(group.separator + group.digits) == group.digits
+
+  size = group.separator.size
+  prove separator_size(text, mark) == size
+  prove text[size..] == group.digits + after and text[size + 3..] == after
+  run_is_found(group.digits, after)
+}
+
+proof fn run_is_found(run: [u8], after: [u8]) {
+  require are_digits(run) and digits_size(after) == 0
+  claim digits_size(run + after) == run.size and digits(run) == run
+}
+
+proof fn lead_keeps_numerals(cell: [u8], start: Int, opens_cell: Bool) {
+  require 0 <= start <= cell.size
+  claim numerals(as_lead(cell, start, opens_cell)) == numerals(cell[..start])
+
+  if cell[..start].find_last('-') is some(at) {
+    prove cell[..start] == cell[..at] + "-".bytes + cell[at + 1..start]
+  }
+}
+
+proof fn grouping_keeps_numerals(units: [u8]) {
+  require are_digits(units)
+  claim numerals(grouped(units)) == units
+
+  prove every end in 0..=units.size {
+    numerals(range_list(0, end).flat_map(at => grouped_digit(units, at))) == units[..end]
+  }
+}
+
+proof fn decimals_get_a_comma(number: Number, rest: [u8], mark: DecimalMark) {
+  require are_digits(number.decimals) and ends_number(rest, mark)
+
+  spec text = number.fraction(decimal_sign(mark)) + rest
+  claim numerals(after_point(text, mark))
+    == number.fraction(',') + numerals(after_point(rest, mark))
+
+  if number.decimals.size > 0 {
+    (size, end) = (1 + number.decimals.size, numerals_size(rest))
+    prove numerals_size(text) == size + end
+    prove text[size + end..] == rest[end..]
+    prove as_decimals(text[..size + end], mark)
+      == number.fraction(',') + as_decimals(rest[..end], mark)
+    prove after_point(text, mark) == number.fraction(',') + after_point(rest, mark)
+    prove numerals(number.fraction(',')) == number.fraction(',')
+  }
+}
