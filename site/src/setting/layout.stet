@@ -2,13 +2,19 @@
 import json { Json }
 import ../table/arrangement { Arrangement }
 import ../table/dataset { Dataset }
-import ../table/spans { Span, tile }
+import ../table/spans { Span, are_kin, group_around, shared_headings, tile }
 import ../table/stub { Line, figures_depth, row_lines }
 import ./book { Extent }
-import ./breaks { Height, TooShallow, break_pages }
+import ./breaks { Height, TooShallow, break_pages, can_be_paged, fits, height_of, is_fair_break }
 import ./columns { have_room }
+import ./depth {
+  caption_depth, ends_between_groups, following_depth, head_depth, holds_each_row, label_depth,
+  lines_depth, note_depth, opening_depth, page_depth, tier_depth,
+}
 import ./frame { ColumnHeading, Frame, continued_width }
 import ./metrics { Style, em, width_of, wrap }
+
+part proofs/layout
 
 // The distance from one line of type to the next.
 pub const leading = 1250
@@ -51,6 +57,16 @@ pub fn Layout.new(
     every column in result.frame.columns { result.frame.columns_start + column.right <= room.width }
   }
 
+  // None of its pages is too deep, and each ends between groups if a page could hold the group.
+  claim if result.fit is :fits {
+    every page in result.pages {
+      page_depth(result, page) <= room.height and ends_between_groups(result, page, room.height)
+    }
+  }
+
+  // A page is only said to be too shallow if there's a row that it can't hold by itself.
+  claim if result.fit is :too_shallow { not holds_each_row(result, room.height) }
+
   frame = Frame(dataset, arrangement, room.width)
   pages: List<Span> = [Span { first: 0, end: frame.grid.rows.size() }]
   var layout = Layout {
@@ -63,15 +79,14 @@ pub fn Layout.new(
   }
 
   layout.fit = layout.fit_across(room.width)
-  layout.pages = break_pages(
-    layout.frame.grid.rows,
-    layout.heights(),
-    room.height,
-  ) catch TooShallow(_) {
+  heights = layout.heights()
+  layout.pages = break_pages(layout.frame.grid.rows, heights, room.height) catch TooShallow(_) {
     if layout.fit is :fits { layout.fit = :too_shallow }
+    proof rows_can_be_paged(heights, layout, room.height)
     return layout
   }
 
+  proof pages_are_sound(heights, layout, room.height)
   layout
 }
 
@@ -123,6 +138,8 @@ proof fn tiles_once(spans: [Span], size: Int, position: Size) {
 }
 
 fn Layout.heights(self) -> List<Height> {
+  claim are_heights_of(result, self)
+
   head = @head_height()
   last_row = @frame.grid.rows.size() - 1
   List.filled_by(last_row + 1, row => {
@@ -135,12 +152,16 @@ fn Layout.heights(self) -> List<Height> {
 }
 
 fn Layout.row_height(self, row: Size, is_opening: Bool) -> Size {
+  claim result == if is_opening { opening_depth(@frame, row) } else { following_depth(@frame, row) }
+
   lines = row_lines(@frame.grid.rows, row, is_opening)
   space = if is_opening { 0 } else { @space_above(lines[0]) }
   space + lines.sum(line => @line_height(line))
 }
 
 pub fn Layout.line_height(self, line: Line) -> Size {
+  claim result == label_depth(@frame, line.row, line.depth)
+
   max(@frame.label_lines(line).size, 1) * leading
 }
 
@@ -163,10 +184,14 @@ pub fn Layout.caption_height(self, is_first: Bool) -> Size {
 
 // From the top rule to the one under the headings.
 pub fn Layout.head_height(self) -> Size {
+  claim result == head_depth(@frame)
+
   max(@frame.tiers.sum(tier_height), @frame.stub_head.size * leading + 2 * clearance)
 }
 
 pub fn tier_height(tier: [ColumnHeading]) -> Size {
+  claim result == tier_depth(tier)
+
   (tier.map(heading => heading.lines.size).max() else 0) * leading + 2 * clearance
 }
 
