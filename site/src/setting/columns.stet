@@ -43,7 +43,7 @@ pub fn set_columns(dataset: Dataset, grid: Grid, needs: Needs, spare: Size) -> L
   proved require needs.are_those_of(dataset, grid)
   claim result.size == grid.columns.size()
   claim have_room(result, dataset, grid)
-  claim result[result.size - 1].right <= needs.width() + spare
+  claim needs.width() <= result[result.size - 1].right <= needs.width() + spare
 
   widths = spread(needs.widths, spare, widest_spread)
   var columns = List<Column>(), left = 0

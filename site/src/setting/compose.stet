@@ -1,16 +1,33 @@
 // Turns a layout into sheets, by working down each page as a compositor would.
+import ../table/arrangement { Arrangement }
 import ../table/dataset { Dataset }
-import ../table/spans { Span, group_around }
-import ../table/stub { Line, figures_depth, is_continued, page_lines }
-import ./frame { continued, continued_width, indent, stub_style }
-import ./layout { Layout, clearance, leading, note_width, tier_height }
+import ../table/spans { Span, group_around, shared_headings }
+import ../table/stub { Line, are_in_sequence, figures_depth, is_continued, page_lines }
+import ./book { Extent }
+import ./depth {
+  body_depth, caption_depth, following_depth, head_depth, label_depth, lines_depth, note_depth,
+  page_depth, space_depth,
+}
+import ./frame { Frame, continued, continued_width, indent, stub_style }
+import ./layout { Caption, Layout, clearance, leading, note_width, tier_height }
 import ./metrics { Style, width_of, word_space_width }
 import ./sheet { Anchor, Area, Heading, Rule, Sheet, Value, Weight, Words }
+
+part proofs/compose
 
 // From the top of a line to its baseline.
 const ascent = 930
 
 pub fn compose(dataset: Dataset, layout: Layout, measure: Size) -> List<Sheet> {
+  claim result.size == layout.pages.size
+
+  // A sheet is as deep as its page was reckoned to be, and as wide as the table.
+  claim every at, sheet in result { sheet.bottom == page_depth(layout, layout.pages[at]) }
+  claim every sheet in result { sheet.right <= max(measure, layout.frame.width) }
+
+  // It has each value of its rows once, and no others.
+  claim every at, sheet in result { has_values(sheet, dataset, layout, layout.pages[at]) }
+
   List.filled_by(layout.pages.size, at => {
     left = max(measure - layout.frame.width, 0) / 2
     sheet = Sheet { folio: at + 1, right: left + layout.frame.width }
@@ -23,11 +40,42 @@ pub fn compose(dataset: Dataset, layout: Layout, measure: Size) -> List<Sheet> {
   })
 }
 
+// No sheet of a table that's said to fit is wider or deeper than the type area.
+pub proof fn sheets_that_fit_are_inside_the_room(
+  dataset: Dataset,
+  arrangement: Arrangement,
+  caption: Caption,
+  room: Extent,
+) {
+  require arrangement.level_count() == dataset.levels.size
+  claim if Layout(dataset, arrangement, caption, room) returns layout and layout.fit is :fits {
+    if compose(dataset, layout, room.width) returns sheets {
+      every sheet in sheets { sheet.right <= room.width and sheet.bottom <= room.height }
+    }
+  }
+}
+
+spec fn has_values(sheet: Sheet, dataset: Dataset, layout: Layout, page: Span) -> Bool {
+  cells = layout.frame.grid.cells
+  sheet.values.map(value => value.fact)
+      == range_list(0, cells.size).filter(at => page.has(cells[at].row))
+    and every value in sheet.values {
+      dataset.facts.get(value.fact) is some(fact) and value.figure == fact.figure
+    }
+}
+
 // A sheet that's being filled. The table's left edge is at `left`, and `sheet.bottom` is how far
 // down the page is set.
 type Galley { layout: read Layout, page: Span, measure: Size, left: Int, sheet: Sheet }
 
+spec fn Galley.is_same_page(self, before: Galley) -> Bool {
+  identical(@layout, before.layout) and @page == before.page and @sheet.right == before.sheet.right
+}
+
 fn Galley.set_caption(edit self) {
+  claim @is_same_page(old self)
+  claim @sheet.bottom == caption_depth(@layout, is_first: @page.first == 0)
+
   is_first = @page.first == 0
   middle = @measure / 2
   var words = stacked(@layout.number, middle, 0, :bold, :middle)
@@ -45,6 +93,9 @@ fn Galley.set_caption(edit self) {
 }
 
 fn Galley.set_head(edit self) {
+  claim @is_same_page(old self)
+  claim @sheet.bottom == old @sheet.bottom + head_depth(@layout.frame)
+
   frame = @layout.frame
   @rule_across(:heavy)
   foot = @sheet.bottom + @layout.head_height()
@@ -80,11 +131,26 @@ fn Galley.set_head(edit self) {
 }
 
 fn Galley.set_body(edit self, dataset: Dataset) {
+  claim @is_same_page(old self)
+  claim @sheet.bottom
+    == old @sheet.bottom + 2 * clearance + body_depth(@layout.frame, @page.first, @page.end)
+  claim has_values(@sheet, dataset, @layout, @page)
+
   rows = @layout.frame.grid.rows
   var row_bottoms = List<Int>()
   @sheet.bottom += clearance
   lines = page_lines(rows, @page)
   for at, line in lines {
+    invariant @sheet.bottom
+      == old @sheet.bottom
+        + clearance
+        + if at == 0 { 0 } else { depth_through(@layout.frame, @page.first, lines[at - 1]) }
+    invariant at == 0 or lines[at - 1].row >= @page.first
+
+    proof if at > 0 {
+      next_line_adds_its_depth(@layout.frame, @page.first, lines, at)
+    }
+
     if at > 0 and lines[at - 1].row < line.row { @sheet.bottom += @layout.space_above(line) }
     if not rows.levels.is_empty() { @sheet.headings.push(@row_heading(line)) }
     @sheet.bottom += @layout.line_height(line)
@@ -139,6 +205,9 @@ fn Galley.value(self, dataset: Dataset, fact: Int, column: Size, row_bottom: Int
 
 // Only the last page is closed with a heavy rule, so that a reader can see whether there's more.
 fn Galley.set_foot(edit self) {
+  claim @is_same_page(old self) and identical(@sheet.values, old @sheet.values)
+  claim @sheet.bottom == old @sheet.bottom + note_depth(@layout, @page.end)
+
   is_last = @page.end == @layout.frame.grid.rows.size()
   @rule_across(if is_last { :heavy } else { :hair })
   if not is_last or @layout.note.is_empty() { return }

@@ -40,7 +40,7 @@ pub fn Frame.new(dataset: Dataset, arrangement: Arrangement, measure: Size) -> F
   claim result.grid.shows(dataset, arrangement)
   claim have_room(result.columns, dataset, result.grid)
   claim result.width == result.columns_start + result.columns[result.columns.size - 1].right
-  claim result.width <= max(measure, result.least_width)
+  claim result.least_width <= result.width <= max(measure, result.least_width)
   claim result.is_headed_as(dataset, arrangement)
 
   grid = Grid(dataset, arrangement)

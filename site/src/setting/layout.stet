@@ -57,6 +57,10 @@ pub fn Layout.new(
     every column in result.frame.columns { result.frame.columns_start + column.right <= room.width }
   }
 
+  // It's said to be too wide just when it can't be set within the measure.
+  claim (result.fit is :too_wide(_)) == (result.frame.least_width > room.width)
+  claim result.frame.least_width <= result.frame.width <= max(room.width, result.frame.least_width)
+
   // None of its pages is too deep, and each ends between groups if a page could hold the group.
   claim if result.fit is :fits {
     every page in result.pages {
