@@ -3,10 +3,10 @@ import ../table/arrangement { Arrangement }
 import ../table/axis { Axis }
 import ../table/dataset { Dataset }
 import ../table/grid { Grid }
-import ../table/spans { Span, heading_spans, whole_span }
+import ../table/spans { Span, heading_spans, spans_its_descendants, tile, whole_span }
 import ../table/stub { Line, figures_depth }
 import ./columns { Column, Needs, have_room, set_columns }
-import ./metrics { Style, em, least_width, width_of, wrap }
+import ./metrics { Style, em, least_width, spell, width_of, wrap }
 import ./widths { gutter }
 
 // Each depth of the stub is indented this much, and the later lines of a label hang by as much.
@@ -41,7 +41,7 @@ pub fn Frame.new(dataset: Dataset, arrangement: Arrangement, measure: Size) -> F
   claim have_room(result.columns, dataset, result.grid)
   claim result.width == result.columns_start + result.columns[result.columns.size - 1].right
   claim result.least_width <= result.width <= max(measure, result.least_width)
-  claim result.is_headed_as(dataset, arrangement)
+  claim result.is_headed_as(dataset, arrangement) and result.has_stub_of(dataset)
 
   grid = Grid(dataset, arrangement)
   needs = Needs(dataset, grid)
@@ -56,15 +56,79 @@ pub fn Frame.new(dataset: Dataset, arrangement: Arrangement, measure: Size) -> F
   Frame { grid, columns_start, columns, width, least_width, tiers, stub_head, stub_labels }
 }
 
-// The dataset's heading has the top tier to itself, and spans every column. If there's none, only
-// the levels have tiers.
+// The dataset's heading, if any, has the top tier to itself. Then each level of the columns has
+// one.
 pub spec fn Frame.is_headed_as(self, dataset: Dataset, arrangement: Arrangement) -> Bool {
-  if dataset.heading is none { return @tiers.size == arrangement.columns.size }
-  @tiers.size == arrangement.columns.size + 1
-    and @tiers[0].size == 1
-    and @tiers[0][0].depth is none
-    and @tiers[0][0].span.first == 0
-    and @tiers[0][0].span.end == @columns.size
+  @grid.columns.levels == arrangement.columns and are_tiers_of(@tiers, dataset, @grid.columns)
+}
+
+spec fn are_tiers_of(tiers: [List<ColumnHeading>], dataset: Dataset, axis: Axis) -> Bool {
+  above = if dataset.heading is none { 0 } else { 1 }
+  tiers.size == above + axis.levels.size
+    and (if dataset.heading is some(text) { is_lone_tier(tiers[0], text, axis) })
+    and every depth in 0..axis.levels.size {
+      is_tier_of(tiers[above + depth], dataset, axis, Size(depth))
+    }
+}
+
+spec fn is_lone_tier(tier: [ColumnHeading], text: Str, axis: Axis) -> Bool {
+  tier.size == 1
+    and tier[0].depth is none
+    and tier[0].span == Span { first: 0, end: axis.size() }
+    and spell(tier[0].lines, text)
+}
+
+// Each column is under just one heading, which spans its own descendants and has their label.
+spec fn is_tier_of(tier: [ColumnHeading], dataset: Dataset, axis: Axis, depth: Size) -> Bool {
+  tile(tier.map(heading => heading.span), axis.size()) and every heading in tier {
+    heading.depth == depth
+      and spans_its_descendants(axis, depth, heading.span)
+      and spell_label(
+        heading.lines,
+        dataset,
+        axis.levels[depth],
+        axis.paths[heading.span.first][depth],
+      )
+  }
+}
+
+// The stub has the words of each row's label at each depth.
+pub spec fn Frame.has_stub_of(self, dataset: Dataset) -> Bool {
+  is_stub_of(@stub_labels, dataset, @grid.rows)
+}
+
+spec fn is_stub_of(labels: Map<(Size, Int), List<Text>>, dataset: Dataset, rows: Axis) -> Bool {
+  every path in rows.paths {
+    every depth, label in path {
+      labels.get((Size(depth), label)) is some(lines)
+        and spell_label(lines, dataset, rows.levels[depth], label)
+    }
+  }
+}
+
+spec fn spell_label(lines: [Text], dataset: Dataset, level: Int, label: Int) -> Bool {
+  dataset.levels.get(level) is some(it)
+    and it.labels.get(label) is some(text)
+    and spell(lines, text)
+}
+
+// Whatever heading stands over a value's column has the words of that value's own label.
+pub proof fn a_value_is_under_its_own_labels(
+  frame: Frame,
+  dataset: Dataset,
+  arrangement: Arrangement,
+  fact: Size,
+) {
+  require frame.grid.shows(dataset, arrangement) and frame.is_headed_as(dataset, arrangement)
+  require fact < dataset.facts.size
+  claim every tier in frame.tiers {
+    every heading in tier {
+      if heading.span.has(frame.grid.cells[fact].column) and heading.depth is some(depth) {
+        level = arrangement.columns[depth]
+        spell(heading.lines, dataset.levels[level].labels[dataset.facts[fact].labels[level]])
+      }
+    }
+  }
 }
 
 pub fn Frame.label_lines(self, line: Line) -> [Text] {
@@ -107,6 +171,8 @@ fn wrap_stub(
   stub_width: Int,
   table_width: Int,
 ) -> Map<(Size, Int), List<Text>> {
+  claim is_stub_of(result, dataset, rows)
+
   var wrapped = Map<(Size, Int), List<Text>>()
   for (depth, label) in labels_in(rows) {
     text = dataset.levels[rows.levels[depth]].labels[label]
@@ -124,6 +190,10 @@ pub fn continued_width() -> Size { width_of(" {continued}", :italic) }
 
 // Each depth and label that the stub prints.
 fn labels_in(rows: Axis) -> Set<(Size, Int)> {
+  claim every path in rows.paths {
+    every depth, label in path { result.has((Size(depth), label)) }
+  }
+
   var labels = Set<(Size, Int)>()
   for path in rows.paths {
     for depth, label in path { labels.add((depth, label)) }
@@ -137,6 +207,8 @@ fn stub_title(dataset: Dataset, rows: Axis) -> Text {
 }
 
 fn wrap_tiers(dataset: Dataset, axis: Axis, columns: [Column]) -> List<List<ColumnHeading>> {
+  claim are_tiers_of(result, dataset, axis)
+
   var tiers = List.filled_by(axis.levels.size, depth => {
     heading_spans(axis, depth).map(span => {
       wrap_heading(axis.label(dataset, span.first, depth), depth, span, columns)

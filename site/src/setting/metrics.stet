@@ -63,10 +63,26 @@ pub fn least_width(text: Str, style: Style = :roman) -> Size {
   unbreakable_pieces(text).map(piece => width_of(piece, style)).max() else 0
 }
 
+// Whether these lines are the words of a text, whole and in order, with one space between words.
+pub spec fn spell(lines: [Text], text: [u8]) -> Bool {
+  if text.word_list().is_empty() { return lines.size == 1 and lines[0].is_empty() }
+  run_on(lines) == spaced(text.word_list())
+}
+
+spec fn run_on(lines: [Text]) -> [u8] { lines.flat_map(line => line.bytes + " ".bytes) }
+
+spec fn spaced(words: [List<u8>]) -> [u8] { words.flat_map(word => word + " ".bytes) }
+
 // There's always a line, even for no text. A piece that's wider than `width` has one to itself.
 pub fn wrap(text: Str, width: Int, style: Style = :roman) -> List<Text> {
+  claim spell(result, text)
+
   var lines = List<Text>(), line = ""
-  for piece in unbreakable_pieces(text) {
+  pieces = unbreakable_pieces(text)
+  for at, piece in pieces {
+    invariant line.is_empty() == (at == 0) and (at > 0 or lines.is_empty())
+    invariant at == 0 or run_on(lines) + line.bytes + " ".bytes == run_on(pieces[..at])
+
     if line.is_empty() {
       line = piece
     } else if width_of("{line} {piece}", style) <= width {
@@ -82,8 +98,13 @@ pub fn wrap(text: Str, width: Int, style: Style = :roman) -> List<Text> {
 
 // The words of a text, except that a number such as "10 000" stays in one piece.
 fn unbreakable_pieces(text: Str) -> List<Text> {
+  claim run_on(result) == spaced(text.word_list())
+  claim every piece in result { not piece.is_empty() }
+
   var pieces = List<Text>()
   for word in text.words() {
+    invariant run_on(pieces) + spaced(_rest.remaining()) == spaced(text.word_list())
+
     if word[0].is_digit() and edit pieces.last() is some(last) and ends_in_digit(last) {
       last.add(" {word}")
     } else {
