@@ -1,11 +1,18 @@
 // Reads the author's table. It has headings along the top and labels down the left, and a plain
 // list with one value to a line is just the case where there's one column of values.
 import json { Json }
-import ../table/arrangement { Arrangement }
+import ../table/arrangement { Arrangement, Side }
 import ../table/dataset { Dataset, Fact, Level, SameLabels }
 import ../table/figure { DecimalMark, Figure }
 import ./cells { Row, read_rows }
+import ./meaning {
+  Place, are_facts_of, cell_at, filled_in_row, filled_places, has_heading_of, has_lone_column,
+  has_no_repeats, has_values_of, is_fact_of, is_joined_heading, label_at, label_of, row_size,
+  value_at, written_label,
+}
 import ./order { agreed_order }
+
+part proofs/source
 
 pub const most_levels = 6
 pub const most_values = 5000
@@ -64,6 +71,17 @@ pub fn Problem.line(self) -> Int? {
 }
 
 pub fn Source.read(self) -> Received fails Problem {
+  claim if succeeds {
+    read_rows(@text) returns rows
+      and has_values_of(result.dataset, rows, @shape, @mark)
+      and has_heading_of(result.dataset, rows, @shape)
+  }
+
+  // A level has each label once, so values that have the same words come under the same heading.
+  claim if succeeds {
+    every level in result.dataset.levels { has_no_repeats(level.labels) }
+  }
+
   rows = read_rows(@text) catch error { fail Problem.bad_quotes(error.line) }
   if rows.size <= @shape.heading_rows { fail Problem.no_values }
   (head, body) = (rows[..@shape.heading_rows], rows[@shape.heading_rows..])
@@ -72,18 +90,33 @@ pub fn Source.read(self) -> Received fails Problem {
 
   row_labels = labels_of_rows(body, @shape.label_columns)
   column_labels = labels_of_columns(head, @shape.label_columns, width)
+  proof labels_are_meant(rows, @shape, width, row_labels, column_labels)
   levels = @levels(head, body, row_labels, column_labels)
   positions = label_positions(levels)
 
   var facts = List<Fact>(), lines = List<Int>()
   for at, row in body {
+    invariant are_facts_of(facts, levels, filled_places(rows, @shape, at), rows, @shape, @mark)
+
+    proof blanks_add_no_places(rows, @shape, at, column_labels.size)
     for column, column_path in column_labels {
+      invariant are_facts_of(
+        facts,
+        levels,
+        filled_places(rows, @shape, at) + filled_in_row(rows, @shape, at, column),
+        rows,
+        @shape,
+        @mark,
+      )
+
       value = row.cell(@shape.label_columns + column)
       if value.is_empty() { continue }
       if facts.size == most_values { fail Problem.too_many_values }
       path = row_labels[at] + column_path
       labels = List.filled_by(path.size, level => positions[(level, path[level])])
-      facts.push(Fact { labels, figure: Figure.read(value, @mark) })
+      fact = Fact { labels, figure: Figure.read(value, @mark) }
+      prove is_fact_of(fact, levels, Place { row: at, column }, rows, @shape, @mark)
+      facts.push(fact)
       lines.push(row.line)
     }
   }
@@ -97,6 +130,16 @@ pub fn Source.read(self) -> Received fails Problem {
 
 // How many columns the table has. A cell that's beyond the headings would have no label.
 fn used_width(head: [Row], body: [Row]) -> Int fails Problem {
+  claim if succeeds {
+    every row in head + body { is_blank_from(row, result) }
+  }
+
+  claim if succeeds {
+    result == 0 or any row in head + body {
+      row.cells.get(result - 1) is some(cell) and not cell.is_empty()
+    }
+  }
+
   width = head.map(row => row.cells.size).max() else 0
   if body.first_where(row => filled_width(row) > width) is some(row) {
     fail Problem.extra_cell(row.line)
@@ -111,16 +154,34 @@ pub fn filled_width(row: Row) -> Int {
 }
 
 pub fn labels_of_rows(body: [Row], label_columns: Int) -> List<List<Text>> {
-  fill_merged(body.map(row => List.filled_by(label_columns, column => Text(row.cell(column)))))
+  claim are_filled_in(result, written_rows(body, label_columns))
+
+  fill_merged(written_rows(body, label_columns))
+}
+
+fn written_rows(body: [Row], label_columns: Int) -> List<List<Text>> {
+  body.map(row => List.filled_by(label_columns, column => Text(row.cell(column))))
 }
 
 // The heading over a lone column of values tells no values apart, so it isn't a level.
 pub fn labels_of_columns(head: [Row], first: Int, end: Int) -> List<List<Text>> {
+  claim if end - first == 1 {
+    result.size == 1 and result[0].is_empty()
+  } else {
+    are_filled_in(result, written_columns(head, first, end))
+  }
+
   if end - first == 1 { return [[]] }
-  fill_merged(List.filled_by(end - first, at => head.map(row => Text(row.cell(first + at)))))
+  fill_merged(written_columns(head, first, end))
+}
+
+fn written_columns(head: [Row], first: Int, end: Int) -> List<List<Text>> {
+  List.filled_by(end - first, at => head.map(row => Text(row.cell(first + at))))
 }
 
 fn joined_heading(head: [Row], column: Int) -> Text? {
+  claim is_joined_heading(result, head, column)
+
   cells = head.map(row => row.cell(column)).filter(cell => not cell.is_empty())
   if cells.is_empty() { none } else { cells.join(", ") }
 }
@@ -128,9 +189,25 @@ fn joined_heading(head: [Row], column: Int) -> Text? {
 // A spreadsheet writes a merged heading once, and leaves its other cells blank. So a blank repeats
 // the label before it, unless a label further out has changed.
 fn fill_merged(take paths: List<List<Text>>) -> List<List<Text>> {
+  claim are_filled_in(result, old paths)
+
   for at in 0..paths.size {
+    invariant paths.size == (old paths).size
+    invariant every done in 0..at { is_filled_in(paths[done], old paths, done) }
+    invariant every later in at..paths.size { paths[later] == (old paths)[later] }
+
+    spec before = paths
     var has_same_parents = at > 0
     for depth in 0..paths[at].size {
+      invariant paths.size == before.size and paths[at].size == before[at].size
+      invariant every other in 0..paths.size { other == at or paths[other] == before[other] }
+      invariant every outer in 0..depth { paths[at][outer] == filled_label(old paths, at, outer) }
+      invariant every inner in depth..paths[at].size { paths[at][inner] == before[at][inner] }
+      invariant has_same_parents
+        == (at > 0 and every outer in 0..depth {
+          filled_label(old paths, at, outer) == filled_label(old paths, at - 1, outer)
+        })
+
       if paths[at][depth].is_empty() {
         paths[at][depth] = if has_same_parents { paths[at - 1][depth] } else { no_label }
       }
@@ -181,6 +258,8 @@ fn Source.is_idle_blank(self, head: [Row], body: [Row], level: Int, at: Int) -> 
 
 // The labels that the person has put in order come first, and then the rest.
 fn Source.in_order(self, level: Int, labels: [Text]) -> List<Text> {
+  claim has_no_repeats(result)
+
   found = Set.of(labels)
   chosen = (@orders.get(level) else []).filter(label => found.has(label))
   Set.of(chosen + labels).keys()
@@ -198,6 +277,10 @@ fn Source.name_of(self, level: Int, head: [Row]) -> Text {
 
 // The position of each label in its level.
 fn label_positions(levels: [Level]) -> Map<(Int, Text), Int> {
+  claim every key, at in result {
+    levels.get(key.0) is some(level) and level.labels.get(at) == key.1
+  }
+
   var positions = Map<(Int, Text), Int>()
   for depth, level in levels {
     for at, label in level.labels { positions[(depth, label)] = at }
