@@ -19,6 +19,7 @@ data Draft {
   rows: List<(Pick, Pick)>,
   columns: List<(Pick, Pick)>,
   is_list: Bool,
+  is_merged: Bool,
   blanks: List<(Size, Size)>,
 }
 
@@ -48,13 +49,21 @@ fn Draft.value(self, row: Int, column: Int) -> Text {
   if is_blank and row + column > 0 { "" } else { "{row},{column}" }
 }
 
+// A spreadsheet leaves a merged label blank wherever it's the same as the one before.
+fn Draft.as_written(self, paths: [List<Text>]) -> List<List<Text>> {
+  List.filled_by(paths.size, at => {
+    merged = if @is_merged and at > 0 { paths[at].common_prefix(paths[at - 1]).size } else { 0 }
+    List.filled(merged, Text("")) + paths[at][merged..]
+  })
+}
+
 fn Draft.source(self) -> Source {
-  columns = @column_headings()
+  columns = @as_written(@column_headings())
   head = List.filled_by(@heading_rows, depth => {
     List.filled(@label_columns, Text("")) + columns.map(it => it[depth])
   })
 
-  rows = @row_labels()
+  rows = @as_written(@row_labels())
   body = List.filled_by(rows.size, row => {
     rows[row] + List.filled_by(columns.size, column => @value(row, column))
   })

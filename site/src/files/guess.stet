@@ -2,7 +2,7 @@
 import csv
 import unicode
 import ../table/figure { DecimalMark, numbers_in }
-import ./cells { Row, read_rows }
+import ./cells { Row, read_rows, separator_of }
 import ./source {
   HeadingRows, LabelColumns, Shape, Source, filled_width, labels_of_columns, labels_of_rows,
   most_levels,
@@ -13,7 +13,7 @@ pub fn guess_source(text: Str, chosen_shape: Shape? = none) -> Source {
   // A text that can't be split gets the plainest guess, and reading it then says what's wrong.
   rows = read_rows(text) catch csv.ParseError(_) { List<Row>() }
   shape = chosen_shape else guess_shape(rows)
-  usual_mark: DecimalMark = if csv.guess_separator(text) == ',' { :point } else { :comma }
+  usual_mark: DecimalMark = if separator_of(text) == ',' { :point } else { :comma }
   Source { text, shape, mark: evident_mark(rows, shape) else usual_mark }
 }
 

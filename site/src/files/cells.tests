@@ -1,0 +1,53 @@
+// What a cell may hold, and what it's read as.
+table Piece | written: Str | read: Str {
+  word      | "Ely"        | "Ely"
+  figure    | "1,5"        | "1,5"
+  comma     | ","          | ","
+  semicolon | ";"          | ";"
+  bar       | "|"          | "|"
+  quote     | "\""         | "\""
+  accented  | "é"          | "é"
+  space     | " "          | " "
+  tab       | "\t"         | " "
+  new_line  | "\n"         | " "
+  windows   | "\r\n"       | " "
+}
+
+table Separator | sign: Str {
+  comma         | ","
+  semicolon     | ";"
+  tab           | "\t"
+}
+
+// A spreadsheet only quotes a cell if it has to.
+fn as_written(pieces: [Piece], separator: Separator) -> Text {
+  text = pieces.map(it => it.written).join("")
+  needs_quotes = [separator.sign, "\"", "\n"].any(it => text.contains(it))
+  if needs_quotes { "\"{text.replace("\"", "\"\"")}\"" } else { text }
+}
+
+fn as_read(pieces: [Piece]) -> Text { pieces.map(it => it.read).join("").words().list().join(" ") }
+
+test "the cells that a spreadsheet writes are read back, with any run of spaces as one" (
+  body: List<(List<Piece>, List<Piece>, List<Piece>)>,
+  separator: Separator,
+  is_from_windows: Bool,
+) {
+  var lines: List<Text> = [["Region", "Men", "Women"].join(separator.sign)]
+  var expected: List<List<Text>> = [["Region", "Men", "Women"]]
+  for (label, men, women) in body {
+    lines.push([label, men, women].map(it => as_written(it, separator)).join(separator.sign))
+    cells = [label, men, women].map(as_read)
+    if cells.any(it => not it.is_empty()) { expected.push(cells) }
+  }
+
+  text = if is_from_windows { "\u{feff}{lines.join("\r\n")}\r\n" } else { lines.join("\n") }
+  expect read_rows(text).map(row => row.cells) == expected
+}
+
+test "commas in a cell of several lines don't pass for the separator" {
+  rows = read_rows("Region\tMen\tWomen\nEly\t1,5\t\"2,5\n(0,1)\n(0,2)\"")
+  expect rows.map(row => row.cells)
+    == [["Region", "Men", "Women"], ["Ely", "1,5", "2,5 (0,1) (0,2)"]]
+  expect read_rows("Region\tMen\tWomen\n1,5\t\t\"\r\n,\n,|\"")[1].cells == ["1,5", "", ", ,|"]
+}
