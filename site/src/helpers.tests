@@ -1,5 +1,8 @@
 // Ways for the page tests to read the screen.
-import test_tabs { BrowserTab, css, open_tab }
+import json
+import test_tabs { BrowserTab, css, open_blank_tab, open_tab }
+import ./job { Job }
+import ./saved_job { SavedJob }
 
 // The outlines, as in "Region Year / Sex".
 pub fn outlines(tab: BrowserTab) -> Text {
@@ -40,6 +43,14 @@ pub fn open_with(text: Str) -> BrowserTab {
   tab = open_tab("/")
   begin_new_table(tab, text)
   tab.click("Set this table")
+  tab
+}
+
+// Opens the page as if this job had been left on the desk.
+pub fn open_job(job: Job) -> BrowserTab {
+  tab = open_blank_tab()
+  tab.store(:local, "job", json.encode(SavedJob.of(job)))
+  tab.visit("/")
   tab
 }
 

@@ -13,7 +13,7 @@ type Pick = Int where 0 <= it <= 3
 type Depth = Int where 1 <= it <= 2
 
 // There are few labels to pick from, so that groups often share some.
-data Draft {
+pub data Draft {
   label_columns: Depth,
   heading_rows: Depth,
   rows: List<(Pick, Pick)>,
@@ -57,7 +57,7 @@ fn Draft.as_written(self, paths: [List<Text>]) -> List<List<Text>> {
   })
 }
 
-fn Draft.source(self) -> Source {
+pub fn Draft.source(self) -> Source {
   columns = @as_written(@column_headings())
   head = List.filled_by(@heading_rows, depth => {
     List.filled(@label_columns, Text("")) + columns.map(it => it[depth])

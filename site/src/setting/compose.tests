@@ -45,7 +45,7 @@ table Quantity | text: Str {
 type Position = Int where 0 <= it <= 3
 type Ems = Int where 12 <= it <= 70
 
-data Case {
+pub data Case {
   values: List<(Place, Year, Sex, Trade, Amount)>,
   moves: List<(Position, Bool, Position)>,
   width: Ems,
@@ -54,7 +54,7 @@ data Case {
   quantity: Quantity?,
 }
 
-fn Case.dataset(self) -> Dataset {
+pub fn Case.dataset(self) -> Dataset {
   var lines = Map<Text, Text>()
   lines["Ely 1900 M Mill"] = "1"
   for (place, year, sex, trade, amount) in @values {
@@ -65,7 +65,7 @@ fn Case.dataset(self) -> Dataset {
   dataset_of(texts.map(text => text[..]), heading: @quantity.map(it => Text(it.text)))
 }
 
-fn Case.arrangement(self) -> Arrangement {
+pub fn Case.arrangement(self) -> Arrangement {
   var arrangement = arranged([0, 1], [2, 3])
   for (level, is_row, index) in @moves {
     arrangement = arrangement.moved(level, if is_row { :rows } else { :columns }, index)
@@ -74,15 +74,21 @@ fn Case.arrangement(self) -> Arrangement {
   arrangement
 }
 
-fn Case.layout(self) -> Layout {
+pub fn Case.caption(self) -> Caption {
   full = Caption {
     number: "Table 4.2",
     title: "The occupied population of three places, by year, sex and trade",
     note: "These figures were made up for a test, and shouldn't be quoted by anyone.",
   }
 
-  caption = if @has_caption { full } else { Caption {} }
-  Layout(@dataset(), @arrangement(), caption, Extent { width: @width * em, height: @height * em })
+  if @has_caption { full } else { Caption {} }
+}
+
+fn Case.layout(self) -> Layout {
+  Layout(@dataset(), @arrangement(), @caption(), Extent {
+    width: @width * em,
+    height: @height * em,
+  })
 }
 
 fn Case.sheets(self) -> List<Sheet> { compose(@dataset(), @layout(), @width * em) }
@@ -108,7 +114,7 @@ pub fn labels_seen(sheet: Sheet, value: Value) -> List<Text> {
   labels
 }
 
-fn ink(sheet: Sheet) -> List<Words> {
+pub fn ink(sheet: Sheet) -> List<Words> {
   figures = sheet.values.flat_map(it => [
     Words { x: it.x, y: it.y, text: it.figure.left, anchor: :end },
     Words { x: it.x, y: it.y, text: it.figure.right },

@@ -23,9 +23,24 @@ pub data Suggestion { trial: Trial, merit: Merit }
 pub data Puzzle { dataset: Dataset, arrangement: Arrangement, caption: Caption, room: Extent }
 
 pub fn suggest(puzzle: Puzzle) -> List<Suggestion> {
+  claim every suggestion in result { puzzle.sets_as_promised(suggestion.trial) }
+
+  // One that promises some pages isn't wider than they are.
+  claim every suggestion in result {
+    suggestion.trial.pages is none or suggestion.trial.least_width <= puzzle.room.width
+  }
+
   present = puzzle.try_out(puzzle.arrangement)
   trials = candidates(puzzle.arrangement).map(other => puzzle.try_out(other))
   choose(trials.filter(trial => trial.improves_on(present)), present)
+}
+
+// Whether the table has a trial's width and pages, once it's laid out in that arrangement.
+pub spec fn Puzzle.sets_as_promised(self, trial: Trial) -> Bool {
+  if trial.arrangement.level_count() != @dataset.levels.size { return false }
+  layout = Layout(@dataset, trial.arrangement, @caption, @room)
+  trial.least_width == layout.frame.least_width
+    and trial.pages == if layout.fit is :fits { some(layout.pages.size) } else { none }
 }
 
 fn Trial.improves_on(self, other: Trial) -> Bool {
@@ -39,6 +54,8 @@ fn Trial.is_clearly_narrower(self, other: Trial) -> Bool {
 }
 
 fn choose(trials: [Trial], present: Trial) -> List<Suggestion> {
+  claim every suggestion in result { trials.has(suggestion.trial) }
+
   var fitting = trials.filter(trial => trial.pages is not none)
   if fitting.is_empty() {
     if present.pages is not none { return [] }

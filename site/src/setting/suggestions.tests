@@ -1,7 +1,10 @@
 import ../files/samples { Sample }
 import ../table/arrangement { arranged }
 import ../table/grid { dataset_of }
+import ../table/arrangement { Side }
 import ./book { Book }
+import ./compose { Case, compose, ink }
+import ./metrics { em }
 
 fn puzzle_of(sample: Sample, book: Book) -> Puzzle {
   received = sample.source().read()
@@ -76,4 +79,110 @@ test "no arrangement is said to fit if the dataset's heading doesn't" {
   room = Extent { width: 20_000, height: 90_000 }
   puzzle = Puzzle { dataset, arrangement: arranged([0], [1]), caption: Caption {}, room }
   expect suggest(puzzle).map(it => (it.merit, it.trial.pages)) == [(:nearest, none)]
+}
+
+// The room is that of a drawn book, or else the case's own, which is often far smaller.
+fn drawn_puzzle(case: Case, book: Book?) -> Puzzle {
+  room = book?.room() else Extent { width: case.width * em, height: case.height * em }
+  Puzzle { dataset: case.dataset(), arrangement: case.arrangement(), caption: case.caption(), room }
+}
+
+fn Puzzle.layout_in(self, arrangement: Arrangement, room: Extent) -> Layout {
+  Layout(@dataset, arrangement, @caption, room)
+}
+
+test "a suggestion prints every value inside the pages that it promised" (case: Case, book: Book?) {
+  puzzle = drawn_puzzle(case, book)
+  for suggestion in suggest(puzzle) {
+    layout = puzzle.layout_in(suggestion.trial.arrangement, puzzle.room)
+    pages = suggestion.trial.pages else {
+      expect layout.fit != :fits and suggestion.merit == :nearest
+      continue
+    }
+
+    sheets = compose(puzzle.dataset, layout, puzzle.room.width)
+    expect layout.fit == :fits and sheets.size == pages
+    expect sheets.sum(sheet => sheet.values.size) == puzzle.dataset.facts.size
+    for words in sheets.flat_map(ink) {
+      expect 0 <= words.left() and words.right() <= puzzle.room.width
+      expect words.y < puzzle.room.height
+    }
+  }
+}
+
+test "a suggestion can be set in the width that it promised, and in no less" (
+  case: Case,
+  book: Book?,
+) {
+  puzzle = drawn_puzzle(case, book)
+  for suggestion in suggest(puzzle) {
+    (arrangement, width) = (suggestion.trial.arrangement, suggestion.trial.least_width)
+    room = Extent { width, height: 9000 * em }
+    layout = Layout(puzzle.dataset, arrangement, Caption {}, room)
+    [sheet] = compose(puzzle.dataset, layout, width) else panic("the page is deep enough")
+    expect layout.fit == :fits and sheet.right == width
+    expect ink(sheet).all(words => 0 <= words.left() and words.right() <= width)
+    expect puzzle.layout_in(arrangement, Extent { ..room, width: width - 1 }).fit == :too_wide(1)
+  }
+}
+
+// Drags every level to every place, until it comes to the goal.
+fn count_drags(start: Arrangement, goal: Arrangement) -> Int {
+  var reached = Set.of([start]), drags = 0
+  while not reached.has(goal) {
+    for from in reached.keys() {
+      for level in 0..4 {
+        for index in 0..4 {
+          for side in Side.all { reached.add(from.moved(level, side, index)) }
+        }
+      }
+    }
+
+    drags += 1
+  }
+
+  drags
+}
+
+// Whether the outer levels of an outline keep their order, with any from the other outline after.
+fn keeps_outer_order(outline: [Int], order: [Int]) -> Bool {
+  outer = outline[..max(outline.size, 1) - 1]
+  outer == order.filter(level => outer.has(level))
+}
+
+test "each suggestion has the merit that it names, and one is made if the table could be shorter" (
+  case: Case,
+  book: Book?,
+) {
+  puzzle = drawn_puzzle(case, book)
+  start = puzzle.arrangement
+  layouts = every_arrangement()
+    .filter(
+      it => keeps_outer_order(it.rows, start.rows + start.columns)
+        and keeps_outer_order(it.columns, start.columns + start.rows)
+    )
+    .map(it => (it, puzzle.layout_in(it, puzzle.room)))
+  fitting = layouts.filter(it => it.1.fit == :fits)
+  fewest = fitting.map(it => it.1.pages.size).min()
+  present = puzzle.layout_in(start, puzzle.room)
+  can_be_shorter = fewest is some(pages) and (present.fit != :fits or pages < present.pages.size)
+
+  suggestions = suggest(puzzle)
+  expect (suggestions.first()?.merit == :fewest_pages) == can_be_shorter
+  for at, suggestion in suggestions {
+    trial = suggestion.trial
+    expect trial.moves == count_drags(start, trial.arrangement) and trial.moves > 0
+    match suggestion.merit {
+      :fewest_pages => expect trial.pages == fewest
+      :fewest_moves => expect fitting.all(it => count_moves(start, it.0) >= trial.moves)
+      :narrower => {
+        expect trial.least_width < present.frame.least_width
+        expect suggestions[..at].all(it => trial.least_width < it.trial.least_width)
+      }
+      :nearest => {
+        expect fitting.is_empty()
+        expect layouts.all(it => it.1.frame.least_width >= trial.least_width)
+      }
+    }
+  }
 }
