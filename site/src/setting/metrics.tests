@@ -23,3 +23,10 @@ test "wrapping loses no word, and fits any width from the least up" (
   expect lines.join(" ") == text.words().list().join(" ")
   expect lines.all(line => width_of(line, style) <= width)
 }
+
+pub fn characters_of_times() -> List<Char> { roman_widths.keys() }
+
+test "each style has the same characters, so none is held to a width that was guessed" {
+  expect Set.of(bold_widths.keys()) == Set.of(characters_of_times())
+  expect Set.of(italic_widths.keys()) == Set.of(characters_of_times())
+}

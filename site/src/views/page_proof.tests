@@ -1,0 +1,96 @@
+// These measure what Chromium draws, since it can drop or move a character that it was handed. They
+// need Liberation Serif or Times New Roman.
+import test_tabs { BoundingBox, BrowserTab, css }
+import ../files/source { Shape, Source }
+import ../helpers { open_job }
+import ../job { Job }
+import ../setting/layout { Caption }
+import ../setting/metrics { Style, characters_of_times, width_of }
+import ../table/figure
+
+with test_tabs
+
+// Close up, a thousandth of an em is this many pixels.
+const scale = 0.021
+
+// The narrowest character is 167 wide.
+const tolerance = 50.0
+
+// This takes no room. Times lacks it, so a line that has one isn't stretched to fill its width.
+const joiner = "\u{2060}"
+
+fn open_close_up(lines: [List<Text>]) -> BrowserTab {
+  quoted = lines.map(line => line.map(cell => "\"{cell.replace("\"", "\"\"")}\"").join("\t"))
+  shape = Shape { heading_rows: 1, label_columns: lines[0].size - 1 }
+  source = Source { text: quoted.join("\n"), shape, mark: :point }
+  tab = open_job(Job(source, Caption {}, Book { width: 500, height: 500, type_size: 12 }))
+  tab.set_reduced_motion(true)
+  tab.click("Close up")
+  tab
+}
+
+fn is_as_wide(box: BoundingBox, width: Int) -> Bool {
+  (box.width / scale - F64(width)).abs() < tolerance
+}
+
+// Prints each text as a label in each style, and as a value. The first is the column's heading too.
+fn expect_drawn_whole(texts: [Text]) {
+  cells = List.filled_by(texts.size, at => "{joiner}{"n".repeat(at + 1)}{texts[at]}n{joiner}")
+  heading = cells[0].replace(" ", "\u{a0}")
+  head: List<Text> = ["A", "B", "C", heading]
+  tab = open_close_up([head] + cells.map(cell => List.filled(4, cell)))
+  labels = tab.bounding_boxes(css(".heading.of-rows"))
+  values = tab.bounding_boxes(css(".value"))
+  expect labels.size == 3 * cells.size and values.size == cells.size
+  expect is_as_wide(tab.bounding_box(css(".heading.of-columns")), label_width(heading, :roman))
+  for at, cell in cells {
+    for depth, style in [Style.bold, :italic, :roman] {
+      expect is_as_wide(labels[3 * at + depth], label_width(cell, style))
+    }
+
+    expect is_as_wide(values[at], figure_width(figure.Figure.read(cell, :point).text()))
+  }
+}
+
+// Before it's held to its width, a label's thin spaces are full ones, and a figure's are all thin.
+fn label_width(text: Str, style: Style) -> Int {
+  width_of(text.replace(joiner, "").words().list().join(" ").replace(thin_space, " "), style)
+}
+
+fn figure_width(text: Str) -> Int {
+  width_of(text.replace(joiner, "").words().list().join(thin_space).replace("\u{a0}", thin_space))
+}
+
+test "every character of Times is drawn as wide as it's reckoned, in each style" {
+  set_time_limit(120s)
+  letters = characters_of_times().filter(it => not it.is_space())
+  for batch in letters.chunks(200) {
+    expect_drawn_whole(batch.chunks(10).map(run => run.map(it => "{it}").join("")))
+  }
+}
+
+// The digits and marks decide where a figure is cut. The rest could be dropped, joined or escaped.
+table Piece | text: Str {
+  digit     | "7"
+  thousands | "1234"
+  point     | "."
+  comma     | ","
+  hyphen    | "-"
+  space     | " "
+  fixed     | "\u{a0}"
+  narrow    | "\u{202f}"
+  bracket   | "("
+  quote     | "\""
+  tag       | "<b>"
+  entity    | "&lt;"
+  ligature  | "ffi"
+  kerned    | "AVAV"
+}
+
+type Pieces = List<Piece> where it.size <= 8
+type Cells = List<Pieces> where it.size <= 8
+
+test "no character of a drawn label or figure is lost on the page" (cells: Cells) {
+  set_time_limit(5m)
+  expect_drawn_whole(cells.map(cell => cell.map(it => it.text).join("")) + ["12 (3)"])
+}
