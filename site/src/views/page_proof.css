@@ -14,6 +14,9 @@
 /* A figure may be cut beside a space, as "12 (3)" is, and SVG would drop one at either end. */
 .page text { white-space: pre }
 
+/* A Hebrew or Arabic word would otherwise swap places with the units, and part them from the comma. */
+.apart { unicode-bidi: isolate }
+
 .paper { fill: #fffefb; filter: drop-shadow(0 250px 500px rgb(30 20 0 / 0.28)) }
 .rule { stroke: #17140f }
 .italic { font-style: italic }

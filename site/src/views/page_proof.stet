@@ -106,14 +106,17 @@ view Figure(value: Value) {
     on.pointerleave={tracing.point_at(none)}
     on.click={tracing.follow(if tracing.followed == fact { none } else { fact })}
   >
-    <Type words={Words { x: 0, y: 0, text: value.figure.left, anchor: :end }}/>
-    <Type words={Words { x: 0, y: 0, text: value.figure.right }}/>
+    <Type words={Words { x: 0, y: 0, text: value.figure.left, anchor: :end }} is_figure/>
+    <Type words={Words { x: 0, y: 0, text: value.figure.right }} is_figure/>
   </g>
 }
 
 // `textLength` holds the type to the width that the layout gave it, on a device that has no Times.
-view Type(words: Words) {
+view Type(words: Words, is_figure: Bool = false) {
   if words.text.is_empty() { return }
+
+  text = words.text.replace(thin_space, "\u{a0}")
+
   <text
     class={words.style.name}
     x={words.x}
@@ -122,6 +125,21 @@ view Type(words: Words) {
     textLength={if is_measured(words.text) { words.width() } else { none }}
     lengthAdjust="spacingAndGlyphs"
   >
-    {words.text.replace(thin_space, "\u{a0}")}
+    if is_figure and may_run_backward(text) {
+      for at, run in text.bytes.chunks_by(byte => byte.is_digit()) key at {
+        <tspan class="apart">{run.utf8_lossy()}</tspan>
+      }
+    } else {
+      {text}
+    }
   </text>
+}
+
+// Whether a text has a script that's written from right to left, or a code that turns it that way.
+fn may_run_backward(text: Str) -> Bool {
+  text.char_list().any(
+    it => it is '\u{590}'..='\u{8ff}' | '\u{200f}' | '\u{202b}'..='\u{202e}'
+      | '\u{2067}'..='\u{2068}' | '\u{fb1d}'..='\u{fefc}' | '\u{10800}'..='\u{10fff}'
+      | '\u{1e800}'..='\u{1efff}'
+  )
 }

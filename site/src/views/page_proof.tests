@@ -94,3 +94,17 @@ test "no character of a drawn label or figure is lost on the page" (cells: Cells
   set_time_limit(5m)
   expect_drawn_whole(cells.map(cell => cell.map(it => it.text).join("")) + ["12 (3)"])
 }
+
+test "a figure's digits run from left to right, whatever script shares its cell" {
+  set_time_limit(120s)
+
+  // Hebrew, Arabic, and the invisible codes that come with numbers that are pasted from those.
+  for turner in ["ש ", "د.إ ", "\u{200f}", "\u{61c}", "\u{202b}", "\u{202e}", "\u{2067}"] {
+    tab = open_close_up([["Town", "Price"], ["Ely", "{turner}-1234.5 ({turner}67-8)"]])
+    runs = tab.texts(css(".value tspan"))
+    expect runs.filter(it => it.to_int() is not none) == ["1", "234", "5", "67", "8"]
+    boxes = tab.bounding_boxes(css(".value tspan"))
+    for at in 1..boxes.size { expect boxes[at - 1].x < boxes[at].x }
+    tab.close()
+  }
+}
