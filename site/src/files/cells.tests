@@ -1,16 +1,20 @@
 // What a cell may hold, and what it's read as.
-table Piece | written: Str | read: Str {
-  word      | "Ely"        | "Ely"
-  figure    | "1,5"        | "1,5"
-  comma     | ","          | ","
-  semicolon | ";"          | ";"
-  bar       | "|"          | "|"
-  quote     | "\""         | "\""
-  accented  | "é"          | "é"
-  space     | " "          | " "
-  tab       | "\t"         | " "
-  new_line  | "\n"         | " "
-  windows   | "\r\n"       | " "
+table Piece  | written: Str | read: Str {
+  word       | "Ely"        | "Ely"
+  figure     | "1,5"        | "1,5"
+  comma      | ","          | ","
+  semicolon  | ";"          | ";"
+  bar        | "|"          | "|"
+  quote      | "\""         | "\""
+  accented   | "é"          | "é"
+  space      | " "          | " "
+  tab        | "\t"         | " "
+  new_line   | "\n"         | " "
+  word_break | "\u{b}"      | " "
+  next_line  | "\u{85}"     | " "
+  line_end   | "\u{2028}"   | " "
+  paragraph  | "\u{2029}"   | " "
+  windows    | "\r\n"       | " "
 }
 
 table Separator | sign: Str {
@@ -50,4 +54,9 @@ test "commas in a cell of several lines don't pass for the separator" {
   expect rows.map(row => row.cells)
     == [["Region", "Men", "Women"], ["Ely", "1,5", "2,5 (0,1) (0,2)"]]
   expect read_rows("Region\tMen\tWomen\n1,5\t\t\"\r\n,\n,|\"")[1].cells == ["1,5", "", ", ,|"]
+}
+
+test "a soft hyphen before a number is a hyphen, since a browser and TeX would both hide it" {
+  rows = read_rows("1900\u{ad}1910;\u{ad}12,5;(\u{ad},5);Land\u{ad}wirtschaft")
+  expect rows[0].cells == ["1900-1910", "-12,5", "(-,5)", "Land\u{ad}wirtschaft"]
 }

@@ -202,7 +202,7 @@ fn ends_in_opening(text: Str) -> Bool {
   last is '(' | '[' | '{' | ' ' | '\u{a0}' | '\u{2000}'..='\u{200a}' | '\u{202f}' | '\u{3000}'
 }
 
-fn starts_with_number(text: Str) -> Bool {
+pub fn starts_with_number(text: Str) -> Bool {
   digit_run(text.strip_prefix(".") else text.strip_prefix(",") else text) > 0
 }
 
