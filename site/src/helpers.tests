@@ -56,3 +56,6 @@ pub fn open_job(job: Job) -> BrowserTab {
 
 // A table that's written on one line, with " / " between its lines.
 pub fn in_lines(text: Str) -> Text { text.replace(" / ", "\n") }
+
+// A cell as a CSV file has it, whatever it holds.
+pub fn quoted(cell: Str) -> Text { "\"{cell.replace("\"", "\"\"")}\"" }

@@ -11,6 +11,13 @@ import ../table/stub { Line, figures_depth, is_continued, page_lines }
 const preamble =
   `% Needs \usepackage{array,booktabs,rotating}, and Times, as from \usepackage{newtxtext}.`
 
+// XeTeX and LuaTeX would otherwise leave out a character that the font lacks, and only log it.
+const stop_at_lost_characters = `\tracinglostchars=3\relax`
+
+// This prints nothing, but TeX can't join the characters on each side of it, or drop a space before
+// it.
+const empty_box = `\mbox{}`
+
 pub fn to_latex(dataset: Dataset, layout: Layout, book: Book) -> Text {
   float = if book.is_turned { "sidewaystable" } else { "table" }
   type_size = command("fontsize", [
@@ -25,6 +32,7 @@ pub fn to_latex(dataset: Dataset, layout: Layout, book: Book) -> Text {
         + type_size
         + `\selectfont`
         + command("setlength", [`\tabcolsep`, ems(gutter / 2)])
+        + stop_at_lost_characters
     )
     lines.append(caption(layout, page))
     lines.append([command("begin", ["tabular", column_types(layout.frame)]), `\toprule`])
@@ -128,7 +136,7 @@ fn figure_halves(dataset: Dataset, layout: Layout, page: Span) -> List<List<Text
 // A figure may be cut beside a space, as "12 (3)" is, and TeX drops one at either end of a cell.
 fn figure_half(text: Str) -> Text {
   before = if text.starts_with(" ") { `{}` } else { "" }
-  after = if text.ends_with(" ") { `{}` } else { "" }
+  after = if text.ends_with(" ") or text.ends_with("\u{a0}") { empty_box } else { "" }
   before + escaped(text) + after
 }
 
@@ -187,8 +195,10 @@ fn thousandths(number: Int) -> Text {
 }
 
 fn escaped(text: Str) -> Text {
-  var safe = ""
+  var safe = "", previous = ' '
   for character in text.chars {
+    if is_ligature(previous, character) { safe.add(empty_box) }
+    previous = character
     safe.add(match character {
       '&' | '%' | '$' | '#' | '_' | '{' | '}' => `\` + "{character}"
       '\\' => `\textbackslash{}`
@@ -197,6 +207,9 @@ fn escaped(text: Str) -> Text {
       '<' => `\textless{}`
       '>' => `\textgreater{}`
       '|' => `\textbar{}`
+      '\'' => `\textquotesingle{}`
+      '"' => `\textquotedbl{}`
+      '`' => `\textasciigrave{}`
       '−' => `\textminus{}`
       '≤' => `$\leq$`
       '≥' => `$\geq$`
@@ -207,4 +220,13 @@ fn escaped(text: Str) -> Text {
   }
 
   safe
+}
+
+// TeX's fonts print each of these pairs as one character.
+table is_ligature(first: Char, second: Char) -> Bool {
+  '-' or '–'        | '-' => true
+  ','               | ',' => true
+  '‘' or '!' or '?' | '‘' => true
+  '’'               | '’' => true
+  _                 | _   => false
 }

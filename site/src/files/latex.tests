@@ -1,10 +1,13 @@
+import unicode
+import ../helpers { quoted }
 import ../setting/book { Extent }
 import ../setting/layout { Caption }
 import ../table/arrangement { arranged }
 import ../table/figure { thin_space }
 import ../table/grid { dataset_of }
 import ./guess { guess_source }
-import ./source { Received, Shape }
+import ./source { Received, Shape, Source }
+import ./tex { floats_in, typeset }
 
 fn latex_for(rows: [Int], columns: [Int], height: Size) -> List<Text> {
   dataset =
@@ -17,7 +20,8 @@ fn latex_for(rows: [Int], columns: [Int], height: Size) -> List<Text> {
 
 test "a table is written with its spans, its indents and its figures in two halves" {
   lines = latex_for([0, 1], [2, 3], 90_000)
-  expect lines[3] == `\centering\fontsize{9}{11.25}\selectfont\setlength{\tabcolsep}{0.4em}`
+  expect lines[3]
+    == `\centering\fontsize{9}{11.25}\selectfont\setlength{\tabcolsep}{0.4em}\tracinglostchars=3\relax`
   expect lines[7..] == [
     `\toprule`,
     ` & \multicolumn{4}{c}{{Men}} & \multicolumn{2}{c@{}}{{Women}} \\`,
@@ -56,22 +60,74 @@ test "a space after a figure's units doesn't begin a cell, where TeX would drop 
   expect to_latex(dataset, layout, Book {}).contains(`North & 1\,234 & {} (5\,678) \\`)
 }
 
+// TeX gives most of these a meaning, alone or in pairs.
 table Piece | text: Str {
   digit     | "7"
-  comma     | ","
-  space     | " "
-  bracket   | "("
+  thousands | "1234"
   letter    | "a"
+  space     | " "
+  fixed     | "\u{a0}"
+  comma     | ","
+  hyphen    | "-"
+  dash      | "–"
+  bracket   | "("
+  square    | "["
+  star      | "*"
+  feet      | "'"
+  inches    | "\""
+  grave     | "`"
+  opening   | "‘"
+  closing   | "’"
+  surprise  | "!"
+  question  | "?"
+  less      | "<"
+  at_most   | "≤"
+  percent   | "%"
+  ampersand | "&"
+  backslash | "\\"
+  brace     | "\{"
 }
 
-test "a figure's halves still make it up, once TeX has trimmed each cell" (pieces: List<Piece>) {
-  cell = pieces.map(it => it.text).join("")
-  source = guess_source("Region\tMen\nNorth\t{cell}*", Shape { heading_rows: 1, label_columns: 1 })
+// The text is a label in each style, a value, and each part of the caption. The heading has it
+// twice, and is often wrapped.
+fn expect_typeset_whole(text: Str) {
+  source = Source {
+    text: "A\tB\tC\t{quoted("{text} {text}")}\n{List.filled(4, quoted(text)).join("\t")}",
+    shape: Shape { heading_rows: 1, label_columns: 3 },
+    mark: :comma,
+  }
+
   Received { dataset, arrangement } = source.read()
-  latex = to_latex(dataset, Layout(dataset, arrangement, Caption {}, Book {}.room()), Book {})
-  line = latex.lines().first_where(it => it.contains("North")) else panic("it should be there")
-  halves = line.trim_suffix(`\\`).split_text("&")[1..].map(it => it.trim().replace(`{}`, ""))
-  expect halves.join("").replace(`\,`, thin_space) == dataset.facts[0].figure.text()
+  caption = Caption { number: text, title: text, note: text }
+
+  // There's room for any text on one line of the stub.
+  room = Extent { width: (4 * text.size + 40) * 1000, height: (2 * text.size + 40) * 2000 }
+  layout = Layout(dataset, arrangement, caption, room)
+  [float] = floats_in(to_latex(dataset, layout, Book {})) else panic("there's one page")
+  words = text.words().list().join(" ")
+  expect float.caption == [words, words] and float.note == words
+  expect float.head[0].map(it => it.text) == ["A, B, C", "{words} {words}"]
+  expect float.body.map(row => row[0].text) == [words, words, words]
+  expect float.body[2][1].text + float.body[2][2].text == dataset.facts[0].figure.text()
+}
+
+test "TeX prints every character of a drawn label, figure or caption" (pieces: List<Piece>) {
+  // A cell is trimmed as it's read.
+  text = unicode.trim(pieces.map(it => it.text).join(""))
+  if not text.is_empty() { expect_typeset_whole(text) }
+}
+
+test "TeX prints any two characters of ASCII that come together" {
+  for first in 0x20..0x7f {
+    for second in 0x20..0x7f {
+      pair = "a{Char(u8(first))}{Char(u8(second))}a"
+      if not pair.contains("  ") { expect typeset(escaped(pair)) == pair }
+    }
+  }
+}
+
+test "TeX keeps a nil of two hyphens, a ditto, feet and inches, and a space before a figure's comma" {
+  for text in ["--", ",,", "5'3''", "\"a", "< ,5", "<\u{a0},5"] { expect_typeset_whole(text) }
 }
 
 expect escaped(`\input{x} 5$ #_ <1`) == `\textbackslash{}input\{x\} 5\$ \#\_ \textless{}1`

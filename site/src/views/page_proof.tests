@@ -2,7 +2,7 @@
 // need Liberation Serif or Times New Roman.
 import test_tabs { BoundingBox, BrowserTab, css }
 import ../files/source { Shape, Source }
-import ../helpers { open_job }
+import ../helpers { open_job, quoted }
 import ../job { Job }
 import ../setting/layout { Caption }
 import ../setting/metrics { Style, characters_of_times, width_of }
@@ -20,9 +20,9 @@ const tolerance = 50.0
 const joiner = "\u{2060}"
 
 fn open_close_up(lines: [List<Text>]) -> BrowserTab {
-  quoted = lines.map(line => line.map(cell => "\"{cell.replace("\"", "\"\"")}\"").join("\t"))
+  text = lines.map(line => line.map(cell => quoted(cell)).join("\t")).join("\n")
   shape = Shape { heading_rows: 1, label_columns: lines[0].size - 1 }
-  source = Source { text: quoted.join("\n"), shape, mark: :point }
+  source = Source { text, shape, mark: :point }
   tab = open_job(Job(source, Caption {}, Book { width: 500, height: 500, type_size: 12 }))
   tab.set_reduced_motion(true)
   tab.click("Close up")

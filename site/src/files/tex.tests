@@ -1,0 +1,162 @@
+// A model of what TeX prints for the LaTeX that's written here. It knows nothing of latex.stet, and
+// wherever engines or fonts differ, it takes the one that loses most.
+
+// Glue is dropped from the end of a cell. Anything that's `solid` stops that, and stops a ligature.
+type Node = glyph(Char) | glue(Char) | solid
+
+table symbol(command: Str) -> Char? {
+  "textbackslash"   => '\\'
+  "textasciitilde"  => '~'
+  "textasciicircum" => '^'
+  "textasciigrave"  => '`'
+  "textquotesingle" => '\''
+  "textquotedbl"    => '"'
+  "textless"        => '<'
+  "textgreater"     => '>'
+  "textbar"         => '|'
+  "textminus"       => '−'
+  "leq"             => '≤'
+  "geq"             => '≥'
+  else              => none
+}
+
+// What a font has in the place of a character that's typed as it is.
+table as_typed(character: Char) -> Char {
+  '\'' => '’'
+  '`'  => '‘'
+  '"'  => '”'
+  '<'  => '¡'
+  '>'  => '¿'
+  '|'  => '—'
+  else => character
+}
+
+table ligature(first: Char, second: Char) -> Char? {
+  '-' | '-' => '–'
+  '–' | '-' => '—'
+  '‘' | '‘' => '“'
+  '’' | '’' => '”'
+  ',' | ',' => '„'
+  '!' | '‘' => '¡'
+  '?' | '‘' => '¿'
+  _   | _   => none
+}
+
+// The characters that are printed for a cell or a paragraph, with a space between its lines.
+pub fn typeset(latex: Str) -> Text {
+  var nodes = List<Node>(), rest = latex.trim(), is_math = false
+  while rest.chars.next() is some(character) {
+    rest = rest["{character}".size..]
+    match character {
+      '\\' => rest = run_command(rest, edit nodes)
+      '{' | '}' => {}
+      '$' => is_math = not is_math
+      '%' => rest = ""
+      '&' | '#' | '_' | '^' => panic("TeX would stop at {character}")
+      '~' => nodes.push(:glue('\u{a0}'))
+      ' ' => {
+        nodes.push(:glue(' '))
+        rest = rest.trim_start()
+      }
+      else => {
+        expect not is_math
+        add_glyph(as_typed(character), edit nodes)
+      }
+    }
+  }
+
+  expect not is_math
+  while nodes.last() is some(:glue(_)) { _ = nodes.pop() }
+  var printed = ""
+  for node in nodes {
+    if node is :glyph(character) | :glue(character) { printed.push_char(character) }
+  }
+
+  printed
+}
+
+fn add_glyph(character: Char, edit nodes: List<Node>) {
+  if nodes.last() is some(:glyph(last)) and ligature(last, character) is some(both) {
+    nodes[nodes.size - 1] = :glyph(both)
+  } else {
+    nodes.push(:glyph(character))
+  }
+}
+
+// Runs the command whose name begins this text, and returns what follows it.
+fn run_command(text: Str, edit nodes: List<Node>) -> Str {
+  size = text.bytes.find_where(byte => byte is not 'a'..='z' | 'A'..='Z') else text.size
+  if size == 0 {
+    match text[0] {
+      ',' => nodes.push(:glyph('\u{202f}'))
+      '&' | '%' | '$' | '#' | '_' | '{' | '}' => nodes.push(:glyph(Char(text[0])))
+      '\\' if text.get(1) is not some('[' | '*') => nodes.push(:glue(' '))
+      else => panic("TeX would misread {text}")
+    }
+
+    return text[1..]
+  }
+
+  (name, rest) = (text[..size], text[size..].trim_start())
+  match name {
+    "textbf" | "textit" | "par" | "medskip" | "smallskip" | "raggedright" => {}
+    "mbox" => nodes.push(:solid)
+    "hspace" | "end" => return after(rest, `}`)
+    "begin" => return after(after(rest, `@{}`), `@{}}`)
+    else => nodes.push(:glyph(symbol(name) else panic("TeX doesn't know {name}")))
+  }
+
+  rest
+}
+
+fn after(text: Str, end: Str) -> Str { text.cut_text(end).1 else panic("{text} has no {end}") }
+
+// A cell of a tabular, which covers the columns from `first` up to `end`.
+pub data Cell { first: Int, end: Int, indent: F64, text: Text }
+
+pub data Float { caption: List<Text>, head: List<List<Cell>>, body: List<List<Cell>>, note: Text }
+
+pub fn floats_in(latex: Str) -> List<Float> {
+  latex.split_text(`\begin{table}[p]`)[1..].map(float => {
+    lines = after(float, `\centering`).lines()[1..]
+    (top, end) = (place_of(lines, `\toprule`), place_of(lines, `\end{tabular}`))
+    middle = place_of(lines, `\midrule`)
+    Float {
+      caption: lines[..top - 1].map(typeset),
+      head: rows_in(lines[top..middle]),
+      body: rows_in(lines[middle..end]),
+      note: lines[end + 1..place_of(lines, `\end{table}`)].map(typeset).join(" "),
+    }
+  })
+}
+
+fn place_of(lines: [Str], line: Str) -> Int { lines.find(line) else panic("there's no {line}") }
+
+fn rows_in(lines: [Str]) -> List<List<Cell>> {
+  lines.filter_map(line => line.strip_suffix(` \\`)).map(row => {
+    // These would be taken for options of the command that ends the line before.
+    expect row.trim().get(0) is not some('[' | '*')
+
+    var cells = List<Cell>()
+    for written in row.split_text(" & ") {
+      var text = written, columns = 1
+      if text.strip_prefix(`\multicolumn{`) is some(arguments) {
+        columns = arguments.cut('}').0.to_int() else panic("it should be a number")
+        alignment =
+          [`{c}`, `{c@{}}`, `{@{}l@{}}`].first_where(it => after(arguments, `}`).starts_with(it))
+        text = after(arguments, alignment else panic("{arguments} has no alignment"))
+      }
+
+      indent = text.cut_text(`\hspace*{`).1?.cut_text("em").0.to_float() else 0.0
+      first = cells.last()?.end else 0
+      cells.push(Cell { first, end: first + columns, indent, text: typeset(text) })
+    }
+
+    cells
+  })
+}
+
+test "the model loses what TeX is known to" {
+  expect typeset(` 1--2, 5'' \textless{}3~ `) == "1–2, 5” <3" and typeset(`5% off`) == "5"
+  expect typeset(`{} (3) \mbox{}`) == " (3) " and typeset(`\textminus 1\,000`) == "−1\u{202f}000"
+}
