@@ -2,6 +2,7 @@
 // text, and never from the dataset that was read from it.
 import ./files/latex { to_latex }
 import ./files/source { Received, Shape }
+import ./files/tex { Cell, floats_in }
 import ./setting/book { Extent }
 import ./setting/compose { compose, label_of, labels_seen }
 import ./setting/layout { Layout }
@@ -75,25 +76,36 @@ pub fn Draft.source(self) -> Source {
   }
 }
 
-test "every value is printed with its own column's headings and its own row's labels" (
-  draft: Draft,
-  moves: List<(Pick, Bool, Pick)>,
-) {
+// Each value's labels and headings, in no particular order.
+fn Draft.labels_by_value(self) -> Map<Text, List<Text>> {
   var expected = Map<Text, List<Text>>()
-  for row, labels in draft.row_labels() {
-    for column, headings in draft.column_headings() {
-      value = draft.value(row, column)
+  for row, labels in @row_labels() {
+    for column, headings in @column_headings() {
+      value = @value(row, column)
       if not value.is_empty() { expected[value] = (labels + headings).sorted() }
     }
   }
 
-  received = draft.source().read()
-  var arrangement = received.arrangement
+  expected
+}
+
+fn rearranged(start: Arrangement, moves: [(Pick, Bool, Pick)]) -> Arrangement {
+  var arrangement = copy start
   for (level, is_row, index) in moves {
     side = if is_row { Side.rows } else { Side.columns }
     arrangement = arrangement.moved(level % arrangement.level_count(), side, index)
   }
 
+  arrangement
+}
+
+test "every value is printed with its own column's headings and its own row's labels" (
+  draft: Draft,
+  moves: List<(Pick, Bool, Pick)>,
+) {
+  var expected = draft.labels_by_value()
+  received = draft.source().read()
+  arrangement = rearranged(received.arrangement, moves)
   room = Extent { width: 40 * em, height: 18 * em }
   layout = Layout(received.dataset, arrangement, Caption {}, room)
   floats = to_latex(received.dataset, layout, Book {}).split_text(`\begin{table}`).map(Text)
@@ -104,6 +116,41 @@ test "every value is printed with its own column's headings and its own row's la
         == labels
       expect labels.all(label => label.words().list().all(it => floats[sheet.folio].contains(it)))
     }
+  }
+
+  expect expected.is_empty()
+}
+
+test "in the LaTeX too, every value is under its own headings, and no page ends with a heading" (
+  draft: Draft,
+  moves: List<(Pick, Bool, Pick)>,
+) {
+  var expected = draft.labels_by_value()
+  received = draft.source().read()
+
+  // This is so wide that no row's label is wrapped.
+  room = Extent { width: 9000 * em, height: 20 * em }
+  layout = Layout(received.dataset, rearranged(received.arrangement, moves), Caption {}, room)
+  for float in floats_in(to_latex(received.dataset, layout, Book {})) {
+    var stub = List<Cell>()
+    for row in float.body {
+      stub.retain(it => it.indent < row[0].indent)
+      stub.push(row[0])
+      for halves in row[1..].chunks(2) {
+        figure = halves[0].text + halves[1].text
+        if figure.is_empty() { continue }
+        labels = expected.swap_remove(figure) else panic("it's printed twice")
+        over = float.head.flat_map(
+          tier => tier.filter(it => it.first <= halves[0].first and halves[1].end <= it.end)
+        )
+        seen = (stub + over)
+          .filter(it => not it.text.is_empty())
+          .map(it => it.text.trim_suffix(" (continued)"))
+        expect seen.flat_map(it => it.split_text(", ").map(Text)).sorted() == labels
+      }
+    }
+
+    expect float.body.last() is some(row) and row[1..].any(it => not it.text.is_empty())
   }
 
   expect expected.is_empty()
