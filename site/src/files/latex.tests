@@ -3,7 +3,6 @@ import ../helpers { quoted }
 import ../setting/book { Extent }
 import ../setting/layout { Caption }
 import ../table/arrangement { arranged }
-import ../table/figure { thin_space }
 import ../table/grid { dataset_of }
 import ./guess { guess_source }
 import ./source { Received, Shape, Source }

@@ -192,15 +192,12 @@ fn fill_merged(take paths: List<List<Text>>) -> List<List<Text>> {
   claim are_filled_in(result, old paths)
 
   for at in 0..paths.size {
-    invariant paths.size == (old paths).size
     invariant every done in 0..at { is_filled_in(paths[done], old paths, done) }
     invariant every later in at..paths.size { paths[later] == (old paths)[later] }
 
     spec before = paths
     var has_same_parents = at > 0
     for depth in 0..paths[at].size {
-      invariant paths.size == before.size and paths[at].size == before[at].size
-      invariant every other in 0..paths.size { other == at or paths[other] == before[other] }
       invariant every outer in 0..depth { paths[at][outer] == filled_label(old paths, at, outer) }
       invariant every inner in depth..paths[at].size { paths[at][inner] == before[at][inner] }
       invariant has_same_parents
@@ -226,6 +223,10 @@ fn Source.levels(
   rows: [List<Text>],
   columns: [List<Text>],
 ) -> List<Level> fails Problem {
+  claim if succeeds {
+    every level in result { has_no_repeats(level.labels) }
+  }
+
   count = rows[0].size + columns[0].size
   if count == 0 { fail Problem.no_levels }
   if count > most_levels { fail Problem.too_many_levels(count) }

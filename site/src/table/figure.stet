@@ -66,7 +66,6 @@ fn up_to_units(text: Str, mark: DecimalMark, opens_cell: Bool) -> (Text, Str) {
 
   start = number_start(text, mark) else return (text, "")
   end = units_end(text, start, mark)
-  prove text.bytes == text.bytes[..start] + text.bytes[start..end] + text.bytes[end..]
   (lead, units) = (signed_lead(text, start, opens_cell), in_thousands(text[start..end]))
   proof units_have_only_separators(text.bytes[start..], mark)
   proof characters_cut(text, end)
@@ -147,7 +146,6 @@ fn units_end(text: Str, start: Size, mark: DecimalMark) -> Size {
   var end = start + digit_run(text[start..])
   if end == start or end - start > 3 or text[start] == '0' { return end }
   while thousands_group(text[end..], mark) is some(size) {
-    invariant start <= end <= text.size
     invariant end + groups_size(text.bytes[end..], mark)
       == start + units_size(text.bytes[start..], mark)
 
@@ -183,14 +181,8 @@ fn signed_lead(text: Str, start: Size, opens_cell: Bool) -> Text {
   at = lead.bytes.find_last('-') else return lead
   is_first = opens_cell and at == 0
   is_sign = (is_first or ends_in_opening(lead[..at])) and starts_with_number(text[at + 1..])
-  if not is_sign { return lead }
-  proof characters_cut(lead, at)
-  proof characters_cut(lead.bytes[at..], 1)
-  proof characters_join(lead.bytes[..at], minus)
-  proof characters_join(lead.bytes[..at] + minus.bytes, lead.bytes[at + 1..])
-  prove lead.bytes[at..][..1] == "-" and lead.bytes[at..][1..] == lead.bytes[at + 1..]
-  prove characters(minus) == characters("-")
-  lead[..at] + minus + lead[at + 1..]
+  proof a_minus_counts_as_a_hyphen(lead, at)
+  if is_sign { lead[..at] + minus + lead[at + 1..] } else { lead }
 }
 
 // An opening bracket, or a space of any width. After anything else a hyphen joins two things, as in
@@ -223,16 +215,10 @@ fn in_thousands(units: Str) -> Text {
 
   numerals = units.bytes.filter(byte => byte.is_digit())
   var spaced = ""
+  proof grouping_adds_no_character(numerals)
   for at, numeral in numerals {
-    invariant characters(spaced) == characters(numerals[..at])
     invariant spaced == range_list(0, at).flat_map(it => grouped_digit(numerals, it))
 
-    proof characters_join(spaced, thin_space)
-    proof characters_join(spaced.bytes + thin_space.bytes, [numeral])
-    proof characters_join(spaced, [numeral])
-    proof characters_join(numerals[..at], [numeral])
-    prove numerals[..at + 1] == numerals[..at] + [numeral]
-    prove characters(thin_space) == []
     if at > 0 and (numerals.size - at) % 3 == 0 { spaced.add(thin_space) }
     spaced.push(numeral)
   }

@@ -88,7 +88,6 @@ proof fn labels_are_meant(
     :columns,
   )
 
-  prove rows == head + body
   filled_labels_are_meant(
     row_labels,
     written_rows(body, shape.label_columns),
@@ -174,6 +173,4 @@ proof fn blanks_add_no_places(rows: [Row], shape: Shape, row: Int, count: Int) {
   prove every end in least..=max(own, count) {
     filled_in_row(rows, shape, row, end) == filled_in_row(rows, shape, row, least)
   }
-
-  prove filled_in_row(rows, shape, row, own) == filled_in_row(rows, shape, row, count)
 }

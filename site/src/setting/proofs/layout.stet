@@ -33,21 +33,13 @@ proof fn pages_are_sound(heights: [Height], layout: Layout, depth: Size) {
   claim every page in layout.pages {
     page_depth(layout, page) <= depth and ends_between_groups(layout, page, depth)
   } by {
-    rows = layout.frame.grid.rows
     heights_add_up(heights, layout, page)
-    if page.end < rows.size() {
-      heights_add_up(heights, layout, group_around(rows, page.end, shared_headings(rows, page.end)))
-    }
   }
 }
 
 proof fn rows_can_be_paged(heights: [Height], layout: Layout, depth: Size) {
   require are_heights_of(heights, layout)
   claim if holds_each_row(layout, depth) { can_be_paged(heights, depth) }
-
-  prove every row in 0..heights.size {
-    heights[row].opening == page_depth(layout, Span { first: Size(row), end: Size(row + 1) })
-  }
 
   prove every row in 1..heights.size {
     heights[row].opening <= heights[row - 1].opening + heights[row].following
@@ -62,14 +54,6 @@ proof fn repeated_headings_are_as_deep(frame: Frame, row: Size) {
   claim opening_depth(frame, row) <= opening_depth(frame, row - 1) + following_depth(frame, row)
 
   shared = shared_headings(frame.grid.rows, row)
-  end = figures_depth(frame.grid.rows) + 1
-  prove are_kin(frame.grid.rows, row - 1, row, shared)
-  prove every depth in 0..shared {
-    label_depth(frame, row, depth) == label_depth(frame, row - 1, depth)
-  }
 
   prove lines_depth(frame, row, 0, shared) == lines_depth(frame, row - 1, 0, shared)
-  prove opening_depth(frame, row)
-    == lines_depth(frame, row, 0, shared) + lines_depth(frame, row, shared, end)
-  prove opening_depth(frame, row - 1) >= lines_depth(frame, row - 1, 0, shared)
 }

@@ -4,8 +4,6 @@ part of figure
 proof fn characters_join(a: [u8], b: [u8]) {
   require is_utf8(a)
   claim characters(a + b) == characters(a) + characters(b)
-
-  utf8_chars_join(a, b)
 }
 
 proof fn characters_cut(text: [u8], at: Int) {
@@ -14,6 +12,46 @@ proof fn characters_cut(text: [u8], at: Int) {
   claim characters(text) == characters(text[..at]) + characters(text[at..])
 
   utf8_chars_cut(text, at)
+}
+
+proof fn a_minus_counts_as_a_hyphen(text: [u8], at: Int) {
+  require is_utf8(text) and 0 <= at < text.size and text[at] == '-'
+  claim characters(text[..at] + minus.bytes + text[at + 1..]) == characters(text)
+
+  characters_cut(text, at)
+  characters_cut(text[at..], 1)
+  characters_join(text[..at], minus)
+  characters_join(text[..at] + minus.bytes, text[at + 1..])
+  prove text[at..][..1] == "-" and text[at..][1..] == text[at + 1..]
+  prove characters(minus) == characters("-")
+}
+
+proof fn grouping_adds_no_character(units: [u8]) {
+  require units.all(byte => byte.is_digit())
+  claim characters(grouped(units)) == characters(units)
+
+  some_groups_add_no_character(units, units.size)
+}
+
+proof fn some_groups_add_no_character(units: [u8], end: Int) {
+  require units.all(byte => byte.is_digit()) and 0 <= end <= units.size
+  decreases end
+
+  spec spaced = range_list(0, end).flat_map(at => grouped_digit(units, at))
+  claim is_utf8(spaced) and characters(spaced) == characters(units[..end])
+
+  if end > 0 {
+    (last, digit) = (end - 1, units[end - 1])
+    some_groups_add_no_character(units, last)
+    characters_join(
+      range_list(0, last).flat_map(at => grouped_digit(units, at)),
+      grouped_digit(units, last),
+    )
+    characters_join(thin_space, [digit])
+    utf8_ascii(units[..last])
+    characters_join(units[..last], [digit])
+    prove units[..end] == units[..last] + [digit] and characters(thin_space) == []
+  }
 }
 
 spec fn has_only_separators(units: [u8]) -> Bool {
@@ -29,7 +67,6 @@ proof fn units_have_only_separators(text: [u8], mark: DecimalMark) {
   if end > size {
     groups_have_only_separators(text[size..], mark)
     both_have_only_separators(text[..size], text[size..][..end - size])
-    prove text[..end] == text[..size] + text[size..][..end - size]
   }
 }
 
@@ -53,9 +90,7 @@ proof fn groups_have_only_separators(text: [u8], mark: DecimalMark) {
     prove has_only_separators(separator)
     run_has_only_separators(group)
     groups_have_only_separators(text[size + 3..], mark)
-    both_have_only_separators(separator, group)
     both_have_only_separators(separator + group, later)
-    prove text[..end] == separator + group + later
   }
 }
 
@@ -64,8 +99,6 @@ proof fn run_has_only_separators(run: [u8]) {
   claim has_only_separators(run)
 
   prove digits(run) == run
-
-  utf8_ascii(run)
 }
 
 proof fn both_have_only_separators(a: [u8], b: [u8]) {
@@ -73,7 +106,6 @@ proof fn both_have_only_separators(a: [u8], b: [u8]) {
   claim has_only_separators(a + b)
 
   characters_join(a, b)
-  characters_join(digits(a), digits(b))
 }
 
 // The last character begins at the last byte that doesn't continue another.
@@ -83,9 +115,5 @@ proof fn last_character_starts(text: [u8]) {
     if text.is_boundary(at) and at + utf8_width(text[at]) == text.size {
       utf8_chars(text).last() == utf8_point(text, at)
     }
-  } by {
-    utf8_chars_cut(text, at)
-    utf8_rest(text[at..])
-    prove utf8_chars(text[at..]) == [utf8_point(text, at)]
   }
 }

@@ -37,8 +37,6 @@ proof fn split_first(numbers: [Number], mark: DecimalMark) {
       + written(numbers[1..], mark)
   claim meant(numbers)
     == numerals(number.lead) + number.units() + number.fraction(',') + meant(numbers[1..])
-
-  prove numbers == [number] + numbers[1..]
 }
 
 proof fn later_numbers(numbers: [Number], tail: [u8], mark: DecimalMark) {
@@ -50,23 +48,12 @@ proof fn later_numbers(numbers: [Number], tail: [u8], mark: DecimalMark) {
   claim ends_number(text, mark)
   claim numerals(after_point(text, mark)) == meant(numbers) + numerals(tail)
 
-  if numbers.is_empty() {
-    tail_is_kept(tail, mark)
-  } else {
+  if numbers.size > 0 {
     rest = written(numbers[1..], mark) + tail
     split_first(numbers, mark)
     later_numbers(numbers[1..], tail, mark)
     later_number(text, numbers[0], rest, mark)
   }
-}
-
-proof fn tail_is_kept(tail: [u8], mark: DecimalMark) {
-  require has_no_digit(tail)
-  claim ends_number(tail, mark) and after_point(tail, mark) == tail
-
-  rest = tail[numerals_size(tail)..]
-  prove first_start(rest, mark) == rest.size
-  prove after_point(rest[first_point(rest, mark)..], mark) == []
 }
 
 // The commas and points that its lead begins with are set along with the decimals before them.
@@ -103,10 +90,6 @@ proof fn lead_ends_number(text: [u8], number: Number, mark: DecimalMark) {
   require has_no_digit(number.lead) and number.stands_apart(mark) and number.lead.is_prefix_of(text)
   require text.size > number.lead.size and text[number.lead.size] is '0'..='9' | ',' | '.'
   claim ends_number(text, mark)
-
-  size = separator_size(text, mark)
-  prove size <= number.lead.size
-  prove if size > 0 { is_separator(text[..size], mark) }
 }
 
 proof fn one_number(cell: [u8], number: Number, rest: [u8], mark: DecimalMark, opens_cell: Bool) {
@@ -120,9 +103,6 @@ proof fn one_number(cell: [u8], number: Number, rest: [u8], mark: DecimalMark, o
   after = number.fraction(decimal_sign(mark)) + rest
   number_starts_after_lead(cell, number, rest, mark)
   units_are_found(number, after, mark)
-  prove cell[start..] == units + after
-  prove first_point(cell, mark) == start + units.size
-  prove cell[start..start + units.size] == units and cell[start + units.size..] == after
   lead_keeps_numerals(cell, start, opens_cell)
   grouping_keeps_numerals(digits(units))
   decimals_get_a_comma(number, rest, mark)
@@ -132,11 +112,6 @@ proof fn number_starts_after_lead(cell: [u8], number: Number, rest: [u8], mark: 
   require number.is_well_written(mark)
   require cell == number.lead + number.written_units() + number.fraction(decimal_sign(mark)) + rest
   claim first_start(cell, mark) == number.lead.size < cell.size
-
-  at = number.lead.size + if number.first.is_empty() { 1 } else { 0 }
-  prove cell[at].is_digit() and has_no_digit(cell[..at])
-  prove cell.find_where(byte => byte.is_digit()) == at
-  prove cell[..number.lead.size] == number.lead
 }
 
 proof fn units_are_found(number: Number, after: [u8], mark: DecimalMark) {
@@ -147,7 +122,6 @@ proof fn units_are_found(number: Number, after: [u8], mark: DecimalMark) {
   groups = number.thousands.flat_map(it => it.separator + it.digits)
   groups_are_found(number.thousands, after, mark)
   run_is_found(number.first, groups + after)
-  prove (number.written_units() + after)[number.first.size..] == groups + after
 }
 
 proof fn groups_are_found(thousands: [Group], after: [u8], mark: DecimalMark) {
@@ -165,7 +139,6 @@ proof fn groups_are_found(thousands: [Group], after: [u8], mark: DecimalMark) {
     prove groups == group.separator + group.digits + later
     groups_are_found(thousands[1..], after, mark)
     group_is_found(group, later + after, mark)
-    prove groups + after == group.separator + group.digits + (later + after)
   }
 }
 
@@ -179,7 +152,6 @@ proof fn group_is_found(group: Group, after: [u8], mark: DecimalMark) {
 
   size = group.separator.size
   prove separator_size(text, mark) == size
-  prove text[size..] == group.digits + after and text[size + 3..] == after
   run_is_found(group.digits, after)
 }
 
@@ -191,10 +163,6 @@ proof fn run_is_found(run: [u8], after: [u8]) {
 proof fn lead_keeps_numerals(cell: [u8], start: Int, opens_cell: Bool) {
   require 0 <= start <= cell.size
   claim numerals(as_lead(cell, start, opens_cell)) == numerals(cell[..start])
-
-  if cell[..start].find_last('-') is some(at) {
-    prove cell[..start] == cell[..at] + "-".bytes + cell[at + 1..start]
-  }
 }
 
 proof fn grouping_keeps_numerals(units: [u8]) {
@@ -217,8 +185,6 @@ proof fn decimals_get_a_comma(number: Number, rest: [u8], mark: DecimalMark) {
     (size, end) = (1 + number.decimals.size, numerals_size(rest))
     prove numerals_size(text) == size + end
     prove text[size + end..] == rest[end..]
-    prove as_decimals(text[..size + end], mark)
-      == number.fraction(',') + as_decimals(rest[..end], mark)
     prove after_point(text, mark) == number.fraction(',') + after_point(rest, mark)
     prove numerals(number.fraction(',')) == number.fraction(',')
   }
