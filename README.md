@@ -8,7 +8,7 @@ into pages. It runs in the browser, with no server, and keeps your work there.
 It's written in Stet, whose pages are experimental. It has only been tried in Chromium.
 
     stet run --watch    # serves it at http://127.0.0.1:8080, with Node 22.15 or later
-    stet test           # runs the tests, some of which need Chromium
+    stet test           # runs the tests, some of which need Chromium and Liberation Serif
     stet prove          # proves the claims
     stet release        # writes the site to site/dist
 
@@ -28,34 +28,70 @@ It's written in Stet, whose pages are experimental. It has only been tried in Ch
 
 ## The rules
 
-**Every value stays attached to the same labels, and appears exactly once.** It's proved that each
-level is in just one outline, that the headings of a value's row and column are its own labels, that
-no two values share a cell, and that each is on exactly one page. Reading the labels from your text,
-and putting them in order, are only tested. Once they're read, it's proved that the list of labels
-with no values has all of those and no others. Its order, and the dialog's sentence, are only tested.
+**Every value stays attached to the same labels, and appears exactly once.**
 
-**A heading spans precisely its own descendants.** It's proved that the span found for a heading has
-all the rows or columns under it and no others, and that the lines indented under a row heading are
-its descendants. It's also proved that a lone column's heading is laid out above all the others, and
-spans every column of figures. Finding it in your text, and its words and width, are only tested.
+- Proved: once your text is split into cells, each filled cell of values becomes one value, with its
+  own figure and the labels of its own row and column, merged ones included. There are no other
+  values. Each level is in just one outline, the headings of a value's row and column are its own
+  labels, no two values share a cell, and each is on exactly one page. The list of labels with no
+  values has all of those and no others.
+- Only tested: splitting the text into cells, guessing where its headings end, that a sound table isn't
+  refused, the order of labels, and the dialog's sentence about those with no values.
 
-**Digits are never rounded or cut.** A value is text, and is never turned into a number. It's proved
-that it keeps all its digits in order, that it's whole inside its column by the widths of Times, that
-columns don't overlap, and that none passes the measure in a table that's said to fit. The choice of
-decimal mark, where the comma and the minus go, the widths of the letters, that a table is said to fit
-when it does, and refusing to print one that doesn't are only tested.
+**A heading spans precisely its own descendants.**
 
-**No page ends with a stranded heading, and long tables break between groups.** It's proved that a
-page's lines begin with all the headings of its first row, and end with a row of figures. Given the
-rows' heights, it's proved that no page is too deep, and that the smallest group round a break is one
-that no page could hold. Working out those heights is only tested.
+- Proved: in the layout, each column is under just one heading of each level. That heading spans all
+  the columns under it and no others, and has its own label's words, whole and in order, however it's
+  wrapped. A lone column's heading has the words of its cells, and is above all the others, across
+  every column of figures. A row's labels have their own words too, and the lines indented under a row
+  heading are its descendants.
+- Only tested: that a heading's words are no wider than its columns, and placing them on the page.
 
-Drawing the pages from that layout is only tested. The tests generate tables, arrangements and page
-sizes, and read each value's headings back by where the ink is. The suggestions, the saving and the
-controls are only tested too. The LaTeX is compared with the text that's expected, but has never been
-through TeX.
+**Digits are never rounded or cut.** A value is text, and is never turned into a number.
+
+- Proved: a figure keeps all its digits, signs and other characters in order. Only its commas, points,
+  spaces and apostrophes can change, and a hyphen can become a minus, by the rule below. Every number
+  in a cell is printed with just its own units, and then a comma and its own decimals, and the first
+  number lines up at its units. A figure is whole inside its column by the widths of Times, and
+  columns don't overlap. A table is called too wide just when the least width that's found for it
+  passes the measure, and no column passes the measure in one that's said to fit.
+- Where that stops: the proof about units and decimals is for cells whose numbers all suit the chosen
+  mark, with their thousands in threes, and with more between them than commas, points, a space or an
+  apostrophe. Any other sign is left as it came, so `1234,567` in a table of points reads as if it had
+  decimals. Nor does it cover a number straight after an abbreviation's point, as in `c.1900`, which
+  is tested.
+- Only tested: the choice of decimal mark, the widths of the letters, finding a word that's too long in
+  the caption, and refusing to print a table that doesn't fit.
+
+**No page ends with a stranded heading, and long tables break between groups.**
+
+- Proved: a page's lines begin with all the headings of its first row, and end with a row of figures.
+  In a table that's said to fit, no page is too deep, counting its caption, headings, spaces and note,
+  and the smallest group round each break is one that no page could hold. Each composed page has that
+  depth, and just its own rows' values. A page is only called too shallow if some row won't go on it
+  by itself.
+- Only tested: which of the fair places is chosen for a break, and that all the type is inside that
+  depth.
+
+**A suggestion does what it says.**
+
+- Proved: laying the table out in a suggested arrangement gives the width and the pages that it
+  promised.
+- Only tested, on drawn tables and books: that the card and the verdict show those figures, that the
+  table can be set in that width and no less, and that a suggestion has the merit that it names.
+
+**What's drawn and exported is only tested,** as are the saving and the controls. The tests generate
+tables, arrangements and page sizes, and read each value's headings back by where the ink is. They
+measure what Chromium draws for every character of Times, and for drawn labels and figures, so a
+character that it drops is seen. The LaTeX is read back by a small model of how TeX trims cells and
+joins characters. It has never been through TeX itself, and the depth of its floats isn't checked.
+
+A proof says nothing of a call that panics.
 
 ## How a text is read
+
+**A cell** may have several lines. Each line end or run of spaces in it becomes one space. A soft
+hyphen directly before a number is read as a hyphen, since it would otherwise print as nothing.
 
 **The decimal mark.** Each number in a cell of values is judged by itself. A number settles the mark
 if it makes sense with just one of the two, as 0.021, 2.5 and 1,234.5 do. One that makes sense with
@@ -63,7 +99,8 @@ both (1.234) or neither (12.03.1901) settles nothing, and nor does a cell that b
 The first number that settles it decides, reading along each line. If none does, it's the point in a
 text whose cells are parted by commas, and otherwise the comma. You can overrule the choice, and a
 table keeps its mark when you edit its data. Digits that are joined only by commas, points or the
-spaces between thousands count as one number. So `1 234.567` settles it, and `0.1,0.9` doesn't.
+spaces between thousands count as one number. So `1 234.567` settles it, and `0.1,0.9` doesn't. A
+mark that follows a letter of any alphabet ends an abbreviation, as in `c.1900`.
 
 **A lone column of values** has a heading that isn't a level, and isn't in the outlines. It's printed
 above all the columns of figures, in every arrangement, on every page and in the LaTeX. It wraps like
@@ -86,17 +123,21 @@ needs a column of its own,** to the left of its members:
     Men;Farm;1;2
     ;Mill;3;4
 
-**A minus.** A hyphen directly before a number is a minus when it begins the cell, or follows an opening
-bracket or a space. So `(-1.96)` gets one, and `1.5-2.5` keeps its hyphen. A hyphen that begins a cell
-is also a minus if anything follows the units of the cell's first number, as in `-$5.50`.
+**A minus.** A hyphen directly before a number is a minus when it begins the cell, or follows an
+opening bracket or a space. So `(-1.96)` gets one, and `1.5-2.5` keeps its hyphen. A hyphen that
+begins a cell is also a minus if anything follows the units of the cell's first number, as in
+`-$5.50`.
 
 ## What the brief left open
 
 - Type is Times. The widths in site/src/setting/times are those of Liberation Serif, which matches it.
   A device without either has its own serif held to those widths. A character that Times lacks is
-  allowed one em.
+  allowed one em, so a wider one, such as an emoji, can run out of its column.
 - Figures get a decimal comma, a true minus, and thin spaces between thousands. Marks such as `*`
   hang to the right. A sign that isn't the chosen decimal mark or a thousands separator is left alone.
+  A figure's numbers run from left to right, even beside a Hebrew or Arabic word.
+- The LaTeX has the page's own characters, so `--` stays two hyphens and a straight quote stays
+  straight. TeX is told to stop at a character that its font lacks.
 - A blank cell has no value, and stays blank. A row or column with no values isn't printed. A blank
   label repeats the one before it, or is a dash under a new heading. Two values with the same labels
   are refused.
@@ -116,6 +157,7 @@ is also a minus if anything follows the units of the cell's first number, as in 
 | files/ | Reading a table, the samples, and writing LaTeX |
 | job.stet, desk.stet, tracing.stet | What has been chosen, its history, and what's being pointed at |
 | views/ | The screen |
+| table/printing.stet, table/magnitude.stet, setting/depth.stet, files/meaning.stet | What the claims compare the code with. None of it runs |
 
 It uses Stet's look, sortable, undo, code_view, uploads, icons, dialog, menus, tabs, tooltips and
 shortcuts. It leaves these parts:
