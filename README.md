@@ -90,7 +90,7 @@ A proof says nothing of a call that panics.
 
 ## How a text is read
 
-**A cell** may have several lines. Each line end or run of spaces in it becomes one space. A soft
+**A cell** may have several lines. Each line end or run of plain spaces in it becomes one space. A soft
 hyphen directly before a number is read as a hyphen, since it would otherwise print as nothing.
 
 **The decimal mark.** Each number in a cell of values is judged by itself. A number settles the mark
