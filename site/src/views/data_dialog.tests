@@ -161,3 +161,19 @@ test "past twelve labels with no values, the rest are counted" {
   tab.type("The table's text", text + "l;;")
   expect warnings(tab) == ["{opening}, l and 1 more."]
 }
+
+test "a table can be pasted and set with the keys alone" {
+  tab = open_tab("/")
+  begin_new_table(tab, census)
+
+  // Tab is typed into this field, unless it follows Escape.
+  tab.press("escape")
+  tab.press("tab")
+  expect tab.value("The table's text") == census and not tab.is_focused("The table's text")
+  for _ in 0..12 {
+    if not tab.is_focused("Set this table") { tab.press("tab") }
+  }
+
+  tab.press("enter")
+  expect outlines(tab) == "Region Year / Level 3"
+}
