@@ -177,3 +177,41 @@ test "a table can be pasted and set with the keys alone" {
   tab.press("enter")
   expect outlines(tab) == "Region Year / Level 3"
 }
+
+table Edit | field: Str                        | entry: Str {
+  text     | "The table's text"                | "Region;Year;Men;Women\nEast;1920;1;2"
+  name     | "Name of level 3"                 | "Sex"
+  shape    | "Columns of labels"               | "3"
+  mark     | "The text writes decimals with a" | "point, so 1,234.5 is set as 1 234,5"
+}
+
+fn begin_correction(tab: BrowserTab) {
+  tab.click("Table")
+  tab.click("Edit this table's data…")
+}
+
+test "no change in the dialog is dropped by Escape or a reload without asking" (edit_made: Edit) {
+  set_time_limit(120s)
+  tab = open_with(census)
+  begin_correction(tab)
+  tab.type(edit_made.field, edit_made.entry)
+  typed = tab.value(edit_made.field)
+  tab.press_in("Cancel", "escape")
+  tab.click("Keep editing")
+  expect tab.value(edit_made.field) == typed
+  tab.reload()
+  expect tab.browser_messages() == ["Leave site?"]
+}
+
+test "Escape closes the dialog if nothing has changed, or once I've agreed" {
+  tab = open_with(census)
+  begin_correction(tab)
+  tab.press_in("Cancel", "escape")
+  expect not tab.is_visible("Set this table")
+  begin_new_table(tab, census)
+  tab.press_in("Cancel", "escape")
+  tab.click("Discard")
+  expect not tab.is_visible("Set this table")
+  tab.reload()
+  expect tab.browser_messages() == []
+}
