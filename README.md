@@ -23,7 +23,8 @@ It's written in Stet, whose pages are experimental. It has only been tried in Ch
   value to follow it through a rearrangement. Enter and the arrow keys do that too.
 - **Table** takes cells pasted from a spreadsheet, or a UTF-8 CSV file, with up to 6 levels and 5,000
   values. That may be a list with one value to a line, or a table with merged headings. The page
-  shows how it read the text before it replaces anything. The samples' figures are invented.
+  shows how it read the text before it replaces anything, and asks before Escape or a reload discards
+  it. Tab is typed into the text, unless it follows Escape. The samples' figures are invented.
 - **Export** prints the pages at the book's size, or writes them as LaTeX, once the table fits.
 
 ## The rules

@@ -1,5 +1,6 @@
 // Takes in a table, and shows how it will be read before anything on the desk is replaced.
 import icons { Icon }
+import router
 import uploads
 import extra/code_view { CodeField, Mark }
 import widgets/dialog
@@ -10,6 +11,7 @@ import ../table/figure { DecimalMark }
 
 const largest_file = 1_000_000
 const most_labels_named = 12
+const discard_question = "Discard what you've entered here?"
 
 const example = "Region;Year;Men;Women\nNorth;1900;12,5;9,75\nNorth;1910;14,25;11"
 
@@ -37,6 +39,22 @@ pub view DataDialog(start: Source?, on.accept: Source, on.close) {
   }
 
   live reading = reading_of(@source)
+  live has_changes = if start is none { not @text.is_blank() } else { start != @source }
+
+  task guard_changes {
+    run while @has_changes
+
+    await router.ask_before_leaving(discard_question)
+  }
+
+  // Escape is easily pressed by habit, and Undo can't bring back what was never set.
+  action dismiss() {
+    skip if running
+
+    may_close = not @has_changes
+      or await dialog.confirm(discard_question, accept: "Discard", decline: "Keep editing")
+    if may_close { await on.close() }
+  }
 
   fn reshape(chosen: Shape) {
     @shape = chosen
@@ -63,12 +81,12 @@ pub view DataDialog(start: Source?, on.accept: Source, on.close) {
     }
   }
 
-  <dialog.AlertDialog class="data" aria-label={@title} on.close={on.close()}>
+  <dialog.AlertDialog class="data" aria-label={@title} on.close={dismiss()}>
     <h2>{@title}</h2>
     <div class="halves">
       <uploads.DropZone class="stack" on.files={if value.first() is some(file) { open_file(file) }}>
         <p class="hint">
-          "Paste cells from a spreadsheet, or drop a CSV file here. Headings go along the top and labels down the left. A blank label repeats the one before it."
+          "Paste cells from a spreadsheet, or drop a CSV file here. Headings go along the top and labels down the left. A blank label repeats the one before it. Escape and then Tab leaves the field."
         </p>
         <CodeField
           aria-label="The table's text"
@@ -78,6 +96,7 @@ pub view DataDialog(start: Source?, on.accept: Source, on.close) {
           value={edit @text}
           marks={marks_for(@reading, @text)}
           on.input={@file_notice = ""}
+          on.keydown.escape={event.prevent_default()}
         />
         <div class="row">
           <uploads.FileButton

@@ -190,8 +190,9 @@ fn begin_correction(tab: BrowserTab) {
   tab.click("Edit this table's data…")
 }
 
-test "no change in the dialog is dropped by Escape or a reload without asking" (edit_made: Edit) {
+test "no change in the dialog is dropped by Escape or a reload without asking" {
   set_time_limit(120s)
+  edit_made = each(Edit.all)
   tab = open_with(census)
   begin_correction(tab)
   tab.type(edit_made.field, edit_made.entry)
