@@ -49,3 +49,15 @@ test "the page goes on working when nothing can be saved" {
   tab.click("Move Sex to the rows")
   expect verdict(tab) == "Fits on 4 pages"
 }
+
+test "a correction isn't printed under the caption of a table from another tab" {
+  first = open_with(census)
+  second = open_tab("/")
+  first.click("Table")
+  first.click("Edit this table's data…")
+  second.click("Table")
+  second.click("Sample: Regression results, as a long list")
+  first.click("Set this table")
+  expect on_page(first, 1, ".value")[0] == "1 234,5"
+  expect on_page(first, 1, ".words text") == ["Table 1", "Region, Year"]
+}
