@@ -1,5 +1,9 @@
-import test_tabs { css, open_tab, role }
-import ./helpers { census, on_page, open_fitted, open_with, outlines, verdict }
+import json
+import test_tabs { BrowserTab, css, open_tab, role }
+import ./files/guess { guess_source }
+import ./files/source { Source }
+import ./setting/layout { Caption }
+import ./helpers { census, on_page, open_fitted, open_job, open_with, outlines, verdict }
 
 with test_tabs
 
@@ -60,4 +64,39 @@ test "a correction isn't printed under the caption of a table from another tab" 
   first.click("Set this table")
   expect on_page(first, 1, ".value")[0] == "1 234,5"
   expect on_page(first, 1, ".words text") == ["Table 1", "Region, Year"]
+}
+
+type Meddling = retitles | rearranges | reorders | corrects | replaces
+
+fn Meddling.done_to(self, before: Job) -> Job {
+  match self {
+    :retitles => Job { ..before, caption: Caption { title: "Theirs" } }
+    :rearranges => Job { ..before, arrangement: before.arrangement.transposed() }
+    :reorders => before.with_order(0, ["South", "North"])
+    :corrects => before.corrected(guess_source(census.replace("7,25", "8")))
+    :replaces => Job.of_sample(:grain, Book {})
+  }
+}
+
+fn stored_job(tab: BrowserTab) -> Job? { (try read_saved_job(try tab.stored(:local, "job"))).job() }
+
+test "a correction keeps what another tab did meanwhile, or else says that it won't" {
+  set_time_limit(120s)
+  mine = Job(guess_source(census), Caption { title: "Mine" }, Book {})
+  meddling = each(Meddling.all)
+  theirs = meddling.done_to(mine)
+  corrected = census.replace("0,125", "0,5")
+  tab = open_job(mine)
+  tab.click("Table")
+  tab.click("Edit this table's data…")
+  tab.type("The table's text", corrected)
+  tab.store(:local, "job", json.encode(SavedJob.of(theirs)))
+
+  is_warned = tab.has_text(css(".data"), "Another tab has changed")
+  expect is_warned == (meddling is :corrects | :replaces)
+  tab.click("Set this table")
+  kept = if is_warned { mine } else { theirs }
+  expect stored_job(tab) == Job { ..kept, source: Source { ..kept.source, text: corrected } }
+  tab.click("Undo")
+  expect stored_job(tab) == theirs
 }
