@@ -147,7 +147,7 @@ begins a cell is also a minus if anything follows the units of the cell's first 
 - The suggestions try each division of the levels, with each choice of innermost ones. They don't
   reorder the outer levels, so they can miss a slightly better arrangement.
 - There's one table at a time, which all of a browser's tabs share. Undo lasts until a reload, or a
-  change in another tab.
+  change in another tab. If another tab changes the data while you're editing it, the dialog says so.
 
 ## The code
 

@@ -28,6 +28,11 @@ pub fn Job.corrected(self, source: Source) -> Job fails Problem {
   }
 }
 
+// Whether two jobs have the same text, read in the same way. Their labels may be in other orders.
+pub fn Job.has_data_of(self, other: Job) -> Bool {
+  Source { ..@source, orders: other.source.orders } == other.source
+}
+
 pub fn Job.with_order(self, level: Size, labels: [Text]) -> Job {
   var job = copy self
   job.source.orders.grow_to(level + 1, [])

@@ -8,13 +8,22 @@ import ../job { Job }
 import ../setting/layout { Caption }
 import ./data_dialog { DataDialog }
 
-type Errand = new_table | correction
+// A correction has the job that it began with, since another tab may put a different one on the desk.
+type Errand = new_table | correction(Job)
+
+fn Errand.is_overtaken(self) -> Bool {
+  self is :correction(began) and not desk.job.has_data_of(began)
+}
+
+// The job whose data is being edited.
+fn Errand.job(self) -> Job? {
+  :correction(began) = self else return none
+  if @is_overtaken() { began } else { desk.job }
+}
 
 fn Errand.job_for(self, source: Source) -> Job {
-  match self {
-    :new_table => Job(source, Caption { number: "Table 1" }, desk.book)
-    :correction => desk.job.corrected(source)
-  }
+  job = @job() else return Job(source, Caption { number: "Table 1" }, desk.book)
+  job.corrected(source)
 }
 
 pub view TableMenu() {
@@ -37,7 +46,7 @@ pub view TableMenu() {
       />
     }
     <menus.MenuItem on.click={@errand = :new_table}>"Paste or open a table…"</menus.MenuItem>
-    <menus.MenuItem on.click={@errand = :correction}>"Edit this table's data…"</menus.MenuItem>
+    <menus.MenuItem on.click={@errand = :correction(desk.job)}>"Edit this table's data…"</menus.MenuItem>
     <hr/>
     for sample in Sample.all {
       <menus.MenuItem on.click={desk.change(Job.of_sample(sample, desk.book))}>
@@ -47,7 +56,8 @@ pub view TableMenu() {
   </menus.Menu>
   if @errand is some(errand) {
     <DataDialog
-      start={if errand == :correction { desk.job.source } else { none }}
+      start={errand.job()?.source}
+      is_overtaken={errand.is_overtaken()}
       on.accept={accept(value)}
       on.close={@errand = none}
     />
