@@ -1,5 +1,5 @@
 import json
-import test_tabs { BrowserTab, css, open_tab, role }
+import test_tabs { BrowserTab, css, open_blank_tab, open_tab, role }
 import ./files/guess { guess_source }
 import ./files/source { Source }
 import ./setting/layout { Caption }
@@ -99,4 +99,19 @@ test "a correction keeps what another tab did meanwhile, or else says that it wo
   expect stored_job(tab) == Job { ..kept, source: Source { ..kept.source, text: corrected } }
   tab.click("Undo")
   expect stored_job(tab) == theirs
+}
+
+fn open_saved(left: SavedJob) -> BrowserTab {
+  tab = open_blank_tab()
+  tab.store(:local, "job", json.encode(left))
+  tab.visit("/")
+  tab
+}
+
+test "a saved table that's now refused is offered for mending" {
+  // These labels were different until a word processor's line end was read as a space.
+  var left = SavedJob.of(Job(guess_source("Town;Souls\nEly;7"), Caption {}, Book {}))
+  left.source.text = "Town;Souls\nSt Ives;7\nSt\u{2028}Ives;5"
+  tab = open_saved(left)
+  expect tab.is_visible("Lines 2 and 3 both have a value for St Ives.")
 }
