@@ -115,3 +115,26 @@ test "a saved table that's now refused is offered for mending" {
   tab = open_saved(left)
   expect tab.is_visible("Lines 2 and 3 both have a value for St Ives.")
 }
+
+// A text for each reason that a table is refused.
+table Refused | text: Str {
+  quotes      | "Region;Year;Men\n\"North;1900;1"
+  extra       | "Region;Year;Men\nNorth;1900;1;2"
+  same        | "Region;Year;Men\nNorth;1900;1\nNorth;1900;2"
+  empty       | "Region;Year;Men"
+}
+
+test "a saved job that can't be read is whole again once its text is mended" {
+  set_time_limit(120s)
+  began = Job(guess_source(census), Caption { title: "Mine" }, Book { width: 200 })
+  mine = Job { ..began.with_order(0, ["South"]), arrangement: began.arrangement.transposed() }
+  var left = SavedJob.of(mine)
+  left.source.text = each(Refused.all).text
+  tab = open_saved(left)
+  expect tab.value("The table's text") == left.source.text
+  tab.type("The table's text", census)
+  tab.click("Set this table")
+  expect stored_job(tab) == mine
+  tab.reload()
+  expect not tab.is_visible("Set this table")
+}
