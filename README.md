@@ -148,6 +148,8 @@ begins a cell is also a minus if anything follows the units of the cell's first 
   reorder the outer levels, so they can miss a slightly better arrangement.
 - There's one table at a time, which all of a browser's tabs share. Undo lasts until a reload, or a
   change in another tab. If another tab changes the data while you're editing it, the dialog says so.
+- A saved table is read again from its text on each visit. If it's refused, the dialog opens on it so
+  that it can be mended, and does so on each visit until something else is saved.
 
 ## The code
 

@@ -1,4 +1,5 @@
 // The job that's on the desk, and the pages that follow from it.
+import json
 import storage
 import extra/sortable
 import extra/undo
@@ -9,8 +10,10 @@ import ./setting/compose { compose }
 import ./setting/layout { Layout }
 import ./table/arrangement { Arrangement, Side }
 
+const job_key = "job"
+
 live saved = storage.slot(
-  "job",
+  job_key,
   SavedJob.of(Job.of_sample(:occupations, Book {})),
   from_text: read_saved_job,
   on.outside_change: take_from_other_tab(),
@@ -78,6 +81,12 @@ fn save() { @saved.set(SavedJob.of(@job)) }
 
 fn saved_job() -> Job {
   @saved.value.job() else panic("only a sound job is read from storage")
+}
+
+// A job that was saved, but whose table or outlines are now refused.
+pub fn unread_job() -> SavedJob? {
+  if not @saved.is_unreadable { return none }
+  json.try_decode<SavedJob>(try Storage.get(:local, job_key))
 }
 
 // The history is forgotten, or else Undo would erase what was done in the other tab.

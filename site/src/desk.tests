@@ -42,6 +42,7 @@ test "a saved job whose outlines have lost a level is set aside, and the sample 
   damaged = sound.replace(`"rows":[0,3]`, `"rows":[0]`)
   tab.store(:local, "job", damaged)
   tab.reload()
+  tab.click("Cancel")
   expect outlines(tab) == "Region Year / Sex Occupation"
   tab.click("Swap")
   expect tab.stored(:local, "job.unread") == damaged

@@ -17,7 +17,7 @@ const example = "Region;Year;Men;Women\nNorth;1900;12,5;9,75\nNorth;1910;14,25;1
 
 type Reading = blank | refused(Problem) | read(Dataset)
 
-pub view DataDialog(start: Source?, is_overtaken: Bool, on.accept: Source, on.close) {
+pub view DataDialog(start: Source?, warning: Text?, on.accept: Source, on.close) {
   var text: Text = start?.text else ""
   var names: List<Text> = start?.names else []
 
@@ -83,11 +83,7 @@ pub view DataDialog(start: Source?, is_overtaken: Bool, on.accept: Source, on.cl
 
   <dialog.AlertDialog class="data" aria-label={@title} on.close={dismiss()}>
     <h2>{@title}</h2>
-    if is_overtaken {
-      <p class="alert warning" role="alert">
-        "Another tab has changed the table since you opened this. Setting this one replaces that, and Undo brings it back."
-      </p>
-    }
+    if warning is some(words) { <p class="alert warning" role="alert">{words}</p> }
     <div class="halves">
       <uploads.DropZone class="stack" on.files={if value.first() is some(file) { open_file(file) }}>
         <p class="hint">

@@ -5,29 +5,44 @@ import ../desk
 import ../files/samples { Sample }
 import ../files/source { Source }
 import ../job { Job }
+import ../saved_job { SavedJob }
 import ../setting/layout { Caption }
 import ./data_dialog { DataDialog }
 
 // A correction has the job that it began with, since another tab may put a different one on the desk.
-type Errand = new_table | correction(Job)
+type Errand = new_table | correction(Job) | repair(SavedJob)
 
-fn Errand.is_overtaken(self) -> Bool {
-  self is :correction(began) and not desk.job.has_data_of(began)
+fn being_corrected(began: Job) -> Job {
+  if desk.job.has_data_of(began) { desk.job } else { began }
 }
 
-// The job whose data is being edited.
-fn Errand.job(self) -> Job? {
-  :correction(began) = self else return none
-  if @is_overtaken() { began } else { desk.job }
+fn Errand.start(self) -> Source? {
+  match self {
+    :new_table => none
+    :correction(began) => being_corrected(began).source
+    :repair(saved) => saved.source
+  }
+}
+
+fn Errand.warning(self) -> Text? {
+  match self {
+    :correction(began) if not desk.job.has_data_of(began) =>
+      "Another tab has changed the table since you opened this. Setting this one replaces that, and Undo brings it back."
+    :repair(_) => "The table that was saved here can't be set as it was. Mend it now, or go on without it."
+    else => none
+  }
 }
 
 fn Errand.job_for(self, source: Source) -> Job {
-  job = @job() else return Job(source, Caption { number: "Table 1" }, desk.book)
-  job.corrected(source)
+  match self {
+    :new_table => Job(source, Caption { number: "Table 1" }, desk.book)
+    :correction(began) => being_corrected(began).corrected(source)
+    :repair(saved) => SavedJob { ..saved, source }.job() else Job(source, saved.caption, saved.book)
+  }
 }
 
 pub view TableMenu() {
-  var errand: Errand? = none
+  var errand = desk.unread_job().map(saved => Errand.repair(saved))
 
   fn accept(source: Source) {
     finished = @errand.take() else return
@@ -56,8 +71,8 @@ pub view TableMenu() {
   </menus.Menu>
   if @errand is some(errand) {
     <DataDialog
-      start={errand.job()?.source}
-      is_overtaken={errand.is_overtaken()}
+      start={errand.start()}
+      warning={errand.warning()}
       on.accept={accept(value)}
       on.close={@errand = none}
     />
