@@ -60,3 +60,8 @@ test "a soft hyphen before a number is a hyphen, since a browser and TeX would b
   rows = read_rows("1900\u{ad}1910;\u{ad}12,5;(\u{ad},5);Land\u{ad}wirtschaft")
   expect rows[0].cells == ["1900-1910", "-12,5", "(-,5)", "Land\u{ad}wirtschaft"]
 }
+
+test "commas in the headings and labels don't cut the values at their decimal commas" {
+  rows = read_rows("Town, county\tMen, 1900\tWomen, 1900\nEly, Cambs\t1,5\t2,5")
+  expect rows[1].cells == ["Ely, Cambs", "1,5", "2,5"]
+}
