@@ -1,3 +1,5 @@
+import ../helpers { quoted }
+
 // What a cell may hold, and what it's read as.
 table Piece  | written: Str | read: Str {
   word       | "Ely"        | "Ely"
@@ -64,4 +66,35 @@ test "a soft hyphen before a number is a hyphen, since a browser and TeX would b
 test "commas in the headings and labels don't cut the values at their decimal commas" {
   rows = read_rows("Town, county\tMen, 1900\tWomen, 1900\nEly, Cambs\t1,5\t2,5")
   expect rows[1].cells == ["Ely, Cambs", "1,5", "2,5"]
+}
+
+// What an author writes in a heading, a label or a value.
+table Phrase | text: Str {
+  word       | "Men"
+  year       | "1900"
+  place      | "Ely, Cambs"
+  aged       | "Men, 15, single"
+  decimal    | "1,5"
+  decimals   | "1,5 (0,25)"
+  interval   | "CI [low; high]"
+  bounds     | "[0,1; 0,9]"
+  chance     | "P(a|b)"
+}
+
+type Phrases = List<Phrase> where 1 <= it.size <= 4
+
+test "a spreadsheet is split at its own separator, whatever punctuation its headings have" (
+  corner: Phrase,
+  headings: Phrases,
+  body: List<Phrases>,
+  separator: Separator,
+) {
+  var rows: List<List<Text>> = [[Text(corner.text), "Total"] + headings.map(it => Text(it.text))]
+  for row in body + [headings] {
+    rows.push(List.filled_by(rows[0].size, at => Text(row[at % row.size].text)))
+  }
+
+  lines = rows.map(row => row.map(it => if it.contains(separator.sign) { quoted(it) } else { it }))
+  text = lines.map(line => line.join(separator.sign)).join("\n")
+  expect read_rows(text).map(row => row.cells) == rows
 }
