@@ -13,8 +13,8 @@ pub fn Row.cell(self, column: Int) -> Str {
 // The rows that have something in them.
 pub fn read_rows(text: Str) -> List<Row> fails csv.ParseError {
   separator = separator_of(text)
-  repaired = csv.repair(text, separator, csv.Leniency { quotes: :allow_bare })
-  var reader = csv.reader(repaired, separator), rows = List<Row>()
+  strict = repaired(text, separator)
+  var reader = csv.reader(strict, separator), rows = List<Row>()
   while reader.next() {
     cells = reader.row.map(cell => tidied(cell))
     if cells.any(cell => not cell.is_empty()) { rows.push(Row { line: reader.line, cells }) }
@@ -50,16 +50,29 @@ fn with_signs_shown(text: Str) -> Text {
   shown + rest
 }
 
-// The usual guess can be misled by a cell of several lines, which it takes for rows when it tries
-// the wrong separator. A spreadsheet that quotes such a cell also gives every row the same length.
+// The usual guess favors whatever makes most cells, so it can be misled by punctuation in the
+// headings, or by a cell of several lines. A spreadsheet gives every row the same length.
 pub fn separator_of(text: Str) -> csv.Separator {
   separators: List<csv.Separator> = ['\t', ';', ',']
-  separators.first_where(it => has_cell_of_several_lines(text, it)) else csv.guess_separator(text)
+  separators.first_where(it => is_spreadsheet(text, it)) else csv.guess_separator(text)
 }
 
-fn has_cell_of_several_lines(text: Str, separator: csv.Separator) -> Bool {
-  if not text.has('"') { return false }
-  rows = csv.rows(text, separator) catch csv.ParseError(_) { return false }
-  rows.all(row => row.size == rows[0].size and row.size > 1)
-    and rows.any(row => row.any(cell => cell.has('\n')))
+fn is_spreadsheet(text: Str, separator: csv.Separator) -> Bool {
+  rows = csv.rows(repaired(text, separator), separator) catch csv.ParseError(_) { return false }
+  head = rows.first() else return false
+  if head.size < 2 or rows.any(row => row.size != head.size) { return false }
+  for at in 1..head.size {
+    if not may_be_punctuation(head[at - 1], head[at]) { return true }
+  }
+
+  rows.any(row => row.any(cell => cell.has('\n')))
+}
+
+// Whether the sign between two texts may be part of a cell, as in "Men, 1900" and "1,5".
+fn may_be_punctuation(before: Str, after: Str) -> Bool {
+  after.starts_with(" ") or (before.bytes.last() is some('0'..='9') and starts_with_number(after))
+}
+
+fn repaired(text: Str, separator: csv.Separator) -> Text {
+  csv.repair(text, separator, csv.Leniency { quotes: :allow_bare })
 }
