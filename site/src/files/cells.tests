@@ -98,3 +98,7 @@ test "a spreadsheet is split at its own separator, whatever punctuation its head
   text = lines.map(line => line.join(separator.sign)).join("\n")
   expect read_rows(text).map(row => row.cells) == rows
 }
+
+test "a label may begin with a quoted word" {
+  expect read_rows("Trade\tMen\n\"Other\" trades\t1,5")[1].cells == ["\"Other\" trades", "1,5"]
+}
