@@ -74,5 +74,5 @@ fn may_be_punctuation(before: Str, after: Str) -> Bool {
 }
 
 fn repaired(text: Str, separator: csv.Separator) -> Text {
-  csv.repair(text, separator, csv.Leniency { quotes: :allow_bare })
+  csv.repair(text, separator, csv.Leniency { quotes: :allow_stray })
 }
