@@ -193,3 +193,10 @@ test "every number in a cell keeps its sign, its units and its decimals" (
 test "any text can be a figure" (received: Text, mark: DecimalMark) {
   expect Figure.read(received, mark).text().is_empty() == received.is_empty()
 }
+
+test "a date, or an interval with no space, isn't given half a conversion" {
+  expect shown("12.03.1901", :point) == "12|.03.1901"
+  expect shown("[0.12,0.34]", :point) == "[0|.12,0.34]"
+  expect shown("1.234.567", :point) == "1|.234.567"
+  expect shown("1,234,56", :point) == "1,234|,56"
+}
