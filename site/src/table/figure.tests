@@ -200,3 +200,46 @@ test "a date, or an interval with no space, isn't given half a conversion" {
   expect shown("1.234.567", :point) == "1|.234.567"
   expect shown("1,234,56", :point) == "1,234|,56"
 }
+
+table Joint | sign: Str {
+  point     | "."
+  comma     | ","
+  dots      | "..."
+}
+
+table Run | digits: Str {
+  zero    | "0"
+  two     | "12"
+  three   | "345"
+  four    | "1901"
+}
+
+pub data Jumble { first: Run, later: List<(Joint, Run)> } where later.size <= 3
+
+pub fn Jumble.text(self) -> Text {
+  @first.digits + @later.map(((joint, run)) => joint.sign + run.digits).join("")
+}
+
+// Whether it's thousands in threes, and then at most the mark and some decimals.
+pub fn Jumble.is_sound(self, mark: DecimalMark) -> Bool {
+  has_decimals = @later.last()?.0.sign == mark.sign
+  thousands = @later[..@later.size - (if has_decimals { 1 } else { 0 })]
+  (thousands.is_empty() or @first is :two | :three)
+    and thousands.all(((joint, run)) => joint.sign == mark.thousands_sign and run == :three)
+}
+
+test "digits that are joined by any signs are set as one sound number, or else just as they came" (
+  jumbles: List<Jumble>,
+  mark: DecimalMark,
+) {
+  printed = Figure.read(jumbles.map(it => it.text()).join(" / "), mark).text()
+  for at, jumble in jumbles {
+    (text, number) = (jumble.text(), printed.split_text(" / ")[at])
+    if jumble.is_sound(mark) {
+      expect number.replace(thin_space, "")
+        == text.replace(mark.thousands_sign, "").replace(mark.sign, ",")
+    } else {
+      expect number == text
+    }
+  }
+}
