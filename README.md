@@ -139,8 +139,8 @@ begins a cell is also a minus if anything follows the units of the cell's first 
   A device without either has its own serif held to those widths. A character that Times lacks is
   allowed one em, so a wider one, such as an emoji, can run out of its column.
 - Figures get a decimal comma, a true minus, and thin spaces between thousands. Marks such as `*`
-  hang to the right. A sign that isn't the chosen decimal mark or a thousands separator is left alone.
-  A figure's numbers run from left to right, even beside a Hebrew or Arabic word.
+  hang to the right. A number whose commas and points don't suit the chosen mark, such as `12.03.1901`,
+  is left just as it came. A figure's numbers run from left to right, even beside a Hebrew or Arabic word.
 - The LaTeX has the page's own characters, so `--` stays two hyphens and a straight quote stays
   straight. TeX is told to stop at a character that its font lacks.
 - A blank cell has no value, and stays blank. A row or column with no values isn't printed. A blank

@@ -3,8 +3,8 @@
 import unicode
 import ./printing {
   after_point, as_decimals, as_lead, before_point, characters, digits, digits_size, first_point,
-  first_start, grouped, grouped_digit, groups_size, is_after_letter, is_after_opening, left_half,
-  right_half, separator_size, units_size,
+  first_start, grouped, grouped_digit, groups_size, has_only_decimals, is_after_letter,
+  is_after_opening, left_half, right_half, separator_size, units_size,
 }
 
 part proofs/figure
@@ -44,7 +44,7 @@ pub fn Figure.read(received: Str, mark: DecimalMark) -> Figure {
     invariant right.bytes + after_point(rest, mark) == right_half(received, mark)
     invariant right.is_empty() == (rest.size == after.size) and rest.size <= after.size
 
-    end = rest.bytes.find_where(byte => byte is not '0'..='9' | ',' | '.') else rest.size
+    end = numeral_run(rest)
     (next_units, next_rest) = up_to_units(rest[end..], mark, opens_cell: false)
     decimals = with_comma(rest[..end], mark)
     proof characters_cut(rest, end)
@@ -66,7 +66,9 @@ fn up_to_units(text: Str, mark: DecimalMark, opens_cell: Bool) -> (Text, Str) {
 
   start = number_start(text, mark) else return (text, "")
   end = units_end(text, start, mark)
-  (lead, units) = (signed_lead(text, start, opens_cell), in_thousands(text[start..end]))
+  lead = signed_lead(text, start, opens_cell)
+  var units = Text(text[start..end])
+  if is_sound_ending(text[end..], mark) { units = in_thousands(units) }
   proof units_have_only_separators(text.bytes[start..], mark)
   proof characters_cut(text, end)
   proof characters_cut(text.bytes[..end], start)
@@ -166,8 +168,20 @@ fn thousands_group(text: Str, mark: DecimalMark) -> Size? {
   if digit_run(rest) == 3 { separator.size + 3 } else { none }
 }
 
-fn digit_run(text: Str) -> Size {
-  text.bytes.find_where(byte => not byte.is_digit()) else text.size
+fn digit_run(text: [u8]) -> Size { text.find_where(byte => not byte.is_digit()) else text.size }
+
+fn numeral_run(text: Str) -> Size {
+  text.bytes.find_where(byte => byte is not '0'..='9' | ',' | '.') else text.size
+}
+
+// Whether the only digits that are joined to a number after its units are its decimals. If not, as
+// in 12.03.1901, changing any of its signs could change its meaning, so it's left as it came.
+fn is_sound_ending(rest: Str, mark: DecimalMark) -> Bool {
+  claim result == has_only_decimals(rest, mark)
+
+  joined = rest.bytes[..numeral_run(rest)]
+  decimals = joined.strip_prefix(mark.sign).map(digit_run) else 0
+  joined.count(byte => byte.is_digit()) == decimals
 }
 
 // What comes before the number at `start`, with a minus if that number has a hyphen for its sign.
@@ -232,5 +246,5 @@ fn with_comma(rest: Str, mark: DecimalMark) -> Text {
   claim result == as_decimals(rest, mark)
 
   decimals = rest.strip_prefix(mark.sign) else return rest
-  if digit_run(decimals) > 0 { "," + decimals } else { rest }
+  if digit_run(decimals) > 0 and is_sound_ending(rest, mark) { "," + decimals } else { rest }
 }

@@ -23,7 +23,7 @@ test "thousands are set with thin spaces, however they came" {
 test "a sign that can't be a thousands separator is left as it came" {
   expect shown("12.5", :comma) == "12|.5"
   expect shown("0.125", :comma) == "0|.125"
-  expect shown("1234.567", :comma) == "1_234|.567"
+  expect shown("1234.567", :comma) == "1234|.567"
   expect shown("1.2345", :comma) == "1|.2345"
 }
 

@@ -46,7 +46,17 @@ pub spec fn first_point(cell: [u8], mark: DecimalMark) -> Int {
 pub spec fn before_point(cell: [u8], mark: DecimalMark, opens_cell: Bool) -> [u8] {
   start = first_start(cell, mark)
   if start == cell.size { return cell }
-  as_lead(cell, start, opens_cell) + grouped(digits(cell[start..first_point(cell, mark)]))
+  end = first_point(cell, mark)
+  units = cell[start..end]
+  as_lead(cell, start, opens_cell)
+    + if has_only_decimals(cell[end..], mark) { grouped(digits(units)) } else { units }
+}
+
+// Whether all the digits that are joined on after a number's units come straight after its mark.
+pub spec fn has_only_decimals(rest: [u8], mark: DecimalMark) -> Bool {
+  joined = rest[..numerals_size(rest)]
+  digits(joined).size
+    == if joined.first() == decimal_sign(mark) { digits_size(joined[1..]) } else { 0 }
 }
 
 // A number starts at its first digit, or at a decimal mark before that which follows no letter.
@@ -122,10 +132,10 @@ pub spec fn grouped_digit(units: [u8], at: Int) -> [u8] {
   if at > 0 and (units.size - at) % 3 == 0 { "\u{202f}".bytes + [digit] } else { [digit] }
 }
 
-// The author's mark becomes a comma if a digit follows it. Any other sign is left alone.
+// The author's mark becomes a comma if just decimals follow it. Any other sign is left alone.
 pub spec fn as_decimals(text: [u8], mark: DecimalMark) -> [u8] {
   has_mark = text.size > 1 and text[0] == decimal_sign(mark) and text[1].is_digit()
-  if has_mark { ",".bytes + text[1..] } else { text }
+  if has_mark and has_only_decimals(text, mark) { ",".bytes + text[1..] } else { text }
 }
 
 pub spec fn decimal_sign(mark: DecimalMark) -> u8 {

@@ -9,7 +9,8 @@ import ../saved_job { SavedJob }
 import ../setting/layout { Caption }
 import ./data_dialog { DataDialog }
 
-// A correction has the job that it began with, since another tab may put a different one on the desk.
+// A correction has the job that it began with, since another tab may put a different one on the
+// desk.
 type Errand = new_table | correction(Job) | repair(SavedJob)
 
 fn being_corrected(began: Job) -> Job {
@@ -26,9 +27,9 @@ fn Errand.start(self) -> Source? {
 
 fn Errand.warning(self) -> Text? {
   match self {
-    :correction(began) if not desk.job.has_data_of(began) =>
-      "Another tab has changed the table since you opened this. Setting this one replaces that, and Undo brings it back."
-    :repair(_) => "The table that was saved here can't be set as it was. Mend it now, or go on without it."
+    :correction(began) if not desk.job.has_data_of(began) => "Another tab has changed the table since you opened this. Setting this one replaces that, and Undo brings it back."
+    :repair(_) =>
+      "The table that was saved here can't be set as it was. Mend it now, or go on without it."
     else => none
   }
 }
@@ -61,7 +62,9 @@ pub view TableMenu() {
       />
     }
     <menus.MenuItem on.click={@errand = :new_table}>"Paste or open a table…"</menus.MenuItem>
-    <menus.MenuItem on.click={@errand = :correction(desk.job)}>"Edit this table's data…"</menus.MenuItem>
+    <menus.MenuItem on.click={@errand = :correction(desk.job)}>
+      "Edit this table's data…"
+    </menus.MenuItem>
     <hr/>
     for sample in Sample.all {
       <menus.MenuItem on.click={desk.change(Job.of_sample(sample, desk.book))}>

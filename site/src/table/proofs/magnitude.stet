@@ -5,7 +5,7 @@ part of magnitude
 spec fn ends_number(rest: [u8], mark: DecimalMark) -> Bool {
   digits_size(rest) == 0
     and groups_size(rest, mark) == 0
-    and not (rest.size > 1 and rest[0] == decimal_sign(mark) and rest[1].is_digit())
+    and has_no_digit(rest[..numerals_size(rest)])
 }
 
 proof fn halves_keep_their_size(numbers: [Number], tail: [u8], mark: DecimalMark) {
@@ -103,6 +103,8 @@ proof fn one_number(cell: [u8], number: Number, rest: [u8], mark: DecimalMark, o
   after = number.fraction(decimal_sign(mark)) + rest
   number_starts_after_lead(cell, number, rest, mark)
   units_are_found(number, after, mark)
+  ending_has_only_decimals(number, rest, mark)
+  prove cell[first_point(cell, mark)..] == after and cell[start..first_point(cell, mark)] == units
   lead_keeps_numerals(cell, start, opens_cell)
   grouping_keeps_numerals(digits(units))
   decimals_get_a_comma(number, rest, mark)
@@ -174,6 +176,22 @@ proof fn grouping_keeps_numerals(units: [u8]) {
   }
 }
 
+proof fn ending_has_only_decimals(number: Number, rest: [u8], mark: DecimalMark) {
+  require are_digits(number.decimals) and ends_number(rest, mark)
+
+  spec text = number.fraction(decimal_sign(mark)) + rest
+  claim has_only_decimals(text, mark) and has_only_decimals(text[..numerals_size(text)], mark)
+
+  (fraction, signs) = (number.fraction(decimal_sign(mark)), rest[..numerals_size(rest)])
+  prove numerals_size(text) == fraction.size + signs.size
+  prove text[..numerals_size(text)] == fraction + signs
+  prove numerals_size(fraction + signs) == fraction.size + signs.size
+  prove digits(signs) == [] and digits_size(signs) == 0
+  run_is_found(number.decimals, signs)
+  prove digits(fraction + signs) == number.decimals
+  prove if number.decimals.size > 0 { (fraction + signs)[1..] == number.decimals + signs }
+}
+
 proof fn decimals_get_a_comma(number: Number, rest: [u8], mark: DecimalMark) {
   require are_digits(number.decimals) and ends_number(rest, mark)
 
@@ -185,6 +203,9 @@ proof fn decimals_get_a_comma(number: Number, rest: [u8], mark: DecimalMark) {
     (size, end) = (1 + number.decimals.size, numerals_size(rest))
     prove numerals_size(text) == size + end
     prove text[size + end..] == rest[end..]
+    ending_has_only_decimals(number, rest, mark)
+    prove as_decimals(text[..size + end], mark) == number.fraction(',') + rest[..end]
+    prove as_decimals(rest[..end], mark) == rest[..end]
     prove after_point(text, mark) == number.fraction(',') + after_point(rest, mark)
     prove numerals(number.fraction(',')) == number.fraction(',')
   }
