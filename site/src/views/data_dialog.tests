@@ -216,3 +216,13 @@ test "Escape closes the dialog if nothing has changed, or once I've agreed" {
   tab.reload()
   expect tab.browser_messages() == []
 }
+
+const stray_opening = "These values don't suit that decimal mark, so check how they're set: "
+
+test "a value that doesn't suit the decimal mark is named" {
+  tab = open_tab("/")
+  begin_new_table(tab, in_lines("Term;OLS;IV / Age;2,5;1.234 (0.021) / Constant;1.250;12"))
+  expect warnings(tab) == ["{stray_opening}1.234 (0.021)."]
+  tab.type("The text writes decimals with a", "point, so 1,234.5 is set as 1 234,5")
+  expect warnings(tab) == ["{stray_opening}2,5."]
+}
