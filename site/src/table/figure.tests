@@ -220,6 +220,13 @@ pub fn Jumble.text(self) -> Text {
   @first.digits + @later.map(((joint, run)) => joint.sign + run.digits).join("")
 }
 
+// All those with up to two joints.
+pub fn short_jumbles() -> List<Jumble> {
+  links = Joint.all.flat_map(joint => Run.all.map(run => (joint, run)))
+  endings: List<List<(Joint, Run)>> = [[]] + links.map(it => [it].list()) + links.flat_map(a => links.map(b => [a, b].list()))
+  Run.all.flat_map(first => endings.map(later => Jumble { first, later }))
+}
+
 // Whether it's thousands in threes, and then at most the mark and some decimals.
 pub fn Jumble.is_sound(self, mark: DecimalMark) -> Bool {
   has_decimals = @later.last()?.0.sign == mark.sign

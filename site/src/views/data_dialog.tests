@@ -1,5 +1,6 @@
 import test_tabs { BrowserTab, css, open_tab, role }
 import ../helpers { begin_new_table, census, in_lines, on_page, open_with, outlines, verdict }
+import ../table/figure { DecimalMark, short_jumbles }
 
 with test_tabs
 
@@ -225,4 +226,17 @@ test "a value that doesn't suit the decimal mark is named" {
   expect warnings(tab) == ["{stray_opening}1.234 (0.021)."]
   tab.type("The text writes decimals with a", "point, so 1,234.5 is set as 1 234,5")
   expect warnings(tab) == ["{stray_opening}2,5."]
+}
+
+test "just the values that have an unsound number are named, wherever it is in the cell" {
+  set_time_limit(120s)
+  mark = each(DecimalMark.all)
+  jumbles = short_jumbles()
+  cells = jumbles.flat_map(it => [it.text(), "1{mark.sign}5 ({it.text()})"])
+  lines = List.filled_by(cells.size, at => "Row {at}\t{cells[at]}")
+  tab = open_tab("/")
+  begin_new_table(tab, "Row\tValue\nFirst\t0{mark.sign}5\n{lines.join("\n")}")
+  unsound = List.filled_by(cells.size, at => at).filter(at => not jumbles[at / 2].is_sound(mark))
+  named = unsound[..12].map(at => cells[at]).join(" · ")
+  expect warnings(tab) == ["{stray_opening}{named} and {unsound.size - 12} more."]
 }
