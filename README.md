@@ -58,9 +58,9 @@ It's written in Stet, whose pages are experimental. It has only been tried in Ch
   passes the measure, and no column passes the measure in one that's said to fit.
 - Where that stops: the proof about units and decimals is for cells whose numbers all suit the chosen
   mark, with their thousands in threes, and with more between them than commas, points, a space or an
-  apostrophe. Any other sign is left as it came, so `1234,567` in a table of points reads as if it had
-  decimals. Nor does it cover a number straight after an abbreviation's point, as in `c.1900`, which
-  is tested.
+  apostrophe. Nor does it cover a number straight after an abbreviation's point, as in `c.1900`, which
+  is tested. It's tested that any other number, such as `1234,567` in a table of points, is left as it
+  came, and that the dialog names it before you set the table.
 - Only tested: the choice of decimal mark, the widths of the letters, finding a word that's too long in
   the caption, and refusing to print a table that doesn't fit.
 

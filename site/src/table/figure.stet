@@ -111,6 +111,18 @@ pub fn DecimalMark.suits(self, number: Str) -> Bool {
   digit_run(decimals) == decimals.size
 }
 
+// Whether a cell has no number with a stray comma or point, which would be left as it came.
+pub fn DecimalMark.suits_each_number(self, cell: Str) -> Bool {
+  var rest = cell
+  while number_start(rest, self) is some(start) {
+    after_units = rest[units_end(rest, start, self)..]
+    if ends_in_bare_mark(rest[..start]) or not is_sound_ending(after_units, self) { return false }
+    rest = after_units[numeral_run(after_units)..]
+  }
+
+  true
+}
+
 // Where the first number begins, which for ".5" is at its mark.
 fn number_start(text: Str, mark: DecimalMark) -> Size? {
   claim (result else text.size) == first_start(text, mark)

@@ -223,7 +223,8 @@ pub fn Jumble.text(self) -> Text {
 // All those with up to two joints.
 pub fn short_jumbles() -> List<Jumble> {
   links = Joint.all.flat_map(joint => Run.all.map(run => (joint, run)))
-  endings: List<List<(Joint, Run)>> = [[]] + links.map(it => [it].list()) + links.flat_map(a => links.map(b => [a, b].list()))
+  endings: List<List<(Joint, Run)>> =
+    [[]] + links.map(it => [it].list()) + links.flat_map(a => links.map(b => [a, b].list()))
   Run.all.flat_map(first => endings.map(later => Jumble { first, later }))
 }
 
@@ -249,4 +250,11 @@ test "digits that are joined by any signs are set as one sound number, or else j
       expect number == text
     }
   }
+}
+
+test "a fraction that begins with the other mark doesn't suit, but a sign beside a number does" {
+  expect not DecimalMark.point.suits_each_number("1.5 (,25)")
+  expect [".5", "c.1900", "1, 2.", "..", "1 234,567.5*"].all(
+    it => DecimalMark.point.suits_each_number(it)
+  )
 }

@@ -6,16 +6,16 @@ import extra/code_view { CodeField, Mark }
 import widgets/dialog
 import ../files/guess { guess_source }
 import ../files/source { HeadingRows, LabelColumns, Problem, Shape, Source, most_levels }
+import ../files/warnings { warnings_for }
 import ../table/dataset { Dataset }
 import ../table/figure { DecimalMark }
 
 const largest_file = 1_000_000
-const most_labels_named = 12
 const discard_question = "Discard what you've entered here?"
 
 const example = "Region;Year;Men;Women\nNorth;1900;12,5;9,75\nNorth;1910;14,25;11"
 
-type Reading = blank | refused(Problem) | read(Dataset)
+type Reading = blank | refused(Problem) | read(dataset: Dataset, warnings: List<Text>)
 
 pub view DataDialog(start: Source?, warning: Text?, on.accept: Source, on.close) {
   var text: Text = start?.text else ""
@@ -123,17 +123,16 @@ pub view DataDialog(start: Source?, warning: Text?, on.accept: Source, on.close)
         match @reading {
           :blank => <p class="hint">"The levels will be listed here."</p>
           :refused(problem) => <p class="alert danger" role="alert">{problem.message()}</p>
-          :read(dataset) => <Levels
-            dataset={dataset}
-            names={@names}
-            on.rename={rename(value.0, value.1)}
-          />
+          :read(dataset, warnings) => {
+            <Levels dataset={dataset} names={@names} on.rename={rename(value.0, value.1)}/>
+            for words in warnings { <p class="alert warning" role="status">{words}</p> }
+          }
         }
       </div>
     </div>
     <footer>
       <button on.click={on.close()}>"Cancel"</button>
-      <button class="primary" disabled={@reading is not :read(_)} on.click={on.accept(@source)}>
+      <button class="primary" disabled={@reading is not :read(_, _)} on.click={on.accept(@source)}>
         "Set this table"
       </button>
     </footer>
@@ -142,7 +141,8 @@ pub view DataDialog(start: Source?, warning: Text?, on.accept: Source, on.close)
 
 fn reading_of(source: Source) -> Reading {
   if source.text.is_blank() { return :blank }
-  :read(source.read().dataset) catch problem { :refused(problem) }
+  dataset = source.read().dataset catch problem { return :refused(problem) }
+  :read(dataset, warnings_for(source, dataset))
 }
 
 fn marks_for(reading: Reading, text: Str) -> List<Mark> {
@@ -190,18 +190,4 @@ view Levels(dataset: Dataset, names: [Text], on.rename: (Size, Text)) {
       <small>{level.labels.first_items(12).join(", ")}</small>
     }
   </div>
-  <UnusedLabels labels={dataset.unused_labels()}/>
-}
-
-// A line with no values may be a group's heading, or just a row with no data, so this only warns.
-view UnusedLabels(labels: [Text]) {
-  if labels.is_empty() { return }
-
-  named = labels.first_items(most_labels_named)
-
-  <p class="alert warning" role="status">
-    "These labels have no values, and won't be printed: {named.join(", ")}"
-    if labels.size > named.size { " and {labels.size - named.size} more" }
-    "."
-  </p>
 }

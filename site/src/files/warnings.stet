@@ -1,0 +1,35 @@
+// What a person should check before setting a table. None of it is sure to be a mistake, so the
+// table can still be set.
+import ../table/dataset { Dataset }
+import ./cells { Row, read_rows }
+import ./source { Source }
+
+const most_named = 12
+
+// `dataset` is what the source was read as.
+pub fn warnings_for(source: Source, dataset: Dataset) -> List<Text> {
+  rows = read_rows(source.text) catch _ { panic("the source has been read") }
+  [
+    // A line with no values may be a group's heading, or just a row with no data.
+    naming("These labels have no values, and won't be printed", dataset.unused_labels(), ", "),
+    naming(
+      "These values don't suit that decimal mark, so check how they're set",
+      unsuited_values(source, rows),
+      " · ",
+    ),
+  ].filter_map(it => it)
+}
+
+fn naming(opening: Str, items: [Text], joint: Str) -> Text? {
+  if items.is_empty() { return none }
+  named = items.first_items(most_named)
+  others: Text = if items.size > named.size { " and {items.size - named.size} more" } else { "" }
+  "{opening}: {named.join(joint)}{others}."
+}
+
+fn unsuited_values(source: Source, rows: [Row]) -> List<Text> {
+  rows[source.shape.heading_rows..].flat_map(row => {
+    values = row.cells[min(source.shape.label_columns, row.cells.size)..]
+    values.filter(value => not source.mark.suits_each_number(value))
+  })
+}
