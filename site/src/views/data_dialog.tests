@@ -240,3 +240,12 @@ test "just the values that have an unsound number are named, wherever it is in t
   named = unsound[..12].map(at => cells[at]).join(" · ")
   expect warnings(tab) == ["{stray_opening}{named} and {unsound.size - 12} more."]
 }
+
+const ditto_opening =
+  "A quotation mark by itself runs cells together, so write out any ditto on these lines: "
+
+test "ditto marks don't swallow a row without a word" {
+  tab = open_tab("/")
+  begin_new_table(tab, in_lines("Town\tYear\tTons / Ely\t1900\t1 / \"\t1910\t2 / \"\t1920\t3"))
+  expect warnings(tab) == ["{ditto_opening}3."]
+}
