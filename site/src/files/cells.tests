@@ -1,4 +1,6 @@
 import ../helpers { quoted }
+import ./source { Shape, Source }
+import ./warnings { warnings_for }
 
 // What a cell may hold, and what it's read as.
 table Piece  | written: Str | read: Str {
@@ -101,4 +103,25 @@ test "a spreadsheet is split at its own separator, whatever punctuation its head
 
 test "a label may begin with a quoted word" {
   expect read_rows("Trade\tMen\n\"Other\" trades\t1,5")[1].cells == ["\"Other\" trades", "1,5"]
+}
+
+test "wherever a paste has ditto marks, its cells are read as they were, or a warning is given" (
+  body: List<(Bool, Bool, Bool)>,
+) {
+  var rows: List<List<Text>> = [["Town", "Men", "Women"], ["Ely", "1", "2"]]
+  for at, (town, men, women) in body {
+    rows.push(
+      [(town, "Town {at}"), (men, "3"), (women, "4")].map(((is_ditto, cell)) => if is_ditto {
+        Text("\"")
+      } else {
+        cell
+      })
+    )
+  }
+
+  text = rows.map(row => row.join("\t")).join("\n")
+  source = Source { text, shape: Shape { heading_rows: 1, label_columns: 1 }, mark: :comma }
+  received = source.read() catch _ { return }
+  is_whole = read_rows(text).map(row => row.cells) == rows
+  expect warnings_for(source, received.dataset).any(it => it.contains("ditto")) == not is_whole
 }
