@@ -23,6 +23,25 @@ pub fn read_rows(text: Str) -> List<Row> fails csv.ParseError {
   rows
 }
 
+// Two ditto marks look just like the quotes round a cell, which then has a separator or a line end
+// at each edge. These are the lines where such a row begins.
+pub fn lines_with_dittos(text: Str) -> List<Int> fails csv.ParseError {
+  separator = separator_of(text)
+  strict = repaired(text, separator)
+  var reader = csv.reader(strict, separator), lines = List<Int>()
+  while reader.next() {
+    if reader.row.any(cell => has_cut_edges(cell, separator)) { lines.push(reader.line) }
+  }
+
+  lines
+}
+
+fn has_cut_edges(cell: Str, separator: csv.Separator) -> Bool {
+  inside = unicode.trim_where(cell, it => it == ' ').bytes
+  not inside.is_empty()
+    and [inside[0], inside[inside.size - 1]].all(it => it == separator or it is '\r' | '\n')
+}
+
 // A word processor has other ways to end a line, which would be printed as boxes.
 const rare_line_ends: List<Text> = ["\u{b}", "\u{85}", "\u{2028}", "\u{2029}"]
 

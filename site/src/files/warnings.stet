@@ -1,15 +1,20 @@
 // What a person should check before setting a table. None of it is sure to be a mistake, so the
 // table can still be set.
 import ../table/dataset { Dataset }
-import ./cells { Row, read_rows }
+import ./cells { Row, lines_with_dittos, read_rows }
 import ./source { Source }
 
 const most_named = 12
 
 // `dataset` is what the source was read as.
 pub fn warnings_for(source: Source, dataset: Dataset) -> List<Text> {
-  rows = read_rows(source.text) catch _ { panic("the source has been read") }
+  (rows, dittos) = (read_rows(source.text), lines_with_dittos(source.text)) catch _ { panic("the source has been read") }
   [
+    naming(
+      "A quotation mark by itself runs cells together, so write out any ditto on these lines",
+      dittos.map(line => "{line}"),
+      ", ",
+    ),
     // A line with no values may be a group's heading, or just a row with no data.
     naming("These labels have no values, and won't be printed", dataset.unused_labels(), ", "),
     naming(
