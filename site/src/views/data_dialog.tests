@@ -249,3 +249,13 @@ test "ditto marks don't swallow a row without a word" {
   begin_new_table(tab, in_lines("Town\tYear\tTons / Ely\t1900\t1 / \"\t1910\t2 / \"\t1920\t3"))
   expect warnings(tab) == ["{ditto_opening}3."]
 }
+
+test "a label that only looks like another is named" {
+  tab = open_tab("/")
+  begin_new_table(
+    tab,
+    in_lines("Town;Sex;Souls / St Ives;Men;1 / Ely;Men;2 / St\u{a0}Ives;Women;3"),
+  )
+  expect warnings(tab)
+    == ["These labels are typed in two ways that look alike, so each has two headings: St Ives."]
+}
