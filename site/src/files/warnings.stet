@@ -8,7 +8,10 @@ const most_named = 12
 
 // `dataset` is what the source was read as.
 pub fn warnings_for(source: Source, dataset: Dataset) -> List<Text> {
-  (rows, dittos) = (read_rows(source.text), lines_with_dittos(source.text)) catch _ { panic("the source has been read") }
+  (rows, dittos) = (read_rows(source.text), lines_with_dittos(source.text)) catch _ {
+    panic("the source has been read")
+  }
+
   [
     naming(
       "A quotation mark by itself runs cells together, so write out any ditto on these lines",
