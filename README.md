@@ -120,6 +120,9 @@ order agrees with them all, that level's labels stay as they're first met. An or
 under Labels wins, and any labels that you add later follow it. A blank in a row or column that has no
 values isn't a label.
 
+**Labels that look alike,** but differ in their spaces, in how an accent is typed or by a character that
+isn't drawn, are different labels. The dialog names them before you set the table.
+
 **Labels with no values** aren't printed. The dialog names them before you set the table, level by
 level in order, and past twelve it says how many more there are. A line with only a label may just be
 a row with no data, so it's never taken for a heading over the lines below it. **A group's heading

@@ -1,6 +1,7 @@
 // What a person should check before setting a table. None of it is sure to be a mistake, so the
 // table can still be set.
-import ../table/dataset { Dataset }
+import unicode
+import ../table/dataset { Dataset, Level }
 import ./cells { Row, lines_with_dittos, read_rows }
 import ./source { Source }
 
@@ -25,6 +26,11 @@ pub fn warnings_for(source: Source, dataset: Dataset) -> List<Text> {
       unsuited_values(source, rows),
       " · ",
     ),
+    naming(
+      "These labels are typed in two ways that look alike, so each has two headings",
+      dataset.levels.flat_map(twin_labels),
+      ", ",
+    ),
   ].filter_map(it => it)
 }
 
@@ -33,6 +39,18 @@ fn naming(opening: Str, items: [Text], joint: Str) -> Text? {
   named = items.first_items(most_named)
   others: Text = if items.size > named.size { " and {items.size - named.size} more" } else { "" }
   "{opening}: {named.join(joint)}{others}."
+}
+
+fn twin_labels(level: Level) -> List<Text> {
+  var counts = Map<Text, Int>()
+  for label in level.labels { counts.get_or_insert(as_seen(label), 0) += 1 }
+  counts.keys().filter(reading => counts[reading] > 1)
+}
+
+// A reader can't see which space was typed, how an accent was, or a character that isn't drawn.
+fn as_seen(label: Str) -> Text {
+  drawn = unicode.split_where(label, unicode.is_default_ignorable).join("")
+  unicode.nfc(unicode.words(drawn).join(" "))
 }
 
 fn unsuited_values(source: Source, rows: [Row]) -> List<Text> {
