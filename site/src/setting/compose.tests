@@ -242,3 +242,11 @@ test "a spanning heading's rule is just over its own columns, and a heavy rule e
     expect (sheet.rules.last()?.weight == :heavy) == (sheet.folio == sheets.size)
   }
 }
+
+test "a long address in the note of a narrow table stays inside the measure" {
+  note = "Source: https://www.statistik.example.org/publikationen/jahrbuch/1901/tabellen/bevoelkerung.pdf"
+  (dataset, room) = (dataset_of(["Ely 1"]), Extent { width: 38 * em, height: 60 * em })
+  layout = Layout(dataset, arranged([0], []), Caption { note }, room)
+  expect layout.fit == :fits
+  expect ink(compose(dataset, layout, room.width)[0]).all(words => words.right() <= room.width)
+}
