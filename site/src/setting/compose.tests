@@ -250,3 +250,30 @@ test "a long address in the note of a narrow table stays inside the measure" {
   expect layout.fit == :fits
   expect ink(compose(dataset, layout, room.width)[0]).all(words => words.right() <= room.width)
 }
+
+type Letters = Int where 1 <= it <= 90
+
+fn worded(lengths: [Letters]) -> Text { lengths.map(it => "n".repeat(it)).join(" ") }
+
+test "any caption of a table that's said to fit is inside the type area" (
+  case: Case,
+  number: List<Letters>,
+  title: List<Letters>,
+  note: List<Letters>,
+) {
+  caption = Caption { number: worded(number), title: worded(title), note: worded(note) }
+  room = Extent { width: case.width * em, height: 4 * case.height * em }
+  layout = Layout(case.dataset(), case.arrangement(), caption, room)
+  match layout.fit {
+    :fits => for words in compose(case.dataset(), layout, room.width).flat_map(ink) {
+      expect 0 <= words.left() and words.right() <= room.width and words.y < room.height
+    }
+    :long_word(word) => {
+      expect not word.has(' ')
+      expect width_of(word) > room.width
+        or (caption.number.contains(word)
+          and width_of(word, :bold) + continued_width() > room.width)
+    }
+    else => {}
+  }
+}
