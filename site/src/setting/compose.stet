@@ -9,7 +9,7 @@ import ./depth {
   page_depth, space_depth,
 }
 import ./frame { Frame, continued, continued_width, indent, stub_style }
-import ./layout { Caption, Layout, clearance, leading, note_width, tier_height }
+import ./layout { Caption, Layout, clearance, leading, tier_height }
 import ./metrics { Style, width_of, word_space_width }
 import ./sheet { Anchor, Area, Heading, Rule, Sheet, Value, Weight, Words }
 
@@ -211,7 +211,7 @@ fn Galley.set_foot(edit self) {
   is_last = @page.end == @layout.frame.grid.rows.size()
   @rule_across(if is_last { :heavy } else { :hair })
   if not is_last or @layout.note.is_empty() { return }
-  left = (@measure - note_width(@layout.frame, @measure)) / 2
+  left = (@measure - @layout.note_width) / 2
   @sheet.words.append(stacked(@layout.note, left, @sheet.bottom + clearance, :roman, :start))
   @sheet.bottom += clearance + @layout.note.size * leading
 }

@@ -12,7 +12,7 @@ import ./depth {
   lines_depth, note_depth, opening_depth, page_depth, tier_depth,
 }
 import ./frame { ColumnHeading, Frame, continued_width }
-import ./metrics { Style, em, width_of, wrap }
+import ./metrics { Style, em, least_width, width_of, wrap }
 
 part proofs/layout
 
@@ -35,6 +35,7 @@ pub type Layout {
   pub readonly number: List<Text>,
   pub readonly title: List<Text>,
   pub readonly note: List<Text>,
+  pub readonly note_width: Size,
   // The rows on each page. If a page is too shallow for any, they all run off the foot of one.
   pub readonly pages: List<Span>,
   pub readonly fit: Fit,
@@ -73,10 +74,12 @@ pub fn Layout.new(
 
   frame = Frame(dataset, arrangement, room.width)
   pages: List<Span> = [Span { first: 0, end: frame.grid.rows.size() }]
+  note_width = width_for_note(caption.note, frame, room.width)
   var layout = Layout {
     number: paragraph(caption.number, room.width - continued_width(), :bold),
     title: paragraph(caption.title, room.width, :roman),
-    note: paragraph(caption.note, note_width(frame, room.width), :roman),
+    note: paragraph(caption.note, note_width, :roman),
+    note_width,
     frame,
     pages,
     fit: :fits,
@@ -98,9 +101,9 @@ fn paragraph(text: Str, width: Int, style: Style) -> List<Text> {
   if text.is_blank() { [] } else { wrap(text, width, style) }
 }
 
-// A note is as wide as its table, unless that's very narrow.
-pub fn note_width(frame: Frame, measure: Size) -> Size {
-  min(max(frame.width, narrowest_note), measure)
+// A note is as wide as its table, unless that's very narrow or one of its words needs more.
+fn width_for_note(note: Str, frame: Frame, measure: Size) -> Size {
+  min(max(frame.width, max(narrowest_note, least_width(note))), measure)
 }
 
 fn Layout.fit_across(self, measure: Size) -> Fit {
