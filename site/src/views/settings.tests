@@ -54,3 +54,10 @@ test "the caption is set as it's typed, and the typing is one step to undo" {
   for _ in 0..3 { tab.click("Undo") }
   expect tab.value("Number") == "Table 4.2" and verdict(tab) == "Fits on 2 pages"
 }
+
+test "a title that's pasted from a PDF keeps the hyphen between its years" {
+  tab = open_fitted()
+  tab.click(role(:tab, "Caption"))
+  tab.type("Title", "Workers,\u{b}1890\u{ad}1920")
+  expect on_page(tab, 1, ".words text")[1] == "Workers, 1890-1920"
+}
