@@ -3,6 +3,7 @@
 import ./files/latex { to_latex }
 import ./files/source { Received, Shape }
 import ./files/tex { Cell, floats_in }
+import ./helpers { quoted }
 import ./setting/book { Extent }
 import ./setting/compose { compose, label_of, labels_seen }
 import ./setting/layout { Layout }
@@ -228,4 +229,35 @@ test "every label of the author's is printed, or else is named as unused" (draft
   })
 
   expect dataset.unused_labels() == lost
+}
+
+table Scrap  | text: Str {
+  word       | "Ely"
+  year       | "1900"
+  space      | " "
+  fixed      | "\u{a0}"
+  soft       | "\u{ad}"
+  new_line   | "\n"
+  word_break | "\u{b}"
+  next_line  | "\u{85}"
+  line_end   | "\u{2028}"
+}
+
+test "words are printed alike as a label, as a level's name and in the caption" (
+  scraps: List<Scrap>,
+) {
+  text = "{scraps.map(it => it.text).join("")}."
+  source = Source {
+    text: "A\tB\n{quoted(text)}\t1",
+    shape: Shape { heading_rows: 1, label_columns: 1 },
+    mark: :comma,
+    names: [text],
+  }
+
+  Received { dataset, arrangement } = source.read()
+  room = Extent { width: (text.size + 30) * em, height: 60 * em }
+  layout = Layout(dataset, arrangement, Caption { number: text, title: text, note: text }, room)
+  for lines in [layout.frame.stub_head, layout.number, layout.title, layout.note] {
+    expect lines.join(" ") == dataset.levels[0].labels[0]
+  }
 }
