@@ -96,8 +96,9 @@ of cells, unless in the first row it always comes before a space or between digi
 does. Failing that, it's whichever of those or a bar suits the most rows.
 
 **A cell** may have several lines. Each line end or run of plain spaces in it becomes one space. A soft
-hyphen directly before a number is read as a hyphen, since it would otherwise print as nothing. Two
-ditto marks can't be told from the quotes round a cell, so the dialog names the lines that may have them.
+hyphen directly before a number is read as a hyphen, since it would otherwise print as nothing. The
+caption and the levels' names are read in the same way. Two ditto marks can't be told from the quotes
+round a cell, so the dialog names the lines that may have them.
 
 **The decimal mark.** Each number in a cell of values is judged by itself. A number settles the mark
 if it makes sense with just one of the two, as 0.021, 2.5 and 1,234.5 do. One that makes sense with

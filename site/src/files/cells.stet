@@ -2,6 +2,7 @@
 import csv
 import unicode
 import ../table/figure { starts_with_number }
+import ../table/wording { tidied }
 
 pub data Row { line: Int, cells: List<Text> }
 
@@ -40,33 +41,6 @@ fn has_cut_edges(cell: Str, separator: csv.Separator) -> Bool {
   inside = unicode.trim_where(cell, it => it == ' ').bytes
   not inside.is_empty()
     and [inside[0], inside[inside.size - 1]].all(it => it == separator or it is '\r' | '\n')
-}
-
-// A word processor has other ways to end a line, which would be printed as boxes.
-const rare_line_ends: List<Text> = ["\u{b}", "\u{85}", "\u{2028}", "\u{2029}"]
-
-// Text that's copied from a PDF may have this for a hyphen or a minus, and it would print as
-// nothing.
-const soft_hyphen = "\u{ad}"
-
-fn tidied(cell: Str) -> Text {
-  var text = Text(unicode.trim(cell))
-  for line_end in rare_line_ends {
-    if text.contains(line_end) { text = text.replace(line_end, " ") }
-  }
-
-  with_signs_shown(text.words().list().join(" "))
-}
-
-fn with_signs_shown(text: Str) -> Text {
-  var shown = "", rest = text
-  while rest.cut_text(soft_hyphen) is (before, some(after)) {
-    shown.add(before)
-    shown.add(if starts_with_number(after) { "-" } else { soft_hyphen })
-    rest = after
-  }
-
-  shown + rest
 }
 
 // The usual guess favors whatever makes most cells, so it can be misled by punctuation in the

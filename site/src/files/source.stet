@@ -4,6 +4,7 @@ import json { Json }
 import ../table/arrangement { Arrangement, Side }
 import ../table/dataset { Dataset, Fact, Level, SameLabels }
 import ../table/figure { DecimalMark, Figure }
+import ../table/wording { tidied }
 import ./cells { Row, read_rows }
 import ./meaning {
   Place, are_facts_of, cell_at, filled_in_row, filled_places, has_heading_of, has_lone_column,
@@ -267,7 +268,7 @@ fn Source.in_order(self, level: Int, labels: [Text]) -> List<Text> {
 }
 
 fn Source.name_of(self, level: Int, head: [Row]) -> Text {
-  if @names.get(level) is some(name) and not name.is_blank() { return name.trim() }
+  if @names.get(level) is some(name) and not name.is_blank() { return tidied(name) }
   if level < @shape.label_columns
       and head.last_where(row => not row.cell(level).is_empty()) is some(row) {
     return row.cell(level)

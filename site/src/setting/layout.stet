@@ -4,6 +4,7 @@ import ../table/arrangement { Arrangement }
 import ../table/dataset { Dataset }
 import ../table/spans { Span, are_kin, group_around, shared_headings, tile }
 import ../table/stub { Line, figures_depth, row_lines }
+import ../table/wording { tidied }
 import ./book { Extent }
 import ./breaks { Height, TooShallow, break_pages, can_be_paged, fits, height_of, is_fair_break }
 import ./columns { have_room }
@@ -74,11 +75,12 @@ pub fn Layout.new(
 
   frame = Frame(dataset, arrangement, room.width)
   pages: List<Span> = [Span { first: 0, end: frame.grid.rows.size() }]
-  note_width = width_for_note(caption.note, frame, room.width)
+  (number, title, note) = (tidied(caption.number), tidied(caption.title), tidied(caption.note))
+  note_width = width_for_note(note, frame, room.width)
   var layout = Layout {
-    number: paragraph(caption.number, room.width - continued_width(), :bold),
-    title: paragraph(caption.title, room.width, :roman),
-    note: paragraph(caption.note, note_width, :roman),
+    number: paragraph(number, room.width - continued_width(), :bold),
+    title: paragraph(title, room.width, :roman),
+    note: paragraph(note, note_width, :roman),
     note_width,
     frame,
     pages,
