@@ -1,5 +1,9 @@
 import test_tabs { css, open_tab }
-import ../helpers { open_fitted }
+import ../files/guess { guess_source }
+import ../helpers { open_fitted, open_job }
+import ../job { Job }
+import ../setting/book { Book }
+import ../setting/layout { Caption }
 
 with test_tabs
 
@@ -31,4 +35,19 @@ test "a table that's too wide can't be exported or printed" {
   expect tab.is_visible(css(".desk"))
   tab.set_printing(true)
   expect not tab.is_visible(css(".desk")) and tab.is_visible("Too wide by 88,4 mm")
+}
+
+// The size of the type in points, by how far apart the lines of a full page are printed.
+fn printed_type_size(book: Book) -> F64 {
+  lines = List.filled_by(100, at => "Parish {at};1")
+  tab = open_job(Job(guess_source("Parish;Souls\n{lines.join("\n")}"), Caption {}, book))
+  tab.set_printing(true)
+  boxes = tab.bounding_boxes(css(".page[aria-label='Page 1'] .value"))
+  pixels = (boxes[boxes.size - 1].y - boxes[0].y) / F64(boxes.size - 1)
+  pixels * 0.75 / 1.25
+}
+
+test "a full page with a narrow foot isn't shrunk when it's printed" {
+  size = printed_type_size(Book { height: 104, end_margin: 5, type_size: 24 })
+  expect size.to_fixed(2) == "12.00"
 }
