@@ -2,7 +2,7 @@ import test_tabs { css, open_tab }
 import ../files/guess { guess_source }
 import ../helpers { open_fitted, open_job }
 import ../job { Job }
-import ../setting/book { Book }
+import ../setting/book { Book, HalfPoints }
 import ../setting/layout { Caption }
 
 with test_tabs
@@ -50,4 +50,19 @@ fn printed_type_size(book: Book) -> F64 {
 test "a full page with a narrow foot isn't shrunk when it's printed" {
   size = printed_type_size(Book { height: 104, end_margin: 5, type_size: 24 })
   expect size.to_fixed(2) == "12.00"
+}
+
+test "the type is printed at its own size, however large it is and whichever way the page is turned" {
+  set_time_limit(120s)
+  type_size: HalfPoints = each(12, 19, 24)
+  book = Book {
+    width: 104,
+    height: 104,
+    side_margin: 5,
+    end_margin: 5,
+    type_size,
+    is_turned: each(false, true),
+  }
+
+  expect printed_type_size(book).to_fixed(2) == (F64(type_size) / 2.0).to_fixed(2)
 }
