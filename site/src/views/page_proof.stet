@@ -12,7 +12,7 @@ pub view PageProof(sheet: Sheet, book: Book) {
   live left = (@paper.width - @room.width) / 2
   live top = (@paper.height - @room.height) / 2
   live width = drawn_width(sheet, book)
-  live height = max(@paper.height, @top + sheet.bottom + 2 * em)
+  live height = drawn_size(@paper.height, @room.height, sheet.bottom, beyond: 2 * em)
 
   <svg
     class="page"
@@ -57,10 +57,14 @@ pub view PageProof(sheet: Sheet, book: Book) {
   </svg>
 }
 
-// The paper's width, and whatever more it takes to show the whole table.
 pub fn drawn_width(sheet: Sheet, book: Book) -> Int {
-  paper = book.in_ems(book.paper()).width
-  max(paper, (paper - book.room().width) / 2 + sheet.right + em)
+  drawn_size(book.in_ems(book.paper()).width, book.room().width, sheet.right, beyond: em)
+}
+
+// The paper's size, and whatever more it takes to show a table that runs out of its room. One that
+// fits gets no more, since the drawing is scaled to the paper when it's printed.
+fn drawn_size(paper: Int, room: Int, reach: Int, beyond: Int) -> Int {
+  if reach <= room { paper } else { max(paper, (paper - room) / 2 + reach + beyond) }
 }
 
 // The type area, and a wash over whatever is outside it. Neither is printed.
