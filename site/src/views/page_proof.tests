@@ -108,3 +108,8 @@ test "a figure's digits run from left to right, whatever script shares its cell"
     tab.close()
   }
 }
+
+test "a figure of wide signs doesn't overprint its label" {
+  tab = open_close_up([["Town", "Price"], ["Ely", "‱‱‱‱‱‱‱‱"]])
+  expect not tab.bounding_box(css(".value")).overlaps(tab.bounding_box(css(".heading.of-rows")))
+}
