@@ -113,3 +113,26 @@ test "a figure of wide signs doesn't overprint its label" {
   tab = open_close_up([["Town", "Price"], ["Ely", "‱‱‱‱‱‱‱‱"]])
   expect not tab.bounding_box(css(".value")).overlaps(tab.bounding_box(css(".heading.of-rows")))
 }
+
+// A letter's ink may reach this far past its width, as an italic f's does.
+const overhang = 200.0
+
+// Which of these are wider than an em depends on the device's fonts.
+const lacked_by_times = "ǄѨᙱ‱₯℃⅒Ⅷ∰⋘⟶⨌✅⭐ꙍﬓ﷽𝐖𝕎🁀😀東⁎★"
+
+test "no character that Times lacks is drawn outside the room that it was allowed" {
+  set_time_limit(120s)
+  cells = lacked_by_times.char_list().map(it => "{it}".repeat(4))
+  head: List<Text> = ["A", "B", "C", "Price"]
+  tab = open_close_up([head] + cells.map(cell => List.filled(4, cell)))
+  labels = tab.bounding_boxes(css(".heading.of-rows"))
+  values = tab.bounding_boxes(css(".value"))
+  for at, cell in cells {
+    for box in labels[3 * at..3 * at + 3] + [values[at]] {
+      expect box.width / scale < F64(width_of(cell)) + overhang
+    }
+  }
+
+  // One that's narrower keeps its own shape.
+  expect values[cells.find("⁎⁎⁎⁎") else panic("it's there")].width / scale < 3500.0
+}
