@@ -142,7 +142,7 @@ begins a cell is also a minus if anything follows the units of the cell's first 
 
 - Type is Times. The widths in site/src/setting/times are those of Liberation Serif, which matches it.
   A device without either has its own serif held to those widths. A character that Times lacks is
-  allowed one em, so a wider one, such as an emoji, can run out of its column.
+  allowed one em. If that's too little, as for an emoji, its line is squeezed into its room.
 - Figures get a decimal comma, a true minus, and thin spaces between thousands. Marks such as `*`
   hang to the right. A number whose commas and points don't suit the chosen mark, such as `12.03.1901`,
   is left just as it came. A figure's numbers run from left to right, even beside a Hebrew or Arabic word.

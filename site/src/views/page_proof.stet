@@ -1,4 +1,5 @@
 // Draws one page of the book, and the part of the table that runs off it.
+import browser
 import ../setting/book { Book }
 import ../setting/metrics { em, is_measured, thin_space_width, word_space_width }
 import ../setting/sheet { Sheet, Value, Words }
@@ -115,26 +116,47 @@ view Figure(value: Value) {
   </g>
 }
 
-// `textLength` holds the type to the width that the layout gave it, on a device that has no Times.
+// Type is held to the width that the layout gave it, in case the device has no Times.
 view Type(words: Words, is_figure: Bool = false) {
   if words.text.is_empty() { return }
 
-  text = words.text.replace(thin_space, "\u{a0}")
+  if is_measured(words.text) {
+    <Line words={words} is_figure={is_figure} textLength={words.width()}/>
+  } else {
+    <GuessedType key={(words.text, words.style)} words={words} is_figure={is_figure}/>
+  }
+}
+
+// A character that Times lacks may be far narrower than the em that it was allowed. So its line is
+// only held to its width if it turns out to be wider.
+view GuessedType(words: Words, is_figure: Bool) {
+  var natural_width = 0.0
+
+  <Line
+    words={words}
+    is_figure={is_figure}
+    textLength={if @natural_width > F64(words.width()) { words.width() } else { none }}
+    on.mount={@natural_width = element.get_computed_text_length()}
+  />
+}
+
+view Line(words: Words, is_figure: Bool, ...text) {
+  shown = words.text.replace(thin_space, "\u{a0}")
 
   <text
     class={words.style.name}
     x={words.x}
     y={words.y}
     text-anchor={words.anchor.name}
-    textLength={if is_measured(words.text) { words.width() } else { none }}
     lengthAdjust="spacingAndGlyphs"
+    ...
   >
-    if is_figure and may_run_backward(text) {
-      for at, run in text.bytes.chunks_by(byte => byte.is_digit()) key at {
+    if is_figure and may_run_backward(shown) {
+      for at, run in shown.bytes.chunks_by(byte => byte.is_digit()) key at {
         <tspan class="apart">{run.utf8_lossy()}</tspan>
       }
     } else {
-      {text}
+      {shown}
     }
   </text>
 }

@@ -114,8 +114,8 @@ test "a figure of wide signs doesn't overprint its label" {
   expect not tab.bounding_box(css(".value")).overlaps(tab.bounding_box(css(".heading.of-rows")))
 }
 
-// A letter's ink may reach this far past its width, as an italic f's does.
-const overhang = 200.0
+// For italics, the browser slants a character by a quarter of its height.
+const slant = 250.0
 
 // Which of these are wider than an em depends on the device's fonts.
 const lacked_by_times = "ǄѨᙱ‱₯℃⅒Ⅷ∰⋘⟶⨌✅⭐ꙍﬓ﷽𝐖𝕎🁀😀東⁎★"
@@ -128,8 +128,10 @@ test "no character that Times lacks is drawn outside the room that it was allowe
   labels = tab.bounding_boxes(css(".heading.of-rows"))
   values = tab.bounding_boxes(css(".value"))
   for at, cell in cells {
-    for box in labels[3 * at..3 * at + 3] + [values[at]] {
-      expect box.width / scale < F64(width_of(cell)) + overhang
+    room = F64(width_of(cell))
+    expect labels[3 * at + 1].width / scale < room + slant
+    for upright in [labels[3 * at], labels[3 * at + 2], values[at]] {
+      expect upright.width / scale < room + tolerance
     }
   }
 
