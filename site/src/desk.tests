@@ -1,7 +1,7 @@
 import json
 import test_tabs { BrowserTab, css, open_blank_tab, open_tab, role }
 import ./files/guess { guess_source }
-import ./files/source { Source }
+import ./files/source { Shape, Source }
 import ./setting/layout { Caption }
 import ./helpers { census, on_page, open_fitted, open_job, open_with, outlines, verdict }
 
@@ -138,4 +138,24 @@ test "a saved job that can't be read is whole again once its text is mended" {
   expect stored_job(tab) == mine
   tab.reload()
   expect not tab.is_visible("Set this table")
+}
+
+// Each of its parishes has a code of its own, so the two levels make a diagonal.
+fn parish_list() -> Job {
+  lines = List.filled_by(1200, at => "{at};Parish {at};{at},5")
+  Job(
+    guess_source("Code;Parish;Souls\n{lines.join("\n")}", Shape {
+      heading_rows: 1,
+      label_columns: 2,
+    }),
+    Caption {},
+    Book {},
+  )
+}
+
+test "a long list that's spread across the columns doesn't repeat them all on every page" {
+  set_time_limit(120s)
+  tab = open_job(parish_list())
+  tab.click("Move Parish to the columns")
+  expect tab.count(css(".heading.of-columns")) <= 10_000
 }
