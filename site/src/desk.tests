@@ -159,3 +159,21 @@ test "a long list that's spread across the columns doesn't repeat them all on ev
   tab.click("Move Parish to the columns")
   expect tab.count(css(".heading.of-columns")) <= 10_000
 }
+
+test "however a long list is arranged, it's drawn whole if it fits, and any pages left out are counted" {
+  set_time_limit(5m)
+  list = parish_list()
+  outline: [Int] = [0, 1]
+  cut = each(0..=2)
+  chosen = Arrangement.of(outline[..cut], outline[cut..], 2) else panic("it has both")
+  tab = open_job(Job { ..list, arrangement: chosen })
+  pages = Layout(list.source.read().dataset, chosen, Caption {}, Book {}.room()).pages.size
+  drawn = tab.count(css(".page"))
+  expect drawn >= 1 and tab.count(css(".heading.of-columns")) <= 10_000
+  if verdict(tab).starts_with("Fits") { expect tab.count(css(".value")) == 1200 }
+  notices = List.filled(
+    min(pages - drawn, 1),
+    "{pages - drawn} more pages will be drawn once the table is narrower.",
+  )
+  expect tab.texts(css(".desk .hint")) == notices
+}
