@@ -152,7 +152,8 @@ begins a cell is also a minus if anything follows the units of the cell's first 
   label repeats the one before it, or is a dash under a new heading. Two values with the same labels
   are refused.
 - Row headings stand on lines of their own, and are indented. A table that's too wide is shown running
-  off its page, and is never shrunk or split sideways for you.
+  off its page, and is never shrunk or split sideways for you. If its pages would repeat over 10,000
+  column headings, only the first of them are drawn.
 - The suggestions try each division of the levels, with each choice of innermost ones. They don't
   reorder the outer levels, so they can miss a slightly better arrangement.
 - There's one table at a time, which all of a browser's tabs share. Undo lasts until a reload, or a

@@ -41,7 +41,9 @@ pub live arrangement = if @board.planned is some(move) { after(move) } else { @j
 
 pub live book = @job.book
 pub live layout = Layout(@dataset, @arrangement, @job.caption, @book.room())
-pub live sheets = compose(@dataset, @layout, @book.room().width)
+
+pub live sheets =
+  compose(@dataset, @layout, @book.room().width, most_pages: @layout.pages_to_draw())
 
 fn after(move: sortable.Move<Int>) -> Arrangement {
   @job.arrangement.moved(move.id, Side.all[move.to.list], move.to.index)

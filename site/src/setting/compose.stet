@@ -18,8 +18,8 @@ part proofs/compose
 // From the top of a line to its baseline.
 const ascent = 930
 
-pub fn compose(dataset: Dataset, layout: Layout, measure: Size) -> List<Sheet> {
-  claim result.size == layout.pages.size
+pub fn compose(dataset: Dataset, layout: Layout, measure: Size, most_pages: Size? = none) -> List<Sheet> {
+  claim result.size == min(layout.pages.size, most_pages else layout.pages.size)
 
   // A sheet is as deep as its page was reckoned to be, and as wide as the table.
   claim every at, sheet in result { sheet.bottom == page_depth(layout, layout.pages[at]) }
@@ -28,7 +28,7 @@ pub fn compose(dataset: Dataset, layout: Layout, measure: Size) -> List<Sheet> {
   // It has each value of its rows once, and no others.
   claim every at, sheet in result { has_values(sheet, dataset, layout, layout.pages[at]) }
 
-  List.filled_by(layout.pages.size, at => {
+  List.filled_by(min(layout.pages.size, most_pages else layout.pages.size), at => {
     left = max(measure - layout.frame.width, 0) / 2
     sheet = Sheet { folio: at + 1, right: left + layout.frame.width }
     var galley = Galley { layout, page: layout.pages[at], measure, left, sheet }

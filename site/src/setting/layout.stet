@@ -24,6 +24,7 @@ pub const leading = 1250
 pub const clearance = 350
 
 const narrowest_note = 24 * em
+const most_headings_drawn = 10_000
 
 // The words round a table. `number` is the whole of "Table 4.2", so it can be in any language.
 pub data Caption is Json { number: Text = "", title: Text = "", note: Text = "" }
@@ -115,6 +116,17 @@ fn Layout.fit_across(self, measure: Size) -> Fit {
     else (@title + @note).first_where(line => width_of(line) > measure)
     else return :fits
   :long_word(overlong)
+}
+
+// Each page repeats all the column headings. A table that's both long and far too wide has more of
+// those than a browser can draw, so only its first pages are shown.
+pub fn Layout.pages_to_draw(self) -> Size {
+  claim 1 <= result <= @pages.size
+  claim @fit is :too_wide(_) or result == @pages.size
+
+  if @fit is not :too_wide(_) { return @pages.size }
+  headings = max(@frame.tiers.sum(tier => tier.size), 1)
+  (most_headings_drawn / headings).clamp(1, @pages.size)
 }
 
 // The values that a page prints, by their positions in the dataset.

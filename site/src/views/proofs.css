@@ -31,6 +31,8 @@ header {
   padding: 1.5rem;
 }
 
+.undrawn { position: sticky; left: 0; padding: 0 1.5rem 1.5rem }
+
 .pages.too-wide { --least-scale: 0.0075px }
 .pages.close-up { --scale: 0.021px }
 

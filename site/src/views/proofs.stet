@@ -12,6 +12,7 @@ const widest_in_a_spread = 62 * em
 pub view Proofs() {
   var is_close_up = false
   live widest = drawn_width(desk.sheets[0], desk.book)
+  live undrawn = desk.layout.pages.size - desk.sheets.size
   live is_too_wide = desk.layout.fit is :too_wide(_)
   live is_two_up =
     not @is_close_up and not @is_too_wide and @widest <= widest_in_a_spread and desk.sheets.size > 1
@@ -36,6 +37,11 @@ pub view Proofs() {
       >
         for sheet in desk.sheets { <PageProof sheet={sheet} book={desk.book}/> }
       </div>
+      if @undrawn > 0 {
+        <p class="hint undrawn">
+          "{@undrawn.with_noun("more page", "more pages")} will be drawn once the table is narrower."
+        </p>
+      }
     </div>
     <Readout/>
   </section>
