@@ -79,3 +79,13 @@ test "the heading over all the values says what it spans, for as long as it's th
   tab.press("ctrl+z")
   expect readout(tab).starts_with("Point at a value")
 }
+
+test "the keys reach a value that's alone in its row and column, and a heading" {
+  tab = open_with("Town;Men;Women\nEly;1;\nRye;;2")
+  tab.hover(css("h1"))
+  tab.press_in("Pages", "enter")
+  for key in ["down", "right", "enter"] { tab.press(key) }
+  expect readout(tab) == "2 Rye Women on page 1"
+  tab.press("h")
+  expect readout(tab) == "Rye spans 1 row, with 1 value"
+}
