@@ -89,3 +89,31 @@ test "the keys reach a value that's alone in its row and column, and a heading" 
   tab.press("h")
   expect readout(tab) == "Rye spans 1 row, with 1 value"
 }
+
+test "whatever the pointer can find out about a table, the keys can too" {
+  set_time_limit(120s)
+  tab = open_with("Region;Year;Sex;Souls\nNorth;1900;Men;1\nNorth;1910;Men;2\nSouth;1920;Women;3")
+  tab.set_reduced_motion(true)
+  levels: [Str] = ["Sex", "Year", "Region"]
+  for level in levels[..each(0..=3)] { tab.click("Move {level} to the columns") }
+
+  var by_pointer = Set<Text>(), by_keys = Set<Text>()
+  for kind in [".value", ".heading"] {
+    for at in 0..tab.count(css(kind)) {
+      tab.hover(css(".page :nth-child({at + 1} of {kind})"))
+      by_pointer.add(readout(tab))
+    }
+  }
+
+  // A value has four headings, and after those it's back to the value.
+  tab.hover(css("h1"))
+  for _ in 0..3 {
+    tab.press_in("Pages", "enter")
+    for _ in 0..5 {
+      tab.press("h")
+      by_keys.add(readout(tab))
+    }
+  }
+
+  expect by_keys.keys().sorted() == by_pointer.keys().sorted()
+}
