@@ -20,7 +20,8 @@ It's written in Stet, whose pages are experimental. It has only been tried in Ch
 - **Labels, Page and Caption** set the order of a level's labels, the book's size and type, and the
   words round the table.
 - **Check it.** Point at a value to see its headings, or at a heading to see what it spans. Click a
-  value to follow it through a rearrangement. Enter and the arrow keys do that too.
+  value to follow it through a rearrangement. On the pages, Enter and the arrow keys go from value to
+  value, and H goes through that value's headings.
 - **Table** takes cells pasted from a spreadsheet, or a UTF-8 CSV file, with up to 6 levels and 5,000
   values. That may be a list with one value to a line, or a table with merged headings. The page
   shows how it read the text before it replaces anything, and asks before Escape or a reload discards

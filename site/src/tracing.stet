@@ -2,8 +2,8 @@
 import ./desk
 import ./table/arrangement { Side }
 import ./table/grid { Grid }
-import ./table/spans { Span }
-import ./table/stepping { Direction, next_value }
+import ./table/spans { Span, group_around, whole_span }
+import ./table/stepping { Direction, next_value, value_after }
 
 pub type Subject = value(fact: Int) | heading(side: Side, depth: Size?, span: Span)
 
@@ -47,4 +47,36 @@ pub fn follow(fact: Int?) {
 pub fn step(direction: Direction) {
   fact = @followed else return
   if next_value(desk.layout.frame.grid, fact, direction) is some(next) { follow(next) }
+}
+
+pub fn follow_next() {
+  fact = @followed else return follow(desk.sheets[0].values[0].fact)
+  follow(value_after(desk.layout.frame.grid, fact))
+}
+
+// Points at each heading of the followed value in turn, and then at none.
+pub fn point_at_next_heading() {
+  headings = headings_over(@followed else return)
+  shown = headings.find_where(heading => heading == @subject)
+  point_at(headings.get(if shown is some(at) { at + 1 } else { 0 }))
+}
+
+fn headings_over(fact: Int) -> List<Subject> {
+  grid = desk.layout.frame.grid
+  cell = grid.cells[fact]
+  var headings = List<Subject>()
+  for (side, axis, position) in [
+    (Side.rows, grid.rows, cell.row),
+    (Side.columns, grid.columns, cell.column),
+  ] {
+    for depth in 0..axis.levels.size {
+      headings.push(:heading(side, depth, group_around(axis, position, depth + 1)))
+    }
+  }
+
+  if desk.dataset.heading is not none {
+    headings.push(:heading(:columns, none, whole_span(grid.columns)))
+  }
+
+  headings
 }

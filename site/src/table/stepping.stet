@@ -1,4 +1,4 @@
-// Finds the way from one value to the next, for the arrow keys.
+// Finds the way from one value to the next, for the keys.
 import ./grid { Grid }
 
 pub table Direction | rows: Int | columns: Int {
@@ -20,4 +20,11 @@ pub fn next_value(grid: Grid, fact: Int, direction: Direction) -> Int? {
   }
 
   nearest
+}
+
+// The value that's read after this one, along each row in turn. The first follows the last.
+pub fn value_after(grid: Grid, fact: Int) -> Int {
+  order = List.filled_by(grid.cells.size, at => at).sorted_by(at => (grid.cells[at].row, grid.cells[at].column))
+  place = order.find(fact) else panic("it's one of the grid's values")
+  order[(place + 1) % order.size]
 }

@@ -50,7 +50,8 @@ pub view Proofs() {
 // The arrows scroll as usual until a value is being followed.
 fn press(event: KeyEvent) {
   match (event.key[..], tracing.followed) {
-    ("Enter", none) => tracing.follow(desk.sheets[0].values[0].fact)
+    ("Enter", _) => tracing.follow_next()
+    ("h" | "H", some(_)) if not (event.ctrl or event.meta or event.alt) => tracing.point_at_next_heading()
     ("Escape", some(_)) => tracing.follow(none)
     ("ArrowUp", some(_)) => tracing.step(:up)
     ("ArrowDown", some(_)) => tracing.step(:down)

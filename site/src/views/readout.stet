@@ -17,7 +17,7 @@ pub view Readout() {
     <p role="status">
       match tracing.subject {
         none => <span class="hint">
-          "Point at a value or a heading to see what belongs to it. Click a value to follow it as the table is rearranged."
+          "Point at a value or a heading to see what belongs to it. Click a value to follow it as the table is rearranged. On the pages, Enter and the arrows go from value to value, and H to a value's headings."
         </span>
         some(:value(fact)) => <AboutValue fact={fact}/>
         some(:heading(side, depth, span)) => <AboutHeading side={side} depth={depth} span={span}/>
