@@ -186,3 +186,16 @@ test "each suggestion has the merit that it names, and one is made if the table 
     }
   }
 }
+
+test "an arrangement is found where it takes another order of the outer levels to fit" {
+  dataset = dataset_of([
+    "Ely 1900 M Mill 1",
+    "Ruhrgebietsgemeinden 1910_and_after Women At_sea 7",
+    "Ely 1910_and_after M Mill 1234567,891",
+  ])
+
+  room = Extent { width: 14_700, height: 60 * em }
+  puzzle = Puzzle { dataset, arrangement: arranged([1], [3, 2, 0]), caption: Caption {}, room }
+  expect puzzle.try_out(arranged([0, 3, 2], [1])).pages == 1
+  expect suggest(puzzle).any(it => it.trial.pages == 1)
+}
