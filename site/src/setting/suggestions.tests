@@ -144,24 +144,13 @@ fn count_drags(start: Arrangement, goal: Arrangement) -> Int {
   drags
 }
 
-// Whether the outer levels of an outline keep their order, with any from the other outline after.
-fn keeps_outer_order(outline: [Int], order: [Int]) -> Bool {
-  outer = outline[..max(outline.size, 1) - 1]
-  outer == order.filter(level => outer.has(level))
-}
-
 test "each suggestion has the merit that it names, and one is made if the table could be shorter" (
   case: Case,
   book: Book?,
 ) {
   puzzle = drawn_puzzle(case, book)
   start = puzzle.arrangement
-  layouts = every_arrangement()
-    .filter(
-      it => keeps_outer_order(it.rows, start.rows + start.columns)
-        and keeps_outer_order(it.columns, start.columns + start.rows)
-    )
-    .map(it => (it, puzzle.layout_in(it, puzzle.room)))
+  layouts = every_arrangement().map(it => (it, puzzle.layout_in(it, puzzle.room)))
   fitting = layouts.filter(it => it.1.fit == :fits)
   fewest = fitting.map(it => it.1.pages.size).min()
   present = puzzle.layout_in(start, puzzle.room)
