@@ -155,8 +155,8 @@ begins a cell is also a minus if anything follows the units of the cell's first 
 - Row headings stand on lines of their own, and are indented. A table that's too wide is shown running
   off its page, and is never shrunk or split sideways for you. If its pages would repeat over 10,000
   column headings, only the first of them are drawn.
-- The suggestions try each division of the levels, with each choice of innermost ones. They don't
-  reorder the outer levels, so they can miss a slightly better arrangement.
+- The suggestions try every arrangement of up to five levels. With six they try each division, with
+  each choice of innermost ones, so they can miss a slightly better arrangement.
 - There's one table at a time, which all of a browser's tabs share. Undo lasts until a reload, or a
   change in another tab. If another tab changes the data while you're editing it, the dialog says so.
 - A saved table is read again from its text on each visit. If it's refused, the dialog opens on it so

@@ -6,6 +6,10 @@ import ./layout { Caption, Layout }
 
 const most_suggestions = 4
 
+// Five levels have 720 arrangements. Six have 5,040, which would take a large table over ten
+// seconds.
+const most_levels_tried_in_full = 5
+
 // How an arrangement sets. `pages` is none if it doesn't fit, and `moves` is how many levels have
 // to be dragged to get there.
 pub data Trial { arrangement: Arrangement, least_width: Size, pages: Size?, moves: Size }
@@ -97,17 +101,18 @@ fn Puzzle.try_out(self, arrangement: Arrangement) -> Trial {
   }
 }
 
-// Every way to divide the levels between the outlines, with every choice of an innermost level in
-// each. The order of the outer levels makes little difference to the width, so it's left as it is.
+// Every way to divide the levels between the outlines, in every order. With too many levels for
+// that, only the innermost of each outline is chosen, since it matters most to the width.
 fn candidates(present: Arrangement) -> List<Arrangement> {
   count = present.level_count()
   (rows_first, columns_first) = (present.rows + present.columns, present.columns + present.rows)
+  places = if count <= most_levels_tried_in_full { count } else { 1 }
   var found = List<Arrangement>()
   for division in 0..1 << count {
     rows = rows_first.filter(level => (division >> level) & 1 == 0)
     columns = columns_first.filter(level => (division >> level) & 1 == 1)
-    for row_order in with_each_innermost(rows) {
-      for column_order in with_each_innermost(columns) {
+    for row_order in with_each_innermost(rows, places) {
+      for column_order in with_each_innermost(columns, places) {
         found.push(
           Arrangement.of(row_order, column_order, count) else panic("each level is on one side")
         )
@@ -118,10 +123,14 @@ fn candidates(present: Arrangement) -> List<Arrangement> {
   found
 }
 
-// The order as it stands comes first, so that it wins a tie.
-fn with_each_innermost(levels: [Int]) -> List<List<Int>> {
-  if levels.is_empty() { return [[]] }
-  levels.reversed().map(innermost => levels.filter(level => level != innermost) + [innermost])
+// Each way to fill that many of the innermost places. The order as it stands comes first, so that
+// it wins a tie.
+fn with_each_innermost(levels: [Int], places: Int) -> List<List<Int>> {
+  if levels.is_empty() or places == 0 { return [levels] }
+  levels.reversed().flat_map(innermost => {
+    outer = levels.filter(level => level != innermost)
+    with_each_innermost(outer, places - 1).map(order => order + [innermost])
+  })
 }
 
 fn count_moves(from: Arrangement, to: Arrangement) -> Size {

@@ -188,3 +188,8 @@ test "an arrangement is found where it takes another order of the outer levels t
   expect puzzle.try_out(arranged([0, 3, 2], [1])).pages == 1
   expect suggest(puzzle).any(it => it.trial.pages == 1)
 }
+
+test "five levels are tried in all 720 ways, and six with each choice of innermost ones" {
+  expect Set.of(candidates(arranged([0, 1], [2, 3, 4]))).size == 720
+  expect Set.of(candidates(arranged([0, 1, 2], [3, 4, 5]))).size == 492
+}
