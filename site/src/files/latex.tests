@@ -131,3 +131,16 @@ test "TeX keeps a nil of two hyphens, a ditto, feet and inches, and a space befo
 
 expect escaped(`\input{x} 5$ #_ <1`) == `\textbackslash{}input\{x\} 5\$ \#\_ \textless{}1`
 expect ems(0) == "0em" and ems(10_000) == "10em" and ems(1050) == "1.05em"
+
+// A list that has one row on each page.
+fn latex_of_pages(count: Size) -> Text {
+  lines = List.filled_by(count, at => "Parish_{at} 1")
+  dataset = dataset_of(lines.map(line => line[..]))
+  layout = Layout(dataset, arranged([0], []), Caption {}, Extent { width: 16_000, height: 6000 })
+  expect layout.pages.size == count
+  to_latex(dataset, layout, Book {})
+}
+
+test "a table of sixty pages lets its floats out on the way" {
+  expect latex_of_pages(60).contains(`\clearpage`)
+}
