@@ -144,3 +144,10 @@ fn latex_of_pages(count: Size) -> Text {
 test "a table of sixty pages lets its floats out on the way" {
   expect latex_of_pages(60).contains(`\clearpage`)
 }
+
+type PageCount = Int where 1 <= it <= 150
+
+test "TeX sets every page of a table of any length, in order" (count: PageCount) {
+  expect floats_in(latex_of_pages(count)).map(float => float.body[0][0].text)
+    == List.filled_by(count, at => "Parish {at}")
+}

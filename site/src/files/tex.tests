@@ -116,7 +116,14 @@ pub data Cell { first: Int, end: Int, indent: F64, text: Text }
 
 pub data Float { caption: List<Text>, head: List<List<Cell>>, body: List<List<Cell>>, note: Text }
 
+// LaTeX stops if more floats than this are waiting, and only a new page lets them out.
+const most_floats_held = 52
+
 pub fn floats_in(latex: Str) -> List<Float> {
+  for run in latex.split_text(`\clearpage`) {
+    expect run.lines().count(line => line == `\begin{table}[p]`) <= most_floats_held
+  }
+
   latex.split_text(`\begin{table}[p]`)[1..].map(float => {
     lines = after(float, `\centering`).lines()[1..]
     (top, end) = (place_of(lines, `\toprule`), place_of(lines, `\end{tabular}`))
