@@ -148,7 +148,8 @@ begins a cell is also a minus if anything follows the units of the cell's first 
   hang to the right. A number whose commas and points don't suit the chosen mark, such as `12.03.1901`,
   is left just as it came. A figure's numbers run from left to right, even beside a Hebrew or Arabic word.
 - The LaTeX has the page's own characters, so `--` stays two hyphens and a straight quote stays
-  straight. TeX is told to stop at a character that its font lacks.
+  straight. TeX is told to stop at a character that its font lacks. Each page is a float, and there's
+  a `\clearpage` after every 30, since LaTeX can't hold many more.
 - A blank cell has no value, and stays blank. A row or column with no values isn't printed. A blank
   label repeats the one before it, or is a dash under a new heading. Two values with the same labels
   are refused.

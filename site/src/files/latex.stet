@@ -18,6 +18,9 @@ const stop_at_lost_characters = `\tracinglostchars=3\relax`
 // it.
 const empty_box = `\mbox{}`
 
+// LaTeX can hold 52 floats that are waiting for a page, and the book may have some of its own.
+const most_floats_in_a_row = 30
+
 pub fn to_latex(dataset: Dataset, layout: Layout, book: Book) -> Text {
   float = if book.is_turned { "sidewaystable" } else { "table" }
   type_size = command("fontsize", [
@@ -25,7 +28,8 @@ pub fn to_latex(dataset: Dataset, layout: Layout, book: Book) -> Text {
     thousandths(book.type_size * leading / 2),
   ])
   var lines: List<Text> = [preamble]
-  for page in layout.pages {
+  for at, page in layout.pages {
+    if at > 0 and at % most_floats_in_a_row == 0 { lines.append(["", `\clearpage`]) }
     lines.append(["", command("begin", [float]) + "[p]"])
     lines.push(
       `\centering`
