@@ -18,7 +18,12 @@ part proofs/compose
 // From the top of a line to its baseline.
 const ascent = 930
 
-pub fn compose(dataset: Dataset, layout: Layout, measure: Size, most_pages: Size? = none) -> List<Sheet> {
+pub fn compose(
+  dataset: Dataset,
+  layout: Layout,
+  measure: Size,
+  most_pages: Size? = none,
+) -> List<Sheet> {
   claim result.size == min(layout.pages.size, most_pages else layout.pages.size)
 
   // A sheet is as deep as its page was reckoned to be, and as wide as the table.

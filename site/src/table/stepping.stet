@@ -24,7 +24,9 @@ pub fn next_value(grid: Grid, fact: Int, direction: Direction) -> Int? {
 
 // The value that's read after this one, along each row in turn. The first follows the last.
 pub fn value_after(grid: Grid, fact: Int) -> Int {
-  order = List.filled_by(grid.cells.size, at => at).sorted_by(at => (grid.cells[at].row, grid.cells[at].column))
+  order = List
+    .filled_by(grid.cells.size, at => at)
+    .sorted_by(at => (grid.cells[at].row, grid.cells[at].column))
   place = order.find(fact) else panic("it's one of the grid's values")
   order[(place + 1) % order.size]
 }

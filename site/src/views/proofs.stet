@@ -51,7 +51,8 @@ pub view Proofs() {
 fn press(event: KeyEvent) {
   match (event.key[..], tracing.followed) {
     ("Enter", _) => tracing.follow_next()
-    ("h" | "H", some(_)) if not (event.ctrl or event.meta or event.alt) => tracing.point_at_next_heading()
+    ("h" | "H", some(_)) if not (event.ctrl or event.meta or event.alt) =>
+      tracing.point_at_next_heading()
     ("Escape", some(_)) => tracing.follow(none)
     ("ArrowUp", some(_)) => tracing.step(:up)
     ("ArrowDown", some(_)) => tracing.step(:down)

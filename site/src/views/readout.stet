@@ -17,13 +17,16 @@ pub view Readout() {
     <p role="status">
       match tracing.subject {
         none => <span class="hint">
-          "Point at a value or a heading to see what belongs to it. Click a value to follow it as the table is rearranged. On the pages, Enter and the arrows go from value to value, and H to a value's headings."
+          "Point at a value or a heading to see what belongs to it. Click a value, or press Enter, to follow it as the table is rearranged."
         </span>
         some(:value(fact)) => <AboutValue fact={fact}/>
         some(:heading(side, depth, span)) => <AboutHeading side={side} depth={depth} span={span}/>
       }
     </p>
     if tracing.followed is not none {
+      <span class="hint keys wide-only">
+        "Enter and the arrows move on, and H shows its headings."
+      </span>
       <button class="ghost small" on.click={tracing.follow(none)}>"Stop following"</button>
     }
   </footer>
