@@ -202,10 +202,8 @@ proof fn decimals_get_a_comma(number: Number, rest: [u8], mark: DecimalMark) {
   if number.decimals.size > 0 {
     (size, end) = (1 + number.decimals.size, numerals_size(rest))
     prove numerals_size(text) == size + end
-    prove text[size + end..] == rest[end..]
     ending_has_only_decimals(number, rest, mark)
     prove as_decimals(text[..size + end], mark) == number.fraction(',') + rest[..end]
-    prove as_decimals(rest[..end], mark) == rest[..end]
     prove after_point(text, mark) == number.fraction(',') + after_point(rest, mark)
     prove numerals(number.fraction(',')) == number.fraction(',')
   }
