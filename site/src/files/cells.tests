@@ -125,3 +125,9 @@ test "wherever a paste has ditto marks, its cells are read as they were, or a wa
   is_whole = read_rows(text).map(row => row.cells) == rows
   expect warnings_for(source, received.dataset).any(it => it.contains("ditto")) == not is_whole
 }
+
+test "a row may leave off its last cells, even if every row has as many commas" {
+  sign = each("\t", ";")
+  rows = read_rows("Town|f(x,y)|Men\nEly|1,5|2\nRye|2,5".replace("|", sign))
+  expect rows[1..].map(row => row.cells) == [["Ely", "1,5", "2"], ["Rye", "2,5"]]
+}
