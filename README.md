@@ -92,9 +92,9 @@ A proof says nothing of a call that panics.
 
 ## How a text is read
 
-**The separator** is the first of a tab, a semicolon and a comma that gives every row the same number
-of cells, unless in the first row it always comes before a space or between digits, as punctuation
-does. Failing that, it's whichever of those or a bar suits the most rows.
+**The separator** is the first of a tab, a semicolon and a comma that splits every row, into no more
+cells than the first row has. It's passed over if in that row it always comes before a space or
+between digits, as punctuation does. Failing that, it's whichever of those or a bar suits most rows.
 
 **A cell** may have several lines. Each line end or run of plain spaces in it becomes one space. A soft
 hyphen directly before a number is read as a hyphen, since it would otherwise print as nothing. The

@@ -44,16 +44,18 @@ fn has_cut_edges(cell: Str, separator: csv.Separator) -> Bool {
 }
 
 // The usual guess favors whatever makes most cells, so it can be misled by punctuation in the
-// headings, or by a cell of several lines. A spreadsheet gives every row the same length.
+// headings, or by a cell of several lines. A tab or a semicolon is less likely to be punctuation
+// than a comma is.
 pub fn separator_of(text: Str) -> csv.Separator {
   separators: List<csv.Separator> = ['\t', ';', ',']
-  separators.first_where(it => is_spreadsheet(text, it)) else csv.guess_separator(text)
+  separators.first_where(it => is_parted_by(text, it)) else csv.guess_separator(text)
 }
 
-fn is_spreadsheet(text: Str, separator: csv.Separator) -> Bool {
+// A row may leave off its last cells, but can't have more than the headings.
+fn is_parted_by(text: Str, separator: csv.Separator) -> Bool {
   rows = csv.rows(repaired(text, separator), separator) catch csv.ParseError(_) { return false }
   head = rows.first() else return false
-  if head.size < 2 or rows.any(row => row.size != head.size) { return false }
+  if not rows.all(row => 2 <= row.size <= head.size) { return false }
   for at in 1..head.size {
     if not may_be_punctuation(head[at - 1], head[at]) { return true }
   }
