@@ -12,6 +12,18 @@ It's written in Stet, whose pages are experimental. It has only been tried in Ch
     stet prove          # proves the claims
     stet release        # writes the site to site/dist
 
+## Questions for the owner
+
+- **Should a level with no name be printed?** If the corner of a table is blank, or a level of the
+  columns is moved to the rows, "Level 1" or the like is printed over the labels until you name it. It
+  could be left blank. No level's name is printed over the columns.
+- **Should a value of four digits get a thin space?** All do, so a year as a value is set as `1 900`.
+- **Should you be able to choose the separator?** It's only guessed, by the rule below.
+- **Should a job be saved to a file?** There's one table, in the browser's storage. Once a sample or a
+  new table has replaced it, only Undo brings it back, and not after a reload.
+- **Will someone put the LaTeX through TeX?** Nobody has. Its rules take the book's own spacing, so by a
+  hand reckoning a full page of 6 or 7 pt type may be a few points too deep.
+
 ## Using it
 
 - **Arrange.** Drag a level, and the pages follow while you hold it. Its arrow sends it to the other
@@ -38,7 +50,7 @@ It's written in Stet, whose pages are experimental. It has only been tried in Ch
   labels, no two values share a cell, and each is on exactly one page. The list of labels with no
   values has all of those and no others.
 - Only tested: splitting the text into cells, guessing where its headings end, that a sound table isn't
-  refused, the order of labels, and the dialog's sentence about those with no values.
+  refused, the order of labels, and the dialog's warnings.
 
 **A heading spans precisely its own descendants.**
 
@@ -60,10 +72,10 @@ It's written in Stet, whose pages are experimental. It has only been tried in Ch
 - Where that stops: the proof about units and decimals is for cells whose numbers all suit the chosen
   mark, with their thousands in threes, and with more between them than commas, points, a space or an
   apostrophe. Nor does it cover a number straight after an abbreviation's point, as in `c.1900`, which
-  is tested. It's tested that any other number, such as `1234,567` in a table of points, is left as it
-  came, and that the dialog names it before you set the table.
-- Only tested: the choice of decimal mark, the widths of the letters, finding a word that's too long in
-  the caption, and refusing to print a table that doesn't fit.
+  is tested. It's tested that a number which doesn't suit the mark, such as `1234,567` in a table of
+  points, is left as it came, and that the dialog names it before you set the table.
+- Only tested: the choice of decimal mark, the widths of the letters, that the caption and the note
+  stay inside the measure, and refusing to print a table that doesn't fit.
 
 **No page ends with a stranded heading, and long tables break between groups.**
 
@@ -145,8 +157,9 @@ begins a cell is also a minus if anything follows the units of the cell's first 
   A device without either has its own serif held to those widths. A character that Times lacks is
   allowed one em. If that's too little, as for an emoji, its line is squeezed into its room.
 - Figures get a decimal comma, a true minus, and thin spaces between thousands. Marks such as `*`
-  hang to the right. A number whose commas and points don't suit the chosen mark, such as `12.03.1901`,
-  is left just as it came. A figure's numbers run from left to right, even beside a Hebrew or Arabic word.
+  hang to the right. A number whose commas and points don't suit the chosen mark, such as
+  `12.03.1901`, is left just as it came. A figure's numbers run from left to right, even beside a
+  Hebrew or Arabic word.
 - The LaTeX has the page's own characters, so `--` stays two hyphens and a straight quote stays
   straight. TeX is told to stop at a character that its font lacks. Each page is a float, and there's
   a `\clearpage` after every 30, since LaTeX can't hold many more.
@@ -155,7 +168,7 @@ begins a cell is also a minus if anything follows the units of the cell's first 
   are refused.
 - Row headings stand on lines of their own, and are indented. A table that's too wide is shown running
   off its page, and is never shrunk or split sideways for you. If its pages would repeat over 10,000
-  column headings, only the first of them are drawn.
+  column headings, only its first pages are drawn. It's proved that any other table has all its pages.
 - The suggestions try every arrangement of up to five levels. With six they try each division, with
   each choice of innermost ones, so they can miss a slightly better arrangement.
 - There's one table at a time, which all of a browser's tabs share. Undo lasts until a reload, or a
@@ -169,7 +182,7 @@ begins a cell is also a minus if anything follows the units of the cell's first 
 |-|-|
 | table/ | The values, the outlines, the grid and the spans, with no measurements |
 | setting/ | Widths, page breaks, the composed sheets and the suggestions |
-| files/ | Reading a table, the samples, and writing LaTeX |
+| files/ | Reading a table, the warnings about it, the samples, and writing LaTeX |
 | job.stet, desk.stet, tracing.stet | What has been chosen, its history, and what's being pointed at |
 | views/ | The screen |
 | table/printing.stet, table/magnitude.stet, setting/depth.stet, files/meaning.stet | What the claims compare the code with. None of it runs |
