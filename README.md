@@ -168,7 +168,7 @@ begins a cell is also a minus if anything follows the units of the cell's first 
   are refused.
 - Row headings stand on lines of their own, and are indented. A table that's too wide is shown running
   off its page, and is never shrunk or split sideways for you. If its pages would repeat over 10,000
-  column headings, only its first pages are drawn. It's proved that any other table has all its pages.
+  column headings, only its first pages are drawn.
 - The suggestions try every arrangement of up to five levels. With six they try each division, with
   each choice of innermost ones, so they can miss a slightly better arrangement.
 - There's one table at a time, which all of a browser's tabs share. Undo lasts until a reload, or a
