@@ -46,6 +46,18 @@ pub fn open_with(text: Str) -> BrowserTab {
   tab
 }
 
+pub fn begin_correction(tab: BrowserTab) {
+  tab.click("Table")
+  tab.click("Edit this table's data…")
+}
+
+// Exports the table, and returns the file's text.
+pub fn latex_of(tab: BrowserTab) -> Text {
+  tab.click("Export")
+  tab.click("Download as LaTeX")
+  tab.downloads().last()?.text() else panic("nothing was downloaded")
+}
+
 // Opens the page as if this job had been left on the desk.
 pub fn open_job(job: Job) -> BrowserTab {
   tab = open_blank_tab()

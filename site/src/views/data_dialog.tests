@@ -1,5 +1,8 @@
 import test_tabs { BrowserTab, css, open_tab, role }
-import ../helpers { begin_new_table, census, in_lines, on_page, open_with, outlines, verdict }
+import ../helpers {
+  begin_correction, begin_new_table, census, in_lines, latex_of, on_page, open_with, outlines,
+  verdict,
+}
 import ../table/figure { DecimalMark, short_jumbles }
 
 with test_tabs
@@ -186,11 +189,6 @@ table Edit | field: Str                        | entry: Str {
   mark     | "The text writes decimals with a" | "point, so 1,234.5 is set as 1 234,5"
 }
 
-fn begin_correction(tab: BrowserTab) {
-  tab.click("Table")
-  tab.click("Edit this table's data…")
-}
-
 test "no change in the dialog is dropped by Escape or a reload without asking" {
   set_time_limit(120s)
   edit_made = each(Edit.all)
@@ -258,4 +256,21 @@ test "a label that only looks like another is named" {
   )
   expect warnings(tab)
     == ["These labels are typed in two ways that look alike, so each has two headings: St Ives."]
+}
+
+test "a level with no name has a number in the controls, and nothing in the book" {
+  tab = open_with(in_lines(";1900;1910 / North;1;2 / South;3;4"))
+  expect outlines(tab) == "Level 1 / Level 2"
+  expect on_page(tab, 1, ".words text") == ["Table 1"] and not latex_of(tab).contains("Level")
+}
+
+test "a level that's moved to the rows is printed once it has a name" {
+  tab = open_with(in_lines("Region;1900;1910 / North;1;2 / South;3;4"))
+  tab.click("Move Level 2 to the rows")
+  expect on_page(tab, 1, ".words text") == ["Table 1", "Region"]
+  begin_correction(tab)
+  tab.type("Name of level 2", "Year")
+  tab.click("Set this table")
+  expect on_page(tab, 1, ".words text") == ["Table 1", "Region, Year"]
+  expect latex_of(tab).contains("Region, Year")
 }
