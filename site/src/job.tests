@@ -157,6 +157,30 @@ test "in the LaTeX too, every value is under its own headings, and no page ends 
   expect expected.is_empty()
 }
 
+// A name that's typed for a level, and what it should print. An author may well call one "Level 2".
+table Name | typed: Str      | printed: Str? {
+  blank    | ""              | none
+  fixed    | "\u{a0}"        | none
+  worded   | " Kind of work" | "Kind of work"
+  numbered | "Level 2"       | "Level 2"
+}
+
+test "beside its labels and values, a page has only the names that its rows' levels were given" (
+  draft: Draft,
+  names: List<Name>,
+  moves: List<(Pick, Bool, Pick)>,
+) {
+  received = Source { ..draft.source(), names: names.map(it => Text(it.typed)) }.read()
+  arrangement = rearranged(received.arrangement, moves)
+  given = arrangement.rows.filter_map(level => names.get(level)?.printed).join(", ")
+  room = Extent { width: 9000 * em, height: 9000 * em }
+  layout = Layout(received.dataset, arrangement, Caption {}, room)
+  expect compose(received.dataset, layout, room.width)[0].words.map(it => it.text).join(" ")
+    == given
+  head = floats_in(to_latex(received.dataset, layout, Book {}))[0].head
+  expect head.map(tier => tier[0].text).join("") == given
+}
+
 fn permutations(labels: [Text]) -> List<List<Text>> {
   if labels.is_empty() { return [[]] }
   labels.flat_map(first => {
