@@ -14,9 +14,6 @@ It's written in Stet, whose pages are experimental. It has only been tried in Ch
 
 ## Questions for the owner
 
-- **Should a level with no name be printed?** If the corner of a table is blank, or a level of the
-  columns is moved to the rows, "Level 1" or the like is printed over the labels until you name it. It
-  could be left blank. No level's name is printed over the columns.
 - **Should a value of four digits get a thin space?** All do, so a year as a value is set as `1 900`.
 - **Should you be able to choose the separator?** It's only guessed, by the rule below.
 - **Should a job be saved to a file?** There's one table, in the browser's storage. Once a sample or a
@@ -126,6 +123,10 @@ mark that follows a letter of any alphabet ends an abbreviation, as in `c.1900`.
 above all the columns of figures, in every arrangement, on every page and in the LaTeX. It wraps like
 other column headings, and counts toward the table's width and depth. With several rows of headings,
 that column's filled cells are joined with ", ". If they're all blank, there's no heading.
+
+**A level's name** is the one that you type in the dialog, or else the heading over its column of
+labels. The names of the rows' levels are printed over the labels, joined with ", ". A level with no
+name is left out there, and only the controls call it "Level 1". No name is printed over the columns.
 
 **The order of labels.** A level has one order. A group is the labels that come under the same outer
 labels in the text, in the order that they're first met there. The level's order agrees with every

@@ -32,7 +32,7 @@ live outlines = Side.all.map(side => @job.arrangement.outline(side).list())
 pub live board = sortable.board(
   @outlines,
   level => level,
-  level => @dataset.levels[level].name,
+  level => @dataset.name_in_controls(level),
   on.move: arrange(after(value)),
 )
 

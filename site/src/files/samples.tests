@@ -1,6 +1,6 @@
 fn summary(sample: Sample) -> Text {
   dataset = sample.source().read().dataset
-  levels = dataset.levels.map(level => "{level.labels.size} {level.name}")
+  levels = dataset.levels.map(level => "{level.labels.size} {level.name else "unnamed"}")
   "{levels.join(", ")}: {dataset.facts.size}"
 }
 

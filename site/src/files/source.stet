@@ -267,14 +267,12 @@ fn Source.in_order(self, level: Int, labels: [Text]) -> List<Text> {
   Set.of(chosen + labels).keys()
 }
 
-fn Source.name_of(self, level: Int, head: [Row]) -> Text {
-  if @names.get(level) is some(name) and not name.is_blank() { return tidied(name) }
-  if level < @shape.label_columns
-      and head.last_where(row => not row.cell(level).is_empty()) is some(row) {
-    return row.cell(level)
-  }
-
-  "Level {level + 1}"
+fn Source.name_of(self, level: Int, head: [Row]) -> Text? {
+  typed = tidied(@names.get(level) else "")
+  if not typed.is_empty() { return typed }
+  if level >= @shape.label_columns { return none }
+  row = try head.last_where(row => not row.cell(level).is_empty())
+  Text(row.cell(level))
 }
 
 // The position of each label in its level.

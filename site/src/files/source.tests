@@ -29,7 +29,7 @@ test "merged headings and labels are carried along, and a blank cell is no value
     "North 1900 Women Farm: 3",
     "North 1910 Men Mill: 5",
   ]
-  expect received.dataset.levels.map(level => level.name) == ["Region", "Year", "Sex", "Level 4"]
+  expect received.dataset.levels.map(level => level.name) == ["Region", "Year", "Sex", none]
   expect received.arrangement.columns == [2, 3]
 }
 

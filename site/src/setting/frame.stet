@@ -203,7 +203,7 @@ fn labels_in(rows: Axis) -> Set<(Size, Int)> {
 }
 
 fn stub_title(dataset: Dataset, rows: Axis) -> Text {
-  rows.levels.map(level => dataset.levels[level].name).join(", ")
+  rows.levels.filter_map(level => dataset.levels[level].name).join(", ")
 }
 
 fn wrap_tiers(dataset: Dataset, axis: Axis, columns: [Column]) -> List<List<ColumnHeading>> {

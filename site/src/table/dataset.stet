@@ -1,8 +1,8 @@
 import ./figure { Figure }
 
 // One way in which the values are broken down, such as Region, with its labels in the author's
-// order.
-pub data Level { name: Text, labels: List<Text> }
+// order. It has no name if neither the text nor the person gave it one.
+pub data Level { name: Text?, labels: List<Text> }
 
 // One value. For each level, `labels` has the position of its label in that level's list.
 pub data Fact { labels: List<Int>, figure: Figure }
@@ -47,6 +47,11 @@ pub fn Dataset.new(
 pub fn is_labeled(fact: Fact, levels: [Level]) -> Bool {
   fact.labels.size == levels.size
     and every level in 0..levels.size { 0 <= fact.labels[level] < levels[level].labels.size }
+}
+
+// What the controls call a level. This isn't for the book, since it may not be the author's.
+pub fn Dataset.name_in_controls(self, level: Int) -> Text {
+  @levels[level].name else "Level {level + 1}"
 }
 
 // A value's labels in words, in the order of the levels.

@@ -74,5 +74,5 @@ view Card(suggestion: Suggestion) {
 
 fn names(levels: [Int]) -> Text {
   if levels.is_empty() { return "none" }
-  levels.map(level => desk.dataset.levels[level].name).join(" › ")
+  levels.map(level => desk.dataset.name_in_controls(level)).join(" › ")
 }

@@ -183,7 +183,7 @@ view Levels(dataset: Dataset, names: [Text], on.rename: (Size, Text)) {
     for at, level in dataset.levels key at {
       <input
         aria-label="Name of level {at + 1}"
-        placeholder={level.name}
+        placeholder={dataset.name_in_controls(at)}
         value={names.get(at) else ""}
         on.input={on.rename((at, value))}
       />

@@ -19,7 +19,9 @@ pub view LabelOrder() {
     <label>
       "Level"
       <select value={@level} on.change={@chosen = value}>
-        for at, it in desk.dataset.levels key at { <option value="{at}">{it.name}</option> }
+        for at in 0..desk.dataset.levels.size {
+          <option value="{at}">{desk.dataset.name_in_controls(at)}</option>
+        }
       </select>
     </label>
     <p class="hint">"Drag a label to change where it's printed. Its values go with it."</p>

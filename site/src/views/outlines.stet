@@ -44,19 +44,20 @@ view Outline(side: Side, index: Size) {
 
 view LevelRow(level: Int) {
   details = desk.dataset.levels.get(level) else return
+  name = desk.dataset.name_in_controls(level)
   side = desk.job.arrangement.side_of(level)
   other: Side = if side == :rows { :columns } else { :rows }
   depth = desk.arrangement.outline(desk.arrangement.side_of(level)).find(level) else 0
   id: HtmlName = "send-{level}"
 
   <div class="level depth-{depth}">
-    <strong>{details.name}</strong>
+    <strong>{name}</strong>
     <small>"{details.labels.size} · {details.labels.first_items(8).join(", ")}"</small>
   </div>
   <button
     id={id}
     class="ghost icon small"
-    aria-label="Move {details.name} to the {other.name}"
+    aria-label="Move {name} to the {other.name}"
     data-tip="Move to the {other.name}"
     on.click={
       desk.arrange(desk.job.arrangement.moved(level, other, desk.dataset.levels.size))
