@@ -274,3 +274,28 @@ test "a level that's moved to the rows is printed once it has a name" {
   expect on_page(tab, 1, ".words text") == ["Table 1", "Region, Year"]
   expect latex_of(tab).contains("Region, Year")
 }
+
+const separator_field = "The cells are parted by a"
+
+const sourced_census =
+  "Region\tMen, 1900\tWomen, 1900\nNorth\t1,5\t2,5\nSouth\t3,5\t4,5\nSource: census, 1900, vol. 2"
+
+test "cells that were cut at their decimal commas are whole once the tab is chosen" {
+  set_time_limit(120s)
+  tab = open_tab("/")
+  begin_new_table(tab, sourced_census)
+  expect tab.value(separator_field) == "comma"
+  tab.type(separator_field, "tab")
+  expect warnings(tab)
+    == ["These labels have no values, and won't be printed: Source: census, 1900, vol. 2."]
+  tab.click("Set this table")
+  for _ in 0..2 {
+    expect on_page(tab, 1, ".of-columns") == ["Men, 1900", "Women, 1900"]
+    expect on_page(tab, 1, ".of-rows") == ["North", "South"]
+    expect on_page(tab, 1, ".value") == ["1,5", "2,5", "3,5", "4,5"]
+    tab.reload()
+  }
+
+  begin_correction(tab)
+  expect tab.value(separator_field) == "tab"
+}
