@@ -299,3 +299,26 @@ test "cells that were cut at their decimal commas are whole once the tab is chos
   begin_correction(tab)
   expect tab.value(separator_field) == "tab"
 }
+
+table Parting | sign: Str {
+  tab         | "\t"
+  semicolon   | ";"
+  comma       | ","
+  bar         | "|"
+}
+
+// Each line has more of the other sign than of its separator. A tab in a cell is read as a space.
+test "any separator can be chosen over any other, and the shape and the mark follow it" {
+  set_time_limit(5m)
+  (meant, other) = (each(Parting.all), each(Parting.all))
+  if meant == other { return }
+  text = in_lines("Town_a_b_c^Sex^Tons / Ely_a_b_c^Men^1.125 / Ely_a_b_c^Women^2.5")
+  tab = open_tab("/")
+  begin_new_table(tab, text.replace("^", meant.sign).replace("_", other.sign))
+  tab.type(separator_field, other.name)
+  tab.type(separator_field, meant.name)
+  tab.click("Set this table")
+  town = "Ely_a_b_c".replace("_", if other == :tab { " " } else { other.sign })
+  expect on_page(tab, 1, ".of-rows") == [town, "Men", "Women"]
+  expect on_page(tab, 1, ".value") == ["1,125", "2,5"]
+}
