@@ -15,7 +15,6 @@ It's written in Stet, whose pages are experimental. It has only been tried in Ch
 ## Questions for the owner
 
 - **Should a value of four digits get a thin space?** All do, so a year as a value is set as `1 900`.
-- **Should you be able to choose the separator?** It's only guessed, by the rule below.
 - **Should a job be saved to a file?** There's one table, in the browser's storage. Once a sample or a
   new table has replaced it, only Undo brings it back, and not after a reload.
 - **Will someone put the LaTeX through TeX?** Nobody has. Its rules take the book's own spacing, so by a
@@ -101,9 +100,12 @@ A proof says nothing of a call that panics.
 
 ## How a text is read
 
-**The separator** is the first of a tab, a semicolon and a comma that splits every row, into no more
-cells than the first row has. It's passed over if in that row it always comes before a space or
-between digits, as punctuation does. Failing that, it's whichever of those or a bar suits most rows.
+**The separator** is a tab, a semicolon, a comma or a bar, as you choose in the dialog. It starts on a
+guess, which is the first of a tab, a semicolon and a comma that splits every row, into no more cells
+than the first row has. That's passed over if in that row it always comes before a space or between
+digits, as punctuation does. Failing that, it's whichever of the four suits most rows. Choosing another
+has the shape and the mark guessed afresh from the new cells, and clears the names that you typed. A
+table keeps its separator when you edit its data, but a file that you open gets its own guess.
 
 **A cell** may have several lines. Each line end or run of plain spaces in it becomes one space. A soft
 hyphen directly before a number is read as a hyphen, since it would otherwise print as nothing. The

@@ -3,7 +3,9 @@ import test_tabs { BrowserTab, css, open_blank_tab, open_tab, role }
 import ./files/guess { guess_source }
 import ./files/source { Shape, Source }
 import ./setting/layout { Caption }
-import ./helpers { census, on_page, open_fitted, open_job, open_with, outlines, verdict }
+import ./helpers {
+  begin_correction, census, on_page, open_fitted, open_job, open_with, outlines, verdict,
+}
 
 with test_tabs
 
@@ -102,9 +104,11 @@ test "a correction keeps what another tab did meanwhile, or else says that it wo
   expect stored_job(tab) == theirs
 }
 
-fn open_saved(left: SavedJob) -> BrowserTab {
+fn open_saved(left: SavedJob) -> BrowserTab { open_stored(json.encode(left)) }
+
+fn open_stored(text: Str) -> BrowserTab {
   tab = open_blank_tab()
-  tab.store(:local, "job", json.encode(left))
+  tab.store(:local, "job", text)
   tab.visit("/")
   tab
 }
@@ -115,6 +119,43 @@ test "a saved table that's now refused is offered for mending" {
   left.source.text = "Town;Souls\nSt Ives;7\nSt\u{2028}Ives;5"
   tab = open_saved(left)
   expect tab.is_visible("Lines 2 and 3 both have a value for St Ives.")
+}
+
+// A job of two levels, both in the rows, in the form that it had before the dialog's later choices.
+fn saved_earlier(text: Str, first_labels: List<Text>) -> Text {
+  `{"source":{"text":`
+    + json.quote(text)
+    + `,"shape":{"heading_rows":1,"label_columns":1},"mark":"point","names":[],"orders":[`
+    + json.encode(first_labels)
+    + `]},"rows":[1,0],"columns":[],"book":{"width":156,"height":234},`
+    + `"caption":{"number":"Table 3","title":"Workers' pay","note":""}}`
+}
+
+test "a table that was saved with no separator opens as it was, and has no change to discard" {
+  tab = open_stored(saved_earlier("Town|Men|Women\nEly|1.5|2\nRye|3|4", ["Rye"]))
+  expect on_page(tab, 1, ".of-rows") == ["Men", "Rye", "Ely", "Women", "Rye", "Ely"]
+  expect on_page(tab, 1, ".words text")[0] == "Table 3" and on_page(tab, 1, ".value")[0] == "1,5"
+  begin_correction(tab)
+  expect tab.value("The cells are parted by a") == "bar"
+  tab.press_in("Cancel", "escape")
+  expect not tab.is_visible("Set this table")
+}
+
+test "a saved table that was cut at its commas is mended by the separator, and Undo takes that back" {
+  set_time_limit(120s)
+  text = "Region\tMen, 1900\tWomen, 1900\nNorth\t1,5\t2,5\nSource: census, 1900, vol. 2"
+  tab = open_stored(saved_earlier(text, []))
+  cut = on_page(tab, 1, ".value")
+  expect cut[..2] == ["5 2", "5"]
+  begin_correction(tab)
+  tab.type("The cells are parted by a", "tab")
+  expect tab.value("The text writes decimals with a") == "comma"
+  tab.click("Set this table")
+  expect on_page(tab, 1, ".value") == ["1,5", "2,5"]
+  tab.click("Undo")
+  expect on_page(tab, 1, ".value") == cut
+  tab.click("Redo")
+  expect on_page(tab, 1, ".value") == ["1,5", "2,5"]
 }
 
 // A text for each reason that a table is refused.

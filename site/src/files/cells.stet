@@ -4,6 +4,13 @@ import unicode
 import ../table/figure { starts_with_number }
 import ../table/wording { tidied }
 
+pub table Separator | sign: csv.Separator {
+  tab               | '\t'
+  semicolon         | ';'
+  comma             | ','
+  bar               | '|'
+}
+
 pub data Row { line: Int, cells: List<Text> }
 
 // A blank cell at the end of a row is often left out of a file.
@@ -12,10 +19,9 @@ pub fn Row.cell(self, column: Int) -> Str {
 }
 
 // The rows that have something in them.
-pub fn read_rows(text: Str) -> List<Row> fails csv.ParseError {
-  separator = separator_of(text)
+pub fn read_rows(text: Str, separator: Separator) -> List<Row> fails csv.ParseError {
   strict = repaired(text, separator)
-  var reader = csv.reader(strict, separator), rows = List<Row>()
+  var reader = csv.reader(strict, separator.sign), rows = List<Row>()
   while reader.next() {
     cells = reader.row.map(cell => tidied(cell))
     if cells.any(cell => not cell.is_empty()) { rows.push(Row { line: reader.line, cells }) }
@@ -26,10 +32,9 @@ pub fn read_rows(text: Str) -> List<Row> fails csv.ParseError {
 
 // Two ditto marks look just like the quotes round a cell, which then has a separator or a line end
 // at each edge. These are the lines where such a row begins.
-pub fn lines_with_dittos(text: Str) -> List<Int> fails csv.ParseError {
-  separator = separator_of(text)
+pub fn lines_with_dittos(text: Str, separator: Separator) -> List<Int> fails csv.ParseError {
   strict = repaired(text, separator)
-  var reader = csv.reader(strict, separator), lines = List<Int>()
+  var reader = csv.reader(strict, separator.sign), lines = List<Int>()
   while reader.next() {
     if reader.row.any(cell => has_cut_edges(cell, separator)) { lines.push(reader.line) }
   }
@@ -37,23 +42,30 @@ pub fn lines_with_dittos(text: Str) -> List<Int> fails csv.ParseError {
   lines
 }
 
-fn has_cut_edges(cell: Str, separator: csv.Separator) -> Bool {
+fn has_cut_edges(cell: Str, separator: Separator) -> Bool {
   inside = unicode.trim_where(cell, it => it == ' ').bytes
   not inside.is_empty()
-    and [inside[0], inside[inside.size - 1]].all(it => it == separator or it is '\r' | '\n')
+    and [inside[0], inside[inside.size - 1]].all(it => it == separator.sign or it is '\r' | '\n')
 }
 
 // The usual guess favors whatever makes most cells, so it can be misled by punctuation in the
 // headings, or by a cell of several lines. A tab or a semicolon is less likely to be punctuation
 // than a comma is.
-pub fn separator_of(text: Str) -> csv.Separator {
-  separators: List<csv.Separator> = ['\t', ';', ',']
-  separators.first_where(it => is_parted_by(text, it)) else csv.guess_separator(text)
+pub fn guess_separator(text: Str) -> Separator {
+  if [Separator.tab, :semicolon, :comma].first_where(it => is_parted_by(text, it)) is some(found) {
+    return found
+  }
+
+  sign = csv.guess_separator(text)
+  Separator.all.first_where(it => it.sign == sign) else panic("it guesses one of these four")
 }
 
 // A row may leave off its last cells, but can't have more than the headings.
-fn is_parted_by(text: Str, separator: csv.Separator) -> Bool {
-  rows = csv.rows(repaired(text, separator), separator) catch csv.ParseError(_) { return false }
+fn is_parted_by(text: Str, separator: Separator) -> Bool {
+  rows = csv.rows(repaired(text, separator), separator.sign) catch csv.ParseError(_) {
+    return false
+  }
+
   head = rows.first() else return false
   if not rows.all(row => 2 <= row.size <= head.size) { return false }
   for at in 1..head.size {
@@ -68,6 +80,6 @@ fn may_be_punctuation(before: Str, after: Str) -> Bool {
   after.starts_with(" ") or (before.bytes.last() is some('0'..='9') and starts_with_number(after))
 }
 
-fn repaired(text: Str, separator: csv.Separator) -> Text {
-  csv.repair(text, separator, csv.Leniency { quotes: :allow_stray })
+fn repaired(text: Str, separator: Separator) -> Text {
+  csv.repair(text, separator.sign, csv.Leniency { quotes: :allow_stray })
 }

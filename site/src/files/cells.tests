@@ -2,6 +2,8 @@ import ../helpers { quoted }
 import ./source { Shape, Source }
 import ./warnings { warnings_for }
 
+fn guessed_rows(text: Str) -> List<Row> { read_rows(text, guess_separator(text)) }
+
 // What a cell may hold, and what it's read as.
 table Piece  | written: Str | read: Str {
   word       | "Ely"        | "Ely"
@@ -21,14 +23,14 @@ table Piece  | written: Str | read: Str {
   windows    | "\r\n"       | " "
 }
 
-table Separator | sign: Str {
-  comma         | ","
-  semicolon     | ";"
-  tab           | "\t"
+table Dialect | sign: Str {
+  comma       | ","
+  semicolon   | ";"
+  tab         | "\t"
 }
 
 // A spreadsheet only quotes a cell if it has to.
-fn as_written(pieces: [Piece], separator: Separator) -> Text {
+fn as_written(pieces: [Piece], separator: Dialect) -> Text {
   text = pieces.map(it => it.written).join("")
   needs_quotes = [separator.sign, "\"", "\n"].any(it => text.contains(it))
   if needs_quotes { "\"{text.replace("\"", "\"\"")}\"" } else { text }
@@ -38,7 +40,7 @@ fn as_read(pieces: [Piece]) -> Text { pieces.map(it => it.read).join("").words()
 
 test "the cells that a spreadsheet writes are read back, with any run of spaces as one" (
   body: List<(List<Piece>, List<Piece>, List<Piece>)>,
-  separator: Separator,
+  separator: Dialect,
   is_from_windows: Bool,
 ) {
   var lines: List<Text> = [["Region", "Men", "Women"].join(separator.sign)]
@@ -50,23 +52,23 @@ test "the cells that a spreadsheet writes are read back, with any run of spaces 
   }
 
   text = if is_from_windows { "\u{feff}{lines.join("\r\n")}\r\n" } else { lines.join("\n") }
-  expect read_rows(text).map(row => row.cells) == expected
+  expect guessed_rows(text).map(row => row.cells) == expected
 }
 
 test "commas in a cell of several lines don't pass for the separator" {
-  rows = read_rows("Region\tMen\tWomen\nEly\t1,5\t\"2,5\n(0,1)\n(0,2)\"")
+  rows = guessed_rows("Region\tMen\tWomen\nEly\t1,5\t\"2,5\n(0,1)\n(0,2)\"")
   expect rows.map(row => row.cells)
     == [["Region", "Men", "Women"], ["Ely", "1,5", "2,5 (0,1) (0,2)"]]
-  expect read_rows("Region\tMen\tWomen\n1,5\t\t\"\r\n,\n,|\"")[1].cells == ["1,5", "", ", ,|"]
+  expect guessed_rows("Region\tMen\tWomen\n1,5\t\t\"\r\n,\n,|\"")[1].cells == ["1,5", "", ", ,|"]
 }
 
 test "a soft hyphen before a number is a hyphen, since a browser and TeX would both hide it" {
-  rows = read_rows("1900\u{ad}1910;\u{ad}12,5;(\u{ad},5);Land\u{ad}wirtschaft")
+  rows = guessed_rows("1900\u{ad}1910;\u{ad}12,5;(\u{ad},5);Land\u{ad}wirtschaft")
   expect rows[0].cells == ["1900-1910", "-12,5", "(-,5)", "Land\u{ad}wirtschaft"]
 }
 
 test "commas in the headings and labels don't cut the values at their decimal commas" {
-  rows = read_rows("Town, county\tMen, 1900\tWomen, 1900\nEly, Cambs\t1,5\t2,5")
+  rows = guessed_rows("Town, county\tMen, 1900\tWomen, 1900\nEly, Cambs\t1,5\t2,5")
   expect rows[1].cells == ["Ely, Cambs", "1,5", "2,5"]
 }
 
@@ -89,7 +91,7 @@ test "a spreadsheet is split at its own separator, whatever punctuation its head
   corner: Phrase,
   headings: Phrases,
   body: List<Phrases>,
-  separator: Separator,
+  separator: Dialect,
 ) {
   var rows: List<List<Text>> = [[Text(corner.text), "Total"] + headings.map(it => Text(it.text))]
   for row in body + [headings] {
@@ -98,11 +100,11 @@ test "a spreadsheet is split at its own separator, whatever punctuation its head
 
   lines = rows.map(row => row.map(it => if it.contains(separator.sign) { quoted(it) } else { it }))
   text = lines.map(line => line.join(separator.sign)).join("\n")
-  expect read_rows(text).map(row => row.cells) == rows
+  expect guessed_rows(text).map(row => row.cells) == rows
 }
 
 test "a label may begin with a quoted word" {
-  expect read_rows("Trade\tMen\n\"Other\" trades\t1,5")[1].cells == ["\"Other\" trades", "1,5"]
+  expect guessed_rows("Trade\tMen\n\"Other\" trades\t1,5")[1].cells == ["\"Other\" trades", "1,5"]
 }
 
 test "wherever a paste has ditto marks, its cells are read as they were, or a warning is given" (
@@ -122,12 +124,26 @@ test "wherever a paste has ditto marks, its cells are read as they were, or a wa
   text = rows.map(row => row.join("\t")).join("\n")
   source = Source { text, shape: Shape { heading_rows: 1, label_columns: 1 }, mark: :comma }
   received = source.read() catch _ { return }
-  is_whole = read_rows(text).map(row => row.cells) == rows
+  is_whole = guessed_rows(text).map(row => row.cells) == rows
   expect warnings_for(source, received.dataset).any(it => it.contains("ditto")) == not is_whole
 }
 
 test "a row may leave off its last cells, even if every row has as many commas" {
   sign = each("\t", ";")
-  rows = read_rows("Town|f(x,y)|Men\nEly|1,5|2\nRye|2,5".replace("|", sign))
+  rows = guessed_rows("Town|f(x,y)|Men\nEly|1,5|2\nRye|2,5".replace("|", sign))
   expect rows[1..].map(row => row.cells) == [["Ely", "1,5", "2"], ["Rye", "2,5"]]
+}
+
+test "a chosen separator splits just at itself, whatever the cells hold and however short a row is" (
+  body: List<List<List<Piece>>>,
+  separator: Separator,
+) {
+  lines = body.map(row => row.map(pieces => {
+    cell = pieces.map(it => it.written).join("")
+    if cell.has(separator.sign) or cell.has('"') or cell.has('\n') { quoted(cell) } else { cell }
+  }))
+
+  text = lines.map(line => line.join("{Char(separator.sign)}")).join("\n")
+  expect read_rows(text, separator).map(row => row.cells)
+    == body.map(row => row.map(as_read)).filter(row => row.any(cell => not cell.is_empty()))
 }

@@ -2,19 +2,26 @@
 import csv
 import unicode
 import ../table/figure { DecimalMark, numbers_in }
-import ./cells { Row, read_rows, separator_of }
+import ./cells { Row, Separator, guess_separator, read_rows }
 import ./source {
   HeadingRows, LabelColumns, Shape, Source, filled_width, labels_of_columns, labels_of_rows,
   most_levels,
 }
 
-// The shape says which cells are values, so one that the person has chosen bears on the mark.
-pub fn guess_source(text: Str, chosen_shape: Shape? = none) -> Source {
+// The separator gives the cells, and the shape says which are values. So what the person has chosen
+// bears on the later guesses.
+pub fn guess_source(
+  text: Str,
+  chosen_shape: Shape? = none,
+  chosen_separator: Separator? = none,
+) -> Source {
+  separator = chosen_separator else guess_separator(text)
+
   // A text that can't be split gets the plainest guess, and reading it then says what's wrong.
-  rows = read_rows(text) catch csv.ParseError(_) { List<Row>() }
+  rows = read_rows(text, separator) catch csv.ParseError(_) { List<Row>() }
   shape = chosen_shape else guess_shape(rows)
-  usual_mark: DecimalMark = if separator_of(text) == ',' { :point } else { :comma }
-  Source { text, shape, mark: evident_mark(rows, shape) else usual_mark }
+  usual_mark: DecimalMark = if separator == :comma { :point } else { :comma }
+  Source { text, separator, shape, mark: evident_mark(rows, shape) else usual_mark }
 }
 
 // A year looks just like a value. So this takes the fewest heading rows that tell the columns

@@ -36,6 +36,12 @@ test "the values decide the decimal mark, and otherwise the separator does" {
   expect guess_source("Region,Workers\nNorth,1.234").mark == :point
 }
 
+test "where no number settles the mark, it goes by the separator that was chosen" {
+  text = in_lines("Town, county;Men, 1900 / Ely, Cambs;12")
+  expect Separator.all.map(it => guess_source(text, chosen_separator: it).mark)
+    == [:comma, :comma, :point, :comma]
+}
+
 fn mark_of(text: Str) -> DecimalMark { guess_source(in_lines(text)).mark }
 
 test "each number in a cell is judged by itself" {
@@ -75,10 +81,10 @@ table Setting | before: Str | after: Str {
   stopped     | ""          | ". "
 }
 
-table Separator | sign: Str | usual_mark: DecimalMark {
-  comma         | ","       | :point
-  semicolon     | ";"       | :comma
-  tab           | "\t"      | :comma
+table Dialect | sign: Str | usual_mark: DecimalMark {
+  comma       | ","       | :point
+  semicolon   | ";"       | :comma
+  tab         | "\t"      | :comma
 }
 
 data Number { form: Form, mark: DecimalMark, setting: Setting }
@@ -96,7 +102,7 @@ fn Entry.text(self) -> Text {
 
 test "the first number that settles the mark decides, whatever shares its cell" (
   rows: List<(Entry, Entry)>,
-  separator: Separator,
+  separator: Dialect,
 ) {
   var lines: List<List<Text>> = [["Term", "Model 1.5", "Model 2,5"]]
   for at, (left, right) in rows { lines.push(["Term {at}.5", left.text(), right.text()]) }
@@ -108,6 +114,10 @@ test "the first number that settles the mark decides, whatever shares its cell" 
   expect guess_source(text, shape).mark == (settling?.mark else separator.usual_mark)
 }
 
-test "there's a guess for any text" (text: Text, chosen_shape: Shape?) {
-  expect guess_source(text, chosen_shape).text == text
+test "there's a guess for any text" (
+  text: Text,
+  chosen_shape: Shape?,
+  chosen_separator: Separator?,
+) {
+  expect guess_source(text, chosen_shape, chosen_separator).text == text
 }

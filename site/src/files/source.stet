@@ -5,7 +5,7 @@ import ../table/arrangement { Arrangement, Side }
 import ../table/dataset { Dataset, Fact, Level, SameLabels }
 import ../table/figure { DecimalMark, Figure }
 import ../table/wording { tidied }
-import ./cells { Row, read_rows }
+import ./cells { Row, Separator, guess_separator, read_rows }
 import ./meaning {
   Place, are_facts_of, cell_at, filled_in_row, filled_places, has_heading_of, has_lone_column,
   has_no_repeats, has_values_of, is_fact_of, is_joined_heading, label_at, label_of, row_size,
@@ -31,11 +31,15 @@ pub data Shape is Json { heading_rows: HeadingRows, label_columns: LabelColumns 
 // and the order of labels that the text gives.
 pub data Source is Json {
   text: Text,
+  // This is none in a table that was saved before it could be chosen.
+  separator: Separator? = none,
   shape: Shape,
   mark: DecimalMark,
   names: List<Text> = [],
   orders: List<List<Text>> = [],
 }
+
+pub fn Source.parted_by(self) -> Separator { @separator else guess_separator(@text) }
 
 pub data Received { dataset: Dataset, arrangement: Arrangement }
 
@@ -73,7 +77,7 @@ pub fn Problem.line(self) -> Int? {
 
 pub fn Source.read(self) -> Received fails Problem {
   claim if succeeds {
-    read_rows(@text) returns rows
+    read_rows(@text, @parted_by()) returns rows
       and has_values_of(result.dataset, rows, @shape, @mark)
       and has_heading_of(result.dataset, rows, @shape)
   }
@@ -83,7 +87,7 @@ pub fn Source.read(self) -> Received fails Problem {
     every level in result.dataset.levels { has_no_repeats(level.labels) }
   }
 
-  rows = read_rows(@text) catch error { fail Problem.bad_quotes(error.line) }
+  rows = read_rows(@text, @parted_by()) catch error { fail Problem.bad_quotes(error.line) }
   if rows.size <= @shape.heading_rows { fail Problem.no_values }
   (head, body) = (rows[..@shape.heading_rows], rows[@shape.heading_rows..])
   width = used_width(head, body)

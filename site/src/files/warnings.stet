@@ -9,7 +9,8 @@ const most_named = 12
 
 // `dataset` is what the source was read as.
 pub fn warnings_for(source: Source, dataset: Dataset) -> List<Text> {
-  (rows, dittos) = (read_rows(source.text), lines_with_dittos(source.text)) catch _ {
+  (text, separator) = (source.text[..], source.parted_by())
+  (rows, dittos) = (read_rows(text, separator), lines_with_dittos(text, separator)) catch _ {
     panic("the source has been read")
   }
 

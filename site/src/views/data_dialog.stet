@@ -4,6 +4,7 @@ import router
 import uploads
 import extra/code_view { CodeField, Mark }
 import widgets/dialog
+import ../files/cells { Separator }
 import ../files/guess { guess_source }
 import ../files/source { HeadingRows, LabelColumns, Problem, Shape, Source, most_levels }
 import ../files/warnings { warnings_for }
@@ -24,14 +25,16 @@ pub view DataDialog(start: Source?, warning: Text?, on.accept: Source, on.close)
   // For a new text, these follow the guess until the person chooses otherwise. For one that's being
   // corrected they stay as they were, so that a slip in one cell can't change how the rest are
   // read.
+  var separator: Separator? = start?.parted_by()
   var shape: Shape? = start?.shape
   var mark: DecimalMark? = start?.mark
   var file_notice = ""
 
   live title = if start is none { "A new table" } else { "This table's data" }
-  live guess = guess_source(@text, chosen_shape: @shape)
+  live guess = guess_source(@text, chosen_shape: @shape, chosen_separator: @separator)
   live source = Source {
     text: @text,
+    separator: @guess.separator,
     shape: @guess.shape,
     mark: @mark else @guess.mark,
     names: @names,
@@ -39,7 +42,11 @@ pub view DataDialog(start: Source?, warning: Text?, on.accept: Source, on.close)
   }
 
   live reading = reading_of(@source)
-  live has_changes = if start is none { not @text.is_blank() } else { start != @source }
+  live has_changes = if start is some(began) {
+    Source { ..began, separator: began.parted_by() } != @source
+  } else {
+    not @text.is_blank()
+  }
 
   task guard_changes {
     run while @has_changes
@@ -54,6 +61,11 @@ pub view DataDialog(start: Source?, warning: Text?, on.accept: Source, on.close)
     may_close = not @has_changes
       or await dialog.confirm(discard_question, accept: "Discard", decline: "Keep editing")
     if may_close { await on.close() }
+  }
+
+  // The shape, the mark and the names were those of other cells.
+  fn part_by(chosen: Separator?) {
+    (@separator, @shape, @mark, @names) = (chosen, none, none, [])
   }
 
   fn reshape(chosen: Shape) {
@@ -74,7 +86,8 @@ pub view DataDialog(start: Source?, warning: Text?, on.accept: Source, on.close)
     if Files.size(file) > largest_file {
       @file_notice = "That file is over a megabyte, which is too much for one table."
     } else if await Files.read_text(file) is some(contents) {
-      (@text, @names, @shape, @mark, @file_notice) = (contents, [], none, none, "")
+      (@text, @file_notice) = (contents, "")
+      part_by(none)
     } else {
       @file_notice =
         "That isn't UTF-8 text. Save it as “CSV UTF-8”, or copy its cells and paste them."
@@ -112,6 +125,12 @@ pub view DataDialog(start: Source?, warning: Text?, on.accept: Source, on.close)
         if not @file_notice.is_empty() { <p class="alert danger" role="alert">{@file_notice}</p> }
       </uploads.DropZone>
       <div class="stack">
+        <label>
+          "The cells are parted by a"
+          <select value={@source.parted_by()} on.change={part_by(value)}>
+            for choice in Separator.all { <option value={choice.name}>{choice.name}</option> }
+          </select>
+        </label>
         <ShapeFields shape={@source.shape} on.set={reshape(value)}/>
         <label>
           "The text writes decimals with a"

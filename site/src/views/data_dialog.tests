@@ -184,6 +184,7 @@ test "a table can be pasted and set with the keys alone" {
 
 table Edit | field: Str                        | entry: Str {
   text     | "The table's text"                | "Region;Year;Men;Women\nEast;1920;1;2"
+  parting  | "The cells are parted by a"       | "bar"
   name     | "Name of level 3"                 | "Sex"
   shape    | "Columns of labels"               | "3"
   mark     | "The text writes decimals with a" | "point, so 1,234.5 is set as 1 234,5"
@@ -307,18 +308,31 @@ table Parting | sign: Str {
   bar         | "|"
 }
 
+test "a line that's added later can't change the separator, but a new file has its own" {
+  set_time_limit(120s)
+  tab = open_with(sourced_census.cut_text("\nSource").0)
+  begin_correction(tab)
+  tab.type("The table's text", sourced_census)
+  expect tab.value(separator_field) == "tab" and first_value(tab) == "1,5, for North, Men, 1900."
+  tab.add_file("new.csv", "text/csv", census.bytes)
+  tab.drop_files(css(".drop-zone"), ["new.csv"])
+  expect tab.value(separator_field) == "semicolon"
+}
+
 // Each line has more of the other sign than of its separator. A tab in a cell is read as a space.
 test "any separator can be chosen over any other, and the shape and the mark follow it" {
   set_time_limit(5m)
-  (meant, other) = (each(Parting.all), each(Parting.all))
-  if meant == other { return }
   text = in_lines("Town_a_b_c^Sex^Tons / Ely_a_b_c^Men^1.125 / Ely_a_b_c^Women^2.5")
   tab = open_tab("/")
-  begin_new_table(tab, text.replace("^", meant.sign).replace("_", other.sign))
-  tab.type(separator_field, other.name)
-  tab.type(separator_field, meant.name)
-  tab.click("Set this table")
-  town = "Ely_a_b_c".replace("_", if other == :tab { " " } else { other.sign })
-  expect on_page(tab, 1, ".of-rows") == [town, "Men", "Women"]
-  expect on_page(tab, 1, ".value") == ["1,125", "2,5"]
+  for meant in Parting.all {
+    for other in Parting.all.filter(it => it != meant) {
+      begin_new_table(tab, text.replace("^", meant.sign).replace("_", other.sign))
+      tab.type(separator_field, other.name)
+      tab.type(separator_field, meant.name)
+      tab.click("Set this table")
+      town = "Ely_a_b_c".replace("_", if other == :tab { " " } else { other.sign })
+      expect on_page(tab, 1, ".of-rows") == [town, "Men", "Women"]
+      expect on_page(tab, 1, ".value") == ["1,125", "2,5"]
+    }
+  }
 }
