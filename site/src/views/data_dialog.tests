@@ -1,4 +1,5 @@
 import test_tabs { BrowserTab, css, open_tab, role }
+import ../files/tex { floats_in }
 import ../helpers {
   begin_correction, begin_new_table, census, in_lines, latex_of, on_page, open_with, outlines,
   verdict,
@@ -9,6 +10,13 @@ with test_tabs
 
 fn first_value(tab: BrowserTab) -> Text {
   tab.texts(css(".found"))[0].cut_text("The first is ").1 else panic("no value is shown")
+}
+
+// Each line of the LaTeX's first page, as TeX would print its label and its figures.
+fn body_of(tab: BrowserTab) -> List<List<Text>> {
+  floats_in(latex_of(tab))[0].body.map(row => {
+    [row[0].text] + row[1..].chunks(2).map(halves => halves[0].text + halves[1].text)
+  })
 }
 
 test "a pasted table is shown as it was read, and then set" {
@@ -335,4 +343,16 @@ test "any separator can be chosen over any other, and the shape and the mark fol
       expect on_page(tab, 1, ".value") == ["1,125", "2,5"]
     }
   }
+}
+
+test "a value that's named as not suiting the mark is printed as it was typed, with its minus" {
+  tab = open_tab("/")
+  begin_new_table(
+    tab,
+    in_lines("Region;A;B / North;2,5;1.234 (0.021) / South;1,234 (5);-12345 (0.5)"),
+  )
+  expect warnings(tab) == ["{stray_opening}1.234 (0.021) · -12345 (0.5)."]
+  tab.click("Set this table")
+  expect on_page(tab, 1, ".value") == ["2,5", "1.234 (0.021)", "1,234 (5)", "−12345 (0.5)"]
+  expect body_of(tab) == [["North", "2,5", "1.234 (0.021)"], ["South", "1,234 (5)", "−12345 (0.5)"]]
 }
