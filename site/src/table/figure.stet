@@ -4,7 +4,7 @@ import unicode
 import ./printing {
   after_point, as_decimals, as_lead, before_point, characters, digits, digits_size, first_point,
   first_start, grouped, grouped_digit, groups_size, has_only_decimals, is_after_letter,
-  is_after_opening, left_half, right_half, separator_size, units_size,
+  is_after_opening, keystrokes, left_half, right_half, separator_size, units_size,
 }
 
 part proofs/figure
@@ -30,6 +30,11 @@ pub fn Figure.read(received: Str, mark: DecimalMark) -> Figure {
 
   // Nor is a sign, a bracket or any other character lost, added or moved past a digit.
   claim characters(result.left) + characters(result.right) == characters(received)
+
+  // A cell that doesn't suit the mark gains and loses nothing at all, but for its minuses.
+  claim if not mark.suits_each_number(received) {
+    keystrokes(result.left) + keystrokes(result.right) == keystrokes(received)
+  }
 
   // See `numbers_keep_their_size` for what this means for thousands and decimals.
   claim result.left == left_half(received, mark) and result.right == right_half(received, mark)

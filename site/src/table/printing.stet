@@ -11,6 +11,11 @@ pub spec fn characters(text: [u8]) -> [Int] {
     .map(it => if it == 0x2212 { 0x2d } else { it })
 }
 
+// All the code points of a text, with a minus counted as a hyphen.
+pub spec fn keystrokes(text: [u8]) -> [Int] {
+  utf8_chars(text).map(it => if it == 0x2212 { 0x2d } else { it })
+}
+
 // A hyphen that opens a cell is a minus if anything follows the units of its first number.
 pub spec fn left_half(cell: [u8], mark: DecimalMark) -> [u8] {
   left = before_point(cell, mark, opens_cell: true)
