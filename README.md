@@ -60,16 +60,17 @@ It's written in Stet, whose pages are experimental. It has only been tried in Ch
 **Digits are never rounded or cut.** A value is text, and is never turned into a number.
 
 - Proved: a figure keeps all its digits, signs and other characters in order. Only its commas, points,
-  spaces and apostrophes can change, and a hyphen can become a minus, by the rule below. Every number
-  in a cell is printed with just its own units, and then a comma and its own decimals, and the first
+  spaces and apostrophes can change, and a hyphen can become a minus, by the rule below. In a value
+  that doesn't suit the mark, only the minus can change. In any other, every number
+  is printed with just its own units, and then a comma and its own decimals, and the first
   number lines up at its units. A figure is whole inside its column by the widths of Times, and
   columns don't overlap. A table is called too wide just when the least width that's found for it
   passes the measure, and no column passes the measure in one that's said to fit.
 - Where that stops: the proof about units and decimals is for cells whose numbers all suit the chosen
   mark, with their thousands in threes, and with more between them than commas, points, a space or an
   apostrophe. Nor does it cover a number straight after an abbreviation's point, as in `c.1900`, which
-  is tested. It's tested that a number which doesn't suit the mark, such as `1234,567` in a table of
-  points, is left as it came, and that the dialog names it before you set the table.
+  is tested. It's tested that the dialog names a value that doesn't suit the mark, such as `1234,567`
+  in a table of points, before you set the table.
 - Only tested: the choice of decimal mark, the widths of the letters, that the caption and the note
   stay inside the measure, and refusing to print a table that doesn't fit.
 
@@ -160,8 +161,8 @@ begins a cell is also a minus if anything follows the units of the cell's first 
   A device without either has its own serif held to those widths. A character that Times lacks is
   allowed one em. If that's too little, as for an emoji, its line is squeezed into its room.
 - Figures get a decimal comma, a true minus, and thin spaces between thousands. Marks such as `*`
-  hang to the right. A number whose commas and points don't suit the chosen mark, such as
-  `12.03.1901`, is left just as it came. A figure's numbers run from left to right, even beside a
+  hang to the right. A value with any number that doesn't suit the chosen mark, such as `12.03.1901`,
+  or `1.234 (0.021)` in a table of commas, is left just as it came, but for its minuses. A figure's numbers run from left to right, even beside a
   Hebrew or Arabic word.
 - The LaTeX has the page's own characters, so `--` stays two hyphens and a straight quote stays
   straight. TeX is told to stop at a character that its font lacks. Each page is a float, and there's

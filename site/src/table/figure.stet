@@ -3,8 +3,9 @@
 import unicode
 import ./printing {
   after_point, as_decimals, as_lead, before_point, characters, digits, digits_size, first_point,
-  first_start, grouped, grouped_digit, groups_size, has_only_decimals, is_after_letter,
-  is_after_opening, keystrokes, left_half, right_half, separator_size, units_size,
+  first_start, grouped, grouped_digit, groups_size, has_only_decimals, is_after_bare_mark,
+  is_after_letter, is_suited, is_after_opening, keystrokes, left_half, right_half, separator_size,
+  units_size,
 }
 
 part proofs/figure
@@ -39,19 +40,23 @@ pub fn Figure.read(received: Str, mark: DecimalMark) -> Figure {
   // See `numbers_keep_their_size` for what this means for thousands and decimals.
   claim result.left == left_half(received, mark) and result.right == right_half(received, mark)
 
-  (units, after) = up_to_units(received, mark, opens_cell: true)
+  // One number with the other mark casts doubt on the rest, as in "1.234 (0.021)".
+  is_converted = mark.suits_each_number(received)
+  (units, after) = up_to_units(received, mark, is_converted, opens_cell: true)
   var right = "", rest = after
 
   // A cell may hold more numbers, as "1.5 (0.25)" does, and each of them gets a comma.
   while not rest.is_empty() {
     invariant digits(units) + digits(right) + digits(rest) == digits(received)
     invariant characters(units) + characters(right) + characters(rest) == characters(received)
-    invariant right.bytes + after_point(rest, mark) == right_half(received, mark)
+    invariant is_converted
+      or keystrokes(units) + keystrokes(right) + keystrokes(rest) == keystrokes(received)
+    invariant right.bytes + after_point(rest, mark, is_converted) == right_half(received, mark)
     invariant right.is_empty() == (rest.size == after.size) and rest.size <= after.size
 
     end = numeral_run(rest)
-    (next_units, next_rest) = up_to_units(rest[end..], mark, opens_cell: false)
-    decimals = with_comma(rest[..end], mark)
+    (next_units, next_rest) = up_to_units(rest[end..], mark, is_converted, opens_cell: false)
+    decimals: Text = if is_converted { with_comma(rest[..end], mark) } else { rest[..end] }
     proof characters_cut(rest, end)
     proof characters_join(decimals, next_units)
     proof characters_join(right, decimals + next_units)
@@ -63,17 +68,18 @@ pub fn Figure.read(received: Str, mark: DecimalMark) -> Figure {
 }
 
 // Sets a text as far as the units of its first number, and returns that and the rest.
-fn up_to_units(text: Str, mark: DecimalMark, opens_cell: Bool) -> (Text, Str) {
+fn up_to_units(text: Str, mark: DecimalMark, is_converted: Bool, opens_cell: Bool) -> (Text, Str) {
   claim digits(result.0) + digits(result.1) == digits(text)
   claim characters(result.0) + characters(result.1) == characters(text)
-  claim result.0 == before_point(text, mark, opens_cell)
+  claim is_converted or keystrokes(result.0) + keystrokes(result.1) == keystrokes(text)
+  claim result.0 == before_point(text, mark, is_converted, opens_cell)
   claim result.1 == text.bytes[first_point(text, mark)..]
 
   start = number_start(text, mark) else return (text, "")
   end = units_end(text, start, mark)
   lead = signed_lead(text, start, opens_cell)
   var units = Text(text[start..end])
-  if is_sound_ending(text[end..], mark) { units = in_thousands(units) }
+  if is_converted { units = in_thousands(units) }
   proof units_have_only_separators(text.bytes[start..], mark)
   proof characters_cut(text, end)
   proof characters_cut(text.bytes[..end], start)
@@ -105,6 +111,8 @@ pub fn numbers_in(cell: Str) -> List<Text> {
 
 // The marks in ".5" and "(,5)" begin a number, but those in "c.5" and "1...5" don't.
 fn ends_in_bare_mark(text: Str) -> Bool {
+  claim result == is_after_bare_mark(text)
+
   before = text.strip_suffix(".") else text.strip_suffix(",") else return false
   not ends_in_letter(before) and not before.ends_with(".")
 }
@@ -116,10 +124,14 @@ pub fn DecimalMark.suits(self, number: Str) -> Bool {
   digit_run(decimals) == decimals.size
 }
 
-// Whether a cell has no number with a stray comma or point, which would be left as it came.
+// Whether a cell has no number with a stray comma or point. If it has one, it's left as it came.
 pub fn DecimalMark.suits_each_number(self, cell: Str) -> Bool {
+  claim result == is_suited(cell, self)
+
   var rest = cell
   while number_start(rest, self) is some(start) {
+    invariant is_suited(rest, self) == is_suited(cell, self)
+
     after_units = rest[units_end(rest, start, self)..]
     if ends_in_bare_mark(rest[..start]) or not is_sound_ending(after_units, self) { return false }
     rest = after_units[numeral_run(after_units)..]
@@ -192,7 +204,7 @@ fn numeral_run(text: Str) -> Size {
 }
 
 // Whether the only digits that are joined to a number after its units are its decimals. If not, as
-// in 12.03.1901, changing any of its signs could change its meaning, so it's left as it came.
+// in 12.03.1901, changing any of its signs could change its meaning.
 fn is_sound_ending(rest: Str, mark: DecimalMark) -> Bool {
   claim result == has_only_decimals(rest, mark)
 
@@ -206,6 +218,7 @@ fn signed_lead(text: Str, start: Size, opens_cell: Bool) -> Text {
   require start <= text.size
   claim digits(result) == digits(text.bytes[..start])
   claim characters(result) == characters(text.bytes[..start])
+  claim keystrokes(result) == keystrokes(text.bytes[..start])
   claim result == as_lead(text, start, opens_cell)
 
   lead = text[..start]
@@ -234,6 +247,7 @@ pub fn starts_with_number(text: Str) -> Bool {
 fn with_opening_minus(units: Str, has_more: Bool) -> Text {
   claim digits(result) == digits(units)
   claim characters(result) == characters(units)
+  claim keystrokes(result) == keystrokes(units)
 
   unsigned = units.strip_prefix("-") else return units
   if has_more { minus + unsigned } else { units }
@@ -263,5 +277,5 @@ fn with_comma(rest: Str, mark: DecimalMark) -> Text {
   claim result == as_decimals(rest, mark)
 
   decimals = rest.strip_prefix(mark.sign) else return rest
-  if digit_run(decimals) > 0 and is_sound_ending(rest, mark) { "," + decimals } else { rest }
+  if digit_run(decimals) > 0 { "," + decimals } else { rest }
 }

@@ -236,20 +236,25 @@ pub fn Jumble.is_sound(self, mark: DecimalMark) -> Bool {
     and thousands.all(((joint, run)) => joint.sign == mark.thousands_sign and run == :three)
 }
 
-test "digits that are joined by any signs are set as one sound number, or else just as they came" (
+test "digits that are joined by any signs are set as sound numbers if all in the cell are, or else as they came" (
   jumbles: List<Jumble>,
   mark: DecimalMark,
 ) {
   printed = Figure.read(jumbles.map(it => it.text()).join(" / "), mark).text()
   for at, jumble in jumbles {
     (text, number) = (jumble.text(), printed.split_text(" / ")[at])
-    if jumble.is_sound(mark) {
+    if jumbles.all(it => it.is_sound(mark)) {
       expect number.replace(thin_space, "")
         == text.replace(mark.thousands_sign, "").replace(mark.sign, ",")
     } else {
       expect number == text
     }
   }
+}
+
+test "one number that doesn't suit the mark leaves the others in its cell as they came" {
+  expect shown("1.234 (0.021)", :comma) == "1.234| (0.021)"
+  expect shown("-1'234.5 (-12 345; 2,5)", :point) == "−1'234|.5 (−12 345; 2,5)"
 }
 
 test "a fraction that begins with the other mark doesn't suit, but a sign beside a number does" {

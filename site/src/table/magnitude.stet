@@ -3,8 +3,8 @@
 import ./figure { DecimalMark, Figure }
 import ./printing {
   after_point, as_decimals, as_lead, before_point, decimal_sign, digits, digits_size, first_point,
-  first_start, grouped, grouped_digit, groups_size, has_only_decimals, is_after_letter, left_half,
-  numerals_size, right_half, separator_size, units_size,
+  first_start, grouped, grouped_digit, groups_size, has_only_decimals, is_after_bare_mark,
+  is_after_letter, is_suited, left_half, numerals_size, right_half, separator_size, units_size,
 }
 
 part proofs/magnitude
@@ -54,6 +54,7 @@ spec fn Number.fraction(self, sign: u8) -> [u8] {
 spec fn Number.is_well_written(self, mark: DecimalMark) -> Bool {
   has_no_digit(@lead)
     and @lead.last() != decimal_sign(mark)
+    and not is_after_bare_mark(@lead)
     and are_digits(@first)
     and are_digits(@decimals)
     and (@first.size > 0 or (@decimals.size > 0 and not is_after_letter(@lead)))

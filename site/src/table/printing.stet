@@ -18,25 +18,37 @@ pub spec fn keystrokes(text: [u8]) -> [Int] {
 
 // A hyphen that opens a cell is a minus if anything follows the units of its first number.
 pub spec fn left_half(cell: [u8], mark: DecimalMark) -> [u8] {
-  left = before_point(cell, mark, opens_cell: true)
+  left = before_point(cell, mark, is_suited(cell, mark), opens_cell: true)
   is_signed = left.starts_with("-") and first_point(cell, mark) < cell.size
   if is_signed { "−".bytes + left[1..] } else { left }
 }
 
 pub spec fn right_half(cell: [u8], mark: DecimalMark) -> [u8] {
-  after_point(cell[first_point(cell, mark)..], mark)
+  after_point(cell[first_point(cell, mark)..], mark, is_suited(cell, mark))
+}
+
+// No number of the cell has a stray comma or point before it, or among its digits.
+pub spec fn is_suited(cell: [u8], mark: DecimalMark) -> Bool {
+  decreases cell.size
+
+  start = first_start(cell, mark)
+  if start == cell.size { return true }
+  rest = cell[first_point(cell, mark)..]
+  not is_after_bare_mark(cell[..start])
+    and has_only_decimals(rest, mark)
+    and is_suited(rest[numerals_size(rest)..], mark)
 }
 
 // Sets the decimals that a text begins with, and then each of the later numbers.
-pub spec fn after_point(text: [u8], mark: DecimalMark) -> [u8] {
+pub spec fn after_point(text: [u8], mark: DecimalMark, is_converted: Bool) -> [u8] {
   decreases text.size
 
   if text.is_empty() { return [] }
   end = numerals_size(text)
   rest = text[end..]
-  as_decimals(text[..end], mark)
-    + before_point(rest, mark, opens_cell: false)
-    + after_point(rest[first_point(rest, mark)..], mark)
+  (if is_converted { as_decimals(text[..end], mark) } else { text[..end] })
+    + before_point(rest, mark, is_converted, opens_cell: false)
+    + after_point(rest[first_point(rest, mark)..], mark, is_converted)
 }
 
 // Where the units of the first number end. With no number, that's the end of the cell.
@@ -48,13 +60,17 @@ pub spec fn first_point(cell: [u8], mark: DecimalMark) -> Int {
   start + units_size(cell[start..], mark)
 }
 
-pub spec fn before_point(cell: [u8], mark: DecimalMark, opens_cell: Bool) -> [u8] {
+pub spec fn before_point(
+  cell: [u8],
+  mark: DecimalMark,
+  is_converted: Bool,
+  opens_cell: Bool,
+) -> [u8] {
   start = first_start(cell, mark)
   if start == cell.size { return cell }
   end = first_point(cell, mark)
   units = cell[start..end]
-  as_lead(cell, start, opens_cell)
-    + if has_only_decimals(cell[end..], mark) { grouped(digits(units)) } else { units }
+  as_lead(cell, start, opens_cell) + if is_converted { grouped(digits(units)) } else { units }
 }
 
 // Whether all the digits that are joined on after a number's units come straight after its mark.
@@ -88,6 +104,13 @@ pub spec fn is_after_letter(text: [u8]) -> Bool {
   utf8_chars(text).last() is some(point)
     and Char.of(point) is some(last)
     and unicode.is_letter(last)
+}
+
+// A comma or a point that doesn't end an abbreviation or a row of dots.
+pub spec fn is_after_bare_mark(text: [u8]) -> Bool {
+  text.last() is some(',' | '.')
+    and not is_after_letter(text[..text.size - 1])
+    and not text[..text.size - 1].ends_with(".")
 }
 
 // An opening bracket, or a space of any width.
@@ -137,10 +160,10 @@ pub spec fn grouped_digit(units: [u8], at: Int) -> [u8] {
   if at > 0 and (units.size - at) % 3 == 0 { "\u{202f}".bytes + [digit] } else { [digit] }
 }
 
-// The author's mark becomes a comma if just decimals follow it. Any other sign is left alone.
+// The author's mark becomes a comma if decimals follow it. Any other sign is left alone.
 pub spec fn as_decimals(text: [u8], mark: DecimalMark) -> [u8] {
   has_mark = text.size > 1 and text[0] == decimal_sign(mark) and text[1].is_digit()
-  if has_mark and has_only_decimals(text, mark) { ",".bytes + text[1..] } else { text }
+  if has_mark { ",".bytes + text[1..] } else { text }
 }
 
 pub spec fn decimal_sign(mark: DecimalMark) -> u8 {

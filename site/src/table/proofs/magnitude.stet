@@ -22,7 +22,7 @@ proof fn halves_keep_their_size(numbers: [Number], tail: [u8], mark: DecimalMark
   split_first(numbers, mark)
   later_numbers(numbers[1..], tail, mark)
   one_number(cell, number, rest, mark, true)
-  left = before_point(cell, mark, true)
+  left = before_point(cell, mark, true, true)
   prove if left.starts_with("-") { numerals("−".bytes + left[1..]) == numerals(left) }
 }
 
@@ -46,7 +46,8 @@ proof fn later_numbers(numbers: [Number], tail: [u8], mark: DecimalMark) {
 
   spec text = written(numbers, mark) + tail
   claim ends_number(text, mark)
-  claim numerals(after_point(text, mark)) == meant(numbers) + numerals(tail)
+  claim is_suited(text[numerals_size(text)..], mark)
+  claim numerals(after_point(text, mark, true)) == meant(numbers) + numerals(tail)
 
   if numbers.size > 0 {
     rest = written(numbers[1..], mark) + tail
@@ -61,11 +62,12 @@ proof fn later_number(text: [u8], number: Number, rest: [u8], mark: DecimalMark)
   require number.is_well_written(mark) and number.stands_apart(mark) and ends_number(rest, mark)
   require text == number.lead + number.written_units() + number.fraction(decimal_sign(mark)) + rest
   claim ends_number(text, mark)
-  claim numerals(after_point(text, mark))
+  claim is_suited(text[numerals_size(text)..], mark) == is_suited(rest[numerals_size(rest)..], mark)
+  claim numerals(after_point(text, mark, true))
     == numerals(number.lead)
       + number.units()
       + number.fraction(',')
-      + numerals(after_point(rest, mark))
+      + numerals(after_point(rest, mark, true))
 
   end = numerals_size(number.lead)
   prove end < number.lead.size and numerals_size(text) == end
@@ -78,10 +80,10 @@ proof fn later_number(text: [u8], number: Number, rest: [u8], mark: DecimalMark)
   prove if number.first.is_empty() { not is_after_letter(shorter.lead) }
   one_number(text[end..], shorter, rest, mark, false)
   later = text[end..]
-  prove after_point(text, mark)
+  prove after_point(text, mark, true)
     == number.lead[..end]
-      + before_point(later, mark, false)
-      + after_point(later[first_point(later, mark)..], mark)
+      + before_point(later, mark, true, false)
+      + after_point(later[first_point(later, mark)..], mark, true)
   prove numerals(number.lead) == numerals(number.lead[..end]) + numerals(shorter.lead)
   prove shorter.units() == number.units() and shorter.fraction(',') == number.fraction(',')
 }
@@ -95,9 +97,11 @@ proof fn lead_ends_number(text: [u8], number: Number, mark: DecimalMark) {
 proof fn one_number(cell: [u8], number: Number, rest: [u8], mark: DecimalMark, opens_cell: Bool) {
   require number.is_well_written(mark) and ends_number(rest, mark)
   require cell == number.lead + number.written_units() + number.fraction(decimal_sign(mark)) + rest
-  claim numerals(before_point(cell, mark, opens_cell)) == numerals(number.lead) + number.units()
-  claim numerals(after_point(cell[first_point(cell, mark)..], mark))
-    == number.fraction(',') + numerals(after_point(rest, mark))
+  claim is_suited(cell, mark) == is_suited(rest[numerals_size(rest)..], mark)
+  claim numerals(before_point(cell, mark, true, opens_cell))
+    == numerals(number.lead) + number.units()
+  claim numerals(after_point(cell[first_point(cell, mark)..], mark, true))
+    == number.fraction(',') + numerals(after_point(rest, mark, true))
 
   (start, units) = (number.lead.size, number.written_units())
   after = number.fraction(decimal_sign(mark)) + rest
@@ -196,15 +200,15 @@ proof fn decimals_get_a_comma(number: Number, rest: [u8], mark: DecimalMark) {
   require are_digits(number.decimals) and ends_number(rest, mark)
 
   spec text = number.fraction(decimal_sign(mark)) + rest
-  claim numerals(after_point(text, mark))
-    == number.fraction(',') + numerals(after_point(rest, mark))
+  claim numerals(after_point(text, mark, true))
+    == number.fraction(',') + numerals(after_point(rest, mark, true))
 
   if number.decimals.size > 0 {
     (size, end) = (1 + number.decimals.size, numerals_size(rest))
     prove numerals_size(text) == size + end
     ending_has_only_decimals(number, rest, mark)
     prove as_decimals(text[..size + end], mark) == number.fraction(',') + rest[..end]
-    prove after_point(text, mark) == number.fraction(',') + after_point(rest, mark)
+    prove after_point(text, mark, true) == number.fraction(',') + after_point(rest, mark, true)
     prove numerals(number.fraction(',')) == number.fraction(',')
   }
 }
