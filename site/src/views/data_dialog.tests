@@ -356,3 +356,9 @@ test "a value that's named as not suiting the mark is printed as it was typed, w
   expect on_page(tab, 1, ".value") == ["2,5", "1.234 (0.021)", "1,234 (5)", "−12345 (0.5)"]
   expect body_of(tab) == [["North", "2,5", "1.234 (0.021)"], ["South", "1,234 (5)", "−12345 (0.5)"]]
 }
+
+test "a hyphen for nil, with its error in brackets, doesn't get a minus" {
+  tab = open_with(in_lines("Case;V / a;- (0,5) / b;-$5,50 / c;(-1,5)"))
+  expect on_page(tab, 1, ".value") == ["- (0,5)", "−$5,50", "(−1,5)"]
+  expect body_of(tab).map(row => row[1]) == ["- (0,5)", "−$5,50", "(−1,5)"]
+}
