@@ -61,6 +61,7 @@ test "a hyphen before a number is a minus after a bracket or a space" {
 test "other hyphens are set as they always were" {
   expect shown("1.5-2.5", :point) == "1|,5-2,5" and shown("1 - 2", :point) == "1| - 2"
   expect shown("<-1", :point) == "<-1|" and shown("5 (-)", :point) == "5| (-)"
+  expect shown("-(0.5)", :point) == "−(0|,5)" and shown("- 0.5", :point) == "− 0|,5"
   expect shown("-$5.5", :point) == "−$5|,5" and shown("-$5", :point) == "-$5|"
 }
 
@@ -96,6 +97,31 @@ test "a hyphen before any number in a cell is a minus just where it's a sign" (
     lead = numbers[at].0
     if lead.makes_sign or (at == 0 and lead == :nothing) { '−' } else { '-' }
   })
+}
+
+table Gap | text: Str {
+  plain   | " "
+  fixed   | "\u{a0}"
+  figure  | "\u{2007}"
+  thin    | "\u{2009}"
+  narrow  | "\u{202f}"
+  wide    | "\u{3000}"
+}
+
+table Bracket | text: Str {
+  round       | "("
+  square      | "["
+  curly       | "\{"
+}
+
+test "a nil before a space and a bracket leaves the rest of its cell to be set as it would be alone" (
+  gap: Gap,
+  bracket: Bracket,
+  numbers: List<(Lead, Digits)>,
+  mark: DecimalMark,
+) {
+  rest = bracket.text + numbers.map(((lead, number)) => "{number.text}{lead.text}-").join("")
+  expect shown("-{gap.text}{rest}", mark) == "-" + shown(gap.text + rest, mark)
 }
 
 test "a number too long for a computer's arithmetic keeps every digit" {
