@@ -153,7 +153,7 @@ needs a column of its own,** to the left of its members:
 **A minus.** A hyphen directly before a number is a minus when it begins the cell, or follows an
 opening bracket or a space. So `(-1.96)` gets one, and `1.5-2.5` keeps its hyphen. A hyphen that
 begins a cell is also a minus if anything follows the units of the cell's first number, as in
-`-$5.50`.
+`-$5.50`, unless a space and an opening bracket follow it. So `- (0,5)` keeps its hyphen, for nil.
 
 ## What the brief left open
 

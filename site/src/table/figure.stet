@@ -4,8 +4,8 @@ import unicode
 import ./printing {
   after_point, as_decimals, as_lead, before_point, characters, digits, digits_size, first_point,
   first_start, grouped, grouped_digit, groups_size, has_only_decimals, is_after_bare_mark,
-  is_after_letter, is_suited, is_after_opening, keystrokes, left_half, right_half, separator_size,
-  units_size,
+  is_after_letter, is_nil, is_suited, is_after_opening, keystrokes, left_half, right_half,
+  separator_size, units_size,
 }
 
 part proofs/figure
@@ -235,7 +235,13 @@ fn ends_in_opening(text: Str) -> Bool {
   claim result == is_after_opening(text)
 
   last = last_character(text) else return false
-  last is '(' | '[' | '{' | ' ' | '\u{a0}' | '\u{2000}'..='\u{200a}' | '\u{202f}' | '\u{3000}'
+  is_opening_bracket(last) or is_gap(last)
+}
+
+fn is_opening_bracket(character: Char) -> Bool { character is '(' | '[' | '{' }
+
+fn is_gap(character: Char) -> Bool {
+  character is ' ' | '\u{a0}' | '\u{2000}'..='\u{200a}' | '\u{202f}' | '\u{3000}'
 }
 
 pub fn starts_with_number(text: Str) -> Bool {
@@ -243,14 +249,20 @@ pub fn starts_with_number(text: Str) -> Bool {
 }
 
 // A hyphen that opens a cell may stand apart from its number, as in "-$5.50". It's a sign too if
-// the cell goes on past its units. By itself it stands for nil.
+// the cell goes on past its units. By itself it stands for nil, as it does in "- (0,5)".
 fn with_opening_minus(units: Str, has_more: Bool) -> Text {
   claim digits(result) == digits(units)
   claim characters(result) == characters(units)
   claim keystrokes(result) == keystrokes(units)
 
   unsigned = units.strip_prefix("-") else return units
-  if has_more { minus + unsigned } else { units }
+  if has_more and not opens_with_nil(units) { minus + unsigned } else { units }
+}
+
+fn opens_with_nil(text: Str) -> Bool {
+  claim result == is_nil(text)
+
+  text.char_list() is ['-', second, third, ..] and is_gap(second) and is_opening_bracket(third)
 }
 
 fn in_thousands(units: Str) -> Text {

@@ -16,11 +16,21 @@ pub spec fn keystrokes(text: [u8]) -> [Int] {
   utf8_chars(text).map(it => if it == 0x2212 { 0x2d } else { it })
 }
 
-// A hyphen that opens a cell is a minus if anything follows the units of its first number.
+// A hyphen that opens a cell is a minus if anything follows the units of its first number,
+// unless it's a nil.
 pub spec fn left_half(cell: [u8], mark: DecimalMark) -> [u8] {
   left = before_point(cell, mark, is_suited(cell, mark), opens_cell: true)
-  is_signed = left.starts_with("-") and first_point(cell, mark) < cell.size
+  is_signed = left.starts_with("-") and first_point(cell, mark) < cell.size and not is_nil(left)
   if is_signed { "−".bytes + left[1..] } else { left }
+}
+
+// A hyphen, a space of any width and an opening bracket.
+pub spec fn is_nil(text: [u8]) -> Bool {
+  points = utf8_chars(text)
+  points.size >= 3
+    and points[0] == 0x2d
+    and points[1] is 0x20 | 0xa0 | 0x2000..=0x200a | 0x202f | 0x3000
+    and points[2] is 0x28 | 0x5b | 0x7b
 }
 
 pub spec fn right_half(cell: [u8], mark: DecimalMark) -> [u8] {
