@@ -14,7 +14,6 @@ It's written in Stet, whose pages are experimental. It has only been tried in Ch
 
 ## Questions for the owner
 
-- **Should a value of four digits get a thin space?** All do, so a year as a value is set as `1 900`.
 - **Should a job be saved to a file?** There's one table, in the browser's storage. Once a sample or a
   new table has replaced it, only Undo brings it back, and not after a reload.
 - **Will someone put the LaTeX through TeX?** Nobody has. Its rules take the book's own spacing, so by a
@@ -121,6 +120,10 @@ text whose cells are parted by commas, and otherwise the comma. You can overrule
 table keeps its mark when you edit its data. Digits that are joined only by commas, points or the
 spaces between thousands count as one number. So `1 234.567` settles it, and `0.1,0.9` doesn't. A
 mark that follows a letter of any alphabet ends an abbreviation, as in `c.1900`.
+
+**Numbers of four digits** get a thin space, unless you choose "as typed" in the dialog, as you would
+for years. Then `1914` stays `1914`, but `7 500` and `12000` are spaced as ever. The choice is for the
+whole table, and stays with it.
 
 **A lone column of values** has a heading that isn't a level, and isn't in the outlines. It's printed
 above all the columns of figures, in every arrangement, on every page and in the LaTeX. It wraps like

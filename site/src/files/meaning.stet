@@ -2,7 +2,7 @@
 // it.
 import ../table/arrangement { Side }
 import ../table/dataset { Dataset, Fact, Level }
-import ../table/figure { DecimalMark }
+import ../table/figure { DecimalMark, FourDigits }
 import ../table/printing { left_half, right_half }
 import ./cells { Row }
 import ./source { Shape }
@@ -11,7 +11,13 @@ import ./source { Shape }
 pub spec data Place { row: Int, column: Int }
 
 // Each filled cell becomes one value, in the order of the text, and there are no others.
-pub spec fn has_values_of(dataset: Dataset, rows: [Row], shape: Shape, mark: DecimalMark) -> Bool {
+pub spec fn has_values_of(
+  dataset: Dataset,
+  rows: [Row],
+  shape: Shape,
+  mark: DecimalMark,
+  four_digits: FourDigits,
+) -> Bool {
   rows.size > shape.heading_rows
     and are_facts_of(
       dataset.facts,
@@ -20,6 +26,7 @@ pub spec fn has_values_of(dataset: Dataset, rows: [Row], shape: Shape, mark: Dec
       rows,
       shape,
       mark,
+      four_digits,
     )
 }
 
@@ -30,9 +37,11 @@ pub spec fn are_facts_of(
   rows: [Row],
   shape: Shape,
   mark: DecimalMark,
+  four_digits: FourDigits,
 ) -> Bool {
-  facts.size == places.size
-    and every at, fact in facts { is_fact_of(fact, levels, places[at], rows, shape, mark) }
+  facts.size == places.size and every at, fact in facts {
+    is_fact_of(fact, levels, places[at], rows, shape, mark, four_digits)
+  }
 }
 
 // A value has its own cell's figure, its own row's labels, and then its own column's headings.
@@ -43,10 +52,11 @@ pub spec fn is_fact_of(
   rows: [Row],
   shape: Shape,
   mark: DecimalMark,
+  four_digits: FourDigits,
 ) -> Bool {
   text = value_at(rows, shape, place.row, place.column)
-  fact.figure.left == left_half(text, mark)
-    and fact.figure.right == right_half(text, mark)
+  fact.figure.left == left_half(text, mark, four_digits)
+    and fact.figure.right == right_half(text, mark, four_digits)
     and fact.labels.size
       == shape.label_columns + (if has_lone_column(rows, shape) { 0 } else { shape.heading_rows })
     and every level, position in fact.labels {

@@ -3,7 +3,7 @@
 import json { Json }
 import ../table/arrangement { Arrangement, Side }
 import ../table/dataset { Dataset, Fact, Level, SameLabels }
-import ../table/figure { DecimalMark, Figure }
+import ../table/figure { DecimalMark, Figure, FourDigits }
 import ../table/wording { tidied }
 import ./cells { Row, Separator, guess_separator, read_rows }
 import ./meaning {
@@ -35,6 +35,7 @@ pub data Source is Json {
   separator: Separator? = none,
   shape: Shape,
   mark: DecimalMark,
+  four_digits: FourDigits = :spaced,
   names: List<Text> = [],
   orders: List<List<Text>> = [],
 }
@@ -78,7 +79,7 @@ pub fn Problem.line(self) -> Int? {
 pub fn Source.read(self) -> Received fails Problem {
   claim if succeeds {
     read_rows(@text, @parted_by()) returns rows
-      and has_values_of(result.dataset, rows, @shape, @mark)
+      and has_values_of(result.dataset, rows, @shape, @mark, @four_digits)
       and has_heading_of(result.dataset, rows, @shape)
   }
 
@@ -101,7 +102,15 @@ pub fn Source.read(self) -> Received fails Problem {
 
   var facts = List<Fact>(), lines = List<Int>()
   for at, row in body {
-    invariant are_facts_of(facts, levels, filled_places(rows, @shape, at), rows, @shape, @mark)
+    invariant are_facts_of(
+      facts,
+      levels,
+      filled_places(rows, @shape, at),
+      rows,
+      @shape,
+      @mark,
+      @four_digits,
+    )
 
     proof blanks_add_no_places(rows, @shape, at, column_labels.size)
     for column, column_path in column_labels {
@@ -112,6 +121,7 @@ pub fn Source.read(self) -> Received fails Problem {
         rows,
         @shape,
         @mark,
+        @four_digits,
       )
 
       value = row.cell(@shape.label_columns + column)
@@ -119,8 +129,8 @@ pub fn Source.read(self) -> Received fails Problem {
       if facts.size == most_values { fail Problem.too_many_values }
       path = row_labels[at] + column_path
       labels = List.filled_by(path.size, level => positions[(level, path[level])])
-      fact = Fact { labels, figure: Figure.read(value, @mark) }
-      prove is_fact_of(fact, levels, Place { row: at, column }, rows, @shape, @mark)
+      fact = Fact { labels, figure: Figure.read(value, @mark, @four_digits) }
+      prove is_fact_of(fact, levels, Place { row: at, column }, rows, @shape, @mark, @four_digits)
       facts.push(fact)
       lines.push(row.line)
     }

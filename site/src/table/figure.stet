@@ -16,6 +16,9 @@ pub table DecimalMark | sign: Str | thousands_sign: Str {
   point               | "."       | ","
 }
 
+// Whether units of four digits get a thin space, as a count should and a year shouldn't.
+pub type FourDigits = spaced | as_typed
+
 // A value as it's printed, cut in two where its column lines up. That's just before the comma, or
 // else after the units, so that a footnote's mark hangs to the right.
 pub data Figure { left: Text, right: Text }
@@ -25,7 +28,7 @@ pub const minus = "−"
 
 const spaces: List<Text> = [" ", "\u{a0}", "\u{2009}", thin_space, "'", "’"]
 
-pub fn Figure.read(received: Str, mark: DecimalMark) -> Figure {
+pub fn Figure.read(received: Str, mark: DecimalMark, four_digits: FourDigits = :spaced) -> Figure {
   // Every digit is printed, in its order, and none is added.
   claim digits(result.left) + digits(result.right) == digits(received)
 
@@ -38,11 +41,12 @@ pub fn Figure.read(received: Str, mark: DecimalMark) -> Figure {
   }
 
   // See `numbers_keep_their_size` for what this means for thousands and decimals.
-  claim result.left == left_half(received, mark) and result.right == right_half(received, mark)
+  claim result.left == left_half(received, mark, four_digits)
+    and result.right == right_half(received, mark, four_digits)
 
   // One number with the other mark casts doubt on the rest, as in "1.234 (0.021)".
   is_converted = mark.suits_each_number(received)
-  (units, after) = up_to_units(received, mark, is_converted, opens_cell: true)
+  (units, after) = up_to_units(received, mark, four_digits, is_converted, opens_cell: true)
   var right = "", rest = after
 
   // A cell may hold more numbers, as "1.5 (0.25)" does, and each of them gets a comma.
@@ -51,11 +55,13 @@ pub fn Figure.read(received: Str, mark: DecimalMark) -> Figure {
     invariant characters(units) + characters(right) + characters(rest) == characters(received)
     invariant is_converted
       or keystrokes(units) + keystrokes(right) + keystrokes(rest) == keystrokes(received)
-    invariant right.bytes + after_point(rest, mark, is_converted) == right_half(received, mark)
+    invariant right.bytes + after_point(rest, mark, four_digits, is_converted)
+      == right_half(received, mark, four_digits)
     invariant right.is_empty() == (rest.size == after.size) and rest.size <= after.size
 
     end = numeral_run(rest)
-    (next_units, next_rest) = up_to_units(rest[end..], mark, is_converted, opens_cell: false)
+    (next_units, next_rest) =
+      up_to_units(rest[end..], mark, four_digits, is_converted, opens_cell: false)
     decimals: Text = if is_converted { with_comma(rest[..end], mark) } else { rest[..end] }
     proof characters_cut(rest, end)
     proof characters_join(decimals, next_units)
@@ -68,18 +74,25 @@ pub fn Figure.read(received: Str, mark: DecimalMark) -> Figure {
 }
 
 // Sets a text as far as the units of its first number, and returns that and the rest.
-fn up_to_units(text: Str, mark: DecimalMark, is_converted: Bool, opens_cell: Bool) -> (Text, Str) {
+fn up_to_units(
+  text: Str,
+  mark: DecimalMark,
+  four_digits: FourDigits,
+  is_converted: Bool,
+  opens_cell: Bool,
+) -> (Text, Str) {
   claim digits(result.0) + digits(result.1) == digits(text)
   claim characters(result.0) + characters(result.1) == characters(text)
   claim is_converted or keystrokes(result.0) + keystrokes(result.1) == keystrokes(text)
-  claim result.0 == before_point(text, mark, is_converted, opens_cell)
+  claim result.0 == before_point(text, mark, four_digits, is_converted, opens_cell)
   claim result.1 == text.bytes[first_point(text, mark)..]
 
   start = number_start(text, mark) else return (text, "")
   end = units_end(text, start, mark)
   lead = signed_lead(text, start, opens_cell)
   var units = Text(text[start..end])
-  if is_converted { units = in_thousands(units) }
+  is_left_closed = four_digits == :as_typed and digit_run(units) == 4
+  if is_converted and not is_left_closed { units = in_thousands(units) }
   proof units_have_only_separators(text.bytes[start..], mark)
   proof characters_cut(text, end)
   proof characters_cut(text.bytes[..end], start)

@@ -1,6 +1,6 @@
 // Shows where a figure is cut with a bar, and its thin spaces as underscores.
-fn shown(received: Str, mark: DecimalMark) -> Text {
-  figure = Figure.read(received, mark)
+fn shown(received: Str, mark: DecimalMark, four_digits: FourDigits = :spaced) -> Text {
+  figure = Figure.read(received, mark, four_digits)
   "{figure.left}|{figure.right}".replace(thin_space, "_")
 }
 
@@ -18,6 +18,12 @@ test "thousands are set with thin spaces, however they came" {
   expect shown("1,234.5", :point) == "1_234|,5"
   expect shown("12 345", :comma) == "12_345|"
   expect shown("1'234.5", :point) == "1_234|,5"
+}
+
+test "four digits can be left as typed, but keep a space if they came with anything between them" {
+  expect shown("1914-1918", :comma, :as_typed) == "1914|-1918"
+  expect shown("-1234.5 (12345)", :point, :as_typed) == "−1234|,5 (12_345)"
+  expect shown("7 500; 7.500; 7'500", :comma, :as_typed) == "7_500|; 7_500; 7_500"
 }
 
 test "a sign that can't be a thousands separator is left as it came" {
@@ -199,6 +205,7 @@ test "every number in a cell keeps its sign, its units and its decimals" (
   numbers: List<Drawn>,
   opens_with_link: Bool,
   mark: DecimalMark,
+  four_digits: FourDigits,
 ) {
   var cell = "", expected = ""
   for at, number in numbers {
@@ -209,11 +216,17 @@ test "every number in a cell keeps its sign, its units and its decimals" (
 
     is_minus = number.sign == :hyphen and (number.link.makes_sign or not is_linked)
     sign = if is_minus { "−" } else { number.sign.written }
-    expected.add(link + sign + number.units("_") + (if at == 0 { "|" } else { "" }))
+    is_left_closed = four_digits == :as_typed and units.size == 4
+    expected.add(
+      link
+        + sign
+        + number.units(if is_left_closed { "" } else { "_" })
+        + (if at == 0 { "|" } else { "" })
+    )
     expected.add(number.fraction(","))
   }
 
-  if not numbers.is_empty() { expect shown(cell, mark) == expected }
+  if not numbers.is_empty() { expect shown(cell, mark, four_digits) == expected }
 }
 
 test "any text can be a figure" (received: Text, mark: DecimalMark) {

@@ -1,6 +1,6 @@
 // A figure that kept all its digits could still be a thousand times off. This says that none is. It
 // starts from the numbers that an author means, and knows nothing of how a cell is read.
-import ./figure { DecimalMark, Figure }
+import ./figure { DecimalMark, Figure, FourDigits }
 import ./printing {
   after_point, as_decimals, as_lead, before_point, decimal_sign, digits, digits_size, first_point,
   first_start, grouped, grouped_digit, groups_size, has_only_decimals, is_after_bare_mark,
@@ -17,17 +17,23 @@ pub spec data Group { separator: List<u8>, digits: List<u8> }
 
 // Each number of a cell is printed with all its units, and no comma or point among them. Then come
 // a comma and all its decimals, if it has any. The column lines up after the first number's units.
-pub proof fn numbers_keep_their_size(cell: Str, numbers: [Number], tail: [u8], mark: DecimalMark) {
+pub proof fn numbers_keep_their_size(
+  cell: Str,
+  numbers: [Number],
+  tail: [u8],
+  mark: DecimalMark,
+  four_digits: FourDigits,
+) {
   require numbers.size > 0 and cell.bytes == written(numbers, mark) + tail
   require every number in numbers { number.is_well_written(mark) }
   require every number in numbers[1..] { number.stands_apart(mark) }
   require has_no_digit(tail)
-  claim if Figure.read(cell, mark) returns figure {
+  claim if Figure.read(cell, mark, four_digits) returns figure {
     numerals(figure.left) == numerals(numbers[0].lead) + numbers[0].units()
       and numerals(figure.left) + numerals(figure.right) == meant(numbers) + numerals(tail)
   }
 
-  halves_keep_their_size(numbers, tail, mark)
+  halves_keep_their_size(numbers, tail, mark, four_digits)
 }
 
 // The digits, commas and points of a text, which are what a reader takes a number's size from.

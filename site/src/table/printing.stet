@@ -1,6 +1,6 @@
 // What should be printed for a cell. Nothing here runs: figure.stet is proved to agree with it.
 import unicode
-import ./figure { DecimalMark }
+import ./figure { DecimalMark, FourDigits }
 
 pub spec fn digits(text: [u8]) -> [u8] { text.filter(byte => byte.is_digit()) }
 
@@ -18,8 +18,8 @@ pub spec fn keystrokes(text: [u8]) -> [Int] {
 
 // A hyphen that opens a cell is a minus if anything follows the units of its first number,
 // unless it's a nil.
-pub spec fn left_half(cell: [u8], mark: DecimalMark) -> [u8] {
-  left = before_point(cell, mark, is_suited(cell, mark), opens_cell: true)
+pub spec fn left_half(cell: [u8], mark: DecimalMark, four_digits: FourDigits) -> [u8] {
+  left = before_point(cell, mark, four_digits, is_suited(cell, mark), opens_cell: true)
   is_signed = left.starts_with("-") and first_point(cell, mark) < cell.size and not is_nil(left)
   if is_signed { "−".bytes + left[1..] } else { left }
 }
@@ -33,8 +33,8 @@ pub spec fn is_nil(text: [u8]) -> Bool {
     and points[2] is 0x28 | 0x5b | 0x7b
 }
 
-pub spec fn right_half(cell: [u8], mark: DecimalMark) -> [u8] {
-  after_point(cell[first_point(cell, mark)..], mark, is_suited(cell, mark))
+pub spec fn right_half(cell: [u8], mark: DecimalMark, four_digits: FourDigits) -> [u8] {
+  after_point(cell[first_point(cell, mark)..], mark, four_digits, is_suited(cell, mark))
 }
 
 // No number of the cell has a stray comma or point before it, or among its digits.
@@ -50,15 +50,20 @@ pub spec fn is_suited(cell: [u8], mark: DecimalMark) -> Bool {
 }
 
 // Sets the decimals that a text begins with, and then each of the later numbers.
-pub spec fn after_point(text: [u8], mark: DecimalMark, is_converted: Bool) -> [u8] {
+pub spec fn after_point(
+  text: [u8],
+  mark: DecimalMark,
+  four_digits: FourDigits,
+  is_converted: Bool,
+) -> [u8] {
   decreases text.size
 
   if text.is_empty() { return [] }
   end = numerals_size(text)
   rest = text[end..]
   (if is_converted { as_decimals(text[..end], mark) } else { text[..end] })
-    + before_point(rest, mark, is_converted, opens_cell: false)
-    + after_point(rest[first_point(rest, mark)..], mark, is_converted)
+    + before_point(rest, mark, four_digits, is_converted, opens_cell: false)
+    + after_point(rest[first_point(rest, mark)..], mark, four_digits, is_converted)
 }
 
 // Where the units of the first number end. With no number, that's the end of the cell.
@@ -73,6 +78,7 @@ pub spec fn first_point(cell: [u8], mark: DecimalMark) -> Int {
 pub spec fn before_point(
   cell: [u8],
   mark: DecimalMark,
+  four_digits: FourDigits,
   is_converted: Bool,
   opens_cell: Bool,
 ) -> [u8] {
@@ -80,7 +86,9 @@ pub spec fn before_point(
   if start == cell.size { return cell }
   end = first_point(cell, mark)
   units = cell[start..end]
-  as_lead(cell, start, opens_cell) + if is_converted { grouped(digits(units)) } else { units }
+  is_kept =
+    not is_converted or (four_digits == :as_typed and units.size == 4 and digits(units) == units)
+  as_lead(cell, start, opens_cell) + if is_kept { units } else { grouped(digits(units)) }
 }
 
 // Whether all the digits that are joined on after a number's units come straight after its mark.

@@ -9,7 +9,7 @@ import ../files/guess { guess_source }
 import ../files/source { HeadingRows, LabelColumns, Problem, Shape, Source, most_levels }
 import ../files/warnings { warnings_for }
 import ../table/dataset { Dataset }
-import ../table/figure { DecimalMark }
+import ../table/figure { DecimalMark, FourDigits }
 
 const largest_file = 1_000_000
 const discard_question = "Discard what you've entered here?"
@@ -21,6 +21,7 @@ type Reading = blank | refused(Problem) | read(dataset: Dataset, warnings: List<
 pub view DataDialog(start: Source?, warning: Text?, on.accept: Source, on.close) {
   var text: Text = start?.text else ""
   var names: List<Text> = start?.names else []
+  var four_digits: FourDigits = start?.four_digits else :spaced
 
   // For a new text, these follow the guess until the person chooses otherwise. For one that's being
   // corrected they stay as they were, so that a slip in one cell can't change how the rest are
@@ -37,6 +38,7 @@ pub view DataDialog(start: Source?, warning: Text?, on.accept: Source, on.close)
     separator: @guess.separator,
     shape: @guess.shape,
     mark: @mark else @guess.mark,
+    four_digits: @four_digits,
     names: @names,
     orders: start?.orders else [],
   }
@@ -137,6 +139,13 @@ pub view DataDialog(start: Source?, warning: Text?, on.accept: Source, on.close)
           <select value={@source.mark} on.change={@mark = value}>
             <option value="comma">"comma, so 1.234,5 is set as 1 234,5"</option>
             <option value="point">"point, so 1,234.5 is set as 1 234,5"</option>
+          </select>
+        </label>
+        <label>
+          "Numbers of four digits are"
+          <select value={edit @four_digits}>
+            <option value="spaced">"spaced, so 1914 is set as 1 914"</option>
+            <option value="as_typed">"as typed, so 1914 stays 1914"</option>
           </select>
         </label>
         match @reading {

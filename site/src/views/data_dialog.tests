@@ -4,7 +4,7 @@ import ../helpers {
   begin_correction, begin_new_table, census, in_lines, latex_of, on_page, open_with, outlines,
   verdict,
 }
-import ../table/figure { DecimalMark, short_jumbles }
+import ../table/figure { DecimalMark, short_jumbles, thin_space }
 
 with test_tabs
 
@@ -193,6 +193,7 @@ test "a table can be pasted and set with the keys alone" {
 table Edit | field: Str                        | entry: Str {
   text     | "The table's text"                | "Region;Year;Men;Women\nEast;1920;1;2"
   parting  | "The cells are parted by a"       | "bar"
+  years    | "Numbers of four digits are"      | "as typed, so 1914 stays 1914"
   name     | "Name of level 3"                 | "Sex"
   shape    | "Columns of labels"               | "3"
   mark     | "The text writes decimals with a" | "point, so 1,234.5 is set as 1 234,5"
@@ -361,4 +362,27 @@ test "a hyphen for nil, with its error in brackets, doesn't get a minus" {
   tab = open_with(in_lines("Case;V / a;- (0,5) / b;-$5,50 / c;(-1,5)"))
   expect on_page(tab, 1, ".value") == ["- (0,5)", "−$5,50", "(−1,5)"]
   expect body_of(tab).map(row => row[1]) == ["- (0,5)", "−$5,50", "(−1,5)"]
+}
+
+test "years can be left as typed, which lasts through Undo, a correction and a reload" {
+  set_time_limit(120s)
+  text = in_lines("Town;Founded;War;People / Ely;1109;1914-1918;7 500 / Wells;1201;1939–45;12000")
+  spaced: List<Text> = ["1 109", "1 914-1 918", "7 500", "1 201", "1 939–45", "12 000"]
+  typed: List<Text> = ["1109", "1914-1918", "7 500", "1201", "1939–45", "12 000"]
+  tab = open_with(text)
+  expect on_page(tab, 1, ".value") == spaced
+  begin_correction(tab)
+  tab.type("Numbers of four digits are", "as typed, so 1914 stays 1914")
+  tab.click("Set this table")
+  expect on_page(tab, 1, ".value") == typed
+  expect body_of(tab).flat_map(row => row[1..]) == typed.map(it => it.replace(" ", thin_space))
+  tab.click("Undo")
+  expect on_page(tab, 1, ".value") == spaced
+  tab.click("Redo")
+  tab.reload()
+  expect on_page(tab, 1, ".value") == typed
+  begin_correction(tab)
+  tab.type("The table's text", text.replace("Ely", "Rye"))
+  tab.click("Set this table")
+  expect on_page(tab, 1, ".value") == typed
 }

@@ -8,21 +8,27 @@ spec fn ends_number(rest: [u8], mark: DecimalMark) -> Bool {
     and has_no_digit(rest[..numerals_size(rest)])
 }
 
-proof fn halves_keep_their_size(numbers: [Number], tail: [u8], mark: DecimalMark) {
+proof fn halves_keep_their_size(
+  numbers: [Number],
+  tail: [u8],
+  mark: DecimalMark,
+  four_digits: FourDigits,
+) {
   require numbers.size > 0 and has_no_digit(tail)
   require every number in numbers { number.is_well_written(mark) }
   require every number in numbers[1..] { number.stands_apart(mark) }
 
   spec cell = written(numbers, mark) + tail
-  claim numerals(left_half(cell, mark)) == numerals(numbers[0].lead) + numbers[0].units()
-  claim numerals(left_half(cell, mark)) + numerals(right_half(cell, mark))
+  claim numerals(left_half(cell, mark, four_digits))
+    == numerals(numbers[0].lead) + numbers[0].units()
+  claim numerals(left_half(cell, mark, four_digits)) + numerals(right_half(cell, mark, four_digits))
     == meant(numbers) + numerals(tail)
 
   (number, rest) = (numbers[0], written(numbers[1..], mark) + tail)
   split_first(numbers, mark)
-  later_numbers(numbers[1..], tail, mark)
-  one_number(cell, number, rest, mark, true)
-  left = before_point(cell, mark, true, true)
+  later_numbers(numbers[1..], tail, mark, four_digits)
+  one_number(cell, number, rest, mark, four_digits, true)
+  left = before_point(cell, mark, four_digits, true, true)
   prove if left.starts_with("-") { numerals("−".bytes + left[1..]) == numerals(left) }
 }
 
@@ -39,7 +45,7 @@ proof fn split_first(numbers: [Number], mark: DecimalMark) {
     == numerals(number.lead) + number.units() + number.fraction(',') + meant(numbers[1..])
 }
 
-proof fn later_numbers(numbers: [Number], tail: [u8], mark: DecimalMark) {
+proof fn later_numbers(numbers: [Number], tail: [u8], mark: DecimalMark, four_digits: FourDigits) {
   require has_no_digit(tail)
   require every number in numbers { number.is_well_written(mark) and number.stands_apart(mark) }
   decreases numbers.size
@@ -47,27 +53,33 @@ proof fn later_numbers(numbers: [Number], tail: [u8], mark: DecimalMark) {
   spec text = written(numbers, mark) + tail
   claim ends_number(text, mark)
   claim is_suited(text[numerals_size(text)..], mark)
-  claim numerals(after_point(text, mark, true)) == meant(numbers) + numerals(tail)
+  claim numerals(after_point(text, mark, four_digits, true)) == meant(numbers) + numerals(tail)
 
   if numbers.size > 0 {
     rest = written(numbers[1..], mark) + tail
     split_first(numbers, mark)
-    later_numbers(numbers[1..], tail, mark)
-    later_number(text, numbers[0], rest, mark)
+    later_numbers(numbers[1..], tail, mark, four_digits)
+    later_number(text, numbers[0], rest, mark, four_digits)
   }
 }
 
 // The commas and points that its lead begins with are set along with the decimals before them.
-proof fn later_number(text: [u8], number: Number, rest: [u8], mark: DecimalMark) {
+proof fn later_number(
+  text: [u8],
+  number: Number,
+  rest: [u8],
+  mark: DecimalMark,
+  four_digits: FourDigits,
+) {
   require number.is_well_written(mark) and number.stands_apart(mark) and ends_number(rest, mark)
   require text == number.lead + number.written_units() + number.fraction(decimal_sign(mark)) + rest
   claim ends_number(text, mark)
   claim is_suited(text[numerals_size(text)..], mark) == is_suited(rest[numerals_size(rest)..], mark)
-  claim numerals(after_point(text, mark, true))
+  claim numerals(after_point(text, mark, four_digits, true))
     == numerals(number.lead)
       + number.units()
       + number.fraction(',')
-      + numerals(after_point(rest, mark, true))
+      + numerals(after_point(rest, mark, four_digits, true))
 
   end = numerals_size(number.lead)
   prove end < number.lead.size and numerals_size(text) == end
@@ -78,12 +90,12 @@ proof fn later_number(text: [u8], number: Number, rest: [u8], mark: DecimalMark)
   utf8_chars_join(number.lead[..end], shorter.lead)
   prove number.lead == number.lead[..end] + shorter.lead
   prove if number.first.is_empty() { not is_after_letter(shorter.lead) }
-  one_number(text[end..], shorter, rest, mark, false)
+  one_number(text[end..], shorter, rest, mark, four_digits, false)
   later = text[end..]
-  prove after_point(text, mark, true)
+  prove after_point(text, mark, four_digits, true)
     == number.lead[..end]
-      + before_point(later, mark, true, false)
-      + after_point(later[first_point(later, mark)..], mark, true)
+      + before_point(later, mark, four_digits, true, false)
+      + after_point(later[first_point(later, mark)..], mark, four_digits, true)
   prove numerals(number.lead) == numerals(number.lead[..end]) + numerals(shorter.lead)
   prove shorter.units() == number.units() and shorter.fraction(',') == number.fraction(',')
 }
@@ -94,14 +106,21 @@ proof fn lead_ends_number(text: [u8], number: Number, mark: DecimalMark) {
   claim ends_number(text, mark)
 }
 
-proof fn one_number(cell: [u8], number: Number, rest: [u8], mark: DecimalMark, opens_cell: Bool) {
+proof fn one_number(
+  cell: [u8],
+  number: Number,
+  rest: [u8],
+  mark: DecimalMark,
+  four_digits: FourDigits,
+  opens_cell: Bool,
+) {
   require number.is_well_written(mark) and ends_number(rest, mark)
   require cell == number.lead + number.written_units() + number.fraction(decimal_sign(mark)) + rest
   claim is_suited(cell, mark) == is_suited(rest[numerals_size(rest)..], mark)
-  claim numerals(before_point(cell, mark, true, opens_cell))
+  claim numerals(before_point(cell, mark, four_digits, true, opens_cell))
     == numerals(number.lead) + number.units()
-  claim numerals(after_point(cell[first_point(cell, mark)..], mark, true))
-    == number.fraction(',') + numerals(after_point(rest, mark, true))
+  claim numerals(after_point(cell[first_point(cell, mark)..], mark, four_digits, true))
+    == number.fraction(',') + numerals(after_point(rest, mark, four_digits, true))
 
   (start, units) = (number.lead.size, number.written_units())
   after = number.fraction(decimal_sign(mark)) + rest
@@ -111,7 +130,7 @@ proof fn one_number(cell: [u8], number: Number, rest: [u8], mark: DecimalMark, o
   prove cell[first_point(cell, mark)..] == after and cell[start..first_point(cell, mark)] == units
   lead_keeps_numerals(cell, start, opens_cell)
   grouping_keeps_numerals(digits(units))
-  decimals_get_a_comma(number, rest, mark)
+  decimals_get_a_comma(number, rest, mark, four_digits)
 }
 
 proof fn number_starts_after_lead(cell: [u8], number: Number, rest: [u8], mark: DecimalMark) {
@@ -196,19 +215,25 @@ proof fn ending_has_only_decimals(number: Number, rest: [u8], mark: DecimalMark)
   prove if number.decimals.size > 0 { (fraction + signs)[1..] == number.decimals + signs }
 }
 
-proof fn decimals_get_a_comma(number: Number, rest: [u8], mark: DecimalMark) {
+proof fn decimals_get_a_comma(
+  number: Number,
+  rest: [u8],
+  mark: DecimalMark,
+  four_digits: FourDigits,
+) {
   require are_digits(number.decimals) and ends_number(rest, mark)
 
   spec text = number.fraction(decimal_sign(mark)) + rest
-  claim numerals(after_point(text, mark, true))
-    == number.fraction(',') + numerals(after_point(rest, mark, true))
+  claim numerals(after_point(text, mark, four_digits, true))
+    == number.fraction(',') + numerals(after_point(rest, mark, four_digits, true))
 
   if number.decimals.size > 0 {
     (size, end) = (1 + number.decimals.size, numerals_size(rest))
     prove numerals_size(text) == size + end
     ending_has_only_decimals(number, rest, mark)
     prove as_decimals(text[..size + end], mark) == number.fraction(',') + rest[..end]
-    prove after_point(text, mark, true) == number.fraction(',') + after_point(rest, mark, true)
+    prove after_point(text, mark, four_digits, true)
+      == number.fraction(',') + after_point(rest, mark, four_digits, true)
     prove numerals(number.fraction(',')) == number.fraction(',')
   }
 }
