@@ -386,3 +386,21 @@ test "years can be left as typed, which lasts through Undo, a correction and a r
   tab.click("Set this table")
   expect on_page(tab, 1, ".value") == typed
 }
+
+test "the dialog says when the decimal mark is only a guess, and shows what hangs on it" {
+  tab = open_tab("/")
+  text = in_lines("Region;Count / North;987 / South;1,234 / East;12,500")
+  begin_new_table(tab, text.replace("12,500", "12,5"))
+  expect warnings(tab) == []
+  tab.type("The table's text", text.replace(",", ""))
+  expect warnings(tab) == []
+  tab.type("The table's text", text)
+  expect tab.value("The text writes decimals with a") == "comma"
+    and tab.is_enabled("Set this table")
+  expect warnings(tab) == [
+    "No number settles the decimal mark, so it's a guess. The value 1,234 is set as 1,234 with the comma, and as 1 234 with the point.",
+  ]
+  tab.type("The text writes decimals with a", "point, so 1,234.5 is set as 1 234,5")
+  tab.click("Set this table")
+  expect on_page(tab, 1, ".value") == ["987", "1 234", "12 500"]
+}
