@@ -1,4 +1,5 @@
 import ../helpers { in_lines }
+import ./warnings { warnings_for }
 
 fn shape_of(lines: [Text]) -> (Int, Int) {
   shape = guess_source(lines.join("\n")).shape
@@ -112,6 +113,32 @@ test "the first number that settles the mark decides, whatever shares its cell" 
   settling = entries.flat_map(it => it.numbers).first_where(it => it.form.does_settle)
   shape = Shape { heading_rows: 1, label_columns: 1 }
   expect guess_source(text, shape).mark == (settling?.mark else separator.usual_mark)
+}
+
+test "a mark that no number settles is called a guess, with the first value that hangs on it" (
+  rows: List<(Entry, Entry)>,
+  mark: DecimalMark,
+) {
+  entries = rows.flat_map(((left, right)) => [left, right])
+  lines = List.filled_by(rows.size, at => "Term {at}.5\t{rows[at].0.text()}\t{rows[at].1.text()}")
+  text = (["Term\tModel 1.5\tModel 2,5", "Cases\t12\t1900"] + lines).join("\n")
+  shape = Shape { heading_rows: 1, label_columns: 1 }
+  source = Source { text, separator: :tab, shape, mark }
+  [commas, points] = [DecimalMark.comma, :point].map(
+    it => Source { ..source, mark: it }.read().dataset.facts.map(fact => fact.figure.text())
+  ) else panic("there are two")
+  is_settled =
+    entries.any(it => not it.is_worded and it.numbers.any(number => number.form.does_settle))
+  notices = warnings_for(source, source.read().dataset).filter(it => it.contains("a guess"))
+  if is_settled or commas == points {
+    expect notices == []
+  } else {
+    first = commas.common_prefix(points).size
+    expect notices is [notice]
+      and notice.ends_with(
+        "is set as {commas[first]} with the comma, and as {points[first]} with the point."
+      )
+  }
 }
 
 test "there's a guess for any text" (
