@@ -116,7 +116,9 @@ round a cell, so the dialog names the lines that may have them.
 if it makes sense with just one of the two, as 0.021, 2.5 and 1,234.5 do. One that makes sense with
 both (1.234) or neither (12.03.1901) settles nothing, and nor does a cell that begins with a letter.
 The first number that settles it decides, reading along each line. If none does, it's the point in a
-text whose cells are parted by commas, and otherwise the comma. You can overrule the choice, and a
+text whose cells are parted by commas, and otherwise the comma. The dialog then says that it's a guess,
+if some value would print differently with the other mark, and shows the first such value both ways.
+That notice stays whichever you choose. You can overrule the mark, and a
 table keeps its mark when you edit its data. Digits that are joined only by commas, points or the
 spaces between thousands count as one number. So `1 234.567` settles it, and `0.1,0.9` doesn't. A
 mark that follows a letter of any alphabet ends an abbreviation, as in `c.1900`.

@@ -21,7 +21,7 @@ pub fn guess_source(
   rows = read_rows(text, separator) catch csv.ParseError(_) { List<Row>() }
   shape = chosen_shape else guess_shape(rows)
   usual_mark: DecimalMark = if separator == :comma { :point } else { :comma }
-  Source { text, separator, shape, mark: evident_mark(rows, shape) else usual_mark }
+  Source { text, separator, shape, mark: evident_mark(values_in(rows, shape)) else usual_mark }
 }
 
 // A year looks just like a value. So this takes the fewest heading rows that tell the columns
@@ -67,11 +67,16 @@ fn is_word(cell: Str) -> Bool {
   cell.chars.next() is some(first) and unicode.is_letter(first)
 }
 
-fn evident_mark(rows: [Row], shape: Shape) -> DecimalMark? {
-  for row in rows[min(shape.heading_rows, rows.size)..] {
-    for column in shape.label_columns..row.cells.size {
-      if mark_in(row.cells[column]) is some(mark) { return mark }
-    }
+// The cells of values, reading along each line.
+pub fn values_in(rows: [Row], shape: Shape) -> List<Text> {
+  rows[min(shape.heading_rows, rows.size)..].flat_map(
+    row => row.cells[min(shape.label_columns, row.cells.size)..].list()
+  )
+}
+
+pub fn evident_mark(values: [Text]) -> DecimalMark? {
+  for value in values {
+    if mark_in(value) is some(mark) { return mark }
   }
 
   none

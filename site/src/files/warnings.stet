@@ -2,7 +2,9 @@
 // table can still be set.
 import unicode
 import ../table/dataset { Dataset, Level }
-import ./cells { Row, lines_with_dittos, read_rows }
+import ../table/figure { Figure, FourDigits }
+import ./cells { lines_with_dittos, read_rows }
+import ./guess { evident_mark, values_in }
 import ./source { Source }
 
 const most_named = 12
@@ -14,6 +16,7 @@ pub fn warnings_for(source: Source, dataset: Dataset) -> List<Text> {
     panic("the source has been read")
   }
 
+  values = values_in(rows, source.shape)
   [
     naming(
       "A quotation mark by itself runs cells together, so write out any ditto on these lines",
@@ -22,9 +25,10 @@ pub fn warnings_for(source: Source, dataset: Dataset) -> List<Text> {
     ),
     // A line with no values may be a group's heading, or just a row with no data.
     naming("These labels have no values, and won't be printed", dataset.unused_labels(), ", "),
+    doubt_about_mark(values, source.four_digits),
     naming(
       "These values don't suit that decimal mark, so check how they're set",
-      unsuited_values(source, rows),
+      values.filter(value => not source.mark.suits_each_number(value)),
       " · ",
     ),
     naming(
@@ -42,6 +46,19 @@ fn naming(opening: Str, items: [Text], joint: Str) -> Text? {
   "{opening}: {named.join(joint)}{others}."
 }
 
+fn doubt_about_mark(values: [Text], four_digits: FourDigits) -> Text? {
+  if evident_mark(values) is not none { return none }
+  for value in values {
+    with_comma = Figure.read(value, :comma, four_digits).text()
+    with_point = Figure.read(value, :point, four_digits).text()
+    if with_comma != with_point {
+      return "No number settles the decimal mark, so it's a guess. The value {value} is set as {with_comma} with the comma, and as {with_point} with the point."
+    }
+  }
+
+  none
+}
+
 fn twin_labels(level: Level) -> List<Text> {
   var counts = Map<Text, Int>()
   for label in level.labels { counts.get_or_insert(as_seen(label), 0) += 1 }
@@ -52,11 +69,4 @@ fn twin_labels(level: Level) -> List<Text> {
 fn as_seen(label: Str) -> Text {
   drawn = unicode.split_where(label, unicode.is_default_ignorable).join("")
   unicode.nfc(unicode.words(drawn).join(" "))
-}
-
-fn unsuited_values(source: Source, rows: [Row]) -> List<Text> {
-  rows[source.shape.heading_rows..].flat_map(row => {
-    values = row.cells[min(source.shape.label_columns, row.cells.size)..]
-    values.filter(value => not source.mark.suits_each_number(value))
-  })
 }
