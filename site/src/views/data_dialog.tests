@@ -404,3 +404,22 @@ test "the dialog says when the decimal mark is only a guess, and shows what hang
   tab.click("Set this table")
   expect on_page(tab, 1, ".value") == ["987", "1 234", "12 500"]
 }
+
+test "straight quotes are curled in the words, but not in the values" {
+  set_time_limit(120s)
+  head = `Place;Year;Women's work;"Other" trades`
+  tab = open_tab("/")
+  begin_new_table(tab, in_lines("{head} / Côte d'Or;1900;1'234;2 / Côte d’Or;1910;3;4"))
+  tab.type("Rows of headings", "1")
+  tab.type("Columns of labels", "2")
+  tab.click("Set this table")
+  tab.click(role(:tab, "Caption"))
+  tab.type("Title", "Workers' wages ('real')")
+  expect on_page(tab, 1, ".of-columns") == ["Women’s work", "“Other” trades"]
+  expect on_page(tab, 1, ".of-rows") == ["Côte d’Or", "1900", "1910"]
+  expect on_page(tab, 1, ".value")[0] == "1 234"
+  expect on_page(tab, 1, ".words text")[1] == "Workers’ wages (‘real’)"
+  latex = latex_of(tab)
+  expect floats_in(latex)[0].caption[1] == "Workers’ wages (‘real’)"
+  expect ["'", "\"", `\textquote`].all(it => not latex.contains(it))
+}
