@@ -1,5 +1,6 @@
 // These follow a drawn table from the author's text to the page. What they expect comes from that
 // text, and never from the dataset that was read from it.
+import ./files/guess { guess_source }
 import ./files/latex { to_latex }
 import ./files/source { Received, Shape }
 import ./files/tex { Cell, floats_in }
@@ -284,4 +285,89 @@ test "words are printed alike as a label, as a level's name and in the caption" 
   for lines in [layout.frame.stub_head, layout.number, layout.title, layout.note] {
     expect lines.join(" ") == dataset.levels[0].labels[0]
   }
+}
+
+// What may stand before a quote, and whether the quote then opens.
+table Before | text: Str   | opens: Bool {
+  space      | "a "        | true
+  fixed      | "a\u{a0}"   | true
+  thin       | "a\u{2009}" | true
+  round      | "("         | true
+  square     | "["         | true
+  curly      | "\{"        | true
+  single     | "‘"         | true
+  double     | "“"         | true
+  low        | "„"         | true
+  angled     | "«"         | true
+  letter     | "é"         | false
+  digit      | "5"         | false
+  stop       | "."         | false
+  dash       | "–"         | false
+  closed     | ")"         | false
+  apostrophe | "’"         | false
+  unquoted   | "”"         | false
+}
+
+table Quote | typed: Str | opening: Str | closing: Str {
+  single    | "'"        | "‘"          | "’"
+  double    | "\""       | "“"          | "”"
+}
+
+// Quotes that come together all face the same way.
+data Quoting { first: List<Quote>, later: List<(Before, List<Quote>)> }
+
+fn Quoting.text(self, shape: fn(Quote, Bool) -> Text) -> Text {
+  later =
+    @later.map(((before, run)) => before.text + run.map(it => shape(it, before.opens)).join(""))
+  @first.map(it => shape(it, true)).join("") + later.join("") + "z"
+}
+
+fn Quoting.typed(self) -> Text { @text((quote, _) => quote.typed) }
+
+fn Quoting.printed(self) -> Text {
+  @text((quote, opens) => if opens { quote.opening } else { quote.closing })
+}
+
+test "quotes face the right way in all of a table's words, and stay straight in a value" (
+  quoting: Quoting,
+  is_list: Bool,
+) {
+  (typed, printed) = (quoting.typed(), quoting.printed())
+  (cell, others) = (quoted(typed), if is_list { "" } else { "\tOther" })
+  source = Source {
+    text: "{cell}\t\t{cell}{others}\n{cell}\t{cell}\t{quoted("1:{typed}".replace("5", ""))}",
+    separator: :tab,
+    shape: Shape { heading_rows: 1, label_columns: 2 },
+    mark: :comma,
+    names: ["", typed],
+  }
+
+  Received { dataset, arrangement } = source.read()
+  room = Extent { width: (8 * typed.size + 40) * em, height: (2 * typed.size + 40) * 2 * em }
+  caption = Caption { number: typed, title: typed, note: typed }
+  layout = Layout(dataset, arrangement, caption, room)
+  [sheet] = compose(dataset, layout, room.width) else panic("there's one page")
+  expect sheet.words.map(it => it.text).join(" ")
+    == "{printed} {printed} {printed}, {printed} {printed}"
+  expect sheet.headings.map(label_of) == [printed, printed, printed]
+  expect sheet.values[0].figure.text() == "1:{typed}".replace("5", "")
+
+  [float] = floats_in(to_latex(dataset, layout, Book {})) else panic("there's one page")
+  expect float.caption == [printed, printed] and float.note == printed
+  expect float.head[0].map(it => it.text) == ["{printed}, {printed}", printed]
+  expect float.body.map(row => row[0].text) == [printed, printed]
+}
+
+test "a label that's typed with straight quotes and with curly ones is one label, in its own place" (
+  quoting: Quoting,
+) {
+  (typed, printed) = (quoted(quoting.typed()), quoting.printed())
+  text = "Place\tYear\tTons\nEly\t1900\t1\n{typed}\t1910\t2\n{printed}\t1920\t3"
+  dataset = Source {
+    ..guess_source(text, chosen_separator: :tab),
+    orders: [[quoting.typed()]],
+  }.read().dataset
+
+  expect dataset.levels[0].labels == [printed, "Ely"]
+  expect dataset.labels_of(1) == [printed, "1910"] and dataset.labels_of(2) == [printed, "1920"]
 }
