@@ -112,6 +112,11 @@ hyphen directly before a number is read as a hyphen, since it would otherwise pr
 caption and the levels' names are read in the same way. Two ditto marks can't be told from the quotes
 round a cell, so the dialog names the lines that may have them.
 
+**Straight quotes are curled,** single and double, in labels, levels' names, a lone column's heading,
+the caption and the note, but not in values. One opens at the start of its text, or after a space, an
+opening bracket or an opening quote. Any other closes. Labels that then read the same are one label.
+So `'s-Hertogenbosch` and minutes of arc must be typed as they're wanted, with `’` or `′`.
+
 **The decimal mark.** Each number in a cell of values is judged by itself. A number settles the mark
 if it makes sense with just one of the two, as 0.021, 2.5 and 1,234.5 do. One that makes sense with
 both (1.234) or neither (12.03.1901) settles nothing, and nor does a cell that begins with a letter.
@@ -169,8 +174,8 @@ begins a cell is also a minus if anything follows the units of the cell's first 
   hang to the right. A value with any number that doesn't suit the chosen mark, such as `12.03.1901`,
   or `1.234 (0.021)` in a table of commas, is left just as it came, but for its minuses. A figure's numbers run from left to right, even beside a
   Hebrew or Arabic word.
-- The LaTeX has the page's own characters, so `--` stays two hyphens and a straight quote stays
-  straight. TeX is told to stop at a character that its font lacks. Each page is a float, and there's
+- The LaTeX has the page's own characters, so `--` stays two hyphens and a value's straight quote
+  stays straight. TeX is told to stop at a character that its font lacks. Each page is a float, and there's
   a `\clearpage` after every 30, since LaTeX can't hold many more.
 - A blank cell has no value, and stays blank. A row or column with no values isn't printed. A blank
   label repeats the one before it, or is a dash under a new heading. Two values with the same labels

@@ -158,6 +158,22 @@ test "a saved table that was cut at its commas is mended by the separator, and U
   expect on_page(tab, 1, ".value") == ["1,5", "2,5"]
 }
 
+test "a table that was saved with straight quotes keeps its arrangement, its order and its caption" {
+  tab = open_stored(saved_earlier("Place;Men;Women\nEly;1;2\nCôte d'Or;3;4", ["Côte d'Or", "Ely"]))
+  expect on_page(tab, 1, ".of-rows") == ["Men", "Côte d’Or", "Ely", "Women", "Côte d’Or", "Ely"]
+  expect on_page(tab, 1, ".words text") == ["Table 3", "Workers’ pay", "Place"]
+}
+
+test "a saved table whose labels are now one is offered for mending, and loses nothing by it" {
+  text = "Place;Men;Women\nEly;1;2\nd'Or;3;4\nd’Or;5;6"
+  tab = open_stored(saved_earlier(text, ["d'Or", "Ely"]))
+  expect tab.is_visible("Lines 3 and 4 both have a value for d’Or, Men.")
+  tab.type("The table's text", text.replace("d’Or", "Rye"))
+  tab.click("Set this table")
+  expect on_page(tab, 1, ".of-rows")[..4] == ["Men", "d’Or", "Ely", "Rye"]
+  expect on_page(tab, 1, ".words text")[0] == "Table 3"
+}
+
 // A text for each reason that a table is refused.
 table Refused | text: Str {
   quotes      | "Region;Year;Men\n\"North;1900;1"

@@ -291,7 +291,7 @@ test "words are printed alike as a label, as a level's name and in the caption" 
 table Before | text: Str   | opens: Bool {
   space      | "a "        | true
   fixed      | "a\u{a0}"   | true
-  thin       | "a\u{2009}" | true
+  thin       | "a\u{202f}" | true
   round      | "("         | true
   square     | "["         | true
   curly      | "\{"        | true

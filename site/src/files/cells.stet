@@ -2,7 +2,7 @@
 import csv
 import unicode
 import ../table/figure { starts_with_number }
-import ../table/wording { tidied }
+import ../table/wording { curled, tidied }
 
 pub table Separator | sign: csv.Separator {
   tab               | '\t'
@@ -16,6 +16,12 @@ pub data Row { line: Int, cells: List<Text> }
 // A blank cell at the end of a row is often left out of a file.
 pub fn Row.cell(self, column: Int) -> Str {
   if column < @cells.size { @cells[column] } else { "" }
+}
+
+// The row with the quotes curled in its cells before `end`.
+pub fn Row.curled_up_to(self, end: Int) -> Row {
+  cells = List.filled_by(@cells.size, at => if at < end { curled(@cells[at]) } else { @cells[at] })
+  Row { line: @line, cells }
 }
 
 // The rows that have something in them.

@@ -19,7 +19,9 @@ pub fn guess_source(
 
   // A text that can't be split gets the plainest guess, and reading it then says what's wrong.
   rows = read_rows(text, separator) catch csv.ParseError(_) { List<Row>() }
-  shape = chosen_shape else guess_shape(rows)
+
+  // Labels are told apart as they'll be printed.
+  shape = chosen_shape else guess_shape(rows.map(row => row.curled_up_to(row.cells.size)))
   usual_mark: DecimalMark = if separator == :comma { :point } else { :comma }
   Source { text, separator, shape, mark: evident_mark(values_in(rows, shape)) else usual_mark }
 }

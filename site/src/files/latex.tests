@@ -4,6 +4,7 @@ import ../setting/book { Extent }
 import ../setting/layout { Caption }
 import ../table/arrangement { arranged }
 import ../table/grid { dataset_of }
+import ../table/wording { curled }
 import ./guess { guess_source }
 import ./source { Received, Shape, Source }
 import ./tex { floats_in, typeset }
@@ -103,7 +104,7 @@ fn expect_typeset_whole(text: Str) {
   room = Extent { width: (4 * text.size + 40) * 1000, height: (2 * text.size + 40) * 2000 }
   layout = Layout(dataset, arrangement, caption, room)
   [float] = floats_in(to_latex(dataset, layout, Book {})) else panic("there's one page")
-  words = text.words().list().join(" ")
+  words = curled(text.words().list().join(" "))
   expect float.caption == [words, words] and float.note == words
   expect float.head[0].map(it => it.text) == ["A, B, C", "{words} {words}"]
   expect float.body.map(row => row[0].text) == [words, words, words]

@@ -4,11 +4,25 @@ import ../table/arrangement { Side }
 import ../table/dataset { Dataset, Fact, Level }
 import ../table/figure { DecimalMark, FourDigits }
 import ../table/printing { left_half, right_half }
+import ../table/wording { curled }
 import ./cells { Row }
 import ./source { Shape }
 
 // A cell of the body, counting from the first that can hold a value.
 pub spec data Place { row: Int, column: Int }
+
+// The headings and the labels have their quotes curled, and the values are just as they were typed.
+pub spec fn has_curled_words(rows: [Row], typed: [Row], shape: Shape) -> Bool {
+  rows.size == typed.size and every at, row in rows {
+    row.cells.size == typed[at].cells.size and every column, cell in typed[at].cells {
+      if at < shape.heading_rows or column < shape.label_columns {
+        row.cells[column] == curled(cell)
+      } else {
+        row.cells[column] == cell
+      }
+    }
+  }
+}
 
 // Each filled cell becomes one value, in the order of the text, and there are no others.
 pub spec fn has_values_of(

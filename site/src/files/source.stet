@@ -4,12 +4,12 @@ import json { Json }
 import ../table/arrangement { Arrangement, Side }
 import ../table/dataset { Dataset, Fact, Level, SameLabels }
 import ../table/figure { DecimalMark, Figure, FourDigits }
-import ../table/wording { tidied }
+import ../table/wording { curled, tidied }
 import ./cells { Row, Separator, guess_separator, read_rows }
 import ./meaning {
-  Place, are_facts_of, cell_at, filled_in_row, filled_places, has_heading_of, has_lone_column,
-  has_no_repeats, has_values_of, is_fact_of, is_joined_heading, label_at, label_of, row_size,
-  value_at, written_label,
+  Place, are_facts_of, cell_at, filled_in_row, filled_places, has_curled_words, has_heading_of,
+  has_lone_column, has_no_repeats, has_values_of, is_fact_of, is_joined_heading, label_at, label_of,
+  row_size, value_at, written_label,
 }
 import ./order { agreed_order }
 
@@ -78,7 +78,7 @@ pub fn Problem.line(self) -> Int? {
 
 pub fn Source.read(self) -> Received fails Problem {
   claim if succeeds {
-    read_rows(@text, @parted_by()) returns rows
+    @rows() returns rows
       and has_values_of(result.dataset, rows, @shape, @mark, @four_digits)
       and has_heading_of(result.dataset, rows, @shape)
   }
@@ -88,7 +88,7 @@ pub fn Source.read(self) -> Received fails Problem {
     every level in result.dataset.levels { has_no_repeats(level.labels) }
   }
 
-  rows = read_rows(@text, @parted_by()) catch error { fail Problem.bad_quotes(error.line) }
+  rows = @rows()
   if rows.size <= @shape.heading_rows { fail Problem.no_values }
   (head, body) = (rows[..@shape.heading_rows], rows[@shape.heading_rows..])
   width = used_width(head, body)
@@ -141,6 +141,19 @@ pub fn Source.read(self) -> Received fails Problem {
     dataset: checked(levels, facts, heading, lines),
     arrangement: @as_it_came(levels.size),
   }
+}
+
+// Quotes are curled before any labels are compared, so those that then read the same are one.
+fn Source.rows(self) -> List<Row> fails Problem {
+  claim if succeeds {
+    read_rows(@text, @parted_by()) returns typed and has_curled_words(result, typed, @shape)
+  }
+
+  typed = read_rows(@text, @parted_by()) catch error { fail Problem.bad_quotes(error.line) }
+  List.filled_by(typed.size, at => {
+    row = typed[at]
+    row.curled_up_to(if at < @shape.heading_rows { row.cells.size } else { @shape.label_columns })
+  })
 }
 
 // How many columns the table has. A cell that's beyond the headings would have no label.
@@ -272,18 +285,20 @@ fn Source.is_idle_blank(self, head: [Row], body: [Row], level: Int, at: Int) -> 
   head[level - first].cell(first + at).is_empty() and body.all(it => it.cell(first + at).is_empty())
 }
 
-// The labels that the person has put in order come first, and then the rest.
+// The labels that the person has put in order come first, and then the rest. An order that was
+// saved earlier may have straight quotes.
 fn Source.in_order(self, level: Int, labels: [Text]) -> List<Text> {
   claim has_no_repeats(result)
 
   found = Set.of(labels)
-  chosen = (@orders.get(level) else []).filter(label => found.has(label))
+  chosen =
+    (@orders.get(level) else []).map(label => curled(label)).filter(label => found.has(label))
   Set.of(chosen + labels).keys()
 }
 
 fn Source.name_of(self, level: Int, head: [Row]) -> Text? {
   typed = tidied(@names.get(level) else "")
-  if not typed.is_empty() { return typed }
+  if not typed.is_empty() { return curled(typed) }
   if level >= @shape.label_columns { return none }
   row = try head.last_where(row => not row.cell(level).is_empty())
   Text(row.cell(level))

@@ -4,7 +4,7 @@ import ../table/arrangement { Arrangement }
 import ../table/dataset { Dataset }
 import ../table/spans { Span, are_kin, group_around, shared_headings, tile }
 import ../table/stub { Line, figures_depth, row_lines }
-import ../table/wording { tidied }
+import ../table/wording { curled, tidied }
 import ./book { Extent }
 import ./breaks { Height, TooShallow, break_pages, can_be_paged, fits, height_of, is_fair_break }
 import ./columns { have_room }
@@ -76,7 +76,8 @@ pub fn Layout.new(
 
   frame = Frame(dataset, arrangement, room.width)
   pages: List<Span> = [Span { first: 0, end: frame.grid.rows.size() }]
-  (number, title, note) = (tidied(caption.number), tidied(caption.title), tidied(caption.note))
+  (number, title, note) =
+    (as_printed(caption.number), as_printed(caption.title), as_printed(caption.note))
   note_width = width_for_note(note, frame, room.width)
   var layout = Layout {
     number: paragraph(number, room.width - continued_width(), :bold),
@@ -99,6 +100,8 @@ pub fn Layout.new(
   proof pages_are_sound(heights, layout, room.height)
   layout
 }
+
+fn as_printed(entered: Str) -> Text { curled(tidied(entered)) }
 
 fn paragraph(text: Str, width: Int, style: Style) -> List<Text> {
   if text.is_blank() { [] } else { wrap(text, width, style) }

@@ -18,6 +18,38 @@ pub fn tidied(entered: Str) -> Text {
   with_signs_shown(text.words().list().join(" "))
 }
 
+// A quote opens at the start, or after a space, an opening bracket or an opening quote.
+pub fn curled(text: Str) -> Text {
+  // No straight quote is left, and nothing else is changed, lost or added.
+  claim not utf8_chars(result).any(it => it is 0x22 | 0x27)
+  claim straightened(result) == straightened(text)
+
+  var printed = "", opens = true
+  for typed in text.chars {
+    character = curl(typed, opens)
+    printed.push_char(character)
+    opens = unicode.category(character) is :space_separator | :open_punctuation | :initial_punctuation
+  }
+
+  printed
+}
+
+table curl(character: Char, opens: Bool) -> Char {
+  '\'' | true => '‘'
+  '\'' | false => '’'
+  '"' | true => '“'
+  '"' | false => '”'
+  _ | _ => character
+}
+
+spec fn straightened(text: [u8]) -> [Int] {
+  utf8_chars(text).map(it => match it {
+    0x2018 | 0x2019 => 0x27
+    0x201c | 0x201d => 0x22
+    else => it
+  })
+}
+
 fn with_signs_shown(text: Str) -> Text {
   var shown = "", rest = text
   while rest.cut_text(soft_hyphen) is (before, some(after)) {
