@@ -1,6 +1,7 @@
 import unicode
 import ../helpers { quoted }
-import ../setting/book { Extent }
+import ../setting/book { Extent, HalfPoints }
+import ../setting/compose { compose }
 import ../setting/layout { Caption }
 import ../table/arrangement { arranged }
 import ../table/grid { dataset_of }
@@ -8,6 +9,7 @@ import ../table/wording { curled }
 import ./guess { guess_source }
 import ./source { Received, Shape, Source }
 import ./tex { floats_in, typeset }
+import ./tex_depth { House, depths_of_floats, point, usual_house }
 
 fn latex_for(rows: [Int], columns: [Int], height: Size) -> List<Text> {
   dataset =
@@ -151,4 +153,30 @@ type PageCount = Int where 1 <= it <= 150
 test "TeX sets every page of a table of any length, in order" (count: PageCount) {
   expect floats_in(latex_of_pages(count)).map(float => float.body[0][0].text)
     == List.filled_by(count, at => "Parish {at}")
+}
+
+// How much shallower each float is than its page on the screen, in thousandths of an em.
+fn depths_to_spare(dataset: Dataset, layout: Layout, book: Book, house: House) -> List<Int> {
+  sheets = compose(dataset, layout, book.room().width)
+  depths = depths_of_floats(to_latex(dataset, layout, book), house)
+  expect depths.size == sheets.size
+  em = book.type_size * point / 2
+  List.filled_by(sheets.size, at => sheets[at].bottom - (depths[at] * 1000).ceil_div(em))
+}
+
+test "no float of a long list is deeper than its page on the screen, in small type or large" {
+  var text = "Region;Sex;Year;V"
+  for region in 0..12 {
+    for sex in ["Men", "Women"] {
+      for year in [1900, 1910] { text.add("\nR{region};{sex};{year};1") }
+    }
+  }
+
+  Received { dataset, arrangement } = guess_source(text).read()
+  type_size: HalfPoints = each(12, 18, 24)
+  book = Book { width: 156, height: 234, type_size }
+  caption = Caption { number: "Table 1", title: "Workers", note: "These are invented." }
+  layout = Layout(dataset, arrangement, caption, book.room())
+  expect arrangement.rows.size == 3 and layout.fit == :fits
+  expect depths_to_spare(dataset, layout, book, usual_house()).filter(it => it < 0) == []
 }
