@@ -1,15 +1,17 @@
 import unicode
 import ../helpers { quoted }
 import ../setting/book { Extent, HalfPoints }
-import ../setting/compose { compose }
+import ../setting/compose { Case, compose }
 import ../setting/layout { Caption }
 import ../table/arrangement { arranged }
+import ../table/dataset { Fact, Level }
+import ../table/figure { Figure }
 import ../table/grid { dataset_of }
 import ../table/wording { curled }
 import ./guess { guess_source }
 import ./source { Received, Shape, Source }
 import ./tex { floats_in, typeset }
-import ./tex_depth { House, depths_of_floats, point, usual_house }
+import ./tex_depth { House, depths_of_floats, loose_house, point, usual_house }
 
 fn latex_for(rows: [Int], columns: [Int], height: Size) -> List<Text> {
   dataset =
@@ -179,4 +181,55 @@ test "no float of a long list is deeper than its page on the screen, in small ty
   layout = Layout(dataset, arrangement, caption, book.room())
   expect arrangement.rows.size == 3 and layout.fit == :fits
   expect depths_to_spare(dataset, layout, book, usual_house()).filter(it => it < 0) == []
+}
+
+// Words that may be wrapped, or that reach above or below their line.
+table Wording | text: Str {
+  nothing     | ""
+  short       | "a"
+  tall        | "Ẫ"
+  deep        | "Ģ ş"
+  long        | "Écoles and other places of work, as they were given in the returns of that year"
+}
+
+data Wordings {
+  label: Wording,
+  name: Wording,
+  mark: Wording,
+  number: Wording,
+  title: Wording,
+  note: Wording,
+}
+
+fn Wordings.added_to(self, plain: Dataset) -> Dataset {
+  levels = plain.levels.map(level => Level {
+    name: if @name == :nothing { none } else { Text(@name.text) },
+    labels: level.labels.map(label => "{label} {@label.text}"),
+  })
+
+  mark = @mark.text.first_bytes(3)
+  facts = plain.facts.map(it => Fact {
+    ..it,
+    figure: Figure.read("{mark}{it.figure.text()}{mark}", :comma),
+  })
+
+  Dataset(levels, facts, plain.heading)
+}
+
+test "whatever spaces the book has, each float is as deep as its page, or a hair less" (
+  case: Case,
+  words: Wordings,
+  type_size: HalfPoints,
+  is_turned: Bool,
+) {
+  dataset = words.added_to(case.dataset())
+  book = Book { width: 100 + case.width, height: 100 + case.height, type_size, is_turned }
+  caption = Caption { number: words.number.text, title: words.title.text, note: words.note.text }
+  layout = Layout(dataset, case.arrangement(), caption, book.room())
+
+  // A thin rule may give up a twentieth of an em. Any more could hide a space that had grown.
+  hair = 50 * (layout.frame.tiers.size + 2)
+  for house in [usual_house(), loose_house()] {
+    expect depths_to_spare(dataset, layout, book, house).filter(it => not (0 <= it <= hair)) == []
+  }
 }
