@@ -16,8 +16,7 @@ It's written in Stet, whose pages are experimental. It has only been tried in Ch
 
 - **Should a job be saved to a file?** There's one table, in the browser's storage. Once a sample or a
   new table has replaced it, only Undo brings it back, and not after a reload.
-- **Will someone put the LaTeX through TeX?** Nobody has. Its rules take the book's own spacing, so by a
-  hand reckoning a full page of 6 or 7 pt type may be a few points too deep.
+- **Will someone put the LaTeX through TeX?** Nobody has.
 
 ## Using it
 
@@ -94,7 +93,9 @@ It's written in Stet, whose pages are experimental. It has only been tried in Ch
 tables, arrangements and page sizes, and read each value's headings back by where the ink is. They
 measure what Chromium draws for every character of Times, and for drawn labels and figures, so a
 character that it drops is seen. The LaTeX is read back by a small model of how TeX trims cells and
-joins characters. It has never been through TeX itself, and the depth of its floats isn't checked.
+joins characters. Another model adds up each float's depth by the documented rules of TeX and booktabs,
+in a book with the usual spaces and in one with more of each. No float is deeper than its page on the
+screen. The LaTeX has never been through TeX itself.
 
 A proof says nothing of a call that panics.
 
@@ -177,6 +178,8 @@ begins a cell is also a minus if anything follows the units of the cell's first 
 - The LaTeX has the page's own characters, so `--` stays two hyphens and a value's straight quote
   stays straight. TeX is told to stop at a character that its font lacks. Each page is a float, and there's
   a `\clearpage` after every 30, since LaTeX can't hold many more.
+- Each float sets all its own vertical spaces, and breaks its caption and note where the page does.
+  Text that isn't plain ASCII is in a `\smash`, so that a tall accent can't deepen its line.
 - A blank cell has no value, and stays blank. A row or column with no values isn't printed. A blank
   label repeats the one before it, or is a dash under a new heading. Two values with the same labels
   are refused.

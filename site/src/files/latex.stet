@@ -1,8 +1,10 @@
-// Writes a layout as LaTeX, with a float for each page and the same widths and line breaks.
+// Writes a layout as LaTeX, with a float for each page and the same widths, depths and line
+// breaks.
 import ../setting/book { Book }
 import ../setting/frame { Frame, continued, indent, stub_style }
-import ../setting/layout { Layout, leading }
+import ../setting/layout { Layout, clearance, leading, tier_height }
 import ../setting/metrics { Style }
+import ../setting/sheet { Weight }
 import ../setting/widths { gutter }
 import ../table/dataset { Dataset }
 import ../table/spans { Span }
@@ -21,6 +23,22 @@ const empty_box = `\mbox{}`
 // LaTeX can hold 52 floats that are waiting for a page, and the book may have some of its own.
 const most_floats_in_a_row = 30
 
+// The page's rules take no room, so TeX's have to come out of the clearance above them.
+const above_a_rule = clearance - Weight.heavy.thickness
+
+// Each of these adds to a float's depth, so none is left to the book.
+const vertical_lengths: List<(Str, Int)> = [
+  (`\parskip`, 0),
+  (`\extrarowheight`, 0),
+  (`\heavyrulewidth`, Weight.heavy.thickness),
+  (`\lightrulewidth`, Weight.light.thickness),
+  (`\cmidrulewidth`, Weight.hair.thickness),
+  (`\abovetopsep`, above_a_rule),
+  (`\aboverulesep`, above_a_rule),
+  (`\belowrulesep`, clearance),
+  (`\belowbottomsep`, 0),
+]
+
 pub fn to_latex(dataset: Dataset, layout: Layout, book: Book) -> Text {
   float = if book.is_turned { "sidewaystable" } else { "table" }
   type_size = command("fontsize", [
@@ -32,15 +50,17 @@ pub fn to_latex(dataset: Dataset, layout: Layout, book: Book) -> Text {
     if at > 0 and at % most_floats_in_a_row == 0 { lines.append(["", `\clearpage`]) }
     lines.append(["", command("begin", [float]) + "[p]"])
     lines.push(
-      `\centering`
+      `\centering\linespread{1}`
         + type_size
         + `\selectfont`
         + command("setlength", [`\tabcolsep`, ems(gutter / 2)])
         + stop_at_lost_characters
     )
-    lines.append(caption(layout, page))
+    lines.append(vertical_settings())
+    lines.append(caption(layout, page).map(line => centered(line)))
+    lines.push(command("vspace", [ems(clearance)]))
     lines.append([command("begin", ["tabular", column_types(layout.frame)]), `\toprule`])
-    lines.append(head(layout.frame))
+    lines.append(head(layout))
     lines.push(`\midrule`)
     lines.append(body(dataset, layout, page))
     lines.append(foot(layout, page))
@@ -50,14 +70,28 @@ pub fn to_latex(dataset: Dataset, layout: Layout, book: Book) -> Text {
   lines.join("\n") + "\n"
 }
 
+// With no glue between lines, each is just as deep as its strut.
+fn vertical_settings() -> List<Text> {
+  lengths = vertical_lengths.map(((name, length)) => command("setlength", [name, ems(length)]))
+  [Text(`\renewcommand{\arraystretch}{1}\offinterlineskip`)]
+    + lengths.chunks(3).map(it => it.join(""))
+}
+
 fn caption(layout: Layout, page: Span) -> List<Text> {
-  number = styled(layout.number.join(" "), :bold)
-  if page.first > 0 {
-    return ["{number} {styled(continued, :italic)}" + `\par\medskip`]
+  var lines = layout.number.map(line => styled(line, :bold))
+  if page.first == 0 {
+    lines.append(layout.title.map(line => escaped(line)))
+  } else if edit lines.last() is some(last) {
+    last.add(" {styled(continued, :italic)}")
+  } else {
+    lines.push(styled(continued, :italic))
   }
 
-  [number + `\par`, escaped(layout.title.join(" ")) + `\par\medskip`]
+  if lines.is_empty() { [""] } else { lines }
 }
+
+// A paragraph could take more lines in the book than on the screen, so each line is a box.
+fn centered(line: Str) -> Text { command("centerline", [`\strut ` + line]) }
 
 // Each column of figures is two of LaTeX's, which meet at the comma.
 fn column_types(frame: Frame) -> Text {
@@ -75,10 +109,17 @@ fn column_types(frame: Frame) -> Text {
 
 fn sized(alignment: Str, width: Int) -> Text { "w" + braced(alignment) + braced(ems(width)) }
 
-fn head(frame: Frame) -> List<Text> {
-  stub_head = stacked(frame.stub_head, "l")
+fn head(layout: Layout) -> List<Text> {
+  frame = layout.frame
+  var stub_head = stacked(frame.stub_head, "l")
   if frame.tiers.is_empty() { return [row([stub_head])] }
+
+  // The stub's head rises beside all the tiers, and only needs room for what's higher than they
+  // are.
+  if frame.stub_head.size > 1 { stub_head = smashed(stub_head) }
+  excess = layout.head_height() - frame.tiers.sum(tier_height)
   var lines = List<Text>()
+  if excess > 0 { lines.push(command("noalign", [`\vskip ` + ems(excess)])) }
   for depth, tier in frame.tiers {
     is_innermost = depth + 1 == frame.tiers.size
     cells = tier.map(heading => {
@@ -162,9 +203,12 @@ fn stub_cells(frame: Frame, line: Line) -> List<Text> {
 
 fn foot(layout: Layout, page: Span) -> List<Text> {
   is_last = page.end == layout.frame.grid.rows.size()
-  var lines: List<Text> = [if is_last { `\bottomrule` } else { `\midrule` }, `\end{tabular}`]
+  weight: Weight = if is_last { :heavy } else { :hair }
+  var lines: List<Text> = [`\bottomrule` + "[{ems(weight.thickness)}]", `\end{tabular}`]
   if is_last and not layout.note.is_empty() {
-    lines.push(`\par\smallskip\raggedright ` + escaped(layout.note.join(" ")))
+    lines.push(`\par` + command("vspace", [ems(clearance)]))
+    box = `\makebox` + "[{ems(layout.note_width)}][l]"
+    lines.append(layout.note.map(line => centered(box + braced(escaped(line)))))
   }
 
   lines
@@ -175,6 +219,9 @@ fn stacked(lines: [Text], alignment: Str) -> Text {
   if cells.size == 1 { return cells[0] }
   `\begin{tabular}[b]` + braced(`@{}` + alignment + `@{}`) + cells.join(`\\`) + `\end{tabular}`
 }
+
+// TeX prints this, but gives it no height or depth.
+fn smashed(text: Str) -> Text { command("smash", [text]) }
 
 fn row(cells: [Text]) -> Text { cells.join(" & ") + ` \\` }
 
@@ -223,7 +270,8 @@ fn escaped(text: Str) -> Text {
     })
   }
 
-  safe
+  // A letter such as É is taller than the strut, and would push its line down.
+  if safe.is_ascii() { safe } else { smashed(safe) }
 }
 
 // TeX's fonts print each of these pairs as one character.

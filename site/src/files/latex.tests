@@ -25,8 +25,10 @@ fn latex_for(rows: [Int], columns: [Int], height: Size) -> List<Text> {
 test "a table is written with its spans, its indents and its figures in two halves" {
   lines = latex_for([0, 1], [2, 3], 90_000)
   expect lines[3]
-    == `\centering\fontsize{9}{11.25}\selectfont\setlength{\tabcolsep}{0.4em}\tracinglostchars=3\relax`
-  expect lines[7..] == [
+    == `\centering\linespread{1}\fontsize{9}{11.25}\selectfont\setlength{\tabcolsep}{0.4em}\tracinglostchars=3\relax`
+  expect lines[8..11]
+    == [`\centerline{\strut \textbf{Table 1}}`, `\centerline{\strut Work}`, `\vspace{0.35em}`]
+  expect lines[12..] == [
     `\toprule`,
     ` & \multicolumn{4}{c}{{Men}} & \multicolumn{2}{c@{}}{{Women}} \\`,
     `\cmidrule(lr){2-5}\cmidrule(lr){6-7}`,
@@ -35,9 +37,10 @@ test "a table is written with its spans, its indents and its figures in two halv
     `\multicolumn{7}{@{}l@{}}{\hspace*{0em}\textbf{N\&S}} \\`,
     `\hspace*{0.9em}1900 & 1\,234 & ,5 & \textminus{}2 &  &  &  \\`,
     `\hspace*{0.9em}1910 &  &  &  &  & 3 & ,25* \\`,
-    `\bottomrule`,
+    `\bottomrule[0.085em]`,
     `\end{tabular}`,
-    `\par\smallskip\raggedright 100\% invented`,
+    `\par\vspace{0.35em}`,
+    `\centerline{\strut \makebox[16em][l]{100\% invented}}`,
     `\end{table}`,
   ]
 }
@@ -46,14 +49,14 @@ test "each page is a float of its own, and repeats its headings" {
   lines = latex_for([0, 1], [2, 3], 11_000)
   expect lines.count(line => line == `\begin{table}[p]`) == 2
   expect lines.count(line => line.contains("Women")) == 2
-  expect lines.has(`\textbf{Table 1} \textit{(continued)}\par\medskip`)
+  expect lines.has(`\centerline{\strut \textbf{Table 1} \textit{(continued)}}`)
   expect lines.count(line => line.contains(`\textbf{N\&S} \textit{(continued)}`)) == 1
 }
 
 test "each row of figures has as many cells as there are columns, with either outline empty" {
   for lines in [latex_for([0, 1, 2, 3], [], 90_000), latex_for([], [0, 1, 2, 3], 90_000)] {
     figures = lines.first_where(line => line.contains(",25*")) else panic("it should be there")
-    expect figures.split_text(" & ").list().size == lines[6].bytes.count(byte => byte == 'w')
+    expect figures.split_text(" & ").list().size == lines[11].bytes.count(byte => byte == 'w')
   }
 }
 

@@ -99,8 +99,9 @@ fn run_command(text: Str, edit nodes: List<Node>) -> Str {
 
   (name, rest) = (text[..size], text[size..].trim_start())
   match name {
-    "textbf" | "textit" | "par" | "medskip" | "smallskip" | "raggedright" => {}
-    "mbox" => nodes.push(:solid)
+    "textbf" | "textit" | "centerline" | "smash" => {}
+    "mbox" | "strut" => nodes.push(:solid)
+    "makebox" => return after(rest, `[l]`)
     "hspace" | "end" => return after(rest, `}`)
     "begin" => return after(after(rest, `@{}`), `@{}}`)
     else => nodes.push(:glyph(symbol(name) else panic("TeX doesn't know {name}")))
@@ -125,7 +126,7 @@ pub fn floats_in(latex: Str) -> List<Float> {
   }
 
   latex.split_text(`\begin{table}[p]`)[1..].map(float => {
-    lines = after(float, `\centering`).lines()[1..]
+    lines = after(float, `\centering`).lines()[1..].filter(line => not is_spacing(line))
     (top, end) = (place_of(lines, `\toprule`), place_of(lines, `\end{tabular}`))
     middle = place_of(lines, `\midrule`)
     Float {
@@ -135,6 +136,11 @@ pub fn floats_in(latex: Str) -> List<Float> {
       note: lines[end + 1..place_of(lines, `\end{table}`)].map(typeset).join(" "),
     }
   })
+}
+
+// These lines print nothing. What they do is in tex_depth.tests.
+fn is_spacing(line: Str) -> Bool {
+  [`\renewcommand`, `\setlength`, `\vspace`, `\par\vspace`].any(it => line.starts_with(it))
 }
 
 fn place_of(lines: [Str], line: Str) -> Int { lines.find(line) else panic("there's no {line}") }

@@ -1,6 +1,6 @@
-// A model of how deep TeX sets a float, from the documented rules of TeX, LaTeX, array and booktabs.
-// It knows nothing of latex.stet, and panics at a command that it doesn't know. Lengths are in
-// millionths of a point.
+// A model of how deep TeX sets a float, from the documented rules of TeX, LaTeX, array and
+// booktabs. It knows nothing of latex.stet, and panics at a command that it doesn't know. Lengths
+// are in millionths of a point.
 
 pub const point = 1_000_000
 
@@ -13,19 +13,19 @@ pub data House {
 }
 
 // These are in hundredths of a point, as LaTeX's book class has them at 10 pt.
-table Length | usual: Int {
-  parskip | 0
-  lineskip | 100
+table Length      | usual: Int {
+  parskip         | 0
+  lineskip        | 100
   smallskipamount | 300
-  medskipamount | 600
-  extrarowheight | 0
-  heavyrulewidth | 80
-  lightrulewidth | 50
-  cmidrulewidth | 30
-  abovetopsep | 0
-  aboverulesep | 172
-  belowrulesep | 280
-  belowbottomsep | 0
+  medskipamount   | 600
+  extrarowheight  | 0
+  heavyrulewidth  | 80
+  lightrulewidth  | 50
+  cmidrulewidth   | 30
+  abovetopsep     | 0
+  aboverulesep    | 172
+  belowrulesep    | 280
+  belowbottomsep  | 0
 }
 
 pub fn usual_house() -> House {
@@ -248,9 +248,18 @@ fn argument(edit text: Str) -> Text {
 
 test "the model agrees with a table that's reckoned by hand" {
   lines: List<Text> = [
-    `\begin{table}[p]`, `\fontsize{10}{12}\selectfont`, `\begin{tabular}{l}`, `\toprule`,
-    `\begin{tabular}[b]{c}a\\b\end{tabular} \\`, `\midrule`, `É \\`, `\addlinespace[0.5em]`,
-    `\smash{É} \\`, `\bottomrule`, `\end{tabular}`, `\end{table}`,
+    `\begin{table}[p]`,
+    `\fontsize{10}{12}\selectfont`,
+    `\begin{tabular}{l}`,
+    `\toprule`,
+    `\begin{tabular}[b]{c}a\\b\end{tabular} \\`,
+    `\midrule`,
+    `É \\`,
+    `\addlinespace[0.5em]`,
+    `\smash{É} \\`,
+    `\bottomrule`,
+    `\end{tabular}`,
+    `\end{table}`,
   ]
 
   // The rules and their spaces are 3,6 + 5,02 + 2,52 pt, and the rows are 24 + 15 + 5 + 12 pt.
