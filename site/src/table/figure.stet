@@ -59,18 +59,36 @@ pub fn Figure.read(received: Str, mark: DecimalMark, four_digits: FourDigits = :
       == right_half(received, mark, four_digits)
     invariant right.is_empty() == (rest.size == after.size) and rest.size <= after.size
 
-    end = numeral_run(rest)
-    (next_units, next_rest) =
-      up_to_units(rest[end..], mark, four_digits, is_converted, opens_cell: false)
-    decimals: Text = if is_converted { with_comma(rest[..end], mark) } else { rest[..end] }
-    proof characters_cut(rest, end)
-    proof characters_join(decimals, next_units)
-    proof characters_join(right, decimals + next_units)
-    right.add(decimals + next_units)
-    rest = next_rest
+    (next, later) = up_to_next_units(rest, mark, four_digits, is_converted)
+    proof characters_join(right, next)
+    right.add(next)
+    rest = later
   }
 
   Figure { left: with_opening_minus(units, has_more: not right.is_empty()), right }
+}
+
+// Sets the decimals that a text begins with, and goes on as far as the units of the next number.
+fn up_to_next_units(
+  text: Str,
+  mark: DecimalMark,
+  four_digits: FourDigits,
+  is_converted: Bool,
+) -> (Text, Str) {
+  require not text.is_empty()
+  claim not result.0.is_empty() and result.1.size < text.size
+  claim digits(result.0) + digits(result.1) == digits(text)
+  claim characters(result.0) + characters(result.1) == characters(text)
+  claim is_converted or keystrokes(result.0) + keystrokes(result.1) == keystrokes(text)
+  claim result.0.bytes + after_point(result.1, mark, four_digits, is_converted)
+    == after_point(text, mark, four_digits, is_converted)
+
+  end = numeral_run(text)
+  decimals: Text = if is_converted { with_comma(text[..end], mark) } else { text[..end] }
+  (units, rest) = up_to_units(text[end..], mark, four_digits, is_converted, opens_cell: false)
+  proof characters_cut(text, end)
+  proof characters_join(decimals, units)
+  (decimals + units, rest)
 }
 
 // Sets a text as far as the units of its first number, and returns that and the rest.

@@ -28,18 +28,19 @@ pub fn curled(text: Str) -> Text {
   for typed in text.chars {
     character = curl(typed, opens)
     printed.push_char(character)
-    opens = unicode.category(character) is :space_separator | :open_punctuation | :initial_punctuation
+    opens =
+      unicode.category(character) is :space_separator | :open_punctuation | :initial_punctuation
   }
 
   printed
 }
 
 table curl(character: Char, opens: Bool) -> Char {
-  '\'' | true => '‘'
+  '\'' | true  => '‘'
   '\'' | false => '’'
-  '"' | true => '“'
-  '"' | false => '”'
-  _ | _ => character
+  '"'  | true  => '“'
+  '"'  | false => '”'
+  _    | _     => character
 }
 
 spec fn straightened(text: [u8]) -> [Int] {

@@ -4,12 +4,14 @@ part of figure
 proof fn characters_join(a: [u8], b: [u8]) {
   require is_utf8(a)
   claim characters(a + b) == characters(a) + characters(b)
+  claim keystrokes(a + b) == keystrokes(a) + keystrokes(b)
 }
 
 proof fn characters_cut(text: [u8], at: Int) {
   require is_utf8(text) and text.is_boundary(at)
   claim is_utf8(text[..at]) and is_utf8(text[at..])
   claim characters(text) == characters(text[..at]) + characters(text[at..])
+  claim keystrokes(text) == keystrokes(text[..at]) + keystrokes(text[at..])
 
   utf8_chars_cut(text, at)
 }
@@ -17,13 +19,14 @@ proof fn characters_cut(text: [u8], at: Int) {
 proof fn a_minus_counts_as_a_hyphen(text: [u8], at: Int) {
   require is_utf8(text) and 0 <= at < text.size and text[at] == '-'
   claim characters(text[..at] + minus.bytes + text[at + 1..]) == characters(text)
+  claim keystrokes(text[..at] + minus.bytes + text[at + 1..]) == keystrokes(text)
 
   characters_cut(text, at)
   characters_cut(text[at..], 1)
   characters_join(text[..at], minus)
   characters_join(text[..at] + minus.bytes, text[at + 1..])
   prove text[at..][..1] == "-" and text[at..][1..] == text[at + 1..]
-  prove characters(minus) == characters("-")
+  prove characters(minus) == characters("-") and keystrokes(minus) == keystrokes("-")
 }
 
 proof fn grouping_adds_no_character(units: [u8]) {

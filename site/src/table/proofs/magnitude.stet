@@ -90,6 +90,7 @@ proof fn later_number(
   utf8_chars_join(number.lead[..end], shorter.lead)
   prove number.lead == number.lead[..end] + shorter.lead
   prove if number.first.is_empty() { not is_after_letter(shorter.lead) }
+  shorter_lead_has_no_bare_mark(number.lead, end)
   one_number(text[end..], shorter, rest, mark, four_digits, false)
   later = text[end..]
   prove after_point(text, mark, four_digits, true)
@@ -98,6 +99,37 @@ proof fn later_number(
       + after_point(later[first_point(later, mark)..], mark, four_digits, true)
   prove numerals(number.lead) == numerals(number.lead[..end]) + numerals(shorter.lead)
   prove shorter.units() == number.units() and shorter.fraction(',') == number.fraction(',')
+}
+
+proof fn shorter_lead_has_no_bare_mark(lead: [u8], end: Int) {
+  require has_no_digit(lead)
+    and end == numerals_size(lead)
+    and end < lead.size
+    and not is_after_bare_mark(lead)
+  claim not is_after_bare_mark(lead[end..])
+
+  if lead.last() is some(',' | '.') {
+    before = lead[end..lead.size - 1]
+    utf8_ascii(lead[..end])
+    utf8_chars_join(lead[..end], before)
+    prove before.size > 0 and lead[..lead.size - 1] == lead[..end] + before
+    prove lead[end..][..lead.size - end - 1] == before
+    signs_are_not_letters(lead[..end])
+    prove if is_after_letter(lead[..end] + before) { is_after_letter(before) }
+  }
+}
+
+proof fn signs_are_not_letters(signs: [u8]) {
+  require every sign in signs { sign is ',' | '.' }
+  claim not is_after_letter(signs)
+
+  if signs.last() is some(last) {
+    utf8_ascii(signs[..signs.size - 1])
+    utf8_chars_join(signs[..signs.size - 1], [last])
+    prove signs == signs[..signs.size - 1] + [last]
+    prove utf8_chars(signs).last() == Int(last)
+    prove not is_after_letter(",") and not is_after_letter(".")
+  }
 }
 
 proof fn lead_ends_number(text: [u8], number: Number, mark: DecimalMark) {
