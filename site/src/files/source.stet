@@ -226,6 +226,7 @@ fn fill_merged(take paths: List<List<Text>>) -> List<List<Text>> {
     spec before = paths
     var has_same_parents = at > 0
     for depth in 0..paths[at].size {
+      // The outer labels of this path are filled in, and the inner ones are still as written.
       invariant every outer in 0..depth { paths[at][outer] == filled_label(old paths, at, outer) }
       invariant every inner in depth..paths[at].size { paths[at][inner] == before[at][inner] }
       invariant has_same_parents

@@ -42,6 +42,7 @@ fn widen(edit widths: List<Size>, demand: Demand) {
   span = demand.span
   var missing = demand.width - widths[span.first..span.end].sum() - gutter * (span.size() - 1)
   for at in span.first..span.end {
+    // No column loses width, so the demands that were met stay met.
     invariant is_no_narrower(widths, old widths)
     invariant room_across(widths, span) + missing == demand.width
 

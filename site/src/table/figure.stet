@@ -60,7 +60,6 @@ pub fn Figure.read(received: Str, mark: DecimalMark, four_digits: FourDigits = :
     invariant right.is_empty() == (rest.size == after.size) and rest.size <= after.size
 
     (next, later) = up_to_next_units(rest, mark, four_digits, is_converted)
-    proof characters_join(right, next)
     right.add(next)
     rest = later
   }

@@ -23,9 +23,6 @@ proof fn a_minus_counts_as_a_hyphen(text: [u8], at: Int) {
 
   characters_cut(text, at)
   characters_cut(text[at..], 1)
-  characters_join(text[..at], minus)
-  characters_join(text[..at] + minus.bytes, text[at + 1..])
-  prove text[at..][..1] == "-" and text[at..][1..] == text[at + 1..]
   prove characters(minus) == characters("-") and keystrokes(minus) == keystrokes("-")
 }
 
@@ -46,6 +43,8 @@ proof fn some_groups_add_no_character(units: [u8], end: Int) {
   if end > 0 {
     (last, digit) = (end - 1, units[end - 1])
     some_groups_add_no_character(units, last)
+
+    // The last digit comes with at most a thin space, which isn't a character.
     characters_join(
       range_list(0, last).flat_map(at => grouped_digit(units, at)),
       grouped_digit(units, last),
@@ -82,14 +81,6 @@ proof fn groups_have_only_separators(text: [u8], mark: DecimalMark) {
   if end > 0 {
     (separator, group, later) =
       (text[..size], text[size..size + 3], text[size + 3..][..end - size - 3])
-    prove separator == "."
-      or separator == ","
-      or separator == " "
-      or separator == "'"
-      or separator == "\u{a0}"
-      or separator == "\u{2009}"
-      or separator == "\u{202f}"
-      or separator == "’"
     prove has_only_separators(separator)
     run_has_only_separators(group)
     groups_have_only_separators(text[size + 3..], mark)

@@ -110,26 +110,14 @@ proof fn shorter_lead_has_no_bare_mark(lead: [u8], end: Int) {
 
   if lead.last() is some(',' | '.') {
     before = lead[end..lead.size - 1]
-    utf8_ascii(lead[..end])
     utf8_chars_join(lead[..end], before)
-    prove before.size > 0 and lead[..lead.size - 1] == lead[..end] + before
-    prove lead[end..][..lead.size - end - 1] == before
     signs_are_not_letters(lead[..end])
-    prove if is_after_letter(lead[..end] + before) { is_after_letter(before) }
   }
 }
 
 proof fn signs_are_not_letters(signs: [u8]) {
   require every sign in signs { sign is ',' | '.' }
   claim not is_after_letter(signs)
-
-  if signs.last() is some(last) {
-    utf8_ascii(signs[..signs.size - 1])
-    utf8_chars_join(signs[..signs.size - 1], [last])
-    prove signs == signs[..signs.size - 1] + [last]
-    prove utf8_chars(signs).last() == Int(last)
-    prove not is_after_letter(",") and not is_after_letter(".")
-  }
 }
 
 proof fn lead_ends_number(text: [u8], number: Number, mark: DecimalMark) {
@@ -206,10 +194,6 @@ proof fn group_is_found(group: Group, after: [u8], mark: DecimalMark) {
   claim digits_size(text) == 0
     and groups_size(text, mark) == group.separator.size + 3 + groups_size(after, mark)
   claim digits(group.separator + group.digits) == group.digits
-
-  size = group.separator.size
-  prove separator_size(text, mark) == size
-  run_is_found(group.digits, after)
 }
 
 proof fn run_is_found(run: [u8], after: [u8]) {
