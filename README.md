@@ -12,12 +12,6 @@ It's written in Stet, whose pages are experimental. It has only been tried in Ch
     stet prove          # proves the claims
     stet release        # writes the site to site/dist
 
-## Questions for the owner
-
-- **Should a job be saved to a file?** There's one table, in the browser's storage. Once a sample or a
-  new table has replaced it, only Undo brings it back, and not after a reload.
-- **Will someone put the LaTeX through TeX?** Nobody has.
-
 ## Using it
 
 - **Arrange.** Drag a level, and the pages follow while you hold it. Its arrow sends it to the other
@@ -39,12 +33,13 @@ It's written in Stet, whose pages are experimental. It has only been tried in Ch
 **Every value stays attached to the same labels, and appears exactly once.**
 
 - Proved: once your text is split into cells, each filled cell of values becomes one value, with its
-  own figure and the labels of its own row and column, merged ones included. There are no other
-  values. Each level is in just one outline, the headings of a value's row and column are its own
-  labels, no two values share a cell, and each is on exactly one page. The list of labels with no
-  values has all of those and no others.
+  own figure and the labels of its own row and column, merged ones included, whatever you choose in
+  the dialog. There are no other values. Curling leaves no straight quote in a label, and changes
+  nothing but the shape of its quotes. Each level is in just one outline, the headings of a value's
+  row and column are its own labels, no two values share a cell, and each is on exactly one page. The
+  list of labels with no values has all of those and no others.
 - Only tested: splitting the text into cells, guessing where its headings end, that a sound table isn't
-  refused, the order of labels, and the dialog's warnings.
+  refused, which way a quote faces, the levels' names, the order of labels, and the dialog's warnings.
 
 **A heading spans precisely its own descendants.**
 
@@ -59,16 +54,16 @@ It's written in Stet, whose pages are experimental. It has only been tried in Ch
 
 - Proved: a figure keeps all its digits, signs and other characters in order. Only its commas, points,
   spaces and apostrophes can change, and a hyphen can become a minus, by the rule below. In a value
-  that doesn't suit the mark, only the minus can change. In any other, every number
-  is printed with just its own units, and then a comma and its own decimals, and the first
-  number lines up at its units. A figure is whole inside its column by the widths of Times, and
-  columns don't overlap. A table is called too wide just when the least width that's found for it
-  passes the measure, and no column passes the measure in one that's said to fit.
+  that doesn't suit the mark, only the minus can change. In any other, every number is printed with
+  just its own units, and then a comma and its own decimals, and the first number lines up at its
+  units. A figure is whole inside its column by the widths of Times, and columns don't overlap. A
+  table is called too wide just when the least width that's found for it passes the measure, and no
+  column passes the measure in one that's said to fit.
 - Where that stops: the proof about units and decimals is for cells whose numbers all suit the chosen
   mark, with their thousands in threes, and with more between them than commas, points, a space or an
   apostrophe. Nor does it cover a number straight after an abbreviation's point, as in `c.1900`, which
-  is tested. It's tested that the dialog names a value that doesn't suit the mark, such as `1234,567`
-  in a table of points, before you set the table.
+  is tested. It's tested that the dialog names each value that doesn't suit the mark, such as
+  `1234,567` in a table of points, before you set the table.
 - Only tested: the choice of decimal mark, the widths of the letters, that the caption and the note
   stay inside the measure, and refusing to print a table that doesn't fit.
 
@@ -94,8 +89,8 @@ tables, arrangements and page sizes, and read each value's headings back by wher
 measure what Chromium draws for every character of Times, and for drawn labels and figures, so a
 character that it drops is seen. The LaTeX is read back by a small model of how TeX trims cells and
 joins characters. Another model adds up each float's depth by the documented rules of TeX and booktabs,
-in a book with the usual spaces and in one with more of each. No float is deeper than its page on the
-screen. The LaTeX has never been through TeX itself.
+in a book with the usual spaces and in one with more of each, and finds none deeper than its page on
+the screen. It takes the type to be Times, and the book not to have redefined LaTeX's own commands.
 
 A proof says nothing of a call that panics.
 
@@ -116,7 +111,6 @@ round a cell, so the dialog names the lines that may have them.
 **Straight quotes are curled,** single and double, in labels, levels' names, a lone column's heading,
 the caption and the note, but not in values. One opens at the start of its text, or after a space, an
 opening bracket or an opening quote. Any other closes. Labels that then read the same are one label.
-So `'s-Hertogenbosch` and minutes of arc must be typed as they're wanted, with `’` or `′`.
 
 **The decimal mark.** Each number in a cell of values is judged by itself. A number settles the mark
 if it makes sense with just one of the two, as 0.021, 2.5 and 1,234.5 do. One that makes sense with
@@ -124,10 +118,10 @@ both (1.234) or neither (12.03.1901) settles nothing, and nor does a cell that b
 The first number that settles it decides, reading along each line. If none does, it's the point in a
 text whose cells are parted by commas, and otherwise the comma. The dialog then says that it's a guess,
 if some value would print differently with the other mark, and shows the first such value both ways.
-That notice stays whichever you choose. You can overrule the mark, and a
-table keeps its mark when you edit its data. Digits that are joined only by commas, points or the
-spaces between thousands count as one number. So `1 234.567` settles it, and `0.1,0.9` doesn't. A
-mark that follows a letter of any alphabet ends an abbreviation, as in `c.1900`.
+That notice stays whichever you choose. You can overrule the mark, and a table keeps its mark when you
+edit its data. Digits that are joined only by commas, points or the spaces between thousands count as
+one number. So `1 234.567` settles it, and `0.1,0.9` doesn't. A mark that follows a letter of any
+alphabet ends an abbreviation, as in `c.1900`.
 
 **Numbers of four digits** get a thin space, unless you choose "as typed" in the dialog, as you would
 for years. Then `1914` stays `1914`, but `7 500` and `12000` are spaced as ever. The choice is for the
@@ -166,6 +160,19 @@ opening bracket or a space. So `(-1.96)` gets one, and `1.5-2.5` keeps its hyphe
 begins a cell is also a minus if anything follows the units of the cell's first number, as in
 `-$5.50`, unless a space and an opening bracket follow it. So `- (0,5)` keeps its hyphen, for nil.
 
+## Settled limits
+
+- Ditto marks and labels that look alike get a warning, and aren't mended for you.
+- The shape is a guess that you can overrule. That's so for a list whose values have no heading too.
+- A saved table keeps its decimal mark, which isn't guessed again unless you change its separator.
+- Six levels aren't searched in full. The suggestions try each division, with each choice of innermost
+  ones, so they can miss a slightly better arrangement. With up to five, they try every one.
+- A quote is curled by what comes before it. So `'s-Hertogenbosch` and minutes of arc must be typed as
+  they're wanted, with `’` or `′`.
+- There's no job file for now. There's one table, in the browser's storage. Once a sample or a new
+  table has replaced it, only Undo brings it back, and not after a reload.
+- The LaTeX hasn't been through TeX.
+
 ## What the brief left open
 
 - Type is Times. The widths in site/src/setting/times are those of Liberation Serif, which matches it.
@@ -173,11 +180,11 @@ begins a cell is also a minus if anything follows the units of the cell's first 
   allowed one em. If that's too little, as for an emoji, its line is squeezed into its room.
 - Figures get a decimal comma, a true minus, and thin spaces between thousands. Marks such as `*`
   hang to the right. A value with any number that doesn't suit the chosen mark, such as `12.03.1901`,
-  or `1.234 (0.021)` in a table of commas, is left just as it came, but for its minuses. A figure's numbers run from left to right, even beside a
-  Hebrew or Arabic word.
+  or `1.234 (0.021)` in a table of commas, is left just as it came, but for its minuses. A figure's
+  numbers run from left to right, even beside a Hebrew or Arabic word.
 - The LaTeX has the page's own characters, so `--` stays two hyphens and a value's straight quote
-  stays straight. TeX is told to stop at a character that its font lacks. Each page is a float, and there's
-  a `\clearpage` after every 30, since LaTeX can't hold many more.
+  stays straight. TeX is told to stop at a character that its font lacks. Each page is a float, and
+  there's a `\clearpage` after every 30, since LaTeX can't hold many more.
 - Each float sets all its own vertical spaces, and breaks its caption and note where the page does.
   Text that isn't plain ASCII is in a `\smash`, so that a tall accent can't deepen its line.
 - A blank cell has no value, and stays blank. A row or column with no values isn't printed. A blank
@@ -186,12 +193,11 @@ begins a cell is also a minus if anything follows the units of the cell's first 
 - Row headings stand on lines of their own, and are indented. A table that's too wide is shown running
   off its page, and is never shrunk or split sideways for you. If its pages would repeat over 10,000
   column headings, only its first pages are drawn.
-- The suggestions try every arrangement of up to five levels. With six they try each division, with
-  each choice of innermost ones, so they can miss a slightly better arrangement.
 - There's one table at a time, which all of a browser's tabs share. Undo lasts until a reload, or a
   change in another tab. If another tab changes the data while you're editing it, the dialog says so.
-- A saved table is read again from its text on each visit. If it's refused, the dialog opens on it so
-  that it can be mended, and does so on each visit until something else is saved.
+- A saved table is read again from its text on each visit. If it's refused, as when curling gives two
+  values the same labels, the dialog opens on it so that it can be mended, and does so on each visit
+  until something else is saved. Mending keeps its arrangement, its order of labels and its caption.
 
 ## The code
 
