@@ -28,8 +28,7 @@ pub fn curled(text: Str) -> Text {
   for typed in text.chars {
     character = curl(typed, opens)
     printed.push_char(character)
-    opens =
-      unicode.category(character) is :space_separator | :open_punctuation | :initial_punctuation
+    opens = character.is_space() or character is '(' | '[' | '{' | '⟨' | '‘' | '“' | '‚' | '„' | '‹' | '«'
   }
 
   printed
