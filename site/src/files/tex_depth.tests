@@ -5,27 +5,20 @@
 pub const point = 1_000_000
 
 // What the book has in force when a float begins. The stretches are in thousandths.
-pub data House {
-  lengths: Map<Text, Int>,
-  linespread: Int = 1000,
-  arraystretch: Int = 1000,
-  letters_to_a_line: Int = 80,
-}
+pub data House { lengths: Map<Text, Int>, linespread: Int = 1000, arraystretch: Int = 1000 }
 
 // These are in hundredths of a point, as LaTeX's book class has them at 10 pt.
-table Length      | usual: Int {
-  parskip         | 0
-  lineskip        | 100
-  smallskipamount | 300
-  medskipamount   | 600
-  extrarowheight  | 0
-  heavyrulewidth  | 80
-  lightrulewidth  | 50
-  cmidrulewidth   | 30
-  abovetopsep     | 0
-  aboverulesep    | 172
-  belowrulesep    | 280
-  belowbottomsep  | 0
+table Length     | usual: Int {
+  parskip        | 0
+  lineskip       | 100
+  extrarowheight | 0
+  heavyrulewidth | 80
+  lightrulewidth | 50
+  cmidrulewidth  | 30
+  abovetopsep    | 0
+  aboverulesep   | 172
+  belowrulesep   | 280
+  belowbottomsep | 0
 }
 
 pub fn usual_house() -> House {
@@ -35,7 +28,7 @@ pub fn usual_house() -> House {
 // A book that has more of every space, and so shows up any that a float leaves to it.
 pub fn loose_house() -> House {
   lengths = Map.of(Length.all, it => (Text(it.name), 20 * point))
-  House { lengths, linespread: 2000, arraystretch: 2000, letters_to_a_line: 5 }
+  House { lengths, linespread: 2000, arraystretch: 2000 }
 }
 
 data Extent { height: Int = 0, depth: Int = 0 }
@@ -68,11 +61,12 @@ pub fn depths_of_floats(latex: Str, house: House) -> List<Int> {
   })
 }
 
-// Carries out what a text begins with, between paragraphs, and returns what's left.
+// Carries out what a text begins with, between paragraphs, and returns what's left. A paragraph of
+// words is refused, since the book could break it into any number of lines.
 fn Typesetter.run(edit self, text: Str) -> Str {
   var (name, rest) = command_at(text)
   match name {
-    "centering" | "raggedright" | "par" | "relax" => {}
+    "centering" | "par" | "relax" => {}
     "tracinglostchars" => rest = rest.trim_prefix("=3")
     "linespread" => @house.linespread = thousandths(argument(edit rest))
     "fontsize" => {
@@ -90,30 +84,21 @@ fn Typesetter.run(edit self, text: Str) -> Str {
     }
     "renewcommand" if argument(edit rest) == `\arraystretch` =>
       @house.arraystretch = thousandths(argument(edit rest))
-    "smallskip" | "medskip" => @total += @house.lengths["{name}amount"]
     "vspace" => @total += @length(argument(edit rest))
     "centerline" => @add_box(@extent_of(argument(edit rest)))
     "begin" if argument(edit rest) == "tabular" => {
       (table, some(after)) = rest.cut_text("\n" + `\end{tabular}`) else panic("it has no end")
       whole = @depth_of_tabular(table.lines()[1..])
-      @begin_paragraph()
+
+      // The tabular is a paragraph of one line.
+      if @last_depth is not none { @total += @house.lengths["parskip"] }
       @add_box(Extent { height: whole / 2, depth: whole - whole / 2 })
       rest = after
-    }
-    "" | "textbf" => {
-      words = text.cut('\n').0.cut_text(`\par`).0
-      @begin_paragraph()
-      for _ in 0..words.size.ceil_div(@house.letters_to_a_line) { @add_box(@extent_of(words)) }
-      rest = text[words.size..]
     }
     else => panic("the model doesn't know {name}")
   }
 
   rest
-}
-
-fn Typesetter.begin_paragraph(edit self) {
-  if @last_depth is not none { @total += @house.lengths["parskip"] }
 }
 
 fn Typesetter.add_box(edit self, box: Extent) {
