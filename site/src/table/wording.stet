@@ -28,7 +28,8 @@ pub fn curled(text: Str) -> Text {
   for typed in text.chars {
     character = curl(typed, opens)
     printed.push_char(character)
-    opens = character.is_space() or character is '(' | '[' | '{' | '⟨' | '‘' | '“' | '‚' | '„' | '‹' | '«'
+    opens =
+      character.is_space() or character is '(' | '[' | '{' | '⟨' | '‘' | '“' | '‚' | '„' | '‹' | '«'
   }
 
   printed

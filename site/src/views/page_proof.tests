@@ -7,6 +7,7 @@ import ../job { Job }
 import ../setting/layout { Caption }
 import ../setting/metrics { Style, characters_of_times, width_of }
 import ../table/figure
+import ../table/wording { curled }
 
 with test_tabs
 
@@ -54,7 +55,8 @@ fn expect_drawn_whole(texts: [Text]) {
 
 // Before it's held to its width, a label's thin spaces are full ones, and a figure's are all thin.
 fn label_width(text: Str, style: Style) -> Int {
-  width_of(text.replace(joiner, "").words().list().join(" ").replace(thin_space, " "), style)
+  words = curled(text).replace(joiner, "").words().list()
+  width_of(words.join(" ").replace(thin_space, " "), style)
 }
 
 fn figure_width(text: Str) -> Int {
