@@ -18,7 +18,7 @@ It's written in Stet, whose pages are experimental. It has only been tried in Ch
   outline, and the keys move it from its handle. Or take a suggestion, which gives its width and its
   number of pages. Ctrl+Z undoes any change.
 - **Labels, Page and Caption** set the order of a level's labels, the book's size and type, and the
-  words round the table.
+  words round the table. Page also has the switch that divides a wide table into parts.
 - **Check it.** Point at a value to see its headings, or at a heading to see what it spans. Click a
   value to follow it through a rearrangement. On the pages, Enter and the arrow keys go from value to
   value, and H goes through that value's headings.
@@ -93,6 +93,42 @@ in a book with the usual spaces and in one with more of each, and finds none dee
 the screen. It takes the type to be Times, and the book not to have redefined LaTeX's own commands.
 
 A proof says nothing of a call that panics.
+
+## How a wide table is divided
+
+**The switch,** "Divide a wide table into parts", is off at first, and in a table that was saved before
+it existed. A table that fits the measure whole is never divided.
+
+**A part** is a run of whole columns, set as a table of just those columns would be. It has its own
+widths, row labels and headings, and leaves out the rows that have no values in it. A level's heading
+whose columns are divided is printed in each of their parts. After the first it adds "(continued)",
+which wraps with it and counts toward width and depth. A lone column's heading is repeated as it is.
+
+**Where to divide,** in this order:
+
+1. Never among a heading's columns, if they'd fit as a part by themselves.
+2. Into as few parts as possible.
+3. With as few columns as possible in the fullest part.
+4. With the most columns in the first part, then in the second, and so on.
+
+If some column won't fit as a part even alone, nothing is divided, and the verdict says that dividing
+won't help. A column that's alone has any "(continued)" that it would be printed under. So that word
+can stop a division, even where the column would have fitted beside the rest of its heading's.
+
+**Pages.** Each part runs through all its rows before the next begins, and counts as a group above all
+the others. So it's broken only if no page could hold it. Parts that share a page have a line of space
+between them, and start at the left edge of the widest, which is centered. Each page has one caption.
+The note comes after the last part, and is as wide as the widest. Only the last part ends with a heavy
+rule, so that a reader can see that there's more. The width that the table needs is the most that any
+part needs.
+
+**Suggestions.** With the switch off, the last card is "Divide into parts" if that would make the table
+fit as it's arranged. With it on, every arrangement is judged as it would then be set. A tie in pages
+goes to fewer parts, even a tie with the arrangement that you have.
+
+**Checking.** A heading is one heading in all its parts, so pointing at it marks it in each, and counts
+all that it spans. Pointing at a value marks the headings in its own part. The keys move as they would
+in the undivided table, so Enter follows a row through all the parts before it begins the next.
 
 ## How a text is read
 
@@ -191,7 +227,7 @@ begins a cell is also a minus if anything follows the units of the cell's first 
   label repeats the one before it, or is a dash under a new heading. Two values with the same labels
   are refused.
 - Row headings stand on lines of their own, and are indented. A table that's too wide is shown running
-  off its page, and is never shrunk or split sideways for you. If its pages would repeat over 10,000
+  off its page. It's never shrunk, and is only divided if you ask. If its pages would repeat over 10,000
   column headings, only its first pages are drawn.
 - There's one table at a time, which all of a browser's tabs share. Undo lasts until a reload, or a
   change in another tab. If another tab changes the data while you're editing it, the dialog says so.
