@@ -3,6 +3,7 @@ import ../table/dataset { Dataset }
 import ../table/figure { Figure }
 import ../table/grid { Grid }
 import ../table/spans { Span, heading_spans, whole_span }
+import ./frame { heading_text }
 import ./metrics { em, least_width, width_of }
 import ./widths { Demand, gutter, least_widths, meets, room_across, spread }
 
@@ -18,13 +19,13 @@ data Reach { left: Size, right: Size }
 pub type Needs { reaches: List<Reach>, widths: List<Size> }
   claim @reaches.size == @widths.size and @widths.size > 0
 
-pub fn Needs.new(dataset: Dataset, grid: Grid) -> Needs {
+pub fn Needs.new(dataset: Dataset, grid: Grid, carried: Size = 0) -> Needs {
   require grid.cells.size == dataset.facts.size
   claim result.are_those_of(dataset, grid)
 
   reaches = column_reaches(dataset, grid)
   figures = List.filled_by(reaches.size, at => figure_demand(reaches[at], at))
-  demands = figures + heading_demands(dataset, grid)
+  demands = figures + heading_demands(dataset, grid, carried)
   widths = least_widths(reaches.size, demands)
   Needs { reaches, widths }
 }
@@ -104,12 +105,13 @@ fn figure_demand(reach: Reach, column: Size) -> Demand {
 }
 
 // The innermost headings come first. A heading may wrap, so it asks only for its longest word.
-fn heading_demands(dataset: Dataset, grid: Grid) -> List<Demand> {
+fn heading_demands(dataset: Dataset, grid: Grid, carried: Size) -> List<Demand> {
   var demands = List<Demand>()
   for depth in reverse 0..grid.columns.levels.size {
     for span in heading_spans(grid.columns, depth) {
       label = grid.columns.label(dataset, span.first, depth)
-      demands.push(Demand { span, width: least_width(label) })
+      text = heading_text(label, is_continued: span.first == 0 and depth < carried)
+      demands.push(Demand { span, width: least_width(text) })
     }
   }
 

@@ -16,8 +16,9 @@ pub const continued = "(continued)"
 // A row's label isn't wrapped any narrower than this, since that would only make the table long.
 const narrowest_label = 7 * em
 
-// `depth` is that of its level in the outline, or none for the dataset's own heading.
-pub data ColumnHeading { depth: Size?, span: Span, lines: List<Text> }
+// `depth` is that of its level in the outline, or none for the dataset's own heading. The lines of
+// one that `is_continued` from an earlier part end by saying so.
+pub data ColumnHeading { depth: Size?, span: Span, lines: List<Text>, is_continued: Bool }
 
 pub data Frame {
   grid: Grid,
@@ -35,21 +36,27 @@ pub data Frame {
 }
 
 // A table that's too wide for the measure is set as narrow as it can be, and never any narrower.
-pub fn Frame.new(dataset: Dataset, arrangement: Arrangement, measure: Size) -> Frame {
+// In a later part of a table, `carried` is how many headings go on from the part before.
+pub fn Frame.new(
+  dataset: Dataset,
+  arrangement: Arrangement,
+  measure: Size,
+  carried: Size = 0,
+) -> Frame {
   require arrangement.level_count() == dataset.levels.size
   claim result.grid.shows(dataset, arrangement)
   claim have_room(result.columns, dataset, result.grid)
   claim result.width == result.columns_start + result.columns[result.columns.size - 1].right
   claim result.least_width <= result.width <= max(measure, result.least_width)
-  claim result.is_headed_as(dataset, arrangement) and result.has_stub_of(dataset)
+  claim result.is_headed_as(dataset, arrangement, carried) and result.has_stub_of(dataset)
 
   grid = Grid(dataset, arrangement)
-  needs = Needs(dataset, grid)
+  needs = Needs(dataset, grid, carried)
   stub = stub_needs(dataset, grid.rows, needs.width())
   columns_start = max(stub.least, min(stub.unwrapped, measure - needs.width()))
   columns = set_columns(dataset, grid, needs, max(measure - columns_start - needs.width(), 0))
   width = columns_start + columns[columns.size - 1].right
-  tiers = wrap_tiers(dataset, grid.columns, columns)
+  tiers = wrap_tiers(dataset, grid.columns, columns, carried)
   stub_head = wrap(stub_title(dataset, grid.rows), columns_start - gutter)
   stub_labels = wrap_stub(dataset, grid.rows, columns_start - gutter, width)
   least_width = stub.least + needs.width()
@@ -58,16 +65,27 @@ pub fn Frame.new(dataset: Dataset, arrangement: Arrangement, measure: Size) -> F
 
 // The dataset's heading, if any, has the top tier to itself. Then each level of the columns has
 // one.
-pub spec fn Frame.is_headed_as(self, dataset: Dataset, arrangement: Arrangement) -> Bool {
-  @grid.columns.levels == arrangement.columns and are_tiers_of(@tiers, dataset, @grid.columns)
+pub spec fn Frame.is_headed_as(
+  self,
+  dataset: Dataset,
+  arrangement: Arrangement,
+  carried: Size,
+) -> Bool {
+  @grid.columns.levels == arrangement.columns
+    and are_tiers_of(@tiers, dataset, @grid.columns, carried)
 }
 
-spec fn are_tiers_of(tiers: [List<ColumnHeading>], dataset: Dataset, axis: Axis) -> Bool {
+spec fn are_tiers_of(
+  tiers: [List<ColumnHeading>],
+  dataset: Dataset,
+  axis: Axis,
+  carried: Size,
+) -> Bool {
   above = if dataset.heading is none { 0 } else { 1 }
   tiers.size == above + axis.levels.size
     and (if dataset.heading is some(text) { is_lone_tier(tiers[0], text, axis) })
     and every depth in 0..axis.levels.size {
-      is_tier_of(tiers[above + depth], dataset, axis, Size(depth))
+      is_tier_of(tiers[above + depth], dataset, axis, Size(depth), carried)
     }
 }
 
@@ -75,21 +93,35 @@ spec fn is_lone_tier(tier: [ColumnHeading], text: Str, axis: Axis) -> Bool {
   tier.size == 1
     and tier[0].depth is none
     and tier[0].span == Span { first: 0, end: axis.size() }
+    and not tier[0].is_continued
     and spell(tier[0].lines, text)
 }
 
 // Each column is under just one heading, which spans its own descendants and has their label.
-spec fn is_tier_of(tier: [ColumnHeading], dataset: Dataset, axis: Axis, depth: Size) -> Bool {
+spec fn is_tier_of(
+  tier: [ColumnHeading],
+  dataset: Dataset,
+  axis: Axis,
+  depth: Size,
+  carried: Size,
+) -> Bool {
   tile(tier.map(heading => heading.span), axis.size()) and every heading in tier {
     heading.depth == depth
       and spans_its_descendants(axis, depth, heading.span)
-      and spell_label(
-        heading.lines,
-        dataset,
-        axis.levels[depth],
-        axis.paths[heading.span.first][depth],
-      )
+      and heading.is_continued == (heading.span.first == 0 and depth < carried)
+      and heading.names(dataset, axis.levels[depth], axis.paths[heading.span.first][depth])
   }
+}
+
+// Whether it has this label's words, and no others but a "(continued)" that's due.
+pub spec fn ColumnHeading.names(self, dataset: Dataset, level: Int, label: Int) -> Bool {
+  dataset.levels.get(level) is some(it)
+    and it.labels.get(label) is some(text)
+    and if @is_continued {
+      spell(@lines, text.bytes + " (continued)".bytes)
+    } else {
+      spell(@lines, text)
+    }
 }
 
 // The stub has the words of each row's label at each depth.
@@ -117,15 +149,17 @@ pub proof fn a_value_is_under_its_own_labels(
   frame: Frame,
   dataset: Dataset,
   arrangement: Arrangement,
+  carried: Size,
   fact: Size,
 ) {
-  require frame.grid.shows(dataset, arrangement) and frame.is_headed_as(dataset, arrangement)
+  require frame.grid.shows(dataset, arrangement)
+    and frame.is_headed_as(dataset, arrangement, carried)
   require fact < dataset.facts.size
   claim every tier in frame.tiers {
     every heading in tier {
       if heading.span.has(frame.grid.cells[fact].column) and heading.depth is some(depth) {
         level = arrangement.columns[depth]
-        spell(heading.lines, dataset.levels[level].labels[dataset.facts[fact].labels[level]])
+        heading.names(dataset, level, dataset.facts[fact].labels[level])
       }
     }
   }
@@ -186,6 +220,11 @@ fn wrap_stub(
   wrapped
 }
 
+// "(continued)" is as wide in italics as in roman, so a heading can be measured as one text.
+pub fn heading_text(take label: Text, is_continued: Bool) -> Text {
+  if is_continued { "{label} {continued}" } else { label }
+}
+
 pub fn continued_width() -> Size { width_of(" {continued}", :italic) }
 
 // Each depth and label that the stub prints.
@@ -206,23 +245,36 @@ fn stub_title(dataset: Dataset, rows: Axis) -> Text {
   rows.levels.filter_map(level => dataset.levels[level].name).join(", ")
 }
 
-fn wrap_tiers(dataset: Dataset, axis: Axis, columns: [Column]) -> List<List<ColumnHeading>> {
-  claim are_tiers_of(result, dataset, axis)
+fn wrap_tiers(
+  dataset: Dataset,
+  axis: Axis,
+  columns: [Column],
+  carried: Size,
+) -> List<List<ColumnHeading>> {
+  claim are_tiers_of(result, dataset, axis, carried)
 
   var tiers = List.filled_by(axis.levels.size, depth => {
     heading_spans(axis, depth).map(span => {
-      wrap_heading(axis.label(dataset, span.first, depth), depth, span, columns)
+      is_continued = span.first == 0 and depth < carried
+      text = heading_text(axis.label(dataset, span.first, depth), is_continued)
+      wrap_heading(text, depth, span, columns, is_continued)
     })
   })
 
   if dataset.heading is some(heading) {
-    tiers.insert(0, [wrap_heading(heading, none, whole_span(axis), columns)])
+    tiers.insert(0, [wrap_heading(heading, none, whole_span(axis), columns, is_continued: false)])
   }
 
   tiers
 }
 
-fn wrap_heading(text: Str, depth: Size?, span: Span, columns: [Column]) -> ColumnHeading {
+fn wrap_heading(
+  text: Str,
+  depth: Size?,
+  span: Span,
+  columns: [Column],
+  is_continued: Bool,
+) -> ColumnHeading {
   width = columns[span.end - 1].right - columns[span.first].left
-  ColumnHeading { depth, span, lines: wrap(text, width) }
+  ColumnHeading { depth, span, lines: wrap(text, width), is_continued }
 }

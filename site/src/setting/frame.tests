@@ -39,3 +39,15 @@ test "a narrow table is wide enough for a heading to say that it's continued" {
   frame = Frame(dataset_of(["Northumberland a 1"]), arranged([0, 1], []), 0)
   expect frame.width == width_of("Northumberland", :bold) + width_of(" (continued)", :italic)
 }
+
+test "a heading that's carried over says so, and has the room for it" {
+  dataset = dataset_of(["Ely Men a 1", "Ely Men b 2", "Ely Women a 3"])
+  arrangement = arranged([0], [1, 2])
+  tight = Frame(dataset, arrangement, 0, carried: 1)
+  expect tight.tiers.map(tier => tier.map(it => it.lines))
+    == [[["Men", "(continued)"], ["Women"]], [["a"], ["b"], ["a"]]]
+  expect tight.columns[1].right == width_of(continued, :italic)
+  expect Frame(dataset, arrangement, 40 * em, carried: 1).tiers[0][0].lines == ["Men (continued)"]
+}
+
+expect width_of(" {continued}") == continued_width()

@@ -52,7 +52,7 @@ pub fn Layout.new(
 ) -> Layout {
   require arrangement.level_count() == dataset.levels.size
   claim result.frame.grid.shows(dataset, arrangement)
-  claim result.frame.is_headed_as(dataset, arrangement) and result.frame.has_stub_of(dataset)
+  claim result.frame.is_headed_as(dataset, arrangement, 0) and result.frame.has_stub_of(dataset)
   claim have_room(result.frame.columns, dataset, result.frame.grid)
 
   // A table that's said to fit has no column beyond the measure.
