@@ -13,7 +13,7 @@ const widest_spread = 7 * em
 pub data Column { left: Int, comma: Int, right: Int }
 
 // How far a column's figures reach on each side of their commas.
-data Reach { left: Size, right: Size }
+pub data Reach { left: Size, right: Size }
 
 // What the columns need, before any spare room is shared out.
 pub type Needs { reaches: List<Reach>, widths: List<Size> }
@@ -85,7 +85,7 @@ spec fn covers(reach: Reach, figure: Figure) -> Bool {
   width_of(figure.left) <= reach.left and width_of(figure.right) <= reach.right
 }
 
-fn column_reaches(dataset: Dataset, grid: Grid) -> List<Reach> {
+pub fn column_reaches(dataset: Dataset, grid: Grid) -> List<Reach> {
   require grid.cells.size == dataset.facts.size
   claim result.size == grid.columns.size()
   claim every at, fact in dataset.facts { covers(result[grid.cells[at].column], fact.figure) }

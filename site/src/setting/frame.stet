@@ -175,27 +175,34 @@ pub fn stub_style(rows: Axis, depth: Size) -> Style {
 }
 
 // Both of these include the gutter.
-data StubNeeds { least: Size, unwrapped: Size }
+pub data StubNeeds { least: Size, unwrapped: Size }
 
 fn stub_needs(dataset: Dataset, rows: Axis, columns_width: Int) -> StubNeeds {
   if rows.levels.is_empty() { return StubNeeds { least: 0, unwrapped: 0 } }
   title = stub_title(dataset, rows)
   var least = least_width(title) + gutter, unwrapped = width_of(title) + gutter
   for (depth, label) in labels_in(rows) {
-    text = dataset.levels[rows.levels[depth]].labels[label]
-    style = stub_style(rows, depth)
-    whole = width_of(text, style)
-    narrowest = min(whole, max(least_width(text, style) + indent, narrowest_label))
+    needs = label_needs(dataset, rows, depth, label)
     if depth == figures_depth(rows) {
-      least = max(least, depth * indent + narrowest + gutter)
-      unwrapped = max(unwrapped, depth * indent + whole + gutter)
+      least = max(least, needs.least)
+      unwrapped = max(unwrapped, needs.unwrapped)
     } else {
       // A heading has no figures beside it, so it may run on under the columns.
-      least = max(least, depth * indent + narrowest + continued_width() - columns_width)
+      least = max(least, needs.least - columns_width)
     }
   }
 
   StubNeeds { least, unwrapped }
+}
+
+// This takes in the label's indent, and the gutter or the "(continued)" that follows it.
+pub fn label_needs(dataset: Dataset, rows: Axis, depth: Size, label: Int) -> StubNeeds {
+  text = dataset.levels[rows.levels[depth]].labels[label]
+  style = stub_style(rows, depth)
+  whole = width_of(text, style)
+  narrowest = min(whole, max(least_width(text, style) + indent, narrowest_label))
+  around = depth * indent + if depth == figures_depth(rows) { gutter } else { continued_width() }
+  StubNeeds { least: narrowest + around, unwrapped: whole + around }
 }
 
 // A heading always leaves room to say that it's continued, so it's as high on every page.
@@ -228,7 +235,7 @@ pub fn heading_text(take label: Text, is_continued: Bool) -> Text {
 pub fn continued_width() -> Size { width_of(" {continued}", :italic) }
 
 // Each depth and label that the stub prints.
-fn labels_in(rows: Axis) -> Set<(Size, Int)> {
+pub fn labels_in(rows: Axis) -> Set<(Size, Int)> {
   claim every path in rows.paths {
     every depth, label in path { result.has((Size(depth), label)) }
   }
@@ -241,7 +248,7 @@ fn labels_in(rows: Axis) -> Set<(Size, Int)> {
   labels
 }
 
-fn stub_title(dataset: Dataset, rows: Axis) -> Text {
+pub fn stub_title(dataset: Dataset, rows: Axis) -> Text {
   rows.levels.filter_map(level => dataset.levels[level].name).join(", ")
 }
 

@@ -49,6 +49,16 @@ pub fn is_labeled(fact: Fact, levels: [Level]) -> Bool {
     and every level in 0..levels.size { 0 <= fact.labels[level] < levels[level].labels.size }
 }
 
+// The table of just these values, which are given by their positions, in order.
+pub fn Dataset.only(self, facts: [Int]) -> Dataset {
+  proved require facts.size > 0 and every fact in facts { 0 <= fact < @facts.size }
+  proved require every later in 0..facts.size {
+    every earlier in 0..later { facts[earlier] < facts[later] }
+  }
+
+  Dataset { levels: @levels, facts: facts.map(fact => @facts[fact]), heading: @heading }
+}
+
 // What the controls call a level. This isn't for the book, since it may not be the author's.
 pub fn Dataset.name_in_controls(self, level: Int) -> Text {
   @levels[level].name else "Level {level + 1}"

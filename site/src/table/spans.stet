@@ -35,6 +35,13 @@ pub fn shared_headings(axis: Axis, position: Size) -> Size {
   axis.paths[position - 1].common_prefix(axis.paths[position]).size
 }
 
+// How many headings go on over a division that's just before this column.
+pub fn carried_headings(axis: Axis, position: Size) -> Size {
+  require position < axis.size()
+
+  if position == 0 { 0 } else { shared_headings(axis, position) }
+}
+
 // The group that a row or column is in at the `count` outermost levels. For 0, that's all of them.
 pub fn group_around(axis: Axis, position: Size, count: Size) -> Span {
   require position < axis.size() and count <= axis.levels.size
