@@ -20,6 +20,14 @@ pub fn Axis.new(dataset: Dataset, levels: [Int]) -> Axis {
   Axis { levels, paths: distinct_in_order(dataset.facts.map(fact => path_of(fact, levels))) }
 }
 
+// An axis whose groups aren't a dataset's, and whose levels are just numbered from the outermost.
+pub fn Axis.of_paths(take paths: List<Labels>) -> Axis {
+  proved require paths.size > 0 and is_increasing(paths)
+  proved require every path in paths { path.size == paths[0].size }
+
+  Axis { levels: List.filled_by(paths[0].size, depth => depth), paths }
+}
+
 fn distinct_in_order(paths: [Labels]) -> List<Labels> {
   claim is_increasing(result)
   claim every path in paths { result.has(path) }
@@ -36,7 +44,7 @@ fn distinct_in_order(paths: [Labels]) -> List<Labels> {
   distinct
 }
 
-spec fn is_increasing(paths: [Labels]) -> Bool {
+pub spec fn is_increasing(paths: [Labels]) -> Bool {
   every later in 0..paths.size {
     every earlier in 0..later { paths[earlier] < paths[later] }
   }

@@ -51,7 +51,8 @@ pub fn is_labeled(fact: Fact, levels: [Level]) -> Bool {
 
 // The table of just these values, which are given by their positions, in order.
 pub fn Dataset.only(self, facts: [Int]) -> Dataset {
-  proved require facts.size > 0 and every fact in facts { 0 <= fact < @facts.size }
+  require facts.size > 0
+  proved require every fact in facts { 0 <= fact < @facts.size }
   proved require every later in 0..facts.size {
     every earlier in 0..later { facts[earlier] < facts[later] }
   }

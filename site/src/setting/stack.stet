@@ -1,0 +1,116 @@
+// A table's parts, one below another, before they're broken into pages. A table that isn't divided
+// is a stack of one part.
+import ../table/arrangement { Arrangement }
+import ../table/axis { Axis, Labels }
+import ../table/dataset { Dataset }
+import ../table/grid { Cell, Grid }
+import ../table/spans { Span, carried_headings, tile, whole_span }
+import ./division { divide }
+import ./frame { Frame }
+import ./gauge { Gauge }
+
+// `columns` is where its own are in the whole table, and `rows` is where its own are in the stack.
+pub data Part { columns: Span, rows: Span, frame: Frame }
+
+// As much of a part as is on one page. `rows` counts from the part's first.
+pub data Piece { part: Size, rows: Span }
+
+pub type Stack {
+  // The whole table, as it would be undivided.
+  pub readonly grid: Grid,
+  pub readonly parts: List<Part>,
+  // The rows of each part in turn, with the part as their outermost group.
+  pub readonly rows: Axis,
+  // For each value, its row in the stack and its column in its own part.
+  pub readonly cells: List<Cell>,
+}
+
+pub fn Stack.new(
+  dataset: Dataset,
+  arrangement: Arrangement,
+  measure: Size,
+  may_divide: Bool,
+) -> Stack {
+  require arrangement.level_count() == dataset.levels.size
+
+  frame = Frame(dataset, arrangement, measure)
+  grid = frame.grid
+  if may_divide
+      and frame.least_width > measure
+      and divide(grid.columns, Gauge(dataset, grid), measure) is some(runs) {
+    return in_parts(dataset, arrangement, grid, runs, measure)
+  }
+
+  parts: List<Part> = [
+    Part { columns: whole_span(grid.columns), rows: whole_span(grid.rows), frame },
+  ]
+  Stack { grid, rows: stacked_rows(parts), parts, cells: grid.cells }
+}
+
+fn in_parts(
+  dataset: Dataset,
+  arrangement: Arrangement,
+  grid: Grid,
+  runs: [Span],
+  measure: Size,
+) -> Stack {
+  var parts = List<Part>(), cells = grid.cells, first: Size = 0
+  for columns in runs {
+    facts = facts_in(grid, columns)
+    carried = carried_headings(grid.columns, columns.first)
+    frame = Frame(dataset.only(facts), arrangement, measure, carried)
+    for at, cell in frame.grid.cells { cells[facts[at]] = Cell { ..cell, row: first + cell.row } }
+
+    rows = Span { first, end: first + frame.grid.rows.size() }
+    parts.push(Part { columns, rows, frame })
+    first = rows.end
+  }
+
+  Stack { grid, rows: stacked_rows(parts), parts, cells }
+}
+
+fn facts_in(grid: Grid, columns: Span) -> List<Int> {
+  var facts = List<Int>()
+  for fact, cell in grid.cells {
+    if columns.has(cell.column) { facts.push(fact) }
+  }
+
+  facts
+}
+
+// A row with no labels gets a blank one, or else its part would be taken for a row and not a group.
+fn stacked_rows(parts: [Part]) -> Axis {
+  var paths = List<Labels>()
+  for number, part in parts {
+    for path in part.frame.grid.rows.paths {
+      paths.push(if path.is_empty() { [number, 0] } else { [number] + path })
+    }
+  }
+
+  Axis.of_paths(paths)
+}
+
+// The position of the part that a row of the stack is in.
+pub fn Stack.part_at(self, row: Int) -> Size { @rows.paths[row][0] }
+
+pub fn Stack.pieces(self, page: Span) -> List<Piece> {
+  (top, bottom) = (@part_at(page.first), @part_at(page.end - 1))
+  List.filled_by(bottom + 1 - top, at => {
+    rows = @parts[top + at].rows
+    Piece {
+      part: top + at,
+      rows: Span {
+        first: max(page.first, rows.first) - rows.first,
+        end: min(page.end, rows.end) - rows.first,
+      },
+    }
+  })
+}
+
+// The most that any part needs.
+pub fn Stack.least_width(self) -> Size { @parts.map(part => part.frame.least_width).max() else 0 }
+
+// How wide the widest part is set, of those that have some of these rows.
+pub fn Stack.width(self, rows: Span) -> Size {
+  @parts[@part_at(rows.first)..=@part_at(rows.end - 1)].map(part => part.frame.width).max() else 0
+}
