@@ -282,7 +282,7 @@ test "words are printed alike as a label, as a level's name and in the caption" 
   Received { dataset, arrangement } = source.read()
   room = Extent { width: (text.size + 30) * em, height: 60 * em }
   layout = Layout(dataset, arrangement, Caption { number: text, title: text, note: text }, room)
-  for lines in [layout.frame.stub_head, layout.number, layout.title, layout.note] {
+  for lines in [layout.stack.parts[0].frame.stub_head, layout.number, layout.title, layout.note] {
     expect lines.join(" ") == dataset.levels[0].labels[0]
   }
 }

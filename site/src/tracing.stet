@@ -24,7 +24,7 @@ pub live followed: Int? = if @followed_labels is some(labels) {
 }
 
 pub live subject: Subject? = if @pointed is some(pointed)
-    and pointed.grid == desk.layout.frame.grid
+    and pointed.grid == desk.layout.stack.grid
     and pointed.heading == desk.dataset.heading {
   pointed.subject
 } else {
@@ -34,7 +34,7 @@ pub live subject: Subject? = if @pointed is some(pointed)
 pub fn point_at(subject: Subject?) {
   @pointed = subject.map(it => Pointed {
     subject: it,
-    grid: desk.layout.frame.grid,
+    grid: desk.layout.stack.grid,
     heading: desk.dataset.heading,
   })
 }
@@ -46,12 +46,12 @@ pub fn follow(fact: Int?) {
 
 pub fn step(direction: Direction) {
   fact = @followed else return
-  if next_value(desk.layout.frame.grid, fact, direction) is some(next) { follow(next) }
+  if next_value(desk.layout.stack.grid, fact, direction) is some(next) { follow(next) }
 }
 
 pub fn follow_next() {
   fact = @followed else return follow(desk.sheets[0].values[0].fact)
-  follow(value_after(desk.layout.frame.grid, fact))
+  follow(value_after(desk.layout.stack.grid, fact))
 }
 
 // Points at each heading of the followed value in turn, and then at none.
@@ -62,7 +62,7 @@ pub fn point_at_next_heading() {
 }
 
 fn headings_over(fact: Int) -> List<Subject> {
-  grid = desk.layout.frame.grid
+  grid = desk.layout.stack.grid
   cell = grid.cells[fact]
   var headings = List<Subject>()
   for (side, axis, position) in [

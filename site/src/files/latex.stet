@@ -1,10 +1,12 @@
 // Writes a layout as LaTeX, with a float for each page and the same widths, depths and line
 // breaks.
 import ../setting/book { Book }
+import ../setting/compose { closing_weight }
 import ../setting/frame { Frame, continued, indent, stub_style }
-import ../setting/layout { Layout, clearance, leading, tier_height }
+import ../setting/layout { Layout, clearance, head_height, leading, space_above, tier_height }
 import ../setting/metrics { Style }
 import ../setting/sheet { Weight }
+import ../setting/stack { Portion }
 import ../setting/widths { gutter }
 import ../table/dataset { Dataset }
 import ../table/spans { Span }
@@ -59,11 +61,8 @@ pub fn to_latex(dataset: Dataset, layout: Layout, book: Book) -> Text {
     lines.append(vertical_settings())
     lines.append(caption(layout, page).map(line => centered(line)))
     lines.push(command("vspace", [ems(clearance)]))
-    lines.append([command("begin", ["tabular", column_types(layout.frame)]), `\toprule`])
-    lines.append(head(layout))
-    lines.push(`\midrule`)
-    lines.append(body(dataset, layout, page))
-    lines.append(foot(layout, page))
+    for portion in layout.stack.portions(page) { lines.append(tabular(dataset, layout, portion)) }
+    lines.append(note(layout, page))
     lines.push(command("end", [float]))
   }
 
@@ -93,6 +92,19 @@ fn caption(layout: Layout, page: Span) -> List<Text> {
 // A paragraph could take more lines in the book than on the screen, so each line is a box.
 fn centered(line: Str) -> Text { command("centerline", [`\strut ` + line]) }
 
+fn tabular(dataset: Dataset, layout: Layout, portion: Portion) -> List<Text> {
+  frame = layout.stack.parts[portion.part].frame
+  var lines: List<Text> = [command("begin", ["tabular", column_types(frame)]), `\toprule`]
+  lines.append(head(frame))
+  lines.push(`\midrule`)
+  lines.append(body(frame, portion.rows, figure_halves(dataset, layout, portion)))
+  lines.append([
+    `\bottomrule` + "[{ems(closing_weight(layout, portion).thickness)}]",
+    `\end{tabular}`,
+  ])
+  lines
+}
+
 // Each column of figures is two of LaTeX's, which meet at the comma.
 fn column_types(frame: Frame) -> Text {
   stub = if frame.columns_start == 0 {
@@ -109,15 +121,14 @@ fn column_types(frame: Frame) -> Text {
 
 fn sized(alignment: Str, width: Int) -> Text { "w" + braced(alignment) + braced(ems(width)) }
 
-fn head(layout: Layout) -> List<Text> {
-  frame = layout.frame
+fn head(frame: Frame) -> List<Text> {
   var stub_head = stacked(frame.stub_head, "l")
   if frame.tiers.is_empty() { return [row([stub_head])] }
 
   // The stub's head rises beside all the tiers, and only needs room for what's higher than they
   // are.
   if frame.stub_head.size > 1 { stub_head = smashed(stub_head) }
-  excess = layout.head_height() - frame.tiers.sum(tier_height)
+  excess = head_height(frame) - frame.tiers.sum(tier_height)
   var lines = List<Text>()
   if excess > 0 { lines.push(command("noalign", [`\vskip ` + ems(excess)])) }
   for depth, tier in frame.tiers {
@@ -142,21 +153,19 @@ fn rule_under(span: Span) -> Text {
   `\cmidrule(lr)` + braced("{2 * span.first + 2}-{2 * span.end + 1}")
 }
 
-fn body(dataset: Dataset, layout: Layout, page: Span) -> List<Text> {
-  frame = layout.frame
-  halves = figure_halves(dataset, layout, page)
-  stub = page_lines(frame.grid.rows, page)
+fn body(frame: Frame, rows: Span, halves: [List<Text>]) -> List<Text> {
+  stub = page_lines(frame.grid.rows, rows)
   var lines = List<Text>()
   for at, line in stub {
-    if at > 0 and stub[at - 1].row < line.row and layout.space_above(line) > 0 {
-      lines.push(`\addlinespace` + "[{ems(layout.space_above(line))}]")
+    if at > 0 and stub[at - 1].row < line.row and space_above(frame, line) > 0 {
+      lines.push(`\addlinespace` + "[{ems(space_above(frame, line))}]")
     }
 
     var labels = stub_cells(frame, line)
     if line.depth == figures_depth(frame.grid.rows) {
       last = labels.pop() else ""
       lines.append(labels.map(label => row([label])))
-      lines.push(row([last] + halves[line.row - page.first]))
+      lines.push(row([last] + halves[line.row - rows.first]))
     } else {
       width = "{2 * frame.columns.size + 1}"
       lines.append(labels.map(label => row([command("multicolumn", [width, `@{}l@{}`, label])])))
@@ -166,13 +175,15 @@ fn body(dataset: Dataset, layout: Layout, page: Span) -> List<Text> {
   lines
 }
 
-// For each row of the page, the two halves of each of its figures.
-fn figure_halves(dataset: Dataset, layout: Layout, page: Span) -> List<List<Text>> {
-  var rows = List.filled(page.size(), List.filled(2 * layout.frame.columns.size, Text("")))
-  for fact in layout.facts_on(page) {
-    (cell, figure) = (layout.frame.grid.cells[fact], dataset.facts[fact].figure)
-    rows[cell.row - page.first][2 * cell.column] = figure_half(figure.left)
-    rows[cell.row - page.first][2 * cell.column + 1] = figure_half(figure.right)
+// For each row of the portion, the two halves of each of its figures.
+fn figure_halves(dataset: Dataset, layout: Layout, portion: Portion) -> List<List<Text>> {
+  part = layout.stack.parts[portion.part]
+  first = part.rows.first + portion.rows.first
+  var rows = List.filled(portion.rows.size(), List.filled(2 * part.frame.columns.size, Text("")))
+  for fact in layout.facts_on(Span { first, end: first + rows.size }) {
+    (cell, figure) = (layout.stack.cells[fact], dataset.facts[fact].figure)
+    rows[cell.row - first][2 * cell.column] = figure_half(figure.left)
+    rows[cell.row - first][2 * cell.column + 1] = figure_half(figure.right)
   }
 
   rows
@@ -201,17 +212,11 @@ fn stub_cells(frame: Frame, line: Line) -> List<Text> {
   cells
 }
 
-fn foot(layout: Layout, page: Span) -> List<Text> {
-  is_last = page.end == layout.frame.grid.rows.size()
-  weight: Weight = if is_last { :heavy } else { :hair }
-  var lines: List<Text> = [`\bottomrule` + "[{ems(weight.thickness)}]", `\end{tabular}`]
-  if is_last and not layout.note.is_empty() {
-    lines.push(`\par` + command("vspace", [ems(clearance)]))
-    box = `\makebox` + "[{ems(layout.note_width)}][l]"
-    lines.append(layout.note.map(line => centered(box + braced(escaped(line)))))
-  }
-
-  lines
+fn note(layout: Layout, page: Span) -> List<Text> {
+  if page.end < layout.stack.rows.size() or layout.note.is_empty() { return [] }
+  box = `\makebox` + "[{ems(layout.note_width)}][l]"
+  [`\par` + command("vspace", [ems(clearance)])]
+    + layout.note.map(line => centered(box + braced(escaped(line))))
 }
 
 fn stacked(lines: [Text], alignment: Str) -> Text {

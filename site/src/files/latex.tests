@@ -231,7 +231,7 @@ test "whatever spaces the book has, each float is as deep as its page, or a hair
   layout = Layout(dataset, case.arrangement(), caption, book.room())
 
   // A thin rule may give up a twentieth of an em. Any more could hide a space that had grown.
-  hair = 50 * (layout.frame.tiers.size + 2)
+  hair = 50 * (layout.stack.parts[0].frame.tiers.size + 2)
   for house in [usual_house(), loose_house()] {
     expect depths_to_spare(dataset, layout, book, house).filter(it => not (0 <= it <= hair)) == []
   }

@@ -72,7 +72,7 @@ pub spec fn have_room(columns: [Column], dataset: Dataset, grid: Grid) -> Bool {
     and every at in 1..columns.size { columns[at].left == columns[at - 1].right + gutter }
 }
 
-spec fn holds(column: Column, figure: Figure) -> Bool {
+pub spec fn holds(column: Column, figure: Figure) -> Bool {
   column.left <= column.comma - width_of(figure.left)
     and column.comma + width_of(figure.right) <= column.right
 }

@@ -201,7 +201,7 @@ test "a column heading is no wider than its columns" (case: Case) {
 }
 
 test "the dataset's heading spans the columns of figures, and none of the stub" (case: Case) {
-  frame = case.layout().frame
+  frame = case.layout().stack.parts[0].frame
   for sheet in case.sheets() {
     areas = sheet.headings.filter(it => it.depth is none).map(it => (it.area.left, it.area.right))
     across = (sheet.rules[0].left + frame.columns_start, sheet.right)

@@ -3,26 +3,45 @@ import ../table/spans { Span, group_around, shared_headings }
 import ../table/stub { figures_depth }
 import ./frame { ColumnHeading, Frame }
 import ./layout { Layout, clearance, leading }
+import ./stack { Stack }
 
 // From the top of the caption to the last rule, or to the foot of the note on the last page.
 pub spec fn page_depth(layout: Layout, page: Span) -> Int {
   caption_depth(layout, is_first: page.first == 0)
-    + head_depth(layout.frame)
-    + 2 * clearance
-    + body_depth(layout.frame, page.first, page.end)
+    + stack_depth(layout.stack, page.first, page.end)
     + note_depth(layout, page.end)
+}
+
+// From the first rule over some of the stack's rows to the last rule under them.
+pub spec fn stack_depth(stack: Stack, first: Int, end: Int) -> Int {
+  top_row_depth(stack, first) + range_list(first + 1, end).sum(row => later_row_depth(stack, row))
+}
+
+// The top row of a page or of a part comes with that part's column headings and rules.
+pub spec fn top_row_depth(stack: Stack, row: Int) -> Int {
+  if not (0 <= row < stack.rows.size()) { return 0 }
+  part = stack.parts[stack.part_at(row)]
+  head_depth(part.frame) + 2 * clearance + opening_depth(part.frame, row - part.rows.first)
+}
+
+// There's a line of space above a part that follows another.
+pub spec fn later_row_depth(stack: Stack, row: Int) -> Int {
+  if not (0 <= row < stack.rows.size()) { return 0 }
+  part = stack.parts[stack.part_at(row)]
+  if row == part.rows.first { return leading + top_row_depth(stack, row) }
+  following_depth(part.frame, row - part.rows.first)
 }
 
 // The smallest group that has the rows on both sides of a break must be too deep for any page.
 pub spec fn ends_between_groups(layout: Layout, page: Span, depth: Size) -> Bool {
-  rows = layout.frame.grid.rows
+  rows = layout.stack.rows
   if page.end >= rows.size() { return page.end == rows.size() }
   page_depth(layout, group_around(rows, page.end, shared_headings(rows, page.end))) > depth
 }
 
 // Whether each row would fit on a page by itself, under all its headings.
 pub spec fn holds_each_row(layout: Layout, depth: Size) -> Bool {
-  every row in 0..layout.frame.grid.rows.size() {
+  every row in 0..layout.stack.rows.size() {
     page_depth(layout, Span { first: Size(row), end: Size(row + 1) }) <= depth
   }
 }
@@ -41,7 +60,7 @@ pub spec fn tier_depth(tier: [ColumnHeading]) -> Int {
 }
 
 pub spec fn note_depth(layout: Layout, end: Int) -> Int {
-  has_note = end == layout.frame.grid.rows.size() and layout.note.size > 0
+  has_note = end == layout.stack.rows.size() and layout.note.size > 0
   if has_note { clearance + layout.note.size * leading } else { 0 }
 }
 

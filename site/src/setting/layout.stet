@@ -2,7 +2,7 @@
 import json { Json }
 import ../table/arrangement { Arrangement }
 import ../table/dataset { Dataset }
-import ../table/spans { Span, are_kin, group_around, shared_headings, tile }
+import ../table/spans { Span, are_kin, group_around, shared_headings, tile, whole_span }
 import ../table/stub { Line, figures_depth, row_lines }
 import ../table/wording { curled, tidied }
 import ./book { Extent }
@@ -10,10 +10,11 @@ import ./breaks { Height, TooShallow, break_pages, can_be_paged, fits, height_of
 import ./columns { have_room }
 import ./depth {
   caption_depth, ends_between_groups, following_depth, head_depth, holds_each_row, label_depth,
-  lines_depth, note_depth, opening_depth, page_depth, tier_depth,
+  later_row_depth, top_row_depth, lines_depth, note_depth, opening_depth, page_depth, tier_depth,
 }
 import ./frame { ColumnHeading, Frame, continued_width }
 import ./metrics { Style, em, least_width, width_of, wrap }
+import ./stack { Stack }
 
 part proofs/layout
 
@@ -22,6 +23,9 @@ pub const leading = 1250
 
 // The space between a rule and the type beside it.
 pub const clearance = 350
+
+// From the last rule of one part to the first rule of the next.
+pub const between_parts = leading
 
 const narrowest_note = 24 * em
 const most_headings_drawn = 10_000
@@ -33,36 +37,40 @@ pub data Caption is Json { number: Text = "", title: Text = "", note: Text = "" 
 pub type Fit = fits | too_wide(Size) | too_shallow | long_word(Text)
 
 pub type Layout {
-  pub readonly frame: Frame,
+  pub readonly stack: Stack,
   pub readonly number: List<Text>,
   pub readonly title: List<Text>,
   pub readonly note: List<Text>,
   pub readonly note_width: Size,
-  // The rows on each page. If a page is too shallow for any, they all run off the foot of one.
+  // The stack's rows on each page. If a page is too shallow for any, they all run off the foot of
+  // one.
   pub readonly pages: List<Span>,
   pub readonly fit: Fit,
 }
-  claim tile(@pages, @frame.grid.rows.size())
+  claim tile(@pages, @stack.rows.size())
 
 pub fn Layout.new(
   dataset: Dataset,
   arrangement: Arrangement,
   caption: Caption,
   room: Extent,
+  may_divide: Bool = false,
 ) -> Layout {
   require arrangement.level_count() == dataset.levels.size
-  claim result.frame.grid.shows(dataset, arrangement)
-  claim result.frame.is_headed_as(dataset, arrangement, 0) and result.frame.has_stub_of(dataset)
-  claim have_room(result.frame.columns, dataset, result.frame.grid)
+  claim result.stack.shows(dataset, arrangement)
 
-  // A table that's said to fit has no column beyond the measure.
+  // A table that's said to fit has no column beyond the measure, in any part.
   claim if result.fit is :fits {
-    every column in result.frame.columns { result.frame.columns_start + column.right <= room.width }
+    every part in result.stack.parts {
+      every column in part.frame.columns { part.frame.columns_start + column.right <= room.width }
+    }
   }
 
-  // It's said to be too wide just when it can't be set within the measure.
-  claim (result.fit is :too_wide(_)) == (result.frame.least_width > room.width)
-  claim result.frame.least_width <= result.frame.width <= max(room.width, result.frame.least_width)
+  // It's said to be too wide just when some part can't be set within the measure.
+  claim (result.fit is :too_wide(_)) == (result.stack.least_width() > room.width)
+  claim result.stack.least_width()
+    <= result.stack.width()
+    <= max(room.width, result.stack.least_width())
 
   // None of its pages is too deep, and each ends between groups if a page could hold the group.
   claim if result.fit is :fits {
@@ -74,24 +82,24 @@ pub fn Layout.new(
   // A page is only said to be too shallow if there's a row that it can't hold by itself.
   claim if result.fit is :too_shallow { not holds_each_row(result, room.height) }
 
-  frame = Frame(dataset, arrangement, room.width)
-  pages: List<Span> = [Span { first: 0, end: frame.grid.rows.size() }]
+  stack = Stack(dataset, arrangement, room.width, may_divide)
+  pages: List<Span> = [whole_span(stack.rows)]
   (number, title, note) =
     (as_printed(caption.number), as_printed(caption.title), as_printed(caption.note))
-  note_width = width_for_note(note, frame, room.width)
+  note_width = width_for_note(note, stack, room.width)
   var layout = Layout {
     number: paragraph(number, room.width - continued_width(), :bold),
     title: paragraph(title, room.width, :roman),
     note: paragraph(note, note_width, :roman),
     note_width,
-    frame,
+    stack,
     pages,
     fit: :fits,
   }
 
   layout.fit = layout.fit_across(room.width)
   heights = layout.heights()
-  layout.pages = break_pages(layout.frame.grid.rows, heights, room.height) catch TooShallow(_) {
+  layout.pages = break_pages(layout.stack.rows, heights, room.height) catch TooShallow(_) {
     if layout.fit is :fits { layout.fit = :too_shallow }
     proof rows_can_be_paged(heights, layout, room.height)
     return layout
@@ -108,12 +116,12 @@ fn paragraph(text: Str, width: Int, style: Style) -> List<Text> {
 }
 
 // A note is as wide as its table, unless that's very narrow or one of its words needs more.
-fn width_for_note(note: Str, frame: Frame, measure: Size) -> Size {
-  min(max(frame.width, max(narrowest_note, least_width(note))), measure)
+fn width_for_note(note: Str, stack: Stack, measure: Size) -> Size {
+  min(max(stack.width(), max(narrowest_note, least_width(note))), measure)
 }
 
 fn Layout.fit_across(self, measure: Size) -> Fit {
-  if @frame.width > measure { return :too_wide(@frame.width - measure) }
+  if @stack.width() > measure { return :too_wide(@stack.width() - measure) }
   number_room = measure - continued_width()
   overlong = @number.first_where(line => width_of(line, :bold) > number_room)
     else (@title + @note).first_where(line => width_of(line) > measure)
@@ -128,17 +136,16 @@ pub fn Layout.pages_to_draw(self) -> Size {
   claim @fit is :too_wide(_) or result == @pages.size
 
   if @fit is not :too_wide(_) { return @pages.size }
-  headings = max(@frame.tiers.sum(tier => tier.size), 1)
+  headings = max(@stack.parts.sum(part => part.frame.tiers.sum(tier => tier.size)), 1)
   (most_headings_drawn / headings).clamp(1, @pages.size)
 }
 
 // The values that a page prints, by their positions in the dataset.
 pub fn Layout.facts_on(self, page: Span) -> List<Int> {
-  claim result
-    == range_list(0, @frame.grid.cells.size).filter(at => page.has(@frame.grid.cells[at].row))
+  claim result == range_list(0, @stack.cells.size).filter(at => page.has(@stack.cells[at].row))
 
   var facts = List<Int>()
-  for at, cell in @frame.grid.cells {
+  for at, cell in @stack.cells {
     if page.has(cell.row) { facts.push(at) }
   }
 
@@ -147,10 +154,10 @@ pub fn Layout.facts_on(self, page: Span) -> List<Int> {
 
 // Every value is on exactly one page.
 pub proof fn each_value_is_printed_once(layout: Layout, fact: Size) {
-  require fact < layout.frame.grid.cells.size
-  claim layout.pages.count(page => page.has(layout.frame.grid.cells[fact].row)) == 1
+  require fact < layout.stack.cells.size
+  claim layout.pages.count(page => page.has(layout.stack.cells[fact].row)) == 1
 
-  tiles_once(layout.pages, layout.frame.grid.rows.size(), layout.frame.grid.cells[fact].row)
+  tiles_once(layout.pages, layout.stack.rows.size(), layout.stack.cells[fact].row)
 }
 
 proof fn tiles_once(spans: [Span], size: Int, position: Size) {
@@ -164,40 +171,44 @@ proof fn tiles_once(spans: [Span], size: Int, position: Size) {
 fn Layout.heights(self) -> List<Height> {
   claim are_heights_of(result, self)
 
-  head = @head_height()
-  last_row = @frame.grid.rows.size() - 1
+  heads = @stack.parts.map(part => head_height(part.frame))
+  last_row = @stack.rows.size() - 1
   List.filled_by(last_row + 1, row => {
+    at = @stack.part_at(row)
+    part = @stack.parts[at]
+    own_row = row - part.rows.first
     foot = if row == last_row { @note_height() } else { 0 }
-    around = @caption_height(is_first: row == 0) + head + 2 * clearance
-    opening = around + @row_height(row, is_opening: true) + foot
-    following = if row == 0 { opening } else { @row_height(row, is_opening: false) + foot }
-    Height { following, opening }
+    under_head = heads[at] + 2 * clearance + row_height(part.frame, own_row, is_opening: true)
+    following = if own_row == 0 {
+      between_parts + under_head
+    } else {
+      row_height(part.frame, own_row, is_opening: false)
+    }
+
+    Height {
+      following: following + foot,
+      opening: @caption_height(is_first: row == 0) + under_head + foot,
+    }
   })
 }
 
-fn Layout.row_height(self, row: Size, is_opening: Bool) -> Size {
-  claim result == if is_opening { opening_depth(@frame, row) } else { following_depth(@frame, row) }
+fn row_height(frame: Frame, row: Size, is_opening: Bool) -> Size {
+  claim result == if is_opening { opening_depth(frame, row) } else { following_depth(frame, row) }
 
-  lines = row_lines(@frame.grid.rows, row, is_opening)
-  space = if is_opening { 0 } else { @space_above(lines[0]) }
-  space + lines.sum(line => @line_height(line))
+  lines = row_lines(frame.grid.rows, row, is_opening)
+  space = if is_opening { 0 } else { space_above(frame, lines[0]) }
+  space + lines.sum(line => line_height(frame, line))
 }
 
-pub fn Layout.line_height(self, line: Line) -> Size {
-  claim result == label_depth(@frame, line.row, line.depth)
+pub fn line_height(frame: Frame, line: Line) -> Size {
+  claim result == label_depth(frame, line.row, line.depth)
 
-  max(@frame.label_lines(line).size, 1) * leading
+  max(frame.label_lines(line).size, 1) * leading
 }
 
 // The space that parts a group from the row above it, when this is the group's first line.
-pub fn Layout.space_above(self, line: Line) -> Size {
-  if line.depth == figures_depth(@frame.grid.rows) {
-    0
-  } else if line.depth == 0 {
-    550
-  } else {
-    250
-  }
+pub fn space_above(frame: Frame, line: Line) -> Size {
+  if line.depth == figures_depth(frame.grid.rows) { 0 } else if line.depth == 0 { 550 } else { 250 }
 }
 
 // A later page has the table's number, or at least a line to say that it's continued.
@@ -207,10 +218,10 @@ pub fn Layout.caption_height(self, is_first: Bool) -> Size {
 }
 
 // From the top rule to the one under the headings.
-pub fn Layout.head_height(self) -> Size {
-  claim result == head_depth(@frame)
+pub fn head_height(frame: Frame) -> Size {
+  claim result == head_depth(frame)
 
-  max(@frame.tiers.sum(tier_height), @frame.stub_head.size * leading + 2 * clearance)
+  max(frame.tiers.sum(tier_height), frame.stub_head.size * leading + 2 * clearance)
 }
 
 pub fn tier_height(tier: [ColumnHeading]) -> Size {

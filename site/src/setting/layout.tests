@@ -27,7 +27,7 @@ test "the title and the note take room too" {
 }
 
 test "a layout says why it can't be printed" {
-  least = laid_out(Caption {}, 0, whole).frame.width
+  least = laid_out(Caption {}, 0, whole).stack.width()
   expect laid_out(Caption {}, least, whole).fit == :fits
   expect laid_out(Caption {}, least - 1, whole).fit == :too_wide(1)
   expect laid_out(Caption {}, 30 * em, surround + 2 * leading).pages.size == 4

@@ -32,8 +32,8 @@ pub table Weight | thickness: Int {
 
 pub data Rule { left: Int, right: Int, y: Int, weight: Weight }
 
-// `span` is all of its rows or columns, on any page. `area` is where the heading itself is, and
-// `reach` also takes in what's under it on this page.
+// `span` is all of its rows or columns in the whole table, in any part and on any page. `area` is
+// where the heading itself is, and `reach` also takes in what's under it there.
 pub data Heading {
   side: Side,
   // This is none for the dataset's own heading, which isn't a level's.

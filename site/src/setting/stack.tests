@@ -17,9 +17,9 @@ test "each part has just the rows with values in it, and they follow those of th
   expect stack.rows.paths == [[0, 0, 0], [1, 0, 0], [1, 1, 1]]
   expect stack.cells.map(it => (it.row, it.column))
     == [(0, 0), (0, 1), (1, 0), (1, 1), (2, 0), (2, 1)]
-  expect stack.pieces(Span { first: 0, end: 2 }).map(it => (it.part, it.rows.first, it.rows.end))
+  expect stack.portions(Span { first: 0, end: 2 }).map(it => (it.part, it.rows.first, it.rows.end))
     == [(0, 0, 1), (1, 0, 1)]
-  expect stack.pieces(Span { first: 2, end: 3 }).map(it => (it.part, it.rows.first, it.rows.end))
+  expect stack.portions(Span { first: 2, end: 3 }).map(it => (it.part, it.rows.first, it.rows.end))
     == [(1, 1, 2)]
 }
 

@@ -43,7 +43,7 @@ pub fn suggest(puzzle: Puzzle) -> List<Suggestion> {
 pub spec fn Puzzle.sets_as_promised(self, trial: Trial) -> Bool {
   if trial.arrangement.level_count() != @dataset.levels.size { return false }
   layout = Layout(@dataset, trial.arrangement, @caption, @room)
-  trial.least_width == layout.frame.least_width
+  trial.least_width == layout.stack.least_width()
     and trial.pages == if layout.fit is :fits { some(layout.pages.size) } else { none }
 }
 
@@ -95,7 +95,7 @@ fn Puzzle.try_out(self, arrangement: Arrangement) -> Trial {
   layout = Layout(@dataset, arrangement, @caption, @room)
   Trial {
     arrangement,
-    least_width: layout.frame.least_width,
+    least_width: layout.stack.least_width(),
     pages: if layout.fit == :fits { layout.pages.size } else { none },
     moves: count_moves(@arrangement, arrangement),
   }

@@ -165,12 +165,12 @@ test "each suggestion has the merit that it names, and one is made if the table 
       :fewest_pages => expect trial.pages == fewest
       :fewest_moves => expect fitting.all(it => count_moves(start, it.0) >= trial.moves)
       :narrower => {
-        expect trial.least_width < present.frame.least_width
+        expect trial.least_width < present.stack.least_width()
         expect suggestions[..at].all(it => trial.least_width < it.trial.least_width)
       }
       :nearest => {
         expect fitting.is_empty()
-        expect layouts.all(it => it.1.frame.least_width >= trial.least_width)
+        expect layouts.all(it => it.1.stack.least_width() >= trial.least_width)
       }
     }
   }

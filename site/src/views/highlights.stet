@@ -24,7 +24,7 @@ pub view Highlights(sheet: Sheet) {
 
 view ValueMarks(sheet: Sheet, fact: Int) {
   value = sheet.values.first_where(it => it.fact == fact) else return
-  cell = desk.layout.frame.grid.cells.get(fact) else return
+  cell = desk.layout.stack.grid.cells.get(fact) else return
 
   for at, heading in sheet.headings key at {
     if heading.span.has(if heading.side == :rows { cell.row } else { cell.column }) {

@@ -14,7 +14,7 @@ pub view Outlines() {
 }
 
 view Outline(side: Side, index: Size) {
-  grid = desk.layout.frame.grid
+  grid = desk.layout.stack.grid
   (title, count) = match side {
     :rows => ("Rows", grid.rows.size().with_noun("row", "rows"))
     :columns => ("Columns", grid.columns.size().with_noun("column", "columns"))

@@ -66,7 +66,7 @@ fn press(event: KeyEvent) {
 
 view Verdict() {
   (book, layout) = (desk.book, desk.layout)
-  needed = book.millimeters(layout.frame.least_width)
+  needed = book.millimeters(layout.stack.least_width())
   size = "It needs {needed}, and the measure is {book.type_area().width} mm."
   (verdict, detail) = match layout.fit {
     :fits => ("Fits on {layout.pages.size.with_noun("page", "pages")}", size)

@@ -33,7 +33,7 @@ pub view Readout() {
 }
 
 view AboutValue(fact: Int) {
-  row = desk.layout.frame.grid.cells[fact].row
+  row = desk.layout.stack.cells[fact].row
   page = desk.layout.pages.count(it => it.first <= row)
 
   <strong>{desk.dataset.facts[fact].figure.text()}</strong>
@@ -46,7 +46,7 @@ view AboutValue(fact: Int) {
 }
 
 view AboutHeading(side: Side, depth: Size?, span: Span) {
-  grid = desk.layout.frame.grid
+  grid = desk.layout.stack.grid
   (axis, size) = match side {
     :rows => (grid.rows, span.size().with_noun("row", "rows"))
     :columns => (grid.columns, span.size().with_noun("column", "columns"))

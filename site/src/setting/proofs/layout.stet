@@ -2,15 +2,12 @@
 part of layout
 
 spec fn are_heights_of(heights: [Height], layout: Layout) -> Bool {
-  heights.size == layout.frame.grid.rows.size() and every row, height in heights {
+  heights.size == layout.stack.rows.size() and every row, height in heights {
     height.opening
         == caption_depth(layout, row == 0)
-          + head_depth(layout.frame)
-          + 2 * clearance
-          + opening_depth(layout.frame, row)
+          + top_row_depth(layout.stack, row)
           + note_depth(layout, row + 1)
-      and (row == 0
-        or height.following == following_depth(layout.frame, row) + note_depth(layout, row + 1))
+      and height.following == later_row_depth(layout.stack, row) + note_depth(layout, row + 1)
   }
 }
 
@@ -27,7 +24,7 @@ proof fn heights_add_up(heights: [Height], layout: Layout, page: Span) {
 proof fn pages_are_sound(heights: [Height], layout: Layout, depth: Size) {
   require are_heights_of(heights, layout)
   require every page in layout.pages {
-    fits(heights, page, depth) and is_fair_break(layout.frame.grid.rows, heights, depth, page.end)
+    fits(heights, page, depth) and is_fair_break(layout.stack.rows, heights, depth, page.end)
   }
 
   claim every page in layout.pages {
@@ -44,7 +41,10 @@ proof fn rows_can_be_paged(heights: [Height], layout: Layout, depth: Size) {
   prove every row in 1..heights.size {
     heights[row].opening <= heights[row - 1].opening + heights[row].following
   } by {
-    repeated_headings_are_as_deep(layout.frame, Size(row))
+    part = layout.stack.parts[layout.stack.part_at(row)]
+    if row > part.rows.first {
+      repeated_headings_are_as_deep(part.frame, Size(row - part.rows.first))
+    }
   }
 }
 
