@@ -135,14 +135,14 @@ test "in the LaTeX too, every value is under its own headings, and no page ends 
   layout = Layout(received.dataset, rearranged(received.arrangement, moves), Caption {}, room)
   for float in floats_in(to_latex(received.dataset, layout, Book {})) {
     var stub = List<Cell>()
-    for row in float.body {
+    for row in float.only().body {
       stub.retain(it => it.indent < row[0].indent)
       stub.push(row[0])
       for halves in row[1..].chunks(2) {
         figure = halves[0].text + halves[1].text
         if figure.is_empty() { continue }
         labels = expected.swap_remove(figure) else panic("it's printed twice")
-        over = float.head.flat_map(
+        over = float.only().head.flat_map(
           tier => tier.filter(it => it.first <= halves[0].first and halves[1].end <= it.end)
         )
         seen = (stub + over)
@@ -152,7 +152,7 @@ test "in the LaTeX too, every value is under its own headings, and no page ends 
       }
     }
 
-    expect float.body.last() is some(row) and row[1..].any(it => not it.text.is_empty())
+    expect float.only().body.last() is some(row) and row[1..].any(it => not it.text.is_empty())
   }
 
   expect expected.is_empty()
@@ -178,7 +178,7 @@ test "beside its labels and values, a page has only the names that its rows' lev
   layout = Layout(received.dataset, arrangement, Caption {}, room)
   expect compose(received.dataset, layout, room.width)[0].words.map(it => it.text).join(" ")
     == given
-  head = floats_in(to_latex(received.dataset, layout, Book {}))[0].head
+  head = floats_in(to_latex(received.dataset, layout, Book {}))[0].only().head
   expect head.map(tier => tier[0].text).join("") == given
 }
 
@@ -354,8 +354,8 @@ test "quotes face the right way in all of a table's words, and stay straight in 
 
   [float] = floats_in(to_latex(dataset, layout, Book {})) else panic("there's one page")
   expect float.caption == [printed, printed] and float.note == printed
-  expect float.head[0].map(it => it.text) == ["{printed}, {printed}", printed]
-  expect float.body.map(row => row[0].text) == [printed, printed]
+  expect float.only().head[0].map(it => it.text) == ["{printed}, {printed}", printed]
+  expect float.only().body.map(row => row[0].text) == [printed, printed]
 }
 
 test "a label that's typed with straight quotes and with curly ones is one label, in its own place" (

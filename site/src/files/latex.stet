@@ -2,8 +2,10 @@
 // breaks.
 import ../setting/book { Book }
 import ../setting/compose { closing_weight }
-import ../setting/frame { Frame, continued, indent, stub_style }
-import ../setting/layout { Layout, clearance, head_height, leading, space_above, tier_height }
+import ../setting/frame { ColumnHeading, Frame, continued, indent, stub_style }
+import ../setting/layout {
+  Layout, between_parts, clearance, head_height, leading, space_above, tier_height,
+}
 import ../setting/metrics { Style }
 import ../setting/sheet { Weight }
 import ../setting/stack { Portion }
@@ -61,7 +63,7 @@ pub fn to_latex(dataset: Dataset, layout: Layout, book: Book) -> Text {
     lines.append(vertical_settings())
     lines.append(caption(layout, page).map(line => centered(line)))
     lines.push(command("vspace", [ems(clearance)]))
-    for portion in layout.stack.portions(page) { lines.append(tabular(dataset, layout, portion)) }
+    lines.append(tabulars(dataset, layout, page))
     lines.append(note(layout, page))
     lines.push(command("end", [float]))
   }
@@ -91,6 +93,28 @@ fn caption(layout: Layout, page: Span) -> List<Text> {
 
 // A paragraph could take more lines in the book than on the screen, so each line is a box.
 fn centered(line: Str) -> Text { command("centerline", [`\strut ` + line]) }
+
+// Parts that share a page are each in a box as wide as the widest, so that they start at one edge.
+fn tabulars(dataset: Dataset, layout: Layout, page: Span) -> List<Text> {
+  portions = layout.stack.portions(page)
+  if portions is [only] { return tabular(dataset, layout, only) }
+  box = flush_left_box(layout.stack.width_on(page))
+  var lines = List<Text>()
+  for at, portion in portions {
+    // A tabular's first rule brings its own clearance.
+    if at > 0 { lines.push(space_below(between_parts - clearance)) }
+    lines.push(box + `{%`)
+    lines.append(tabular(dataset, layout, portion))
+    lines.push(`}`)
+  }
+
+  lines
+}
+
+fn flush_left_box(width: Int) -> Text { `\makebox` + "[{ems(width)}][l]" }
+
+// Ends the paragraph that a tabular is in.
+fn space_below(depth: Int) -> Text { `\par` + command("vspace", [ems(depth)]) }
 
 fn tabular(dataset: Dataset, layout: Layout, portion: Portion) -> List<Text> {
   frame = layout.stack.parts[portion.part].frame
@@ -122,7 +146,7 @@ fn column_types(frame: Frame) -> Text {
 fn sized(alignment: Str, width: Int) -> Text { "w" + braced(alignment) + braced(ems(width)) }
 
 fn head(frame: Frame) -> List<Text> {
-  var stub_head = stacked(frame.stub_head, "l")
+  var stub_head = stacked(frame.stub_head.map(line => escaped(line)), "l")
   if frame.tiers.is_empty() { return [row([stub_head])] }
 
   // The stub's head rises beside all the tiers, and only needs room for what's higher than they
@@ -135,7 +159,11 @@ fn head(frame: Frame) -> List<Text> {
     is_innermost = depth + 1 == frame.tiers.size
     cells = tier.map(heading => {
       alignment = if heading.span.end == frame.columns.size { `c@{}` } else { "c" }
-      command("multicolumn", ["{2 * heading.span.size()}", alignment, stacked(heading.lines, "c")])
+      command("multicolumn", [
+        "{2 * heading.span.size()}",
+        alignment,
+        stacked(heading_lines(heading), "c"),
+      ])
     })
 
     corner: Text = if is_innermost { stub_head } else { "" }
@@ -143,6 +171,16 @@ fn head(frame: Frame) -> List<Text> {
     if not is_innermost {
       lines.push(tier.map(heading => rule_under(heading.span)).join(""))
     }
+  }
+
+  lines
+}
+
+fn heading_lines(heading: ColumnHeading) -> List<Text> {
+  var lines = heading.lines.map(line => escaped(line))
+  if heading.is_continued {
+    last = lines.size - 1
+    lines[last] = escaped(heading.lines[last].trim_suffix(continued)) + styled(continued, :italic)
   }
 
   lines
@@ -214,13 +252,12 @@ fn stub_cells(frame: Frame, line: Line) -> List<Text> {
 
 fn note(layout: Layout, page: Span) -> List<Text> {
   if page.end < layout.stack.rows.size() or layout.note.is_empty() { return [] }
-  box = `\makebox` + "[{ems(layout.note_width)}][l]"
-  [`\par` + command("vspace", [ems(clearance)])]
-    + layout.note.map(line => centered(box + braced(escaped(line))))
+  box = flush_left_box(layout.note_width)
+  [space_below(clearance)] + layout.note.map(line => centered(box + braced(escaped(line))))
 }
 
 fn stacked(lines: [Text], alignment: Str) -> Text {
-  cells = lines.map(line => braced(escaped(line)))
+  cells = lines.map(line => braced(line))
   if cells.size == 1 { return cells[0] }
   `\begin{tabular}[b]` + braced(`@{}` + alignment + `@{}`) + cells.join(`\\`) + `\end{tabular}`
 }

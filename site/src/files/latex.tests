@@ -3,6 +3,7 @@ import ../helpers { quoted }
 import ../setting/book { Extent, HalfPoints }
 import ../setting/compose { Case, compose }
 import ../setting/layout { Caption }
+import ../setting/parts { Cramped, tables_on }
 import ../table/arrangement { arranged }
 import ../table/dataset { Fact, Level }
 import ../table/figure { Figure }
@@ -10,7 +11,7 @@ import ../table/grid { dataset_of }
 import ../table/wording { curled }
 import ./guess { guess_source }
 import ./source { Received, Shape, Source }
-import ./tex { floats_in, typeset }
+import ./tex { Tabular, floats_in, typeset }
 import ./tex_depth { House, depths_of_floats, loose_house, point, usual_house }
 
 fn latex_for(rows: [Int], columns: [Int], height: Size) -> List<Text> {
@@ -113,9 +114,10 @@ fn expect_typeset_whole(text: Str) {
   [float] = floats_in(to_latex(dataset, layout, Book {})) else panic("there's one page")
   words = curled(text.words().list().join(" "))
   expect float.caption == [words, words] and float.note == words
-  expect float.head[0].map(it => it.text) == ["A, B, C", "{words} {words}"]
-  expect float.body.map(row => row[0].text) == [words, words, words]
-  expect float.body[2][1].text + float.body[2][2].text == dataset.facts[0].figure.text()
+  expect float.only().head[0].map(it => it.text) == ["A, B, C", "{words} {words}"]
+  expect float.only().body.map(row => row[0].text) == [words, words, words]
+  expect float.only().body[2][1].text + float.only().body[2][2].text
+    == dataset.facts[0].figure.text()
 }
 
 test "TeX prints every character of a drawn label, figure or caption" (pieces: List<Piece>) {
@@ -156,7 +158,7 @@ test "a table of sixty pages lets its floats out on the way" {
 type PageCount = Int where 1 <= it <= 150
 
 test "TeX sets every page of a table of any length, in order" (count: PageCount) {
-  expect floats_in(latex_of_pages(count)).map(float => float.body[0][0].text)
+  expect floats_in(latex_of_pages(count)).map(float => float.only().body[0][0].text)
     == List.filled_by(count, at => "Parish {at}")
 }
 
@@ -234,5 +236,100 @@ test "whatever spaces the book has, each float is as deep as its page, or a hair
   hair = 50 * (layout.stack.parts[0].frame.tiers.size + 2)
   for house in [usual_house(), loose_house()] {
     expect depths_to_spare(dataset, layout, book, house).filter(it => not (0 <= it <= hair)) == []
+  }
+}
+
+test "parts that share a float are in boxes of one width, and a heading says that it goes on" {
+  dataset = dataset_of(["Ely Men a 1234567", "Ely Men b 1234567", "Ely Men c 1"])
+  layout = Layout(
+    dataset,
+    arranged([0], [1, 2]),
+    Caption {},
+    Extent { width: 11_000, height: 60_000 },
+    may_divide: true,
+  )
+  lines = to_latex(dataset, layout, Book {}).lines()[10..]
+  expect lines.filter(line => not line.starts_with(`\begin{tabular}`)) == [
+    `\makebox[10.999em][l]{%`,
+    `\toprule`,
+    ` & \multicolumn{4}{c@{}}{{Men}} \\`,
+    `\cmidrule(lr){2-5}`,
+    `{A} & \multicolumn{2}{c}{{a}} & \multicolumn{2}{c@{}}{{b}} \\`,
+    `\midrule`,
+    `\hspace*{0em}Ely & 1\,234\,567 &  & 1\,234\,567 &  \\`,
+    `\bottomrule[0.035em]`,
+    `\end{tabular}`,
+    `}`,
+    `\par\vspace{0.9em}`,
+    `\makebox[10.999em][l]{%`,
+    `\toprule`,
+    ` & \multicolumn{2}{c@{}}{{Men \textit{(continued)}}} \\`,
+    `\cmidrule(lr){2-3}`,
+    `{A} & \multicolumn{2}{c@{}}{{c}} \\`,
+    `\midrule`,
+    `\hspace*{0em}Ely & 1 &  \\`,
+    `\bottomrule[0.085em]`,
+    `\end{tabular}`,
+    `}`,
+    `\end{table}`,
+  ]
+}
+
+test "each float has the parts of its page, at the same edge, with the same headings and figures" (
+  cramped: Cramped,
+) {
+  (dataset, layout, room) = (cramped.case.dataset(), cramped.layout(), cramped.room())
+  floats = floats_in(to_latex(dataset, layout, Book {}))
+  sheets = compose(dataset, layout, room.width)
+  expect floats.size == sheets.size
+  for sheet in sheets {
+    (float, tables) = (floats[sheet.folio - 1], tables_on(sheet))
+    expect float.tabulars.size == tables.size
+    expect float.note == if sheet.folio == sheets.size { layout.note.join(" ") } else { "" }
+    for at, tabular in float.tabulars {
+      table = tables[at]
+      expect (tabular.left * 2000.0).round() == F64(sheet.right - table.rules[0].left)
+      over = table.headings.filter(it => it.side == :columns)
+      expect tabular.head.flat_map(tier => tier[1..].map(it => it.text))
+        == over.map(heading => heading.words.map(it => it.text).join(" "))
+      stub = table.headings
+        .filter(it => it.side == :rows)
+        .flat_map(heading => heading.words.map(it => it.text))
+      expect tabular.body.map(row => row[0].text).join(" ") == stub.join(" ")
+
+      // Each figure is known by how many columns are to its left.
+      columns = layout.stack.cells
+      expect figures_in(tabular) == table.values
+        .sorted_by(it => (it.y, it.x))
+        .map(it => (Int(columns[it.fact].column), it.figure.text()))
+    }
+  }
+}
+
+fn figures_in(tabular: Tabular) -> List<(Int, Text)> {
+  tabular.body
+    .flat_map(row => row[1..].chunks(2).map(it => (it[0].first / 2, it[0].text + it[1].text)))
+    .filter(it => not it.1.is_empty())
+}
+
+test "a float of several parts is as deep as its page too, or a hair less" (
+  cramped: Cramped,
+  words: Wordings,
+  type_size: HalfPoints,
+) {
+  (dataset, arrangement) = (words.added_to(cramped.case.dataset()), cramped.case.arrangement())
+  room = Extent {
+    ..cramped.room(),
+    width: Frame(dataset, arrangement, 0).width * cramped.share / 100,
+  }
+
+  caption = Caption { number: words.number.text, title: words.title.text, note: words.note.text }
+  layout = Layout(dataset, arrangement, caption, room, may_divide: true)
+  for house in [usual_house(), loose_house()] {
+    for at, spare in depths_to_spare(dataset, layout, Book { type_size }, house) {
+      rules =
+        layout.stack.portions(layout.pages[at]).size * (layout.stack.parts[0].frame.tiers.size + 2)
+      expect 0 <= spare <= 50 * rules
+    }
   }
 }

@@ -115,7 +115,15 @@ fn after(text: Str, end: Str) -> Str { text.cut_text(end).1 else panic("{text} h
 // A cell of a tabular, which covers the columns from `first` up to `end`.
 pub data Cell { first: Int, end: Int, indent: F64, text: Text }
 
-pub data Float { caption: List<Text>, head: List<List<Cell>>, body: List<List<Cell>>, note: Text }
+// `left` is how many ems its left edge is before the middle of the page.
+pub data Tabular { left: F64, head: List<List<Cell>>, body: List<List<Cell>> }
+
+pub data Float { caption: List<Text>, tabulars: List<Tabular>, note: Text }
+
+pub fn Float.only(self) -> Tabular {
+  [only] = @tabulars else panic("there should be one tabular")
+  only
+}
 
 // LaTeX stops if more floats than this are waiting, and only a new page lets them out.
 const most_floats_held = 52
@@ -127,15 +135,47 @@ pub fn floats_in(latex: Str) -> List<Float> {
 
   latex.split_text(`\begin{table}[p]`)[1..].map(float => {
     lines = after(float, `\centering`).lines()[1..].filter(line => not is_spacing(line))
-    (top, end) = (place_of(lines, `\toprule`), place_of(lines, `\end{tabular}`))
-    middle = place_of(lines, `\midrule`)
-    Float {
-      caption: lines[..top - 1].map(typeset),
-      head: rows_in(lines[top..middle]),
-      body: rows_in(lines[middle..end]),
-      note: lines[end + 1..place_of(lines, `\end{table}`)].map(typeset).join(" "),
+    top = lines.find_where(begins_tabular) else panic("there's no tabular")
+    var tabulars = List<Tabular>(), rest = lines[top..place_of(lines, `\end{table}`)].list()
+    while rest.first() is some(line) and begins_tabular(line) {
+      tabulars.push(take_tabular(edit rest))
     }
+
+    Float { caption: lines[..top].map(typeset), tabulars, note: rest.map(typeset).join(" ") }
   })
+}
+
+fn begins_tabular(line: Str) -> Bool {
+  line.starts_with(`\begin{tabular}`) or line.starts_with(`\makebox[`)
+}
+
+// A tabular is centered by its own width, unless it's at the left of a box.
+fn take_tabular(edit lines: List<Str>) -> Tabular {
+  box = lines[0].strip_prefix(`\makebox[`).map(it => number_before(it, `em][l]{%`))
+  if box is not none { lines.remove(0) }
+  columns = lines[0].split_text("w").list()[1..].map(it => number_before(after(it, `}{`), "em"))
+
+  // Each pair of columns has a gutter before it, unless the stub has no width.
+  gutters = columns.size / 2 - if columns[0] == 0.0 { 1 } else { 0 }
+  width = columns.sum() + 0.8 * F64(gutters)
+  (middle, end) = (place_of(lines, `\midrule`), place_of(lines, `\end{tabular}`))
+  tabular = Tabular {
+    left: (box else width) / 2.0,
+    head: rows_in(lines[..middle]),
+    body: rows_in(lines[middle..end]),
+  }
+
+  lines.remove_range(0, end + 1)
+  if box is some(room) {
+    expect lines[0] == `}` and width < room + 0.0005
+    lines.remove(0)
+  }
+
+  tabular
+}
+
+fn number_before(text: Str, end: Str) -> F64 {
+  text.cut_text(end).0.to_float() else panic("{text} has no length")
 }
 
 // These lines print nothing. What they do is in tex_depth.tests.

@@ -48,6 +48,7 @@ data Typesetter {
   has_interline_glue: Bool = true,
   total: Int = 0,
   last_depth: Int? = none,
+  is_in_paragraph: Bool = false,
 }
 
 pub fn depths_of_floats(latex: Str, house: House) -> List<Int> {
@@ -66,7 +67,8 @@ pub fn depths_of_floats(latex: Str, house: House) -> List<Int> {
 fn Typesetter.run(edit self, text: Str) -> Str {
   var (name, rest) = command_at(text)
   match name {
-    "centering" | "par" | "relax" => {}
+    "centering" | "relax" => {}
+    "par" => @is_in_paragraph = false
     "tracinglostchars" => rest = rest.trim_prefix("=3")
     "linespread" => @house.linespread = thousandths(argument(edit rest))
     "fontsize" => {
@@ -86,11 +88,18 @@ fn Typesetter.run(edit self, text: Str) -> Str {
       @house.arraystretch = thousandths(argument(edit rest))
     "vspace" => @total += @length(argument(edit rest))
     "centerline" => @add_box(@extent_of(argument(edit rest)))
+    "makebox" => {
+      // A box is as deep as the tabular that's all that it holds.
+      (_, some(inside)) = rest.cut_text(`[l]{%` + "\n") else panic("it should hold a tabular")
+      rest = @run(inside).strip_prefix("\n}") else panic("it has no end")
+    }
     "begin" if argument(edit rest) == "tabular" => {
       (table, some(after)) = rest.cut_text("\n" + `\end{tabular}`) else panic("it has no end")
       whole = @depth_of_tabular(table.lines()[1..])
 
-      // The tabular is a paragraph of one line.
+      // The tabular is a paragraph of one line, so long as any before it has been ended.
+      expect not @is_in_paragraph
+      @is_in_paragraph = true
       if @last_depth is not none { @total += @house.lengths["parskip"] }
       @add_box(Extent { height: whole / 2, depth: whole - whole / 2 })
       rest = after

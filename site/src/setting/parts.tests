@@ -27,7 +27,7 @@ pub fn Cramped.layout(self) -> Layout {
 fn Cramped.sheets(self) -> List<Sheet> { compose(@case.dataset(), @layout(), @room().width) }
 
 // Cuts a sheet into its tables. Each ends at the first rule after the light one under its headings.
-fn tables_on(sheet: Sheet) -> List<Sheet> {
+pub fn tables_on(sheet: Sheet) -> List<Sheet> {
   var tables = List<Sheet>(), first = 0
   for at, rule in sheet.rules {
     if rule.weight != :light { continue }

@@ -14,7 +14,7 @@ fn first_value(tab: BrowserTab) -> Text {
 
 // Each line of the LaTeX's first page, as TeX would print its label and its figures.
 fn body_of(tab: BrowserTab) -> List<List<Text>> {
-  floats_in(latex_of(tab))[0].body.map(row => {
+  floats_in(latex_of(tab))[0].only().body.map(row => {
     [row[0].text] + row[1..].chunks(2).map(halves => halves[0].text + halves[1].text)
   })
 }
