@@ -40,7 +40,7 @@ pub live board = sortable.board(
 pub live arrangement = if @board.planned is some(move) { after(move) } else { @job.arrangement }
 
 pub live book = @job.book
-pub live layout = Layout(@dataset, @arrangement, @job.caption, @book.room())
+pub live layout = Layout(@dataset, @arrangement, @job.caption, @book.room(), @book.may_divide)
 
 pub live sheets =
   compose(@dataset, @layout, @book.room().width, most_pages: @layout.pages_to_draw())

@@ -4,7 +4,8 @@ import ./files/guess { guess_source }
 import ./files/source { Shape, Source }
 import ./setting/layout { Caption }
 import ./helpers {
-  begin_correction, census, on_page, open_fitted, open_job, open_with, outlines, verdict,
+  begin_correction, census, flip_dividing, on_page, open_fitted, open_job, open_with, outlines,
+  verdict,
 }
 
 with test_tabs
@@ -139,6 +140,21 @@ test "a table that was saved with no separator opens as it was, and has no chang
   expect tab.value("The cells are parted by a") == "bar"
   tab.press_in("Cancel", "escape")
   expect not tab.is_visible("Set this table")
+}
+
+test "a wide table that was saved before it could be divided opens whole, and keeps the switch" {
+  text = "Town;Men;Women\nEly;{"1".repeat(40)};{"2".repeat(40)}"
+  tab = open_stored(
+    saved_earlier(text, []).replace(`"rows":[1,0],"columns":[]`, `"rows":[0],"columns":[1]`)
+  )
+  expect verdict(tab).starts_with("Too wide")
+  flip_dividing(tab)
+  tab.click("Undo")
+  expect verdict(tab).starts_with("Too wide")
+    and not tab.is_checked("Divide a wide table into parts")
+  tab.click("Redo")
+  tab.reload()
+  expect verdict(tab) == "Fits on 1 page, in 2 parts"
 }
 
 test "a saved table that was cut at its commas is mended by the separator, and Undo takes that back" {

@@ -1,6 +1,6 @@
 // Ways for the page tests to read the screen.
 import json
-import test_tabs { BrowserTab, css, open_blank_tab, open_tab }
+import test_tabs { BrowserTab, css, open_blank_tab, open_tab, role }
 import ./job { Job }
 import ./saved_job { SavedJob }
 
@@ -71,3 +71,25 @@ pub fn in_lines(text: Str) -> Text { text.replace(" / ", "\n") }
 
 // A cell as a CSV file has it, whatever it holds.
 pub fn quoted(cell: Str) -> Text { "\"{cell.replace("\"", "\"\"")}\"" }
+
+pub fn flip_dividing(tab: BrowserTab) {
+  tab.click(role(:tab, "Page"))
+  tab.click("Divide a wide table into parts")
+}
+
+// The years of some censuses, which are taken every ten.
+pub fn years(first: Int, count: Size) -> List<Text> {
+  List.filled_by(count, at => "{first + 10 * at}")
+}
+
+// A census from 1801. Seven of its columns fit beside its labels on the default page.
+pub fn wide_census(counties: Size, censuses: Size = 16) -> Text {
+  rows = List.filled_by(counties, at => "County {at + 1}{";1234567".repeat(censuses)}")
+  "County;{years(1801, censuses).join(";")}\n{rows.join("\n")}"
+}
+
+pub fn open_divided(text: Str) -> BrowserTab {
+  tab = open_with(text)
+  flip_dividing(tab)
+  tab
+}

@@ -15,7 +15,8 @@ pub table Format | label: Str     | width: PaperSize | height: PaperSize | margi
   a4             | "A4"           | 210              | 297               | 25
 }
 
-// Sizes are in millimeters. A table that `is_turned` is read with the book on its side.
+// Sizes are in millimeters. A table that `is_turned` is read with the book on its side, and one
+// that's too wide is divided into parts if the book `may_divide` it.
 pub data Book is Json {
   width: PaperSize = 156,
   height: PaperSize = 234,
@@ -23,6 +24,7 @@ pub data Book is Json {
   end_margin: Margin = 22,
   type_size: HalfPoints = 18,
   is_turned: Bool = false,
+  may_divide: Bool = false,
 }
 
 pub fn Book.in_format(self, format: Format) -> Book {

@@ -53,6 +53,15 @@ pub view PageSettings() {
       "Turn the page on its side"
     </label>
     <label>
+      <input
+        type="checkbox"
+        role="switch"
+        checked={book.may_divide}
+        on.change={desk.set_book(Book { ..book, may_divide: checked })}
+      />
+      "Divide a wide table into parts"
+    </label>
+    <label>
       <span>"Times at " <b>{points(book.type_size)}</b></span>
       <input
         type="range"
