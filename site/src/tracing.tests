@@ -1,5 +1,7 @@
 import test_tabs { BrowserTab, css, open_tab }
-import ./helpers { begin_new_table, census, open_with }
+import ./helpers {
+  begin_new_table, census, flip_dividing, in_lines, on_page, open_divided, open_with, wide_census,
+}
 
 with test_tabs
 
@@ -116,4 +118,86 @@ test "whatever the pointer can find out about a table, the keys can too" {
   }
 
   expect by_keys.keys().sorted() == by_pointer.keys().sorted()
+}
+
+// Two of its columns fit beside the labels, so the Men go on in the second part. Rye isn't in the
+// first.
+fn open_in_two_parts() -> BrowserTab {
+  long = "000".repeat(7)
+  open_divided(
+    in_lines(
+      ";Men;;;Women / Town;1801;1811;1821;1801 / Ely;1{long};2{long};3{long};4{long} / Rye;;;5;6"
+    )
+  )
+}
+
+// The headings that are marked, each with its place among those of the page.
+fn marked_headings(tab: BrowserTab) -> List<Text> {
+  marks = tab.bounding_boxes(css(".highlights :is(.in-rows, .in-columns):not(.faint)"))
+  texts = tab.texts(css(".heading"))
+  var marked = List<Text>()
+  for at, box in tab.bounding_boxes(css(".heading")) {
+    (x, y) = (box.x + box.width / 2.0, box.y + box.height / 2.0)
+    if marks.any(it => it.x < x < it.x + it.width and it.y < y < it.y + it.height) {
+      marked.push("{at} {texts[at]}")
+    }
+  }
+
+  marked
+}
+
+test "a value marks the headings of its own part, and a heading is marked in all of its parts" {
+  set_time_limit(120s)
+  tab = open_in_two_parts()
+  tab.set_reduced_motion(true)
+  tab.hover(css(".page :nth-child(3 of .value)"))
+  expect readout(tab).ends_with("Ely Men 1821 on page 1")
+  expect marked_headings(tab) == ["4 Men(continued)", "6 1821", "8 Ely"]
+  tab.hover(css(".page :nth-child(5 of .heading) .italic"))
+  expect readout(tab) == "Men spans 3 columns, with 4 values"
+  expect marked_headings(tab) == ["0 Men", "4 Men(continued)"]
+  tab.hover(css(".page :nth-child(9 of .heading)"))
+  expect readout(tab) == "Ely spans 1 row, with 4 values"
+  expect marked_headings(tab) == ["3 Ely", "8 Ely"]
+  tab.hover(css(".heading", text: "Rye"))
+  expect readout(tab) == "Rye spans 1 row, with 2 values" and marked_headings(tab) == ["9 Rye"]
+}
+
+test "the keys reach every value of a divided table, and the headings of a later part" {
+  set_time_limit(120s)
+  tab = open_in_two_parts()
+  tab.hover(css("h1"))
+  var firsts = ""
+  for _ in 0..5 {
+    tab.press_in("Pages", "enter")
+    firsts.add(readout(tab)[..1])
+  }
+
+  for key in ["right", "up", "left", "left", "right", "down"] {
+    tab.press(key)
+    firsts.add(readout(tab)[..1])
+  }
+
+  expect firsts == "12345643235"
+  tab.press("h")
+  expect marked_headings(tab) == ["9 Rye"]
+  tab.press("h")
+  expect marked_headings(tab) == ["0 Men", "4 Men(continued)"]
+}
+
+test "a followed value stays in sight as the table is divided, and an arrow goes on to the next part" {
+  set_time_limit(120s)
+  tab = open_with(wide_census(40))
+  tab.set_reduced_motion(true)
+  tab.click(css(".page :nth-child({6 * 16 + 6} of .value)"))
+  flip_dividing(tab)
+  expect readout(tab).ends_with("County 7 1851 on page 1")
+  tab.press_in("Pages", "right")
+  expect readout(tab).ends_with("County 7 1861 on page 2")
+  expect on_page(tab, 2, "#followed").size == 1
+  flip_dividing(tab)
+  for _ in 0..6 { tab.press_in("Pages", "right") }
+  flip_dividing(tab)
+  expect readout(tab).ends_with("County 7 1921 on page 3")
+  expect tab.bounding_box(css("#followed")).overlaps(tab.bounding_box(css(".desk")))
 }

@@ -9,8 +9,9 @@ pub view Highlights(sheet: Sheet) {
       none => {}
       some(:value(fact)) => <ValueMarks sheet={sheet} fact={fact}/>
       some(:heading(side, depth, span)) => {
-        if sheet.headings.first_where(it => (it.side, it.depth, it.span) == (side, depth, span))
-            is some(heading) {
+        // It's printed once in each of its parts that's on this page.
+        printings = sheet.headings.filter(it => (it.side, it.depth, it.span) == (side, depth, span))
+        for at, heading in printings key at {
           <Mark area={heading.reach} class="faint in-{side.name}"/>
           <Mark area={heading.area} class="in-{side.name}"/>
         }
@@ -27,7 +28,8 @@ view ValueMarks(sheet: Sheet, fact: Int) {
   cell = desk.layout.stack.grid.cells.get(fact) else return
 
   for at, heading in sheet.headings key at {
-    if heading.span.has(if heading.side == :rows { cell.row } else { cell.column }) {
+    is_in_its_part = heading.reach.top < value.y < heading.reach.bottom
+    if is_in_its_part and heading.span.has(if heading.side == :rows { cell.row } else { cell.column }) {
       <Mark area={heading.area} class="in-{heading.side.name}"/>
     }
   }

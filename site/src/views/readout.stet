@@ -6,7 +6,7 @@ import ../tracing
 
 pub view Readout() {
   task keep_in_sight {
-    restart on tracing.followed, desk.job.arrangement
+    restart on tracing.followed, desk.job.arrangement, desk.book.may_divide
 
     if tracing.followed is none { return }
     await next_draw()
