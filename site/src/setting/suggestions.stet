@@ -10,21 +10,35 @@ const most_suggestions = 4
 // seconds.
 const most_levels_tried_in_full = 5
 
-// How an arrangement sets. `pages` is none if it doesn't fit, and `moves` is how many levels have
-// to be dragged to get there.
-pub data Trial { arrangement: Arrangement, least_width: Size, pages: Size?, moves: Size }
+// How an arrangement sets, with dividing allowed or not. `pages` is none if it doesn't fit, and
+// `moves` is how many levels have to be dragged to get there.
+pub data Trial {
+  arrangement: Arrangement,
+  may_divide: Bool,
+  least_width: Size,
+  pages: Size?,
+  parts: Size,
+  moves: Size,
+}
 
 pub table Merit | label: Str {
   fewest_pages  | "Fewest pages"
   fewest_moves  | "Smallest change"
   narrower      | "Narrower"
   nearest       | "Narrowest found"
+  divided       | "Divide into parts"
 }
 
 pub data Suggestion { trial: Trial, merit: Merit }
 
 // A table, and the page that it has to go on.
-pub data Puzzle { dataset: Dataset, arrangement: Arrangement, caption: Caption, room: Extent }
+pub data Puzzle {
+  dataset: Dataset,
+  arrangement: Arrangement,
+  caption: Caption,
+  room: Extent,
+  may_divide: Bool = false,
+}
 
 pub fn suggest(puzzle: Puzzle) -> List<Suggestion> {
   claim every suggestion in result { puzzle.sets_as_promised(suggestion.trial) }
@@ -36,20 +50,31 @@ pub fn suggest(puzzle: Puzzle) -> List<Suggestion> {
 
   present = puzzle.try_out(puzzle.arrangement)
   trials = candidates(puzzle.arrangement).map(other => puzzle.try_out(other))
-  choose(trials.filter(trial => trial.improves_on(present)), present)
+  var chosen = choose(trials.filter(trial => trial.improves_on(present)), present)
+  if not puzzle.may_divide and present.least_width > puzzle.room.width {
+    trial = Puzzle { ..puzzle, may_divide: true }.try_out(puzzle.arrangement)
+    if trial.pages is not none { chosen.push(Suggestion { trial, merit: :divided }) }
+  }
+
+  chosen
 }
 
-// Whether the table has a trial's width and pages, once it's laid out in that arrangement.
+// Whether the table has a trial's width, pages and parts, once it's laid out in that arrangement.
 pub spec fn Puzzle.sets_as_promised(self, trial: Trial) -> Bool {
   if trial.arrangement.level_count() != @dataset.levels.size { return false }
-  layout = Layout(@dataset, trial.arrangement, @caption, @room)
+  layout = Layout(@dataset, trial.arrangement, @caption, @room, trial.may_divide)
   trial.least_width == layout.stack.least_width()
+    and trial.parts == layout.stack.parts.size
     and trial.pages == if layout.fit is :fits { some(layout.pages.size) } else { none }
 }
 
 fn Trial.improves_on(self, other: Trial) -> Bool {
-  is_shorter = @pages is some(pages) and pages < (other.pages else Int.max_value())
-  is_shorter or @is_clearly_narrower(other)
+  @is_shorter(other) or @is_clearly_narrower(other)
+}
+
+// A tie in pages goes to fewer parts.
+fn Trial.is_shorter(self, other: Trial) -> Bool {
+  @pages is some(pages) and (pages, @parts) < (other.pages else Int.max_value(), other.parts)
 }
 
 // It isn't worth rearranging a table to save less than a twentieth of its width.
@@ -67,9 +92,9 @@ fn choose(trials: [Trial], present: Trial) -> List<Suggestion> {
     return [Suggestion { trial: nearest, merit: :nearest }]
   }
 
-  fitting.sort_by(trial => (trial.pages else 0, trial.moves, trial.least_width))
+  fitting.sort_by(trial => (trial.pages else 0, trial.parts, trial.moves, trial.least_width))
   var chosen = List<Suggestion>()
-  if present.pages is none or (fitting[0].pages else 0) < (present.pages else 0) {
+  if fitting[0].is_shorter(present) {
     chosen.push(Suggestion { trial: fitting[0], merit: :fewest_pages })
   }
 
@@ -92,11 +117,13 @@ fn choose(trials: [Trial], present: Trial) -> List<Suggestion> {
 }
 
 fn Puzzle.try_out(self, arrangement: Arrangement) -> Trial {
-  layout = Layout(@dataset, arrangement, @caption, @room)
+  layout = Layout(@dataset, arrangement, @caption, @room, @may_divide)
   Trial {
     arrangement,
+    may_divide: @may_divide,
     least_width: layout.stack.least_width(),
     pages: if layout.fit == :fits { layout.pages.size } else { none },
+    parts: layout.stack.parts.size,
     moves: count_moves(@arrangement, arrangement),
   }
 }

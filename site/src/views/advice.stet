@@ -1,7 +1,9 @@
 // The suggested arrangements, each of which is taken with one click.
 import worker
 import ../desk
-import ../setting/suggestions { Puzzle, Suggestion, suggest }
+import ../job { Job }
+import ../setting/book { Book }
+import ../setting/suggestions { Puzzle, Suggestion, Trial, suggest }
 
 data Answer { puzzle: Puzzle, suggestions: List<Suggestion> }
 
@@ -12,6 +14,7 @@ pub view Advice() {
     arrangement: desk.job.arrangement,
     caption: desk.job.caption,
     room: desk.book.room(),
+    may_divide: desk.book.may_divide,
   }
 
   // A large table takes a while to try every way, so that's done off the page's thread if it can
@@ -49,16 +52,13 @@ view Card(suggestion: Suggestion) {
   trial = suggestion.trial
   measure = desk.book.room().width
   outcome = if trial.pages is some(pages) { pages.with_noun("page", "pages") } else { "won't fit" }
+  parts: Text = if trial.parts > 1 { " · {trial.parts} parts" } else { "" }
 
-  <button
-    class="plain suggestion"
-    class.unfit={trial.pages is none}
-    on.click={desk.arrange(trial.arrangement)}
-  >
+  <button class="plain suggestion" class.unfit={trial.pages is none} on.click={take_up(trial)}>
     <span class="title">
       <strong>{suggestion.merit.label}</strong>
       " "
-      <span class="outcome">"{desk.book.millimeters(trial.least_width)} · {outcome}"</span>
+      <span class="outcome">"{desk.book.millimeters(trial.least_width)} · {outcome}{parts}"</span>
     </span>
     " "
     <span class="plan"><b class="of-rows">"Rows"</b>" {names(trial.arrangement.rows)}"</span>
@@ -70,6 +70,11 @@ view Card(suggestion: Suggestion) {
       <span style.width="{min(trial.least_width * 100 / measure, 100)}%"></span>
     </span>
   </button>
+}
+
+fn take_up(trial: Trial) {
+  book = Book { ..desk.book, may_divide: trial.may_divide }
+  desk.change(Job { ..desk.job, arrangement: trial.arrangement, book })
 }
 
 fn names(levels: [Int]) -> Text {
