@@ -20,7 +20,7 @@ pub type Stack {
   // The whole table, as it would be undivided.
   pub readonly grid: Grid,
   pub readonly parts: List<Part>,
-  // The rows of each part in turn, with the part as their outermost group.
+  // The rows of each part in turn. If there are several, a part is its rows' outermost group.
   pub readonly rows: Axis,
   // For each value, its row in the stack and its column in its own part.
   pub readonly cells: List<Cell>,
@@ -46,7 +46,7 @@ pub fn Stack.new(
   parts: List<Part> = [
     Part { columns: whole_span(grid.columns), rows: whole_span(grid.rows), frame },
   ]
-  Stack { grid, rows: stacked_rows(parts), parts, cells: grid.cells }
+  Stack { grid, parts, rows: grid.rows, cells: grid.cells }
 }
 
 // Each value is in the part that has its column, whole and under its own labels, and hides no
@@ -127,7 +127,9 @@ fn stacked_rows(parts: [Part]) -> Axis {
 }
 
 // The position of the part that a row of the stack is in.
-pub fn Stack.part_at(self, row: Int) -> Size { @rows.paths[row][0] }
+pub fn Stack.part_at(self, row: Int) -> Size {
+  @parts.partition_point(part => part.rows.end <= row)
+}
 
 pub fn Stack.portions(self, page: Span) -> List<Portion> {
   (top, bottom) = (@part_at(page.first), @part_at(page.end - 1))

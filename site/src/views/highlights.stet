@@ -29,7 +29,8 @@ view ValueMarks(sheet: Sheet, fact: Int) {
 
   for at, heading in sheet.headings key at {
     is_in_its_part = heading.reach.top < value.y < heading.reach.bottom
-    if is_in_its_part and heading.span.has(if heading.side == :rows { cell.row } else { cell.column }) {
+    if is_in_its_part
+        and heading.span.has(if heading.side == :rows { cell.row } else { cell.column }) {
       <Mark area={heading.area} class="in-{heading.side.name}"/>
     }
   }

@@ -68,8 +68,18 @@ view Verdict() {
   (book, layout) = (desk.book, desk.layout)
   needed = book.millimeters(layout.stack.least_width())
   size = "It needs {needed}, and the measure is {book.type_area().width} mm."
-  in_parts: Text = if layout.stack.parts.size > 1 { ", in {layout.stack.parts.size} parts" } else { "" }
-  no_help = if book.may_divide { " Dividing won't help, since a column won't fit even alone." } else { "" }
+  in_parts: Text = if layout.stack.parts.size > 1 {
+    ", in {layout.stack.parts.size} parts"
+  } else {
+    ""
+  }
+
+  no_help = if book.may_divide {
+    " Dividing won't help, since a column won't fit even alone."
+  } else {
+    ""
+  }
+
   (verdict, detail) = match layout.fit {
     :fits => ("Fits on {layout.pages.size.with_noun("page", "pages")}{in_parts}", size)
     :too_wide(excess) => ("Too wide by {book.millimeters(excess)}", size + no_help)
