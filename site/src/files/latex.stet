@@ -216,7 +216,7 @@ fn body(frame: Frame, rows: Span, halves: [List<Text>]) -> List<Text> {
 // For each row of the portion, the two halves of each of its figures.
 fn figure_halves(dataset: Dataset, layout: Layout, portion: Portion) -> List<List<Text>> {
   part = layout.stack.parts[portion.part]
-  first = part.rows.first + portion.rows.first
+  first = layout.stack.first_row_of(portion)
   var rows = List.filled(portion.rows.size(), List.filled(2 * part.frame.columns.size, Text("")))
   for fact in layout.facts_on(Span { first, end: first + rows.size }) {
     (cell, figure) = (layout.stack.cells[fact], dataset.facts[fact].figure)

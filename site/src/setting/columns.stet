@@ -67,6 +67,11 @@ pub spec fn have_room(columns: [Column], dataset: Dataset, grid: Grid) -> Bool {
   columns.size == grid.columns.size()
     and grid.cells.size == dataset.facts.size
     and (every at, fact in dataset.facts { holds(columns[grid.cells[at].column], fact.figure) })
+    and are_side_by_side(columns)
+}
+
+pub spec fn are_side_by_side(columns: [Column]) -> Bool {
+  columns.size > 0
     and columns[0].left == 0
     and (every column in columns { column.left <= column.right })
     and every at in 1..columns.size { columns[at].left == columns[at - 1].right + gutter }

@@ -2,12 +2,12 @@
 import ../table/arrangement { Arrangement }
 import ../table/dataset { Dataset }
 import ../table/grid { Cell }
-import ../table/spans { Span, group_around, shared_headings }
+import ../table/spans { Span, group_around, shared_headings, spans_are_in_order }
 import ../table/stub { Line, are_in_sequence, figures_depth, is_continued, page_lines }
 import ./book { Extent }
 import ./depth {
   body_depth, caption_depth, following_depth, head_depth, label_depth, lines_depth, note_depth,
-  page_depth, space_depth, stack_depth,
+  later_row_depth, page_depth, space_depth, stack_depth,
 }
 import ./frame { Frame, continued, continued_width, indent, stub_style }
 import ./layout {
@@ -16,7 +16,7 @@ import ./layout {
 }
 import ./metrics { Style, width_of, word_space_width }
 import ./sheet { Anchor, Area, Heading, Rule, Sheet, Value, Weight, Words }
-import ./stack { Portion }
+import ./stack { Portion, Stack }
 
 part proofs/compose
 
@@ -116,14 +116,41 @@ fn Galley.set_parts(edit self) {
   claim @is_same_page(old self)
   claim @sheet.bottom == old @sheet.bottom + stack_depth(@layout.stack, @page.first, @page.end)
 
-  for at, portion in @layout.stack.portions(@page) {
+  portions = @layout.stack.portions(@page)
+  for at, portion in portions {
+    invariant @is_same_page(old self)
+    invariant @sheet.bottom
+      == old @sheet.bottom
+        + if at == 0 {
+          0
+        } else {
+          stack_depth(@layout.stack, @page.first, @layout.stack.end_of(portions[at - 1]))
+        }
+
+    invariant at == 0 or @page.first < @layout.stack.end_of(portions[at - 1])
+
+    proof if at > 0 {
+      next_part_adds_its_depth(@layout.stack, @page.first, portion)
+    }
+
     if at > 0 { @sheet.bottom += between_parts }
     @set_portion(portion)
   }
 }
 
 fn Galley.set_portion(edit self, portion: Portion) {
+  require portion.part < @layout.stack.parts.size
+  require portion.rows.end <= @layout.stack.parts[portion.part].rows.size()
+  claim @is_same_page(old self)
+  claim @sheet.bottom
+    == old @sheet.bottom + stack_depth(
+      @layout.stack,
+      @layout.stack.first_row_of(portion),
+      @layout.stack.end_of(portion),
+    )
+
   layout = @layout
+  proof portion_is_as_deep_as_its_table(layout.stack, portion)
   part = layout.stack.parts[portion.part]
   earlier_headings = @sheet.headings.size
   @set_head(part.frame)
@@ -145,8 +172,7 @@ fn Galley.set_portion(edit self, portion: Portion) {
 // Only the last part is closed with a heavy rule, on its last page, so that a reader can see
 // whether there's more.
 pub fn closing_weight(layout: Layout, portion: Portion) -> Weight {
-  end = layout.stack.parts[portion.part].rows.first + portion.rows.end
-  if end == layout.stack.rows.size() { :heavy } else { :hair }
+  if layout.stack.end_of(portion) == layout.stack.rows.size() { :heavy } else { :hair }
 }
 
 fn Galley.set_head(edit self, frame: Frame) {

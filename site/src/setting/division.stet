@@ -1,6 +1,6 @@
 // Chooses where to divide the columns of a table that's too wide.
 import ../table/axis { Axis }
-import ../table/spans { Span, heading_spans, spans_its_descendants, tile }
+import ../table/spans { Span, heading_spans, span_with, spans_its_descendants, tile }
 import ./gauge { Gauge }
 
 // The columns of each part, or none if some column won't fit even alone.
@@ -42,13 +42,24 @@ pub spec fn has_overwide_column(axis: Axis, gauge: Gauge, measure: Size) -> Bool
 
 // Any heading that has columns on both sides of this place is too wide to be a part by itself.
 pub spec fn parts_no_fitting_heading(axis: Axis, gauge: Gauge, measure: Size, place: Int) -> Bool {
-  every depth in 0..axis.levels.size {
-    every heading: Span {
-      if heading.first < place < heading.end and spans_its_descendants(axis, Size(depth), heading) {
-        gauge.width(heading) > measure
-      }
+  every depth in 0..axis.levels.size { parts_none_at(axis, gauge, measure, place, Size(depth)) }
+}
+
+spec fn parts_none_at(axis: Axis, gauge: Gauge, measure: Size, place: Int, depth: Size) -> Bool {
+  every heading: Span {
+    if heading.first < place < heading.end and spans_its_descendants(axis, depth, heading) {
+      gauge.width(heading) > measure
     }
   }
+}
+
+proof fn has_each_heading(axis: Axis, depth: Size, headings: [Span], heading: Span) {
+  require tile(headings, axis.size()) and spans_its_descendants(axis, depth, heading)
+  require every other in headings { spans_its_descendants(axis, depth, other) }
+  claim headings.has(heading)
+
+  spec same = headings[span_with(headings, axis.size(), heading.first)]
+  prove heading.has(same.first) and heading.has(same.end - 1) and same.has(heading.end - 1)
 }
 
 // Whether the table may be divided just before each column, and after the last.
@@ -60,10 +71,33 @@ fn fair_places(axis: Axis, gauge: Gauge, measure: Size) -> List<Bool> {
 
   var are_fair = List.filled(axis.size() + 1, true)
   for depth in 0..axis.levels.size {
-    for heading in heading_spans(axis, depth) {
+    invariant every place, is_fair in are_fair {
+      if is_fair {
+        every outer in 0..depth { parts_none_at(axis, gauge, measure, place, Size(outer)) }
+      }
+    }
+
+    headings = heading_spans(axis, depth)
+    spec before = are_fair
+    for at, heading in headings {
+      invariant are_fair.size == before.size
+      invariant every place, is_fair in are_fair {
+        if is_fair {
+          before[place] and every done in headings[..at] {
+            if done.first < place < done.end { gauge.width(done) > measure }
+          }
+        }
+      }
+
       if heading.size() > 1 and gauge.width(heading) <= measure {
         are_fair[heading.first + 1..heading.end].fill(false)
       }
+    }
+
+    prove every heading: Span {
+      if spans_its_descendants(axis, depth, heading) { headings.has(heading) }
+    } by {
+      has_each_heading(axis, depth, headings, heading)
     }
   }
 

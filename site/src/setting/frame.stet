@@ -5,7 +5,7 @@ import ../table/dataset { Dataset }
 import ../table/grid { Grid }
 import ../table/spans { Span, heading_spans, spans_its_descendants, tile, whole_span }
 import ../table/stub { Line, figures_depth }
-import ./columns { Column, Needs, have_room, set_columns }
+import ./columns { Column, Needs, are_side_by_side, have_room, set_columns }
 import ./metrics { Style, em, least_width, spell, width_of, wrap }
 import ./widths { gutter }
 
@@ -46,8 +46,7 @@ pub fn Frame.new(
   require arrangement.level_count() == dataset.levels.size
   claim result.grid.shows(dataset, arrangement)
   claim have_room(result.columns, dataset, result.grid)
-  claim result.width == result.columns_start + result.columns[result.columns.size - 1].right
-  claim result.least_width <= result.width <= max(measure, result.least_width)
+  claim result.is_set_to(measure)
   claim result.is_headed_as(dataset, arrangement, carried) and result.has_stub_of(dataset)
 
   grid = Grid(dataset, arrangement)
@@ -61,6 +60,15 @@ pub fn Frame.new(
   stub_labels = wrap_stub(dataset, grid.rows, columns_start - gutter, width)
   least_width = stub.least + needs.width()
   Frame { grid, columns_start, columns, width, least_width, tiers, stub_head, stub_labels }
+}
+
+// Its columns are side by side up to its right edge, which is only past the measure if it has to
+// be.
+pub spec fn Frame.is_set_to(self, measure: Size) -> Bool {
+  @columns.size == @grid.columns.size()
+    and are_side_by_side(@columns)
+    and @width == @columns_start + @columns[@columns.size - 1].right
+    and @least_width <= @width <= max(measure, @least_width)
 }
 
 // The dataset's heading, if any, has the top tier to itself. Then each level of the columns has

@@ -7,7 +7,6 @@ import ../table/stub { Line, figures_depth, row_lines }
 import ../table/wording { curled, tidied }
 import ./book { Extent }
 import ./breaks { Height, TooShallow, break_pages, can_be_paged, fits, height_of, is_fair_break }
-import ./columns { have_room }
 import ./depth {
   caption_depth, ends_between_groups, following_depth, head_depth, holds_each_row, label_depth,
   later_row_depth, top_row_depth, lines_depth, note_depth, opening_depth, page_depth, tier_depth,
@@ -57,7 +56,9 @@ pub fn Layout.new(
   may_divide: Bool = false,
 ) -> Layout {
   require arrangement.level_count() == dataset.levels.size
+  claim identical(result.stack, Stack(dataset, arrangement, room.width, may_divide))
   claim result.stack.shows(dataset, arrangement)
+  claim every part in result.stack.parts { part.frame.is_set_to(room.width) }
 
   // A table that's said to fit has no column beyond the measure, in any part.
   claim if result.fit is :fits {

@@ -52,7 +52,7 @@ spec fn Grid.holds(self, cell: Cell, fact: Fact) -> Bool {
 }
 
 // Between them, a cell's headings name a label from every level.
-proof fn one_cell_has_one_set_of_labels(grid: Grid, cell: Cell, a: Fact, b: Fact) {
+pub proof fn one_cell_has_one_set_of_labels(grid: Grid, cell: Cell, a: Fact, b: Fact) {
   require has_each_once(grid.rows.levels + grid.columns.levels)
   require a.labels.size == grid.rows.levels.size + grid.columns.levels.size
   require b.labels.size == a.labels.size

@@ -17,6 +17,30 @@ pub spec fn tile(spans: [Span], size: Int) -> Bool {
     and every at in 1..spans.size { spans[at].first == spans[at - 1].end }
 }
 
+pub proof fn spans_are_in_order(spans: [Span], size: Int) {
+  require tile(spans, size)
+  decreases spans.size
+  claim every later, span in spans {
+    span.end <= size and every earlier in 0..later { spans[earlier].end <= span.first }
+  }
+
+  if spans.last() is some(last) { spans_are_in_order(spans[..spans.size - 1], last.first) }
+}
+
+// Which of some spans that tile has this position.
+pub spec fn span_with(spans: [Span], size: Int, position: Int) -> Int {
+  require tile(spans, size) and 0 <= position < size
+  decreases spans.size
+  claim 0 <= result < spans.size and spans[result].has(position)
+
+  last = spans.size - 1
+  if spans[last].has(position) {
+    last
+  } else {
+    span_with(spans[..last], spans[last].first, position)
+  }
+}
+
 // Whether two rows or columns have the same labels at their `count` outermost levels.
 pub spec fn are_kin(axis: Axis, a: Int, b: Int, count: Int) -> Bool {
   require 0 <= a < axis.paths.size and 0 <= b < axis.paths.size and 0 <= count <= axis.levels.size

@@ -29,3 +29,36 @@ proof fn next_line_adds_its_depth(frame: Frame, first: Size, lines: [Line], at: 
         and lines[other].depth >= shared_headings(rows, lines[other].row))
   }
 }
+
+proof fn portion_is_as_deep_as_its_table(stack: Stack, portion: Portion) {
+  require portion.part < stack.parts.size
+    and portion.rows.end <= stack.parts[portion.part].rows.size()
+  decreases portion.rows.end
+
+  spec frame = stack.parts[portion.part].frame
+  claim stack_depth(stack, stack.first_row_of(portion), stack.end_of(portion))
+    == head_depth(frame) + 2 * clearance + body_depth(frame, portion.rows.first, portion.rows.end)
+
+  spans_are_in_order(stack.parts.map(part => part.rows), stack.rows.size())
+  prove stack.part_at(stack.end_of(portion) - 1) == portion.part
+  if portion.rows.size() > 1 {
+    portion_is_as_deep_as_its_table(stack, Portion {
+      ..portion,
+      rows: Span { ..portion.rows, end: portion.rows.end - 1 },
+    })
+  }
+}
+
+proof fn next_part_adds_its_depth(stack: Stack, first: Size, portion: Portion) {
+  require portion.part < stack.parts.size and portion.rows.first == 0
+  require first < stack.first_row_of(portion)
+
+  spec start = stack.first_row_of(portion)
+  claim stack_depth(stack, first, stack.end_of(portion))
+    == stack_depth(stack, first, start) + leading + stack_depth(stack, start, stack.end_of(portion))
+
+  spans_are_in_order(stack.parts.map(part => part.rows), stack.rows.size())
+  prove stack.part_at(start) == portion.part
+  prove range_list(first + 1, stack.end_of(portion))
+    == range_list(first + 1, start) + [start] + range_list(start + 1, stack.end_of(portion))
+}
