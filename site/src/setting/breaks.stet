@@ -56,9 +56,13 @@ pub spec fn is_fair_break(axis: Axis, heights: [Height], depth: Size, row: Size)
     or (0 < row < axis.size() and not fits(heights, group_across(axis, row), depth))
 }
 
-// The second condition says that a page doesn't get longer by leaving off its first row.
 pub spec fn can_be_paged(heights: [Height], depth: Size) -> Bool {
-  (every height in heights { height.opening <= depth }) and every row in 1..heights.size {
+  (every height in heights { height.opening <= depth }) and only_grows(heights)
+}
+
+// A page doesn't get longer by leaving off its first row.
+pub spec fn only_grows(heights: [Height]) -> Bool {
+  every row in 1..heights.size {
     heights[row].opening <= heights[row - 1].opening + heights[row].following
   }
 }

@@ -39,6 +39,12 @@ pub spec fn ends_between_groups(layout: Layout, page: Span, depth: Size) -> Bool
   page_depth(layout, group_around(rows, page.end, shared_headings(rows, page.end))) > depth
 }
 
+pub spec fn breaks_no_short_part(layout: Layout, page: Span, depth: Size) -> Bool {
+  every part in layout.stack.parts {
+    if part.rows.first < page.end < part.rows.end { page_depth(layout, part.rows) > depth }
+  }
+}
+
 // Whether each row would fit on a page by itself, under all its headings.
 pub spec fn holds_each_row(layout: Layout, depth: Size) -> Bool {
   every row in 0..layout.stack.rows.size() {

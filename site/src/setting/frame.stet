@@ -1,6 +1,6 @@
 // Sets a table across the page: how wide its stub and columns are, and how its headings wrap.
 import ../table/arrangement { Arrangement }
-import ../table/axis { Axis }
+import ../table/axis { Axis, path_of }
 import ../table/dataset { Dataset }
 import ../table/grid { Grid }
 import ../table/spans { Span, heading_spans, spans_its_descendants, tile, whole_span }
@@ -45,6 +45,10 @@ pub fn Frame.new(
 ) -> Frame {
   require arrangement.level_count() == dataset.levels.size
   claim result.grid.shows(dataset, arrangement)
+  claim every path in result.grid.rows.paths {
+    any fact in dataset.facts { path == path_of(fact, arrangement.rows) }
+  }
+
   claim have_room(result.columns, dataset, result.grid)
   claim result.is_set_to(measure)
   claim result.is_headed_as(dataset, arrangement, carried) and result.has_stub_of(dataset)
@@ -152,22 +156,24 @@ spec fn spell_label(lines: [Text], dataset: Dataset, level: Int, label: Int) -> 
     and spell(lines, text)
 }
 
-// Whatever heading stands over a value's column has the words of that value's own label.
-pub proof fn a_value_is_under_its_own_labels(
+// Whatever heading stands over a column has the words of that column's own label.
+pub proof fn headings_name_their_columns(
   frame: Frame,
   dataset: Dataset,
   arrangement: Arrangement,
   carried: Size,
-  fact: Size,
+  column: Size,
 ) {
-  require frame.grid.shows(dataset, arrangement)
-    and frame.is_headed_as(dataset, arrangement, carried)
-  require fact < dataset.facts.size
+  require frame.is_headed_as(dataset, arrangement, carried) and column < frame.grid.columns.size()
   claim every tier in frame.tiers {
     every heading in tier {
-      if heading.span.has(frame.grid.cells[fact].column) and heading.depth is some(depth) {
-        level = arrangement.columns[depth]
-        heading.names(dataset, level, dataset.facts[fact].labels[level])
+      if heading.span.has(column) and heading.depth is some(depth) {
+        depth < arrangement.columns.size
+          and heading.names(
+            dataset,
+            arrangement.columns[depth],
+            frame.grid.columns.paths[column][depth],
+          )
       }
     }
   }

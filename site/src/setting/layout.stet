@@ -6,14 +6,18 @@ import ../table/spans { Span, are_kin, group_around, shared_headings, tile, whol
 import ../table/stub { Line, figures_depth, row_lines }
 import ../table/wording { curled, tidied }
 import ./book { Extent }
-import ./breaks { Height, TooShallow, break_pages, can_be_paged, fits, height_of, is_fair_break }
+import ./breaks {
+  Height, TooShallow, break_pages, can_be_paged, fits, height_of, is_fair_break,
+  more_rows_are_longer, only_grows,
+}
 import ./depth {
-  caption_depth, ends_between_groups, following_depth, head_depth, holds_each_row, label_depth,
-  later_row_depth, top_row_depth, lines_depth, note_depth, opening_depth, page_depth, tier_depth,
+  breaks_no_short_part, caption_depth, ends_between_groups, following_depth, head_depth,
+  holds_each_row, label_depth, later_row_depth, top_row_depth, lines_depth, note_depth,
+  opening_depth, page_depth, tier_depth,
 }
 import ./frame { ColumnHeading, Frame, continued_width }
 import ./metrics { Style, em, least_width, width_of, wrap }
-import ./stack { Stack }
+import ./stack { Stack, a_part_is_a_group }
 
 part proofs/layout
 
@@ -80,6 +84,11 @@ pub fn Layout.new(
     }
   }
 
+  // A part is only broken if no page could hold it.
+  claim if result.fit is :fits {
+    every page in result.pages { breaks_no_short_part(result, page, room.height) }
+  }
+
   // A page is only said to be too shallow if there's a row that it can't hold by itself.
   claim if result.fit is :too_shallow { not holds_each_row(result, room.height) }
 
@@ -107,6 +116,10 @@ pub fn Layout.new(
   }
 
   proof pages_are_sound(heights, layout, room.height)
+  prove every page in layout.pages { breaks_no_short_part(layout, page, room.height) } by {
+    broken_part_is_too_deep(heights, layout, page, room.height)
+  }
+
   layout
 }
 

@@ -1,15 +1,16 @@
 // A table's parts, one below another, before they're broken into pages. A table that isn't divided
 // is a stack of one part.
 import ../table/arrangement { Arrangement, Side }
-import ../table/axis { Axis, Labels, is_increasing }
+import ../table/axis { Axis, Labels, is_increasing, path_of }
 import ../table/dataset { Dataset, Fact }
 import ../table/grid { Cell, Grid, one_cell_has_one_set_of_labels }
 import ../table/spans {
-  Span, carried_headings, group_around, span_with, spans_are_in_order, tile, whole_span,
+  Span, are_kin, carried_headings, group_around, shared_headings, span_with, spans_are_in_order,
+  tile, whole_span,
 }
 import ./columns { holds }
 import ./division { divide, parts_no_fitting_heading }
-import ./frame { Frame }
+import ./frame { Frame, headings_name_their_columns }
 import ./gauge { Gauge }
 
 part proofs/stack
@@ -34,6 +35,16 @@ pub type Stack {
   claim tile(@parts.map(part => part.rows), @rows.size())
   claim every part in @parts { part.rows.size() == part.frame.grid.rows.size() }
   claim every cell in @cells { cell.row < @rows.size() }
+  claim (@parts.size == 1 and @rows == @parts[0].frame.grid.rows)
+    or are_stacked(@rows.paths, @parts)
+
+spec fn are_stacked(paths: [Labels], parts: [Part]) -> Bool {
+  every number, part in parts {
+    every at, path in part.frame.grid.rows.paths {
+      paths.get(part.rows.first + at) == under_part(number, path)
+    }
+  }
+}
 
 pub fn Stack.new(
   dataset: Dataset,
@@ -44,6 +55,9 @@ pub fn Stack.new(
   require arrangement.level_count() == dataset.levels.size
   claim result.shows(dataset, arrangement)
   claim every part in result.parts { part.frame.is_set_to(measure) }
+
+  // No part has an empty row, so a heading always has figures below it.
+  claim every part in result.parts { part.has_no_empty_row(dataset, result.grid) }
 
   // It's only divided if that's allowed and it's too wide, and never under a heading that would
   // fit.
@@ -110,6 +124,48 @@ spec fn Part.holds(self, fact: Fact, in_whole: Cell, cell: Cell) -> Bool {
     and holds(column, fact.figure)
 }
 
+// For each of its rows, there's a value in its columns that has that row's labels.
+pub spec fn Part.has_no_empty_row(self, dataset: Dataset, whole: Grid) -> Bool {
+  rows = @frame.grid.rows
+  whole.cells.size == dataset.facts.size and every path in rows.paths {
+    any at, fact in dataset.facts {
+      @columns.has(whole.cells[at].column) and path == path_of(fact, rows.levels)
+    }
+  }
+}
+
+// Whatever heading stands over a value's column, in its own part, has the words of that value's own
+// label.
+pub proof fn a_value_is_under_its_own_labels(
+  stack: Stack,
+  dataset: Dataset,
+  arrangement: Arrangement,
+  fact: Size,
+) {
+  require stack.shows(dataset, arrangement) and fact < dataset.facts.size
+
+  spec cell = stack.cells[fact]
+  claim every tier in stack.parts[stack.part_at(cell.row)].frame.tiers {
+    every heading in tier {
+      if heading.span.has(cell.column) and heading.depth is some(depth) {
+        level = arrangement.columns[depth]
+        heading.names(dataset, level, dataset.facts[fact].labels[level])
+      }
+    }
+  }
+
+  spec part = stack.parts[stack.part_at(cell.row)]
+  prove part.holds(dataset.facts[fact], stack.grid.cells[fact], cell)
+  prove part.is_labeled_from(dataset, arrangement, stack.grid.columns)
+  headings_name_their_columns(
+    part.frame,
+    dataset,
+    arrangement,
+    carried_headings(stack.grid.columns, part.columns.first),
+    cell.column,
+  )
+}
+
 fn in_parts(
   dataset: Dataset,
   arrangement: Arrangement,
@@ -121,7 +177,9 @@ fn in_parts(
   proved require grid.shows(dataset, arrangement) and tile(runs, grid.columns.size())
   claim result.shows(dataset, arrangement) and identical(result.grid, grid)
   claim result.parts.map(part => part.columns) == runs
-  claim every part in result.parts { part.frame.is_set_to(measure) }
+  claim every part in result.parts {
+    part.frame.is_set_to(measure) and part.has_no_empty_row(dataset, grid)
+  }
 
   proof spans_are_in_order(runs, grid.columns.size())
   var parts = List<Part>(), cells = grid.cells, first: Size = 0
@@ -132,6 +190,7 @@ fn in_parts(
       part.is_labeled_from(dataset, arrangement, grid.columns) and part.frame.is_set_to(measure)
     }
 
+    invariant every part in parts { part.has_no_empty_row(dataset, grid) }
     invariant cells.size == dataset.facts.size
     invariant every position, fact in dataset.facts {
       if at > 0 and grid.cells[position].column < runs[at - 1].end {
@@ -161,6 +220,7 @@ fn set_part(
 ) -> Part {
   proved require grid.shows(dataset, arrangement) and columns.end <= grid.columns.size()
   proved require cells.size == dataset.facts.size
+  claim result.has_no_empty_row(dataset, grid)
   claim result.columns == columns and result.rows.first == first and cells.size == old cells.size
   claim result.is_labeled_from(dataset, arrangement, grid.columns)
     and result.frame.is_set_to(measure)
@@ -220,12 +280,12 @@ fn stacked_rows(parts: [Part], count: Size) -> Axis {
       and part.frame.grid.rows.levels == parts[0].frame.grid.rows.levels
   }
 
-  claim result.size() == count
+  claim result.size() == count and are_stacked(result.paths, parts)
 
   var paths = List<Labels>()
   for number, part in parts {
     invariant paths.size == if number == 0 { 0 } else { parts[number - 1].rows.end }
-    invariant is_increasing(paths)
+    invariant is_increasing(paths) and are_stacked(paths, parts[..number])
     invariant every path in paths {
       path.size == max(parts[0].frame.grid.rows.levels.size, 1) + 1 and path[0] < number
     }

@@ -1,5 +1,5 @@
 import ./arrangement { Arrangement, has_each_once }
-import ./axis { Axis }
+import ./axis { Axis, path_of }
 import ./dataset { Dataset, Fact }
 
 pub data Cell { row: Size, column: Size }
@@ -16,6 +16,9 @@ pub type Grid {
 pub fn Grid.new(dataset: Dataset, arrangement: Arrangement) -> Grid {
   require arrangement.level_count() == dataset.levels.size
   claim result.shows(dataset, arrangement)
+  claim every path in result.rows.paths {
+    any fact in dataset.facts { path == path_of(fact, arrangement.rows) }
+  }
 
   rows = Axis(dataset, arrangement.rows)
   columns = Axis(dataset, arrangement.columns)

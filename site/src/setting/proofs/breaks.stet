@@ -21,16 +21,16 @@ proof fn shallowest_is_fair(axis: Axis, heights: [Height], depth: Size, first: S
 
   group = group_across(axis, shallowest_break(axis, first, limit))
   prove group.has(first) and group.has(limit)
-  more_rows_are_longer(heights, depth, Span { first, end: limit + 1 }, group)
+  more_rows_are_longer(heights, Span { first, end: limit + 1 }, group)
 }
 
-proof fn more_rows_are_longer(heights: [Height], depth: Size, part: Span, whole: Span) {
-  require can_be_paged(heights, depth)
+pub proof fn more_rows_are_longer(heights: [Height], part: Span, whole: Span) {
+  require only_grows(heights)
   require whole.first <= part.first and part.end <= whole.end <= heights.size
   decreases part.first
   claim height_of(heights, part) <= height_of(heights, whole)
 
   if whole.first < part.first {
-    more_rows_are_longer(heights, depth, Span { first: part.first - 1, end: part.end }, whole)
+    more_rows_are_longer(heights, Span { first: part.first - 1, end: part.end }, whole)
   }
 }

@@ -34,8 +34,27 @@ proof fn pages_are_sound(heights: [Height], layout: Layout, depth: Size) {
   }
 }
 
+// The group round a break is within its part, so the part is at least as deep.
+proof fn broken_part_is_too_deep(heights: [Height], layout: Layout, page: Span, depth: Size) {
+  require are_heights_of(heights, layout) and ends_between_groups(layout, page, depth)
+  claim breaks_no_short_part(layout, page, depth)
+
+  rows_can_be_paged(heights, layout, depth)
+  spec rows = layout.stack.rows
+  prove every at, part in layout.stack.parts {
+    if part.rows.first < page.end < part.rows.end { page_depth(layout, part.rows) > depth }
+  } by {
+    a_part_is_a_group(layout.stack, Size(at), page.end)
+    spec group = group_around(rows, page.end, shared_headings(rows, page.end))
+    more_rows_are_longer(heights, group, part.rows)
+    heights_add_up(heights, layout, group)
+    heights_add_up(heights, layout, part.rows)
+  }
+}
+
 proof fn rows_can_be_paged(heights: [Height], layout: Layout, depth: Size) {
   require are_heights_of(heights, layout)
+  claim only_grows(heights)
   claim if holds_each_row(layout, depth) { can_be_paged(heights, depth) }
 
   prove every row in 1..heights.size {

@@ -31,3 +31,35 @@ proof fn cells_are_apart(
 
   spans_are_in_order(parts.map(part => part.rows), count)
 }
+
+// The smallest group that has two neighboring rows of a part has no rows of any other.
+pub proof fn a_part_is_a_group(stack: Stack, number: Size, row: Size) {
+  require number < stack.parts.size
+  require stack.parts[number].rows.first < row < stack.parts[number].rows.end
+
+  spec rows = stack.parts[number].rows
+  claim rows.end <= stack.rows.size()
+  claim if group_around(stack.rows, row, shared_headings(stack.rows, row)) returns group {
+    rows.first <= group.first and group.end <= rows.end
+  }
+
+  spans_are_in_order(stack.parts.map(part => part.rows), stack.rows.size())
+  if stack.parts.size > 1 {
+    spec group = group_around(stack.rows, row, shared_headings(stack.rows, row))
+    row_begins_with_its_part(stack, row)
+    row_begins_with_its_part(stack, row - 1)
+    row_begins_with_its_part(stack, group.first)
+    row_begins_with_its_part(stack, group.end - 1)
+    prove are_kin(stack.rows, row - 1, row, 1)
+    prove are_kin(stack.rows, row, group.first, 1) and are_kin(stack.rows, row, group.end - 1, 1)
+  }
+}
+
+proof fn row_begins_with_its_part(stack: Stack, row: Size) {
+  require stack.parts.size > 1 and row < stack.rows.size()
+  claim stack.rows.paths[row].first() == Int(stack.part_at(row))
+
+  spec part = stack.parts[stack.part_at(row)]
+  prove stack.rows.paths[row]
+    == under_part(stack.part_at(row), part.frame.grid.rows.paths[row - part.rows.first])
+}
