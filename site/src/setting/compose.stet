@@ -7,7 +7,7 @@ import ../table/stub { Line, are_in_sequence, figures_depth, is_continued, page_
 import ./book { Extent }
 import ./depth {
   body_depth, caption_depth, following_depth, head_depth, label_depth, lines_depth, note_depth,
-  later_row_depth, page_depth, space_depth, stack_depth,
+  page_depth, space_depth, stack_depth,
 }
 import ./frame { Frame, continued, continued_width, indent, stub_style }
 import ./layout {
@@ -118,7 +118,6 @@ fn Galley.set_parts(edit self) {
 
   portions = @layout.stack.portions(@page)
   for at, portion in portions {
-    invariant @is_same_page(old self)
     invariant @sheet.bottom
       == old @sheet.bottom
         + if at == 0 {
@@ -126,8 +125,6 @@ fn Galley.set_parts(edit self) {
         } else {
           stack_depth(@layout.stack, @page.first, @layout.stack.end_of(portions[at - 1]))
         }
-
-    invariant at == 0 or @page.first < @layout.stack.end_of(portions[at - 1])
 
     proof if at > 0 {
       next_part_adds_its_depth(@layout.stack, @page.first, portion)

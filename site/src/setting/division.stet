@@ -80,7 +80,6 @@ fn fair_places(axis: Axis, gauge: Gauge, measure: Size) -> List<Bool> {
     headings = heading_spans(axis, depth)
     spec before = are_fair
     for at, heading in headings {
-      invariant are_fair.size == before.size
       invariant every place, is_fair in are_fair {
         if is_fair {
           before[place] and every done in headings[..at] {

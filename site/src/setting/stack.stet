@@ -5,8 +5,8 @@ import ../table/axis { Axis, Labels, is_increasing, path_of }
 import ../table/dataset { Dataset, Fact }
 import ../table/grid { Cell, Grid, one_cell_has_one_set_of_labels }
 import ../table/spans {
-  Span, are_kin, carried_headings, group_around, shared_headings, span_with, spans_are_in_order,
-  tile, whole_span,
+  Span, carried_headings, group_around, shared_headings, span_with, spans_are_in_order, tile,
+  whole_span,
 }
 import ./columns { holds }
 import ./division { divide, parts_no_fitting_heading }
@@ -155,8 +155,6 @@ pub proof fn a_value_is_under_its_own_labels(
   }
 
   spec part = stack.parts[stack.part_at(cell.row)]
-  prove part.holds(dataset.facts[fact], stack.grid.cells[fact], cell)
-  prove part.is_labeled_from(dataset, arrangement, stack.grid.columns)
   headings_name_their_columns(
     part.frame,
     dataset,
@@ -186,12 +184,7 @@ fn in_parts(
   for at, columns in runs {
     invariant parts.map(part => part.columns) == runs[..at]
       and tile(parts.map(part => part.rows), first)
-    invariant every part in parts {
-      part.is_labeled_from(dataset, arrangement, grid.columns) and part.frame.is_set_to(measure)
-    }
 
-    invariant every part in parts { part.has_no_empty_row(dataset, grid) }
-    invariant cells.size == dataset.facts.size
     invariant every position, fact in dataset.facts {
       if at > 0 and grid.cells[position].column < runs[at - 1].end {
         any part in parts { part.holds(fact, grid.cells[position], cells[position]) }
@@ -236,7 +229,6 @@ fn set_part(
   carried = carried_headings(grid.columns, columns.first)
   frame = Frame(dataset.only(facts), arrangement, measure, carried)
   for at, cell in frame.grid.cells {
-    invariant cells.size == old cells.size
     invariant every done in 0..at {
       cells[facts[done]].row == first + frame.grid.cells[done].row
         and cells[facts[done]].column == frame.grid.cells[done].column

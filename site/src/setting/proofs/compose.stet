@@ -56,9 +56,4 @@ proof fn next_part_adds_its_depth(stack: Stack, first: Size, portion: Portion) {
   spec start = stack.first_row_of(portion)
   claim stack_depth(stack, first, stack.end_of(portion))
     == stack_depth(stack, first, start) + leading + stack_depth(stack, start, stack.end_of(portion))
-
-  spans_are_in_order(stack.parts.map(part => part.rows), stack.rows.size())
-  prove stack.part_at(start) == portion.part
-  prove range_list(first + 1, stack.end_of(portion))
-    == range_list(first + 1, start) + [start] + range_list(start + 1, stack.end_of(portion))
 }

@@ -48,7 +48,6 @@ proof fn broken_part_is_too_deep(heights: [Height], layout: Layout, page: Span, 
     spec group = group_around(rows, page.end, shared_headings(rows, page.end))
     more_rows_are_longer(heights, group, part.rows)
     heights_add_up(heights, layout, group)
-    heights_add_up(heights, layout, part.rows)
   }
 }
 

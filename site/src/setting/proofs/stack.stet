@@ -43,15 +43,11 @@ pub proof fn a_part_is_a_group(stack: Stack, number: Size, row: Size) {
     rows.first <= group.first and group.end <= rows.end
   }
 
-  spans_are_in_order(stack.parts.map(part => part.rows), stack.rows.size())
   if stack.parts.size > 1 {
     spec group = group_around(stack.rows, row, shared_headings(stack.rows, row))
     row_begins_with_its_part(stack, row)
-    row_begins_with_its_part(stack, row - 1)
     row_begins_with_its_part(stack, group.first)
     row_begins_with_its_part(stack, group.end - 1)
-    prove are_kin(stack.rows, row - 1, row, 1)
-    prove are_kin(stack.rows, row, group.first, 1) and are_kin(stack.rows, row, group.end - 1, 1)
   }
 }
 
