@@ -5,6 +5,8 @@ outlines, one for the rows and one for the columns. Drag a level from one to the
 regroups the values, builds the spanning headings, lines up the decimal commas and breaks the table
 into pages. It runs in the browser, with no server, and keeps your work there.
 
+A table that's still too wide can be divided into parts, each with its row labels.
+
 It's written in Stet, whose pages are experimental. It has only been tried in Chromium.
 
     stet run --watch    # serves it at http://127.0.0.1:8080, with Node 22.15 or later
@@ -15,8 +17,8 @@ It's written in Stet, whose pages are experimental. It has only been tried in Ch
 ## Using it
 
 - **Arrange.** Drag a level, and the pages follow while you hold it. Its arrow sends it to the other
-  outline, and the keys move it from its handle. Or take a suggestion, which gives its width and its
-  number of pages. Ctrl+Z undoes any change.
+  outline, and the keys move it from its handle. Or take a suggestion, which gives its width, its
+  number of pages and any parts. Ctrl+Z undoes any change.
 - **Labels, Page and Caption** set the order of a level's labels, the book's size and type, and the
   words round the table. Page also has the switch that divides a wide table into parts.
 - **Check it.** Point at a value to see its headings, or at a heading to see what it spans. Click a
@@ -47,7 +49,7 @@ It's written in Stet, whose pages are experimental. It has only been tried in Ch
   the columns under it and no others, and has its own label's words, whole and in order, however it's
   wrapped. A lone column's heading has the words of its cells, and is above all the others, across
   every column of figures. A row's labels have their own words too, and the lines indented under a row
-  heading are its descendants.
+  heading are its descendants. In a divided table, all that holds of each part and its own columns.
 - Only tested: that a heading's words are no wider than its columns, and placing them on the page.
 
 **Digits are never rounded or cut.** A value is text, and is never turned into a number.
@@ -77,12 +79,27 @@ It's written in Stet, whose pages are experimental. It has only been tried in Ch
 - Only tested: which of the fair places is chosen for a break, and that all the type is inside that
   depth.
 
+**A divided table has each column in one part, and each value with all its labels.**
+
+- Proved: the parts take the columns in order, each just once. Each value is whole in the part that has
+  its column, under its own labels there, and on exactly one page. No part has a row without a value.
+  A column heading says "(continued)" just when it goes on from the part before. A table is only
+  divided if the switch is on and it's too wide whole. If it's said to fit, no part is wider than the
+  measure, and a part is only broken if no page could hold it.
+- Proved of the reckoned widths: a heading's columns are never divided if they'd fit as a part, every
+  part fits, and a division is only given up if some column won't fit alone. Those widths are reckoned
+  without setting the parts, and it's only tested that they're the widths that the parts are set in.
+- Only tested, against trying every division: that a table which can be divided is, into the fewest
+  parts, and by the other two rules. Also only tested: that a part looks just as a table of its columns
+  would, that parts share a page which has room, and their left edges.
+
 **A suggestion does what it says.**
 
-- Proved: laying the table out in a suggested arrangement gives the width and the pages that it
-  promised.
+- Proved: laying the table out as a suggestion says, divided or not, gives the width, the pages and
+  the parts that it promised.
 - Only tested, on drawn tables and books: that the card and the verdict show those figures, that the
-  table can be set in that width and no less, and that a suggestion has the merit that it names.
+  table or its widest part can be set in that width and no less, and that a suggestion has the merit
+  that it names.
 
 **What's drawn and exported is only tested,** as are the saving and the controls. The tests generate
 tables, arrangements and page sizes, and read each value's headings back by where the ink is. They
@@ -222,6 +239,7 @@ begins a cell is also a minus if anything follows the units of the cell's first 
   stays straight. TeX is told to stop at a character that its font lacks. Each page is a float, and
   there's a `\clearpage` after every 30, since LaTeX can't hold many more.
 - Each float sets all its own vertical spaces, and breaks its caption and note where the page does.
+  Each part on its page is a tabular of its own.
   Text that isn't plain ASCII is in a `\smash`, so that a tall accent can't deepen its line.
 - A blank cell has no value, and stays blank. A row or column with no values isn't printed. A blank
   label repeats the one before it, or is a dash under a new heading. Two values with the same labels
@@ -240,7 +258,7 @@ begins a cell is also a minus if anything follows the units of the cell's first 
 | In site/src | |
 |-|-|
 | table/ | The values, the outlines, the grid and the spans, with no measurements |
-| setting/ | Widths, page breaks, the composed sheets and the suggestions |
+| setting/ | Widths, parts, page breaks, the composed sheets and the suggestions |
 | files/ | Reading a table, the warnings about it, the samples, and writing LaTeX |
 | job.stet, desk.stet, tracing.stet | What has been chosen, its history, and what's being pointed at |
 | views/ | The screen |
