@@ -20,7 +20,8 @@ It's written in Stet, whose pages are experimental. It has only been tried in Ch
   outline, and the keys move it from its handle. Or take a suggestion, which gives its width, its
   number of pages and any parts. Ctrl+Z undoes any change.
 - **Labels, Page and Caption** set the order of a level's labels, the book's size and type, and the
-  words round the table. Page also has the switch that divides a wide table into parts.
+  words round the table. Labels also lets you reword a label for print, and Page has the switch that
+  divides a wide table into parts.
 - **Check it.** Point at a value to see its headings, or at a heading to see what it spans. Click a
   value to follow it through a rearrangement. On the pages, Enter and the arrow keys go from value to
   value, and H goes through that value's headings.
@@ -147,6 +148,29 @@ goes to fewer parts, even a tie with the arrangement that you have.
 all that it spans. Pointing at a value marks the headings in its own part. The keys move as they would
 in the undivided table, so Enter follows a row through all the parts before it begins the next.
 
+## How a label is reworded
+
+**"Print as"** is a field beside each label under Labels, and is empty at first. What you type takes
+effect on Enter or on leaving the field, as one step of Undo. Emptying it, or leaving only spaces, brings
+back the author's words. The dash for a blank label can be reworded too. A level's name, a lone column's
+heading and the values can't.
+
+**A wording** is read as a label is, with its spaces tidied and its quotes curled, and applies to its own
+level only. It's used on the pages, in the LaTeX, in the outlines and where labels are read out. Widths,
+parts, page breaks and suggestions all go by it. The label keeps its place in the order, and a followed
+value stays followed. Labels and the data dialog go on showing the author's words.
+
+**No two labels of a level are printed the same,** since a reader couldn't tell whose values were whose.
+So a wording is held back while another label of its level is printed in those words, and the author's
+are printed in its place. Of two wordings that are the same, the later is held back. It stays in its
+field, the page says why it isn't printed, and it takes effect as soon as the words are free. So two
+labels can change words with each other.
+
+**Wordings are saved with the table.** A new table, a sample and a table that was saved earlier start
+with none. When you edit the data, a wording stays so long as its level still has the author's label,
+and is otherwise dropped for good. If the edit adds, removes or moves a level, each is known by its name,
+or else by the labels that it has kept.
+
 ## How a text is read
 
 **The separator** is a tab, a semicolon, a comma or a bar, as you choose in the dialog. It starts on a
@@ -251,7 +275,8 @@ begins a cell is also a minus if anything follows the units of the cell's first 
   change in another tab. If another tab changes the data while you're editing it, the dialog says so.
 - A saved table is read again from its text on each visit. If it's refused, as when curling gives two
   values the same labels, the dialog opens on it so that it can be mended, and does so on each visit
-  until something else is saved. Mending keeps its arrangement, its order of labels and its caption.
+  until something else is saved. Mending keeps its arrangement, its order of labels, its wordings and
+  its caption.
 
 ## The code
 
