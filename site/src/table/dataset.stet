@@ -60,6 +60,15 @@ pub fn Dataset.only(self, facts: [Int]) -> Dataset {
   Dataset { levels: @levels, facts: facts.map(fact => @facts[fact]), heading: @heading }
 }
 
+// The same table, with other words for each level's labels.
+pub fn Dataset.relabeled(self, labels: [List<Text>]) -> Dataset {
+  require labels.size == @levels.size
+  require every at, level in @levels { labels[at].size == level.labels.size }
+
+  levels = List.filled_by(@levels.size, at => Level { name: @levels[at].name, labels: labels[at] })
+  Dataset { levels, facts: @facts, heading: @heading }
+}
+
 // What the controls call a level. This isn't for the book, since it may not be the author's.
 pub fn Dataset.name_in_controls(self, level: Int) -> Text {
   @levels[level].name else "Level {level + 1}"

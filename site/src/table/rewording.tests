@@ -1,0 +1,109 @@
+import ../files/guess { guess_source }
+import ../files/source { Shape, Source }
+import ../helpers { in_lines, quoted }
+
+fn dataset_of(text: Str) -> Dataset { guess_source(in_lines(text)).read().dataset }
+
+const moves = "From;Kent;Essex / Kent;1;2 / Essex;3;4 / Surrey;5;6"
+
+// The labels of the rows, after these have been typed for them in turn.
+fn rows_after(entries: [(Str, Str)]) -> List<Text> {
+  var wordings = List<Wording>()
+  for (label, typed) in entries { wordings = with_wording(wordings, 0, label, typed) }
+  printed = reworded(dataset_of(moves), wordings)
+  expect printed.levels[1].labels == ["Kent", "Essex"]
+  printed.levels[0].labels
+}
+
+test "a wording is tidied and curled, and is for its own level alone" {
+  expect rows_after([("Kent", "  King's   Lynn ")]) == ["King’s Lynn", "Essex", "Surrey"]
+  expect rows_after([("Essex", "E."), ("Essex", "Ess.")]) == ["Kent", "Ess.", "Surrey"]
+}
+
+test "typing nothing, or only spaces, takes a wording away" {
+  wordings = with_wording([], 0, "Kent", "K.")
+  expect with_wording(wordings, 0, "Kent", each("", "  ", "\u{a0}\t")) == []
+  expect with_wording(wordings, 1, "Kent", "") == wordings
+}
+
+test "typing the same words again changes nothing" {
+  wordings = with_wording(with_wording([], 0, "Kent", "K."), 0, "Essex", "E.")
+  expect with_wording(wordings, 0, "Kent", " K. ") == wordings
+}
+
+test "a wording is held back while another label is printed in its words" {
+  expect rows_after([("Kent", "Essex")]) == ["Kent", "Essex", "Surrey"]
+  expect rows_after([("Essex", "It's"), ("Kent", "It’s")]) == ["Kent", "It’s", "Surrey"]
+  expect rows_after([("Kent", "Essex"), ("Essex", "E.")]) == ["Essex", "E.", "Surrey"]
+  expect rows_after([("Kent", "Essex"), ("Essex", "Kent")]) == ["Essex", "Kent", "Surrey"]
+  expect rows_after([("Kent", "Essex"), ("Essex", "Essex")]) == ["Kent", "Essex", "Surrey"]
+}
+
+test "the author's words always come back, though other wordings had taken them" {
+  chain: List<(Str, Str)> = [("Kent", "K."), ("Essex", "Kent"), ("Surrey", "Essex")]
+  expect rows_after(chain) == ["K.", "Kent", "Essex"]
+  expect rows_after(chain + [("Kent", "")]) == ["Kent", "Essex", "Surrey"]
+}
+
+table County | label: Str {
+  kent       | "Kent"
+  essex      | "Essex"
+  surrey     | "Surrey"
+}
+
+// There are few of these, so that they often clash.
+table Entry | typed: Str {
+  blank     | ""
+  kent      | "Kent"
+  essex     | "Essex"
+  surrey    | "Surrey"
+  other     | "Other"
+}
+
+test "whatever is typed, no two labels read alike, and a wording only gives way to its like" (
+  entries: List<(County, Entry)>,
+) {
+  var wanted = Map<Text, Text>()
+  for (county, entry) in entries { wanted[county.label] = entry.typed }
+  printed = rows_after(entries.map(((county, entry)) => (county.label, entry.typed)))
+  expect Set.of(printed).size == 3
+  for at, county in County.all {
+    words = wanted.get(county.label) else ""
+    is_taken = words.is_empty() or printed.has(words)
+    expect printed[at] == words or (printed[at] == county.label and is_taken)
+  }
+}
+
+table Scrap | text: Str {
+  word      | "Ely"
+  year      | "1900"
+  space     | " "
+  fixed     | "\u{a0}"
+  soft      | "\u{ad}"
+  tab       | "\t"
+  line_end  | "\u{2028}"
+  single    | "'"
+  double    | "\""
+  bracket   | "("
+}
+
+// A table with one label that's given, among the rows or else over the columns.
+fn sent_with(label: Str, is_row: Bool) -> Dataset {
+  (row, column) = if is_row { (label, "Kent") } else { ("Kent", label) }
+  Source {
+    text: "From;Essex;{quoted(column)}\n{quoted(row)};1;2\nEssex;3;4",
+    separator: :semicolon,
+    shape: Shape { heading_rows: 1, label_columns: 1 },
+    mark: :comma,
+  }.read().dataset
+}
+
+test "a reworded table is the one that the author would have sent with those words" (
+  before: List<Scrap>,
+  after: List<Scrap>,
+  is_row: Bool,
+) {
+  typed = "{before.map(it => it.text).join("")}.{after.map(it => it.text).join("")}"
+  wordings = with_wording([], if is_row { 0 } else { 1 }, "Kent", typed)
+  expect reworded(sent_with("Kent", is_row), wordings) == sent_with(typed, is_row)
+}
