@@ -9,6 +9,7 @@ import ./setting/book { Book }
 import ./setting/compose { compose }
 import ./setting/layout { Layout }
 import ./table/arrangement { Arrangement, Side }
+import ./table/rewording { reworded }
 
 const job_key = "job"
 
@@ -24,7 +25,12 @@ pub var history = undo.History<Job>.new(max_steps: 100)
 
 // These two are apart so that the text is only read again when it has changed.
 live source = @job.source
-pub live dataset = @source.read().dataset catch _ { panic("a job's source can be read") }
+pub live as_sent = @source.read().dataset catch _ { panic("a job's source can be read") }
+
+// The table in the words that are printed. Its levels, labels and values have the same positions as
+// in the author's.
+pub live wordings = @job.wordings
+pub live dataset = reworded(@as_sent, @wordings)
 
 // The two outlines, as lists to drag levels between. They're in the order of `Side.all`.
 live outlines = Side.all.map(side => @job.arrangement.outline(side).list())

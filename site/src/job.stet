@@ -4,8 +4,15 @@ import ./files/source { Problem, Source }
 import ./setting/book { Book }
 import ./setting/layout { Caption }
 import ./table/arrangement { Arrangement }
+import ./table/rewording { Wording, with_wording }
 
-pub data Job { source: Source, arrangement: Arrangement, caption: Caption, book: Book }
+pub data Job {
+  source: Source,
+  arrangement: Arrangement,
+  caption: Caption,
+  book: Book,
+  wordings: List<Wording> = [],
+}
 
 // Starts on a table, arranged as it came.
 pub fn Job.new(source: Source, caption: Caption, book: Book) -> Job fails Problem {
@@ -38,4 +45,8 @@ pub fn Job.with_order(self, level: Size, labels: [Text]) -> Job {
   job.source.orders.grow_to(level + 1, [])
   job.source.orders[level] = labels
   job
+}
+
+pub fn Job.printing_as(self, level: Size, label: Str, typed: Str) -> Job {
+  Job { ..self, wordings: with_wording(@wordings, level, label, typed) }
 }

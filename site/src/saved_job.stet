@@ -5,6 +5,7 @@ import ./job { Job }
 import ./setting/book { Book }
 import ./setting/layout { Caption }
 import ./table/arrangement { Arrangement }
+import ./table/rewording { Wording }
 
 pub data SavedJob is Json {
   source: Source,
@@ -12,6 +13,7 @@ pub data SavedJob is Json {
   columns: List<Int>,
   caption: Caption,
   book: Book,
+  wordings: List<Wording> = [],
 }
 
 pub fn SavedJob.of(job: Job) -> SavedJob {
@@ -21,6 +23,7 @@ pub fn SavedJob.of(job: Job) -> SavedJob {
     columns: job.arrangement.columns,
     caption: job.caption,
     book: job.book,
+    wordings: job.wordings,
   }
 }
 
@@ -28,7 +31,7 @@ pub fn SavedJob.of(job: Job) -> SavedJob {
 pub fn SavedJob.job(self) -> Job? {
   received = @source.read() catch _ { return none }
   arrangement = try Arrangement.of(@rows, @columns, received.dataset.levels.size)
-  Job { source: @source, arrangement, caption: @caption, book: @book }
+  Job { source: @source, arrangement, caption: @caption, book: @book, wordings: @wordings }
 }
 
 // Refusing a job here has the storage keep its text, where it would otherwise be saved over.

@@ -13,12 +13,12 @@ data Pointed { subject: Subject, grid: Grid, heading: Text? }
 
 var pointed: Pointed? = none
 
-// The value that's being followed. It's known by its labels, so it's the same one after the data
-// has been corrected, and there's none once another table is on the desk.
+// The value that's being followed. It's known by the author's labels, so it's the same one after the data
+// has been corrected or reworded, and there's none once another table is on the desk.
 var followed_labels: List<Text>? = none
 
 pub live followed: Int? = if @followed_labels is some(labels) {
-  desk.dataset.find(labels)
+  desk.as_sent.find(labels)
 } else {
   none
 }
@@ -40,7 +40,7 @@ pub fn point_at(subject: Subject?) {
 }
 
 pub fn follow(fact: Int?) {
-  @followed_labels = fact.map(it => desk.dataset.labels_of(it))
+  @followed_labels = fact.map(it => desk.as_sent.labels_of(it))
   @pointed = none
 }
 

@@ -2,10 +2,11 @@
 
 .labels > :global(li) {
   margin: 0;
-  padding: 0.15rem 0.6rem 0.15rem 0.1rem;
+  padding: 0.15rem 0.2rem 0.15rem 0.1rem;
   border: 1px solid var(--border);
   border-radius: var(--radius);
   background: var(--card);
 }
 
-.label { overflow-wrap: anywhere }
+.label { flex: 1; overflow-wrap: anywhere }
+input { flex: none; width: 42% }

@@ -1,13 +1,14 @@
-// Puts the labels of one level in order.
+// Puts the labels of one level in order, and rewords them for print.
 import extra/sortable { Sortable }
 import ../desk
+import ../table/rewording { words_for }
 
 pub view LabelOrder() {
   var chosen = 0
 
   // Another table may have fewer levels.
   live level = min(@chosen, desk.dataset.levels.size - 1)
-  live labels = desk.dataset.levels[@level].labels
+  live labels = desk.as_sent.levels[@level].labels
 
   fn reorder(move: sortable.Move<Text>) {
     var order = copy @labels
@@ -24,7 +25,9 @@ pub view LabelOrder() {
         }
       </select>
     </label>
-    <p class="hint">"Drag a label to change where it's printed. Its values go with it."</p>
+    <p class="hint">
+      "Drag a label to change where it's printed. Its values go with it. Type beside it to print it in other words."
+    </p>
     <Sortable
       class="labels"
       key={@level}
@@ -34,7 +37,15 @@ pub view LabelOrder() {
       label="Labels"
       on.move={reorder(value)}
     >
-      view row(label) { <span class="label">{label}</span> }
+      view row(label) {
+        <span class="label">{label}</span>
+        <input
+          aria-label="Print as, for {label}"
+          placeholder="Print as"
+          value={words_for(desk.wordings, @level, label) else ""}
+          on.change={desk.change(desk.job.printing_as(@level, label, value))}
+        />
+      }
     </Sortable>
   </div>
 }

@@ -1,0 +1,167 @@
+// A label in other words, from its field to the export.
+import test_tabs { BrowserTab, css, open_tab, role, wait }
+import ./files/tex { floats_in }
+import ./helpers {
+  begin_correction, in_lines, latex_of, on_page, open_divided, open_with, verdict, years,
+}
+
+with test_tabs
+
+fn field(label: Str) -> Text { "Print as, for {label}" }
+
+fn show_labels(tab: BrowserTab, level: Str) {
+  tab.click(role(:tab, "Labels"))
+  tab.type("Level", level)
+}
+
+fn print_as(tab: BrowserTab, label: Str, words: Str) {
+  tab.type(field(label), words)
+  tab.press("enter")
+}
+
+fn needs(tab: BrowserTab, width: Str) -> Bool {
+  tab.has_text(css(".verdict"), "It needs {width} mm,")
+}
+
+// The first sample on its side, with its occupations listed.
+fn open_turned() -> BrowserTab {
+  tab = open_tab("/")
+  tab.click(role(:tab, "Page"))
+  tab.click("Turn the page on its side")
+  show_labels(tab, "Occupation")
+  tab
+}
+
+test "the sample fits on its side once Manufacturing is Mfg., and the author's word is kept" {
+  set_time_limit(120s)
+  tab = open_turned()
+  expect verdict(tab) == "Too wide by 18,4 mm" and tab.value(field("Manufacturing")) == ""
+  print_as(tab, "Manufacturing", "Mfg.")
+  expect verdict(tab) == "Fits on 2 pages" and needs(tab, "188,1")
+
+  // The model of TeX only knows the upright kind of float.
+  latex = latex_of(tab).replace("sidewaystable", "table")
+  for page in 1..=2 {
+    headings = on_page(tab, page, ".of-columns")
+    expect headings[..2] == ["Men", "Women"] and headings.size == 14
+    expect headings[2..].chunks(6).all(it => it[2] == "Mfg.")
+    expect floats_in(latex)[page - 1].only().head[1][1..].chunks(6).map(it => it[2].text)
+      == ["Mfg.", "Mfg."]
+  }
+
+  expect not tab.has_text(css(".pages"), "Manufacturing") and not latex.contains("Manufacturing")
+  expect tab.texts(css(".labels .label"))[2] == "Manufacturing"
+  tab.click(role(:tab, "Arrange"))
+  expect tab.has_text(css(".outline.of-columns"), "quarrying, Mfg., Trade")
+  begin_correction(tab)
+  expect tab.has_text(css(".found-levels"), "quarrying, Manufacturing, Trade")
+  expect tab.value("The table's text").contains(";Manufacturing;")
+  expect not tab.value("The table's text").contains("Mfg.")
+}
+
+test "each wording is a step of Undo, is there after a reload, and goes when its field is emptied" {
+  set_time_limit(120s)
+  tab = open_turned()
+  pages = tab.texts(css(".page"))
+  print_as(tab, "Manufacturing", "Mfg.")
+  print_as(tab, "Professions", "Prof.")
+  expect needs(tab, "176,3")
+  tab.click("Undo")
+  expect needs(tab, "188,1") and tab.value(field("Professions")) == ""
+  tab.click("Redo")
+  expect needs(tab, "176,3")
+  tab.reload()
+  show_labels(tab, "Occupation")
+  expect needs(tab, "176,3") and tab.value(field("Professions")) == "Prof."
+  print_as(tab, "Manufacturing", "")
+  print_as(tab, "Professions", " ")
+  expect verdict(tab) == "Too wide by 18,4 mm" and tab.texts(css(".page")) == pages
+  expect tab.value(field("Professions")) == ""
+}
+
+test "the suggestions go by a wording, and keep it" {
+  set_time_limit(120s)
+  (card, outcome, fit) = each(
+    ("Smallest change", "101,2 mm · 3 pages", "Fits on 3 pages"),
+    ("Divide into parts", "99,1 mm · 3 pages · 2 parts", "Fits on 3 pages, in 2 parts"),
+  )
+
+  tab = open_tab("/")
+  show_labels(tab, "Occupation")
+  print_as(tab, "Manufacturing", "Mfg.")
+  expect verdict(tab) == "Too wide by 68,1 mm"
+  tab.click(role(:tab, "Arrange"))
+  wait(1s)
+  expect tab.texts(css(".suggestion .title")).has("{card} {outcome}")
+  tab.click(css(".suggestion", showing: card))
+  expect verdict(tab) == fit and needs(tab, outcome.cut(' ').0)
+  expect on_page(tab, 1, ".heading").has("Mfg.")
+}
+
+fn drag_label(tab: BrowserTab, label: Str, onto: Str) {
+  tab.drag(css(".labels .label", text: label), css(".labels .label", text: onto))
+  wait(1s)
+}
+
+test "a reworded label keeps its place and can be dragged, and its value stays followed" {
+  set_time_limit(120s)
+  tab = open_tab("/")
+  tab.set_reduced_motion(true)
+  show_labels(tab, "Occupation")
+  drag_label(tab, "Manufacturing", onto: "Agriculture and forestry")
+  tab.click(css(".value:nth-of-type(3)", text: "51,2"))
+  print_as(tab, "Manufacturing", "Mfg.")
+  tab.hover(css("h1"))
+  expect tab.texts(css(".readout p")) == ["51,2 Northern Uplands 1890 Men Mfg. on page 1"]
+  expect on_page(tab, 1, ".of-columns")[2..].chunks(6).map(it => it[0]) == ["Mfg.", "Mfg."]
+  drag_label(tab, "Manufacturing", onto: "Professions")
+  expect on_page(tab, 1, ".of-columns")[2..].chunks(6).map(it => it[5]) == ["Mfg.", "Mfg."]
+  expect tab.texts(css(".readout p")) == ["51,2 Northern Uplands 1890 Men Mfg. on page 1"]
+}
+
+test "the dash for a blank label is reworded, and a wording is tidied and curled" {
+  tab = open_with(in_lines(";Men;;All / County;1900;1910; / Kent;1;2;3"))
+  expect on_page(tab, 1, ".of-columns") == ["Men", "All", "1900", "1910", "–"]
+  show_labels(tab, "Level 3")
+  print_as(tab, "–", "Total")
+  show_labels(tab, "County")
+  print_as(tab, "Kent", "  King's   Lynn ")
+  expect on_page(tab, 1, ".heading") == ["Men", "All", "1900", "1910", "Total", "King’s Lynn"]
+  tab.hover(css(".value", text: "3"))
+  expect tab.texts(css(".readout p")) == ["3 King’s Lynn All Total on page 1"]
+  tab.hover(css(".heading", text: "Total"))
+  expect tab.texts(css(".readout p")) == ["All Total spans 1 column, with 1 value"]
+}
+
+test "a reworded heading that's divided is continued in its new words" {
+  censuses = years(1801, 10) + years(1801, 2)
+  tab = open_divided(
+    ";Men{";".repeat(9)};Women;\nCounty;{censuses.join(";")}\nCounty 1{";1234567".repeat(12)}"
+  )
+  show_labels(tab, "Level 2")
+  print_as(tab, "Men", "Males")
+  expect verdict(tab) == "Fits on 1 page, in 2 parts"
+  expect on_page(tab, 1, ".of-columns text").join(" ")
+    == "Males 1801 1811 1821 1831 1841 1851 Males (continued) Women 1861 1871 1881 1891 1801 1811"
+}
+
+const moves = in_lines("From;Kent;Essex / Kent;1;2 / Essex;3;4")
+
+test "a wording waits for Enter or for the focus to leave, and is then one step of Undo" {
+  set_time_limit(120s)
+  tab = open_with(moves)
+  show_labels(tab, "From")
+  tab.click(field("Kent"))
+  for key in ["k", "space", "left", "right", "t"] { tab.press(key) }
+  expect on_page(tab, 1, ".of-rows") == ["Kent", "Essex"]
+  match each(0..4) {
+    0 => tab.press("enter")
+    1 => tab.press("tab")
+    2 => tab.click(role(:tab, "Page"))
+    else => tab.type("Level", "Level 2")
+  }
+
+  expect on_page(tab, 1, ".heading") == ["Kent", "Essex", "k t", "Essex"]
+  tab.click("Undo")
+  expect on_page(tab, 1, ".heading") == ["Kent", "Essex", "Kent", "Essex"]
+}
