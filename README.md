@@ -168,8 +168,8 @@ labels can change words with each other.
 
 **Wordings are saved with the table.** A new table, a sample and a table that was saved earlier start
 with none. When you edit the data, a wording stays so long as its level still has the author's label,
-and is otherwise dropped for good. If the edit adds, removes or moves a level, each is known by its name,
-or else by the labels that it has kept.
+and is otherwise dropped for good. If the edit adds, removes or moves a level, each is known by the
+heading over its labels in the text, or else by the labels that it has kept.
 
 ## How a text is read
 

@@ -70,13 +70,14 @@ test "a correction isn't printed under the caption of a table from another tab" 
   expect on_page(first, 1, ".words text") == ["Table 1", "Region, Year"]
 }
 
-type Meddling = retitles | rearranges | reorders | corrects | replaces
+type Meddling = retitles | rearranges | reorders | rewords | corrects | replaces
 
 fn Meddling.done_to(self, before: Job) -> Job {
   match self {
     :retitles => Job { ..before, caption: Caption { title: "Theirs" } }
     :rearranges => Job { ..before, arrangement: before.arrangement.transposed() }
     :reorders => before.with_order(0, ["South", "North"])
+    :rewords => before.printing_as(0, "South", "S.")
     :corrects => before.corrected(guess_source(census.replace("7,25", "8")))
     :replaces => Job.of_sample(:grain, Book {})
   }
@@ -211,6 +212,25 @@ test "a saved job that can't be read is whole again once its text is mended" {
   expect stored_job(tab) == mine
   tab.reload()
   expect not tab.is_visible("Set this table")
+}
+
+test "mending a saved job keeps the wordings whose labels are left, though its levels change" {
+  began = Job(guess_source(census), Caption {}, Book {}).printing_as(0, "North", "N.")
+  var left = SavedJob.of(began.printing_as(0, "South", "S."))
+  left.source.text = Refused.empty.text
+  tab = open_saved(left)
+  tab.type(
+    "The table's text",
+    each("Region;Year;A;B\nNorth;1900;1;2", "Region;Year;A\nNorth;1900;1"),
+  )
+  tab.click("Set this table")
+  expect stored_job(tab)?.wordings == began.wordings
+}
+
+test "a table that was saved before labels could be reworded has no wordings" {
+  tab = open_stored(saved_earlier("Town;Men;Women\nEly;1;2", []))
+  expect on_page(tab, 1, ".of-rows") == ["Men", "Ely", "Women", "Ely"]
+  expect stored_job(tab) is some(job) and job.wordings.is_empty()
 }
 
 // Each of its parishes has a code of its own, so the two levels make a diagonal.

@@ -4,7 +4,8 @@ import ./files/source { Problem, Source }
 import ./setting/book { Book }
 import ./setting/layout { Caption }
 import ./table/arrangement { Arrangement }
-import ./table/rewording { Wording, with_wording }
+import ./table/dataset { Level }
+import ./table/rewording { Wording, carried_over, with_wording }
 
 pub data Job {
   source: Source,
@@ -32,7 +33,17 @@ pub fn Job.corrected(self, source: Source) -> Job fails Problem {
     ..self,
     source,
     arrangement: if has_same_levels { @arrangement } else { received.arrangement },
+    wordings: if @wordings.is_empty() {
+      []
+    } else {
+      carried_over(@wordings, levels_in_text(@source), levels_in_text(source))
+    },
   }
+}
+
+// A name that's typed in the dialog belongs to a place, and doesn't move with the level's cells.
+fn levels_in_text(source: Source) -> List<Level> fails Problem {
+  Source { ..source, names: [] }.read().dataset.levels
 }
 
 // Whether two jobs have the same text, read in the same way. Their labels may be in other orders.

@@ -2,7 +2,8 @@
 import test_tabs { BrowserTab, css, open_tab, role, wait }
 import ./files/tex { floats_in }
 import ./helpers {
-  begin_correction, in_lines, latex_of, on_page, open_divided, open_with, verdict, years,
+  begin_correction, begin_new_table, in_lines, latex_of, on_page, open_divided, open_with, verdict,
+  years,
 }
 
 with test_tabs
@@ -164,4 +165,64 @@ test "a wording waits for Enter or for the focus to leave, and is then one step 
   expect on_page(tab, 1, ".heading") == ["Kent", "Essex", "k t", "Essex"]
   tab.click("Undo")
   expect on_page(tab, 1, ".heading") == ["Kent", "Essex", "Kent", "Essex"]
+}
+
+fn edit_data(tab: BrowserTab, text: Str) {
+  begin_correction(tab)
+  tab.type("The table's text", in_lines(text))
+  tab.click("Set this table")
+}
+
+// The table of moves, with the row for Kent printed as "K.".
+fn open_reworded() -> BrowserTab {
+  tab = open_with(moves)
+  show_labels(tab, "From")
+  print_as(tab, "Kent", "K.")
+  tab
+}
+
+test "a wording is for one level, and outlasts an edit only while that has the author's label" {
+  set_time_limit(120s)
+  tab = open_reworded()
+  expect on_page(tab, 1, ".heading") == ["Kent", "Essex", "K.", "Essex"]
+  edit_data(tab, "{moves} / Surrey;5;6")
+  expect on_page(tab, 1, ".of-rows") == ["K.", "Essex", "Surrey"]
+  edit_data(tab, "From;Kent;Essex / Essex;3;4 / Surrey;5;6")
+  expect on_page(tab, 1, ".heading") == ["Kent", "Essex", "Essex", "Surrey"]
+  edit_data(tab, "{moves} / Surrey;5;6")
+  expect on_page(tab, 1, ".of-rows") == ["Kent", "Essex", "Surrey"]
+  expect tab.value(field("Kent")) == ""
+  tab.click("Undo")
+  tab.click("Undo")
+  expect on_page(tab, 1, ".of-rows") == ["K.", "Essex", "Surrey"]
+}
+
+test "a wording stays with its cells when the levels are renamed, or another is added" {
+  set_time_limit(120s)
+  tab = open_reworded()
+  begin_correction(tab)
+  tab.type("Name of level 1", "To")
+  tab.type("Name of level 2", "From")
+  tab.click("Set this table")
+  expect on_page(tab, 1, ".heading") == ["Kent", "Essex", "K.", "Essex"]
+  begin_correction(tab)
+  tab.type("The table's text", in_lines("Year;From;Kent;Essex / 1900;Kent;1;2 / ;Essex;3;4"))
+  tab.type("Columns of labels", "2")
+  tab.click("Set this table")
+  expect on_page(tab, 1, ".heading") == ["Kent", "Essex", "1900", "K.", "Essex"]
+}
+
+test "a new table and a sample start with no wordings" {
+  set_time_limit(120s)
+  tab = open_reworded()
+  begin_new_table(tab, moves)
+  tab.click("Set this table")
+  expect on_page(tab, 1, ".of-rows") == ["Kent", "Essex"]
+  for _ in 0..2 {
+    tab.click("Table")
+    tab.click("Sample: Occupations, far too wide")
+    show_labels(tab, "Sex")
+    expect on_page(tab, 1, ".of-columns")[0] == "Men" and tab.value(field("Men")) == ""
+    print_as(tab, "Men", "Males")
+  }
 }

@@ -1,11 +1,11 @@
 // A job as the browser keeps it between visits.
 import json { Json }
-import ./files/source { Source }
+import ./files/source { Problem, Source }
 import ./job { Job }
 import ./setting/book { Book }
 import ./setting/layout { Caption }
 import ./table/arrangement { Arrangement }
-import ./table/rewording { Wording }
+import ./table/rewording { Wording, still_wanted }
 
 pub data SavedJob is Json {
   source: Source,
@@ -32,6 +32,12 @@ pub fn SavedJob.job(self) -> Job? {
   received = @source.read() catch _ { return none }
   arrangement = try Arrangement.of(@rows, @columns, received.dataset.levels.size)
   Job { source: @source, arrangement, caption: @caption, book: @book, wordings: @wordings }
+}
+
+// Takes a mended text for a job that couldn't be read. The outlines are kept if they suit it.
+pub fn SavedJob.mended(self, source: Source) -> Job fails Problem {
+  job = SavedJob { ..self, source }.job() else Job(source, @caption, @book)
+  Job { ..job, wordings: still_wanted(@wordings, source.read().dataset.levels) }
 }
 
 // Refusing a job here has the storage keep its text, where it would otherwise be saved over.

@@ -1,5 +1,5 @@
 import ../files/guess { guess_source }
-import ../files/source { Shape, Source }
+import ../files/source { LabelColumns, Shape, Source }
 import ../helpers { in_lines, quoted }
 
 fn dataset_of(text: Str) -> Dataset { guess_source(in_lines(text)).read().dataset }
@@ -106,4 +106,41 @@ test "a reworded table is the one that the author would have sent with those wor
   typed = "{before.map(it => it.text).join("")}.{after.map(it => it.text).join("")}"
   wordings = with_wording([], if is_row { 0 } else { 1 }, "Kent", typed)
   expect reworded(sent_with("Kent", is_row), wordings) == sent_with(typed, is_row)
+}
+
+// Where Kent's wording is after an edit, if it was made in this level.
+fn level_after(level: Size, before: (Str, LabelColumns), after: (Str, LabelColumns)) -> Int? {
+  [was, now] = [before, after].map(((text, label_columns)) => {
+    guess_source(in_lines(text), Shape { heading_rows: 1, label_columns }).read().dataset.levels
+  }) else panic("there are two")
+
+  carried_over(with_wording([], level, "Kent", "K."), was, now).first()?.level
+}
+
+test "a wording goes with its label, though another level has the same one" {
+  name = each("From", "")
+  before = "{name};Kent;Essex / Kent;1;2 / Essex;3;4"
+  after = "{name};Kent;Essex / {each("Essex", "Surrey")};3;4"
+  expect level_after(0, (before, 1), (after, 1)) is none
+  expect level_after(1, (before, 1), (after, 1)) == 1
+}
+
+test "a wording follows its level when another is added or removed before it" {
+  name = each("From", "")
+  short = "{name};Kent;Essex / Kent;1;2 / Essex;3;4"
+  long = "Year;{name};Kent;Essex / 1900;Kent;1;2 / 1900;Essex;3;4"
+  for level in 0..2 {
+    expect level_after(level, (short, 1), (long, 2)) == level + 1
+    expect level_after(level + 1, (long, 2), (short, 1)) == level
+  }
+}
+
+test "a wording follows a level that's moved or renamed, and goes with one that's removed" {
+  list = ("From;To;Souls / Kent;Essex;1 / Essex;Kent;2", LabelColumns(2))
+  expect level_after(0, list, ("To;From;Souls / Essex;Kent;1 / Kent;Essex;2", 2)) == 1
+  expect level_after(0, list, ("Born;To;Souls / Kent;Essex;1 / Essex;Kent;2", 2)) == 0
+  expect level_after(0, list, ("To;Souls / Essex;1 / Kent;2", 1)) is none
+  expect level_after(1, list, ("To;Souls / Essex;1 / Kent;2", 1)) == 0
+  turned = ";Kent;Essex / Men;1;3 / Women;2;4"
+  expect level_after(0, (";Men;Women / Kent;1;2 / Essex;3;4", 1), (turned, 1)) == 1
 }

@@ -38,7 +38,7 @@ fn Errand.job_for(self, source: Source) -> Job {
   match self {
     :new_table => Job(source, Caption { number: "Table 1" }, desk.book)
     :correction(began) => being_corrected(began).corrected(source)
-    :repair(saved) => SavedJob { ..saved, source }.job() else Job(source, saved.caption, saved.book)
+    :repair(saved) => saved.mended(source)
   }
 }
 
