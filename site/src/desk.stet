@@ -9,7 +9,7 @@ import ./setting/book { Book }
 import ./setting/compose { compose }
 import ./setting/layout { Layout }
 import ./table/arrangement { Arrangement, Side }
-import ./table/rewording { reworded }
+import ./table/rewording { held_back, reworded }
 
 const job_key = "job"
 
@@ -31,6 +31,7 @@ pub live as_sent = @source.read().dataset catch _ { panic("a job's source can be
 // in the author's.
 pub live wordings = @job.wordings
 pub live dataset = reworded(@as_sent, @wordings)
+pub live unprinted = held_back(@wordings, @as_sent, @dataset)
 
 // The two outlines, as lists to drag levels between. They're in the order of `Side.all`.
 live outlines = Side.all.map(side => @job.arrangement.outline(side).list())

@@ -226,3 +226,34 @@ test "a new table and a sample start with no wordings" {
     print_as(tab, "Men", "Males")
   }
 }
+
+fn notices(tab: BrowserTab) -> List<Text> { tab.texts(css(".held-back p")) }
+
+test "a wording that's another label's words is held back, and the page says so until they're free" {
+  set_time_limit(120s)
+  tab = open_with(moves)
+  show_labels(tab, "From")
+  print_as(tab, "Kent", "Essex")
+  expect on_page(tab, 1, ".of-rows") == ["Kent", "Essex"] and tab.value(field("Kent")) == "Essex"
+  expect notices(tab)
+    == ["“Kent” isn't printed as “Essex”, since another label in From has those words."]
+  expect tab.attribute(field("Kent"), "aria-invalid") == "true"
+  tab.set_printing(true)
+  expect not tab.is_visible(css(".held-back p")) and tab.is_visible(css(".desk"))
+  tab.set_printing(false)
+  print_as(tab, "Essex", "Kent")
+  expect on_page(tab, 1, ".of-rows") == ["Essex", "Kent"] and notices(tab).is_empty()
+  expect tab.attribute(field("Kent"), "aria-invalid") == "false"
+}
+
+test "a wording gives way to a label that an edit adds, and is still there if that goes" {
+  set_time_limit(120s)
+  tab = open_reworded()
+  edit_data(tab, "{moves} / K.;5;6")
+  tab.reload()
+  expect on_page(tab, 1, ".of-rows") == ["Kent", "Essex", "K."]
+  expect notices(tab)
+    == ["“Kent” isn't printed as “K.”, since another label in From has those words."]
+  edit_data(tab, moves)
+  expect on_page(tab, 1, ".of-rows") == ["K.", "Essex"] and notices(tab).is_empty()
+}

@@ -53,6 +53,14 @@ fn repeated(labels: [Text]) -> Set<Text> {
   twice
 }
 
+// The wordings that aren't printed. `printed` is the dataset as it was reworded by them.
+pub fn held_back(wordings: [Wording], dataset: Dataset, printed: Dataset) -> List<Wording> {
+  wordings.filter(it => {
+    dataset.levels.get(it.level)?.labels.find(it.label) is some(at)
+      and printed.levels[it.level].labels[at] != it.words
+  })
+}
+
 // The wordings whose levels have their labels.
 pub fn still_wanted(wordings: [Wording], levels: [Level]) -> List<Wording> {
   wordings.filter(it => levels.get(it.level) is some(level) and level.labels.has(it.label))

@@ -12,6 +12,9 @@ fn rows_after(entries: [(Str, Str)]) -> List<Text> {
   for (label, typed) in entries { wordings = with_wording(wordings, 0, label, typed) }
   printed = reworded(dataset_of(moves), wordings)
   expect printed.levels[1].labels == ["Kent", "Essex"]
+  in_print = Map.of(County.all, it => (it.label, printed.levels[0].labels[Int(it)]))
+  expect held_back(wordings, dataset_of(moves), printed)
+    == wordings.filter(it => in_print[it.label] != it.words)
   printed.levels[0].labels
 }
 

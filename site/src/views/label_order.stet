@@ -42,6 +42,7 @@ pub view LabelOrder() {
         <input
           aria-label="Print as, for {label}"
           placeholder="Print as"
+          aria-invalid={words_for(desk.unprinted, @level, label) is not none}
           value={words_for(desk.wordings, @level, label) else ""}
           on.change={desk.change(desk.job.printing_as(@level, label, value))}
         />

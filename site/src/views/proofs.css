@@ -16,6 +16,9 @@ header {
 .verdict strong { font: 600 1.2rem/1.25 var(--font-heading) }
 .verdict span { color: var(--muted-foreground); font-size: 0.85rem; overflow-wrap: anywhere }
 
+.held-back { display: block; flex: none; max-height: 5.5rem; margin: 0.5rem 1.25rem; overflow-y: auto; overflow-wrap: anywhere }
+.held-back p { margin: 0 }
+
 .desk { flex: 1; overflow: auto; container-type: inline-size; background: var(--desk); outline-offset: -2px }
 
 /* --scale is the size on screen of a thousandth of an em. Pages fill the desk's width, but a
@@ -52,6 +55,6 @@ header {
 /* A table that doesn't fit is never printed, even from the browser's own menu. Its verdict is. */
 @media print {
   .proofs, .desk, .pages { display: block; margin: 0; padding: 0; overflow: visible; container-type: normal; background: none }
-  .proofs:not(.unfit) header, .unfit .desk, .segmented { display: none }
+  .proofs:not(.unfit) header, .unfit .desk, .segmented, .held-back { display: none }
   .unfit header { margin: 15mm; border: 0 }
 }

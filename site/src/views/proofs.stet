@@ -25,6 +25,7 @@ pub view Proofs() {
         <button aria-pressed={@is_close_up} on.click={@is_close_up = true}>"Close up"</button>
       </div>
     </header>
+    <HeldBack/>
     <div class="desk" tabindex="0" role="group" aria-label="Pages" on.keydown={press(event)}>
       <div
         class="pages"
@@ -62,6 +63,20 @@ fn press(event: KeyEvent) {
   }
 
   event.prevent_default()
+}
+
+// This is beside the pages and not under Labels, since an edit of the data can cause it too.
+view HeldBack() {
+  if desk.unprinted.is_empty() { return }
+
+  <div class="held-back alert warning" role="alert">
+    for at, wording in desk.unprinted key at {
+      level = desk.dataset.name_in_controls(wording.level)
+      <p>
+        "“{wording.label}” isn't printed as “{wording.words}”, since another label in {level} has those words."
+      </p>
+    }
+  </div>
 }
 
 view Verdict() {
