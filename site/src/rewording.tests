@@ -257,3 +257,30 @@ test "a wording gives way to a label that an edit adds, and is still there if th
   edit_data(tab, moves)
   expect on_page(tab, 1, ".of-rows") == ["K.", "Essex"] and notices(tab).is_empty()
 }
+
+test "selecting a field's text doesn't drag its label, and dragging a label enters what was typed" {
+  set_time_limit(120s)
+  tab = open_with(moves)
+  tab.set_reduced_motion(true)
+  show_labels(tab, "From")
+  tab.drag(field("Kent"), field("Essex"))
+  expect on_page(tab, 1, ".of-rows") == ["Kent", "Essex"]
+  tab.type(field("Kent"), "K.")
+  drag_label(tab, "Kent", onto: "Essex")
+  expect on_page(tab, 1, ".of-rows") == ["Essex", "K."]
+  tab.click("Undo")
+  expect on_page(tab, 1, ".of-rows") == ["K.", "Essex"]
+}
+
+test "what's being typed in one tab is added to what another tab rewords meanwhile" {
+  set_time_limit(120s)
+  first = open_with(moves)
+  second = open_tab("/")
+  show_labels(first, "From")
+  show_labels(second, "From")
+  first.type(field("Kent"), "K.")
+  print_as(second, "Essex", "E.")
+  first.press("enter")
+  expect on_page(first, 1, ".of-rows") == ["K.", "E."]
+  expect on_page(second, 1, ".of-rows") == ["K.", "E."] and second.value(field("Kent")) == "K."
+}

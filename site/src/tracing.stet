@@ -13,8 +13,8 @@ data Pointed { subject: Subject, grid: Grid, heading: Text? }
 
 var pointed: Pointed? = none
 
-// The value that's being followed. It's known by the author's labels, so it's the same one after the data
-// has been corrected or reworded, and there's none once another table is on the desk.
+// The value that's being followed. It's known by the author's labels, so it's the same one after
+// the data has been corrected or reworded, and there's none once another table is on the desk.
 var followed_labels: List<Text>? = none
 
 pub live followed: Int? = if @followed_labels is some(labels) {
