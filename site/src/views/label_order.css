@@ -6,6 +6,10 @@
   border: 1px solid var(--border);
   border-radius: var(--radius);
   background: var(--card);
+
+  /* A level may have thousands of labels, and fields are slow to lay out. */
+  content-visibility: auto;
+  contain-intrinsic-block-size: auto 2rem;
 }
 
 .label { flex: 1; overflow-wrap: anywhere }
