@@ -59,5 +59,8 @@ pub fn Job.with_order(self, level: Size, labels: [Text]) -> Job {
 }
 
 pub fn Job.printing_as(self, level: Size, label: Str, typed: Str) -> Job {
+  // The author's text is never changed, and nor is anything else that has been chosen.
+  claim identical(result, Job { ..self, wordings: result.wordings })
+
   Job { ..self, wordings: with_wording(@wordings, level, label, typed) }
 }

@@ -14,6 +14,11 @@ pub fn words_for(wordings: [Wording], level: Int, label: Str) -> Text? {
 
 // What's typed is read as a label is. If that leaves nothing, the label has no wording.
 pub fn with_wording(wordings: [Wording], level: Size, label: Str, typed: Str) -> List<Wording> {
+  spec meant = curled(tidied(typed))
+  claim (words_for(result, level, label) else "") == meant
+  claim result.filter(it => not it.is_for(level, label))
+    == wordings.filter(it => not it.is_for(level, label))
+
   words = curled(tidied(typed))
   if words_for(wordings, level, label) == words { return wordings }
   others = wordings.filter(it => not it.is_for(level, label))
@@ -22,31 +27,81 @@ pub fn with_wording(wordings: [Wording], level: Size, label: Str, typed: Str) ->
 
 // The table as it's printed.
 pub fn reworded(dataset: Dataset, wordings: [Wording]) -> Dataset {
+  claim if wordings.is_empty() { result == dataset }
+  claim result.facts == dataset.facts and result.heading == dataset.heading
+  claim result.levels.size == dataset.levels.size
+  claim every level, sent in dataset.levels {
+    result.levels[level].name == sent.name
+      and are_reworded(result.levels[level].labels, sent.labels, level, wordings)
+  }
+
   dataset.relabeled(List.filled_by(dataset.levels.size, level => {
-    printed_labels(dataset.levels[level].labels, wordings.filter(it => it.level == level))
+    printed_labels(dataset.levels[level].labels, level, wordings)
   }))
+}
+
+// Each label is in its own place, in its wording if it has one. It only keeps the author's words
+// instead if another label is printed in that wording. No two come to read the same.
+spec fn are_reworded(printed: [Text], labels: [Text], level: Int, wordings: [Wording]) -> Bool {
+  wanted = labels.map(label => words_for(wordings, level, label) else label)
+  printed.size == labels.size
+    and (every at, label in labels {
+      printed[at] == wanted[at] or (printed[at] == label and printed.has(wanted[at]))
+    })
+    // Nothing is held back unless there's a clash.
+    and (has_twins(wanted) or printed == wanted)
+    and (has_twins(labels) or not has_twins(printed))
+}
+
+spec fn has_twins(labels: [Text]) -> Bool {
+  any later in 0..labels.size {
+    any earlier in 0..later { labels[earlier] == labels[later] }
+  }
 }
 
 // A reader couldn't tell two labels apart that had the same words, so the latest wording that
 // clashes is held back. The author's words that then return may clash with another.
-fn printed_labels(labels: [Text], take wordings: List<Wording>) -> List<Text> {
-  while not wordings.is_empty() {
-    printed = with_words(labels, wordings)
+fn printed_labels(labels: [Text], level: Int, wordings: [Wording]) -> List<Text> {
+  claim are_reworded(result, labels, level, wordings)
+
+  places = wordings.filter(it => it.level == level).filter_map(it => labels.find(it.label))
+  if places.is_empty() { return labels }
+  var printed = labels.map(label => words_for(wordings, level, label) else label)
+  spec wanted = printed
+  prove has_twins(labels) or every at, label in labels { wanted[at] == label or places.has(at) }
+  loop {
+    invariant printed.size == labels.size and (has_twins(wanted) or printed == wanted)
+    invariant every at, label in labels {
+      printed[at] == wanted[at] or (printed[at] == label and printed.has(wanted[at]))
+    }
+
     twice = repeated(printed)
-    wordings.remove(wordings.find_last_where(it => twice.has(it.words)) else return printed)
+    clash = places.last_where(at => printed[at] != labels[at] and twice.has(printed[at])) else {
+      // Every reworded label has been looked at, so any twins that are left are the author's.
+      prove has_twins(labels)
+        or every at in 0..labels.size { printed[at] == labels[at] or not twice.has(printed[at]) }
+
+      return printed
+    }
+
+    printed[clash] = labels[clash]
   }
-
-  labels
-}
-
-fn with_words(labels: [Text], wordings: [Wording]) -> List<Text> {
-  chosen = Map.of(wordings, it => (it.label, it.words))
-  labels.map(label => chosen.get(label) else label)
 }
 
 fn repeated(labels: [Text]) -> Set<Text> {
+  claim every at, label in labels {
+    result.has(label) == any other in 0..labels.size { other != at and labels[other] == label }
+  }
+
   var seen = Set<Text>(), twice = Set<Text>()
-  for label in labels {
+  for done, label in labels {
+    invariant every words: Text { seen.has(words) == labels[..done].has(words) }
+    invariant every words: Text {
+      twice.has(words) == any later in 0..done {
+        labels[later] == words and any earlier in 0..later { labels[earlier] == words }
+      }
+    }
+
     if seen.has(label) { twice.add(label) } else { seen.add(label) }
   }
 
@@ -68,6 +123,13 @@ pub fn still_wanted(wordings: [Wording], levels: [Level]) -> List<Wording> {
 
 // The wordings that outlast an edit of the data, which may have added, removed or moved a level.
 pub fn carried_over(wordings: [Wording], before: [Level], after: [Level]) -> List<Wording> {
+  // No wording outlasts its label, or is passed to a label with other words.
+  claim every kept in result {
+    after.get(kept.level) is some(level)
+      and level.labels.has(kept.label)
+      and wordings.any(it => it.label == kept.label and it.words == kept.words)
+  }
+
   places = new_places(before, after)
   moved = wordings.filter_map(it => Wording { ..it, level: try places.get(it.level) })
   still_wanted(moved, after)

@@ -10,6 +10,7 @@
   /* A level may have thousands of labels, and fields are slow to lay out. */
   content-visibility: auto;
   contain-intrinsic-block-size: auto 2rem;
+  overflow-clip-margin: 4px;
 }
 
 .label { flex: 1; overflow-wrap: anywhere }
