@@ -14,6 +14,10 @@ It's written in Stet, whose pages are experimental. It has only been tried in Ch
     stet prove          # proves the claims
     stet release        # writes the site to site/dist
 
+**An open question:** may two labels of a level be reworded to read the same, as "Male servants" under
+Men and "Female servants" under Women might both be "Servants"? For now they may not, and the later
+wording is held back. Had the author sent them so, they'd be one label, with one place in the order.
+
 ## Using it
 
 - **Arrange.** Drag a level, and the pages follow while you hold it. Its arrow sends it to the other
@@ -94,6 +98,19 @@ It's written in Stet, whose pages are experimental. It has only been tried in Ch
   parts, and by the other two rules. Also only tested: that a part looks just as a table of its columns
   would, that parts share a page which has room, and their left edges.
 
+**A reworded label is printed as if the author had sent those words.** The pages are set from a copy of
+the table that has the wordings in it, so the rules above hold of those words.
+
+- Proved: that copy has the same values, names and lone heading, and each label in its own place. A label
+  has its wording, or else the author's words, which it only keeps against a wording if another label
+  of its level is printed in that one. Nothing is held back in a level with no clash, and no two labels
+  of a level come to read the same. With no wordings, the copy is the author's table. Typing a wording
+  changes no other wording, and nothing else that's saved, such as the author's text. A wording that's
+  kept through an edit is in a level that has its label.
+- Only tested: that a wording is read just as a label is, which of two that clash is held back and the
+  notice of it, that an edit keeps the wordings that it should and in the right levels, and that the
+  pages, the LaTeX, the suggestions and the readout are all given the copy.
+
 **A suggestion does what it says.**
 
 - Proved: laying the table out as a suggestion says, divided or not, gives the width, the pages and
@@ -153,7 +170,7 @@ in the undivided table, so Enter follows a row through all the parts before it b
 **"Print as"** is a field beside each label under Labels, and is empty at first. What you type takes
 effect on Enter or on leaving the field, as one step of Undo. Emptying it, or leaving only spaces, brings
 back the author's words. The dash for a blank label can be reworded too. A level's name, a lone column's
-heading and the values can't.
+heading and the values can't. While you're in the field, Ctrl+Z undoes your typing, as in any field.
 
 **A wording** is read as a label is, with its spaces tidied and its quotes curled, and applies to its own
 level only. It's used on the pages, in the LaTeX, in the outlines and where labels are read out. Widths,
@@ -282,7 +299,7 @@ begins a cell is also a minus if anything follows the units of the cell's first 
 
 | In site/src | |
 |-|-|
-| table/ | The values, the outlines, the grid and the spans, with no measurements |
+| table/ | The values, the wordings, the outlines, the grid and the spans, with no measurements |
 | setting/ | Widths, parts, page breaks, the composed sheets and the suggestions |
 | files/ | Reading a table, the warnings about it, the samples, and writing LaTeX |
 | job.stet, desk.stet, tracing.stet | What has been chosen, its history, and what's being pointed at |
