@@ -107,9 +107,10 @@ the table that has the wordings in it, so the rules above hold of those words.
   of a level come to read the same. With no wordings, the copy is the author's table. Typing a wording
   changes no other wording, and nothing else that's saved, such as the author's text. A wording that's
   kept through an edit is in a level that has its label.
-- Only tested: that a wording is read just as a label is, which of two that clash is held back and the
-  notice of it, that an edit keeps the wordings that it should and in the right levels, and that the
-  pages, the LaTeX, the suggestions and the readout are all given the copy.
+- Only tested: that a wording is read just as a label is, finding it by its own level and label, which
+  of two that clash is held back and the notice of it, that an edit keeps the wordings that it should
+  and in the right levels, and that the pages, the LaTeX, the suggestions and the readout are all given
+  the copy.
 
 **A suggestion does what it says.**
 
