@@ -37,25 +37,30 @@ wording is held back. Had the author sent them so, they'd be one label, with one
 
 ## The rules
 
+The proofs begin once your text is split into cells, and end with the layout, which says what goes in
+each row, column and page. Splitting the text is only tested. So is putting each heading and figure in
+its place on the page, in print and in the LaTeX. No proof rules out the program stopping with an error.
+REVIEWS.md has the known bugs.
+
 **Every value stays attached to the same labels, and appears exactly once.**
 
-- Proved: once your text is split into cells, each filled cell of values becomes one value, with its
-  own figure and the labels of its own row and column, merged ones included, whatever you choose in
-  the dialog. There are no other values. Curling leaves no straight quote in a label, and changes
-  nothing but the shape of its quotes. Each level is in just one outline, the headings of a value's
-  row and column are its own labels, no two values share a cell, and each is on exactly one page. The
-  list of labels with no values has all of those and no others.
-- Only tested: splitting the text into cells, guessing where its headings end, that a sound table isn't
-  refused, which way a quote faces, the levels' names, the order of labels, and the dialog's warnings.
+- Proved of reading: each filled cell of values becomes one value, with its own figure and the labels
+  of its own row and column, merged ones included, whatever you choose in the dialog. There are no
+  other values. Curling leaves no straight quote in a label, and changes only its quotes. The list
+  of labels with no values has all of those and no others.
+- Proved of arranging: each level is in just one outline, and the headings of a value's row and column
+  are its own labels. No two values share a cell, and each is on exactly one page.
+- Only tested: guessing where the headings end, that a sound table isn't refused, which way a quote
+  faces, the levels' names, the order of labels, and the dialog's warnings.
 
 **A heading spans precisely its own descendants.**
 
-- Proved: in the layout, each column is under just one heading of each level. That heading spans all
+- Proved: each column is under just one heading of each level in the columns. That heading spans all
   the columns under it and no others, and has its own label's words, whole and in order, however it's
   wrapped. A lone column's heading has the words of its cells, and is above all the others, across
   every column of figures. A row's labels have their own words too, and the lines indented under a row
   heading are its descendants. In a divided table, all that holds of each part and its own columns.
-- Only tested: that a heading's words are no wider than its columns, and placing them on the page.
+- Only tested: that a heading's words are no wider than its columns.
 
 **Digits are never rounded or cut.** A value is text, and is never turned into a number.
 
@@ -66,51 +71,54 @@ wording is held back. Had the author sent them so, they'd be one label, with one
   units. A figure is whole inside its column by the widths of Times, and columns don't overlap. A
   table is called too wide just when the least width that's found for it passes the measure, and no
   column passes the measure in one that's said to fit.
-- Where that stops: the proof about units and decimals is for cells whose numbers all suit the chosen
-  mark, with their thousands in threes, and with more between them than commas, points, a space or an
-  apostrophe. Nor does it cover a number straight after an abbreviation's point, as in `c.1900`, which
-  is tested. It's tested that the dialog names each value that doesn't suit the mark, such as
-  `1234,567` in a table of points, before you set the table.
-- Only tested: the choice of decimal mark, the widths of the letters, that the caption and the note
-  stay inside the measure, and refusing to print a table that doesn't fit.
+- Where that stops: the proof about units and decimals needs thousands to be in threes. It leaves out
+  two numbers with only commas, points, a space or an apostrophe between them. It also leaves out a
+  number straight after a point or comma that isn't its decimal mark. There `c.1900` is tested, but
+  `....512` is wrongly given a decimal comma in a table of points.
+- Only tested: the choice of decimal mark, and that the dialog names each value that doesn't suit it,
+  such as `1234,567` in a table of points. Also the widths of the letters, that the caption and the
+  note stay inside the measure, and refusing to print a table that doesn't fit.
 
 **No page ends with a stranded heading, and long tables break between groups.**
 
 - Proved: a page's lines begin with all the headings of its first row, and end with a row of figures.
-  In a table that's said to fit, no page is too deep, counting its caption, headings, spaces and note,
-  and the smallest group round each break is one that no page could hold. Each composed page has that
-  depth, and just its own rows' values. A page is only called too shallow if some row won't go on it
-  by itself.
-- Only tested: which of the fair places is chosen for a break, and that all the type is inside that
-  depth.
+  It has just its own rows' values. In a table that's said to fit, no page is too deep, counting its
+  caption, headings, spaces and note, and the smallest group that a break falls in is one that no page
+  could hold. A page is only called too shallow if some row won't go on it by itself.
+- Only tested: which place is chosen for a break when several would do, and that all the type is inside
+  the page's depth.
 
 **A divided table has each column in one part, and each value with all its labels.**
 
 - Proved: the parts take the columns in order, each just once. Each value is whole in the part that has
   its column, under its own labels there, and on exactly one page. No part has a row without a value.
-  A column heading says "(continued)" just when it goes on from the part before. A table is only
-  divided if the switch is on and it's too wide whole. If it's said to fit, no part is wider than the
-  measure, and a part is only broken if no page could hold it.
-- Proved of the reckoned widths: a heading's columns are never divided if they'd fit as a part, every
-  part fits, and a division is only given up if some column won't fit alone. Those widths are reckoned
-  without setting the parts, and it's only tested that they're the widths that the parts are set in.
-- Only tested, against trying every division: that a table which can be divided is, into the fewest
-  parts, and by the other two rules. Also only tested: that a part looks just as a table of its columns
+  A level's heading over the columns says "(continued)" just when it goes on from the part before. A
+  table is only divided if the switch is on and it's too wide whole. If it's said to fit, no part is
+  wider than the measure, and a part is only broken if no page could hold it.
+- Where to divide is chosen from a quick reckoning of each part's width. By that reckoning, it's proved
+  that a heading's columns are never divided if they'd fit as a part, that every part fits, and that
+  dividing is only given up if some column won't fit alone. It's only tested that the reckoning gives
+  the width that the part really needs.
+- Only tested, against trying every division: that a table which can be divided is, at the places that
+  "Where to divide" gives below. Also only tested: that a part looks just as a table of its columns
   would, that parts share a page which has room, and their left edges.
 
 **A reworded label is printed as if the author had sent those words.** The pages are set from a copy of
 the table that has the wordings in it, so the rules above hold of those words.
 
-- Proved: that copy has the same values, names and lone heading, and each label in its own place. A label
-  has its wording, or else the author's words, which it only keeps against a wording if another label
-  of its level is printed in that one. Nothing is held back in a level with no clash, and no two labels
-  of a level come to read the same. With no wordings, the copy is the author's table. Typing a wording
-  changes no other wording, and nothing else that's saved, such as the author's text. A wording that's
-  kept through an edit is in a level that has its label.
+- Proved: that copy has the same values, names and lone heading, and each label in its own place. With
+  no wordings, it's the author's table. A label has its wording, unless another label of its level has
+  those words, and then it has the author's. Nothing is held back in a level with no clash. No two
+  labels of a level come to be the same. Typing a wording changes nothing else that's saved, such as
+  the author's text or another wording.
+- Where that stops: a label with no values counts in a clash, though it isn't printed. Labels are
+  compared character by character, so a wording can still look just like another label.
+- After an edit of the data, it's only proved that a wording that's kept is in some level that has its
+  label. An edit that moves or renames levels can drop a wording, or pass it to the wrong level, so
+  check the pages after one.
 - Only tested: that a wording is read just as a label is, finding it by its own level and label, which
-  of two that clash is held back and the notice of it, that an edit keeps the wordings that it should
-  and in the right levels, and that the pages, the LaTeX, the suggestions and the readout are all given
-  the copy.
+  of two that clash is held back and the notice of it, and that the pages, the LaTeX, the suggestions
+  and the readout all use the copy.
 
 **A suggestion does what it says.**
 
@@ -127,8 +135,6 @@ character that it drops is seen. The LaTeX is read back by a small model of how 
 joins characters. Another model adds up each float's depth by the documented rules of TeX and booktabs,
 in a book with the usual spaces and in one with more of each, and finds none deeper than its page on
 the screen. It takes the type to be Times, and the book not to have redefined LaTeX's own commands.
-
-A proof says nothing of a call that panics.
 
 ## How a wide table is divided
 
