@@ -80,3 +80,86 @@ sparse list in five levels with dividing on. I read one LaTeX file, but there's 
   figures for 1900 into labels. The dialog does list them as a level.
 - **Ctrl+Z in a wording's field, after Enter,** empties the field and leaves the pages as they are. A
   click on Undo then just puts the wording back in its field, so it seems to do nothing.
+
+## 2027-01-09, at 662bfe5
+
+A second review of the same code, looking where the first didn't. I built the page and drove it in
+Chromium. The bugs above aren't repeated, and texts are written in the same way.
+
+**Tried, and found sound:** 841 random tables of up to five levels, with wordings, orders, other scripts
+and random books. In the 769 that fitted, 183 of them divided, I read each value's labels back from where
+Chromium drew it. None was lost or mislabeled, and no type overlapped or left the type area. 520 random
+clicks, keys, drags and edits gave no error, and the pages were the same after each reload. Also sound:
+Ctrl+Z after each kind of control and inside the dialog; Escape pressed over and over; Back to a tab that
+had missed a change; another tab replacing the table during a drag; and printing in dark mode, or with a
+menu, a tooltip or the dialog open. Files padded with 65,000 blank rows or 16,000 blank columns opened in
+under 2 s. Suggestions for 5,000 values in six levels took 6 s, or 30 s with dividing on. I didn't try
+the LaTeX, since there's no TeX here.
+
+### Bugs, worst first
+
+**1. Two ditto marks that have words beside them lose a row, with no warning.**
+
+- Input: paste `Goods;Tons / Wheat, English;1 / " foreign;2 / Barley ";3 / Oats;4`. The first ditto stands
+  for "Wheat", and the second for "foreign". Cells parted by tabs do the same.
+- Right: a warning that names line 3, or a refusal. README.md says that the dialog names the lines that
+  may have two ditto marks. This is like bug 2 above, but both marks here are dittos.
+- Seen: no warning. There are three values, and the 3 is labeled "foreign;2 Barley".
+
+**2. The notice that saving has failed is printed on every page, and can hide figures.**
+
+- Input: paste `County;1900;1910` with sixty lines, from `County 0;0,5;2` to `County 59;59,5;2`. Fill the
+  browser's storage for the site. Set "Head and foot" to 10 mm and the title to `Output`. Leave the notice
+  up, and print to PDF.
+- Right: the two pages that the verdict gives, with every value and nothing else. That's what is printed
+  once the notice has been dismissed.
+- Seen: three pages, the last with no table. Each has a box, "Your changes couldn't be saved on this
+  device." On page 1 it hides the row for County 48, and cuts through the figures for County 47. With the
+  usual margins it hides nothing, but the box and the extra page are still there.
+
+**3. After an edit moves a level, its typed name is printed over another level's labels.**
+
+- Input: paste `County;Men;;Women; / ;Town;Country;Town;Country / Kent;1;2;3;4`, and name levels 2 and 3
+  `Sex` and `Place`. Move Sex to the rows. Edit the text to
+  `County;Town;;Country; / ;Men;Women;Men;Women / Kent;1;3;2;4`, which is the same table.
+- Right: "County, Sex" still stands over Kent, Men and Women, or else the page says that the names need
+  checking. README.md knows a moved level by its labels, and a name shouldn't head labels that aren't its.
+- Seen: "County, Sex" is printed over Kent, Town and Country. Men and Women have gone to the columns, as
+  "Place". There's no warning, though the dialog does list each name beside its new labels.
+
+**4. Stepping the page's size uses up Undo, and a replaced table is then gone.**
+
+- Input: paste `County;1900;1910 / Kent;1;2`, and then take a sample. In "Page width", press the up arrow
+  110 times, as holding it down would, from 156 to 266 mm. Leave the field, and undo as far as it goes.
+- Right: the pasted table comes back. README.md says that Ctrl+Z undoes any change, and that Undo lasts
+  until a reload or a change in another tab. It gives no limit.
+- Seen: Undo goes back a millimeter at a time, and stops after 100 steps, at 166 mm with the sample.
+
+### For the owner to decide
+
+- **A column with no heading can turn the first row of values into headings, with no warning.** In
+  `County;1900;1910; / Kent;1;2;3 / Essex;4;5;9 / Surrey;6;7;13`, the last column is a total. The guess is
+  two rows of headings, so Kent's 1, 2 and 3 head the columns, and "Kent" stands over Essex and Surrey.
+  `County,1900,1910 / Kent,1,5,2 / Essex,3,5,4 / Surrey,5,5,6` goes the same way, and never gets the
+  refusal "Is a decimal comma splitting a value?"
+- **A cell past the last heading can take that heading.** `County;1900;1910 / Kent;1;2 / Essex;3;;7` is
+  refused. But with a `;` at the end of the first line, as a spreadsheet writes it, the 7 is printed under
+  1910 with no warning. The same rule puts the total of both sexes under "Women" in
+  `;Men;;Women;; / County;Town;Country;Town;Country;Total / Kent;1;2;3;4;10`.
+- **Two numbers with just a comma between them can become one,** where README.md says that the proof
+  stops. In a table of points, the interval `[85,120]` is printed as `[85 120]`, and `F(1,250)` as
+  `F(1 250)`. `[-0.5,-0.2]` becomes `[−0,5,-0,2]`, with one minus and one hyphen. None gets a warning.
+- **Groups that disagree on their order can put a total above some of its members,** with no warning.
+  `Year;Port;Tons / 1900;Dover;5 / ;Deal;3 / ;Total;8 / 1910;Deal;6 / ;Rye;5 / ;Dover;4 / ;Total;15` is
+  ranked by size in each year. Under 1910 it's printed as Dover, Deal, Total, Rye.
+- **Once a level has been put in order, a label whose spelling is corrected goes last.** Take
+  `County;1900;1910 / Knet;1;2 / Essex;3;4 / Surrey;1;1 / Total;5;7`, drag Essex to the top, and correct
+  "Knet". Kent is then printed below Total.
+- **Changing the shape in an edit forgets choices that still apply.** In the Occupations sample, choose
+  three columns of labels and then two again. The names Sex and Occupation are gone, and are no longer
+  printed over the rows. Giving a lone column a second row of headings puts the outlines back as they
+  came, though the levels are the same.
+- **A long web address in the note stops the export, and can mislead the suggestions.** It can only be
+  broken by typing a space into it. With one wider than the measure in the Occupations sample, they say
+  "No arrangement was found that fits", beside a card of "40,6 mm · won't fit". Nothing points to the
+  note until the table itself is narrow enough.
