@@ -5,7 +5,7 @@ import ./files/source { Shape, Source }
 import ./setting/layout { Caption }
 import ./helpers {
   begin_correction, census, flip_dividing, on_page, open_fitted, open_job, open_with, outlines,
-  verdict,
+  stored_job, verdict,
 }
 
 with test_tabs
@@ -82,8 +82,6 @@ fn Meddling.done_to(self, before: Job) -> Job {
     :replaces => Job.of_sample(:grain, Book {})
   }
 }
-
-fn stored_job(tab: BrowserTab) -> Job? { (try read_saved_job(try tab.stored(:local, "job"))).job() }
 
 test "a correction keeps what another tab did meanwhile, or else says that it won't" {
   set_time_limit(120s)

@@ -1,8 +1,8 @@
 // Ways for the page tests to read the screen.
 import json
-import test_tabs { BrowserTab, css, open_blank_tab, open_tab, role }
+import test_tabs { BrowserTab, css, open_blank_tab, open_tab, role, wait }
 import ./job { Job }
-import ./saved_job { SavedJob }
+import ./saved_job { SavedJob, read_saved_job }
 
 // The outlines, as in "Region Year / Sex".
 pub fn outlines(tab: BrowserTab) -> Text {
@@ -93,3 +93,28 @@ pub fn open_divided(text: Str) -> BrowserTab {
   flip_dividing(tab)
   tab
 }
+
+pub fn field(label: Str) -> Text { "Print as, for {label}" }
+
+pub fn show_labels(tab: BrowserTab, level: Str) {
+  tab.click(role(:tab, "Labels"))
+  tab.type("Level", level)
+}
+
+pub fn print_as(tab: BrowserTab, label: Str, words: Str) {
+  tab.type(field(label), words)
+  tab.press("enter")
+}
+
+pub fn drag_label(tab: BrowserTab, label: Str, onto: Str) {
+  tab.drag(css(".labels .label", text: label), css(".labels .label", text: onto))
+  wait(1s)
+}
+
+pub fn edit_data(tab: BrowserTab, text: Str) {
+  begin_correction(tab)
+  tab.type("The table's text", in_lines(text))
+  tab.click("Set this table")
+}
+
+pub fn stored_job(tab: BrowserTab) -> Job? { (try read_saved_job(try tab.stored(:local, "job"))).job() }

@@ -2,23 +2,11 @@
 import test_tabs { BrowserTab, css, open_tab, role, wait }
 import ./files/tex { floats_in }
 import ./helpers {
-  begin_correction, begin_new_table, in_lines, latex_of, on_page, open_divided, open_with, verdict,
-  years,
+  begin_correction, begin_new_table, drag_label, edit_data, field, in_lines, latex_of, on_page,
+  open_divided, open_with, print_as, show_labels, verdict, years,
 }
 
 with test_tabs
-
-fn field(label: Str) -> Text { "Print as, for {label}" }
-
-fn show_labels(tab: BrowserTab, level: Str) {
-  tab.click(role(:tab, "Labels"))
-  tab.type("Level", level)
-}
-
-fn print_as(tab: BrowserTab, label: Str, words: Str) {
-  tab.type(field(label), words)
-  tab.press("enter")
-}
 
 fn needs(tab: BrowserTab, width: Str) -> Bool {
   tab.has_text(css(".verdict"), "It needs {width} mm,")
@@ -99,11 +87,6 @@ test "the suggestions go by a wording, and keep it" {
   expect on_page(tab, 1, ".heading").has("Mfg.")
 }
 
-fn drag_label(tab: BrowserTab, label: Str, onto: Str) {
-  tab.drag(css(".labels .label", text: label), css(".labels .label", text: onto))
-  wait(1s)
-}
-
 test "a reworded label keeps its place and can be dragged, and its value stays followed" {
   set_time_limit(120s)
   tab = open_tab("/")
@@ -165,12 +148,6 @@ test "a wording waits for Enter or for the focus to leave, and is then one step 
   expect on_page(tab, 1, ".heading") == ["Kent", "Essex", "k t", "Essex"]
   tab.click("Undo")
   expect on_page(tab, 1, ".heading") == ["Kent", "Essex", "Kent", "Essex"]
-}
-
-fn edit_data(tab: BrowserTab, text: Str) {
-  begin_correction(tab)
-  tab.type("The table's text", in_lines(text))
-  tab.click("Set this table")
 }
 
 // The table of moves, with the row for Kent printed as "K.".
