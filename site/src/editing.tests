@@ -1,9 +1,14 @@
 // What has been set on a level, through an edit of the data.
 import test_tabs { BrowserTab, css, open_tab }
+import ./files/source { Shape, Source }
 import ./helpers {
-  begin_correction, begin_new_table, drag_label, in_lines, on_page, open_with, outlines, print_as,
-  show_labels,
+  begin_correction, begin_new_table, drag_label, in_lines, on_page, open_job, open_with, outlines,
+  print_as, show_labels, stored_job,
 }
+import ./job { Job }
+import ./setting/book { Book }
+import ./setting/layout { Caption }
+import ./table/rewording { words_for }
 
 with test_tabs
 
@@ -119,4 +124,146 @@ test "levels that have the same labels are told apart by their headings" {
   expect on_page(tab, 1, ".words text") == ["Table 1", "From, To"]
   expect on_page(tab, 1, ".of-rows") == ["Ayr", "B", "B", "A"]
   expect on_page(tab, 1, ".value") == ["1", "2"]
+}
+
+// There are few of these, so that levels often share some.
+table Labels | letters: Str {
+  first      | "A B"
+  wider      | "A B C"
+  later      | "B C"
+  last       | "C D"
+  apart      | "E F"
+}
+
+table Heading | text: Str {
+  blank       | ""
+  from        | "From"
+  to          | "To"
+}
+
+data DrawnLevel { labels: Labels, heading: Heading }
+
+fn DrawnLevel.words(self) -> List<Text> { @labels.letters.words().list().map(Text) }
+
+// Only the levels that are down the left have their headings written.
+data Drawn { down: List<DrawnLevel>, across: List<Labels> }
+  where 1 <= down.size <= 2 and across.size <= 2
+
+fn Drawn.levels(self) -> List<DrawnLevel> {
+  @down + @across.map(labels => DrawnLevel { labels, heading: :blank })
+}
+
+fn Drawn.place(self, level: Int) -> Text {
+  if level < @down.size { "column {level}" } else { "row {level - @down.size}" }
+}
+
+fn combinations(levels: [DrawnLevel]) -> List<List<Text>> {
+  first = levels.first() else return [[]]
+  first.words().flat_map(label => combinations(levels[1..]).map(rest => [label] + rest))
+}
+
+fn Drawn.source(self) -> Source {
+  columns = combinations(@levels()[@down.size..])
+  head = List.filled_by(max(@across.size, 1), depth => {
+    @down.map(it => Text(it.heading.text)) + columns.map(it => it.get(depth) else "Tons")
+  })
+
+  body = combinations(@down).map(labels => labels + columns.map(_ => Text("1")))
+  Source {
+    text: (head + body).map(line => line.join(";")).join("\n"),
+    separator: :semicolon,
+    shape: Shape { heading_rows: head.size, label_columns: @down.size },
+    mark: :comma,
+  }
+}
+
+// Each level has a name and wordings that tell its number, and its labels in reverse.
+fn Drawn.marked_job(self) -> Job {
+  names = List.filled_by(@levels().size, at => "Name {at}")
+  var job = Job(Source { ..@source(), names }, Caption {}, Book {})
+  job.arrangement = job.arrangement.transposed()
+  for at, level in @levels() {
+    job = job.with_order(at, level.words().reversed())
+    for label in level.words() { job = job.printing_as(at, label, "{label}{at}") }
+  }
+
+  job
+}
+
+// The rule as the README gives it: for each new level, the old one that it's paired with.
+fn origins_by_the_rule(before: Drawn, after: Drawn) -> List<Size?> {
+  var origins = List<Size?>.filled(after.levels().size, none)
+  loop {
+    var best: (Size, Size)? = none, best_score = 0
+    for from, was in before.levels() {
+      for to, now in after.levels() {
+        if origins.has(from) or origins[to] is not none { continue }
+        score = 4 * was.words().count(label => now.words().has(label))
+          + (if was.heading != :blank and was.heading == now.heading { 2 } else { 0 })
+          + (if before.place(from) == after.place(to) { 1 } else { 0 })
+        if score > best_score { (best, best_score) = ((from, to), score) }
+      }
+    }
+
+    (from, to) = best else return origins
+    origins[to] = from
+  }
+}
+
+test "after any edit, each level has all that was set on the one it's paired with, and nothing else" (
+  before: Drawn,
+  after: Drawn,
+) {
+  set_time_limit(5m)
+  (began, edited) = (before.marked_job(), after.source())
+  origins = origins_by_the_rule(before, after)
+  tab = open_job(began)
+  begin_edit(tab, edited.text)
+  tab.type("Rows of headings", "{edited.shape.heading_rows}")
+  tab.type("Columns of labels", "{edited.shape.label_columns}")
+  has_moves = any to, origin in origins {
+    origin is some(from) and before.place(from) != after.place(to)
+  }
+
+  expect tab.has_text(css(".data"), move_opening) == has_moves
+  tab.click("Set this table")
+
+  job = stored_job(tab) else panic("it's saved")
+  received = job.source.read()
+  has_same_shape = began.source.shape == edited.shape and before.levels().size == origins.size
+  if not has_same_shape { expect job.arrangement == received.arrangement }
+  for to, level in received.dataset.levels {
+    (now, origin) = (after.levels()[to], origins[to])
+    kept =
+      origin.map(from => before.levels()[from].words().filter(it => now.words().has(it))) else []
+    expect (level.name else "") == (origin.map(from => "Name {from}") else now.heading.text)
+    expect level.labels == kept.reversed() + now.words().filter(it => not kept.has(it))
+    for label in now.words() {
+      expect words_for(job.wordings, to, label)
+        == if origin is some(from) and kept.has(label) { some("{label}{from}") } else { none }
+    }
+
+    if has_same_shape and origin is some(from) {
+      expect job.arrangement.rows.find(to) == began.arrangement.rows.find(from)
+      expect job.arrangement.columns.find(to) == began.arrangement.columns.find(from)
+    }
+  }
+
+  tab.close()
+}
+
+// This asks nothing of how levels are paired.
+test "however the levels of a text are shuffled, the pages stay as they were" {
+  set_time_limit(5m)
+  sent = [Labels.first, :wider, :later].list()
+  shuffled = each([0, 2, 1], [1, 0, 2], [1, 2, 0], [2, 0, 1], [2, 1, 0]).map(at => sent[at])
+  [before, after] = [sent, shuffled].map(it => {
+    Drawn { down: [DrawnLevel { labels: it[0], heading: :blank }], across: it[1..] }
+  }) else panic("there are two")
+
+  tab = open_job(before.marked_job())
+  words = on_page(tab, 1, ":is(.heading, .words)")
+  begin_edit(tab, after.source().text)
+  tab.click("Set this table")
+  expect on_page(tab, 1, ":is(.heading, .words)") == words
 }
