@@ -114,8 +114,7 @@ the table that has the wordings in it, so the rules above hold of those words.
 - Where that stops: a label with no values counts in a clash, though it isn't printed. Labels are
   compared character by character, so a wording can still look just like another label.
 - After an edit of the data, it's only proved that a wording that's kept is in some level that has its
-  label. An edit that moves or renames levels can drop a wording, or pass it to the wrong level, so
-  check the pages after one.
+  label.
 - Only tested: that a wording is read just as a label is, finding it by its own level and label, which
   of two that clash is held back and the notice of it, and that the pages, the LaTeX, the suggestions
   and the readout all use the copy.
@@ -192,8 +191,35 @@ labels can change words with each other.
 
 **Wordings are saved with the table.** A new table, a sample and a table that was saved earlier start
 with none. When you edit the data, a wording stays so long as its level still has the author's label,
-and is otherwise dropped for good. If the edit adds, removes or moves a level, each is known by the
-heading over its labels in the text, or else by the labels that it has kept.
+and is otherwise dropped for good.
+
+## What an edit keeps
+
+**The old levels are paired with the new** by one rule, whether you change the text, the shape or the
+separator, open a file, or mend a saved table. The pair that shares the most of the author's labels is
+taken first. A tie goes to a pair with the same heading in the text, then to one in the same place
+there, then to the earlier. Levels with none of those in common aren't paired. A place is a column of
+labels, counted from the left, or a row of headings, counted from the top. A typed name isn't a heading,
+and two levels that have no heading don't share one. The dash for a blank label counts as a label.
+
+**A level's wordings, order and typed name go with it,** and are dropped if it isn't paired. So does its
+place in the outlines, if the shape and the number of levels are unchanged. A new level that isn't paired
+then fills the place that's left. Otherwise the outlines are as the table came. A name that you type
+before you've finished with the text follows its level by the same rule, in a new table too.
+
+**The dialog names each level that it takes to have moved,** which is one that's paired with a level in
+another place.
+
+**Where the pairing can be wrong.** The text can't always say which level is which, so check the names
+and labels in the dialog, and then the pages.
+
+- Two levels with the same labels and no headings are taken to have stayed, even if you swapped them.
+  The dialog then says nothing. If they do have headings, correcting those two is taken for a move.
+- A level that replaces another in its place, or under its heading, is taken for it, and gets its name.
+- Labels count before headings. So where From and To share labels, an edit that gives To more of
+  From's old labels than From keeps can be taken for a move.
+- A level that's moved, and has all its labels and its heading changed too, isn't recognized.
+- If a saved text can't be read as far as its labels, mending knows its levels only by their places.
 
 ## How a text is read
 
@@ -201,8 +227,9 @@ heading over its labels in the text, or else by the labels that it has kept.
 guess, which is the first of a tab, a semicolon and a comma that splits every row, into no more cells
 than the first row has. That's passed over if in that row it always comes before a space or between
 digits, as punctuation does. Failing that, it's whichever of the four suits most rows. Choosing another
-has the shape and the mark guessed afresh from the new cells, and clears the names that you typed. A
-table keeps its separator when you edit its data, but a file that you open gets its own guess.
+has the shape and the mark guessed afresh from the new cells. In a new table it clears the names that
+you typed, as choosing a shape does. A table keeps its separator when you edit its data, but a file that
+you open gets its own guess.
 
 **A cell** may have several lines. Each line end or run of plain spaces in it becomes one space. A soft
 hyphen directly before a number is read as a hyphen, since it would otherwise print as nothing. The
@@ -299,14 +326,13 @@ begins a cell is also a minus if anything follows the units of the cell's first 
   change in another tab. If another tab changes the data while you're editing it, the dialog says so.
 - A saved table is read again from its text on each visit. If it's refused, as when curling gives two
   values the same labels, the dialog opens on it so that it can be mended, and does so on each visit
-  until something else is saved. Mending keeps its arrangement, its order of labels, its wordings and
-  its caption.
+  until something else is saved. Mending keeps its caption, and all that any other edit would.
 
 ## The code
 
 | In site/src | |
 |-|-|
-| table/ | The values, the wordings, the outlines, the grid and the spans, with no measurements |
+| table/ | The values, the wordings, the pairing of levels, the outlines, the grid and the spans, with no measurements |
 | setting/ | Widths, parts, page breaks, the composed sheets and the suggestions |
 | files/ | Reading a table, the warnings about it, the samples, and writing LaTeX |
 | job.stet, desk.stet, tracing.stet | What has been chosen, its history, and what's being pointed at |

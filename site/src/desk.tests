@@ -225,6 +225,18 @@ test "mending a saved job keeps the wordings whose labels are left, though its l
   expect stored_job(tab)?.wordings == began.wordings
 }
 
+test "mending a saved job takes what was set on a level to where that level has moved" {
+  text = "Place;Sex;V\nEly;Men;1\nd'Or;Men;2\nRye;Women;3"
+  named = Source { ..guess_source(text), names: ["Town"], orders: [["Rye"]] }
+  var left = SavedJob.of(Job(named, Caption {}, Book {}).printing_as(0, "Ely", "E."))
+  left.source.text = "{text}\nd’Or;Men;2"
+  tab = open_saved(left)
+  tab.type("The table's text", ";;V\nMen;Ely;1\nMen;d'Or;2\nWomen;Rye;3")
+  tab.click("Set this table")
+  expect on_page(tab, 1, ".of-rows") == ["Rye", "Women", "E.", "Men", "d’Or", "Men"]
+  expect on_page(tab, 1, ".words text") == ["Town"]
+}
+
 test "a table that was saved before labels could be reworded has no wordings" {
   tab = open_stored(saved_earlier("Town;Men;Women\nEly;1;2", []))
   expect on_page(tab, 1, ".of-rows") == ["Men", "Ely", "Women", "Ely"]

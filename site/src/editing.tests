@@ -8,6 +8,7 @@ import ./helpers {
 import ./job { Job }
 import ./setting/book { Book }
 import ./setting/layout { Caption }
+import ./table/pairing { Pairing }
 import ./table/rewording { words_for }
 
 with test_tabs
@@ -210,25 +211,15 @@ fn origins_by_the_rule(before: Drawn, after: Drawn) -> List<Size?> {
   }
 }
 
-test "after any edit, each level has all that was set on the one it's paired with, and nothing else" (
-  before: Drawn,
-  after: Drawn,
-) {
-  set_time_limit(5m)
+// `job` is what became of the marked job of `before`, and `has_moves` is whether the dialog said
+// so.
+fn expect_carried(before: Drawn, after: Drawn, job: Job, has_moves: Bool) {
   (began, edited) = (before.marked_job(), after.source())
   origins = origins_by_the_rule(before, after)
-  tab = open_job(began)
-  begin_edit(tab, edited.text)
-  tab.type("Rows of headings", "{edited.shape.heading_rows}")
-  tab.type("Columns of labels", "{edited.shape.label_columns}")
-  has_moves = any to, origin in origins {
+  expect has_moves == any to, origin in origins {
     origin is some(from) and before.place(from) != after.place(to)
   }
 
-  expect tab.has_text(css(".data"), move_opening) == has_moves
-  tab.click("Set this table")
-
-  job = stored_job(tab) else panic("it's saved")
   received = job.source.read()
   has_same_shape = began.source.shape == edited.shape and before.levels().size == origins.size
   if not has_same_shape { expect job.arrangement == received.arrangement }
@@ -248,22 +239,94 @@ test "after any edit, each level has all that was set on the one it's paired wit
       expect job.arrangement.columns.find(to) == began.arrangement.columns.find(from)
     }
   }
+}
 
-  tab.close()
+test "after any edit, each level has all that was set on the one it's paired with, and nothing else" (
+  before: Drawn,
+  after: Drawn,
+) {
+  (began, edited) = (before.marked_job(), after.source())
+  (was, now) = (began.source.text_levels(), edited.text_levels())
+  pairing = Pairing(was, now)
+  job = began.corrected(edited.inheriting(began.source, pairing))
+  expect_carried(before, after, job, not pairing.moves(was, now).is_empty())
+}
+
+fn drawn(down: [Labels], across: [Labels]) -> Drawn {
+  Drawn { down: down.map(labels => DrawnLevel { labels, heading: :blank }), across }
+}
+
+test "the dialog does the same, where a level is added, removed, replaced or sent across" {
+  set_time_limit(120s)
+  before = drawn([:first], [:last])
+  after = each(
+    drawn([:apart, :first], [:last]),
+    drawn([:first, :apart], [:last]),
+    drawn([:last], []),
+    drawn([:last], [:apart]),
+    drawn([:last], [:wider]),
+  )
+
+  edited = after.source()
+  tab = open_job(before.marked_job())
+  begin_edit(tab, edited.text)
+  tab.type("Columns of labels", "{edited.shape.label_columns}")
+  has_moves = tab.has_text(css(".data"), move_opening)
+  tab.click("Set this table")
+  expect_carried(before, after, stored_job(tab) else panic("it's saved"), has_moves)
 }
 
 // This asks nothing of how levels are paired.
 test "however the levels of a text are shuffled, the pages stay as they were" {
-  set_time_limit(5m)
+  set_time_limit(120s)
   sent = [Labels.first, :wider, :later].list()
   shuffled = each([0, 2, 1], [1, 0, 2], [1, 2, 0], [2, 0, 1], [2, 1, 0]).map(at => sent[at])
-  [before, after] = [sent, shuffled].map(it => {
-    Drawn { down: [DrawnLevel { labels: it[0], heading: :blank }], across: it[1..] }
-  }) else panic("there are two")
-
+  (before, after) = (drawn(sent[..1], sent[1..]), drawn(shuffled[..1], shuffled[1..]))
   tab = open_job(before.marked_job())
   words = on_page(tab, 1, ":is(.heading, .words)")
   begin_edit(tab, after.source().text)
   tab.click("Set this table")
   expect on_page(tab, 1, ":is(.heading, .words)") == words
+}
+
+test "a name that's typed in the dialog follows its level if the text is then changed" {
+  set_time_limit(120s)
+  tab = open_tab("/")
+  begin_named(tab)
+  if each(false, true) {
+    tab.click("Set this table")
+    begin_correction(tab)
+  }
+
+  tab.type("Name of level 2", "Gender")
+  retype(tab, by_place)
+  expect listed_levels(tab) == [": Kent", "Place: Town, Country", "Gender: Men, Women"]
+  tab.type("Name of level 3", "")
+  retype(tab, by_sex)
+  expect listed_levels(tab) == [": Kent", ": Men, Women", "Place: Town, Country"]
+}
+
+test "names outlast whatever is tried on the way through an edit" {
+  set_time_limit(120s)
+  tab = open_tab("/")
+  begin_named(tab)
+  tab.click("Set this table")
+  begin_correction(tab)
+  tab.type("Name of level 1", "Shire")
+  retype(tab, "")
+  tab.type("Columns of labels", "3")
+  tab.type("The cells are parted by a", "bar")
+  tab.add_file("new.csv", "text/csv", in_lines(by_place).replace(";", ",").bytes)
+  tab.drop_files(css(".drop-zone"), ["new.csv"])
+  expect listed_levels(tab) == ["Shire: Kent", "Place: Town, Country", "Sex: Men, Women"]
+}
+
+test "a new table's names are cleared by another shape or separator" {
+  tab = open_tab("/")
+  begin_named(tab)
+  (field, other, first) =
+    each(("Columns of labels", "2", "1"), ("The cells are parted by a", "bar", "semicolon"))
+  tab.type(field, other)
+  tab.type(field, first)
+  expect listed_levels(tab) == [": Kent", ": Men, Women", ": Town, Country"]
 }

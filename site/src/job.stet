@@ -4,7 +4,7 @@ import ./files/source { Problem, Source }
 import ./setting/book { Book }
 import ./setting/layout { Caption }
 import ./table/arrangement { Arrangement }
-import ./table/dataset { Level }
+import ./table/pairing { Pairing }
 import ./table/rewording { Wording, carried_over, with_wording }
 
 pub data Job {
@@ -24,26 +24,19 @@ pub fn Job.of_sample(sample: Sample, book: Book) -> Job {
   Job(sample.source(), sample.caption(), book) catch _ { panic("a sample can be read") }
 }
 
-// Takes a corrected text. The outlines are kept if the table still has the same levels.
+// Takes a corrected text, which has its names and orders already, since the dialog shows them. The
+// outlines are kept if the table has the same shape and as many levels.
 pub fn Job.corrected(self, source: Source) -> Job fails Problem {
   received = source.read()
-  has_same_levels =
-    source.shape == @source.shape and received.dataset.levels.size == @arrangement.level_count()
+  levels = received.dataset.levels
+  pairing = Pairing(@source.text_levels(), source.text_levels())
+  keeps_outlines = source.shape == @source.shape and levels.size == @arrangement.level_count()
   Job {
     ..self,
     source,
-    arrangement: if has_same_levels { @arrangement } else { received.arrangement },
-    wordings: if @wordings.is_empty() {
-      []
-    } else {
-      carried_over(@wordings, levels_in_text(@source), levels_in_text(source))
-    },
+    arrangement: if keeps_outlines { pairing.arranged_as(@arrangement) } else { received.arrangement },
+    wordings: carried_over(@wordings, pairing, levels),
   }
-}
-
-// A name that's typed in the dialog belongs to a place, and doesn't move with the level's cells.
-fn levels_in_text(source: Source) -> List<Level> fails Problem {
-  Source { ..source, names: [] }.read().dataset.levels
 }
 
 // Whether two jobs have the same text, read in the same way. Their labels may be in other orders.

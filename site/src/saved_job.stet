@@ -5,7 +5,7 @@ import ./job { Job }
 import ./setting/book { Book }
 import ./setting/layout { Caption }
 import ./table/arrangement { Arrangement }
-import ./table/rewording { Wording, still_wanted }
+import ./table/rewording { Wording }
 
 pub data SavedJob is Json {
   source: Source,
@@ -30,14 +30,18 @@ pub fn SavedJob.of(job: Job) -> SavedJob {
 // Returns none if the table can't be read, or the outlines aren't its own.
 pub fn SavedJob.job(self) -> Job? {
   received = @source.read() catch _ { return none }
-  arrangement = try Arrangement.of(@rows, @columns, received.dataset.levels.size)
-  Job { source: @source, arrangement, caption: @caption, book: @book, wordings: @wordings }
+  @arranged(try Arrangement.of(@rows, @columns, received.dataset.levels.size))
 }
 
-// Takes a mended text for a job that couldn't be read. The outlines are kept if they suit it.
+// Takes a mended text for a job that couldn't be read, which is an edit like any other.
 pub fn SavedJob.mended(self, source: Source) -> Job fails Problem {
-  job = SavedJob { ..self, source }.job() else Job(source, @caption, @book)
-  Job { ..job, wordings: still_wanted(@wordings, source.read().dataset.levels) }
+  arrangement =
+    Arrangement.of(@rows, @columns, @rows.size + @columns.size) else source.read().arrangement
+  @arranged(arrangement).corrected(source)
+}
+
+fn SavedJob.arranged(self, arrangement: Arrangement) -> Job {
+  Job { source: @source, arrangement, caption: @caption, book: @book, wordings: @wordings }
 }
 
 // Refusing a job here has the storage keep its text, where it would otherwise be saved over.

@@ -4,6 +4,7 @@ import json { Json }
 import ../table/arrangement { Arrangement, Side }
 import ../table/dataset { Dataset, Fact, Level, SameLabels }
 import ../table/figure { DecimalMark, Figure, FourDigits }
+import ../table/pairing { Pairing, TextLevel }
 import ../table/wording { curled, tidied }
 import ./cells { Row, Separator, guess_separator, read_rows }
 import ./meaning {
@@ -141,6 +142,39 @@ pub fn Source.read(self) -> Received fails Problem {
     dataset: checked(levels, facts, heading, lines),
     arrangement: @as_it_came(levels.size),
   }
+}
+
+// This text, with the names and orders that were set on the levels of an earlier one.
+pub fn Source.inheriting(self, earlier: Source, pairing: Pairing) -> Source {
+  Source {
+    ..self,
+    names: pairing.carried(earlier.names, ""),
+    orders: pairing.carried(earlier.orders, []),
+  }
+}
+
+// The levels as the text has them, whatever has been set on them. If it's refused before its labels
+// are found, as a saved table may be, they're known only by their places.
+pub fn Source.text_levels(self) -> List<TextLevel> {
+  first = @shape.label_columns
+  levels = Source { ..self, names: [], orders: [] }.levels_alone() catch _ {
+    List.filled(first + @shape.heading_rows, Level { name: none, labels: [] })
+  }
+
+  List.filled_by(levels.size, at => TextLevel {
+    place: if at < first { (:rows, at) } else { (:columns, at - first) },
+    heading: levels[at].name,
+    labels: levels[at].labels,
+  })
+}
+
+fn Source.levels_alone(self) -> List<Level> fails Problem {
+  rows = @rows()
+  if rows.size <= @shape.heading_rows { fail Problem.no_values }
+  (head, body) = (rows[..@shape.heading_rows], rows[@shape.heading_rows..])
+  (first, width) = (@shape.label_columns, used_width(head, body))
+  if width <= first { fail Problem.no_values }
+  @levels(head, body, labels_of_rows(body, first), labels_of_columns(head, first, width))
 }
 
 // Quotes are curled before any labels are compared, so those that then read the same are one.

@@ -39,6 +39,15 @@ pub fn warnings_for(source: Source, dataset: Dataset) -> List<Text> {
   ].filter_map(it => it)
 }
 
+// Each move has a level's old number and its new one.
+pub fn notice_of_moves(moves: [(Size, Size)], dataset: Dataset) -> Text? {
+  naming(
+    "These levels seem to have moved, and what you set on each goes with it",
+    moves.map(((from, to)) => "{dataset.name_in_controls(to)} (was level {from + 1})"),
+    ", ",
+  )
+}
+
 fn naming(opening: Str, items: [Text], joint: Str) -> Text? {
   if items.is_empty() { return none }
   named = items.first_items(most_named)

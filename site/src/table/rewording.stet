@@ -1,6 +1,7 @@
 // The typesetter's own words for some labels, which are printed in place of the author's.
 import json { Json }
 import ./dataset { Dataset, Level }
+import ./pairing { Pairing }
 import ./wording { curled, tidied }
 
 // `label` is the author's. A table's wordings are kept in the order that they were typed.
@@ -116,13 +117,8 @@ pub fn held_back(wordings: [Wording], dataset: Dataset, printed: Dataset) -> Lis
   })
 }
 
-// The wordings whose levels have their labels.
-pub fn still_wanted(wordings: [Wording], levels: [Level]) -> List<Wording> {
-  wordings.filter(it => levels.get(it.level) is some(level) and level.labels.has(it.label))
-}
-
-// The wordings that outlast an edit of the data, which may have added, removed or moved a level.
-pub fn carried_over(wordings: [Wording], before: [Level], after: [Level]) -> List<Wording> {
+// The wordings that outlast an edit of the data, after which the table has these levels.
+pub fn carried_over(wordings: [Wording], pairing: Pairing, after: [Level]) -> List<Wording> {
   // No wording outlasts its label, or is passed to a label with other words.
   claim every kept in result {
     after.get(kept.level) is some(level)
@@ -130,31 +126,7 @@ pub fn carried_over(wordings: [Wording], before: [Level], after: [Level]) -> Lis
       and wordings.any(it => it.label == kept.label and it.words == kept.words)
   }
 
-  places = new_places(before, after)
-  moved = wordings.filter_map(it => Wording { ..it, level: try places.get(it.level) })
-  still_wanted(moved, after)
-}
-
-// Pairs each level with what it has become, taking the likeliest pairs first. A level is known by
-// its name, or else by having some of its labels in the same place, or else by having most of them.
-fn new_places(before: [Level], after: [Level]) -> Map<Size, Size> {
-  var pairs = List<((Bool, Bool, Int), Size, Size)>()
-  for from, was in before {
-    labels = Set.of(was.labels)
-    for to, now in after {
-      is_namesake = was.name is not none and was.name == now.name
-      is_in_place = from == to and before.size == after.size
-      shared = now.labels.count(label => labels.has(label))
-      if is_namesake or shared > 0 {
-        pairs.push(((not is_namesake, not is_in_place, -shared), from, to))
-      }
-    }
-  }
-
-  var places = Map<Size, Size>()
-  for (_, from, to) in pairs.sorted() {
-    if not places.has(from) and not places.values().has(to) { places[from] = to }
-  }
-
-  places
+  wordings
+    .filter_map(it => Wording { ..it, level: try pairing.successor(it.level) })
+    .filter(it => after.get(it.level) is some(level) and level.labels.has(it.label))
 }

@@ -1,6 +1,9 @@
 import ../files/guess { guess_source }
 import ../files/source { LabelColumns, Shape, Source }
 import ../helpers { in_lines, quoted }
+import ../job { Job }
+import ../setting/book { Book }
+import ../setting/layout { Caption }
 
 fn dataset_of(text: Str) -> Dataset { guess_source(in_lines(text)).read().dataset }
 
@@ -114,10 +117,11 @@ test "a reworded table is the one that the author would have sent with those wor
 // Where Kent's wording is after an edit, if it was made in this level.
 fn level_after(level: Size, before: (Str, LabelColumns), after: (Str, LabelColumns)) -> Int? {
   [was, now] = [before, after].map(((text, label_columns)) => {
-    guess_source(in_lines(text), Shape { heading_rows: 1, label_columns }).read().dataset.levels
+    guess_source(in_lines(text), Shape { heading_rows: 1, label_columns })
   }) else panic("there are two")
 
-  carried_over(with_wording([], level, "Kent", "K."), was, now).first()?.level
+  job = Job(was, Caption {}, Book {}).printing_as(level, "Kent", "K.")
+  job.corrected(now).wordings.first()?.level
 }
 
 test "a wording goes with its label, though another level has the same one" {

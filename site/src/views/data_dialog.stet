@@ -7,9 +7,10 @@ import widgets/dialog
 import ../files/cells { Separator }
 import ../files/guess { guess_source }
 import ../files/source { HeadingRows, LabelColumns, Problem, Shape, Source, most_levels }
-import ../files/warnings { warnings_for }
+import ../files/warnings { notice_of_moves, warnings_for }
 import ../table/dataset { Dataset }
 import ../table/figure { DecimalMark, FourDigits }
+import ../table/pairing { Pairing, TextLevel }
 
 const largest_file = 1_000_000
 const discard_question = "Discard what you've entered here?"
@@ -18,9 +19,16 @@ const example = "Region;Year;Men;Women\nNorth;1900;12,5;9,75\nNorth;1910;14,25;1
 
 type Reading = blank | refused(Problem) | read(dataset: Dataset, warnings: List<Text>)
 
+// `levels` are those that the text had when the name was typed, since it may be edited afterward.
+data TypedName { levels: List<TextLevel>, level: Size, name: Text }
+
+fn TypedName.level_among(self, levels: [TextLevel]) -> Size? {
+  Pairing(@levels, levels).successor(@level)
+}
+
 pub view DataDialog(start: Source?, warning: Text?, on.accept: Source, on.close) {
   var text: Text = start?.text else ""
-  var names: List<Text> = start?.names else []
+  var typed_names = List<TypedName>()
   var four_digits: FourDigits = start?.four_digits else :spaced
 
   // For a new text, these follow the guess until the person chooses otherwise. For one that's being
@@ -33,21 +41,42 @@ pub view DataDialog(start: Source?, warning: Text?, on.accept: Source, on.close)
 
   live title = if start is none { "A new table" } else { "This table's data" }
   live guess = guess_source(@text, chosen_shape: @shape, chosen_separator: @separator)
-  live source = Source {
+  live as_entered = Source {
     text: @text,
-    separator: @guess.separator,
-    shape: @guess.shape,
+    separator: @separator else @guess.separator,
+    shape: @shape else @guess.shape,
     mark: @mark else @guess.mark,
     four_digits: @four_digits,
-    names: @names,
-    orders: start?.orders else [],
   }
 
+  live first_levels = start?.text_levels() else []
+  live levels = @as_entered.text_levels()
+  live pairing = Pairing(@first_levels, @levels)
+  live moves = if start is none { [] } else { @pairing.moves(@first_levels, @levels) }
+  live inherited = if start is some(began) {
+    @as_entered.inheriting(began, @pairing)
+  } else {
+    @as_entered
+  }
+
+  live source = Source { ..@inherited, names: level_names() }
   live reading = reading_of(@source)
   live has_changes = if start is some(began) {
-    Source { ..began, separator: began.parted_by() } != @source
+    names = began.names.first_items(@first_levels.size)
+    Source { ..began, separator: began.parted_by(), names, orders: @source.orders } != @source
   } else {
     not @text.is_blank()
+  }
+
+  fn level_names() -> List<Text> {
+    var names = copy @inherited.names
+    for typed in @typed_names {
+      level = typed.level_among(@levels) else continue
+      names.grow_to(level + 1, "")
+      names[level] = typed.name
+    }
+
+    names
   }
 
   task guard_changes {
@@ -65,21 +94,22 @@ pub view DataDialog(start: Source?, warning: Text?, on.accept: Source, on.close)
     if may_close { await on.close() }
   }
 
-  // The shape, the mark and the names were those of other cells.
+  // The shape and the mark were those of other cells.
   fn part_by(chosen: Separator?) {
-    (@separator, @shape, @mark, @names) = (chosen, none, none, [])
+    reshape(none)
+    (@separator, @mark) = (chosen, none)
   }
 
-  fn reshape(chosen: Shape) {
+  fn reshape(chosen: Shape?) {
     @shape = chosen
 
-    // The names were those of other levels.
-    @names = []
+    // A new table's names were for a reading that was wrong. In an edit they go with their levels.
+    if start is none { @typed_names = [] }
   }
 
   fn rename(level: Size, name: Str) {
-    @names.grow_to(level + 1, "")
-    @names[level] = name
+    others = @typed_names.filter(it => it.level_among(@levels) != level)
+    @typed_names = others + [TypedName { levels: @levels, level, name }]
   }
 
   action open_file(file: File) {
@@ -152,7 +182,10 @@ pub view DataDialog(start: Source?, warning: Text?, on.accept: Source, on.close)
           :blank => <p class="hint">"The levels will be listed here."</p>
           :refused(problem) => <p class="alert danger" role="alert">{problem.message()}</p>
           :read(dataset, warnings) => {
-            <Levels dataset={dataset} names={@names} on.rename={rename(value.0, value.1)}/>
+            <Levels dataset={dataset} names={@source.names} on.rename={rename(value.0, value.1)}/>
+            if notice_of_moves(@moves, dataset) is some(words) {
+              <p class="alert warning" role="status">{words}</p>
+            }
             for words in warnings { <p class="alert warning" role="status">{words}</p> }
           }
         }
