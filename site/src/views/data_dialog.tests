@@ -258,6 +258,30 @@ test "ditto marks don't swallow a row without a word" {
   expect warnings(tab) == ["{ditto_opening}3."]
 }
 
+test "ditto marks are named though they have words beside them, or one is an inch mark" {
+  set_time_limit(120s)
+  tab = open_tab("/")
+  begin_new_table(tab, "")
+  for text in [
+    `Goods;Tons / Wheat, English;1 / " foreign;2 / Barley ";3 / Oats;4`,
+    `Goods;Tons / Rope;1 / ";2 / Pipe 5";3`,
+    `Goods;Place;Tons / Rope;Kent;1 / " tarred;Essex ";2`,
+  ] {
+    for sign in [";", "\t"] {
+      tab.type("The table's text", in_lines(text).replace(";", sign))
+      expect warnings(tab).first() == "{ditto_opening}3." and tab.is_enabled("Set this table")
+    }
+  }
+}
+
+test "a quoted cell with just the separator, or just a line end, isn't taken for dittos" {
+  tab = open_tab("/")
+  begin_new_table(tab, in_lines(`Goods,Tons / "Wheat, English",1 / "Rope / tarred",2`))
+  expect warnings(tab) == []
+  tab.click("Set this table")
+  expect on_page(tab, 1, ".of-rows") == ["Wheat, English", "Rope tarred"]
+}
+
 test "a label that only looks like another is named" {
   tab = open_tab("/")
   begin_new_table(
