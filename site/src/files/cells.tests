@@ -128,6 +128,62 @@ test "wherever a paste has ditto marks, its cells are read as they were, or a wa
   expect warnings_for(source, received.dataset).any(it => it.contains("ditto")) == not is_whole
 }
 
+// A quotation mark in a paste may be a ditto for all of a cell or for one word, or stand for
+// inches.
+table Dittoed | text: Str {
+  plain       | "Rope"
+  whole       | "\""
+  leading     | "\" foreign"
+  trailing    | "Barley \""
+  inches      | "Pipe 5\""
+}
+
+test "whatever is beside its quotation marks, no line runs into the next unless it's named" (
+  body: List<(Dittoed, Dittoed)>,
+  separator: Separator,
+) {
+  sign = "{Char(separator.sign)}"
+  lines = List.filled_by(body.size, at => [body[at].0.text, body[at].1.text, "1"].join(sign))
+  text = (lines + ["Oats{sign}Kent{sign}2"]).join("\n")
+  rows = read_rows(text, separator) catch csv.ParseError(_) { return }
+  named = lines_with_dittos(text, separator)
+  for at in 1..rows.size {
+    (line, next) = (rows[at - 1].line, rows[at].line)
+    expect next == line + 1 or named.has(line)
+  }
+}
+
+type Quoted = List<Piece> where it.size <= 5
+
+test "a quoted cell's own first line is named if it has the separator, and a line end or a space first" (
+  body: List<(Quoted, Quoted)>,
+  separator: Dialect,
+) {
+  var text = "", expected = Set<Int>()
+  for (first, second) in body {
+    row_line = text.bytes.count(it => it == '\n') + 1
+    for at, pieces in [first, second] {
+      written = pieces.map(it => it.written)
+      has_line_end = pieces.any(it => it is :new_line | :windows)
+      if written.has(separator.sign) and (has_line_end or pieces.first() == :space) {
+        expected.add(text.bytes.count(it => it == '\n') + 1)
+      }
+
+      // Marks that are alone in their cells are named by their row.
+      inner = written.filter(it => it != " ")
+      edges = [inner.first(), inner.last()]
+      if edges.all(it => it == separator.sign or it is some("\n" | "\r\n")) {
+        expected.add(row_line)
+      }
+
+      text.add(quoted(written.join("")) + if at == 0 { separator.sign } else { "\n" })
+    }
+  }
+
+  chosen = Separator.from_name(separator.name) else panic("each dialect has one")
+  expect lines_with_dittos(text, chosen) == expected.keys().sorted()
+}
+
 test "a row may leave off its last cells, even if every row has as many commas" {
   sign = each("\t", ";")
   rows = guessed_rows("Town|f(x,y)|Men\nEly|1,5|2\nRye|2,5".replace("|", sign))
