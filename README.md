@@ -233,8 +233,16 @@ you open gets its own guess.
 
 **A cell** may have several lines. Each line end or run of plain spaces in it becomes one space. A soft
 hyphen directly before a number is read as a hyphen, since it would otherwise print as nothing. The
-caption and the levels' names are read in the same way. Two ditto marks can't be told from the quotes
-round a cell, so the dialog names the lines that may have them.
+caption and the levels' names are read in the same way.
+
+**Two ditto marks** can't be told from the quotes round a cell, and would run cells or lines together. So
+the dialog names the first line of any quoted cell that holds the separator, and also holds a line end
+or begins with a space of any width. It also names the first line of a row in which a quoted cell has
+the separator or a line end at each edge. That's a warning, and can be wrong both ways. A sound cell such
+as an address of two lines, with a comma, is named in a text that's parted by commas. And cells are
+still run together without a word where two marks are on one line, and the first has no space after it,
+as in `";Essex ";2`. So are two lines, where the marks are in the last cell of one and the first of the
+next, have words between them, and leave a row that's no longer than the headings.
 
 **Straight quotes are curled,** single and double, in labels, levels' names, a lone column's heading,
 the caption and the note, but not in values. One opens at the start of its text, or after a space, an

@@ -1,7 +1,7 @@
 // Splits pasted text or a CSV file into cells.
 import csv
 import unicode
-import ../table/figure { starts_with_number }
+import ../table/figure { is_gap, starts_with_number }
 import ../table/wording { curled, tidied }
 
 pub table Separator | sign: csv.Separator {
@@ -36,18 +36,30 @@ pub fn read_rows(text: Str, separator: Separator) -> List<Row> fails csv.ParseEr
   rows
 }
 
-// Two ditto marks look just like the quotes round a cell, which then has a separator or a line end
-// at each edge. These are the lines where such a row begins.
+// Two ditto marks look just like the quotes round a cell. These are the lines where such a cell may
+// begin, or its row if both marks were alone.
 pub fn lines_with_dittos(text: Str, separator: Separator) -> List<Int> fails csv.ParseError {
   strict = repaired(text, separator)
-  var reader = csv.reader(strict, separator.sign), lines = List<Int>()
+  var reader = csv.reader(strict, separator.sign), lines = Set<Int>()
   while reader.next() {
-    if reader.row.any(cell => has_cut_edges(cell, separator)) { lines.push(reader.line) }
+    if reader.row.any(cell => has_cut_edges(cell, separator)) { lines.add(reader.line) }
+    var line: Int = reader.line
+    for cell in reader.row {
+      if may_be_several(cell, separator) { lines.add(line) }
+      line += cell.bytes.count(it => it == '\n')
+    }
   }
 
-  lines
+  lines.keys()
 }
 
+// A mark that stands for a cell's first word has a space after it.
+fn may_be_several(cell: Str, separator: Separator) -> Bool {
+  cell.has(separator.sign)
+    and (cell.has('\n') or cell.has('\r') or (cell.chars.next() is some(first) and is_gap(first)))
+}
+
+// Marks that are alone in their cells have a separator or a line end next to them.
 fn has_cut_edges(cell: Str, separator: Separator) -> Bool {
   inside = unicode.trim_where(cell, it => it == ' ').bytes
   not inside.is_empty()

@@ -165,7 +165,7 @@ test "a quoted cell's own first line is named if it has the separator, and a lin
     for at, pieces in [first, second] {
       written = pieces.map(it => it.written)
       has_line_end = pieces.any(it => it is :new_line | :windows)
-      if written.has(separator.sign) and (has_line_end or pieces.first() == :space) {
+      if written.join("").contains(separator.sign) and (has_line_end or pieces.first() == :space) {
         expected.add(text.bytes.count(it => it == '\n') + 1)
       }
 

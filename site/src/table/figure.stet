@@ -270,7 +270,8 @@ fn ends_in_opening(text: Str) -> Bool {
 
 fn is_opening_bracket(character: Char) -> Bool { character is '(' | '[' | '{' }
 
-fn is_gap(character: Char) -> Bool {
+// A space of any width.
+pub fn is_gap(character: Char) -> Bool {
   character is ' ' | '\u{a0}' | '\u{2000}'..='\u{200a}' | '\u{202f}' | '\u{3000}'
 }
 
