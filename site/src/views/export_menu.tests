@@ -1,6 +1,6 @@
-import test_tabs { css, open_tab }
+import test_tabs { css, open_tab, role }
 import ../files/guess { guess_source }
-import ../helpers { open_fitted, open_job }
+import ../helpers { open_fitted, open_job, open_with }
 import ../job { Job }
 import ../setting/book { Book, HalfPoints }
 import ../setting/layout { Caption }
@@ -25,6 +25,23 @@ test "a printout is just the pages, at the book's own size" {
   // A millimeter is 96 / 25.4 pixels.
   sizes = tab.bounding_boxes(css(".page")).map(it => (it.x, it.width.round(), it.height.round()))
   expect sizes == [(0.0, 590.0, 884.0), (0.0, 590.0, 884.0)]
+}
+
+const unsaved = "Your changes couldn't be saved on this device."
+
+test "the notice that saving has failed is on the screen, and not on paper" {
+  set_time_limit(120s)
+  lines = List.filled_by(60, at => "County {at};{at},5;2")
+  tab = open_with("County;1900;1910\n{lines.join("\n")}")
+  tab.set_storage_full(true)
+  tab.click(role(:tab, "Page"))
+  tab.type("Head and foot", "10")
+  tab.click(role(:tab, "Caption"))
+  tab.type("Title", "Output")
+  expect tab.is_visible(unsaved)
+  tab.set_printing(true)
+  expect not tab.is_visible(unsaved)
+  expect tab.count(css(".page")) == 2 and tab.count(css(".value")) == 120
 }
 
 test "a table that's too wide can't be exported or printed" {
