@@ -1,6 +1,8 @@
-import test_tabs { css, open_tab, role }
+import test_tabs { BrowserTab, css, open_tab, role, wait }
 import ../files/guess { guess_source }
-import ../helpers { open_fitted, open_job, open_with }
+import ../helpers {
+  begin_new_table, census, open_fitted, open_job, open_with, print_as, show_labels,
+}
 import ../job { Job }
 import ../setting/book { Book, HalfPoints }
 import ../setting/layout { Caption }
@@ -42,6 +44,44 @@ test "the notice that saving has failed is on the screen, and not on paper" {
   tab.set_printing(true)
   expect not tab.is_visible(unsaved)
   expect tab.count(css(".page")) == 2 and tab.count(css(".value")) == 120
+}
+
+type Distraction = unsaved | menu | tooltip | dialog | question | followed | held_back | too_wide
+
+fn Distraction.bring_on(self, tab: BrowserTab) {
+  match self {
+    :unsaved => {
+      tab.set_storage_full(true)
+      tab.click("Swap")
+    }
+    :menu => tab.click("Export")
+    :tooltip => tab.hover("Undo")
+    :dialog => begin_new_table(tab, census)
+    :question => {
+      begin_new_table(tab, census)
+      tab.press_in("Cancel", "escape")
+    }
+    :followed => tab.click(css(".value", text: "12"))
+    :held_back => {
+      show_labels(tab, "Region")
+      print_as(tab, "North", "South")
+    }
+    :too_wide => tab.click("Undo")
+  }
+
+  wait(1s)
+}
+
+test "whatever is on the screen, all that's printed is the pages of a table that fits" {
+  set_time_limit(120s)
+  distraction = each(Distraction.all)
+  tab = open_with(census)
+  distraction.bring_on(tab)
+  others = css("body :not(.page, .page *, :has(.page))")
+  expect tab.is_visible(others)
+  tab.set_printing(true)
+  expect tab.texts(others) == [] and not tab.is_visible(others)
+  expect tab.texts(css(".value")).size == if distraction == :too_wide { 0 } else { 5 }
 }
 
 test "a table that's too wide can't be exported or printed" {
