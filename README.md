@@ -33,7 +33,9 @@ wording is held back. Had the author sent them so, they'd be one label, with one
   values. That may be a list with one value to a line, or a table with merged headings. The page
   shows how it read the text before it replaces anything, and asks before Escape or a reload discards
   it. Tab is typed into the text, unless it follows Escape. The samples' figures are invented.
-- **Export** prints the pages at the book's size, or writes them as LaTeX, once the table fits.
+- **Export** prints the pages at the book's size, or writes them as LaTeX, once the table fits. Only the
+  book's pages are printed, whatever is on the screen. So if you print a table that doesn't fit from the
+  browser's own menu, you get a blank sheet.
 
 ## The rules
 

@@ -38,7 +38,16 @@
   .masthead h1 { font-size: 1rem; line-height: 1.1 }
 }
 
+/* Only what leads down to the pages is printed, so nothing else has to remember to hide itself. */
 @media print {
   .app, .app > main { display: block; height: auto }
-  .masthead, .app aside { display: none }
+
+  /* Stet keeps room at the foot while it shows a notice, which would add a sheet. */
+  body { padding: 0 !important }
+
+  body > :not(.app),
+  .app > :not(main),
+  .app > main > :not(.proofs),
+  .proofs > :not(.desk),
+  .desk > :not(.pages) { display: none !important }
 }

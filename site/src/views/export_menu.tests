@@ -82,6 +82,10 @@ test "whatever is on the screen, all that's printed is the pages of a table that
   tab.set_printing(true)
   expect tab.texts(others) == [] and not tab.is_visible(others)
   expect tab.texts(css(".value")).size == if distraction == :too_wide { 0 } else { 5 }
+
+  // Any room that's kept for something hidden would be one more sheet.
+  expect tab.bounding_box(css("html")).height.round()
+    == if distraction == :too_wide { 0.0 } else { 884.0 }
 }
 
 test "a table that's too wide can't be exported or printed" {
@@ -89,9 +93,9 @@ test "a table that's too wide can't be exported or printed" {
   tab.click("Export")
   expect tab.is_disabled("Download as LaTeX") and tab.is_disabled("Print, or save as PDF…")
   tab.press("escape")
-  expect tab.is_visible(css(".desk"))
+  expect tab.is_visible(css(".desk")) and tab.is_visible("Too wide by 88,4 mm")
   tab.set_printing(true)
-  expect not tab.is_visible(css(".desk")) and tab.is_visible("Too wide by 88,4 mm")
+  expect not tab.is_visible(css(".desk")) and not tab.is_visible("Too wide by 88,4 mm")
 }
 
 // The size of the type in points, by how far apart the lines of a full page are printed.

@@ -52,9 +52,8 @@ header {
   .pages.too-wide:not(.close-up) { --least-scale: 0.004px }
 }
 
-/* A table that doesn't fit is never printed, even from the browser's own menu. Its verdict is. */
+/* A table that doesn't fit is never printed, even from the browser's own menu. */
 @media print {
-  .proofs, .desk, .pages { display: block; margin: 0; padding: 0; overflow: visible; container-type: normal; background: none }
-  .proofs:not(.unfit) header, .unfit .desk, .segmented, .held-back { display: none }
-  .unfit header { margin: 15mm; border: 0 }
+  .proofs, .desk, .pages { display: block; margin: 0; padding: 0; overflow: visible; container-type: normal; background: none; outline: none }
+  .unfit .desk { display: none }
 }

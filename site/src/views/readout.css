@@ -19,7 +19,3 @@ strong { margin-right: 0.25rem; font: 600 1.1rem var(--font-heading) }
 @media (width < 52rem) {
   .readout:not(:has(.label)) { display: none }
 }
-
-@media print {
-  .readout { display: none }
-}
