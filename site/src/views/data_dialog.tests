@@ -382,6 +382,27 @@ test "a value that's named as not suiting the mark is printed as it was typed, w
   expect body_of(tab) == [["North", "2,5", "1.234 (0.021)"], ["South", "1,234 (5)", "−12345 (0.5)"]]
 }
 
+test "an interval with no space, and a number after a row of dots, are named and left as typed" {
+  tab = open_tab("/")
+  later = "d;[-0.5, -0.2] / e;.512 / f;[85,120]"
+  begin_new_table(tab, in_lines("Case;V / a;2.5 / b;[-0.5,-0.2] / c;....512 / {later}"))
+  expect tab.value("The text writes decimals with a") == "point"
+  said = warnings(tab)
+  tab.click("Set this table")
+  printed: List<Text> = ["2,5", "[−0.5,−0.2]", "....512", "[−0,5, −0,2]", ",512", "[85 120]"]
+  expect on_page(tab, 1, ".value") == printed
+  expect body_of(tab).map(row => row[1].replace(thin_space, " ")) == printed
+  expect said == ["{stray_opening}[-0.5,-0.2] · ....512."]
+}
+
+test "an interval that's parted by a semicolon gets both its minuses, and isn't named" {
+  tab = open_tab("/")
+  begin_new_table(tab, in_lines("Case\tV / a\t2,5 / b\t[-0,5;-0,2]"))
+  expect warnings(tab) == []
+  tab.click("Set this table")
+  expect on_page(tab, 1, ".value") == ["2,5", "[−0,5;−0,2]"]
+}
+
 test "a hyphen for nil, with its error in brackets, doesn't get a minus" {
   tab = open_with(in_lines("Case;V / a;- (0,5) / b;-$5,50 / c;(-1,5)"))
   expect on_page(tab, 1, ".value") == ["- (0,5)", "−$5,50", "(−1,5)"]
