@@ -4,8 +4,8 @@ import unicode
 import ./printing {
   after_point, as_decimals, as_lead, before_point, characters, digits, digits_size, first_point,
   first_start, grouped, grouped_digit, groups_size, has_only_decimals, is_after_bare_mark,
-  is_after_letter, is_nil, is_suited, is_after_opening, keystrokes, left_half, right_half,
-  separator_size, units_size,
+  is_after_letter, is_doubtful, is_nil, is_suited, is_after_opening, keystrokes, left_half,
+  right_half, separator_size, units_size,
 }
 
 part proofs/figure
@@ -157,6 +157,9 @@ pub fn DecimalMark.suits(self, number: Str) -> Bool {
 // Whether a cell has no number with a stray comma or point. If it has one, it's left as it came.
 pub fn DecimalMark.suits_each_number(self, cell: Str) -> Bool {
   claim result == is_suited(cell, self)
+
+  // A decimal comma would mislead there, whichever mark the author used.
+  claim if is_doubtful(cell) { not result }
 
   var rest = cell
   while number_start(rest, self) is some(start) {

@@ -80,6 +80,8 @@ table Lead | text: Str  | makes_sign: Bool {
   space    | ", "       | true
   fixed    | "\u{a0}"   | true
   thin     | "\u{2009}" | true
+  comma    | ","        | true
+  listed   | ";"        | true
   closing  | ")"        | false
   letter   | " é"       | false
   star     | "*"        | false
@@ -301,4 +303,29 @@ test "a fraction that begins with the other mark doesn't suit, but a sign beside
   expect [".5", "c.1900", "1, 2.", "..", "1 234,567.5*"].all(
     it => DecimalMark.point.suits_each_number(it)
   )
+}
+
+test "a number that's run on after a comma or a row of dots leaves its cell as typed, with either mark" (
+  numbers: List<Drawn>,
+  sign: Sign,
+  last: Digits,
+  mark: DecimalMark,
+) {
+  earlier = numbers.map(it => it.link.text + it.units(",") + it.fraction(mark.sign)).join("")
+  number = last.text.replace(".", mark.sign)
+  (typed, printed) = if sign == :plain {
+    dots = each("..", "....")
+    ("{dots}7", "{dots}7")
+  } else {
+    (",{sign.written}", ",{if sign == :hyphen { minus } else { sign.written }}")
+  }
+
+  cell = earlier + typed + number
+  expect not mark.suits_each_number(cell)
+  expect Figure.read(cell, mark).text() == earlier + printed + number
+}
+
+test "a dash or a plus-or-minus is a sign too, but not if there's no number after it" {
+  expect shown("[–0.5,–0.2]", :point) == "[–0|.5,–0.2]" and shown("1.5,±.2", :point) == "1|.5,±.2"
+  expect shown("1.500,-", :comma) == "1_500|,-" and shown("1.5,- 2.5 ..", :point) == "1|,5,- 2,5 .."
 }

@@ -49,6 +49,22 @@ pub spec fn is_suited(cell: [u8], mark: DecimalMark) -> Bool {
     and is_suited(rest[numerals_size(rest)..], mark)
 }
 
+// A number's sign comes straight after a comma, or its digits straight after two points.
+pub spec fn is_doubtful(cell: [u8]) -> Bool {
+  any at in 0..cell.size { is_doubtful_from(cell[at..]) }
+}
+
+pub spec fn is_doubtful_from(text: [u8]) -> Bool {
+  (text.starts_with("..") and digits_size(text[2..]) > 0)
+    or ((text.starts_with(",-") or text.starts_with(",+")) and is_number_next(text[2..]))
+    or (text.starts_with(",±") and is_number_next(text[3..]))
+    or ((text.starts_with(",−") or text.starts_with(",–")) and is_number_next(text[4..]))
+}
+
+pub spec fn is_number_next(text: [u8]) -> Bool {
+  digits_size(text) > 0 or (text.size > 0 and text[0] is ',' | '.' and digits_size(text[1..]) > 0)
+}
+
 // Sets the decimals that a text begins with, and then each of the later numbers.
 pub spec fn after_point(
   text: [u8],
@@ -112,10 +128,8 @@ pub spec fn as_lead(cell: [u8], start: Int, opens_cell: Bool) -> [u8] {
 
   at = cell[..start].find_last('-') else return cell[..start]
   may_be_sign = (opens_cell and at == 0) or is_after_opening(cell[..at])
-  number = cell[at + 1..]
-  is_next = digits_size(number) > 0
-    or (number.size > 0 and number[0] is ',' | '.' and digits_size(number[1..]) > 0)
-  if may_be_sign and is_next { cell[..at] + "−".bytes + cell[at + 1..start] } else { cell[..start] }
+  is_sign = may_be_sign and is_number_next(cell[at + 1..])
+  if is_sign { cell[..at] + "−".bytes + cell[at + 1..start] } else { cell[..start] }
 }
 
 pub spec fn is_after_letter(text: [u8]) -> Bool {
