@@ -68,15 +68,15 @@ REVIEWS.md has the known bugs.
 
 - Proved: a figure keeps all its digits, signs and other characters in order. Only its commas, points,
   spaces and apostrophes can change, and a hyphen can become a minus, by the rule below. In a value
-  that doesn't suit the mark, only the minus can change. In any other, every number is printed with
+  that doesn't suit the mark, only the minus can change. None suits it that has a sign straight after a
+  comma, or digits straight after two points. In any other, every number is printed with
   just its own units, and then a comma and its own decimals, and the first number lines up at its
   units. A figure is whole inside its column by the widths of Times, and columns don't overlap. A
   table is called too wide just when the least width that's found for it passes the measure, and no
   column passes the measure in one that's said to fit.
 - Where that stops: the proof about units and decimals needs thousands to be in threes. It leaves out
   two numbers with only commas, points, a space or an apostrophe between them. It also leaves out a
-  number straight after a point or comma that isn't its decimal mark. There `c.1900` is tested, but
-  `....512` is wrongly given a decimal comma in a table of points.
+  number straight after a point or comma that isn't its decimal mark. There `c.1900` is tested.
 - Only tested: the choice of decimal mark, and that the dialog names each value that doesn't suit it,
   such as `1234,567` in a table of points. Also the widths of the letters, that the caption and the
   note stay inside the measure, and refusing to print a table that doesn't fit.
@@ -294,9 +294,20 @@ needs a column of its own,** to the left of its members:
     ;Mill;3;4
 
 **A minus.** A hyphen directly before a number is a minus when it begins the cell, or follows an
-opening bracket or a space. So `(-1.96)` gets one, and `1.5-2.5` keeps its hyphen. A hyphen that
-begins a cell is also a minus if anything follows the units of the cell's first number, as in
-`-$5.50`, unless a space and an opening bracket follow it. So `- (0,5)` keeps its hyphen, for nil.
+opening bracket, a space, a comma or a semicolon. So `(-1.96)` gets one, and `1.5-2.5` keeps its hyphen.
+A hyphen that begins a cell is also a minus if anything follows the units of the cell's first number, as
+in `-$5.50`, unless a space and an opening bracket follow it. So `- (0,5)` keeps its hyphen, for nil.
+
+**A value suits neither mark** if a number's sign comes straight after a comma, as in `[-0.5,-0.2]`, or
+its digits straight after two or more points, as in `....512`. A sign is a hyphen, a minus, an en dash,
+`+` or `±`. Such a value is left as typed, but for its minuses, and the dialog names it. That has no
+bearing on how the mark is guessed.
+
+**Where a comma can still mislead,** with no warning, in a table of points. `[85,120]` can't be told from
+thousands, and is printed as `[85 120]`. Leaders with spaces or an ellipsis, as in `. . .512` and `….512`,
+still make a decimal. A comma before a bracket or a currency sign, as in `1.5,(2.5)`, is left beside the
+decimal commas. And with either mark, the hyphen in a range of round prices, `5,-6,-`, becomes a minus,
+though that value is named.
 
 ## Settled limits
 

@@ -3,9 +3,9 @@
 import unicode
 import ./printing {
   after_point, as_decimals, as_lead, before_point, characters, digits, digits_size, first_point,
-  first_start, grouped, grouped_digit, groups_size, has_only_decimals, is_after_bare_mark,
-  is_after_letter, is_doubtful, is_nil, is_suited, is_after_opening, keystrokes, left_half,
-  right_half, separator_size, units_size,
+  first_start, grouped, grouped_digit, groups_size, has_only_decimals, has_sound_numbers,
+  is_after_bare_mark, is_after_letter, is_doubtful, is_doubtful_from, is_nil, is_suited,
+  is_after_opening, keystrokes, left_half, right_half, separator_size, units_size,
 }
 
 part proofs/figure
@@ -25,6 +25,9 @@ pub data Figure { left: Text, right: Text }
 
 pub const thin_space = "\u{202f}"
 pub const minus = "−"
+
+// An author often types a dash for a minus.
+const signs: List<Text> = ["-", minus, "–", "+", "±"]
 
 const spaces: List<Text> = [" ", "\u{a0}", "\u{2009}", thin_space, "'", "’"]
 
@@ -46,7 +49,7 @@ pub fn Figure.read(received: Str, mark: DecimalMark, four_digits: FourDigits = :
 
   // One number with the other mark casts doubt on the rest, as in "1.234 (0.021)".
   is_converted = mark.suits_each_number(received)
-  (units, after) = up_to_units(received, mark, four_digits, is_converted, opens_cell: true)
+  (units, after) = up_to_units(received, mark, four_digits, is_converted, takes_sign: true)
   var right = "", rest = after
 
   // A cell may hold more numbers, as "1.5 (0.25)" does, and each of them gets a comma.
@@ -84,29 +87,31 @@ fn up_to_next_units(
 
   end = numeral_run(text)
   decimals: Text = if is_converted { with_comma(text[..end], mark) } else { text[..end] }
-  (units, rest) = up_to_units(text[end..], mark, four_digits, is_converted, opens_cell: false)
+  takes_sign = text[..end].ends_with(",")
+  (units, rest) = up_to_units(text[end..], mark, four_digits, is_converted, takes_sign)
   proof characters_cut(text, end)
   proof characters_join(decimals, units)
   (decimals + units, rest)
 }
 
-// Sets a text as far as the units of its first number, and returns that and the rest.
+// Sets a text as far as the units of its first number, and returns that and the rest. It takes a
+// sign at its start if it opens the cell, or follows a comma.
 fn up_to_units(
   text: Str,
   mark: DecimalMark,
   four_digits: FourDigits,
   is_converted: Bool,
-  opens_cell: Bool,
+  takes_sign: Bool,
 ) -> (Text, Str) {
   claim digits(result.0) + digits(result.1) == digits(text)
   claim characters(result.0) + characters(result.1) == characters(text)
   claim is_converted or keystrokes(result.0) + keystrokes(result.1) == keystrokes(text)
-  claim result.0 == before_point(text, mark, four_digits, is_converted, opens_cell)
+  claim result.0 == before_point(text, mark, four_digits, is_converted, takes_sign)
   claim result.1 == text.bytes[first_point(text, mark)..]
 
   start = number_start(text, mark) else return (text, "")
   end = units_end(text, start, mark)
-  lead = signed_lead(text, start, opens_cell)
+  lead = signed_lead(text, start, takes_sign)
   var units = Text(text[start..end])
   is_left_closed = four_digits == :as_typed and digit_run(units) == 4
   if is_converted and not is_left_closed { units = in_thousands(units) }
@@ -161,9 +166,10 @@ pub fn DecimalMark.suits_each_number(self, cell: Str) -> Bool {
   // A decimal comma would mislead there, whichever mark the author used.
   claim if is_doubtful(cell) { not result }
 
+  if has_run_on_number(cell) { return false }
   var rest = cell
   while number_start(rest, self) is some(start) {
-    invariant is_suited(rest, self) == is_suited(cell, self)
+    invariant has_sound_numbers(rest, self) == has_sound_numbers(cell, self)
 
     after_units = rest[units_end(rest, start, self)..]
     if ends_in_bare_mark(rest[..start]) or not is_sound_ending(after_units, self) { return false }
@@ -171,6 +177,26 @@ pub fn DecimalMark.suits_each_number(self, cell: Str) -> Bool {
   }
 
   true
+}
+
+// In "[-0.5,-0.2]" decimal commas would look like the one between the numbers, and in "....512" the
+// last point may be a decimal mark or just a leader.
+fn has_run_on_number(cell: Str) -> Bool {
+  claim result == is_doubtful(cell)
+
+  for at, byte in cell.bytes {
+    if byte is ',' | '.' and begins_run_on(cell[at..]) { return true }
+  }
+
+  false
+}
+
+fn begins_run_on(text: Str) -> Bool {
+  claim result == is_doubtful_from(text)
+
+  if text.strip_prefix("..") is some(rest) { return digit_run(rest) > 0 }
+  signed = text.strip_prefix(",") else return false
+  signs.any(sign => signed.strip_prefix(sign) is some(number) and starts_with_number(number))
 }
 
 // Where the first number begins, which for ".5" is at its mark.
@@ -247,28 +273,28 @@ fn is_sound_ending(rest: Str, mark: DecimalMark) -> Bool {
 }
 
 // What comes before the number at `start`, with a minus if that number has a hyphen for its sign.
-fn signed_lead(text: Str, start: Size, opens_cell: Bool) -> Text {
+fn signed_lead(text: Str, start: Size, takes_sign: Bool) -> Text {
   require start <= text.size
   claim digits(result) == digits(text.bytes[..start])
   claim characters(result) == characters(text.bytes[..start])
   claim keystrokes(result) == keystrokes(text.bytes[..start])
-  claim result == as_lead(text, start, opens_cell)
+  claim result == as_lead(text, start, takes_sign)
 
   lead = text[..start]
   at = lead.bytes.find_last('-') else return lead
-  is_first = opens_cell and at == 0
+  is_first = takes_sign and at == 0
   is_sign = (is_first or ends_in_opening(lead[..at])) and starts_with_number(text[at + 1..])
   proof a_minus_counts_as_a_hyphen(lead, at)
   if is_sign { lead[..at] + minus + lead[at + 1..] } else { lead }
 }
 
-// An opening bracket, or a space of any width. After anything else a hyphen joins two things, as in
-// "1.5-2.5".
+// An opening bracket, a comma, a semicolon, or a space of any width. After anything else a hyphen
+// joins two things, as in "1.5-2.5".
 fn ends_in_opening(text: Str) -> Bool {
   claim result == is_after_opening(text)
 
   last = last_character(text) else return false
-  is_opening_bracket(last) or is_gap(last)
+  is_opening_bracket(last) or last is ',' | ';' or is_gap(last)
 }
 
 fn is_opening_bracket(character: Char) -> Bool { character is '(' | '[' | '{' }

@@ -19,7 +19,7 @@ pub spec fn keystrokes(text: [u8]) -> [Int] {
 // A hyphen that opens a cell is a minus if anything follows the units of its first number,
 // unless it's a nil.
 pub spec fn left_half(cell: [u8], mark: DecimalMark, four_digits: FourDigits) -> [u8] {
-  left = before_point(cell, mark, four_digits, is_suited(cell, mark), opens_cell: true)
+  left = before_point(cell, mark, four_digits, is_suited(cell, mark), takes_sign: true)
   is_signed = left.starts_with("-") and first_point(cell, mark) < cell.size and not is_nil(left)
   if is_signed { "−".bytes + left[1..] } else { left }
 }
@@ -37,8 +37,12 @@ pub spec fn right_half(cell: [u8], mark: DecimalMark, four_digits: FourDigits) -
   after_point(cell[first_point(cell, mark)..], mark, four_digits, is_suited(cell, mark))
 }
 
-// No number of the cell has a stray comma or point before it, or among its digits.
 pub spec fn is_suited(cell: [u8], mark: DecimalMark) -> Bool {
+  not is_doubtful(cell) and has_sound_numbers(cell, mark)
+}
+
+// No number of the cell has a stray comma or point before it, or among its digits.
+pub spec fn has_sound_numbers(cell: [u8], mark: DecimalMark) -> Bool {
   decreases cell.size
 
   start = first_start(cell, mark)
@@ -46,7 +50,7 @@ pub spec fn is_suited(cell: [u8], mark: DecimalMark) -> Bool {
   rest = cell[first_point(cell, mark)..]
   not is_after_bare_mark(cell[..start])
     and has_only_decimals(rest, mark)
-    and is_suited(rest[numerals_size(rest)..], mark)
+    and has_sound_numbers(rest[numerals_size(rest)..], mark)
 }
 
 // A number's sign comes straight after a comma, or its digits straight after two points.
@@ -78,7 +82,7 @@ pub spec fn after_point(
   end = numerals_size(text)
   rest = text[end..]
   (if is_converted { as_decimals(text[..end], mark) } else { text[..end] })
-    + before_point(rest, mark, four_digits, is_converted, opens_cell: false)
+    + before_point(rest, mark, four_digits, is_converted, takes_sign: text[..end].ends_with(","))
     + after_point(rest[first_point(rest, mark)..], mark, four_digits, is_converted)
 }
 
@@ -96,7 +100,7 @@ pub spec fn before_point(
   mark: DecimalMark,
   four_digits: FourDigits,
   is_converted: Bool,
-  opens_cell: Bool,
+  takes_sign: Bool,
 ) -> [u8] {
   start = first_start(cell, mark)
   if start == cell.size { return cell }
@@ -104,7 +108,7 @@ pub spec fn before_point(
   units = cell[start..end]
   is_kept =
     not is_converted or (four_digits == :as_typed and units.size == 4 and digits(units) == units)
-  as_lead(cell, start, opens_cell) + if is_kept { units } else { grouped(digits(units)) }
+  as_lead(cell, start, takes_sign) + if is_kept { units } else { grouped(digits(units)) }
 }
 
 // Whether all the digits that are joined on after a number's units come straight after its mark.
@@ -123,11 +127,11 @@ pub spec fn first_start(cell: [u8], mark: DecimalMark) -> Int {
   if is_bare { at - 1 } else { at }
 }
 
-pub spec fn as_lead(cell: [u8], start: Int, opens_cell: Bool) -> [u8] {
+pub spec fn as_lead(cell: [u8], start: Int, takes_sign: Bool) -> [u8] {
   require 0 <= start <= cell.size
 
   at = cell[..start].find_last('-') else return cell[..start]
-  may_be_sign = (opens_cell and at == 0) or is_after_opening(cell[..at])
+  may_be_sign = (takes_sign and at == 0) or is_after_opening(cell[..at])
   is_sign = may_be_sign and is_number_next(cell[at + 1..])
   if is_sign { cell[..at] + "−".bytes + cell[at + 1..start] } else { cell[..start] }
 }
@@ -145,10 +149,10 @@ pub spec fn is_after_bare_mark(text: [u8]) -> Bool {
     and not text[..text.size - 1].ends_with(".")
 }
 
-// An opening bracket, or a space of any width.
+// An opening bracket, a comma, a semicolon, or a space of any width.
 pub spec fn is_after_opening(text: [u8]) -> Bool {
   utf8_chars(text).last()
-    is some(0x28 | 0x5b | 0x7b | 0x20 | 0xa0 | 0x2000..=0x200a | 0x202f | 0x3000)
+    is some(0x28 | 0x5b | 0x7b | 0x2c | 0x3b | 0x20 | 0xa0 | 0x2000..=0x200a | 0x202f | 0x3000)
 }
 
 // Groups of thousands only follow one to three digits, of which the first isn't 0.

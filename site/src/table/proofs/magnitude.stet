@@ -17,6 +17,7 @@ proof fn halves_keep_their_size(
   require numbers.size > 0 and has_no_digit(tail)
   require every number in numbers { number.is_well_written(mark) }
   require every number in numbers[1..] { number.stands_apart(mark) }
+  require not is_doubtful(written(numbers, mark) + tail)
 
   spec cell = written(numbers, mark) + tail
   claim numerals(left_half(cell, mark, four_digits))
@@ -52,7 +53,7 @@ proof fn later_numbers(numbers: [Number], tail: [u8], mark: DecimalMark, four_di
 
   spec text = written(numbers, mark) + tail
   claim ends_number(text, mark)
-  claim is_suited(text[numerals_size(text)..], mark)
+  claim has_sound_numbers(text[numerals_size(text)..], mark)
   claim numerals(after_point(text, mark, four_digits, true)) == meant(numbers) + numerals(tail)
 
   if numbers.size > 0 {
@@ -74,7 +75,7 @@ proof fn later_number(
   require number.is_well_written(mark) and number.stands_apart(mark) and ends_number(rest, mark)
   require text == number.lead + number.written_units() + number.fraction(decimal_sign(mark)) + rest
   claim ends_number(text, mark)
-  claim is_suited(text[numerals_size(text)..], mark) == is_suited(rest[numerals_size(rest)..], mark)
+  claim has_sound_numbers(text[numerals_size(text)..], mark) == has_sound_numbers(rest[numerals_size(rest)..], mark)
   claim numerals(after_point(text, mark, four_digits, true))
     == numerals(number.lead)
       + number.units()
@@ -91,11 +92,12 @@ proof fn later_number(
   prove number.lead == number.lead[..end] + shorter.lead
   prove if number.first.is_empty() { not is_after_letter(shorter.lead) }
   shorter_lead_has_no_bare_mark(number.lead, end)
-  one_number(text[end..], shorter, rest, mark, four_digits, false)
+  takes_sign = text[..end].ends_with(",")
+  one_number(text[end..], shorter, rest, mark, four_digits, takes_sign)
   later = text[end..]
   prove after_point(text, mark, four_digits, true)
     == number.lead[..end]
-      + before_point(later, mark, four_digits, true, false)
+      + before_point(later, mark, four_digits, true, takes_sign)
       + after_point(later[first_point(later, mark)..], mark, four_digits, true)
   prove numerals(number.lead) == numerals(number.lead[..end]) + numerals(shorter.lead)
   prove shorter.units() == number.units() and shorter.fraction(',') == number.fraction(',')
@@ -132,12 +134,12 @@ proof fn one_number(
   rest: [u8],
   mark: DecimalMark,
   four_digits: FourDigits,
-  opens_cell: Bool,
+  takes_sign: Bool,
 ) {
   require number.is_well_written(mark) and ends_number(rest, mark)
   require cell == number.lead + number.written_units() + number.fraction(decimal_sign(mark)) + rest
-  claim is_suited(cell, mark) == is_suited(rest[numerals_size(rest)..], mark)
-  claim numerals(before_point(cell, mark, four_digits, true, opens_cell))
+  claim has_sound_numbers(cell, mark) == has_sound_numbers(rest[numerals_size(rest)..], mark)
+  claim numerals(before_point(cell, mark, four_digits, true, takes_sign))
     == numerals(number.lead) + number.units()
   claim numerals(after_point(cell[first_point(cell, mark)..], mark, four_digits, true))
     == number.fraction(',') + numerals(after_point(rest, mark, four_digits, true))
@@ -148,7 +150,7 @@ proof fn one_number(
   units_are_found(number, after, mark)
   ending_has_only_decimals(number, rest, mark)
   prove cell[first_point(cell, mark)..] == after and cell[start..first_point(cell, mark)] == units
-  lead_keeps_numerals(cell, start, opens_cell)
+  lead_keeps_numerals(cell, start, takes_sign)
   grouping_keeps_numerals(digits(units))
   decimals_get_a_comma(number, rest, mark, four_digits)
 }
@@ -201,9 +203,9 @@ proof fn run_is_found(run: [u8], after: [u8]) {
   claim digits_size(run + after) == run.size and digits(run) == run
 }
 
-proof fn lead_keeps_numerals(cell: [u8], start: Int, opens_cell: Bool) {
+proof fn lead_keeps_numerals(cell: [u8], start: Int, takes_sign: Bool) {
   require 0 <= start <= cell.size
-  claim numerals(as_lead(cell, start, opens_cell)) == numerals(cell[..start])
+  claim numerals(as_lead(cell, start, takes_sign)) == numerals(cell[..start])
 }
 
 proof fn grouping_keeps_numerals(units: [u8]) {
