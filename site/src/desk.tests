@@ -3,6 +3,7 @@ import test_tabs { BrowserTab, css, open_blank_tab, open_tab, role }
 import ./files/guess { guess_source }
 import ./files/source { Shape, Source }
 import ./setting/layout { Caption }
+import ./table/rewording { Wording }
 import ./helpers {
   begin_correction, census, flip_dividing, on_page, open_fitted, open_job, open_with, outlines,
   stored_job, verdict,
@@ -235,6 +236,13 @@ test "mending a saved job takes what was set on a level to where that level has 
   tab.click("Set this table")
   expect on_page(tab, 1, ".of-rows") == ["Rye", "Women", "E.", "Men", "d’Or", "Men"]
   expect on_page(tab, 1, ".words text") == ["Town"]
+}
+
+test "a wording that was saved with nothing to see is no wording" {
+  var left = SavedJob.of(Job(guess_source("Town;Souls\nEly;7\nRye;5"), Caption {}, Book {}))
+  left.wordings = [Wording { level: 0, label: "Ely", words: "\u{200b} \u{2060}" }]
+  tab = open_saved(left)
+  expect on_page(tab, 1, ".of-rows") == ["Ely", "Rye"] and tab.count(css(".held-back")) == 0
 }
 
 test "a table that was saved before labels could be reworded has no wordings" {

@@ -223,6 +223,29 @@ test "a wording that's another label's words is held back, and the page says so 
   expect tab.attribute(field("Kent"), "aria-invalid") == "false"
 }
 
+test "a wording that only looks like another label is held back, and one that isn't drawn is empty" {
+  set_time_limit(120s)
+  tab = open_with(in_lines("From;A;B / New York;1;2 / X;5;6"))
+  show_labels(tab, "From")
+  print_as(tab, "X", "New\u{a0}York")
+  expect on_page(tab, 1, ".of-rows") == ["New York", "X"]
+  expect notices(tab)
+    == ["“X” isn't printed as “New York”, since another label in From has those words."]
+  print_as(tab, "New York", "N.Y.")
+  expect on_page(tab, 1, ".of-rows") == ["N.Y.", "New York"] and notices(tab).is_empty()
+  print_as(tab, "X", "\u{200b}")
+  expect on_page(tab, 1, ".of-rows") == ["N.Y.", "X"] and notices(tab).is_empty()
+}
+
+test "an accent that's typed another way doesn't tell a wording from a label, but its lack does" {
+  tab = open_with(in_lines("Town;V / Zürich;1 / X;2"))
+  show_labels(tab, "Town")
+  print_as(tab, "X", "Zu\u{308}rich")
+  expect on_page(tab, 1, ".of-rows") == ["Zürich", "X"] and notices(tab).size == 1
+  print_as(tab, "X", "Zurich")
+  expect on_page(tab, 1, ".of-rows") == ["Zürich", "Zurich"] and notices(tab).is_empty()
+}
+
 test "a wording gives way to a label that an edit adds, and is still there if that goes" {
   set_time_limit(120s)
   tab = open_reworded()
