@@ -117,4 +117,6 @@ pub fn edit_data(tab: BrowserTab, text: Str) {
   tab.click("Set this table")
 }
 
-pub fn stored_job(tab: BrowserTab) -> Job? { (try read_saved_job(try tab.stored(:local, "job"))).job() }
+pub fn stored_job(tab: BrowserTab) -> Job? {
+  (try read_saved_job(try tab.stored(:local, "job"))).job()
+}

@@ -34,7 +34,11 @@ pub fn Job.corrected(self, source: Source) -> Job fails Problem {
   Job {
     ..self,
     source,
-    arrangement: if keeps_outlines { pairing.arranged_as(@arrangement) } else { received.arrangement },
+    arrangement: if keeps_outlines {
+      pairing.arranged_as(@arrangement)
+    } else {
+      received.arrangement
+    },
     wordings: carried_over(@wordings, pairing, levels),
   }
 }

@@ -1,8 +1,8 @@
 // What a person should check before setting a table. None of it is sure to be a mistake, so the
 // table can still be set.
-import unicode
 import ../table/dataset { Dataset, Level }
 import ../table/figure { Figure, FourDigits }
+import ../table/wording { as_seen }
 import ./cells { lines_with_dittos, read_rows }
 import ./guess { evident_mark, values_in }
 import ./source { Source }
@@ -72,10 +72,4 @@ fn twin_labels(level: Level) -> List<Text> {
   var counts = Map<Text, Int>()
   for label in level.labels { counts.get_or_insert(as_seen(label), 0) += 1 }
   counts.keys().filter(reading => counts[reading] > 1)
-}
-
-// A reader can't see which space was typed, how an accent was, or a character that isn't drawn.
-fn as_seen(label: Str) -> Text {
-  drawn = unicode.split_where(label, unicode.is_default_ignorable).join("")
-  unicode.nfc(unicode.words(drawn).join(" "))
 }

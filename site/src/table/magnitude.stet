@@ -3,8 +3,9 @@
 import ./figure { DecimalMark, Figure, FourDigits }
 import ./printing {
   after_point, as_decimals, as_lead, before_point, decimal_sign, digits, digits_size, first_point,
-  first_start, grouped, grouped_digit, groups_size, has_only_decimals, has_sound_numbers, is_after_bare_mark,
-  is_after_letter, is_doubtful, left_half, numerals_size, right_half, separator_size, units_size,
+  first_start, grouped, grouped_digit, groups_size, has_only_decimals, has_sound_numbers,
+  is_after_bare_mark, is_after_letter, is_doubtful, left_half, numerals_size, right_half,
+  separator_size, units_size,
 }
 
 part proofs/magnitude

@@ -66,8 +66,11 @@ pub fn Pairing.arranged_as(self, before: Arrangement) -> Arrangement {
   var left_over = List.filled_by(@origins.size, to => to).filter(to => not successors.has(to))
   var levels = List<Int>()
   for successor in successors { levels.push(successor else left_over.remove(0)) }
-  Arrangement.of(before.rows.map(it => levels[it]), before.columns.map(it => levels[it]), levels.size)
-    else panic("each new level takes one place")
+  Arrangement.of(
+    before.rows.map(it => levels[it]),
+    before.columns.map(it => levels[it]),
+    levels.size,
+  ) else panic("each new level takes one place")
 }
 
 // The old and new numbers of each level that's in another place in the text.

@@ -2,7 +2,7 @@
 import json { Json }
 import ./dataset { Dataset, Level }
 import ./pairing { Pairing }
-import ./wording { curled, tidied }
+import ./wording { as_seen, curled, tidied }
 
 // `label` is the author's. A table's wordings are kept in the order that they were typed.
 pub data Wording is Json { level: Size, label: Text, words: Text }
@@ -17,6 +17,7 @@ pub fn words_for(wordings: [Wording], level: Int, label: Str) -> Text? {
 pub fn with_wording(wordings: [Wording], level: Size, label: Str, typed: Str) -> List<Wording> {
   spec meant = curled(tidied(typed))
   claim (words_for(result, level, label) else "") == meant
+  claim if words_for(result, level, label) is some(kept) { not as_seen(kept).is_empty() }
   claim result.filter(it => not it.is_for(level, label))
     == wordings.filter(it => not it.is_for(level, label))
 
@@ -31,6 +32,10 @@ pub fn reworded(dataset: Dataset, wordings: [Wording]) -> Dataset {
   claim if wordings.is_empty() { result == dataset }
   claim result.facts == dataset.facts and result.heading == dataset.heading
   claim result.levels.size == dataset.levels.size
+  claim every level, sent in dataset.levels {
+    has_twins(sent.labels) or has_no_new_twins(result.levels[level].labels, sent.labels)
+  }
+
   claim every level, sent in dataset.levels {
     result.levels[level].name == sent.name
       and are_reworded(result.levels[level].labels, sent.labels, level, wordings)
@@ -52,6 +57,14 @@ spec fn are_reworded(printed: [Text], labels: [Text], level: Int, wordings: [Wor
     // Nothing is held back unless there's a clash.
     and (has_twins(wanted) or printed == wanted)
     and (has_twins(labels) or not has_twins(printed))
+}
+
+// Two labels only look alike in print if both are just as the author sent them.
+spec fn has_no_new_twins(printed: [Text], labels: [Text]) -> Bool {
+  printed.size == labels.size and every at, words in printed {
+    words == labels[at]
+      or every other in 0..printed.size { other == at or as_seen(printed[other]) != as_seen(words) }
+  }
 }
 
 spec fn has_twins(labels: [Text]) -> Bool {

@@ -80,6 +80,46 @@ test "whatever is typed, no two labels read alike, and a wording only gives way 
   }
 }
 
+// A reader would take each of these for its `reading`.
+table Spelling | text: Str               | reading: Str {
+  plain        | "St Rémy"               | "St Rémy"
+  fixed        | "St\u{a0}Rémy"          | "St Rémy"
+  decomposed   | "St Re\u{301}my"        | "St Rémy"
+  marked       | "\u{200e}St Ré\u{ad}my" | "St Rémy"
+  unaccented   | "St Remy"               | "St Remy"
+  thin         | "St\u{2009}Remy"        | "St Remy"
+  other        | "Ely"                   | "Ely"
+  unseen       | "\u{200b} \u{2060}"     | ""
+}
+
+type Row = Int where 0 <= it <= 2
+
+fn reading(text: Str) -> Str {
+  Spelling.all.first_where(it => it.text == text)?.reading else panic("it's one of those")
+}
+
+test "however labels and wordings are spelled, a wording is printed unless a reader would be misled" (
+  sent: (Spelling, Spelling),
+  entries: List<(Row, Spelling)>,
+) {
+  labels = Set.of([sent.0, sent.1, :other].map(it => Text(it.text))).keys()
+  dataset = dataset_of("Town;V / {labels.map(it => "{it};1").join(" / ")}")
+  var wordings = List<Wording>(), wanted = copy labels
+  for (row, spelling) in entries {
+    at = row % labels.size
+    wordings = with_wording(wordings, 0, labels[at], spelling.text)
+    wanted[at] = if spelling == :unseen { labels[at] } else { spelling.text }
+  }
+
+  printed = reworded(dataset, wordings).levels[0].labels
+  has_clash = Set.of(wanted.map(it => Text(reading(it)))).size < labels.size
+  expect has_clash or printed == wanted
+  for at, words in printed {
+    is_alone = printed.count(it => reading(it) == reading(words)) == 1
+    expect words == labels[at] or (words == wanted[at] and is_alone)
+  }
+}
+
 table Scrap | text: Str {
   word      | "Ely"
   year      | "1900"

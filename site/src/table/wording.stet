@@ -18,6 +18,12 @@ pub fn tidied(entered: Str) -> Text {
   with_signs_shown(text.words().list().join(" "))
 }
 
+// A reader can't see which space was typed, how an accent was, or a character that isn't drawn.
+pub fn as_seen(label: Str) -> Text {
+  drawn = unicode.split_where(label, unicode.is_default_ignorable).join("")
+  unicode.nfc(unicode.words(drawn).join(" "))
+}
+
 // A quote opens at the start, or after a space, an opening bracket or an opening quote.
 pub fn curled(text: Str) -> Text {
   // No straight quote is left, and nothing else is changed, lost or added.

@@ -75,7 +75,8 @@ proof fn later_number(
   require number.is_well_written(mark) and number.stands_apart(mark) and ends_number(rest, mark)
   require text == number.lead + number.written_units() + number.fraction(decimal_sign(mark)) + rest
   claim ends_number(text, mark)
-  claim has_sound_numbers(text[numerals_size(text)..], mark) == has_sound_numbers(rest[numerals_size(rest)..], mark)
+  claim has_sound_numbers(text[numerals_size(text)..], mark)
+    == has_sound_numbers(rest[numerals_size(rest)..], mark)
   claim numerals(after_point(text, mark, four_digits, true))
     == numerals(number.lead)
       + number.units()
