@@ -14,10 +14,6 @@ It's written in Stet, whose pages are experimental. It has only been tried in Ch
     stet prove          # proves the claims
     stet release        # writes the site to site/dist
 
-**An open question:** may two labels of a level be reworded to read the same, as "Male servants" under
-Men and "Female servants" under Women might both be "Servants"? For now they may not, and the later
-wording is held back. Had the author sent them so, they'd be one label, with one place in the order.
-
 ## Using it
 
 - **Arrange.** Drag a level, and the pages follow while you hold it. Its arrow sends it to the other
@@ -109,17 +105,18 @@ REVIEWS.md has the known bugs.
 the table that has the wordings in it, so the rules above hold of those words.
 
 - Proved: that copy has the same values, names and lone heading, and each label in its own place. With
-  no wordings, it's the author's table. A label has its wording, unless another label of its level has
-  those words, and then it has the author's. Nothing is held back in a level with no clash. No two
-  labels of a level come to be the same. Typing a wording changes nothing else that's saved, such as
-  the author's text or another wording.
-- Where that stops: a label with no values counts in a clash, though it isn't printed. Labels are
-  compared character by character, so a wording can still look just like another label.
+  no wordings, it's the author's table. A label has its wording, unless another label of its level looks
+  like that, and then it has the author's words. Nothing is held back in a level with no clash. Two
+  labels of a level only look alike if both are as the author sent them. Typing a wording that has
+  nothing to see leaves none, and typing any changes nothing else that's saved, such as the author's
+  text or another wording.
+- Where that stops: a label with no values counts in a clash, though it isn't printed. Letters of
+  different alphabets, such as a Latin and a Cyrillic "a", don't count as alike.
 - After an edit of the data, it's only proved that a wording that's kept is in some level that has its
   label.
-- Only tested: that a wording is read just as a label is, finding it by its own level and label, which
-  of two that clash is held back and the notice of it, and that the pages, the LaTeX, the suggestions
-  and the readout all use the copy.
+- Only tested: what counts as looking alike, that a wording is read just as a label is, finding it by its
+  own level and label, which of two that clash is held back and the notice of it, and that the pages, the
+  LaTeX, the suggestions and the readout all use the copy.
 
 **A suggestion does what it says.**
 
@@ -176,8 +173,8 @@ in the undivided table, so Enter follows a row through all the parts before it b
 ## How a label is reworded
 
 **"Print as"** is a field beside each label under Labels, and is empty at first. What you type takes
-effect on Enter or on leaving the field, as one step of Undo. Emptying it, or leaving only spaces, brings
-back the author's words. The dash for a blank label can be reworded too. A level's name, a lone column's
+effect on Enter or on leaving the field, as one step of Undo. Emptying it, or leaving only spaces and
+characters that aren't drawn, brings back the author's words. The dash for a blank label can be reworded too. A level's name, a lone column's
 heading and the values can't. While you're in the field, Ctrl+Z undoes your typing, as in any field.
 
 **A wording** is read as a label is, with its spaces tidied and its quotes curled, and applies to its own
@@ -185,11 +182,12 @@ level only. It's used on the pages, in the LaTeX, in the outlines and where labe
 parts, page breaks and suggestions all go by it. The label keeps its place in the order, and a followed
 value stays followed. Labels and the data dialog go on showing the author's words.
 
-**No two labels of a level are printed the same,** since a reader couldn't tell whose values were whose.
-So a wording is held back while another label of its level is printed in those words, and the author's
-are printed in its place. Of two wordings that are the same, the later is held back. It stays in its
-field, the page says why it isn't printed, and it takes effect as soon as the words are free. So two
-labels can change words with each other.
+**No wording makes two labels of a level look alike,** since a reader couldn't tell whose values were
+whose. That's so under different headings too, since a level can be moved. "Alike" is as in "Labels that
+look alike", below. So a wording is held back while it looks like another label of its level, as that is
+printed, and the author's words are printed in its place. Of two wordings that look alike, the later is
+held back. It stays in its field, the page says why it isn't printed, and it takes effect as soon as the
+words are free. So two labels can change words with each other.
 
 **Wordings are saved with the table.** A new table, a sample and a table that was saved earlier start
 with none. When you edit the data, a wording stays so long as its level still has the author's label,

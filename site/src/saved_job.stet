@@ -41,7 +41,9 @@ pub fn SavedJob.mended(self, source: Source) -> Job fails Problem {
 }
 
 fn SavedJob.arranged(self, arrangement: Arrangement) -> Job {
-  Job { source: @source, arrangement, caption: @caption, book: @book, wordings: @wordings }
+  // An older page could save a wording that has nothing to see.
+  wordings = @wordings.filter(it => not it.is_blank())
+  Job { source: @source, arrangement, caption: @caption, book: @book, wordings }
 }
 
 // Refusing a job here has the storage keep its text, where it would otherwise be saved over.

@@ -9,22 +9,25 @@ pub data Wording is Json { level: Size, label: Text, words: Text }
 
 fn Wording.is_for(self, level: Int, label: Str) -> Bool { @level == level and @label == label }
 
+pub fn Wording.is_blank(self) -> Bool { as_seen(@words).is_empty() }
+
 pub fn words_for(wordings: [Wording], level: Int, label: Str) -> Text? {
   wordings.last_where(it => it.is_for(level, label))?.words
 }
 
-// What's typed is read as a label is. If that leaves nothing, the label has no wording.
+// What's typed is read as a label is. If that leaves nothing to see, the label has no wording.
 pub fn with_wording(wordings: [Wording], level: Size, label: Str, typed: Str) -> List<Wording> {
   spec meant = curled(tidied(typed))
-  claim (words_for(result, level, label) else "") == meant
+  claim (words_for(result, level, label) else "")
+    == if as_seen(meant).is_empty() { "" } else { meant }
   claim if words_for(result, level, label) is some(kept) { not as_seen(kept).is_empty() }
   claim result.filter(it => not it.is_for(level, label))
     == wordings.filter(it => not it.is_for(level, label))
 
-  words = curled(tidied(typed))
-  if words_for(wordings, level, label) == words { return wordings }
+  wording = Wording { level, label, words: curled(tidied(typed)) }
   others = wordings.filter(it => not it.is_for(level, label))
-  if words.is_empty() { others } else { others + [Wording { level, label, words }] }
+  if wording.is_blank() { return others }
+  if words_for(wordings, level, label) == wording.words { wordings } else { others + [wording] }
 }
 
 // The table as it's printed.
@@ -32,10 +35,6 @@ pub fn reworded(dataset: Dataset, wordings: [Wording]) -> Dataset {
   claim if wordings.is_empty() { result == dataset }
   claim result.facts == dataset.facts and result.heading == dataset.heading
   claim result.levels.size == dataset.levels.size
-  claim every level, sent in dataset.levels {
-    has_twins(sent.labels) or has_no_new_twins(result.levels[level].labels, sent.labels)
-  }
-
   claim every level, sent in dataset.levels {
     result.levels[level].name == sent.name
       and are_reworded(result.levels[level].labels, sent.labels, level, wordings)
@@ -47,24 +46,26 @@ pub fn reworded(dataset: Dataset, wordings: [Wording]) -> Dataset {
 }
 
 // Each label is in its own place, in its wording if it has one. It only keeps the author's words
-// instead if another label is printed in that wording. No two come to read the same.
+// instead if another label that's printed looks like that wording.
 spec fn are_reworded(printed: [Text], labels: [Text], level: Int, wordings: [Wording]) -> Bool {
   wanted = labels.map(label => words_for(wordings, level, label) else label)
   printed.size == labels.size
     and (every at, label in labels {
-      printed[at] == wanted[at] or (printed[at] == label and printed.has(wanted[at]))
+      printed[at] == wanted[at] or (printed[at] == label and is_taken(wanted[at], printed, at))
     })
     // Nothing is held back unless there's a clash.
-    and (has_twins(wanted) or printed == wanted)
-    and (has_twins(labels) or not has_twins(printed))
+    and (has_twins(wanted.map(as_seen)) or printed == wanted)
+    and (has_twins(labels) or has_no_new_twins(printed, labels))
 }
 
 // Two labels only look alike in print if both are just as the author sent them.
 spec fn has_no_new_twins(printed: [Text], labels: [Text]) -> Bool {
-  printed.size == labels.size and every at, words in printed {
-    words == labels[at]
-      or every other in 0..printed.size { other == at or as_seen(printed[other]) != as_seen(words) }
-  }
+  every at, words in printed { words == labels.get(at) or not is_taken(words, printed, at) }
+}
+
+// Whether a label, other than the one at `own`, looks like these words.
+spec fn is_taken(words: Str, printed: [Text], own: Int) -> Bool {
+  any at, other in printed { at != own and as_seen(other) == as_seen(words) }
 }
 
 spec fn has_twins(labels: [Text]) -> Bool {
@@ -73,33 +74,59 @@ spec fn has_twins(labels: [Text]) -> Bool {
   }
 }
 
-// A reader couldn't tell two labels apart that had the same words, so the latest wording that
-// clashes is held back. The author's words that then return may clash with another.
+// A reader couldn't tell two labels apart that looked alike, so a wording that clashes is held
+// back.
 fn printed_labels(labels: [Text], level: Int, wordings: [Wording]) -> List<Text> {
   claim are_reworded(result, labels, level, wordings)
 
   places = wordings.filter(it => it.level == level).filter_map(it => labels.find(it.label))
   if places.is_empty() { return labels }
-  var printed = labels.map(label => words_for(wordings, level, label) else label)
-  spec wanted = printed
+  wanted = labels.map(label => words_for(wordings, level, label) else label)
   prove has_twins(labels) or every at, label in labels { wanted[at] == label or places.has(at) }
-  loop {
-    invariant printed.size == labels.size and (has_twins(wanted) or printed == wanted)
-    invariant every at, label in labels {
-      printed[at] == wanted[at] or (printed[at] == label and printed.has(wanted[at]))
-    }
+  wanted_looks = wanted.map(as_seen)
+  (looks, twice) = settled_looks(wanted_looks, labels, places)
+  held = places.filter(at => looks[at] != wanted_looks[at] or twice.has(looks[at]))
+  printed = List.filled_by(labels.size, at => if held.has(at) { labels[at] } else { wanted[at] })
+  prove every at, words in printed { as_seen(words) == looks[at] }
+  printed
+}
 
-    twice = repeated(printed)
-    clash = places.last_where(at => printed[at] != labels[at] and twice.has(printed[at])) else {
-      // Every reworded label has been looked at, so any twins that are left are the author's.
-      prove has_twins(labels)
-        or every at in 0..labels.size { printed[at] == labels[at] or not twice.has(printed[at]) }
-
-      return printed
-    }
-
-    printed[clash] = labels[clash]
+// How the labels will look, and which looks still come twice. The latest wording that clashes gives
+// way to the author's words, which may clash with another. `places` are those that have wordings.
+fn settled_looks(wanted: [Text], labels: [Text], places: [Int]) -> (List<Text>, Set<Text>) {
+  require wanted.size == labels.size and places.all(at => 0 <= at < labels.size)
+  spec settled = result.0
+  spec repeats = result.1
+  claim have_given_way(settled, wanted, labels, places)
+  claim every at, look in settled {
+    repeats.has(look) == any other in 0..settled.size { other != at and settled[other] == look }
   }
+
+  claim every at in places {
+    settled[at] == as_seen(labels[at]) or not repeats.has(settled[at])
+  }
+
+  var looks = wanted.list()
+  loop {
+    invariant have_given_way(looks, wanted, labels, places)
+
+    twice = repeated(looks)
+
+    // It wouldn't end a clash to give up a wording that looks like its own label.
+    clash = places.last_where(at => twice.has(looks[at]) and looks[at] != as_seen(labels[at]))
+      else return (looks, twice)
+
+    looks[clash] = as_seen(labels[clash])
+  }
+}
+
+spec fn have_given_way(looks: [Text], wanted: [Text], labels: [Text], places: [Int]) -> Bool {
+  looks.size == wanted.size == labels.size
+    and (has_twins(wanted) or looks == wanted)
+    and every at, look in looks {
+      look == wanted[at]
+        or (places.has(at) and look == as_seen(labels[at]) and looks.has(wanted[at]))
+    }
 }
 
 fn repeated(labels: [Text]) -> Set<Text> {

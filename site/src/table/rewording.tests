@@ -51,6 +51,11 @@ test "the author's words always come back, though other wordings had taken them"
   expect rows_after(chain + [("Kent", "")]) == ["Kent", "Essex", "Surrey"]
 }
 
+test "a wording that looks like its own label is printed, though another wording wants that look" {
+  expect rows_after([("Essex", "Kent"), ("Kent", "Ke\u{ad}nt")])
+    == ["Ke\u{ad}nt", "Essex", "Surrey"]
+}
+
 table County | label: Str {
   kent       | "Kent"
   essex      | "Essex"
