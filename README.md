@@ -112,11 +112,23 @@ the table that has the wordings in it, so the rules above hold of those words.
   text or another wording.
 - Where that stops: a label with no values counts in a clash, though it isn't printed. Letters of
   different alphabets, such as a Latin and a Cyrillic "a", don't count as alike.
-- After an edit of the data, it's only proved that a wording that's kept is in some level that has its
-  label.
 - Only tested: what counts as looking alike, that a wording is read just as a label is, finding it by its
   own level and label, which of two that clash is held back and the notice of it, and that the pages, the
   LaTeX, the suggestions and the readout all use the copy.
+
+**After an edit, what you set on a level is on the level that's paired with it, or is dropped.**
+
+- Proved: no level is paired with two, or with one that has nothing in common with it. Two levels that
+  have something in common are paired, unless one of them is in a pair that ranks higher. Given that
+  pairing, a level gets just the name and the order that were saved for its partner, and just those of its
+  wordings whose labels it has. Where the outlines are kept, it has its partner's place in them.
+- Only tested, against the rule on drawn edits: finding each level's labels, heading and place in the
+  text, how pairs are ranked by those, when the outlines are kept, and which levels are said to have
+  moved. Only tested by example: that the dialog and mending use the pairing, and that a name follows its
+  level while the dialog is open.
+
+**What's printed is the book's pages and nothing else.** That's only tested, with a notice, a menu, a
+tooltip, a dialog or a followed value on the screen.
 
 **A suggestion does what it says.**
 

@@ -159,11 +159,23 @@ pub fn held_back(wordings: [Wording], dataset: Dataset, printed: Dataset) -> Lis
 
 // The wordings that outlast an edit of the data, after which the table has these levels.
 pub fn carried_over(wordings: [Wording], pairing: Pairing, after: [Level]) -> List<Wording> {
-  // No wording outlasts its label, or is passed to a label with other words.
+  // A wording is kept just when the level that's paired with its own has its label, and is then
+  // there.
   claim every kept in result {
     after.get(kept.level) is some(level)
       and level.labels.has(kept.label)
-      and wordings.any(it => it.label == kept.label and it.words == kept.words)
+      and pairing.origins.get(kept.level) is some(some(from))
+      and wordings.has(Wording { ..kept, level: from })
+  }
+
+  claim every wording in wordings {
+    every to, origin in pairing.origins {
+      if origin == wording.level
+          and after.get(to) is some(level)
+          and level.labels.has(wording.label) {
+        result.has(Wording { ..wording, level: to })
+      }
+    }
   }
 
   wordings
