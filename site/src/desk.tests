@@ -6,7 +6,7 @@ import ./setting/layout { Caption }
 import ./table/rewording { Wording }
 import ./helpers {
   begin_correction, census, flip_dividing, on_page, open_fitted, open_job, open_with, outlines,
-  stored_job, verdict,
+  stored_job, verdict, with_source,
 }
 
 with test_tabs
@@ -79,7 +79,7 @@ fn Meddling.done_to(self, before: Job) -> Job {
     :rearranges => Job { ..before, arrangement: before.arrangement.transposed() }
     :reorders => before.with_order(0, ["South", "North"])
     :rewords => before.printing_as(0, "South", "S.")
-    :corrects => before.corrected(guess_source(census.replace("7,25", "8")))
+    :corrects => with_source(before, guess_source(census.replace("7,25", "8")))
     :replaces => Job.of_sample(:grain, Book {})
   }
 }

@@ -248,7 +248,7 @@ test "after any edit, each level has all that was set on the one it's paired wit
   (began, edited) = (before.marked_job(), after.source())
   (was, now) = (began.source.text_levels(), edited.text_levels())
   pairing = Pairing(was, now)
-  job = began.corrected(edited.inheriting(began.source, pairing))
+  job = began.corrected(edited.inheriting(began.source, pairing), pairing)
   expect_carried(before, after, job, not pairing.moves(was, now).is_empty())
 }
 

@@ -24,12 +24,11 @@ pub fn Job.of_sample(sample: Sample, book: Book) -> Job {
   Job(sample.source(), sample.caption(), book) catch _ { panic("a sample can be read") }
 }
 
-// Takes a corrected text, which has its names and orders already, since the dialog shows them. The
-// outlines are kept if the table has the same shape and as many levels.
-pub fn Job.corrected(self, source: Source) -> Job fails Problem {
+// Takes a corrected text, whose names and orders have already gone by this pairing. The outlines
+// are kept if the table has the same shape and as many levels.
+pub fn Job.corrected(self, source: Source, pairing: Pairing) -> Job fails Problem {
   received = source.read()
   levels = received.dataset.levels
-  pairing = Pairing(@source.text_levels(), source.text_levels())
   keeps_outlines = source.shape == @source.shape and levels.size == @arrangement.level_count()
   Job {
     ..self,

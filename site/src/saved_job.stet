@@ -5,6 +5,7 @@ import ./job { Job }
 import ./setting/book { Book }
 import ./setting/layout { Caption }
 import ./table/arrangement { Arrangement }
+import ./table/pairing { Pairing }
 import ./table/rewording { Wording }
 
 pub data SavedJob is Json {
@@ -34,10 +35,10 @@ pub fn SavedJob.job(self) -> Job? {
 }
 
 // Takes a mended text for a job that couldn't be read, which is an edit like any other.
-pub fn SavedJob.mended(self, source: Source) -> Job fails Problem {
+pub fn SavedJob.mended(self, source: Source, pairing: Pairing) -> Job fails Problem {
   arrangement =
     Arrangement.of(@rows, @columns, @rows.size + @columns.size) else source.read().arrangement
-  @arranged(arrangement).corrected(source)
+  @arranged(arrangement).corrected(source, pairing)
 }
 
 fn SavedJob.arranged(self, arrangement: Arrangement) -> Job {

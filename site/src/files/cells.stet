@@ -39,6 +39,7 @@ pub fn read_rows(text: Str, separator: Separator) -> List<Row> fails csv.ParseEr
 // Two ditto marks look just like the quotes round a cell. These are the lines where such a cell may
 // begin, or its row if both marks were alone.
 pub fn lines_with_dittos(text: Str, separator: Separator) -> List<Int> fails csv.ParseError {
+  if not text.has('"') { return [] }
   strict = repaired(text, separator)
   var reader = csv.reader(strict, separator.sign), lines = Set<Int>()
   while reader.next() {

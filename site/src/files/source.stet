@@ -43,6 +43,10 @@ pub data Source is Json {
 
 pub fn Source.parted_by(self) -> Separator { @separator else guess_separator(@text) }
 
+pub fn Source.has_cells_of(self, other: Source) -> Bool {
+  @text == other.text and @shape == other.shape and @parted_by() == other.parted_by()
+}
+
 pub data Received { dataset: Dataset, arrangement: Arrangement }
 
 pub type Problem =

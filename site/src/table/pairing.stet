@@ -38,11 +38,11 @@ fn all_pairs(before: [TextLevel], after: [TextLevel]) -> List<Pair> {
     every to in 0..after.size { result.has(Pair.of(before, from, after, to)) }
   }
 
-  List
-    .filled_by(before.size, from => {
-      List.filled_by(after.size, to => Pair.of(before, from, after, to))
-    })
-    .flat_map(it => it)
+  rows = List.filled_by(before.size, from => {
+    List.filled_by(after.size, to => Pair.of(before, from, after, to))
+  })
+
+  rows.flat_map(it => it)
 }
 
 // For each new level, `origins` has the old one that it's paired with.

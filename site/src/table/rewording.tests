@@ -1,6 +1,6 @@
 import ../files/guess { guess_source }
 import ../files/source { LabelColumns, Shape, Source }
-import ../helpers { in_lines, quoted }
+import ../helpers { in_lines, quoted, with_source }
 import ../job { Job }
 import ../setting/book { Book }
 import ../setting/layout { Caption }
@@ -166,7 +166,7 @@ fn level_after(level: Size, before: (Str, LabelColumns), after: (Str, LabelColum
   }) else panic("there are two")
 
   job = Job(was, Caption {}, Book {}).printing_as(level, "Kent", "K.")
-  job.corrected(now).wordings.first()?.level
+  with_source(job, now).wordings.first()?.level
 }
 
 test "a wording goes with its label, though another level has the same one" {

@@ -26,7 +26,7 @@ fn TypedName.level_among(self, levels: [TextLevel]) -> Size? {
   Pairing(@levels, levels).successor(@level)
 }
 
-pub view DataDialog(start: Source?, warning: Text?, on.accept: Source, on.close) {
+pub view DataDialog(start: Source?, warning: Text?, on.accept: (Source, Pairing), on.close) {
   var text: Text = start?.text else ""
   var typed_names = List<TypedName>()
   var four_digits: FourDigits = start?.four_digits else :spaced
@@ -50,9 +50,12 @@ pub view DataDialog(start: Source?, warning: Text?, on.accept: Source, on.close)
   }
 
   live first_levels = start?.text_levels() else []
-  live levels = @as_entered.text_levels()
-  live pairing = Pairing(@first_levels, @levels)
-  live moves = if start is none { [] } else { @pairing.moves(@first_levels, @levels) }
+  live is_unedited = start is some(began) and began.has_cells_of(@as_entered)
+  live levels = if @is_unedited { @first_levels } else { @as_entered.text_levels() }
+
+  // A new table has no levels to pair with, so its own needn't be found.
+  live later_levels = if start is none { [] } else { @levels }
+  live pairing = Pairing(@first_levels, @later_levels)
   live inherited = if start is some(began) {
     @as_entered.inheriting(began, @pairing)
   } else {
@@ -183,7 +186,8 @@ pub view DataDialog(start: Source?, warning: Text?, on.accept: Source, on.close)
           :refused(problem) => <p class="alert danger" role="alert">{problem.message()}</p>
           :read(dataset, warnings) => {
             <Levels dataset={dataset} names={@source.names} on.rename={rename(value.0, value.1)}/>
-            if notice_of_moves(@moves, dataset) is some(words) {
+            if notice_of_moves(@pairing.moves(@first_levels, @later_levels), dataset)
+                is some(words) {
               <p class="alert warning" role="status">{words}</p>
             }
             for words in warnings { <p class="alert warning" role="status">{words}</p> }
@@ -193,7 +197,11 @@ pub view DataDialog(start: Source?, warning: Text?, on.accept: Source, on.close)
     </div>
     <footer>
       <button on.click={on.close()}>"Cancel"</button>
-      <button class="primary" disabled={@reading is not :read(_, _)} on.click={on.accept(@source)}>
+      <button
+        class="primary"
+        disabled={@reading is not :read(_, _)}
+        on.click={on.accept((@source, @pairing))}
+      >
         "Set this table"
       </button>
     </footer>
