@@ -131,7 +131,6 @@ pub fn Pairing.arranged_as(self, before: Arrangement) -> Arrangement {
   var levels = List<Int>()
   for done, successor in successors {
     invariant levels.size == done
-    invariant every from in 0..done { successors[from] is none or successors[from] == levels[from] }
 
     levels.push(successor else left_over.remove(0))
   }

@@ -108,6 +108,7 @@ fn settled_looks(wanted: [Text], labels: [Text], places: [Int]) -> (List<Text>, 
 
   var looks = wanted.list()
   loop {
+    // Only one label gives up a look at a time, so another always keeps it.
     invariant have_given_way(looks, wanted, labels, places)
 
     twice = repeated(looks)
