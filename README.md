@@ -64,8 +64,8 @@ REVIEWS.md has the known bugs.
 
 - Proved: a figure keeps all its digits, signs and other characters in order. Only its commas, points,
   spaces and apostrophes can change, and a hyphen can become a minus, by the rule below. In a value
-  that doesn't suit the mark, only the minus can change. None suits it that has a sign straight after a
-  comma, or digits straight after two points. In any other, every number is printed with
+  that doesn't suit the mark, only the minus can change. No value suits it that has a number's sign
+  straight after a comma, or digits after two points. In one that does suit, every number is printed with
   just its own units, and then a comma and its own decimals, and the first number lines up at its
   units. A figure is whole inside its column by the widths of Times, and columns don't overlap. A
   table is called too wide just when the least width that's found for it passes the measure, and no
@@ -186,8 +186,9 @@ in the undivided table, so Enter follows a row through all the parts before it b
 
 **"Print as"** is a field beside each label under Labels, and is empty at first. What you type takes
 effect on Enter or on leaving the field, as one step of Undo. Emptying it, or leaving only spaces and
-characters that aren't drawn, brings back the author's words. The dash for a blank label can be reworded too. A level's name, a lone column's
-heading and the values can't. While you're in the field, Ctrl+Z undoes your typing, as in any field.
+characters that aren't drawn, brings back the author's words. The dash for a blank label can be reworded
+too. A level's name, a lone column's heading and the values can't. While you're in the field, Ctrl+Z
+undoes your typing, as in any field.
 
 **A wording** is read as a label is, with its spaces tidied and its quotes curled, and applies to its own
 level only. It's used on the pages, in the LaTeX, in the outlines and where labels are read out. Widths,
@@ -214,10 +215,10 @@ there, then to the earlier. Levels with none of those in common aren't paired. A
 labels, counted from the left, or a row of headings, counted from the top. A typed name isn't a heading,
 and two levels that have no heading don't share one. The dash for a blank label counts as a label.
 
-**A level's wordings, order and typed name go with it,** and are dropped if it isn't paired. So does its
-place in the outlines, if the shape and the number of levels are unchanged. A new level that isn't paired
-then fills the place that's left. Otherwise the outlines are as the table came. A name that you type
-before you've finished with the text follows its level by the same rule, in a new table too.
+**A level's wordings, order and typed name go with it,** and are dropped if it isn't paired. Its place in
+the outlines goes with it too, if the shape and the number of levels are unchanged. A new level that isn't
+paired then fills the place that's left. Otherwise the outlines are as the table came. A name that you
+type before you've finished with the text follows its level by the same rule, in a new table too.
 
 **The dialog names each level that it takes to have moved,** which is one that's paired with a level in
 another place.
@@ -226,7 +227,7 @@ another place.
 and labels in the dialog, and then the pages.
 
 - Two levels with the same labels and no headings are taken to have stayed, even if you swapped them.
-  The dialog then says nothing. If they do have headings, correcting those two is taken for a move.
+  The dialog then says nothing. If they do have headings, swapping just those is taken for a move.
 - A level that replaces another in its place, or under its heading, is taken for it, and gets its name.
 - Labels count before headings. So where From and To share labels, an edit that gives To more of
   From's old labels than From keeps can be taken for a move.

@@ -1,5 +1,12 @@
 # Reviews
 
+**Still open** are bug 5 of the first review and bug 4 of the second. The other bugs are fixed. Of the
+gaps, these are settled as README.md now says: wordings that look alike or are shared, `[-0.5,-0.2]` and
+`[85,120]`, and typed names that were forgotten when a file was opened or the shape changed in an edit.
+
+One more is known, and is only on the screen. After an edit moves levels, a followed value is let go, or
+if those levels have the same labels, another value is followed in its place.
+
 ## 2027-01-09, at 74688b3
 
 I read the code and its claims, built the page, and drove it in Chromium. Below, a slash parts the lines
