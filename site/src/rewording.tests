@@ -258,6 +258,19 @@ test "a wording gives way to a label that an edit adds, and is still there if th
   expect on_page(tab, 1, ".of-rows") == ["K.", "Essex"] and notices(tab).is_empty()
 }
 
+test "a label with no values holds back a wording, until it's edited out" {
+  set_time_limit(120s)
+  text = "County;1900;1910 / Kent;1;2 / Total;; / All counties;4;6"
+  tab = open_with(in_lines(text))
+  show_labels(tab, "County")
+  print_as(tab, "All counties", "Total")
+  expect on_page(tab, 1, ".of-rows") == ["Kent", "All counties"]
+  expect notices(tab)
+    == ["“All counties” isn't printed as “Total”, since another label in County has those words."]
+  edit_data(tab, text.replace(" / Total;;", ""))
+  expect on_page(tab, 1, ".of-rows") == ["Kent", "Total"] and notices(tab).is_empty()
+}
+
 test "selecting a field's text doesn't drag its label, and dragging a label enters what was typed" {
   set_time_limit(120s)
   tab = open_with(moves)

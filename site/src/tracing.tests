@@ -1,6 +1,7 @@
 import test_tabs { BrowserTab, css, open_tab }
 import ./helpers {
-  begin_new_table, census, flip_dividing, in_lines, on_page, open_divided, open_with, wide_census,
+  begin_new_table, census, edit_data, flip_dividing, in_lines, on_page, open_divided, open_with,
+  wide_census,
 }
 
 with test_tabs
@@ -53,6 +54,17 @@ test "a followed value keeps its labels through a rearrangement, and is dropped 
   tab.click("Sample: Regression results, as a long list")
   tab.hover(css("h1"))
   expect readout(tab).starts_with("Point at a value")
+}
+
+test "a followed value is known by its labels through an edit, until I stop following it" {
+  set_time_limit(120s)
+  tab = open_with(in_lines("Town;V / Ely;7 / Rye;5"))
+  tab.click(css(".value", text: "5"))
+  edit_data(tab, "Town;V / Deal;3 / Ely;7 / Rye;6")
+  tab.hover(css("h1"))
+  expect readout(tab) == "6 Rye on page 1" and tab.count(css("#followed")) == 1
+  tab.click("Stop following")
+  expect readout(tab).starts_with("Point at a value") and tab.count(css("#followed")) == 0
 }
 
 test "the keys go from value to value" {

@@ -56,6 +56,19 @@ test "a table that can't be read says why, and Cancel leaves the desk as it was"
   expect tab.value("The table's text") == "" and tab.is_disabled("Set this table")
 }
 
+test "a split value, a stray quotation mark and a seventh level are each refused in their own words" {
+  tab = open_tab("/")
+  begin_new_table(tab, in_lines("Region,Workers / North,12 / South,7,5"))
+  expect warnings(tab)
+    == ["Line 3 has more cells than the headings. Is a decimal comma splitting a value?"]
+  tab.type("The table's text", in_lines(`Region;V / "North;1`))
+  expect warnings(tab) == ["Line 2 has a quotation mark or a line break out of place."]
+  tab.type("The table's text", in_lines("a;b;c;d;e;f;g;h / a;b;c;d;e;f;1;2"))
+  tab.type("Columns of labels", "6")
+  expect warnings(tab) == ["That makes 7 levels, and 6 is the most."]
+  expect tab.is_disabled("Set this table")
+}
+
 test "correcting a value keeps the arrangement, and how the other values are read" {
   tab = open_with("Region;Year;Tons\nNorth;1900;1,5\nNorth;1910;1.250")
   tab.click("Move Year to the columns")
@@ -79,6 +92,18 @@ test "a dropped file replaces the text, unless it isn't UTF-8" {
   expect first_value(tab) == "7 500, for Ely, Isle of."
   tab.click("Set this table")
   expect outlines(tab) == "Town / "
+}
+
+test "a file that's over a megabyte is refused, and the text stays as it was" {
+  set_time_limit(120s)
+  tab = open_tab("/")
+  text = in_lines("Town;V / Ely;7")
+  begin_new_table(tab, text)
+  tab.add_file("large.csv", "text/csv", "a".repeat(1_000_001).bytes)
+  tab.type(css("input[type=file]"), "large.csv")
+  expect warnings(tab) == ["That file is over a megabyte, which is too much for one table."]
+  expect tab.value("The table's text") == text
+  expect tab.texts(css(".found")) == ["1 value in 1 level. The first is 7, for Ely."]
 }
 
 test "a sample replaces the table and its caption" {
