@@ -1,12 +1,13 @@
 import json
 import test_tabs { BrowserTab, css, open_blank_tab, open_tab, role }
+import ./editing { Edit, Version }
 import ./files/guess { guess_source }
 import ./files/source { Shape, Source }
 import ./setting/layout { Caption }
 import ./table/rewording { Wording }
 import ./helpers {
   begin_correction, census, flip_dividing, on_page, open_fitted, open_job, open_with, outlines,
-  stored_job, verdict, with_source,
+  stored_job, verdict,
 }
 
 with test_tabs
@@ -79,7 +80,8 @@ fn Meddling.done_to(self, before: Job) -> Job {
     :rearranges => Job { ..before, arrangement: before.arrangement.transposed() }
     :reorders => before.with_order(0, ["South", "North"])
     :rewords => before.printing_as(0, "South", "S.")
-    :corrects => with_source(before, guess_source(census.replace("7,25", "8")))
+    :corrects =>
+      Edit(Version(before.source), guess_source(census.replace("7,25", "8"))).applied_to(before)
     :replaces => Job.of_sample(:grain, Book {})
   }
 }

@@ -8,7 +8,6 @@ import ./helpers {
 import ./job { Job }
 import ./setting/book { Book }
 import ./setting/layout { Caption }
-import ./table/pairing { Pairing }
 import ./table/rewording { words_for }
 
 with test_tabs
@@ -245,11 +244,9 @@ test "after any edit, each level has all that was set on the one it's paired wit
   before: Drawn,
   after: Drawn,
 ) {
-  (began, edited) = (before.marked_job(), after.source())
-  (was, now) = (began.source.text_levels(), edited.text_levels())
-  pairing = Pairing(was, now)
-  job = began.corrected(edited.inheriting(began.source, pairing), pairing)
-  expect_carried(before, after, job, not pairing.moves(was, now).is_empty())
+  began = before.marked_job()
+  made = Edit(Version(began.source), after.source())
+  expect_carried(before, after, made.applied_to(began), not made.moves.is_empty())
 }
 
 fn drawn(down: [Labels], across: [Labels]) -> Drawn {

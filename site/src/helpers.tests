@@ -1,10 +1,8 @@
 // Ways for the page tests to read the screen.
 import json
 import test_tabs { BrowserTab, css, open_blank_tab, open_tab, role, wait }
-import ./files/source { Source }
 import ./job { Job }
 import ./saved_job { SavedJob, read_saved_job }
-import ./table/pairing { Pairing }
 
 // The outlines, as in "Region Year / Sex".
 pub fn outlines(tab: BrowserTab) -> Text {
@@ -117,11 +115,6 @@ pub fn edit_data(tab: BrowserTab, text: Str) {
   begin_correction(tab)
   tab.type("The table's text", in_lines(text))
   tab.click("Set this table")
-}
-
-// The job once its text has been replaced, with no names or orders.
-pub fn with_source(job: Job, source: Source) -> Job {
-  job.corrected(source, Pairing(job.source.text_levels(), source.text_levels()))
 }
 
 pub fn stored_job(tab: BrowserTab) -> Job? {

@@ -4,8 +4,7 @@ import ./files/source { Problem, Source }
 import ./setting/book { Book }
 import ./setting/layout { Caption }
 import ./table/arrangement { Arrangement }
-import ./table/pairing { Pairing }
-import ./table/rewording { Wording, carried_over, with_wording }
+import ./table/rewording { Wording, with_wording }
 
 pub data Job {
   source: Source,
@@ -22,24 +21,6 @@ pub fn Job.new(source: Source, caption: Caption, book: Book) -> Job fails Proble
 
 pub fn Job.of_sample(sample: Sample, book: Book) -> Job {
   Job(sample.source(), sample.caption(), book) catch _ { panic("a sample can be read") }
-}
-
-// Takes a corrected text, whose names and orders have already gone by this pairing. The outlines
-// are kept if the table has the same shape and as many levels.
-pub fn Job.corrected(self, source: Source, pairing: Pairing) -> Job fails Problem {
-  received = source.read()
-  levels = received.dataset.levels
-  keeps_outlines = source.shape == @source.shape and levels.size == @arrangement.level_count()
-  Job {
-    ..self,
-    source,
-    arrangement: if keeps_outlines {
-      pairing.arranged_as(@arrangement)
-    } else {
-      received.arrangement
-    },
-    wordings: carried_over(@wordings, pairing, levels),
-  }
 }
 
 // Whether two jobs have the same text, read in the same way. Their labels may be in other orders.

@@ -1,11 +1,11 @@
 // A job as the browser keeps it between visits.
 import json { Json }
+import ./editing { Edit }
 import ./files/source { Problem, Source }
 import ./job { Job }
 import ./setting/book { Book }
 import ./setting/layout { Caption }
 import ./table/arrangement { Arrangement }
-import ./table/pairing { Pairing }
 import ./table/rewording { Wording }
 
 pub data SavedJob is Json {
@@ -35,10 +35,10 @@ pub fn SavedJob.job(self) -> Job? {
 }
 
 // Takes a mended text for a job that couldn't be read, which is an edit like any other.
-pub fn SavedJob.mended(self, source: Source, pairing: Pairing) -> Job fails Problem {
-  arrangement =
-    Arrangement.of(@rows, @columns, @rows.size + @columns.size) else source.read().arrangement
-  @arranged(arrangement).corrected(source, pairing)
+pub fn SavedJob.mended(self, mending: Edit) -> Job fails Problem {
+  arrangement = Arrangement.of(@rows, @columns, @rows.size + @columns.size)
+    else mending.source.read().arrangement
+  mending.applied_to(@arranged(arrangement))
 }
 
 fn SavedJob.arranged(self, arrangement: Arrangement) -> Job {

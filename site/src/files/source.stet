@@ -4,7 +4,7 @@ import json { Json }
 import ../table/arrangement { Arrangement, Side }
 import ../table/dataset { Dataset, Fact, Level, SameLabels }
 import ../table/figure { DecimalMark, Figure, FourDigits }
-import ../table/pairing { Pairing, TextLevel }
+import ../table/pairing { TextLevel }
 import ../table/wording { curled, tidied }
 import ./cells { Row, Separator, guess_separator, read_rows }
 import ./meaning {
@@ -42,10 +42,6 @@ pub data Source is Json {
 }
 
 pub fn Source.parted_by(self) -> Separator { @separator else guess_separator(@text) }
-
-pub fn Source.has_cells_of(self, other: Source) -> Bool {
-  @text == other.text and @shape == other.shape and @parted_by() == other.parted_by()
-}
 
 pub data Received { dataset: Dataset, arrangement: Arrangement }
 
@@ -145,15 +141,6 @@ pub fn Source.read(self) -> Received fails Problem {
   Received {
     dataset: checked(levels, facts, heading, lines),
     arrangement: @as_it_came(levels.size),
-  }
-}
-
-// This text, with the names and orders that were set on the levels of an earlier one.
-pub fn Source.inheriting(self, earlier: Source, pairing: Pairing) -> Source {
-  Source {
-    ..self,
-    names: pairing.carried(earlier.names, ""),
-    orders: pairing.carried(earlier.orders, []),
   }
 }
 

@@ -1,6 +1,7 @@
+import ../editing { Edit, Version }
 import ../files/guess { guess_source }
 import ../files/source { LabelColumns, Shape, Source }
-import ../helpers { in_lines, quoted, with_source }
+import ../helpers { in_lines, quoted }
 import ../job { Job }
 import ../setting/book { Book }
 import ../setting/layout { Caption }
@@ -166,7 +167,7 @@ fn level_after(level: Size, before: (Str, LabelColumns), after: (Str, LabelColum
   }) else panic("there are two")
 
   job = Job(was, Caption {}, Book {}).printing_as(level, "Kent", "K.")
-  with_source(job, now).wordings.first()?.level
+  Edit(Version(was), now).applied_to(job).wordings.first()?.level
 }
 
 test "a wording goes with its label, though another level has the same one" {

@@ -4,13 +4,13 @@ import router
 import uploads
 import extra/code_view { CodeField, Mark }
 import widgets/dialog
+import ../editing { Edit, TypedName, Version }
 import ../files/cells { Separator }
 import ../files/guess { guess_source }
 import ../files/source { HeadingRows, LabelColumns, Problem, Shape, Source, most_levels }
 import ../files/warnings { notice_of_moves, warnings_for }
 import ../table/dataset { Dataset }
 import ../table/figure { DecimalMark, FourDigits }
-import ../table/pairing { Pairing, TextLevel }
 
 const largest_file = 1_000_000
 const discard_question = "Discard what you've entered here?"
@@ -19,14 +19,7 @@ const example = "Region;Year;Men;Women\nNorth;1900;12,5;9,75\nNorth;1910;14,25;1
 
 type Reading = blank | refused(Problem) | read(dataset: Dataset, warnings: List<Text>)
 
-// `levels` are those that the text had when the name was typed, since it may be edited afterward.
-data TypedName { levels: List<TextLevel>, level: Size, name: Text }
-
-fn TypedName.level_among(self, levels: [TextLevel]) -> Size? {
-  Pairing(@levels, levels).successor(@level)
-}
-
-pub view DataDialog(start: Source?, warning: Text?, on.accept: (Source, Pairing), on.close) {
+pub view DataDialog(start: Source?, warning: Text?, on.accept: Edit, on.close) {
   var text: Text = start?.text else ""
   var typed_names = List<TypedName>()
   var four_digits: FourDigits = start?.four_digits else :spaced
@@ -49,41 +42,13 @@ pub view DataDialog(start: Source?, warning: Text?, on.accept: (Source, Pairing)
     four_digits: @four_digits,
   }
 
-  live first_levels = start?.text_levels() else []
-  live is_unedited = start is some(began) and began.has_cells_of(@as_entered)
-  live levels = if @is_unedited { @first_levels } else { @as_entered.text_levels() }
-
-  // A new table has no levels to pair with, so its own needn't be found.
-  live later_levels = if start is none { [] } else { @levels }
-  live pairing = Pairing(@first_levels, @later_levels)
-  live inherited = if start is some(began) {
-    @as_entered.inheriting(began, @pairing)
-  } else {
-    @as_entered
-  }
-
-  live source = Source { ..@inherited, names: level_names() }
+  live before = start.map(it => Version(it))
+  live pending = Edit(@before, @as_entered, @typed_names)
+  live source = @pending.source
   live reading = reading_of(@source)
-  live has_changes = if start is some(began) {
-    names = began.names.first_items(@first_levels.size)
-    Source { ..began, separator: began.parted_by(), names, orders: @source.orders } != @source
-  } else {
-    not @text.is_blank()
-  }
-
-  fn level_names() -> List<Text> {
-    var names = copy @inherited.names
-    for typed in @typed_names {
-      level = typed.level_among(@levels) else continue
-      names.grow_to(level + 1, "")
-      names[level] = typed.name
-    }
-
-    names
-  }
 
   task guard_changes {
-    run while @has_changes
+    run while @pending.has_changes
 
     await router.ask_before_leaving(discard_question)
   }
@@ -92,7 +57,7 @@ pub view DataDialog(start: Source?, warning: Text?, on.accept: (Source, Pairing)
   action dismiss() {
     skip if running
 
-    may_close = not @has_changes
+    may_close = not @pending.has_changes
       or await dialog.confirm(discard_question, accept: "Discard", decline: "Keep editing")
     if may_close { await on.close() }
   }
@@ -110,10 +75,7 @@ pub view DataDialog(start: Source?, warning: Text?, on.accept: (Source, Pairing)
     if start is none { @typed_names = [] }
   }
 
-  fn rename(level: Size, name: Str) {
-    others = @typed_names.filter(it => it.level_among(@levels) != level)
-    @typed_names = others + [TypedName { levels: @levels, level, name }]
-  }
+  fn rename(level: Size, name: Str) { @typed_names = @pending.names_with(level, name) }
 
   action open_file(file: File) {
     restart if running
@@ -186,8 +148,7 @@ pub view DataDialog(start: Source?, warning: Text?, on.accept: (Source, Pairing)
           :refused(problem) => <p class="alert danger" role="alert">{problem.message()}</p>
           :read(dataset, warnings) => {
             <Levels dataset={dataset} names={@source.names} on.rename={rename(value.0, value.1)}/>
-            if notice_of_moves(@pairing.moves(@first_levels, @later_levels), dataset)
-                is some(words) {
+            if notice_of_moves(@pending.moves, dataset) is some(words) {
               <p class="alert warning" role="status">{words}</p>
             }
             for words in warnings { <p class="alert warning" role="status">{words}</p> }
@@ -197,11 +158,7 @@ pub view DataDialog(start: Source?, warning: Text?, on.accept: (Source, Pairing)
     </div>
     <footer>
       <button on.click={on.close()}>"Cancel"</button>
-      <button
-        class="primary"
-        disabled={@reading is not :read(_, _)}
-        on.click={on.accept((@source, @pairing))}
-      >
+      <button class="primary" disabled={@reading is not :read(_, _)} on.click={on.accept(@pending)}>
         "Set this table"
       </button>
     </footer>

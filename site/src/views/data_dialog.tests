@@ -215,25 +215,25 @@ test "a table can be pasted and set with the keys alone" {
   expect outlines(tab) == "Region Year / Level 3"
 }
 
-table Edit | field: Str                        | entry: Str {
-  text     | "The table's text"                | "Region;Year;Men;Women\nEast;1920;1;2"
-  parting  | "The cells are parted by a"       | "bar"
-  years    | "Numbers of four digits are"      | "as typed, so 1914 stays 1914"
-  name     | "Name of level 3"                 | "Sex"
-  shape    | "Columns of labels"               | "3"
-  mark     | "The text writes decimals with a" | "point, so 1,234.5 is set as 1 234,5"
+table Change | field: Str                        | entry: Str {
+  text       | "The table's text"                | "Region;Year;Men;Women\nEast;1920;1;2"
+  parting    | "The cells are parted by a"       | "bar"
+  years      | "Numbers of four digits are"      | "as typed, so 1914 stays 1914"
+  name       | "Name of level 3"                 | "Sex"
+  shape      | "Columns of labels"               | "3"
+  mark       | "The text writes decimals with a" | "point, so 1,234.5 is set as 1 234,5"
 }
 
 test "no change in the dialog is dropped by Escape or a reload without asking" {
   set_time_limit(120s)
-  edit_made = each(Edit.all)
+  change = each(Change.all)
   tab = open_with(census)
   begin_correction(tab)
-  tab.type(edit_made.field, edit_made.entry)
-  typed = tab.value(edit_made.field)
+  tab.type(change.field, change.entry)
+  typed = tab.value(change.field)
   tab.press_in("Cancel", "escape")
   tab.click("Keep editing")
-  expect tab.value(edit_made.field) == typed
+  expect tab.value(change.field) == typed
   tab.reload()
   expect tab.browser_messages() == ["Leave site?"]
 }

@@ -2,12 +2,12 @@
 import icons { Icon }
 import widgets/menus
 import ../desk
+import ../editing { Edit }
 import ../files/samples { Sample }
 import ../files/source { Source }
 import ../job { Job }
 import ../saved_job { SavedJob }
 import ../setting/layout { Caption }
-import ../table/pairing { Pairing }
 import ./data_dialog { DataDialog }
 
 // A correction has the job that it began with, since another tab may put a different one on the
@@ -35,20 +35,20 @@ fn Errand.warning(self) -> Text? {
   }
 }
 
-fn Errand.job_for(self, source: Source, pairing: Pairing) -> Job {
+fn Errand.job_for(self, accepted: Edit) -> Job {
   match self {
-    :new_table => Job(source, Caption { number: "Table 1" }, desk.book)
-    :correction(began) => being_corrected(began).corrected(source, pairing)
-    :repair(saved) => saved.mended(source, pairing)
+    :new_table => Job(accepted.source, Caption { number: "Table 1" }, desk.book)
+    :correction(began) => accepted.applied_to(being_corrected(began))
+    :repair(saved) => saved.mended(accepted)
   }
 }
 
 pub view TableMenu() {
   var errand = desk.unread_job().map(saved => Errand.repair(saved))
 
-  fn accept(source: Source, pairing: Pairing) {
+  fn accept(accepted: Edit) {
     finished = @errand.take() else return
-    job = finished.job_for(source, pairing) catch _ {
+    job = finished.job_for(accepted) catch _ {
       panic("the dialog accepts only a text that it has read")
     }
 
@@ -77,7 +77,7 @@ pub view TableMenu() {
     <DataDialog
       start={errand.start()}
       warning={errand.warning()}
-      on.accept={accept(value.0, value.1)}
+      on.accept={accept(value)}
       on.close={@errand = none}
     />
   }
