@@ -28,6 +28,12 @@ pub type LabelColumns = Int where 0 <= it <= most_levels
 // Where the headings end and the values begin.
 pub data Shape is Json { heading_rows: HeadingRows, label_columns: LabelColumns }
 
+// Where each level is in the text. The columns of labels come first, and then the rows of headings.
+fn Shape.places(self) -> List<(Side, Int)> {
+  List.filled_by(@label_columns, column => (Side.rows, column))
+    + List.filled_by(@heading_rows, row => (Side.columns, row))
+}
+
 // A table as it came, and how to read it. `names` and `orders` are by level, and replace the name
 // and the order of labels that the text gives.
 pub data Source is Json {
@@ -90,15 +96,9 @@ pub fn Source.read(self) -> Received fails Problem {
   }
 
   rows = @rows()
-  if rows.size <= @shape.heading_rows { fail Problem.no_values }
-  (head, body) = (rows[..@shape.heading_rows], rows[@shape.heading_rows..])
-  width = used_width(head, body)
-  if width <= @shape.label_columns { fail Problem.no_values }
-
-  row_labels = labels_of_rows(body, @shape.label_columns)
-  column_labels = labels_of_columns(head, @shape.label_columns, width)
-  proof labels_are_meant(rows, @shape, width, row_labels, column_labels)
-  levels = @levels(head, body, row_labels, column_labels)
+  cells = Cells(rows, @shape)
+  Cells { head, body, row_labels, column_labels, .. } = cells
+  levels = @as_chosen(cells.levels())
   positions = label_positions(levels)
 
   var facts = List<Fact>(), lines = List<Int>()
@@ -147,25 +147,9 @@ pub fn Source.read(self) -> Received fails Problem {
 // The levels as the text has them, whatever has been set on them. If it's refused before its labels
 // are found, as a saved table may be, they're known only by their places.
 pub fn Source.text_levels(self) -> List<TextLevel> {
-  first = @shape.label_columns
-  levels = Source { ..self, names: [], orders: [] }.levels_alone() catch _ {
-    List.filled(first + @shape.heading_rows, Level { name: none, labels: [] })
+  Cells(@rows(), @shape).levels() catch _ {
+    @shape.places().map(place => TextLevel { place, heading: none, labels: [] })
   }
-
-  List.filled_by(levels.size, at => TextLevel {
-    place: if at < first { (:rows, at) } else { (:columns, at - first) },
-    heading: levels[at].name,
-    labels: levels[at].labels,
-  })
-}
-
-fn Source.levels_alone(self) -> List<Level> fails Problem {
-  rows = @rows()
-  if rows.size <= @shape.heading_rows { fail Problem.no_values }
-  (head, body) = (rows[..@shape.heading_rows], rows[@shape.heading_rows..])
-  (first, width) = (@shape.label_columns, used_width(head, body))
-  if width <= first { fail Problem.no_values }
-  @levels(head, body, labels_of_rows(body, first), labels_of_columns(head, first, width))
 }
 
 // Quotes are curled before any labels are compared, so those that then read the same are one.
@@ -179,6 +163,27 @@ fn Source.rows(self) -> List<Row> fails Problem {
     row = typed[at]
     row.curled_up_to(if at < @shape.heading_rows { row.cells.size } else { @shape.label_columns })
   })
+}
+
+// A text's rows, parted by its shape, and the labels of each row and each column of values.
+data Cells {
+  shape: Shape,
+  head: [Row],
+  body: [Row],
+  row_labels: List<List<Text>>,
+  column_labels: List<List<Text>>,
+}
+
+fn Cells.new(rows: [Row], shape: Shape) -> Cells fails Problem {
+  if rows.size <= shape.heading_rows { fail Problem.no_values }
+  (head, body) = (rows[..shape.heading_rows], rows[shape.heading_rows..])
+  width = used_width(head, body)
+  if width <= shape.label_columns { fail Problem.no_values }
+
+  row_labels = labels_of_rows(body, shape.label_columns)
+  column_labels = labels_of_columns(head, shape.label_columns, width)
+  proof labels_are_meant(rows, shape, width, row_labels, column_labels)
+  Cells { shape, head, body, row_labels, column_labels }
 }
 
 // How many columns the table has. A cell that's beyond the headings would have no label.
@@ -270,45 +275,54 @@ fn fill_merged(take paths: List<List<Text>>) -> List<List<Text>> {
   paths
 }
 
-fn Source.levels(
-  self,
-  head: [Row],
-  body: [Row],
-  rows: [List<Text>],
-  columns: [List<Text>],
-) -> List<Level> fails Problem {
-  claim if succeeds {
-    every level in result { has_no_repeats(level.labels) }
-  }
-
-  count = rows[0].size + columns[0].size
+// A lone column has no labels, so then the rows of headings aren't levels.
+fn Cells.levels(self) -> List<TextLevel> fails Problem {
+  count = @row_labels[0].size + @column_labels[0].size
   if count == 0 { fail Problem.no_levels }
   if count > most_levels { fail Problem.too_many_levels(count) }
-  List.filled_by(count, level => {
-    (paths, depth) = if level < rows[0].size {
-      (rows, level)
-    } else {
-      (columns, level - rows[0].size)
-    }
-
-    var listed = List<List<Text>>()
-    for at, path in paths {
-      if not @is_idle_blank(head, body, level, at) { listed.push(path[..=depth]) }
-    }
-
-    Level { name: @name_of(level, head), labels: @in_order(level, agreed_order(listed)) }
+  @shape.places()[..count].map(((side, depth)) => match side {
+    :rows => @level_in_column(depth)
+    :columns => @level_in_row(depth)
   })
 }
 
-// Whether this row or column is blank at this level, and has no values either. The blank beside a
-// heading that has a line to itself isn't a label of the author's.
-fn Source.is_idle_blank(self, head: [Row], body: [Row], level: Int, at: Int) -> Bool {
-  first = @shape.label_columns
-  if level < first {
-    return body[at].cell(level).is_empty() and filled_width(body[at]) <= first
+fn Cells.level_in_column(self, column: Int) -> TextLevel {
+  labels = labels_at(column, @row_labels, row => {
+    @body[row].cell(column).is_empty() and filled_width(@body[row]) <= @shape.label_columns
+  })
+
+  heading = @head.map(row => row.cell(column)).last_where(cell => not cell.is_empty())
+  TextLevel { place: (:rows, column), heading: heading.map(it => Text(it)), labels }
+}
+
+fn Cells.level_in_row(self, row: Int) -> TextLevel {
+  labels = labels_at(row, @column_labels, at => {
+    column = @shape.label_columns + at
+    @head[row].cell(column).is_empty() and @body.all(it => it.cell(column).is_empty())
+  })
+
+  TextLevel { place: (:columns, row), heading: none, labels }
+}
+
+// `is_idle_blank` says which paths were blank at this depth, and have no values either. The blank
+// beside a heading that has a line to itself isn't a label of the author's.
+fn labels_at(depth: Int, paths: [List<Text>], is_idle_blank: fn(Int) -> Bool) -> List<Text> {
+  var listed = List<List<Text>>()
+  for at, path in paths {
+    if not is_idle_blank(at) { listed.push(path[..=depth]) }
   }
 
-  head[level - first].cell(first + at).is_empty() and body.all(it => it.cell(first + at).is_empty())
+  agreed_order(listed)
+}
+
+// The text's levels, with the names and the orders that the person has chosen.
+fn Source.as_chosen(self, levels: [TextLevel]) -> List<Level> {
+  claim every level in result { has_no_repeats(level.labels) }
+
+  List.filled_by(levels.size, at => Level {
+    name: @typed_name(at) else levels[at].heading,
+    labels: @in_order(at, levels[at].labels),
+  })
 }
 
 // The labels that the person has put in order come first, and then the rest. An order that was
@@ -322,12 +336,9 @@ fn Source.in_order(self, level: Int, labels: [Text]) -> List<Text> {
   Set.of(chosen + labels).keys()
 }
 
-fn Source.name_of(self, level: Int, head: [Row]) -> Text? {
-  typed = tidied(@names.get(level) else "")
-  if not typed.is_empty() { return curled(typed) }
-  if level >= @shape.label_columns { return none }
-  row = try head.last_where(row => not row.cell(level).is_empty())
-  Text(row.cell(level))
+fn Source.typed_name(self, level: Int) -> Text? {
+  typed = curled(tidied(try @names.get(level)))
+  if typed.is_empty() { none } else { typed }
 }
 
 // The position of each label in its level.
