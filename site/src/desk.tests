@@ -144,6 +144,15 @@ test "a table that was saved with no separator opens as it was, and has no chang
   expect not tab.is_visible("Set this table")
 }
 
+test "a name that an older edit left behind, for a level that's gone, is no change to discard" {
+  stored = saved_earlier("Town;Men;Women\nEly;1;2", [])
+  tab = open_stored(stored.replace(`"names":[]`, `"names":["","Sex","Year"]`))
+  expect outlines(tab) == "Sex Town / "
+  begin_correction(tab)
+  tab.press_in("Cancel", "escape")
+  expect not tab.is_visible("Set this table")
+}
+
 test "a wide table that was saved before it could be divided opens whole, and keeps the switch" {
   text = "Town;Men;Women\nEly;{"1".repeat(40)};{"2".repeat(40)}"
   tab = open_stored(

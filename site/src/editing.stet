@@ -1,5 +1,6 @@
 // What an edit of the data keeps. One pairing of the old levels with the new carries all that was
 // set on them: the names and orders in `Edit.new`, and the outlines and wordings in `applied_to`.
+import ./files/older_saves
 import ./files/source { Problem, Source }
 import ./job { Job }
 import ./table/pairing { Pairing, TextLevel }
@@ -8,12 +9,15 @@ import ./table/rewording { carried_over }
 // A source and the levels that its text has, which take a reading of the whole text to find.
 pub type Version { source: Source, levels: List<TextLevel> }
 
-pub fn Version.new(source: Source) -> Version { Version { source, levels: source.text_levels() } }
+pub fn Version.new(source: Source) -> Version {
+  levels = source.text_levels()
+  Version { source: older_saves.as_any_edit_leaves_it(source, levels.size), levels }
+}
 
 fn Version.has_cells_of(self, other: Source) -> Bool {
   @source.text == other.text
     and @source.shape == other.shape
-    and @source.parted_by() == other.parted_by()
+    and @source.separator == other.separator
 }
 
 // The text may be changed after a name is typed, so this has the version that it was typed for.
@@ -95,11 +99,8 @@ fn levels_to_pair(entered: Source, before: Version?, typed_names: [TypedName]) -
   if before is none and typed_names.is_empty() { none } else { entered.text_levels() }
 }
 
-// Orders can't be set in the dialog, so they're left out. So is what any edit would change in an
-// older saved table, which may have no separator, and names for levels that it no longer has.
+// An order can't be set in the dialog, so one that differs has only gone with its level.
 fn differs_from(source: Source, before: Version?) -> Bool {
-  version = before else return not source.text.is_blank()
-  began = version.source
-  names = began.names.first_items(version.levels.size)
-  Source { ..began, separator: began.parted_by(), names, orders: source.orders } != source
+  began = before?.source else return not source.text.is_blank()
+  Source { ..began, orders: source.orders } != source
 }

@@ -1,6 +1,7 @@
 // A job as the browser keeps it between visits.
 import json { Json }
 import ./editing { Edit }
+import ./files/older_saves
 import ./files/source { Problem, Source }
 import ./job { Job }
 import ./setting/book { Book }
@@ -42,8 +43,7 @@ pub fn SavedJob.mended(self, mending: Edit) -> Job fails Problem {
 }
 
 fn SavedJob.arranged(self, arrangement: Arrangement) -> Job {
-  // An older page could save a wording that has nothing to see.
-  wordings = @wordings.filter(it => not it.is_blank())
+  wordings = older_saves.without_blanks(@wordings)
   Job { source: @source, arrangement, caption: @caption, book: @book, wordings }
 }
 

@@ -6,12 +6,13 @@ import ../table/dataset { Dataset, Fact, Level, SameLabels }
 import ../table/figure { DecimalMark, Figure, FourDigits }
 import ../table/pairing { TextLevel }
 import ../table/wording { curled, tidied }
-import ./cells { Row, Separator, guess_separator, read_rows }
+import ./cells { Row, Separator, read_rows }
 import ./meaning {
   Place, are_facts_of, cell_at, filled_in_row, filled_places, has_curled_words, has_heading_of,
   has_lone_column, has_no_repeats, has_values_of, is_fact_of, is_joined_heading, label_at, label_of,
   row_size, value_at, written_label,
 }
+import ./older_saves
 import ./order { agreed_order }
 
 part proofs/source
@@ -38,7 +39,7 @@ fn Shape.places(self) -> List<(Side, Int)> {
 // and the order of labels that the text gives.
 pub data Source is Json {
   text: Text,
-  // This is none in a table that was saved before it could be chosen.
+  // Only an older saved table has none, so read this by `older_saves.separator_of`.
   separator: Separator? = none,
   shape: Shape,
   mark: DecimalMark,
@@ -46,8 +47,6 @@ pub data Source is Json {
   names: List<Text> = [],
   orders: List<List<Text>> = [],
 }
-
-pub fn Source.parted_by(self) -> Separator { @separator else guess_separator(@text) }
 
 pub data Received { dataset: Dataset, arrangement: Arrangement }
 
@@ -155,10 +154,14 @@ pub fn Source.text_levels(self) -> List<TextLevel> {
 // Quotes are curled before any labels are compared, so those that then read the same are one.
 fn Source.rows(self) -> List<Row> fails Problem {
   claim if succeeds {
-    read_rows(@text, @parted_by()) returns typed and has_curled_words(result, typed, @shape)
+    read_rows(@text, older_saves.separator_of(self)) returns typed
+      and has_curled_words(result, typed, @shape)
   }
 
-  typed = read_rows(@text, @parted_by()) catch error { fail Problem.bad_quotes(error.line) }
+  typed = read_rows(@text, older_saves.separator_of(self)) catch error {
+    fail Problem.bad_quotes(error.line)
+  }
+
   List.filled_by(typed.size, at => {
     row = typed[at]
     row.curled_up_to(if at < @shape.heading_rows { row.cells.size } else { @shape.label_columns })
@@ -325,14 +328,12 @@ fn Source.as_chosen(self, levels: [TextLevel]) -> List<Level> {
   })
 }
 
-// The labels that the person has put in order come first, and then the rest. An order that was
-// saved earlier may have straight quotes.
+// The labels that the person has put in order come first, and then the rest.
 fn Source.in_order(self, level: Int, labels: [Text]) -> List<Text> {
   claim has_no_repeats(result)
 
   found = Set.of(labels)
-  chosen =
-    (@orders.get(level) else []).map(label => curled(label)).filter(label => found.has(label))
+  chosen = older_saves.order_of(self, level).filter(label => found.has(label))
   Set.of(chosen + labels).keys()
 }
 

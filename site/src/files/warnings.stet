@@ -5,13 +5,14 @@ import ../table/figure { Figure, FourDigits }
 import ../table/wording { as_seen }
 import ./cells { lines_with_dittos, read_rows }
 import ./guess { evident_mark, values_in }
+import ./older_saves
 import ./source { Source }
 
 const most_named = 12
 
 // `dataset` is what the source was read as.
 pub fn warnings_for(source: Source, dataset: Dataset) -> List<Text> {
-  (text, separator) = (source.text[..], source.parted_by())
+  (text, separator) = (source.text[..], older_saves.separator_of(source))
   (rows, dittos) = (read_rows(text, separator), lines_with_dittos(text, separator)) catch _ {
     panic("the source has been read")
   }

@@ -7,6 +7,7 @@ import widgets/dialog
 import ../editing { Edit, TypedName, Version }
 import ../files/cells { Separator }
 import ../files/guess { guess_source }
+import ../files/older_saves
 import ../files/source { HeadingRows, LabelColumns, Problem, Shape, Source, most_levels }
 import ../files/warnings { notice_of_moves, warnings_for }
 import ../table/dataset { Dataset }
@@ -27,7 +28,7 @@ pub view DataDialog(start: Source?, warning: Text?, on.accept: Edit, on.close) {
   // For a new text, these follow the guess until the person chooses otherwise. For one that's being
   // corrected they stay as they were, so that a slip in one cell can't change how the rest are
   // read.
-  var separator: Separator? = start?.parted_by()
+  var separator: Separator? = start.map(it => older_saves.separator_of(it))
   var shape: Shape? = start?.shape
   var mark: DecimalMark? = start?.mark
   var file_notice = ""
@@ -124,7 +125,7 @@ pub view DataDialog(start: Source?, warning: Text?, on.accept: Edit, on.close) {
       <div class="stack">
         <label>
           "The cells are parted by a"
-          <select value={@source.parted_by()} on.change={part_by(value)}>
+          <select value={older_saves.separator_of(@source)} on.change={part_by(value)}>
             for choice in Separator.all { <option value={choice.name}>{choice.name}</option> }
           </select>
         </label>
