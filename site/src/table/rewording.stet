@@ -83,51 +83,59 @@ fn printed_labels(labels: [Text], level: Int, wordings: [Wording]) -> List<Text>
   if places.is_empty() { return labels }
   wanted = labels.map(label => words_for(wordings, level, label) else label)
   prove has_twins(labels) or every at, label in labels { wanted[at] == label or places.has(at) }
-  wanted_looks = wanted.map(as_seen)
-  (looks, twice) = settled_looks(wanted_looks, labels, places)
-  held = places.filter(at => looks[at] != wanted_looks[at] or twice.has(looks[at]))
-  printed = List.filled_by(labels.size, at => if held.has(at) { labels[at] } else { wanted[at] })
-  prove every at, words in printed { as_seen(words) == looks[at] }
-  printed
+  without_clashes(wanted, labels, places)
 }
 
-// How the labels will look, and which looks still come twice. The latest wording that clashes gives
-// way to the author's words, which may clash with another. `places` are those that have wordings.
-fn settled_looks(wanted: [Text], labels: [Text], places: [Int]) -> (List<Text>, Set<Text>) {
+// Wordings give way to the author's words one at a time, since those may clash with another.
+// `places` are the labels that have wordings, in the order that those were typed.
+fn without_clashes(wanted: [Text], labels: [Text], places: [Int]) -> List<Text> {
   require wanted.size == labels.size and places.all(at => 0 <= at < labels.size)
-  spec settled = result.0
-  spec repeats = result.1
-  claim have_given_way(settled, wanted, labels, places)
-  claim every at, look in settled {
-    repeats.has(look) == any other in 0..settled.size { other != at and settled[other] == look }
-  }
-
+  claim have_given_way(result, wanted, labels, places)
+  claim every at, words in result { words == wanted[at] or is_taken(wanted[at], result, at) }
   claim every at in places {
-    settled[at] == as_seen(labels[at]) or not repeats.has(settled[at])
+    result[at] == labels[at] or not is_taken(result[at], result, at)
   }
 
-  var looks = wanted.list()
+  var printed = wanted.list(), looks = wanted.map(as_seen)
   loop {
+    invariant have_given_way(printed, wanted, labels, places) and looks.size == printed.size
+    invariant every at, words in printed { looks[at] == as_seen(words) }
+
     // Only one label gives up a look at a time, so another always keeps it.
-    invariant have_given_way(looks, wanted, labels, places)
+    invariant every words in wanted { looks.has(as_seen(words)) }
+    invariant every at, words in printed {
+      words == wanted[at]
+        or looks[at] != as_seen(wanted[at])
+        or has_lasting_twin(at, looks, labels, places)
+    }
 
+    // The latest that clashes goes first. But it wouldn't end a clash to give up a wording that
+    // looks like its own label, so that one only goes if the others have left it clashing.
     twice = repeated(looks)
+    held = places.last_where(at => twice.has(looks[at]) and looks[at] != as_seen(labels[at]))
+      else places.last_where(at => twice.has(looks[at]) and printed[at] != labels[at])
+      else return printed
 
-    // It wouldn't end a clash to give up a wording that looks like its own label.
-    clash = places.last_where(at => twice.has(looks[at]) and looks[at] != as_seen(labels[at]))
-      else return (looks, twice)
-
-    looks[clash] = as_seen(labels[clash])
+    printed[held] = labels[held]
+    looks[held] = as_seen(labels[held])
   }
 }
 
-spec fn have_given_way(looks: [Text], wanted: [Text], labels: [Text], places: [Int]) -> Bool {
-  looks.size == wanted.size == labels.size
-    and (has_twins(wanted) or looks == wanted)
-    and every at, look in looks {
-      look == wanted[at]
-        or (places.has(at) and look == as_seen(labels[at]) and looks.has(wanted[at]))
+spec fn have_given_way(printed: [Text], wanted: [Text], labels: [Text], places: [Int]) -> Bool {
+  printed.size == wanted.size == labels.size
+    and (has_twins(wanted.map(as_seen)) or printed == wanted)
+    and every at, words in printed {
+      words == wanted[at] or (places.has(at) and words == labels[at])
     }
+}
+
+// Whether another label has the look of the one at `own`, and would even in the author's words.
+spec fn has_lasting_twin(own: Int, looks: [Text], labels: [Text], places: [Int]) -> Bool {
+  any at, look in looks {
+    at != own
+      and look == looks.get(own)
+      and (not places.has(at) or (labels.get(at) is some(label) and look == as_seen(label)))
+  }
 }
 
 fn repeated(labels: [Text]) -> Set<Text> {
