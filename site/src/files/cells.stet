@@ -2,7 +2,7 @@
 import csv
 import unicode
 import ../table/figure { is_gap, starts_with_number }
-import ../table/wording { curled, tidied }
+import ../table/tidying { curled, tidied }
 
 pub table Separator | sign: csv.Separator {
   tab               | '\t'

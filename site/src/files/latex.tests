@@ -8,7 +8,7 @@ import ../table/arrangement { arranged }
 import ../table/dataset { Fact, Level }
 import ../table/figure { Figure }
 import ../table/grid { dataset_of }
-import ../table/wording { curled }
+import ../table/tidying { curled }
 import ./guess { guess_source }
 import ./source { Received, Shape, Source }
 import ./tex { Tabular, floats_in, typeset }
@@ -189,24 +189,24 @@ test "no float of a long list is deeper than its page on the screen, in small ty
 }
 
 // Words that may be wrapped, or that reach above or below their line.
-table Wording | text: Str {
-  nothing     | ""
-  short       | "a"
-  tall        | "Ẫ"
-  deep        | "Ģ ş"
-  long        | "Écoles and other places of work, as they were given in the returns of that year"
+table Filler | text: Str {
+  nothing    | ""
+  short      | "a"
+  tall       | "Ẫ"
+  deep       | "Ģ ş"
+  long       | "Écoles and other places of work, as they were given in the returns of that year"
 }
 
-data Wordings {
-  label: Wording,
-  name: Wording,
-  mark: Wording,
-  number: Wording,
-  title: Wording,
-  note: Wording,
+data Fillers {
+  label: Filler,
+  name: Filler,
+  mark: Filler,
+  number: Filler,
+  title: Filler,
+  note: Filler,
 }
 
-fn Wordings.added_to(self, plain: Dataset) -> Dataset {
+fn Fillers.added_to(self, plain: Dataset) -> Dataset {
   levels = plain.levels.map(level => Level {
     name: if @name == :nothing { none } else { Text(@name.text) },
     labels: level.labels.map(label => "{label} {@label.text}"),
@@ -223,7 +223,7 @@ fn Wordings.added_to(self, plain: Dataset) -> Dataset {
 
 test "whatever spaces the book has, each float is as deep as its page, or a hair less" (
   case: Case,
-  words: Wordings,
+  words: Fillers,
   type_size: HalfPoints,
   is_turned: Bool,
 ) {
@@ -314,7 +314,7 @@ fn figures_in(tabular: Tabular) -> List<(Int, Text)> {
 
 test "a float of several parts is as deep as its page too, or a hair less" (
   cramped: Cramped,
-  words: Wordings,
+  words: Fillers,
   type_size: HalfPoints,
 ) {
   (dataset, arrangement) = (words.added_to(cramped.case.dataset()), cramped.case.arrangement())

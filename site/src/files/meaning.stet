@@ -4,7 +4,7 @@ import ../table/arrangement { Side }
 import ../table/dataset { Dataset, Fact, Level }
 import ../table/figure { DecimalMark, FourDigits }
 import ../table/printing { left_half, right_half }
-import ../table/wording { curled }
+import ../table/tidying { curled }
 import ./cells { Row }
 import ./source { Shape }
 

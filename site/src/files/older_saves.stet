@@ -1,7 +1,7 @@
 // All the allowances for a table that was saved by an older version of the page. Its source stays
 // as it was saved until it's edited, so it has to be read through these.
 import ../table/rewording { Wording }
-import ../table/wording { curled }
+import ../table/tidying { curled }
 import ./cells { Separator, guess_separator }
 import ./source { Source }
 

@@ -5,7 +5,7 @@ import ../table/arrangement { Arrangement, Side }
 import ../table/dataset { Dataset, Fact, Level, SameLabels }
 import ../table/figure { DecimalMark, Figure, FourDigits }
 import ../table/pairing { TextLevel }
-import ../table/wording { curled, tidied }
+import ../table/tidying { read_as_label }
 import ./cells { Row, Separator, read_rows }
 import ./meaning {
   Place, are_facts_of, cell_at, filled_in_row, filled_places, has_curled_words, has_heading_of,
@@ -338,7 +338,7 @@ fn Source.in_order(self, level: Int, labels: [Text]) -> List<Text> {
 }
 
 fn Source.typed_name(self, level: Int) -> Text? {
-  typed = curled(tidied(try @names.get(level)))
+  typed = read_as_label(try @names.get(level))
   if typed.is_empty() { none } else { typed }
 }
 

@@ -2,7 +2,7 @@
 // table can still be set.
 import ../table/dataset { Dataset, Level }
 import ../table/figure { Figure, FourDigits }
-import ../table/wording { as_seen }
+import ../table/tidying { as_seen }
 import ./cells { lines_with_dittos, read_rows }
 import ./guess { evident_mark, values_in }
 import ./older_saves

@@ -3,7 +3,9 @@ import ../table/dataset { Dataset }
 import ../table/grid { Grid, dataset_of }
 import ./gauge { width_when_set }
 
-// The ticket's rules, by setting every run of columns and trying every division.
+// Where README.md says to divide: never among a heading's columns that would fit by themselves,
+// then into the fewest parts, with the fewest columns in the fullest, and the most in the earliest.
+// This sets every run of columns, and tries every division.
 pub fn division_by_trial(dataset: Dataset, arrangement: Arrangement, measure: Size) -> List<Span>? {
   paths = Grid(dataset, arrangement).columns.paths
   var fitting = Set<Span>()

@@ -4,7 +4,7 @@ import ../table/arrangement { Arrangement }
 import ../table/dataset { Dataset }
 import ../table/spans { Span, are_kin, group_around, shared_headings, tile, whole_span }
 import ../table/stub { Line, figures_depth, row_lines }
-import ../table/wording { curled, tidied }
+import ../table/tidying { read_as_label }
 import ./book { Extent }
 import ./breaks {
   Height, TooShallow, break_pages, can_be_paged, fits, height_of, is_fair_break,
@@ -95,7 +95,7 @@ pub fn Layout.new(
   stack = Stack(dataset, arrangement, room.width, may_divide)
   pages: List<Span> = [whole_span(stack.rows)]
   (number, title, note) =
-    (as_printed(caption.number), as_printed(caption.title), as_printed(caption.note))
+    (read_as_label(caption.number), read_as_label(caption.title), read_as_label(caption.note))
   note_width = width_for_note(note, stack, room.width)
   var layout = Layout {
     number: paragraph(number, room.width - continued_width(), :bold),
@@ -122,8 +122,6 @@ pub fn Layout.new(
 
   layout
 }
-
-fn as_printed(entered: Str) -> Text { curled(tidied(entered)) }
 
 fn paragraph(text: Str, width: Int, style: Style) -> List<Text> {
   if text.is_blank() { [] } else { wrap(text, width, style) }

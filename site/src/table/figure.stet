@@ -4,7 +4,7 @@ import unicode
 import ./printing {
   after_point, as_decimals, as_lead, before_point, characters, digits, digits_size, first_point,
   first_start, grouped, grouped_digit, groups_size, has_only_decimals, has_sound_numbers,
-  is_after_bare_mark, is_after_letter, is_doubtful, is_doubtful_from, is_nil, is_suited,
+  is_after_bare_mark, is_after_letter, is_nil, is_run_on, is_run_on_from, is_suited,
   is_after_opening, keystrokes, left_half, right_half, separator_size, units_size,
 }
 
@@ -164,7 +164,7 @@ pub fn DecimalMark.suits_each_number(self, cell: Str) -> Bool {
   claim result == is_suited(cell, self)
 
   // A decimal comma would mislead there, whichever mark the author used.
-  claim if is_doubtful(cell) { not result }
+  claim if is_run_on(cell) { not result }
 
   if has_run_on_number(cell) { return false }
   var rest = cell
@@ -182,7 +182,7 @@ pub fn DecimalMark.suits_each_number(self, cell: Str) -> Bool {
 // In "[-0.5,-0.2]" decimal commas would look like the one between the numbers, and in "....512" the
 // last point may be a decimal mark or just a leader.
 fn has_run_on_number(cell: Str) -> Bool {
-  claim result == is_doubtful(cell)
+  claim result == is_run_on(cell)
 
   for at, byte in cell.bytes {
     if byte is ',' | '.' and begins_run_on(cell[at..]) { return true }
@@ -192,7 +192,7 @@ fn has_run_on_number(cell: Str) -> Bool {
 }
 
 fn begins_run_on(text: Str) -> Bool {
-  claim result == is_doubtful_from(text)
+  claim result == is_run_on_from(text)
 
   if text.strip_prefix("..") is some(rest) { return digit_run(rest) > 0 }
   signed = text.strip_prefix(",") else return false

@@ -64,7 +64,7 @@ test "a hyphen before a number is a minus after a bracket or a space" {
   expect shown("0.5 [-1.2, -0.3]", :point) == "0|,5 [−1,2, −0,3]"
 }
 
-test "other hyphens are set as they always were" {
+test "any other hyphen stays, unless it opens the cell and something follows the units" {
   expect shown("1.5-2.5", :point) == "1|,5-2,5" and shown("1 - 2", :point) == "1| - 2"
   expect shown("<-1", :point) == "<-1|" and shown("5 (-)", :point) == "5| (-)"
   expect shown("-(0.5)", :point) == "−(0|,5)" and shown("- 0.5", :point) == "− 0|,5"

@@ -4,7 +4,7 @@ import ./figure { DecimalMark, Figure, FourDigits }
 import ./printing {
   after_point, as_decimals, as_lead, before_point, decimal_sign, digits, digits_size, first_point,
   first_start, grouped, grouped_digit, groups_size, has_only_decimals, has_sound_numbers,
-  is_after_bare_mark, is_after_letter, is_doubtful, left_half, numerals_size, right_half,
+  is_after_bare_mark, is_after_letter, is_run_on, left_half, numerals_size, right_half,
   separator_size, units_size,
 }
 
@@ -28,7 +28,7 @@ pub proof fn numbers_keep_their_size(
   require numbers.size > 0 and cell.bytes == written(numbers, mark) + tail
   require every number in numbers { number.is_well_written(mark) }
   require every number in numbers[1..] { number.stands_apart(mark) }
-  require has_no_digit(tail) and not is_doubtful(cell)
+  require has_no_digit(tail) and not is_run_on(cell)
   claim if Figure.read(cell, mark, four_digits) returns figure {
     numerals(figure.left) == numerals(numbers[0].lead) + numbers[0].units()
       and numerals(figure.left) + numerals(figure.right) == meant(numbers) + numerals(tail)

@@ -38,7 +38,7 @@ pub spec fn right_half(cell: [u8], mark: DecimalMark, four_digits: FourDigits) -
 }
 
 pub spec fn is_suited(cell: [u8], mark: DecimalMark) -> Bool {
-  not is_doubtful(cell) and has_sound_numbers(cell, mark)
+  not is_run_on(cell) and has_sound_numbers(cell, mark)
 }
 
 // No number of the cell has a stray comma or point before it, or among its digits.
@@ -53,12 +53,13 @@ pub spec fn has_sound_numbers(cell: [u8], mark: DecimalMark) -> Bool {
     and has_sound_numbers(rest[numerals_size(rest)..], mark)
 }
 
-// A number's sign comes straight after a comma, or its digits straight after two points.
-pub spec fn is_doubtful(cell: [u8]) -> Bool {
-  any at in 0..cell.size { is_doubtful_from(cell[at..]) }
+// A number runs on from what's before it if its sign comes straight after a comma, or its digits
+// straight after two points.
+pub spec fn is_run_on(cell: [u8]) -> Bool {
+  any at in 0..cell.size { is_run_on_from(cell[at..]) }
 }
 
-pub spec fn is_doubtful_from(text: [u8]) -> Bool {
+pub spec fn is_run_on_from(text: [u8]) -> Bool {
   (text.starts_with("..") and digits_size(text[2..]) > 0)
     or ((text.starts_with(",-") or text.starts_with(",+")) and is_number_next(text[2..]))
     or (text.starts_with(",±") and is_number_next(text[3..]))

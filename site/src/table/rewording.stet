@@ -2,7 +2,7 @@
 import json { Json }
 import ./dataset { Dataset, Level }
 import ./pairing { Pairing }
-import ./wording { as_seen, curled, tidied }
+import ./tidying { as_seen, curled, read_as_label, tidied }
 
 // `label` is the author's. A table's wordings are kept in the order that they were typed.
 pub data Wording is Json { level: Size, label: Text, words: Text }
@@ -15,7 +15,7 @@ pub fn words_for(wordings: [Wording], level: Int, label: Str) -> Text? {
   wordings.last_where(it => it.is_for(level, label))?.words
 }
 
-// What's typed is read as a label is. If that leaves nothing to see, the label has no wording.
+// If what's typed has nothing to see, the label has no wording.
 pub fn with_wording(wordings: [Wording], level: Size, label: Str, typed: Str) -> List<Wording> {
   spec meant = curled(tidied(typed))
   claim (words_for(result, level, label) else "")
@@ -24,7 +24,7 @@ pub fn with_wording(wordings: [Wording], level: Size, label: Str, typed: Str) ->
   claim result.filter(it => not it.is_for(level, label))
     == wordings.filter(it => not it.is_for(level, label))
 
-  wording = Wording { level, label, words: curled(tidied(typed)) }
+  wording = Wording { level, label, words: read_as_label(typed) }
   others = wordings.filter(it => not it.is_for(level, label))
   if wording.is_blank() { return others }
   if words_for(wordings, level, label) == wording.words { wordings } else { others + [wording] }

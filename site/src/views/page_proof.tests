@@ -7,7 +7,7 @@ import ../job { Job }
 import ../setting/layout { Caption }
 import ../setting/metrics { Style, characters_of_times, width_of }
 import ../table/figure
-import ../table/wording { curled }
+import ../table/tidying { curled }
 
 with test_tabs
 

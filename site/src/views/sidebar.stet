@@ -1,6 +1,6 @@
 import widgets/tabs
 import ./advice { Advice }
-import ./label_order { LabelOrder }
+import ./label_settings { LabelSettings }
 import ./outlines { Outlines }
 import ./settings { CaptionSettings, PageSettings }
 
@@ -30,7 +30,7 @@ pub view Sidebar() {
           <Outlines/>
           <Advice/>
         }
-        :labels => <LabelOrder/>
+        :labels => <LabelSettings/>
         :page => <PageSettings/>
         :caption => <CaptionSettings/>
       }

@@ -17,7 +17,7 @@ proof fn halves_keep_their_size(
   require numbers.size > 0 and has_no_digit(tail)
   require every number in numbers { number.is_well_written(mark) }
   require every number in numbers[1..] { number.stands_apart(mark) }
-  require not is_doubtful(written(numbers, mark) + tail)
+  require not is_run_on(written(numbers, mark) + tail)
 
   spec cell = written(numbers, mark) + tail
   claim numerals(left_half(cell, mark, four_digits))

@@ -9,6 +9,10 @@ const rare_line_ends: List<Text> = ["\u{b}", "\u{85}", "\u{2028}", "\u{2029}"]
 // nothing.
 const soft_hyphen = "\u{ad}"
 
+// A label's cell is tidied and then curled. Names, wordings and the caption are read in the same
+// way.
+pub fn read_as_label(entered: Str) -> Text { curled(tidied(entered)) }
+
 pub fn tidied(entered: Str) -> Text {
   var text = Text(unicode.trim(entered))
   for line_end in rare_line_ends {

@@ -3,7 +3,7 @@ import extra/sortable { Sortable }
 import ../desk
 import ../table/rewording { words_for }
 
-pub view LabelOrder() {
+pub view LabelSettings() {
   var chosen = 0
 
   // Another table may have fewer levels.
