@@ -1,13 +1,13 @@
 import json
-import test_tabs { BrowserTab, css, open_blank_tab, open_tab, role }
+import test_tabs { css, open_tab, role }
 import ./editing { Edit, Version }
 import ./files/guess { guess_source }
 import ./files/source { Shape, Source }
 import ./setting/layout { Caption }
 import ./table/rewording { Wording }
 import ./helpers {
-  begin_correction, census, flip_dividing, on_page, open_fitted, open_job, open_with, outlines,
-  stored_job, verdict,
+  begin_correction, census, flip_dividing, on_page, open_fitted, open_job, open_saved, open_stored,
+  open_with, outlines, stored_job, verdict,
 }
 
 with test_tabs
@@ -63,8 +63,7 @@ test "the page goes on working when nothing can be saved" {
 test "a correction isn't printed under the caption of a table from another tab" {
   first = open_with(census)
   second = open_tab("/")
-  first.click("Table")
-  first.click("Edit this table's data…")
+  begin_correction(first)
   second.click("Table")
   second.click("Sample: Regression results, as a long list")
   first.click("Set this table")
@@ -93,8 +92,7 @@ test "a correction keeps what another tab did meanwhile, or else says that it wo
   theirs = meddling.done_to(mine)
   corrected = census.replace("0,125", "0,5")
   tab = open_job(mine)
-  tab.click("Table")
-  tab.click("Edit this table's data…")
+  begin_correction(tab)
   tab.type("The table's text", corrected)
   tab.store(:local, "job", json.encode(SavedJob.of(theirs)))
 
@@ -105,15 +103,6 @@ test "a correction keeps what another tab did meanwhile, or else says that it wo
   expect stored_job(tab) == Job { ..kept, source: Source { ..kept.source, text: corrected } }
   tab.click("Undo")
   expect stored_job(tab) == theirs
-}
-
-fn open_saved(left: SavedJob) -> BrowserTab { open_stored(json.encode(left)) }
-
-fn open_stored(text: Str) -> BrowserTab {
-  tab = open_blank_tab()
-  tab.store(:local, "job", text)
-  tab.visit("/")
-  tab
 }
 
 test "a saved table that's now refused is offered for mending" {

@@ -2,15 +2,11 @@
 import test_tabs { BrowserTab, css, open_tab, role }
 import ./files/tex { floats_in }
 import ./helpers {
-  begin_new_table, flip_dividing, in_lines, latex_of, on_page, open_divided, verdict, wide_census,
-  years,
+  begin_new_table, flip_dividing, in_lines, latex_of, needs, on_page, open_divided, verdict,
+  wide_census, years,
 }
 
 with test_tabs
-
-fn needs(tab: BrowserTab, width: Str) -> Bool {
-  tab.is_visible("It needs {width} mm, and the measure is 120 mm.")
-}
 
 // The headings over each of a float's parts, tier by tier.
 fn heads_in_latex(tab: BrowserTab) -> List<List<List<Text>>> {

@@ -2,8 +2,8 @@
 import test_tabs { BrowserTab, css, open_tab }
 import ./files/source { Shape, Source }
 import ./helpers {
-  begin_correction, begin_new_table, drag_label, in_lines, on_page, open_job, open_with, outlines,
-  print_as, show_labels, stored_job,
+  begin_correction, begin_new_table, drag_label, edit_data, in_lines, on_page, open_job, open_with,
+  outlines, print_as, retype, show_labels, stored_job, warnings,
 }
 import ./job { Job }
 import ./setting/book { Book }
@@ -11,15 +11,6 @@ import ./setting/layout { Caption }
 import ./table/rewording { words_for }
 
 with test_tabs
-
-fn retype(tab: BrowserTab, text: Str) { tab.type("The table's text", in_lines(text)) }
-
-fn begin_edit(tab: BrowserTab, text: Str) {
-  begin_correction(tab)
-  retype(tab, text)
-}
-
-fn warnings(tab: BrowserTab) -> List<Text> { tab.texts(css(".data .alert")) }
 
 const move_opening = "These levels seem to have moved, and what you set on each goes with it: "
 
@@ -45,7 +36,8 @@ test "wordings stay over their own values when two rows of headings change place
   show_labels(tab, "Level 2")
   print_as(tab, "Men", "Males")
   print_as(tab, "Total", "Both sexes")
-  begin_edit(tab, ";Town;;Total; / County;Men;Total;Men;Total / Kent;1;3;2;4")
+  begin_correction(tab)
+  retype(tab, ";Town;;Total; / County;Men;Total;Men;Total / Kent;1;3;2;4")
   said = warnings(tab)
   tab.click("Set this table")
   for _ in 0..2 {
@@ -74,7 +66,8 @@ test "a typed name and a place in the outlines go with a level that's moved, or 
   begin_named(tab)
   tab.click("Set this table")
   tab.click("Move Sex to the rows")
-  begin_edit(tab, by_place)
+  begin_correction(tab)
+  retype(tab, by_place)
   expect listed_levels(tab) == [": Kent", "Place: Town, Country", "Sex: Men, Women"]
   expect warnings(tab) == ["{move_opening}Place (was level 3), Sex (was level 2)."]
   tab.click("Set this table")
@@ -82,7 +75,8 @@ test "a typed name and a place in the outlines go with a level that's moved, or 
   expect on_page(tab, 1, ".heading") == ["Town", "Country", "Kent", "Men", "Women"]
   expect values_as_read(tab) == ["1", "2", "3", "4"]
 
-  begin_edit(tab, by_place.replace("Men", "M").replace("Women", "F"))
+  begin_correction(tab)
+  retype(tab, by_place.replace("Men", "M").replace("Women", "F"))
   expect warnings(tab) == []
   tab.click("Set this table")
   expect on_page(tab, 1, ".words text") == ["Table 1", "County, Sex"]
@@ -100,13 +94,15 @@ test "wordings and an order outlast corrected headings, and then a level that's 
   show_labels(tab, "Parish")
   print_as(tab, "Kent", "K.")
   drag_label(tab, "Essex", onto: "Kent")
-  begin_edit(tab, "County;Parish;1900;1910 / {body}")
+  begin_correction(tab)
+  retype(tab, "County;Parish;1900;1910 / {body}")
   expect warnings(tab) == []
   tab.click("Set this table")
   expect on_page(tab, 1, ".of-rows") == rows
   expect on_page(tab, 1, ".words text") == ["Table 1", "County, Parish"]
 
-  begin_edit(tab, "Region;County;Parish;1900;1910 / South;{body.replace(" / ", " / ;")}")
+  begin_correction(tab)
+  retype(tab, "Region;County;Parish;1900;1910 / South;{body.replace(" / ", " / ;")}")
   tab.type("Columns of labels", "3")
   expect listed_levels(tab)[1] == ": Essex, Kent"
   expect warnings(tab) == ["{move_opening}County (was level 1), Parish (was level 2)."]
@@ -119,8 +115,7 @@ test "levels that have the same labels are told apart by their headings" {
   tab = open_with(in_lines("From;To;V / A;B;1 / B;A;2"))
   show_labels(tab, "From")
   print_as(tab, "A", "Ayr")
-  begin_edit(tab, "To;From;V / B;A;1 / A;B;2")
-  tab.click("Set this table")
+  edit_data(tab, "To;From;V / B;A;1 / A;B;2")
   expect on_page(tab, 1, ".words text") == ["Table 1", "From, To"]
   expect on_page(tab, 1, ".of-rows") == ["Ayr", "B", "B", "A"]
   expect on_page(tab, 1, ".value") == ["1", "2"]
@@ -266,7 +261,8 @@ test "the dialog does the same, where a level is added, removed, replaced or sen
 
   edited = after.source()
   tab = open_job(before.marked_job())
-  begin_edit(tab, edited.text)
+  begin_correction(tab)
+  retype(tab, edited.text)
   tab.type("Columns of labels", "{edited.shape.label_columns}")
   has_moves = tab.has_text(css(".data"), move_opening)
   tab.click("Set this table")
@@ -281,8 +277,7 @@ test "however the levels of a text are shuffled, the pages stay as they were" {
   (before, after) = (drawn(sent[..1], sent[1..]), drawn(shuffled[..1], shuffled[1..]))
   tab = open_job(before.marked_job())
   words = on_page(tab, 1, ":is(.heading, .words)")
-  begin_edit(tab, after.source().text)
-  tab.click("Set this table")
+  edit_data(tab, after.source().text)
   expect on_page(tab, 1, ":is(.heading, .words)") == words
 }
 

@@ -1,4 +1,4 @@
-// Ways for the page tests to read the screen.
+// What tests of several files share, most of it to work the page and to read its screen.
 import json
 import test_tabs { BrowserTab, css, open_blank_tab, open_tab, role, wait }
 import ./job { Job }
@@ -12,6 +12,14 @@ pub fn outlines(tab: BrowserTab) -> Text {
 }
 
 pub fn verdict(tab: BrowserTab) -> Text { tab.texts(css(".verdict strong")).join("") }
+
+// Whether the verdict gives just this width, and this measure.
+pub fn needs(tab: BrowserTab, width: Str, measure: Int = 120) -> Bool {
+  tab.is_visible("It needs {width} mm, and the measure is {measure} mm.")
+}
+
+// The data dialog's warnings, or its refusal.
+pub fn warnings(tab: BrowserTab) -> List<Text> { tab.texts(css(".data .alert")) }
 
 // What matches a selector on one page, counting from 1.
 pub fn on_page(tab: BrowserTab, page: Int, selector: Str) -> List<Text> {
@@ -51,6 +59,14 @@ pub fn begin_correction(tab: BrowserTab) {
   tab.click("Edit this table's data…")
 }
 
+pub fn retype(tab: BrowserTab, text: Str) { tab.type("The table's text", in_lines(text)) }
+
+pub fn edit_data(tab: BrowserTab, text: Str) {
+  begin_correction(tab)
+  retype(tab, text)
+  tab.click("Set this table")
+}
+
 // Exports the table, and returns the file's text.
 pub fn latex_of(tab: BrowserTab) -> Text {
   tab.click("Export")
@@ -58,13 +74,17 @@ pub fn latex_of(tab: BrowserTab) -> Text {
   tab.downloads().last()?.text() else panic("nothing was downloaded")
 }
 
-// Opens the page as if this job had been left on the desk.
-pub fn open_job(job: Job) -> BrowserTab {
+// Opens the page as if an earlier visit had left this in the browser's storage.
+pub fn open_stored(text: Str) -> BrowserTab {
   tab = open_blank_tab()
-  tab.store(:local, "job", json.encode(SavedJob.of(job)))
+  tab.store(:local, "job", text)
   tab.visit("/")
   tab
 }
+
+pub fn open_saved(left: SavedJob) -> BrowserTab { open_stored(json.encode(left)) }
+
+pub fn open_job(job: Job) -> BrowserTab { open_saved(SavedJob.of(job)) }
 
 // A table that's written on one line, with " / " between its lines.
 pub fn in_lines(text: Str) -> Text { text.replace(" / ", "\n") }
@@ -109,12 +129,6 @@ pub fn print_as(tab: BrowserTab, label: Str, words: Str) {
 pub fn drag_label(tab: BrowserTab, label: Str, onto: Str) {
   tab.drag(css(".labels .label", text: label), css(".labels .label", text: onto))
   wait(1s)
-}
-
-pub fn edit_data(tab: BrowserTab, text: Str) {
-  begin_correction(tab)
-  tab.type("The table's text", in_lines(text))
-  tab.click("Set this table")
 }
 
 pub fn stored_job(tab: BrowserTab) -> Job? {

@@ -2,15 +2,11 @@
 import test_tabs { BrowserTab, css, open_tab, role, wait }
 import ./files/tex { floats_in }
 import ./helpers {
-  begin_correction, begin_new_table, drag_label, edit_data, field, in_lines, latex_of, on_page,
-  open_divided, open_with, print_as, show_labels, verdict, years,
+  begin_correction, begin_new_table, drag_label, edit_data, field, in_lines, latex_of, needs,
+  on_page, open_divided, open_with, print_as, retype, show_labels, verdict, years,
 }
 
 with test_tabs
-
-fn needs(tab: BrowserTab, width: Str) -> Bool {
-  tab.has_text(css(".verdict"), "It needs {width} mm,")
-}
 
 // The first sample on its side, with its occupations listed.
 fn open_turned() -> BrowserTab {
@@ -26,7 +22,7 @@ test "the sample fits on its side once Manufacturing is Mfg., and the author's w
   tab = open_turned()
   expect verdict(tab) == "Too wide by 18,4 mm" and tab.value(field("Manufacturing")) == ""
   print_as(tab, "Manufacturing", "Mfg.")
-  expect verdict(tab) == "Fits on 2 pages" and needs(tab, "188,1")
+  expect verdict(tab) == "Fits on 2 pages" and needs(tab, "188,1", measure: 190)
 
   // The model of TeX only knows the upright kind of float.
   latex = latex_of(tab).replace("sidewaystable", "table")
@@ -54,14 +50,14 @@ test "each wording is a step of Undo, is there after a reload, and goes when its
   pages = tab.texts(css(".page"))
   print_as(tab, "Manufacturing", "Mfg.")
   print_as(tab, "Professions", "Prof.")
-  expect needs(tab, "176,3")
+  expect needs(tab, "176,3", measure: 190)
   tab.click("Undo")
-  expect needs(tab, "188,1") and tab.value(field("Professions")) == ""
+  expect needs(tab, "188,1", measure: 190) and tab.value(field("Professions")) == ""
   tab.click("Redo")
-  expect needs(tab, "176,3")
+  expect needs(tab, "176,3", measure: 190)
   tab.reload()
   show_labels(tab, "Occupation")
-  expect needs(tab, "176,3") and tab.value(field("Professions")) == "Prof."
+  expect needs(tab, "176,3", measure: 190) and tab.value(field("Professions")) == "Prof."
   print_as(tab, "Manufacturing", "")
   print_as(tab, "Professions", " ")
   expect verdict(tab) == "Too wide by 18,4 mm" and tab.texts(css(".page")) == pages
@@ -183,7 +179,7 @@ test "a wording stays with its cells when the levels are renamed, or another is 
   tab.click("Set this table")
   expect on_page(tab, 1, ".heading") == ["Kent", "Essex", "K.", "Essex"]
   begin_correction(tab)
-  tab.type("The table's text", in_lines("Year;From;Kent;Essex / 1900;Kent;1;2 / ;Essex;3;4"))
+  retype(tab, "Year;From;Kent;Essex / 1900;Kent;1;2 / ;Essex;3;4")
   tab.type("Columns of labels", "2")
   tab.click("Set this table")
   expect on_page(tab, 1, ".heading") == ["Kent", "Essex", "1900", "K.", "Essex"]

@@ -8,18 +8,28 @@ with test_tabs
 
 fn readout(tab: BrowserTab) -> Text { tab.texts(css(".readout p"))[0] }
 
+// The headings that are marked, each with its place among those of the page.
+fn marked_headings(tab: BrowserTab) -> List<Text> {
+  marks = tab.bounding_boxes(css(".highlights :is(.in-rows, .in-columns):not(.faint)"))
+  texts = tab.texts(css(".heading"))
+  var marked = List<Text>()
+  for at, box in tab.bounding_boxes(css(".heading")) {
+    (x, y) = (box.x + box.width / 2.0, box.y + box.height / 2.0)
+    if marks.any(it => it.x < x < it.x + it.width and it.y < y < it.y + it.height) {
+      marked.push("{at} {texts[at]}")
+    }
+  }
+
+  marked
+}
+
 test "pointing at a value marks its own headings, and no others" {
   tab = open_with(census)
   tab.hover(css(".value", text: "7,25"))
   expect readout(tab) == "7,25 South 1900 Women on page 1"
-  marks = tab.bounding_boxes(css(".highlights .in-rows, .highlights .in-columns"))
-  middles =
-    tab.bounding_boxes(css(".heading")).map(it => (it.x + it.width / 2.0, it.y + it.height / 2.0))
-  are_marked = middles.map(
-    ((x, y)) => marks.any(it => it.x < x < it.x + it.width and it.y < y < it.y + it.height)
-  )
   expect tab.texts(css(".heading")) == ["Men", "Women", "North", "1900", "1910", "South", "1900"]
-  expect are_marked == [false, true, false, false, false, true, true]
+  expect marked_headings(tab) == ["1 Women", "5 South", "6 1900"]
+  expect tab.count(css(".highlights .faint")) == 0
 }
 
 test "a heading says what it spans" {
@@ -84,10 +94,7 @@ test "the heading over all the values says what it spans, for as long as it's th
   begin_new_table(tab, "Town;\nEly;7\nWells;5")
   tab.type("Rows of headings", "1")
   tab.click("Set this table")
-  tab.click("Table")
-  tab.click("Edit this table's data…")
-  tab.type("The table's text", "Town;Souls\nEly;7\nWells;5")
-  tab.click("Set this table")
+  edit_data(tab, "Town;Souls\nEly;7\nWells;5")
   tab.hover(css(".heading", text: "Souls"))
   expect readout(tab) == "Souls spans 1 column, with 2 values"
   tab.press("ctrl+z")
@@ -141,21 +148,6 @@ fn open_in_two_parts() -> BrowserTab {
       ";Men;;;Women / Town;1801;1811;1821;1801 / Ely;1{long};2{long};3{long};4{long} / Rye;;;5;6"
     )
   )
-}
-
-// The headings that are marked, each with its place among those of the page.
-fn marked_headings(tab: BrowserTab) -> List<Text> {
-  marks = tab.bounding_boxes(css(".highlights :is(.in-rows, .in-columns):not(.faint)"))
-  texts = tab.texts(css(".heading"))
-  var marked = List<Text>()
-  for at, box in tab.bounding_boxes(css(".heading")) {
-    (x, y) = (box.x + box.width / 2.0, box.y + box.height / 2.0)
-    if marks.any(it => it.x < x < it.x + it.width and it.y < y < it.y + it.height) {
-      marked.push("{at} {texts[at]}")
-    }
-  }
-
-  marked
 }
 
 test "a value marks the headings of its own part, and a heading is marked in all of its parts" {

@@ -123,6 +123,31 @@ pub fn ink(sheet: Sheet) -> List<Words> {
   (sheet.words + sheet.headings.flat_map(it => it.words) + figures).filter(it => it.width() > 0)
 }
 
+// No words run into other words, or into a rule.
+pub fn expect_no_overprinting(sheet: Sheet) {
+  all = ink(sheet)
+  for at, words in all {
+    expect all[..at].all(other => {
+      (other.y - words.y).abs() >= em
+        or other.right() <= words.left()
+        or words.right() <= other.left()
+    })
+
+    expect sheet.rules.all(rule => {
+      not (words.y - 700 <= rule.y <= words.y + 220)
+        or rule.right <= words.left()
+        or words.right() <= rule.left
+    })
+  }
+}
+
+pub fn expect_inside(sheet: Sheet, room: Extent) {
+  for words in ink(sheet) {
+    expect 0 <= words.left() and words.right() <= room.width
+    expect words.y < sheet.bottom <= room.height
+  }
+}
+
 test "each value is printed once, whole, under its own labels" (case: Case) {
   dataset = case.dataset()
   var printed = List<Int>()
@@ -142,24 +167,9 @@ test "each value is printed once, whole, under its own labels" (case: Case) {
 test "nothing overprints, and a table that's said to fit is inside the type area" (case: Case) {
   is_said_to_fit = case.layout().fit == :fits
   for sheet in case.sheets() {
-    all = ink(sheet)
-    for at, words in all {
-      expect all[..at].all(other => {
-        (other.y - words.y).abs() >= em
-          or other.right() <= words.left()
-          or words.right() <= other.left()
-      })
-
-      expect sheet.rules.all(rule => {
-        not (words.y - 700 <= rule.y <= words.y + 220)
-          or rule.right <= words.left()
-          or words.right() <= rule.left
-      })
-
-      if is_said_to_fit {
-        expect 0 <= words.left() and words.right() <= case.width * em
-        expect words.y < sheet.bottom <= case.height * em
-      }
+    expect_no_overprinting(sheet)
+    if is_said_to_fit {
+      expect_inside(sheet, Extent { width: case.width * em, height: case.height * em })
     }
   }
 }

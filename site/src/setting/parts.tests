@@ -4,7 +4,9 @@ import ../table/dataset { Dataset }
 import ../table/grid { dataset_of }
 import ../table/spans { Span }
 import ./book { Extent }
-import ./compose { Case, compose, ink, label_of, labels_seen }
+import ./compose {
+  Case, compose, expect_inside, expect_no_overprinting, ink, label_of, labels_seen,
+}
 import ./frame { Frame, continued }
 import ./layout { Caption, Layout, leading }
 import ./metrics { em }
@@ -80,19 +82,8 @@ test "parts start at one edge, a line apart, and stay inside the type area" (cra
     }
 
     expect sheet.right == tables.map(it => it.right).max()
-    all = ink(sheet)
-    for at, words in all {
-      expect all[..at].all(other => {
-        (other.y - words.y).abs() >= em
-          or other.right() <= words.left()
-          or words.right() <= other.left()
-      })
-
-      if layout.fit == :fits {
-        expect 0 <= words.left() and words.right() <= room.width
-        expect words.y < sheet.bottom <= room.height
-      }
-    }
+    expect_no_overprinting(sheet)
+    if layout.fit == :fits { expect_inside(sheet, room) }
   }
 
   closing = sheets.flat_map(tables_on).map(it => it.rules[it.rules.size - 1].weight)

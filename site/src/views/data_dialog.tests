@@ -1,8 +1,8 @@
 import test_tabs { BrowserTab, css, open_tab, role }
 import ../files/tex { floats_in }
 import ../helpers {
-  begin_correction, begin_new_table, census, in_lines, latex_of, on_page, open_with, outlines,
-  verdict,
+  begin_correction, begin_new_table, census, edit_data, in_lines, latex_of, on_page, open_with,
+  outlines, retype, verdict, warnings,
 }
 import ../table/figure { DecimalMark, short_jumbles, thin_space }
 
@@ -61,9 +61,9 @@ test "a split value, a stray quotation mark and a seventh level are each refused
   begin_new_table(tab, in_lines("Region,Workers / North,12 / South,7,5"))
   expect warnings(tab)
     == ["Line 3 has more cells than the headings. Is a decimal comma splitting a value?"]
-  tab.type("The table's text", in_lines(`Region;V / "North;1`))
+  retype(tab, `Region;V / "North;1`)
   expect warnings(tab) == ["Line 2 has a quotation mark or a line break out of place."]
-  tab.type("The table's text", in_lines("a;b;c;d;e;f;g;h / a;b;c;d;e;f;1;2"))
+  retype(tab, "a;b;c;d;e;f;g;h / a;b;c;d;e;f;1;2")
   tab.type("Columns of labels", "6")
   expect warnings(tab) == ["That makes 7 levels, and 6 is the most."]
   expect tab.is_disabled("Set this table")
@@ -72,10 +72,7 @@ test "a split value, a stray quotation mark and a seventh level are each refused
 test "correcting a value keeps the arrangement, and how the other values are read" {
   tab = open_with("Region;Year;Tons\nNorth;1900;1,5\nNorth;1910;1.250")
   tab.click("Move Year to the columns")
-  tab.click("Table")
-  tab.click("Edit this table's data…")
-  tab.type("The table's text", "Region;Year;Tons\nNorth;1900;1.6\nNorth;1910;1.250")
-  tab.click("Set this table")
+  edit_data(tab, "Region;Year;Tons\nNorth;1900;1.6\nNorth;1910;1.250")
   expect outlines(tab) == "Region / Year"
   expect on_page(tab, 1, ".value") == ["1.6", "1 250"]
 }
@@ -149,14 +146,9 @@ test "the heading of a lone column stands over all the figures, until it's left 
 
   [heading, first, last] = tab.bounding_boxes(css(".heading.of-columns")) else panic("3 are there")
   expect heading.y < first.y and first.x < heading.x + heading.width / 2.0 < last.x
-  tab.click("Export")
-  tab.click("Download as LaTeX")
-  expect tab.downloads()[0].text().contains(` & \multicolumn{4}{c@{}}{{Output (thousand tons)}} \\`)
+  expect latex_of(tab).contains(` & \multicolumn{4}{c@{}}{{Output (thousand tons)}} \\`)
 
-  tab.click("Table")
-  tab.click("Edit this table's data…")
-  tab.type("The table's text", in_lines("Region;Year;{body}"))
-  tab.click("Set this table")
+  edit_data(tab, "Region;Year;{body}")
   expect on_page(tab, 1, ".of-columns") == ["1900", "1910"]
 }
 
@@ -168,8 +160,6 @@ test "several rows of headings over a lone column are joined" {
   tab.click("Set this table")
   expect outlines(tab) == "Region / " and on_page(tab, 1, ".of-columns") == ["Women, 1900"]
 }
-
-fn warnings(tab: BrowserTab) -> List<Text> { tab.texts(css(".data .alert")) }
 
 test "labels that have no values are named, and the table can still be set" {
   tab = open_tab("/")
@@ -451,9 +441,7 @@ test "years can be left as typed, which lasts through Undo, a correction and a r
   tab.click("Redo")
   tab.reload()
   expect on_page(tab, 1, ".value") == typed
-  begin_correction(tab)
-  tab.type("The table's text", text.replace("Ely", "Rye"))
-  tab.click("Set this table")
+  edit_data(tab, text.replace("Ely", "Rye"))
   expect on_page(tab, 1, ".value") == typed
 }
 
