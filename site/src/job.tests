@@ -11,6 +11,7 @@ import ./setting/layout { Layout }
 import ./setting/metrics { em }
 import ./table/arrangement { Side }
 import ./table/grid { Grid }
+import ./texts { Scrap }
 
 type Pick = Int where 0 <= it <= 3
 type Depth = Int where 1 <= it <= 2
@@ -254,18 +255,6 @@ test "every label of the author's is printed, or else is named as unused" (draft
   })
 
   expect dataset.unused_labels() == lost
-}
-
-table Scrap  | text: Str {
-  word       | "Ely"
-  year       | "1900"
-  space      | " "
-  fixed      | "\u{a0}"
-  soft       | "\u{ad}"
-  new_line   | "\n"
-  word_break | "\u{b}"
-  next_line  | "\u{85}"
-  line_end   | "\u{2028}"
 }
 
 test "words are printed alike as a label, as a level's name and in the caption" (

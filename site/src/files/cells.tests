@@ -1,4 +1,5 @@
 import ../helpers { quoted }
+import ../texts { Dialect, SpreadsheetDialect }
 import ./source { Shape, Source }
 import ./warnings { warnings_for }
 
@@ -23,12 +24,6 @@ table Piece  | written: Str | read: Str {
   windows    | "\r\n"       | " "
 }
 
-table Dialect | sign: Str {
-  comma       | ","
-  semicolon   | ";"
-  tab         | "\t"
-}
-
 // A spreadsheet only quotes a cell if it has to.
 fn as_written(pieces: [Piece], separator: Dialect) -> Text {
   text = pieces.map(it => it.written).join("")
@@ -40,7 +35,7 @@ fn as_read(pieces: [Piece]) -> Text { pieces.map(it => it.read).join("").words()
 
 test "the cells that a spreadsheet writes are read back, with any run of spaces as one" (
   body: List<(List<Piece>, List<Piece>, List<Piece>)>,
-  separator: Dialect,
+  separator: SpreadsheetDialect,
   is_from_windows: Bool,
 ) {
   var lines: List<Text> = [["Region", "Men", "Women"].join(separator.sign)]
@@ -91,7 +86,7 @@ test "a spreadsheet is split at its own separator, whatever punctuation its head
   corner: Phrase,
   headings: Phrases,
   body: List<Phrases>,
-  separator: Dialect,
+  separator: SpreadsheetDialect,
 ) {
   var rows: List<List<Text>> = [[Text(corner.text), "Total"] + headings.map(it => Text(it.text))]
   for row in body + [headings] {
@@ -157,7 +152,7 @@ type Quoted = List<Piece> where it.size <= 5
 
 test "a quoted cell's own first line is named if it has the separator, and a line end or a space first" (
   body: List<(Quoted, Quoted)>,
-  separator: Dialect,
+  separator: SpreadsheetDialect,
 ) {
   var text = "", expected = Set<Int>()
   for (first, second) in body {

@@ -1,4 +1,5 @@
 import ../helpers { in_lines }
+import ../texts { SpreadsheetDialect }
 import ./warnings { warnings_for }
 
 fn shape_of(lines: [Text]) -> (Int, Int) {
@@ -82,12 +83,6 @@ table Setting | before: Str | after: Str {
   stopped     | ""          | ". "
 }
 
-table Dialect | sign: Str | usual_mark: DecimalMark {
-  comma       | ","       | :point
-  semicolon   | ";"       | :comma
-  tab         | "\t"      | :comma
-}
-
 data Number { form: Form, mark: DecimalMark, setting: Setting }
 
 fn Number.text(self) -> Text {
@@ -103,7 +98,7 @@ fn Entry.text(self) -> Text {
 
 test "the first number that settles the mark decides, whatever shares its cell" (
   rows: List<(Entry, Entry)>,
-  separator: Dialect,
+  separator: SpreadsheetDialect,
 ) {
   var lines: List<List<Text>> = [["Term", "Model 1.5", "Model 2,5"]]
   for at, (left, right) in rows { lines.push(["Term {at}.5", left.text(), right.text()]) }

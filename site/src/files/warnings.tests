@@ -1,20 +1,6 @@
 import ../table/figure { DecimalMark }
+import ../texts { Spelling }
 import ./source { Shape }
-
-// A reader would take each of these for its `reading`.
-table Spelling | text: Str                    | reading: Str {
-  plain        | "Saint Rémy"                 | "Saint Rémy"
-  fixed        | "Saint\u{a0}Rémy"            | "Saint Rémy"
-  narrow       | "Saint\u{202f}Rémy"          | "Saint Rémy"
-  doubled      | "Saint \u{a0}Rémy"           | "Saint Rémy"
-  decomposed   | "Saint Re\u{301}my"          | "Saint Rémy"
-  hyphenable   | "Saint Ré\u{ad}my"           | "Saint Rémy"
-  marked       | "\u{200e}Saint Rémy\u{200b}" | "Saint Rémy"
-  unaccented   | "Saint Remy"                 | "Saint Remy"
-  closed       | "SaintRémy"                  | "SaintRémy"
-  squared      | "m²"                         | "m²"
-  second       | "m2"                         | "m2"
-}
 
 test "two labels of a level are named just when they read alike and are typed differently" {
   (a, b) = (each(Spelling.all), each(Spelling.all))

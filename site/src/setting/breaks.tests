@@ -11,7 +11,7 @@ fn groups_of(sizes: [Int]) -> Axis {
 }
 
 // Each row and each heading is one line high.
-fn in_lines(axis: Axis) -> List<Height> {
+fn heights_of(axis: Axis) -> List<Height> {
   levels = axis.levels.size
   List.filled_by(axis.size(), row => {
     shared = if row == 0 { 0 } else { shared_headings(axis, row) }
@@ -20,7 +20,7 @@ fn in_lines(axis: Axis) -> List<Height> {
 }
 
 fn page_ends(axis: Axis, depth: Size) -> List<Size> {
-  break_pages(axis, in_lines(axis), depth).map(page => page.end)
+  break_pages(axis, heights_of(axis), depth).map(page => page.end)
 }
 
 test "a group that won't fit in what's left moves whole to the next page" {

@@ -5,8 +5,9 @@ import ../helpers { in_lines, quoted }
 import ../job { Job }
 import ../setting/book { Book }
 import ../setting/layout { Caption }
+import ../texts { Scrap, Spelling }
 
-fn dataset_of(text: Str) -> Dataset { guess_source(in_lines(text)).read().dataset }
+fn as_sent(text: Str) -> Dataset { guess_source(in_lines(text)).read().dataset }
 
 const moves = "From;Kent;Essex / Kent;1;2 / Essex;3;4 / Surrey;5;6"
 
@@ -14,10 +15,10 @@ const moves = "From;Kent;Essex / Kent;1;2 / Essex;3;4 / Surrey;5;6"
 fn rows_after(entries: [(Str, Str)]) -> List<Text> {
   var wordings = List<Wording>()
   for (label, typed) in entries { wordings = with_wording(wordings, 0, label, typed) }
-  printed = reworded(dataset_of(moves), wordings)
+  printed = reworded(as_sent(moves), wordings)
   expect printed.levels[1].labels == ["Kent", "Essex"]
   in_print = Map.of(County.all, it => (it.label, printed.levels[0].labels[Int(it)]))
-  expect held_back(wordings, dataset_of(moves), printed)
+  expect held_back(wordings, as_sent(moves), printed)
     == wordings.filter(it => in_print[it.label] != it.words)
   printed.levels[0].labels
 }
@@ -86,18 +87,6 @@ test "whatever is typed, no two labels read alike, and a wording only gives way 
   }
 }
 
-// A reader would take each of these for its `reading`.
-table Spelling | text: Str               | reading: Str {
-  plain        | "St Rémy"               | "St Rémy"
-  fixed        | "St\u{a0}Rémy"          | "St Rémy"
-  decomposed   | "St Re\u{301}my"        | "St Rémy"
-  marked       | "\u{200e}St Ré\u{ad}my" | "St Rémy"
-  unaccented   | "St Remy"               | "St Remy"
-  thin         | "St\u{2009}Remy"        | "St Remy"
-  other        | "Ely"                   | "Ely"
-  unseen       | "\u{200b} \u{2060}"     | ""
-}
-
 type Row = Int where 0 <= it <= 2
 
 fn reading(text: Str) -> Str {
@@ -109,7 +98,7 @@ test "however labels and wordings are spelled, a wording is printed unless a rea
   entries: List<(Row, Spelling)>,
 ) {
   labels = Set.of([sent.0, sent.1, :other].map(it => Text(it.text))).keys()
-  dataset = dataset_of("Town;V / {labels.map(it => "{it};1").join(" / ")}")
+  dataset = as_sent("Town;V / {labels.map(it => "{it};1").join(" / ")}")
   var wordings = List<Wording>(), wanted = copy labels
   for (row, spelling) in entries {
     at = row % labels.size
@@ -124,19 +113,6 @@ test "however labels and wordings are spelled, a wording is printed unless a rea
     is_alone = printed.count(it => reading(it) == reading(words)) == 1
     expect words == labels[at] or (words == wanted[at] and is_alone)
   }
-}
-
-table Scrap | text: Str {
-  word      | "Ely"
-  year      | "1900"
-  space     | " "
-  fixed     | "\u{a0}"
-  soft      | "\u{ad}"
-  tab       | "\t"
-  line_end  | "\u{2028}"
-  single    | "'"
-  double    | "\""
-  bracket   | "("
 }
 
 // A table with one label that's given, among the rows or else over the columns.

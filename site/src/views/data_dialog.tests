@@ -5,6 +5,7 @@ import ../helpers {
   outlines, retype, verdict, warnings,
 }
 import ../table/figure { DecimalMark, short_jumbles, thin_space }
+import ../texts { Dialect }
 
 with test_tabs
 
@@ -349,13 +350,6 @@ test "cells that were cut at their decimal commas are whole once the tab is chos
   expect tab.value(separator_field) == "tab"
 }
 
-table Parting | sign: Str {
-  tab         | "\t"
-  semicolon   | ";"
-  comma       | ","
-  bar         | "|"
-}
-
 test "a line that's added later can't change the separator, but a new file has its own" {
   set_time_limit(120s)
   tab = open_with(sourced_census.cut_text("\nSource").0)
@@ -372,8 +366,8 @@ test "any separator can be chosen over any other, and the shape and the mark fol
   set_time_limit(5m)
   text = in_lines("Town_a_b_c^Sex^Tons / Ely_a_b_c^Men^1.125 / Ely_a_b_c^Women^2.5")
   tab = open_tab("/")
-  for meant in Parting.all {
-    for other in Parting.all.filter(it => it != meant) {
+  for meant in Dialect.all {
+    for other in Dialect.all.filter(it => it != meant) {
       begin_new_table(tab, text.replace("^", meant.sign).replace("_", other.sign))
       tab.type(separator_field, other.name)
       tab.type(separator_field, meant.name)
