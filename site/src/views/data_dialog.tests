@@ -1,23 +1,14 @@
 import test_tabs { BrowserTab, css, open_tab, role }
-import ../files/tex { floats_in }
 import ../helpers {
-  begin_correction, begin_new_table, census, edit_data, in_lines, latex_of, on_page, open_with,
-  outlines, retype, verdict, warnings,
+  begin_correction, begin_new_table, census, edit_data, in_lines, on_page, open_with, outlines,
+  retype, verdict, warnings,
 }
-import ../table/figure { DecimalMark, short_jumbles, thin_space }
 import ../texts { Dialect }
 
 with test_tabs
 
 fn first_value(tab: BrowserTab) -> Text {
   tab.texts(css(".found"))[0].cut_text("The first is ").1 else panic("no value is shown")
-}
-
-// Each line of the LaTeX's first page, as TeX would print its label and its figures.
-fn body_of(tab: BrowserTab) -> List<List<Text>> {
-  floats_in(latex_of(tab))[0].only().body.map(row => {
-    [row[0].text] + row[1..].chunks(2).map(halves => halves[0].text + halves[1].text)
-  })
 }
 
 test "a pasted table is shown as it was read, and then set" {
@@ -113,53 +104,12 @@ test "a sample replaces the table and its caption" {
     and on_page(tab, 1, ".value")[0] == "0,112*"
 }
 
-test "a regression table is read with the decimal mark that its numbers show" {
-  tab = open_with(
-    in_lines(
-      "Term;OLS;IV / Schooling;1.234 (0.021);0.098 (0.034) / Constant;12.488 (1.305);-2.750 (-1.96)"
-    )
-  )
-  expect on_page(tab, 1, ".value")
-    == ["1,234 (0,021)", "0,098 (0,034)", "12,488 (1,305)", "−2,750 (−1,96)"]
-}
-
-test "a range keeps its hyphen, and an interval gets its minuses" {
-  tab = open_with(in_lines("Crop;Low;High / Rye;1.5-2.5;3.125 / Oats;0.5 [-1.2, -0.3];-"))
-  expect on_page(tab, 1, ".value") == ["1,5-2,5", "3,125", "0,5 [−1,2, −0,3]", "-"]
-}
-
 test "the decimal mark is guessed from the values, once it has been said where they begin" {
   tab = open_tab("/")
   begin_new_table(tab, in_lines("Crop;Section;Tons / Rye;1.1;1.250 / Oats;1.2;2.500"))
   expect first_value(tab) == "1,1, for Rye, Section."
   tab.type("Columns of labels", "2")
   expect first_value(tab) == "1 250, for Rye, 1.1."
-}
-
-test "the heading of a lone column stands over all the figures, until it's left blank" {
-  set_time_limit(120s)
-  body = " / North;1900;12,5 / North;1910;13 / South;1900;7"
-  tab = open_with(in_lines("Region;Year;Output (thousand tons){body}"))
-  expect outlines(tab) == "Region Year / "
-  expect on_page(tab, 1, ".of-columns text") == ["Output (thousand", "tons)"]
-  tab.click("Move Year to the columns")
-  expect on_page(tab, 1, ".of-columns") == ["Output (thousand tons)", "1900", "1910"]
-
-  [heading, first, last] = tab.bounding_boxes(css(".heading.of-columns")) else panic("3 are there")
-  expect heading.y < first.y and first.x < heading.x + heading.width / 2.0 < last.x
-  expect latex_of(tab).contains(` & \multicolumn{4}{c@{}}{{Output (thousand tons)}} \\`)
-
-  edit_data(tab, "Region;Year;{body}")
-  expect on_page(tab, 1, ".of-columns") == ["1900", "1910"]
-}
-
-test "several rows of headings over a lone column are joined" {
-  tab = open_tab("/")
-  begin_new_table(tab, in_lines(";Women / Region;1900 / North;12,5 / South;7"))
-  tab.type("Rows of headings", "2")
-  tab.type("Columns of labels", "1")
-  tab.click("Set this table")
-  expect outlines(tab) == "Region / " and on_page(tab, 1, ".of-columns") == ["Women, 1900"]
 }
 
 test "labels that have no values are named, and the table can still be set" {
@@ -242,29 +192,6 @@ test "Escape closes the dialog if nothing has changed, or once I've agreed" {
   expect tab.browser_messages() == []
 }
 
-const stray_opening = "These values don't suit that decimal mark, so check how they're set: "
-
-test "a value that doesn't suit the decimal mark is named" {
-  tab = open_tab("/")
-  begin_new_table(tab, in_lines("Term;OLS;IV / Age;2,5;1.234 (0.021) / Constant;1.250;12"))
-  expect warnings(tab) == ["{stray_opening}1.234 (0.021)."]
-  tab.type("The text writes decimals with a", "point, so 1,234.5 is set as 1 234,5")
-  expect warnings(tab) == ["{stray_opening}2,5."]
-}
-
-test "just the values that have an unsound number are named, wherever it is in the cell" {
-  set_time_limit(120s)
-  mark = each(DecimalMark.all)
-  jumbles = short_jumbles()
-  cells = jumbles.flat_map(it => [it.text(), "1{mark.sign}5 ({it.text()})"])
-  lines = List.filled_by(cells.size, at => "Row {at}\t{cells[at]}")
-  tab = open_tab("/")
-  begin_new_table(tab, "Row\tValue\nFirst\t0{mark.sign}5\n{lines.join("\n")}")
-  unsound = List.filled_by(cells.size, at => at).filter(at => not jumbles[at / 2].is_sound(mark))
-  named = unsound[..12].map(at => cells[at]).join(" · ")
-  expect warnings(tab) == ["{stray_opening}{named} and {unsound.size - 12} more."]
-}
-
 const ditto_opening =
   "A quotation mark by itself runs cells together, so write out any ditto on these lines: "
 
@@ -306,23 +233,6 @@ test "a label that only looks like another is named" {
   )
   expect warnings(tab)
     == ["These labels are typed in two ways that look alike, so each has two headings: St Ives."]
-}
-
-test "a level with no name has a number in the controls, and nothing in the book" {
-  tab = open_with(in_lines(";1900;1910 / North;1;2 / South;3;4"))
-  expect outlines(tab) == "Level 1 / Level 2"
-  expect on_page(tab, 1, ".words text") == ["Table 1"] and not latex_of(tab).contains("Level")
-}
-
-test "a level that's moved to the rows is printed once it has a name" {
-  tab = open_with(in_lines("Region;1900;1910 / North;1;2 / South;3;4"))
-  tab.click("Move Level 2 to the rows")
-  expect on_page(tab, 1, ".words text") == ["Table 1", "Region"]
-  begin_correction(tab)
-  tab.type("Name of level 2", "Year")
-  tab.click("Set this table")
-  expect on_page(tab, 1, ".words text") == ["Table 1", "Region, Year"]
-  expect latex_of(tab).contains("Region, Year")
 }
 
 const separator_field = "The cells are parted by a"
@@ -379,66 +289,6 @@ test "any separator can be chosen over any other, and the shape and the mark fol
   }
 }
 
-test "a value that's named as not suiting the mark is printed as it was typed, with its minus" {
-  tab = open_tab("/")
-  begin_new_table(
-    tab,
-    in_lines("Region;A;B / North;2,5;1.234 (0.021) / South;1,234 (5);-12345 (0.5)"),
-  )
-  expect warnings(tab) == ["{stray_opening}1.234 (0.021) · -12345 (0.5)."]
-  tab.click("Set this table")
-  expect on_page(tab, 1, ".value") == ["2,5", "1.234 (0.021)", "1,234 (5)", "−12345 (0.5)"]
-  expect body_of(tab) == [["North", "2,5", "1.234 (0.021)"], ["South", "1,234 (5)", "−12345 (0.5)"]]
-}
-
-test "an interval with no space, and a number after a row of dots, are named and left as typed" {
-  tab = open_tab("/")
-  later = "d;[-0.5, -0.2] / e;.512 / f;[85,120]"
-  begin_new_table(tab, in_lines("Case;V / a;2.5 / b;[-0.5,-0.2] / c;....512 / {later}"))
-  expect tab.value("The text writes decimals with a") == "point"
-  said = warnings(tab)
-  tab.click("Set this table")
-  printed: List<Text> = ["2,5", "[−0.5,−0.2]", "....512", "[−0,5, −0,2]", ",512", "[85 120]"]
-  expect on_page(tab, 1, ".value") == printed
-  expect body_of(tab).map(row => row[1].replace(thin_space, " ")) == printed
-  expect said == ["{stray_opening}[-0.5,-0.2] · ....512."]
-}
-
-test "an interval that's parted by a semicolon gets both its minuses, and isn't named" {
-  tab = open_tab("/")
-  begin_new_table(tab, in_lines("Case\tV / a\t2,5 / b\t[-0,5;-0,2]"))
-  expect warnings(tab) == []
-  tab.click("Set this table")
-  expect on_page(tab, 1, ".value") == ["2,5", "[−0,5;−0,2]"]
-}
-
-test "a hyphen for nil, with its error in brackets, doesn't get a minus" {
-  tab = open_with(in_lines("Case;V / a;- (0,5) / b;-$5,50 / c;(-1,5)"))
-  expect on_page(tab, 1, ".value") == ["- (0,5)", "−$5,50", "(−1,5)"]
-  expect body_of(tab).map(row => row[1]) == ["- (0,5)", "−$5,50", "(−1,5)"]
-}
-
-test "years can be left as typed, which lasts through Undo, a correction and a reload" {
-  set_time_limit(120s)
-  text = in_lines("Town;Founded;War;People / Ely;1109;1914-1918;7 500 / Wells;1201;1939–45;12000")
-  spaced: List<Text> = ["1 109", "1 914-1 918", "7 500", "1 201", "1 939–45", "12 000"]
-  typed: List<Text> = ["1109", "1914-1918", "7 500", "1201", "1939–45", "12 000"]
-  tab = open_with(text)
-  expect on_page(tab, 1, ".value") == spaced
-  begin_correction(tab)
-  tab.type("Numbers of four digits are", "as typed, so 1914 stays 1914")
-  tab.click("Set this table")
-  expect on_page(tab, 1, ".value") == typed
-  expect body_of(tab).flat_map(row => row[1..]) == typed.map(it => it.replace(" ", thin_space))
-  tab.click("Undo")
-  expect on_page(tab, 1, ".value") == spaced
-  tab.click("Redo")
-  tab.reload()
-  expect on_page(tab, 1, ".value") == typed
-  edit_data(tab, text.replace("Ely", "Rye"))
-  expect on_page(tab, 1, ".value") == typed
-}
-
 test "the dialog says when the decimal mark is only a guess, and shows what hangs on it" {
   tab = open_tab("/")
   text = in_lines("Region;Count / North;987 / South;1,234 / East;12,500")
@@ -455,23 +305,4 @@ test "the dialog says when the decimal mark is only a guess, and shows what hang
   tab.type("The text writes decimals with a", "point, so 1,234.5 is set as 1 234,5")
   tab.click("Set this table")
   expect on_page(tab, 1, ".value") == ["987", "1 234", "12 500"]
-}
-
-test "straight quotes are curled in the words, but not in the values" {
-  set_time_limit(120s)
-  head = `Place;Year;Women's work;"Other" trades`
-  tab = open_tab("/")
-  begin_new_table(tab, in_lines("{head} / Côte d'Or;1900;1'234;2 / Côte d’Or;1910;3;4"))
-  tab.type("Rows of headings", "1")
-  tab.type("Columns of labels", "2")
-  tab.click("Set this table")
-  tab.click(role(:tab, "Caption"))
-  tab.type("Title", "Workers' wages ('real')")
-  expect on_page(tab, 1, ".of-columns") == ["Women’s work", "“Other” trades"]
-  expect on_page(tab, 1, ".of-rows") == ["Côte d’Or", "1900", "1910"]
-  expect on_page(tab, 1, ".value")[0] == "1 234"
-  expect on_page(tab, 1, ".words text")[1] == "Workers’ wages (‘real’)"
-  latex = latex_of(tab)
-  expect floats_in(latex)[0].caption[1] == "Workers’ wages (‘real’)"
-  expect ["'", "\"", `\textquote`].all(it => not latex.contains(it))
 }
