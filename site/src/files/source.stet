@@ -8,9 +8,9 @@ import ../table/pairing { TextLevel }
 import ../table/tidying { read_as_label }
 import ./cells { Row, Separator, read_rows }
 import ./meaning {
-  Place, are_facts_of, cell_at, filled_in_row, filled_places, has_curled_words, has_heading_of,
-  has_lone_column, has_no_repeats, has_values_of, is_fact_of, is_joined_heading, label_at, label_of,
-  row_size, value_at, written_label,
+  Place, are_facts_of, filled_in_row, filled_places, has_curled_words, has_heading_of,
+  has_lone_column, has_no_repeats, has_values_of, is_fact_of, is_joined_heading, label_at, row_size,
+  written_label,
 }
 import ./older_saves
 import ./order { agreed_order }
@@ -147,7 +147,7 @@ pub fn Source.read(self) -> Received fails Problem {
 // are found, as a saved table may be, they're known only by their places.
 pub fn Source.text_levels(self) -> List<TextLevel> {
   Cells(@rows(), @shape).levels() catch _ {
-    @shape.places().map(place => TextLevel { place, heading: none, labels: [] })
+    @shape.places().map(place => TextLevel { place, heading: none, labels: Set() })
   }
 }
 
@@ -309,13 +309,13 @@ fn Cells.level_in_row(self, row: Int) -> TextLevel {
 
 // `is_idle_blank` says which paths were blank at this depth, and have no values either. The blank
 // beside a heading that has a line to itself isn't a label of the author's.
-fn labels_at(depth: Int, paths: [List<Text>], is_idle_blank: fn(Int) -> Bool) -> List<Text> {
+fn labels_at(depth: Int, paths: [List<Text>], is_idle_blank: fn(Int) -> Bool) -> Set<Text> {
   var listed = List<List<Text>>()
   for at, path in paths {
     if not is_idle_blank(at) { listed.push(path[..=depth]) }
   }
 
-  agreed_order(listed)
+  Set.of(agreed_order(listed))
 }
 
 // The text's levels, with the names and the orders that the person has chosen.
@@ -329,12 +329,11 @@ fn Source.as_chosen(self, levels: [TextLevel]) -> List<Level> {
 }
 
 // The labels that the person has put in order come first, and then the rest.
-fn Source.in_order(self, level: Int, labels: [Text]) -> List<Text> {
+fn Source.in_order(self, level: Int, labels: Set<Text>) -> List<Text> {
   claim has_no_repeats(result)
 
-  found = Set.of(labels)
-  chosen = older_saves.order_of(self, level).filter(label => found.has(label))
-  Set.of(chosen + labels).keys()
+  chosen = older_saves.order_of(self, level).filter(label => labels.has(label))
+  Set.of(chosen + labels.keys()).keys()
 }
 
 fn Source.typed_name(self, level: Int) -> Text? {

@@ -2,7 +2,7 @@
 import ./arrangement { Arrangement, Side }
 
 // A level as the text has it. Its place is a column of labels or a row of headings, counted from 0.
-pub data TextLevel { place: (Side, Int), heading: Text?, labels: List<Text> }
+pub data TextLevel { place: (Side, Int), heading: Text?, labels: Set<Text> }
 
 // An old level and a new one. Likelier pairs sort first, so the count of shared labels is negated.
 data Pair is Ordered {
@@ -15,12 +15,12 @@ data Pair is Ordered {
 
 fn Pair.of(before: [TextLevel], from: Size, after: [TextLevel], to: Size) -> Pair {
   require from < before.size and to < after.size
-  claim result.minus_shared == -after[to].labels.count(label => before[from].labels.has(label))
+  claim result.minus_shared
+    == -after[to].labels.keys().count(label => before[from].labels.has(label))
 
   (was, now) = (before[from], after[to])
-  labels = Set.of(was.labels)
   Pair {
-    minus_shared: -now.labels.count(label => labels.has(label)),
+    minus_shared: -now.labels.keys().count(label => was.labels.has(label)),
     differ_in_heading: was.heading is none or was.heading != now.heading,
     differ_in_place: was.place != now.place,
     from,

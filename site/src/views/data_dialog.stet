@@ -8,7 +8,7 @@ import ../editing { Edit, TypedName, Version }
 import ../files/cells { Separator }
 import ../files/guess { guess_source }
 import ../files/older_saves
-import ../files/source { HeadingRows, LabelColumns, Problem, Shape, Source, most_levels }
+import ../files/source { Problem, Shape, Source, most_levels }
 import ../files/warnings { notice_of_moves, warnings_for }
 import ../table/dataset { Dataset }
 import ../table/figure { DecimalMark, FourDigits }
