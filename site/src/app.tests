@@ -1,5 +1,9 @@
-import test_tabs { BoundingBox, css, open_tab, wait }
-import ./helpers { census, on_page, open_fitted, open_with, outlines, verdict }
+import test_tabs { BoundingBox, css, open_tab, role, wait }
+import ./files/tex { floats_in }
+import ./helpers {
+  begin_new_table, census, latex_of, needs, on_page, open_fitted, open_with, outlines, verdict,
+  warnings,
+}
 
 with test_tabs
 
@@ -13,6 +17,40 @@ test "the page opens on a table that's too wide, with every value showing" {
   expect tab.count(css(".value")) == 8 * 4 * 2 * 6
   expect on_page(tab, 1, ".of-columns text")[..4] == ["Men", "Women", "Agriculture", "and"]
   expect on_page(tab, 1, ".over text") == ["+88,4 mm"]
+}
+
+const first_table = """
+  ;Men;;;;Women;;;
+  County;Agriculture;Manufacturing;Transport;Professions;Agriculture;Manufacturing;Transport;Professions
+  Kent;41.5;28.25;9;3.1;6.5;12.75;0.4;2.4
+  Essex;38;31.5;11.25;2.85;5.25;14;0.35;1.9
+  """
+
+test "README.md's first table goes from pasting to export as it says" {
+  set_time_limit(120s)
+  tab = open_tab("/")
+  begin_new_table(tab, first_table)
+  expect tab.texts(css(".found"))
+    == ["16 values in 3 levels. The first is 41,5, for Kent, Men, Agriculture."]
+  expect warnings(tab) == []
+  tab.type("Name of level 2", "Sex")
+  tab.type("Name of level 3", "Occupation")
+  tab.click("Set this table")
+  wait(1s)
+  expect verdict(tab) == "Too wide by 30,7 mm" and needs(tab, "150,7")
+  expect tab.count(css(".suggestion")) == 3 and tab.count(css(".suggestion.unfit")) == 0
+
+  tab.click("Move Sex to the rows")
+  expect verdict(tab) == "Fits on 1 page" and needs(tab, "83,6")
+  expect on_page(tab, 1, ".of-rows") == ["Kent", "Men", "Women", "Essex", "Men", "Women"]
+  wait(1s)
+  tab.hover(css(".value", text: "12,75"))
+  expect tab.texts(css(".readout p")) == ["12,75 Kent Women Manufacturing on page 1"]
+
+  tab.click(role(:tab, "Caption"))
+  tab.type("Title", "Workers in two counties")
+  expect floats_in(latex_of(tab)).map(it => it.caption) == [["Table 1", "Workers in two counties"]]
+  expect tab.downloads().map(it => it.name) == ["table.tex"]
 }
 
 test "on screen, each column's commas are in line under its own heading" {
